@@ -1,0 +1,39 @@
+// How courses are named and measured. A name is put in one spelling as it's read, so that a refusal
+// or an equivalent can't be missed because of its case or spacing.
+import unicode
+
+pub type Credits = Decimal(2) where 0.01 <= it <= 100
+
+pub type Title = Text where 1 <= it.char_count() <= 200
+
+// A course's code, in capitals and with no spaces or hyphens, such as MATH101.
+pub type Code { spelling: Text }
+
+pub Code is Shown {
+  fn text(self) -> Text { @spelling }
+}
+
+pub Code is FromText {
+  misfit = "must be a course code of 1 to 30 characters"
+
+  fn read(text: Str) -> Code? {
+    Code { spelling: try capitalized(words(text.replace("-", " ")).join(""), 30) }
+  }
+}
+
+fn words(text: Str) -> List<Text> {
+  var spaced = ""
+  for c in text.chars {
+    spaced.push_char(if c.is_space() { ' ' } else { c })
+  }
+
+  spaced.words().map(word => copy word)
+}
+
+// Returns none if the name is empty, is too long or can't be printed.
+fn capitalized(name: Str, max_chars: Int) -> Text? {
+  capitals = unicode.nfc(unicode.upper(unicode.nfc(name)))
+  if not 1 <= capitals.char_count() <= max_chars { return none }
+  if capitals.char_list().any(c => c.is_unsafe_to_print()) { return none }
+  capitals
+}
