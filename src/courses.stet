@@ -1,8 +1,12 @@
 // How courses are named and measured. A name is put in one spelling as it's read, so that a refusal
 // or an equivalent can't be missed because of its case or spacing.
+import json { Json }
 import unicode
 
-pub type Credits = Decimal(2) where 0.01 <= it <= 100
+pub type Amount = Decimal(2)
+
+// What one course is worth.
+pub type Credits = Amount where 0.01 <= it <= 100
 
 pub type Title = Text where 1 <= it.char_count() <= 200
 
@@ -20,6 +24,27 @@ pub Code is FromText {
     Code { spelling: try capitalized(words(text.replace("-", " ")).join(""), 30) }
   }
 }
+
+// A college's name, in capitals and with one space between its words.
+pub type College { spelling: Text }
+
+pub College is Shown {
+  fn text(self) -> Text { @spelling }
+}
+
+pub College is FromText {
+  misfit = "must be a college's name of 1 to 100 characters"
+
+  fn read(text: Str) -> College? {
+    College { spelling: try capitalized(words(text).join(" "), 100) }
+  }
+}
+
+// A course at another college. The university's own are known by their codes alone.
+pub data Course is Json { college: College, code: Code }
+
+// A course that an applicant really took, as opposed to a copy of it on a later transcript.
+pub data Class is Json { id: Int, course: Course, credits: Credits }
 
 fn words(text: Str) -> List<Text> {
   var spaced = ""

@@ -1,0 +1,33 @@
+// Short ways to write courses and equivalents. A name that begins with U is in the catalog.
+import ./courses { Class, Code, College, Course, Credits }
+import ./trails { Equivalent, Refusal }
+
+pub fn code(name: Str) -> Code { Code.read(name) else panic("a test's code is valid") }
+
+pub fn course(name: Str) -> Course {
+  Course { college: College.read("Elm") else panic("that's a name"), code: code(name) }
+}
+
+pub fn class(id: Int, name: Str, credits: Credits = 3) -> Class {
+  Class { id, course: course(name), credits }
+}
+
+// Reads "A>B" or "A+B>C".
+pub fn equivalent(text: Str, id: Int = 0) -> Frozen<Equivalent> {
+  (sources, some(to)) = text.cut('>') else panic("an equivalent has a target")
+  (first, second) = sources.cut('+')
+  Frozen.of(Equivalent {
+    id,
+    first: course(first),
+    second: second.map(name => course(name)),
+    to: if to.starts_with("U") { :catalog(code(to)) } else { :course(course(to)) },
+  })
+}
+
+// Reads a list such as "A>U1 B>U2".
+pub fn refusals(text: Str) -> Set<Refusal> {
+  Set.of(text.words().map(word => {
+    (from, some(to)) = word.cut('>') else panic("a refusal has a target")
+    Refusal { course: course(from), catalog: code(to) }
+  }))
+}

@@ -1,0 +1,89 @@
+// A trail leads from original classes, through equivalents, to another course. It can only be built
+// here, one equivalent at a time, so the claims on the type hold of every trail in the program.
+import json { Json }
+import ./courses { Class, Code, Course }
+
+pub type Target = course(Course) | catalog(Code)
+pub Target is Json
+
+// Admissions accept `first`, together with `second` if there is one, as `to`.
+pub data Equivalent { id: Int, first: Course, second: Course?, to: Target }
+
+// Faculty have ruled that `course` doesn't count toward this catalog course.
+pub data Refusal { course: Course, catalog: Code }
+
+pub type Trail {
+  pub readonly classes: List<Class>,
+  pub readonly steps: List<Frozen<Equivalent>>,
+  pub readonly end: Target,
+  pub readonly length: Int,  // The most equivalents that any one class passes through.
+}
+  // Each step has all of the courses that it needs, from the classes or from earlier steps.
+  claim every at, step in @steps { has_all_it_needs(step, @classes, @steps[..at]) }
+
+  // Each pair brings in one more class, so one class never stands for both halves.
+  claim @classes.size == 1 + @steps.count(step => step.second is not none)
+  claim @classes.all_distinct(class => class.id)
+
+  // No class is carried along unused.
+  claim every class in @classes {
+    @steps.is_empty()
+      or any step in @steps { step.first == class.course or step.second == class.course }
+  }
+
+  claim match @steps.last() {
+    some(step) => step.to == @end
+    none => @end is :course(course) and course == @classes[0].course
+  }
+
+spec fn has_all_it_needs(
+  step: Equivalent,
+  classes: [Class],
+  earlier: [Frozen<Equivalent>],
+) -> Bool {
+  supplies(classes, earlier, step.first)
+    and if step.second is some(second) { supplies(classes, earlier, second) }
+}
+
+spec fn supplies(classes: [Class], steps: [Frozen<Equivalent>], course: Course) -> Bool {
+  (any class in classes { class.course == course })
+    or (any step in steps { step.to is :course(reached) and reached == course })
+}
+
+pub fn Trail.start(class: Class) -> Trail {
+  Trail { classes: [class], steps: [], end: :course(class.course), length: 0 }
+}
+
+// Returns none unless `step` needs just the course that this trail ends at.
+pub fn Trail.follow(self, step: Frozen<Equivalent>) -> Trail? {
+  if step.second is not none or not @ends_at(step.first) { return none }
+  Trail { classes: @classes, steps: @steps + [step], end: step.to, length: @length + 1 }
+}
+
+// Returns none unless `step` needs the two courses that these trails end at, and they share no
+// class.
+pub fn Trail.join(self, other: Trail, step: Frozen<Equivalent>) -> Trail? {
+  if not @ends_at(step.first) or not other.ends_at(try step.second) { return none }
+  if @classes.any(class => other.spends(class.id)) { return none }
+
+  Trail {
+    classes: @classes + other.classes,
+    steps: @steps + other.steps + [step],
+    end: step.to,
+    length: max(@length, other.length) + 1,
+  }
+}
+
+fn Trail.ends_at(self, course: Course) -> Bool { @end is :course(end) and end == course }
+
+pub fn Trail.spends(self, class_id: Int) -> Bool { @classes.any(class => class.id == class_id) }
+
+pub fn Trail.class_ids(self) -> List<Int> { @classes.map(class => class.id).sorted() }
+
+// Whether faculty have refused `catalog` to any course that the trail starts at or passes through.
+pub fn Trail.is_refused(self, catalog: Code, refusals: Set<Refusal>) -> Bool {
+  @steps.any(step => {
+    refusals.has(Refusal { course: step.first, catalog })
+      or (step.second is some(course) and refusals.has(Refusal { course, catalog }))
+  })
+}
