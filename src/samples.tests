@@ -1,5 +1,6 @@
 // Short ways to write courses and equivalents. A name that begins with U is in the catalog.
 import ./courses { Class, Code, College, Course, Credits }
+import ./search { Rules }
 import ./trails { Equivalent, Refusal }
 
 pub fn code(name: Str) -> Code { Code.read(name) else panic("a test's code is valid") }
@@ -30,4 +31,17 @@ pub fn refusals(text: Str) -> Set<Refusal> {
     (from, some(to)) = word.cut('>') else panic("a refusal has a target")
     Refusal { course: course(from), catalog: code(to) }
   }))
+}
+
+// Each name is a class of three credits, and the ids count from 1.
+pub fn classes(names: Str) -> List<Class> {
+  var all = List<Class>()
+  for name in names.words() { all.push(class(all.size + 1, name)) }
+  all
+}
+
+pub fn rules(equivalents: Str, refused: Str = "") -> Rules {
+  var all = List<Frozen<Equivalent>>()
+  for text in equivalents.words() { all.push(equivalent(text, all.size + 1)) }
+  Rules { equivalents: all, refusals: refusals(refused) }
 }

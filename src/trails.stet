@@ -50,6 +50,12 @@ spec fn supplies(classes: [Class], steps: [Frozen<Equivalent>], course: Course) 
     or (any step in steps { step.to is :course(reached) and reached == course })
 }
 
+// The trail makes up no class and no equivalent.
+pub spec fn is_drawn_from(trail: Trail, classes: [Class], table: [Frozen<Equivalent>]) -> Bool {
+  (every class in trail.classes { classes.has(class) })
+    and (every step in trail.steps { table.has(step) })
+}
+
 pub fn Trail.start(class: Class) -> Trail {
   Trail { classes: [class], steps: [], end: :course(class.course), length: 0 }
 }
