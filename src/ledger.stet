@@ -1,0 +1,73 @@
+// What a trail is worth, and the ledger that spends original classes on catalog courses.
+import ./courses { Amount, Class, Code, Credits }
+import ./trails { Trail }
+
+// A trail that reaches the catalog, and what it would earn there.
+pub type Offer {
+  pub readonly catalog: Code,
+  pub readonly credits: Amount,
+  pub readonly trail: Trail,
+}
+  claim @trail.end is :catalog(code) and code == @catalog
+  claim 0 < @credits <= @trail.classes.sum(class => class.credits)
+
+// Returns none if the trail ends at another college's course.
+pub fn Offer.of(trail: Trail, catalog: Map<Code, Credits>) -> Offer? {
+  claim (result is not none) == (trail.end is :catalog(_))
+  claim if result is some(offer) {
+    offer.trail == trail
+      and offer.credits == min(trail.classes.sum(class => class.credits), catalog[offer.catalog])
+  }
+
+  :catalog(code) = trail.end else return none
+  listed = catalog.get(code) else panic("an equivalent only names a course that's in the catalog")
+  earned: Amount = trail.classes.sum(class => class.credits)
+  Offer { catalog: code, credits: min(earned, listed), trail }
+}
+
+pub type Ledger { pub readonly awards: List<Offer> = [], spent: List<Class> = [] }
+  claim @spent == spent_on(@awards)
+  claim @spent.all_distinct(class => class.id)
+  claim @awards.all_distinct(award => award.catalog)
+  claim @awards.sum(award => award.credits) <= @spent.sum(class => class.credits)
+
+pub spec fn spent_on(awards: [Offer]) -> [Class] { awards.flat_map(award => award.trail.classes) }
+
+pub fn Ledger.new() -> Ledger { Ledger {} }
+
+pub fn Ledger.has_awarded(self, catalog: Code) -> Bool {
+  @awards.any(award => award.catalog == catalog)
+}
+
+pub fn Ledger.can_grant(self, offer: Offer) -> Bool {
+  not @has_awarded(offer.catalog) and not @spent.any(class => offer.trail.spends(class.id))
+}
+
+// Does nothing if the offer's course has been awarded, or one of its classes has been spent.
+pub fn Ledger.grant(edit self, offer: Offer) {
+  claim @awards == if (old self).can_grant(offer) { old @awards + [offer] } else { old @awards }
+
+  if not @can_grant(offer) { return }
+  @awards.push(offer)
+  @spent.extend(offer.trail.classes)
+}
+
+// Awards that are made from some classes never add up to more than those classes earned.
+pub proof fn never_exceeds(ledger: Ledger, classes: [Class]) {
+  require every award in ledger.awards {
+    every class in award.trail.classes { classes.has(class) }
+  }
+
+  claim ledger.awards.sum(award => award.credits) <= classes.sum(class => class.credits)
+
+  part_is_worth_no_more(ledger.spent, classes)
+}
+
+proof fn part_is_worth_no_more(part: [Class], whole: [Class]) {
+  require part.all_distinct(class => class.id), every class in part { whole.has(class) }
+  claim part.sum(class => class.credits) <= whole.sum(class => class.credits)
+
+  last = part.last() else return
+  at = whole.find(last) else return
+  part_is_worth_no_more(part[..part.size - 1], whole.without(at))
+}
