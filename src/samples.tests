@@ -43,5 +43,6 @@ pub fn classes(names: Str) -> List<Class> {
 pub fn rules(equivalents: Str, refused: Str = "") -> Rules {
   var all = List<Frozen<Equivalent>>()
   for text in equivalents.words() { all.push(equivalent(text, all.size + 1)) }
-  Rules { equivalents: all, refusals: refusals(refused) }
+  catalog = Map.of(["U1", "U2", "U3"], name => (code(name), Credits(4)))
+  Rules { catalog, equivalents: all, refusals: refusals(refused) }
 }

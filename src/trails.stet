@@ -86,8 +86,18 @@ pub fn Trail.spends(self, class_id: Int) -> Bool { @classes.any(class => class.i
 
 pub fn Trail.class_ids(self) -> List<Int> { @classes.map(class => class.id).sorted() }
 
-// Whether faculty have refused `catalog` to any course that the trail starts at or passes through.
+// Faculty haven't refused `catalog` to any course that the trail starts at or passes through.
+pub spec fn avoids_refusals(trail: Trail, catalog: Code, refusals: Set<Refusal>) -> Bool {
+  (every class in trail.classes { not refusals.has(Refusal { course: class.course, catalog }) })
+    and (every step in trail.steps {
+      not refusals.has(Refusal { course: step.first, catalog })
+        and if step.second is some(course) { not refusals.has(Refusal { course, catalog }) }
+    })
+}
+
 pub fn Trail.is_refused(self, catalog: Code, refusals: Set<Refusal>) -> Bool {
+  claim if @end is :catalog(_) { result == not avoids_refusals(self, catalog, refusals) }
+
   @steps.any(step => {
     refusals.has(Refusal { course: step.first, catalog })
       or (step.second is some(course) and refusals.has(Refusal { course, catalog }))

@@ -1,0 +1,121 @@
+// Decides which trails are awarded, and which are referred to faculty.
+import json { Json }
+import ./courses { Class, Code, Credits }
+import ./ledger { Ledger, Offer, spent_on }
+import ./search { Budget, Found, Rules }
+import ./trails { Trail, avoids_refusals, is_drawn_from }
+
+// A trail of more equivalents than this is long.
+const max_short_length = 3
+
+pub type Reason = conflicting | long | unfinished
+pub Reason is Json
+
+pub data Referral { offer: Offer, reason: Reason }
+
+pub data Assessment {
+  awards: List<Offer>,
+  referrals: List<Referral>,
+  // All that was considered, with the best offer first.
+  allowed: List<Offer>,
+  refused: List<Offer>,
+  found: Found,
+}
+
+pub fn assess(classes: [Class], rules: Rules, budget: Budget = Budget {}) -> Assessment {
+  // An original class is spent at most once, and a catalog course is awarded at most once.
+  claim spent_on(result.awards).all_distinct(class => class.id)
+  claim result.awards.all_distinct(award => award.catalog)
+
+  // The credits awarded never exceed those originally earned. Offer says the same of each award.
+  claim result.awards.sum(award => award.credits) <= classes.sum(class => class.credits)
+
+  // Only the applicant's classes and the staff's equivalents are used. Trail says that they join
+  // up, and that a pair has both of its courses.
+  claim every award in result.awards { is_drawn_from(award.trail, classes, rules.equivalents) }
+
+  // No chain gets around a refusal, of an original class or of any course along the way.
+  claim every award in result.awards { avoids_refusals(award.trail, award.catalog, rules.refusals) }
+
+  // A long trail earns nothing.
+  claim every award in result.awards { award.trail.length <= 3 }
+
+  found = search.find_trails(classes, rules, budget)
+  offers = ranked_offers(found.trails, rules.catalog)
+  prove every offer in offers { is_drawn_from(offer.trail, classes, rules.equivalents) }
+  allowed = offers.filter(offer => not offer.trail.is_refused(offer.catalog, rules.refusals))
+  refused = offers.filter(offer => offer.trail.is_refused(offer.catalog, rules.refusals))
+
+  // A conflict can only be ruled out if every short trail was found.
+  has_all_short = not (found.stopped_at is some(length) and length < max_short_length)
+  (granted, referrals) = settle(allowed, has_all_short)
+  proof ledger.never_exceeds(granted, classes)
+  Assessment { awards: granted.awards, referrals, allowed, refused, found }
+}
+
+fn ranked_offers(found: [Trail], catalog: Map<Code, Credits>) -> List<Offer> {
+  claim every offer in result { found.has(offer.trail) }
+
+  found.filter_map(trail => Offer.of(trail, catalog)).sorted_by(rank)
+}
+
+// The most credits come first, then the fewest classes, the shortest trail and the first entered.
+fn rank(offer: Offer) -> (Int, Int, Int, List<Int>) {
+  (-offer.credits.units, offer.trail.classes.size, offer.trail.length, offer.trail.class_ids())
+}
+
+fn is_short(offer: Offer) -> Bool { offer.trail.length <= max_short_length }
+
+// `offers` has the best first.
+fn settle(offers: [Offer], has_all_short: Bool) -> (Ledger, List<Referral>) {
+  claim every award in result.0.awards { offers.has(award) and is_short(award) }
+
+  var granted = Ledger()
+  short = offers.filter(is_short)
+  contested = contested_classes(short)
+
+  var referrals = List<Referral>()
+  for offer in short {
+    if offer.trail.classes.any(class => contested.has(class.id)) {
+      referrals.push(Referral { offer, reason: :conflicting })
+    } else if has_all_short {
+      granted.grant(offer)
+    } else {
+      referrals.push(Referral { offer, reason: :unfinished })
+    }
+  }
+
+  for offer in offers {
+    if not is_short(offer) and granted.can_grant(offer) {
+      referrals.push(Referral { offer, reason: :long })
+    }
+  }
+
+  (granted, without_repeats(referrals))
+}
+
+// The ids of the classes that these offers would spend on more than one catalog course.
+fn contested_classes(offers: [Offer]) -> Set<Int> {
+  var wanted_for = Map<Int, Code>(), contested = Set<Int>()
+  for offer in offers {
+    for class in offer.trail.classes {
+      if wanted_for.get_or_insert(class.id, offer.catalog) != offer.catalog {
+        contested.add(class.id)
+      }
+    }
+  }
+
+  contested
+}
+
+// Faculty only need to see the first way from each class to each catalog course.
+fn without_repeats(referrals: [Referral]) -> List<Referral> {
+  var shown = Set<(Int, Code)>(), kept = List<Referral>()
+  for referral in referrals {
+    ways = referral.offer.trail.classes.map(class => (class.id, referral.offer.catalog))
+    if ways.any(way => not shown.has(way)) { kept.push(referral) }
+    shown.extend(ways)
+  }
+
+  kept
+}

@@ -1,0 +1,54 @@
+import ./samples { class, classes, rules }
+
+fn describe(offer: Offer) -> Text { "{offer.catalog}={offer.credits} {offer.trail.class_ids()}" }
+
+// Lists the awards, and then the referrals. Each catalog course lists four credits.
+fn summary(assessment: Assessment) -> Text {
+  referrals = assessment.referrals.map(each => "{each.reason.name} {describe(each.offer)}")
+  (assessment.awards.map(describe) + referrals).join("; ")
+}
+
+fn outcome(names: Str, equivalents: Str, refused: Str = "") -> Text {
+  summary(assess(classes(names), rules(equivalents, refused)))
+}
+
+test outcome {
+  "", "A>U1", ""                     => ""
+  "A", "A>B B>C C>U1", ""            => "U1=3.00 [1]"
+
+  // A pair needs both, and is preferred when it earns more.
+  "A", "A+B>U1", ""                  => ""
+  "A B", "A+B>U1", ""                => "U1=4.00 [1, 2]"
+  "A B", "A>U1 A+B>U1", ""           => "U1=4.00 [1, 2]"
+
+  // A refusal stops every way to its course, and nothing else.
+  "A", "A>U1", "A>U1"                => ""
+  "A", "A>B B>U1", "A>U1"            => ""
+  "A", "A>B B>U1", "B>U1"            => ""
+  "A B", "A+B>C C>U1", "B>U1"        => ""
+  "A", "A>B B>U1 A>C C>U1", "B>U1"   => "U1=3.00 [1]"
+  "A", "A>U1 A>B B>U2", "A>U1"       => "U2=3.00 [1]"
+
+  // A long trail is referred, unless a short one has spent its class or awarded its course.
+  "A", "A>B B>C C>D D>U1", ""        => "long U1=3.00 [1]"
+  "A", "A>B B>C C>D D>U1", "A>U1"    => ""
+  "A", "A>B B>C C>D D>U1 A>U2", ""   => "U2=3.00 [1]"
+  "A E", "A>B B>C C>D D>U1 E>U1", "" => "U1=3.00 [2]"
+
+  // Two ways to one course agree, and ways to two courses conflict.
+  "A", "A>U1 A>B B>U1", ""           => "U1=3.00 [1]"
+  "B A", "A>U1 B>U1", ""             => "U1=3.00 [1]"
+  "A", "A>U1 A>B B>U2", ""           => "conflicting U1=3.00 [1]; conflicting U2=3.00 [1]"
+  "A B", "A>U1 A+B>U2", ""           => "conflicting U2=4.00 [1, 2]; conflicting U1=3.00 [1]"
+}
+
+test "a second class isn't spent if the first earns the whole course" {
+  taken = [class(1, "A", 4), class(2, "B", 1)]
+  expect summary(assess(taken, rules("A+B>U1 A>U1"))) == "U1=4.00 [1]"
+}
+
+test "nothing is awarded unless every short trail was found" {
+  table = rules("A>U1 A>B B>C C>D D>E E>U2")
+  expect summary(assess(classes("A"), table, Budget { tries: 3 })) == "unfinished U1=3.00 [1]"
+  expect summary(assess(classes("A"), table, Budget { tries: 4 })) == "U1=3.00 [1]"
+}
