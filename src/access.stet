@@ -1,22 +1,25 @@
 // Who is calling, and which rows they may reach. A statement takes each table from one of these
 // functions, and the library adds the owner's condition, so a handler can't forget it.
 
+import error
 import json { Json }
 import keys
 import sql { Row }
 import server/auth
 import server/http { Staff }
 import server/tables
+import server/verbs { NoDatabase }
 import ./courses { Code, Credits }
 
 // ## Callers
 
-// In order of rank, since the library knows a role by its number.
-pub type Role = member | staff
+// The library knows a role by its number, and counts those from `faculty` on as staff. An account's
+// role never changes.
+pub type Role = applicant | faculty | admissions | admin
 pub Role is Json
 pub Role is Row
 
-// The first migration adds this account, which is staff.
+// The first migration adds this account, which is the admin.
 const admin_id: Str = "1"
 
 data TokenOwner is Row { id: Int, role: Role }
@@ -28,13 +31,41 @@ pub fn sign_in(request: http.SignInRequest, admin_token: keys.Key) -> auth.SignI
   }
 
   if proof is not none {
-    return auth.by_proof_lookup(proof, _ => :found(copy admin_id, Int(Role.staff)))
+    return auth.by_proof_lookup(proof, _ => :found(copy admin_id, Int(Role.admin)))
   }
 
   auth.by_hash(request.bearer(), hash => {
     owner = Accounts.whole().find_by_token<TokenOwner>("token_hash", hash) else return :unknown
     :found("{owner.id}", Int(owner.role))
   })
+}
+
+// The roles aren't ranks. For instance, admissions mustn't be able to lift what faculty have
+// refused.
+fn require_role(actual: Int, needed: Role) {
+  if actual != Int(needed) { fail error.forbidden() }
+}
+
+pub check Admin { staff: Staff<Text> }
+
+pub Admin is verbs.Caller<Text> {
+  checks = ["admin"]
+
+  fn admit(take by: Staff<Text>, _given: (), edit _tx: NoDatabase) -> Admin {
+    require_role(by.role, :admin)
+    Admin { staff: by }
+  }
+}
+
+pub check Admissions { staff: Staff<Text> }
+
+pub Admissions is verbs.Caller<Text> {
+  checks = ["admissions"]
+
+  fn admit(take by: Staff<Text>, _given: (), edit _tx: NoDatabase) -> Admissions {
+    require_role(by.role, :admissions)
+    Admissions { staff: by }
+  }
 }
 
 // ## Tables
@@ -46,8 +77,8 @@ Accounts is tables.OfMember {
   member_column = "id"
 }
 
-pub fn accounts_for_staff(staff: Staff<Text>) -> sql.Writable<Accounts, sql.Everyone> {
-  Accounts.whole().for_staff(staff)
+pub fn accounts_to_edit(admin: Admin) -> sql.Writable<Accounts, sql.Everyone> {
+  Accounts.whole().for_staff(admin.staff)
 }
 
 pub type Catalog {}
@@ -60,6 +91,6 @@ Catalog is tables.Unowned {
 
 pub fn catalog() -> sql.Rows<CatalogEntry> { Catalog.readable() }
 
-pub fn catalog_to_edit(staff: Staff<Text>) -> sql.Writable<Catalog, sql.Everyone> {
-  Catalog.whole().for_staff(staff)
+pub fn catalog_to_edit(admissions: Admissions) -> sql.Writable<Catalog, sql.Everyone> {
+  Catalog.whole().for_staff(admissions.staff)
 }

@@ -1,10 +1,10 @@
 // The university's own courses, which every trail has to end at.
 import json { Json }
 import server/db { Page, Tx }
-import server/http { SignedIn, Staff }
+import server/http { SignedIn }
 import server/owned
 import server/verbs { Verbs }
-import ./access { CatalogEntry }
+import ./access { Admissions, CatalogEntry }
 import ./courses { Code, Credits, Title }
 
 pub fn add_routes(edit router: http.Router<Text>) {
@@ -18,9 +18,9 @@ fn list_courses(_: SignedIn<Text>, paging: owned.Wanted<100>) -> Page<CatalogEnt
 
 data Details is Json { title: Title, credits: Credits }
 
-fn put_course(staff: Staff<Text>, edit tx: Tx, code: Code, details: Details) {
+fn put_course(admissions: Admissions, edit tx: Tx, code: Code, details: Details) {
   tx.execute("""
-    insert into {access.catalog_to_edit(staff)} (code, title, credits)
+    insert into {access.catalog_to_edit(admissions)} (code, title, credits)
     values ({code}, {details.title}, {details.credits})
     on conflict (code) do update set title = excluded.title, credits = excluded.credits
     """)

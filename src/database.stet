@@ -1,6 +1,11 @@
 // The tables. `stet test` checks every statement in the program against them.
+import json { Json }
+import sql { Row }
 import server/db
 import server/idempotency_sql
+
+// The reply to a request that adds a row.
+pub data Added is Json, Row { id: Int }
 
 pub type Migrations {}
 
@@ -19,9 +24,9 @@ pub Migrations is db.Schema {
         create table account (
           id bigserial primary key,
           name text not null,
-          role text not null,
+          role text not null check (role in ('applicant', 'faculty', 'admissions', 'admin')),
           token_hash bytea unique);
-        insert into account (name, role) values ('admin', 'staff')
+        insert into account (name, role) values ('admin', 'admin')
         """,
     ),
     db.step(

@@ -21,16 +21,21 @@ fn with_token(name: Str, token: Str) -> TestClient {
 
 fn admin() -> TestClient { with_token("admin", admin_token) }
 
-fn add_member(name: Str) -> TestClient {
-  body = json.object().text("name", name).text("role", "member").finish()
-  id = admin().post("/accounts", body).int_at("id")
+fn add_account(name: Str, role: Role) -> Int {
+  admin().post("/accounts", json.object().put("name", name).put("role", role).finish()).int_at("id")
+}
+
+fn sign_in(name: Str, id: Int) -> TestClient {
   with_token(name, admin().post("/accounts/{id}/token", "").text_at("token"))
 }
 
-test "only staff hand out tokens, and a new token ends the last one" {
+fn join(name: Str, role: Role) -> TestClient { sign_in(name, add_account(name, role)) }
+
+test "only the admin hands out tokens, and a new token ends the last one" {
   with_server(() => {
-    ann = add_member("ann")
+    ann = join("ann", each(Role.applicant, :faculty, :admissions))
     expect ann.get("/catalog").status() == 200 and anonymous().get("/catalog").status() == 401
+    expect ann.post("/accounts", `{"name":"bo","role":"faculty"}`).status() == 403
     expect ann.post("/accounts/2/token", "").status() == 403
     expect admin().post("/accounts/2/token", "").status() == 201
     expect ann.get("/catalog").status() == 401
@@ -39,10 +44,19 @@ test "only staff hand out tokens, and a new token ends the last one" {
 
 test "a catalog course is added, and then changed under any spelling of its code" {
   with_server(() => {
-    expect admin().put("/catalog/MATH101", `{"title":"Calculus","credits":3}`).status() == 204
-    expect admin().put("/catalog/math-101", `{"title":"Calculus I","credits":4.5}`).status() == 204
-    expect admin().put("/catalog/MATH101", `{"title":"Calculus","credits":0}`).status() == 400
-    expect admin().get("/catalog").json_at("items")
+    office = join("office", :admissions)
+    expect office.put("/catalog/MATH101", `{"title":"Calculus","credits":3}`).status() == 204
+    expect office.put("/catalog/math-101", `{"title":"Calculus I","credits":4.5}`).status() == 204
+    expect office.put("/catalog/MATH101", `{"title":"Calculus","credits":0}`).status() == 400
+    expect office.get("/catalog").json_at("items")
       == `[{"code":"MATH101","title":"Calculus I","credits":4.50}]`
+  })
+}
+
+test "only admissions change the catalog" {
+  with_server(() => {
+    for role in [Role.applicant, :faculty, :admin] {
+      expect join("ann", role).put("/catalog/U1", `{"title":"Art","credits":3}`).status() == 403
+    }
   })
 }
