@@ -9,7 +9,7 @@ import server/auth
 import server/http { Staff }
 import server/tables
 import server/verbs { NoDatabase }
-import ./courses { Code, Credits }
+import ./courses { Code, College, Credits }
 
 // ## Callers
 
@@ -93,4 +93,28 @@ pub fn catalog() -> sql.Rows<CatalogEntry> { Catalog.readable() }
 
 pub fn catalog_to_edit(admissions: Admissions) -> sql.Writable<Catalog, sql.Everyone> {
   Catalog.whole().for_staff(admissions.staff)
+}
+
+pub type Equivalents {}
+
+pub data EquivalentRow is Row {
+  id: Int,
+  first_college: College,
+  first_code: Code,
+  second_college: College?,
+  second_code: Code?,
+  to_college: College?,
+  to_code: Code?,
+  to_catalog: Code?,
+}
+
+Equivalents is tables.Unowned {
+  name = "equivalent"
+  Public = EquivalentRow
+}
+
+pub fn equivalents() -> sql.Rows<EquivalentRow> { Equivalents.readable() }
+
+pub fn equivalents_to_edit(admissions: Admissions) -> sql.Writable<Equivalents, sql.Everyone> {
+  Equivalents.whole().for_staff(admissions.staff)
 }

@@ -1,4 +1,5 @@
 // The university's own courses, which every trail has to end at.
+import error
 import json { Json }
 import server/db { Page, Tx }
 import server/http { SignedIn }
@@ -10,6 +11,7 @@ import ./courses { Code, Credits, Title }
 pub fn add_routes(edit router: http.Router<Text>) {
   router.read("GET /catalog", list_courses)
   router.change("PUT /catalog/:code", put_course)
+  router.change("DELETE /catalog/:code", remove_course)
 }
 
 fn list_courses(_: SignedIn<Text>, paging: owned.Wanted<100>) -> Page<CatalogEntry> {
@@ -24,4 +26,15 @@ fn put_course(admissions: Admissions, edit tx: Tx, code: Code, details: Details)
     values ({code}, {details.title}, {details.credits})
     on conflict (code) do update set title = excluded.title, credits = excluded.credits
     """)
+}
+
+// A foreign key refuses this with 409 while anything names the course.
+fn remove_course(admissions: Admissions, edit tx: Tx, code: Code) {
+  tx.must_change("delete from {access.catalog_to_edit(admissions)} where code = {code}")
+}
+
+pub fn require_listed(edit tx: Tx, code: Code) {
+  if tx.one<Code>("select code from {access.catalog()} where code = {code}") is none {
+    fail error.new(422, "That course isn't in the catalog.", code: "not_in_catalog")
+  }
 }

@@ -38,5 +38,30 @@ pub Migrations is db.Schema {
           credits numeric(5, 2) not null check (credits between 0.01 and 100))
         """,
     ),
+    db.step(
+      "create_equivalent",
+      """
+        create table equivalent (
+          id bigserial primary key,
+          first_college text not null,
+          first_code text not null,
+          second_college text,
+          second_code text,
+          to_college text,
+          to_code text,
+          to_catalog text references catalog_course,
+          check ((second_college is null) = (second_code is null)),
+          check ((to_college is null) = (to_code is null)),
+          check ((to_college is null) <> (to_catalog is null)));
+        -- A pair is the same in either order. Inside an array, nulls count as equal.
+        create unique index equivalent_once on equivalent (
+          least(array[first_college, first_code], array[second_college, second_code]),
+          greatest(array[first_college, first_code], array[second_college, second_code]),
+          (array[to_college, to_code, to_catalog]));
+        create index equivalent_by_first on equivalent (first_college, first_code);
+        create index equivalent_by_second on equivalent (second_college, second_code);
+        create index equivalent_by_catalog on equivalent (to_catalog)
+        """,
+    ),
   ]
 }

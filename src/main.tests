@@ -2,8 +2,9 @@
 import json
 import keys { FakeKeys }
 import server/db { Schema }
-import server/scenarios { TestClient, anonymous, as_user }
+import server/scenarios { Reply, TestClient, anonymous, as_user }
 import server/test_db
+import ./samples
 
 with scenarios
 
@@ -58,5 +59,47 @@ test "only admissions change the catalog" {
     for role in [Role.applicant, :faculty, :admin] {
       expect join("ann", role).put("/catalog/U1", `{"title":"Art","credits":3}`).status() == 403
     }
+  })
+}
+
+// Returns someone in admissions, who has listed U1 and U2 at four credits each.
+fn open_office() -> TestClient {
+  office = join("office", :admissions)
+  for code in ["U1", "U2"] {
+    expect office.put("/catalog/{code}", `{"title":"Art","credits":4}`).status() == 204
+  }
+
+  office
+}
+
+// Takes an equivalent as samples.tests writes it, such as "A+B>U1".
+fn accept(office: TestClient, text: Str) -> Reply {
+  office.post("/equivalents", json.encode(samples.equivalent(text).value).replace(`"id":0,`, ""))
+}
+
+test "equivalents are added, listed and removed" {
+  with_server(() => {
+    office = open_office()
+    expect accept(office, "a>b").status() == 201
+    id = accept(office, "B+C>U1").int_at("id")
+    listed = office.get("/equivalents")
+    expect listed.json_at("items.0.to") == `{"course":{"college":"ELM","code":"B"}}`
+    expect listed.json_at("items.1") == json.encode(samples.equivalent("B+C>U1", id).value)
+
+    expect office.delete("/catalog/U1").status() == 409
+    expect office.delete("/equivalents/{id}").status() == 204
+    expect office.delete("/equivalents/{id}").status() == 404
+    expect office.delete("/catalog/U1").status() == 204
+  })
+}
+
+test "an equivalent has to be new, and has to lead somewhere" {
+  with_server(() => {
+    office = open_office()
+    for text in ["A>B", "A>U1", "A+B>U1"] { expect accept(office, text).status() == 201 }
+    for text in ["A>B", "a>U1", "B+A>U1"] { expect accept(office, text).status() == 409 }
+    for text in ["A>A", "A+A>B", "A+B>B"] { expect accept(office, text).status() == 400 }
+    expect accept(office, "A>U9").status() == 422
+    expect accept(join("prof", :faculty), "C>U1").status() == 403
   })
 }

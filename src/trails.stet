@@ -7,7 +7,7 @@ pub type Target = course(Course) | catalog(Code)
 pub Target is Json
 
 // Admissions accept `first`, together with `second` if there is one, as `to`.
-pub data Equivalent { id: Int, first: Course, second: Course?, to: Target }
+pub data Equivalent is Json { id: Int, first: Course, second: Course?, to: Target }
 
 // Faculty have ruled that `course` doesn't count toward this catalog course.
 pub data Refusal { course: Course, catalog: Code }

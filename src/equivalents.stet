@@ -1,0 +1,73 @@
+// The table of accepted equivalents, which admissions keep.
+import error
+import json { Json }
+import server/db { Page, Tx }
+import server/http { Created, SignedIn }
+import server/owned
+import server/verbs { Verbs }
+import ./access { Admissions, EquivalentRow }
+import ./catalog
+import ./courses { Code, College, Course }
+import ./database { Added }
+import ./trails { Equivalent, Target }
+
+pub fn add_routes(edit router: http.Router<Text>) {
+  router.read("GET /equivalents", list_equivalents)
+  router.change("POST /equivalents", add_equivalent)
+  router.change("DELETE /equivalents/:id", remove_equivalent)
+}
+
+fn list_equivalents(_: SignedIn<Text>, paging: owned.Wanted<100>) -> Page<Equivalent> {
+  page = db.page<EquivalentRow>(access.equivalents(), "id", paging.page())
+  Page { items: page.items.map(from_row), next: page.next }
+}
+
+fn from_row(stored: EquivalentRow) -> Equivalent {
+  to: Target = match course_of(stored.to_college, stored.to_code) {
+    some(course) => :course(course)
+    none => :catalog(stored.to_catalog else panic("the table requires one target"))
+  }
+
+  Equivalent {
+    id: stored.id,
+    first: Course { college: stored.first_college, code: stored.first_code },
+    second: course_of(stored.second_college, stored.second_code),
+    to,
+  }
+}
+
+fn course_of(college: College?, code: Code?) -> Course? {
+  Course { college: try college, code: try code }
+}
+
+data NewEquivalent is Json { first: Course, second: Course? = none, to: Target }
+
+fn add_equivalent(admissions: Admissions, edit tx: Tx, new: NewEquivalent) -> Created<Added> {
+  error.check(new.second != new.first, "A pair needs two different courses.")
+  var to_course: Course? = none, to_catalog: Code? = none
+  match new.to {
+    :course(course) => {
+      error.check(course != new.first and new.second != course, "A course can't lead to itself.")
+      to_course = course
+    }
+    :catalog(code) => {
+      catalog.require_listed(edit tx, code)
+      to_catalog = code
+    }
+  }
+
+  Created(
+    tx.execute_one<Added>("""
+      insert into {access.equivalents_to_edit(admissions)}
+        (first_college, first_code, second_college, second_code, to_college, to_code, to_catalog)
+      values ({new.first.college}, {new.first.code}, {new.second?.college}, {new.second?.code},
+        {to_course?.college}, {to_course?.code}, {to_catalog})
+      on conflict do nothing returning *
+      """)
+      else fail error.conflict("That equivalent is already in the table.", code: "duplicate")
+  )
+}
+
+fn remove_equivalent(admissions: Admissions, edit tx: Tx, id: Int) {
+  tx.must_change("delete from {access.equivalents_to_edit(admissions)} where id = {id}")
+}
