@@ -68,6 +68,21 @@ pub Admissions is verbs.Caller<Text> {
   }
 }
 
+pub check Faculty { staff: Staff<Text> }
+
+pub Faculty is verbs.Caller<Text> {
+  checks = ["faculty"]
+
+  fn admit(take by: Staff<Text>, _given: (), edit _tx: NoDatabase) -> Faculty {
+    require_role(by.role, :faculty)
+    Faculty { staff: by }
+  }
+}
+
+pub fn Faculty.id(self) -> Int {
+  @staff.id.to_int() else panic("sign_in gives an account's id")
+}
+
 // ## Tables
 
 pub type Accounts {}
@@ -117,4 +132,19 @@ pub fn equivalents() -> sql.Rows<EquivalentRow> { Equivalents.readable() }
 
 pub fn equivalents_to_edit(admissions: Admissions) -> sql.Writable<Equivalents, sql.Everyone> {
   Equivalents.whole().for_staff(admissions.staff)
+}
+
+pub type Refusals {}
+
+Refusals is tables.Unowned {
+  name = "refusal"
+  mentions = ["faculty_id"]
+}
+
+pub fn refusals_in_full(staff: Staff<Text>) -> sql.Rows<Refusals> {
+  Refusals.whole().for_staff(staff).read_only()
+}
+
+pub fn refusals_to_edit(faculty: Faculty) -> sql.Writable<Refusals, sql.Everyone> {
+  Refusals.whole().for_staff(faculty.staff)
 }

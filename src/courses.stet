@@ -1,6 +1,7 @@
 // How courses are named and measured. A name is put in one spelling as it's read, so that a refusal
 // or an equivalent can't be missed because of its case or spacing.
 import json { Json }
+import sql { Row }
 import unicode
 
 pub type Amount = Decimal(2)
@@ -41,7 +42,7 @@ pub College is FromText {
 }
 
 // A course at another college. The university's own are known by their codes alone.
-pub data Course is Json { college: College, code: Code }
+pub data Course is Json, Row { college: College, code: Code }
 
 // A course that an applicant really took, as opposed to a copy of it on a later transcript.
 pub data Class is Json { id: Int, course: Course, credits: Credits }

@@ -63,5 +63,19 @@ pub Migrations is db.Schema {
         create index equivalent_by_catalog on equivalent (to_catalog)
         """,
     ),
+    db.step(
+      "create_refusal",
+      """
+        create table refusal (
+          id bigserial primary key,
+          college text not null,
+          code text not null,
+          -- This mustn't cascade, or admissions could lift a refusal by removing its course.
+          catalog text not null references catalog_course,
+          reason text not null,
+          faculty_id bigint not null references account,
+          unique (college, code, catalog))
+        """,
+    ),
   ]
 }

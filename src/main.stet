@@ -14,11 +14,13 @@ import ./accounts
 import ./catalog
 import ./database
 import ./equivalents
+import ./refusals
 
 fn add_routes(edit router: http.Router<Text>) {
   accounts.add_routes(edit router)
   catalog.add_routes(edit router)
   equivalents.add_routes(edit router)
+  refusals.add_routes(edit router)
   router.health("/healthz", () => true)
 }
 

@@ -103,3 +103,27 @@ test "an equivalent has to be new, and has to lead somewhere" {
     expect accept(join("prof", :faculty), "C>U1").status() == 403
   })
 }
+
+fn refuse(prof: TestClient, name: Str, code: Str) -> Reply {
+  body = json.object().put("course", samples.course(name)).put("catalog", code)
+  prof.post("/refusals", body.put("reason", "It has no lab.").finish())
+}
+
+test "only faculty make and lift refusals" {
+  with_server(() => {
+    (office, prof, ann) = (open_office(), join("prof", :faculty), join("ann", :applicant))
+    id = refuse(prof, "A", "U1").int_at("id")
+    expect refuse(prof, "a", "u1").status() == 409 and refuse(prof, "A", "U9").status() == 422
+    expect office.get("/refusals").text_at("items.0.reason") == "It has no lab."
+    expect ann.get("/refusals").status() == 403
+
+    for other in [office, ann, admin()] {
+      expect refuse(other, "B", "U1").status() == 403
+      expect other.delete("/refusals/{id}").status() == 403
+    }
+
+    expect office.delete("/catalog/U1").status() == 409
+    expect prof.delete("/refusals/{id}").status() == 204
+    expect prof.get("/refusals").int_at("items.size") == 0
+  })
+}
