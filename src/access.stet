@@ -6,7 +6,7 @@ import json { Json }
 import keys
 import sql { Row }
 import server/auth
-import server/http { Staff }
+import server/http { SignedIn, Staff }
 import server/tables
 import server/verbs { NoDatabase }
 import ./courses { Code, College, Credits }
@@ -83,6 +83,17 @@ pub fn Faculty.id(self) -> Int {
   @staff.id.to_int() else panic("sign_in gives an account's id")
 }
 
+pub check Applicant { caller: SignedIn<Text> }
+
+pub Applicant is verbs.Caller<Text> {
+  checks = ["applicant"]
+
+  fn admit(take by: SignedIn<Text>, _given: (), edit _tx: NoDatabase) -> Applicant {
+    require_role(by.role, :applicant)
+    Applicant { caller: by }
+  }
+}
+
 // ## Tables
 
 pub type Accounts {}
@@ -147,4 +158,15 @@ pub fn refusals_in_full(staff: Staff<Text>) -> sql.Rows<Refusals> {
 
 pub fn refusals_to_edit(faculty: Faculty) -> sql.Writable<Refusals, sql.Everyone> {
   Refusals.whole().for_staff(faculty.staff)
+}
+
+pub type Courses {}
+
+Courses is tables.OfMember {
+  name = "course"
+  member_column = "applicant_id"
+}
+
+pub fn own_courses(applicant: Applicant) -> sql.Writable<Courses> {
+  Courses.writable(applicant.caller.owner())
 }

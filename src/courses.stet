@@ -44,6 +44,9 @@ pub College is FromText {
 // A course at another college. The university's own are known by their codes alone.
 pub data Course is Json, Row { college: College, code: Code }
 
+// A course as one of an applicant's transcripts lists it.
+pub data Line is Json, Row { id: Int, course: Course, title: Text, credits: Credits }
+
 // A course that an applicant really took, as opposed to a copy of it on a later transcript.
 pub data Class is Json { id: Int, course: Course, credits: Credits }
 

@@ -77,5 +77,19 @@ pub Migrations is db.Schema {
           unique (college, code, catalog))
         """,
     ),
+    db.step(
+      "create_course",
+      """
+        create table course (
+          id bigserial primary key,
+          applicant_id bigint not null references account,
+          college text not null,
+          code text not null,
+          title text not null,
+          credits numeric(5, 2) not null check (credits between 0.01 and 100),
+          unique (applicant_id, college, code),
+          unique (applicant_id, id))
+        """,
+    ),
   ]
 }

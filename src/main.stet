@@ -15,12 +15,14 @@ import ./catalog
 import ./database
 import ./equivalents
 import ./refusals
+import ./transcripts
 
 fn add_routes(edit router: http.Router<Text>) {
   accounts.add_routes(edit router)
   catalog.add_routes(edit router)
   equivalents.add_routes(edit router)
   refusals.add_routes(edit router)
+  transcripts.add_routes(edit router)
   router.health("/healthz", () => true)
 }
 

@@ -1,6 +1,8 @@
 // These tests run the real server beside an empty database, on a simulated network and clock.
 import json
 import keys { FakeKeys }
+import sql
+import tasks
 import server/db { Schema }
 import server/scenarios { Reply, TestClient, anonymous, as_user }
 import server/test_db
@@ -125,5 +127,45 @@ test "only faculty make and lift refusals" {
     expect office.delete("/catalog/U1").status() == 409
     expect prof.delete("/refusals/{id}").status() == 204
     expect prof.get("/refusals").int_at("items.size") == 0
+  })
+}
+
+fn enter(applicant: TestClient, name: Str, credits: Int = 3) -> Reply {
+  body = json.object().put("course", samples.course(name)).put("title", "Notes of {applicant.name}")
+  applicant.post("/courses", body.put("credits", credits).finish())
+}
+
+test "an applicant enters each course once, and nobody else can remove it" {
+  with_server(() => {
+    (ann, bo) = (join("ann", :applicant), join("bo", :applicant))
+    id = enter(ann, "BIO 1").int_at("id")
+    expect enter(ann, "bio-1").status() == 409 and enter(ann, "B", 0).status() == 400
+    expect enter(admin(), "B").status() == 403
+    expect ann.get("/courses").text_at("items.0.course.code") == "BIO1"
+    expect bo.get("/courses").int_at("items.size") == 0
+    expect bo.delete("/courses/{id}").status() == 404 and enter(bo, "BIO 1").status() == 201
+    expect ann.delete("/courses/{id}").status() == 204
+  })
+}
+
+test "a retry doesn't enter a course twice, even if a reply is lost" {
+  with_server(() => {
+    ann = join("ann", :applicant).with_header("idempotency-key", "k")
+    _ = simulate(only: [:lost_reply], () => enter(ann, "A"))
+    expect enter(ann, "A").status() == 201
+    expect ann.get("/courses").int_at("items.size") == 1
+  })
+}
+
+test "of two courses sent at once for the last place, one is refused" {
+  nearly_full: Sql = """
+    insert into account (name, role) values ('ann', 'applicant');
+    insert into course (applicant_id, college, code, title, credits)
+    select 2, 'OAK', 'C' || n, 'Art', 3 from generate_series(1, 499) n
+    """
+
+  test_db.run(main, database.Migrations.steps, inserts: [nearly_full], () => {
+    ann = sign_in("ann", 2)
+    expect tasks.map_index(2, i => enter(ann, "A{i}").status()).sorted() == [201, 409]
   })
 }
