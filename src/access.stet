@@ -170,3 +170,14 @@ Courses is tables.OfMember {
 pub fn own_courses(applicant: Applicant) -> sql.Writable<Courses> {
   Courses.writable(applicant.caller.owner())
 }
+
+pub type Transfers {}
+
+Transfers is tables.OfMember {
+  name = "transfer"
+  member_column = "applicant_id"
+}
+
+pub fn own_transfers(applicant: Applicant) -> sql.Writable<Transfers> {
+  Transfers.writable(applicant.caller.owner())
+}

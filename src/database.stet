@@ -91,5 +91,18 @@ pub Migrations is db.Schema {
           unique (applicant_id, id))
         """,
     ),
+    db.step(
+      "create_transfer",
+      """
+        create table transfer (
+          id bigserial primary key,
+          applicant_id bigint not null,
+          from_course_id bigint not null,
+          to_course_id bigint not null,
+          foreign key (applicant_id, from_course_id) references course (applicant_id, id),
+          foreign key (applicant_id, to_course_id) references course (applicant_id, id) on delete cascade,
+          unique (applicant_id, from_course_id, to_course_id))
+        """,
+    ),
   ]
 }

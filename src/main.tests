@@ -169,3 +169,35 @@ test "of two courses sent at once for the last place, one is refused" {
     expect tasks.map_index(2, i => enter(ann, "A{i}").status()).sorted() == [201, 409]
   })
 }
+
+fn transfer(applicant: TestClient, from_id: Int, to_id: Int) -> Reply {
+  body = json.object().put("from_course_id", from_id).put("to_course_id", to_id).finish()
+  applicant.post("/transfers", body)
+}
+
+test "a transfer joins two of the applicant's own courses, and keeps its source in place" {
+  with_server(() => {
+    (ann, bo) = (join("ann", :applicant), join("bo", :applicant))
+    (a, b) = (enter(ann, "A").int_at("id"), enter(ann, "B").int_at("id"))
+    expect transfer(bo, a, enter(bo, "B").int_at("id")).status() == 404
+    id = transfer(ann, a, b).int_at("id")
+    expect transfer(ann, a, b).status() == 409 and transfer(ann, a, a).status() == 409
+    expect ann.delete("/courses/{a}").status() == 409
+    expect ann.delete("/transfers/{id}").status() == 204
+
+    expect transfer(ann, b, a).status() == 201 and ann.delete("/courses/{a}").status() == 204
+    expect ann.get("/transfers").int_at("items.size") == 0
+  })
+}
+
+test "transfers that are sent at once can't close a loop" {
+  with_server(() => {
+    ann = join("ann", :applicant)
+    ids = ["A", "B", "C"].map(name => enter(ann, name).int_at("id"))
+    statuses = simulate(only: [], () => {
+      tasks.map_index(3, i => transfer(ann, ids[i], ids[(i + 1) % 3]).status())
+    })
+
+    expect statuses.sorted() == [201, 201, 409]
+  })
+}

@@ -1,4 +1,5 @@
-// What an applicant enters: each course on each of their transcripts.
+// What an applicant enters: each course on each of their transcripts, and the transfers between
+// them.
 import error
 import json { Json }
 import server/db { Page, Tx }
@@ -9,13 +10,18 @@ import server/verbs { Verbs }
 import ./access { Applicant }
 import ./courses { Course, Credits, Line, Title }
 import ./database { Added }
+import ./tracing { History, Transfer }
 
 const max_courses = 500
+const max_transfers = 1_000
 
 pub fn add_routes(edit router: http.Router<Text>) {
   router.read("GET /courses", list_courses)
   router.change("POST /courses", add_course)
   router.change("DELETE /courses/:id", remove_course)
+  router.read("GET /transfers", list_transfers)
+  router.change("POST /transfers", add_transfer)
+  router.change("DELETE /transfers/:id", remove_transfer)
 }
 
 fn list_courses(applicant: Applicant, paging: owned.Wanted<500>) -> Page<Line> {
@@ -40,6 +46,43 @@ fn add_course(applicant: Applicant, edit tx: Tx, new: NewCourse) -> Created<Adde
   )
 }
 
+// A foreign key refuses this with 409 while a later line comes from the course, since that copy
+// would then pass for an original.
 fn remove_course(applicant: Applicant, edit tx: Tx, id: Int) {
   tx.must_change("delete from {access.own_courses(applicant)} where id = {id}")
+}
+
+fn list_transfers(applicant: Applicant, paging: owned.Wanted<1_000>) -> Page<Transfer> {
+  db.page<Transfer>(access.own_transfers(applicant), "id", paging.page())
+}
+
+data NewTransfer is Json { from_course_id: Int, to_course_id: Int }
+
+fn add_transfer(applicant: Applicant, edit tx: Tx, new: NewTransfer) -> Created<Added> {
+  for id in [new.from_course_id, new.to_course_id] {
+    _ = error.found(tx.find<Line>(access.own_courses(applicant), id))
+  }
+
+  transfers = access.own_transfers(applicant)
+  earlier = tx.all<Transfer>("select * from {transfers}")
+  if earlier.size >= max_transfers {
+    fail error.conflict("You can enter at most {max_transfers} transfers.", code: "quota")
+  }
+
+  if History(earlier).would_loop(new.from_course_id, new.to_course_id) {
+    fail error.conflict("A course can't have been transferred from itself.", code: "loop")
+  }
+
+  Created(
+    tx.execute_one<Added>("""
+      insert into {transfers} (from_course_id, to_course_id)
+      values ({new.from_course_id}, {new.to_course_id})
+      on conflict (applicant_id, from_course_id, to_course_id) do nothing returning *
+      """)
+      else fail error.conflict("You have already entered that transfer.", code: "duplicate")
+  )
+}
+
+fn remove_transfer(applicant: Applicant, edit tx: Tx, id: Int) {
+  tx.must_change("delete from {access.own_transfers(applicant)} where id = {id}")
 }

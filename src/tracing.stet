@@ -1,0 +1,65 @@
+// Traces each course on an applicant's transcripts back to where it was really taught.
+import json { Json }
+import sql { Row }
+import ./courses { Class, Line }
+
+// A college accepted one line, and recorded it as another. A line may have several sources, as
+// when a lecture and its lab became one course.
+pub data Transfer is Json, Row { id: Int, from_course_id: Int, to_course_id: Int }
+
+// The lines that didn't arrive by transfer. Only these are valued, at the credits that they earned.
+pub fn originals(lines: [Line], transfers: [Transfer]) -> List<Class> {
+  claim every class in result {
+    (every transfer in transfers { transfer.to_course_id != class.id })
+      and (any line in lines {
+        line.id == class.id and line.course == class.course and line.credits == class.credits
+      })
+  }
+
+  claim result.sum(class => class.credits) == earned(lines, transfers)
+
+  lines
+    .filter(line => transfers.all(transfer => transfer.to_course_id != line.id))
+    .map(line => Class { id: line.id, course: line.course, credits: line.credits })
+}
+
+pub spec fn earned(lines: [Line], transfers: [Transfer]) -> courses.Amount {
+  lines.sum(line => {
+    if transfers.any(transfer => transfer.to_course_id == line.id) { 0 } else { line.credits }
+  })
+}
+
+// The transfers, arranged to be followed backward.
+pub type History { sources: Map<Int, List<Int>> }
+
+pub fn History.new(transfers: [Transfer]) -> History {
+  var sources = Map<Int, List<Int>>()
+  for transfer in transfers {
+    sources.get_or_insert(transfer.to_course_id, []).push(transfer.from_course_id)
+  }
+
+  History { sources }
+}
+
+// The lines that this one was transferred from directly.
+pub fn History.sources_of(self, line_id: Int) -> [Int] { @sources.get(line_id) else [] }
+
+// The original classes behind a line. An original has just itself.
+pub fn History.originals_of(self, line_id: Int) -> List<Int> {
+  @lineage(line_id).filter(id => not @sources.has(id)).sorted()
+}
+
+// A line that came from itself would have no original.
+pub fn History.would_loop(self, from_id: Int, to_id: Int) -> Bool { @lineage(from_id).has(to_id) }
+
+// A line, and every line that it came from.
+fn History.lineage(self, line_id: Int) -> List<Int> {
+  var seen = Set.of([line_id]), waiting: List<Int> = [line_id]
+  while waiting.pop() is some(id) {
+    for source in @sources_of(id) {
+      if seen.add(source) { waiting.push(source) }
+    }
+  }
+
+  seen.keys()
+}
