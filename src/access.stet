@@ -10,6 +10,7 @@ import server/http { SignedIn, Staff }
 import server/tables
 import server/verbs { NoDatabase }
 import ./courses { Code, College, Credits }
+import ./trails { Refusal }
 
 // ## Callers
 
@@ -147,18 +148,14 @@ pub fn equivalents_to_edit(admissions: Admissions) -> sql.Writable<Equivalents, 
 
 pub type Refusals {}
 
-Refusals is tables.Unowned {
-  name = "refusal"
-  mentions = ["faculty_id"]
-}
+Refusals is tables.Shared { name = "refusal" }
 
-pub fn refusals_in_full(staff: Staff<Text>) -> sql.Rows<Refusals> {
-  Refusals.whole().for_staff(staff).read_only()
-}
+// Anyone's estimate may read these, which leave out who refused a course and why.
+pub fn refusals() -> sql.Rows<Refusal> { "select college, code, catalog from {Refusals.rows()}" }
 
-pub fn refusals_to_edit(faculty: Faculty) -> sql.Writable<Refusals, sql.Everyone> {
-  Refusals.whole().for_staff(faculty.staff)
-}
+pub fn refusals_in_full(_: Staff<Text>) -> sql.Rows<Refusals> { Refusals.rows().read_only() }
+
+pub fn refusals_to_edit(_: Faculty) -> sql.Writable<Refusals, sql.Everyone> { Refusals.rows() }
 
 pub type Courses {}
 
@@ -180,4 +177,12 @@ Transfers is tables.OfMember {
 
 pub fn own_transfers(applicant: Applicant) -> sql.Writable<Transfers> {
   Transfers.writable(applicant.caller.owner())
+}
+
+// One applicant's rows, to read.
+pub data Records { courses: sql.Rows<Courses>, transfers: sql.Rows<Transfers> }
+
+pub fn own_records(applicant: Applicant) -> Records {
+  owner = applicant.caller.owner()
+  Records { courses: Courses.readable(owner), transfers: Transfers.readable(owner) }
 }

@@ -38,3 +38,9 @@ pub fn require_listed(edit tx: Tx, code: Code) {
     fail error.new(422, "That course isn't in the catalog.", code: "not_in_catalog")
   }
 }
+
+pub fn credits_of(edit tx: Tx, codes: [Code]) -> Map<Code, Credits> {
+  entries =
+    tx.all<CatalogEntry>("select * from {access.catalog()} where code = any({codes}::text[])")
+  Map.of(entries, entry => (entry.code, entry.credits))
+}

@@ -74,7 +74,7 @@ pub Migrations is db.Schema {
           catalog text not null references catalog_course,
           reason text not null,
           faculty_id bigint not null references account,
-          unique (college, code, catalog))
+          unique (catalog, college, code))
         """,
     ),
     db.step(

@@ -71,3 +71,21 @@ fn add_equivalent(admissions: Admissions, edit tx: Tx, new: NewEquivalent) -> Cr
 fn remove_equivalent(admissions: Admissions, edit tx: Tx, id: Int) {
   tx.must_change("delete from {access.equivalents_to_edit(admissions)} where id = {id}")
 }
+
+// Every equivalent that a trail from these courses could use, or could use with a second course.
+pub fn reachable_from(edit tx: Tx, starts: [Course]) -> List<Frozen<Equivalent>> {
+  (colleges, codes) = (starts.map(start => start.college), starts.map(start => start.code))
+  stored = tx.all<EquivalentRow>("""
+    with recursive reached (college, code) as (
+      select * from unnest({colleges}::text[], {codes}::text[])
+      union
+      select to_college, to_code from reached join {access.equivalents()} step
+        on (college, code) in ((first_college, first_code), (second_college, second_code))
+      where to_college is not null)
+    select distinct step.* from reached join {access.equivalents()} step
+      on (college, code) in ((first_college, first_code), (second_college, second_code))
+    order by step.id
+    """)
+
+  stored.map(each => Frozen.of(from_row(each)))
+}

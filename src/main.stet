@@ -14,6 +14,7 @@ import ./accounts
 import ./catalog
 import ./database
 import ./equivalents
+import ./estimates
 import ./refusals
 import ./transcripts
 
@@ -23,6 +24,7 @@ fn add_routes(edit router: http.Router<Text>) {
   equivalents.add_routes(edit router)
   refusals.add_routes(edit router)
   transcripts.add_routes(edit router)
+  estimates.add_routes(edit router)
   router.health("/healthz", () => true)
 }
 

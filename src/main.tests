@@ -201,3 +201,42 @@ test "transfers that are sent at once can't close a loop" {
     expect statuses.sorted() == [201, 201, 409]
   })
 }
+
+fn accept_all(office: TestClient, texts: Str) {
+  for text in texts.words() { expect accept(office, text).status() == 201 }
+}
+
+test "a class on three transcripts is valued once, from where it was taught" {
+  with_server(() => {
+    (office, ann) = (open_office(), join("ann", :applicant))
+    accept_all(office, "A>B B>U1 C>U2")
+    a = enter(ann, "A", 3).int_at("id")
+    (b, c) = (enter(ann, "B", 4).int_at("id"), enter(ann, "C", 5).int_at("id"))
+    expect transfer(ann, b, c).status() == 201 and transfer(ann, a, b).status() == 201
+
+    reply = ann.get("/estimate")
+    expect reply.json_at("credits") == "3.00" and reply.int_at("awards.size") == 1
+    expect reply.text_at("awards.0.catalog") == "U1"
+    expect reply.int_at("awards.0.classes.0.id") == a
+    expect reply.json_at("awards.0.steps")
+      == json.encode([samples.equivalent("A>B", 1), samples.equivalent("B>U1", 2)])
+    expect reply.json_at("courses.2.transferred_from") == "[{b}]"
+    expect reply.json_at("courses.2.originals") == "[{a}]"
+  })
+}
+
+test "an estimate follows a pair, and a refusal stops it until that's lifted" {
+  with_server(() => {
+    (office, prof, ann) = (open_office(), join("prof", :faculty), join("ann", :applicant))
+    accept_all(office, "A>B B>A C+B>D D>U1")
+    _ = enter(ann, "A")
+    expect ann.get("/estimate").json_at("credits") == "0.00"
+    _ = enter(ann, "C")
+    expect ann.get("/estimate").json_at("credits") == "4.00"
+
+    id = refuse(prof, each("a", "B", "C", "D"), "U1").int_at("id")
+    expect ann.get("/estimate").json_at("credits") == "0.00"
+    expect prof.delete("/refusals/{id}").status() == 204
+    expect ann.get("/estimate").json_at("credits") == "4.00"
+  })
+}

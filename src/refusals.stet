@@ -10,6 +10,7 @@ import ./access { Faculty }
 import ./catalog
 import ./courses { Code, Course }
 import ./database { Added }
+import ./trails { Refusal }
 
 pub fn add_routes(edit router: http.Router<Text>) {
   router.read("GET /refusals", list_refusals)
@@ -40,4 +41,8 @@ fn refuse(faculty: Faculty, edit tx: Tx, new: NewRefusal) -> Created<Added> {
 
 fn lift(faculty: Faculty, edit tx: Tx, id: Int) {
   tx.must_change("delete from {access.refusals_to_edit(faculty)} where id = {id}")
+}
+
+pub fn of_catalog_courses(edit tx: Tx, codes: [Code]) -> Set<Refusal> {
+  Set.of(tx.all<Refusal>("select * from {access.refusals()} where catalog = any({codes}::text[])"))
 }

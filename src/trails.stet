@@ -1,6 +1,7 @@
 // A trail leads from original classes, through equivalents, to another course. It can only be built
 // here, one equivalent at a time, so the claims on the type hold of every trail in the program.
 import json { Json }
+import sql { Row }
 import ./courses { Class, Code, Course }
 
 pub type Target = course(Course) | catalog(Code)
@@ -10,7 +11,7 @@ pub Target is Json
 pub data Equivalent is Json { id: Int, first: Course, second: Course?, to: Target }
 
 // Faculty have ruled that `course` doesn't count toward this catalog course.
-pub data Refusal { course: Course, catalog: Code }
+pub data Refusal is Row { course: Course, catalog: Code }
 
 pub type Trail {
   pub readonly classes: List<Class>,

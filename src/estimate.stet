@@ -1,0 +1,72 @@
+// An applicant's estimated award, worked out from their transcripts and today's rules.
+import format
+import json { Json }
+import ./assessment { Reason }
+import ./courses { Amount, Class, Code, Line }
+import ./ledger { Offer }
+import ./search { Rules }
+import ./tracing { History, Transfer }
+import ./trails { Equivalent }
+
+// All that an estimate depends on.
+pub data Facts { lines: List<Line>, transfers: List<Transfer>, rules: Rules }
+
+pub data Estimate is Json {
+  credits: Amount,
+  awards: List<Valuation>,
+  referrals: List<Referred>,
+  courses: List<TracedLine>,
+}
+
+// A catalog course, and the trail to it. Each step comes after those that it builds on.
+pub data Valuation is Json {
+  catalog: Code,
+  credits: Amount,
+  classes: List<Class>,
+  steps: List<Frozen<Equivalent>>,
+}
+
+fn Valuation.of(offer: Offer) -> Valuation {
+  Valuation {
+    catalog: offer.catalog,
+    credits: offer.credits,
+    classes: offer.trail.classes,
+    steps: offer.trail.steps,
+  }
+}
+
+pub data Referred is Json { reason: Reason, valuation: format.Flat<Valuation> }
+
+pub data TracedLine is Json {
+  line: format.Flat<Line>,
+  transferred_from: List<Int>,
+  originals: List<Int>,
+}
+
+pub fn Estimate.of(facts: Facts) -> Estimate {
+  // The reply has just the awards that the original classes get, so the claims of `assess` cover
+  // it.
+  spec taught = tracing.originals(facts.lines, facts.transfers)
+  claim result.awards == assessment.assess(taught, facts.rules).awards.map(Valuation.of)
+
+  claim result.credits == result.awards.sum(award => award.credits)
+  claim result.credits <= tracing.earned(facts.lines, facts.transfers)
+
+  assessed = assessment.assess(tracing.originals(facts.lines, facts.transfers), facts.rules)
+  history = History(facts.transfers)
+  traced = facts.lines.map(line => TracedLine {
+    line: format.Flat(line),
+    transferred_from: history.sources_of(line.id),
+    originals: history.originals_of(line.id),
+  })
+
+  Estimate {
+    credits: assessed.awards.sum(award => award.credits),
+    awards: assessed.awards.map(Valuation.of),
+    referrals: assessed.referrals.map(referral => Referred {
+      reason: referral.reason,
+      valuation: format.Flat(Valuation.of(referral.offer)),
+    }),
+    courses: traced,
+  }
+}
