@@ -2,8 +2,9 @@
 import format
 import json { Json }
 import ./assessment { Reason }
-import ./courses { Amount, Class, Code, Line }
+import ./courses { Amount, Class, Code, Course, Line }
 import ./ledger { Offer }
+import ./outcomes { Outcome }
 import ./search { Rules }
 import ./tracing { History, Transfer }
 import ./trails { Equivalent }
@@ -14,7 +15,8 @@ pub data Facts { lines: List<Line>, transfers: List<Transfer>, rules: Rules }
 pub data Estimate is Json {
   credits: Amount,
   awards: List<Valuation>,
-  referrals: List<Referred>,
+  referrals: List<Explained<Reason>>,
+  declined: List<Explained<Outcome>>,
   courses: List<TracedLine>,
 }
 
@@ -35,12 +37,19 @@ fn Valuation.of(offer: Offer) -> Valuation {
   }
 }
 
-pub data Referred is Json { reason: Reason, valuation: format.Flat<Valuation> }
+pub data Explained<R> { reason: R, valuation: format.Flat<Valuation> }
+pub Explained<R: Json> is Json
+
+fn explained<R: Plain>(offer: Offer, reason: R) -> Explained<R> {
+  Explained { reason, valuation: format.Flat(Valuation.of(offer)) }
+}
 
 pub data TracedLine is Json {
   line: format.Flat<Line>,
   transferred_from: List<Int>,
   originals: List<Int>,
+  outcome: Outcome,
+  needs_one_of: List<Course>?,
 }
 
 pub fn Estimate.of(facts: Facts) -> Estimate {
@@ -52,21 +61,23 @@ pub fn Estimate.of(facts: Facts) -> Estimate {
   claim result.credits == result.awards.sum(award => award.credits)
   claim result.credits <= tracing.earned(facts.lines, facts.transfers)
 
-  assessed = assessment.assess(tracing.originals(facts.lines, facts.transfers), facts.rules)
+  classes = tracing.originals(facts.lines, facts.transfers)
+  assessed = assessment.assess(classes, facts.rules)
+  fates = outcomes.explain(classes, assessed, facts.rules.equivalents)
   history = History(facts.transfers)
   traced = facts.lines.map(line => TracedLine {
     line: format.Flat(line),
     transferred_from: history.sources_of(line.id),
     originals: history.originals_of(line.id),
+    outcome: fates.by_class.get(line.id) else :copy_of_original,
+    needs_one_of: fates.partners.get(line.id)?.keys(),
   })
 
   Estimate {
     credits: assessed.awards.sum(award => award.credits),
     awards: assessed.awards.map(Valuation.of),
-    referrals: assessed.referrals.map(referral => Referred {
-      reason: referral.reason,
-      valuation: format.Flat(Valuation.of(referral.offer)),
-    }),
+    referrals: assessed.referrals.map(each => explained(each.offer, each.reason)),
+    declined: fates.declined.map(each => explained(each.offer, each.outcome)),
     courses: traced,
   }
 }

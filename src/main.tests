@@ -222,6 +222,8 @@ test "a class on three transcripts is valued once, from where it was taught" {
       == json.encode([samples.equivalent("A>B", 1), samples.equivalent("B>U1", 2)])
     expect reply.json_at("courses.2.transferred_from") == "[{b}]"
     expect reply.json_at("courses.2.originals") == "[{a}]"
+    expect [0, 1, 2].map(at => reply.text_at("courses.{at}.outcome"))
+      == ["awarded", "copy_of_original", "copy_of_original"]
   })
 }
 
@@ -231,11 +233,13 @@ test "an estimate follows a pair, and a refusal stops it until that's lifted" {
     accept_all(office, "A>B B>A C+B>D D>U1")
     _ = enter(ann, "A")
     expect ann.get("/estimate").json_at("credits") == "0.00"
+    expect ann.get("/estimate").text_at("courses.0.needs_one_of.0.code") == "C"
     _ = enter(ann, "C")
     expect ann.get("/estimate").json_at("credits") == "4.00"
 
     id = refuse(prof, each("a", "B", "C", "D"), "U1").int_at("id")
     expect ann.get("/estimate").json_at("credits") == "0.00"
+    expect ann.get("/estimate").text_at("declined.0.reason") == "refused"
     expect prof.delete("/refusals/{id}").status() == 204
     expect ann.get("/estimate").json_at("credits") == "4.00"
   })

@@ -1,0 +1,35 @@
+import ./samples { classes, course, rules }
+import ./search { Budget }
+
+fn explained(names: Str, equivalents: Str, refused: Str, budget: Budget = Budget {}) -> Outcomes {
+  (taken, table) = (classes(names), rules(equivalents, refused))
+  explain(taken, assessment.assess(taken, table, budget), table.equivalents)
+}
+
+fn names_of(outcomes: Outcomes) -> Text {
+  outcomes.by_class.keys().sorted().map(id => outcomes.by_class[id].name).join(" ")
+}
+
+fn outcome(names: Str, equivalents: Str, refused: Str) -> Text {
+  names_of(explained(names, equivalents, refused))
+}
+
+test outcome {
+  "A B C", "A>U1 B>U1 C>D", ""         => "awarded already_awarded no_equivalent"
+  "A B", "A>U1 A+B>U2", ""             => "referred referred"
+  "A B", "A>U1 A>C C>D D>E E+B>U2", "" => "awarded partner_spent"
+  "A B", "A+B>U1", "A>U1"              => "refused refused"
+  "A", "A>B A>C B+C>U1", ""            => "needs_partner"
+  "A B", "A+B>C", ""                   => "no_equivalent no_equivalent"
+}
+
+test "a class that earns nothing is shown its best trail, or the course that it lacks" {
+  outcomes = explained("A C", "A>B B>U1 C>D E+D>U2 A+F>U3", "A>U1")
+  expect outcomes.declined.map(each => each.offer.trail.steps.map(step => step.id)) == [[1, 2]]
+  expect outcomes.partners.keys() == [2] and outcomes.partners[2].keys() == [course("E")]
+}
+
+test "a class isn't turned down by a search that didn't finish" {
+  outcomes = explained("A B", "A>U1 B>C C>D D>E E>F F>U2", "", Budget { tries: 4 })
+  expect names_of(outcomes) == "awarded unfinished"
+}
