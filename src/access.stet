@@ -108,6 +108,12 @@ pub fn accounts_to_edit(admin: Admin) -> sql.Writable<Accounts, sql.Everyone> {
   Accounts.whole().for_staff(admin.staff)
 }
 
+pub data Person is Json, Row { id: Int, name: Text }
+
+pub fn applicants(staff: Staff<Text>) -> sql.Rows<Person> {
+  "select id, name from {Accounts.whole().for_staff(staff)} where role = 'applicant'"
+}
+
 pub type Catalog {}
 pub data CatalogEntry is Json, Row { code: Code, title: Text, credits: Credits }
 
@@ -185,4 +191,14 @@ pub data Records { courses: sql.Rows<Courses>, transfers: sql.Rows<Transfers> }
 pub fn own_records(applicant: Applicant) -> Records {
   owner = applicant.caller.owner()
   Records { courses: Courses.readable(owner), transfers: Transfers.readable(owner) }
+}
+
+pub fn records_of(staff: Staff<Text>, applicant_id: Int) -> Records {
+  Records {
+    courses: Courses.whole().for_staff(staff).where("applicant_id = {applicant_id}").read_only(),
+    transfers: Transfers.whole()
+      .for_staff(staff)
+      .where("applicant_id = {applicant_id}")
+      .read_only(),
+  }
 }

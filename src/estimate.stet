@@ -81,3 +81,8 @@ pub fn Estimate.of(facts: Facts) -> Estimate {
     courses: traced,
   }
 }
+
+// The classes that faculty have yet to rule on.
+pub fn Estimate.waiting_ids(self) -> List<Int> {
+  @courses.filter(each => each.outcome is :referred | :unfinished).map(each => each.line.value.id)
+}

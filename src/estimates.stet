@@ -1,8 +1,11 @@
 // The routes that give an estimate. None is stored, so a new equivalent or refusal counts at once.
-import server/db { Tx }
-import server/http
+import error
+import json { Json }
+import server/db { Page, Tx }
+import server/http { Staff }
+import server/owned
 import server/verbs { Verbs }
-import ./access { Applicant, Records }
+import ./access { Applicant, Person, Records }
 import ./catalog
 import ./courses { Line }
 import ./equivalents
@@ -11,10 +14,43 @@ import ./refusals
 import ./search { Rules }
 import ./tracing { Transfer }
 
-pub fn add_routes(edit router: http.Router<Text>) { router.read("GET /estimate", show_own) }
+pub fn add_routes(edit router: http.Router<Text>) {
+  router.read("GET /applicants", list_applicants)
+  router.read("GET /estimate", show_own)
+  router.read("GET /applicants/:id/estimate", show_to_staff)
+  router.read("GET /referrals", list_referred)
+}
+
+fn list_applicants(staff: Staff<Text>, paging: owned.Wanted<100>) -> Page<Person> {
+  db.page<Person>(access.applicants(staff), "id", paging.page())
+}
 
 fn show_own(applicant: Applicant, request: http.Request) -> Estimate {
   work_out(request, access.own_records(applicant))
+}
+
+fn show_to_staff(staff: Staff<Text>, request: http.Request, id: Int) -> Estimate {
+  _ = error.found(db.one<Person>("select * from {access.applicants(staff)} where id = {id}"))
+  work_out(request, access.records_of(staff, id))
+}
+
+data Referred is Json { applicant: Person, waiting_course_ids: List<Int> }
+
+// A page covers up to 20 applicants, and shows those who are waiting for faculty. So it can be
+// empty and still have a `next`.
+fn list_referred(
+  staff: Staff<Text>,
+  request: http.Request,
+  paging: owned.Wanted<20>,
+) -> Page<Referred> {
+  page = db.page<Person>(access.applicants(staff), "id", paging.page())
+  var items = List<Referred>()
+  for applicant in page.items {
+    waiting_course_ids = work_out(request, access.records_of(staff, applicant.id)).waiting_ids()
+    if not waiting_course_ids.is_empty() { items.push(Referred { applicant, waiting_course_ids }) }
+  }
+
+  Page { items, next: page.next }
 }
 
 // The search runs after the snapshot has ended, so that it doesn't hold a connection.

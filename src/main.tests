@@ -244,3 +244,31 @@ test "an estimate follows a pair, and a refusal stops it until that's lifted" {
     expect ann.get("/estimate").json_at("credits") == "4.00"
   })
 }
+
+test "faculty see who has been referred, until a refusal settles the conflict" {
+  with_server(() => {
+    (office, prof, bo) = (open_office(), join("prof", :faculty), join("bo", :applicant))
+    ann_id = add_account("ann", :applicant)
+    ann = sign_in("ann", ann_id)
+    accept_all(office, "A>U1 A>B B>U2")
+    id = enter(ann, "A").int_at("id")
+    _ = enter(bo, "B")
+
+    expect prof.get("/applicants").int_at("items.size") == 2
+    queue = prof.get("/referrals")
+    expect queue.int_at("items.size") == 1 and queue.int_at("items.0.applicant.id") == ann_id
+    expect queue.json_at("items.0.waiting_course_ids") == "[{id}]"
+    expect prof.get("/referrals?after={prof.get("/referrals?limit=1").text_at("next")}").body
+      == queue.body
+
+    seen = prof.get("/applicants/{ann_id}/estimate")
+    expect seen.body == ann.get("/estimate").body and seen.json_at("credits") == "0.00"
+    expect seen.text_at("referrals.1.reason") == "conflicting"
+    expect bo.get("/applicants/{ann_id}/estimate").status() == 403
+    expect prof.get("/applicants/1/estimate").status() == 404
+
+    _ = refuse(prof, "A", "U2")
+    expect prof.get("/referrals").int_at("items.size") == 0
+    expect ann.get("/estimate").text_at("awards.0.catalog") == "U1"
+  })
+}
