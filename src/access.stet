@@ -41,6 +41,10 @@ pub fn sign_in(request: http.SignInRequest, admin_token: keys.Key) -> auth.SignI
   })
 }
 
+fn account_id(caller_id: Str) -> Int {
+  caller_id.to_int() else panic("sign_in gives an account's id")
+}
+
 // The roles aren't ranks. For instance, admissions mustn't be able to lift what faculty have
 // refused.
 fn require_role(actual: Int, needed: Role) {
@@ -69,7 +73,7 @@ pub Admissions is verbs.Caller<Text> {
   }
 }
 
-pub check Faculty { staff: Staff<Text> }
+pub check Faculty { pub readonly staff: Staff<Text> }
 
 pub Faculty is verbs.Caller<Text> {
   checks = ["faculty"]
@@ -80,9 +84,7 @@ pub Faculty is verbs.Caller<Text> {
   }
 }
 
-pub fn Faculty.id(self) -> Int {
-  @staff.id.to_int() else panic("sign_in gives an account's id")
-}
+pub fn Faculty.id(self) -> Int { account_id(@staff.id) }
 
 pub check Applicant { caller: SignedIn<Text> }
 
@@ -185,12 +187,32 @@ pub fn own_transfers(applicant: Applicant) -> sql.Writable<Transfers> {
   Transfers.writable(applicant.caller.owner())
 }
 
+// Faculty write these, and the applicant's estimate reads them.
+pub type Approvals {}
+Approvals is tables.Shared { name = "approval" }
+
+fn approvals_for(applicant_id: Int) -> sql.Rows<Approvals> {
+  Approvals.rows().where("applicant_id = {applicant_id}").read_only()
+}
+
+pub fn approvals_in_full(_: Staff<Text>) -> sql.Rows<Approvals> { Approvals.rows().read_only() }
+
+pub fn approvals_to_edit(_: Faculty) -> sql.Writable<Approvals, sql.Everyone> { Approvals.rows() }
+
 // One applicant's rows, to read.
-pub data Records { courses: sql.Rows<Courses>, transfers: sql.Rows<Transfers> }
+pub data Records {
+  courses: sql.Rows<Courses>,
+  transfers: sql.Rows<Transfers>,
+  approvals: sql.Rows<Approvals>,
+}
 
 pub fn own_records(applicant: Applicant) -> Records {
   owner = applicant.caller.owner()
-  Records { courses: Courses.readable(owner), transfers: Transfers.readable(owner) }
+  Records {
+    courses: Courses.readable(owner),
+    transfers: Transfers.readable(owner),
+    approvals: approvals_for(account_id(applicant.caller.id)),
+  }
 }
 
 pub fn records_of(staff: Staff<Text>, applicant_id: Int) -> Records {
@@ -200,5 +222,6 @@ pub fn records_of(staff: Staff<Text>, applicant_id: Int) -> Records {
       .for_staff(staff)
       .where("applicant_id = {applicant_id}")
       .read_only(),
+    approvals: approvals_for(applicant_id),
   }
 }

@@ -3,7 +3,7 @@ import json { Json }
 import ./courses { Class, Code, Credits }
 import ./ledger { Ledger, Offer, spent_on }
 import ./search { Budget, Found, Rules }
-import ./trails { Trail, avoids_refusals, is_drawn_from }
+import ./trails { Approval, Trail, avoids_refusals, is_drawn_from }
 
 // A trail of more equivalents than this is long.
 const max_short_length = 3
@@ -37,8 +37,10 @@ pub fn assess(classes: [Class], rules: Rules, budget: Budget = Budget {}) -> Ass
   // No chain gets around a refusal, of an original class or of any course along the way.
   claim every award in result.awards { avoids_refusals(award.trail, award.catalog, rules.refusals) }
 
-  // A long trail earns nothing.
-  claim every award in result.awards { award.trail.length <= 3 }
+  // A long trail earns nothing unless faculty have approved it.
+  claim every award in result.awards {
+    award.trail.length <= 3 or rules.approvals.any(approval => covers(approval, award))
+  }
 
   found = search.find_trails(classes, rules, budget)
   offers = ranked_offers(found.trails, rules.catalog)
@@ -48,7 +50,7 @@ pub fn assess(classes: [Class], rules: Rules, budget: Budget = Budget {}) -> Ass
 
   // A conflict can only be ruled out if every short trail was found.
   has_all_short = not (found.stopped_at is some(length) and length < max_short_length)
-  (granted, referrals) = settle(allowed, has_all_short)
+  (granted, referrals) = settle(allowed, rules.approvals, has_all_short)
   proof ledger.never_exceeds(granted, classes)
   Assessment { awards: granted.awards, referrals, allowed, refused, found }
 }
@@ -66,12 +68,22 @@ fn rank(offer: Offer) -> (Int, Int, Int, List<Int>) {
 
 fn is_short(offer: Offer) -> Bool { offer.trail.length <= max_short_length }
 
-// `offers` has the best first.
-fn settle(offers: [Offer], has_all_short: Bool) -> (Ledger, List<Referral>) {
-  claim every award in result.0.awards { offers.has(award) and is_short(award) }
+fn covers(approval: Approval, offer: Offer) -> Bool {
+  approval.catalog == offer.catalog and approval.class_ids == offer.trail.class_ids()
+}
+
+// `offers` has the best first. An approval only chooses among them, so it lapses with its trail.
+fn settle(offers: [Offer], approvals: [Approval], has_all_short: Bool) -> (Ledger, List<Referral>) {
+  claim every award in result.0.awards {
+    offers.has(award) and (is_short(award) or approvals.any(approval => covers(approval, award)))
+  }
 
   var granted = Ledger()
-  short = offers.filter(is_short)
+  for approval in approvals {
+    if offers.first_where(offer => covers(approval, offer)) is some(offer) { granted.grant(offer) }
+  }
+
+  short = offers.filter(offer => is_short(offer) and granted.can_grant(offer))
   contested = contested_classes(short)
 
   var referrals = List<Referral>()

@@ -1,4 +1,4 @@
-import ./samples { class, classes, rules }
+import ./samples { class, classes, code, rules }
 
 fn describe(offer: Offer) -> Text { "{offer.catalog}={offer.credits} {offer.trail.class_ids()}" }
 
@@ -51,4 +51,22 @@ test "nothing is awarded unless every short trail was found" {
   table = rules("A>U1 A>B B>C C>D D>E E>U2")
   expect summary(assess(classes("A"), table, Budget { tries: 3 })) == "unfinished U1=3.00 [1]"
   expect summary(assess(classes("A"), table, Budget { tries: 4 })) == "U1=3.00 [1]"
+}
+
+// Each approval is of one class, and the latest is first.
+fn approved(names: Str, equivalents: Str, refused: Str, approvals: [(Int, Str)]) -> Text {
+  var table = rules(equivalents, refused)
+  table.approvals = approvals.map(((id, name)) => Approval { catalog: code(name), class_ids: [id] })
+  summary(assess(classes(names), table))
+}
+
+test "an approval grants a long trail, but not one that's refused or gone" {
+  expect approved("A", "A>B B>C C>D D>U1", "", [(1, "U1")]) == "U1=3.00 [1]"
+  expect approved("A", "A>B B>C C>D D>U1", "C>U1", [(1, "U1")]) == ""
+  expect approved("A", "A>B B>C D>U1", "", [(1, "U1")]) == ""
+}
+
+test "an approval settles a conflict, and frees the classes that it doesn't spend" {
+  expect approved("A B", "A>U1 A>U2 B>U1 B>U2", "", [(1, "U2")]) == "U2=3.00 [1]; U1=3.00 [2]"
+  expect approved("A", "A>U1 A>U2", "", [(1, "U2"), (1, "U1")]) == "U2=3.00 [1]"
 }

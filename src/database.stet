@@ -104,5 +104,18 @@ pub Migrations is db.Schema {
           unique (applicant_id, from_course_id, to_course_id))
         """,
     ),
+    db.step(
+      "create_approval",
+      """
+        create table approval (
+          id bigserial primary key,
+          applicant_id bigint not null references account,
+          catalog text not null references catalog_course,
+          -- A course is never edited and its id is never reused, so these can't come to mean others.
+          class_ids bigint[] not null,
+          faculty_id bigint not null references account);
+        create index approval_by_applicant on approval (applicant_id, id)
+        """,
+    ),
   ]
 }

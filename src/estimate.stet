@@ -86,3 +86,11 @@ pub fn Estimate.of(facts: Facts) -> Estimate {
 pub fn Estimate.waiting_ids(self) -> List<Int> {
   @courses.filter(each => each.outcome is :referred | :unfinished).map(each => each.line.value.id)
 }
+
+// `class_ids` is in ascending order.
+pub fn Estimate.refers(self, catalog: Code, class_ids: [Int]) -> Bool {
+  @referrals.any(referral => {
+    referred = referral.valuation.value
+    referred.catalog == catalog and referred.classes.map(class => class.id).sorted() == class_ids
+  })
+}

@@ -13,6 +13,7 @@ import ./estimate { Estimate, Facts }
 import ./refusals
 import ./search { Rules }
 import ./tracing { Transfer }
+import ./trails { Approval }
 
 pub fn add_routes(edit router: http.Router<Text>) {
   router.read("GET /applicants", list_applicants)
@@ -59,7 +60,7 @@ fn work_out(request: http.Request, records: Records) -> Estimate {
   request.compute(() => Estimate.of(facts))
 }
 
-fn load_facts(edit tx: Tx, records: Records) -> Facts {
+pub fn load_facts(edit tx: Tx, records: Records) -> Facts {
   lines = tx.all<Line>("select * from {records.courses} order by id")
   transfers = tx.all<Transfer>("select * from {records.transfers} order by id")
   taught = tracing.originals(lines, transfers).map(class => class.course)
@@ -69,6 +70,7 @@ fn load_facts(edit tx: Tx, records: Records) -> Facts {
     catalog: catalog.credits_of(edit tx, targets),
     equivalents: table,
     refusals: refusals.of_catalog_courses(edit tx, targets),
+    approvals: tx.all<Approval>("select * from {records.approvals} order by id desc"),
   }
 
   Facts { lines, transfers, rules }

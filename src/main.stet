@@ -11,6 +11,7 @@ import server/db { Db, Tx }
 import server/http
 import ./access { Role }
 import ./accounts
+import ./approvals
 import ./catalog
 import ./database
 import ./equivalents
@@ -25,6 +26,7 @@ fn add_routes(edit router: http.Router<Text>) {
   refusals.add_routes(edit router)
   transcripts.add_routes(edit router)
   estimates.add_routes(edit router)
+  approvals.add_routes(edit router)
   router.health("/healthz", () => true)
 }
 

@@ -272,3 +272,49 @@ test "faculty see who has been referred, until a refusal settles the conflict" {
     expect ann.get("/estimate").text_at("awards.0.catalog") == "U1"
   })
 }
+
+fn approve(prof: TestClient, applicant_id: Int, code: Str, class_ids: List<Int>) -> Reply {
+  body = json.object().put("applicant_id", applicant_id).put("catalog", code)
+  prof.post("/approvals", body.put("class_ids", class_ids).finish())
+}
+
+test "a long trail earns its credits while faculty's approval stands" {
+  with_server(() => {
+    (office, prof) = (open_office(), join("prof", :faculty))
+    ann_id = add_account("ann", :applicant)
+    ann = sign_in("ann", ann_id)
+    accept_all(office, "A>B B>C C>D D+E>U1")
+    (e, a) = (enter(ann, "E").int_at("id"), enter(ann, "A").int_at("id"))
+    expect ann.get("/estimate").text_at("referrals.0.reason") == "long"
+
+    for other in [ann, office] { expect approve(other, ann_id, "U1", [a, e]).status() == 403 }
+    expect approve(prof, ann_id, "U1", [a]).status() == 409
+    expect approve(prof, ann_id, "U2", [a, e]).status() == 409
+    id = approve(prof, ann_id, "U1", [a, e]).int_at("id")
+    expect ann.get("/estimate").json_at("credits") == "4.00"
+    expect office.get("/approvals?applicant_id={ann_id}").int_at("items.0.id") == id
+    expect office.get("/approvals?applicant_id=1").int_at("items.size") == 0
+
+    expect office.delete("/approvals/{id}").status() == 403
+    expect prof.delete("/approvals/{id}").status() == 204
+    expect ann.get("/estimate").json_at("credits") == "0.00"
+  })
+}
+
+test "when two faculty approve different uses of one class at once, only one is saved" {
+  with_server(() => {
+    profs = [join("cy", :faculty), join("di", :faculty)]
+    ann_id = add_account("ann", :applicant)
+    ann = sign_in("ann", ann_id)
+    accept_all(open_office(), "A>U1 A>U2")
+    id = enter(ann, "A").int_at("id")
+    statuses = simulate(only: [], () => {
+      tasks.map_index(2, i => approve(profs[i], ann_id, "U{i + 1}", [id]).status())
+    })
+
+    expect statuses.sorted() == [201, 409]
+    reply = ann.get("/estimate")
+    expect reply.json_at("credits") == "3.00"
+    expect reply.text_at("awards.0.catalog") == if statuses[0] == 201 { "U1" } else { "U2" }
+  })
+}

@@ -1,12 +1,13 @@
 // Follows equivalents forward from an applicant's original classes, shortest trails first.
 import ./courses { Class, Code, Course, Credits }
-import ./trails { Equivalent, Refusal, Trail, is_drawn_from }
+import ./trails { Approval, Equivalent, Refusal, Trail, is_drawn_from }
 
 // What admissions and faculty have decided, as far as it bears on one applicant.
 pub data Rules {
   catalog: Map<Code, Credits>,
   equivalents: List<Frozen<Equivalent>>,
   refusals: Set<Refusal>,
+  approvals: List<Approval> = [],  // The latest is first, and wins if two want the same class.
 }
 
 // Pairs that feed other pairs can combine in exponentially many ways, so a search has a budget. It

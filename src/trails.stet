@@ -13,6 +13,10 @@ pub data Equivalent is Json { id: Int, first: Course, second: Course?, to: Targe
 // Faculty have ruled that `course` doesn't count toward this catalog course.
 pub data Refusal is Row { course: Course, catalog: Code }
 
+// Faculty have ruled that these classes of one applicant count as this catalog course. The ids are
+// in ascending order.
+pub data Approval is Row { catalog: Code, class_ids: List<Int> }
+
 pub type Trail {
   pub readonly classes: List<Class>,
   pub readonly steps: List<Frozen<Equivalent>>,
