@@ -39,7 +39,13 @@ pub fn assess(classes: [Class], rules: Rules, budget: Budget = Budget {}) -> Ass
 
   // A long trail earns nothing unless faculty have approved it.
   claim every award in result.awards {
-    award.trail.length <= 3 or rules.approvals.any(approval => covers(approval, award))
+    award.trail.length <= 3 or is_approved(award, rules.approvals)
+  }
+
+  // Nor does a conflicting one.
+  claim every award in result.awards {
+    is_approved(award, rules.approvals)
+      or is_unrivaled(award, result.allowed, grant_approved(result.allowed, rules.approvals))
   }
 
   found = search.find_trails(classes, rules, budget)
@@ -72,22 +78,40 @@ fn covers(approval: Approval, offer: Offer) -> Bool {
   approval.catalog == offer.catalog and approval.class_ids == offer.trail.class_ids()
 }
 
-// `offers` has the best first. An approval only chooses among them, so it lapses with its trail.
+spec fn is_approved(offer: Offer, approvals: [Approval]) -> Bool {
+  any approval in approvals { covers(approval, offer) }
+}
+
+// No short trail that faculty's approvals leave open would spend one of its classes elsewhere.
+spec fn is_unrivaled(award: Offer, offers: [Offer], approved: Ledger) -> Bool {
+  every rival in offers {
+    if rival.trail.length <= 3 and approved.can_grant(rival) and rival.catalog != award.catalog {
+      every class in award.trail.classes { not rival.trail.spends(class.id) }
+    }
+  }
+}
+
+// `offers` has the best first.
 fn settle(offers: [Offer], approvals: [Approval], has_all_short: Bool) -> (Ledger, List<Referral>) {
   claim every award in result.0.awards {
-    offers.has(award) and (is_short(award) or approvals.any(approval => covers(approval, award)))
+    offers.has(award) and (is_short(award) or is_approved(award, approvals))
   }
 
-  var granted = Ledger()
-  for approval in approvals {
-    if offers.first_where(offer => covers(approval, offer)) is some(offer) { granted.grant(offer) }
+  claim every award in result.0.awards {
+    is_approved(award, approvals) or is_unrivaled(award, offers, grant_approved(offers, approvals))
   }
 
+  var granted = grant_approved(offers, approvals)
+  spec ruled = granted
   short = offers.filter(offer => is_short(offer) and granted.can_grant(offer))
   contested = contested_classes(short)
 
   var referrals = List<Referral>()
   for offer in short {
+    invariant every award in granted.awards {
+      is_approved(award, approvals) or is_unrivaled(award, offers, ruled)
+    }
+
     if offer.trail.classes.any(class => contested.has(class.id)) {
       referrals.push(Referral { offer, reason: :conflicting })
     } else if has_all_short {
@@ -106,11 +130,41 @@ fn settle(offers: [Offer], approvals: [Approval], has_all_short: Bool) -> (Ledge
   (granted, without_repeats(referrals))
 }
 
+// An approval only chooses among the offers, so it lapses with its trail.
+fn grant_approved(offers: [Offer], approvals: [Approval]) -> Ledger {
+  claim every award in result.awards { offers.has(award) and is_approved(award, approvals) }
+
+  var granted = Ledger()
+  for approval in approvals {
+    if offers.first_where(offer => covers(approval, offer)) is some(offer) { granted.grant(offer) }
+  }
+
+  granted
+}
+
 // The ids of the classes that these offers would spend on more than one catalog course.
 fn contested_classes(offers: [Offer]) -> Set<Int> {
+  claim every a in offers {
+    every b in offers {
+      every class in a.trail.classes {
+        if a.catalog != b.catalog and b.trail.spends(class.id) { result.has(class.id) }
+      }
+    }
+  }
+
   var wanted_for = Map<Int, Code>(), contested = Set<Int>()
-  for offer in offers {
-    for class in offer.trail.classes {
+  for at, offer in offers {
+    invariant every done in offers[..at] {
+      is_noted(done.trail.classes, done.catalog, wanted_for, contested)
+    }
+
+    for next, class in offer.trail.classes {
+      invariant every done in offers[..at] {
+        is_noted(done.trail.classes, done.catalog, wanted_for, contested)
+      }
+
+      invariant is_noted(offer.trail.classes[..next], offer.catalog, wanted_for, contested)
+
       if wanted_for.get_or_insert(class.id, offer.catalog) != offer.catalog {
         contested.add(class.id)
       }
@@ -118,6 +172,17 @@ fn contested_classes(offers: [Offer]) -> Set<Int> {
   }
 
   contested
+}
+
+spec fn is_noted(
+  classes: [Class],
+  catalog: Code,
+  wanted_for: Map<Int, Code>,
+  contested: Set<Int>,
+) -> Bool {
+  every class in classes {
+    contested.has(class.id) or wanted_for.get(class.id) == catalog
+  }
 }
 
 // Faculty only need to see the first way from each class to each catalog course.
