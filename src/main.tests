@@ -3,6 +3,7 @@ import json
 import keys { FakeKeys }
 import sql
 import tasks
+import server/access_test { Customer }
 import server/db { Schema }
 import server/scenarios { Reply, TestClient, anonymous, as_user }
 import server/test_db
@@ -317,4 +318,45 @@ test "when two faculty approve different uses of one class at once, only one is 
     expect reply.json_at("credits") == "3.00"
     expect reply.text_at("awards.0.catalog") == if statuses[0] == 201 { "U1" } else { "U2" }
   })
+}
+
+fn with_rules(scene: fn()) {
+  with_server(() => {
+    accept_all(open_office(), "A>U1 A>U2")
+    scene()
+  })
+}
+
+fn set_up_applicant(name: Str) -> Customer {
+  id = add_account(name, :applicant)
+  (applicant, prof) = (sign_in(name, id), join("prof", :faculty))
+  ids = ["A", "B", "C", "D"].map(course => enter(applicant, course).int_at("id"))
+  for at in 1..=2 { expect transfer(applicant, ids[0], ids[at]).status() == 201 }
+  expect approve(prof, id, "U1", [ids[0]]).status() == 201
+  for list in ["/courses", "/transfers"] {
+    _ = applicant.get("{list}?after={applicant.get("{list}?limit=1").text_at("next")}")
+  }
+
+  Customer {
+    people: [applicant],
+    staff: [admin(), prof, join("office", :admissions)],
+    staff_only: [
+      "/accounts/*",
+      "/applicants/*",
+      "/approvals/*",
+      "/referrals",
+      "/refusals/*",
+      "PUT DELETE /catalog/:code",
+      "POST DELETE /equivalents/*",
+    ],
+  }
+}
+
+// This finds each route by itself, and fails if one applicant can see or change another's records.
+test "each route keeps applicants apart" {
+  set_time_limit(5m)
+  access_test.run(with_rules, set_up_applicant, [
+    :shared("GET /catalog"),
+    :shared("GET /equivalents"),
+  ])
 }
