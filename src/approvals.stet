@@ -15,7 +15,10 @@ import ./estimates
 
 pub fn add_routes(edit router: http.Router<Text>) {
   router.read("GET /approvals", list_approvals)
-  router.change("POST /approvals", approve)
+  router.with(
+    http.Options { cpu: estimates.cpu_limit },
+    group => group.change("POST /approvals", approve),
+  )
   router.change("DELETE /approvals/:id", withdraw)
 }
 

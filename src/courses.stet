@@ -24,6 +24,9 @@ pub Code is FromText {
   fn read(text: Str) -> Code? {
     Code { spelling: try capitalized(words(text.replace("-", " ")).join(""), 30) }
   }
+
+  // Only names that `read` has spelled are stored.
+  inline fn read_saved(text: Str) -> Code? { Code { spelling: text } }
 }
 
 // A college's name, in capitals and with one space between its words.
@@ -39,6 +42,8 @@ pub College is FromText {
   fn read(text: Str) -> College? {
     College { spelling: try capitalized(words(text).join(" "), 100) }
   }
+
+  inline fn read_saved(text: Str) -> College? { College { spelling: text } }
 }
 
 // A course at another college. The university's own are known by their codes alone.

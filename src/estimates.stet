@@ -15,11 +15,19 @@ import ./search { Rules }
 import ./tracing { Transfer }
 import ./trails { Approval }
 
+// For a route that works out estimates. One may load and search 100,000 equivalents.
+pub const cpu_limit = 20s
+
+// How long a page of referrals goes on looking.
+const max_scan_time = 2s
+
 pub fn add_routes(edit router: http.Router<Text>) {
   router.read("GET /applicants", list_applicants)
-  router.read("GET /estimate", show_own)
-  router.read("GET /applicants/:id/estimate", show_to_staff)
-  router.read("GET /referrals", list_referred)
+  router.with(http.Options { cpu: cpu_limit }, group => {
+    group.read("GET /estimate", show_own)
+    group.read("GET /applicants/:id/estimate", show_to_staff)
+    group.read("GET /referrals", list_referred)
+  })
 }
 
 fn list_applicants(staff: Staff<Text>, paging: owned.Wanted<100>) -> Page<Person> {
@@ -37,21 +45,29 @@ fn show_to_staff(staff: Staff<Text>, request: http.Request, id: Int) -> Estimate
 
 data Referred is Json { applicant: Person, waiting_course_ids: List<Int> }
 
-// A page covers up to 20 applicants, and shows those who are waiting for faculty. So it can be
-// empty and still have a `next`.
+// Works out one applicant after another, until the page is full or its time is up. So a page can be
+// short or empty and still have a `next`.
 fn list_referred(
   staff: Staff<Text>,
   request: http.Request,
-  paging: owned.Wanted<20>,
+  paging: owned.Wanted<100>,
 ) -> Page<Referred> {
-  page = db.page<Person>(access.applicants(staff), "id", paging.page())
-  var items = List<Referred>()
-  for applicant in page.items {
-    waiting_course_ids = work_out(request, access.records_of(staff, applicant.id)).waiting_ids()
-    if not waiting_course_ids.is_empty() { items.push(Referred { applicant, waiting_course_ids }) }
-  }
+  (wanted, deadline) = (paging.page(), Clock.monotonic() + max_scan_time)
+  var items = List<Referred>(), after = wanted.after
+  loop {
+    one = db.page<Person>(access.applicants(staff), "id", db.PageRequest { after, limit: 1 })
+    for applicant in one.items {
+      waiting_course_ids = work_out(request, access.records_of(staff, applicant.id)).waiting_ids()
+      if not waiting_course_ids.is_empty() {
+        items.push(Referred { applicant, waiting_course_ids })
+      }
+    }
 
-  Page { items, next: page.next }
+    after = one.next
+    if after is none or items.size == wanted.limit or Clock.monotonic() >= deadline {
+      return Page { items, next: after }
+    }
+  }
 }
 
 // The search runs after the snapshot has ended, so that it doesn't hold a connection.

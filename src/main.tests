@@ -259,8 +259,6 @@ test "faculty see who has been referred, until a refusal settles the conflict" {
     queue = prof.get("/referrals")
     expect queue.int_at("items.size") == 1 and queue.int_at("items.0.applicant.id") == ann_id
     expect queue.json_at("items.0.waiting_course_ids") == "[{id}]"
-    expect prof.get("/referrals?after={prof.get("/referrals?limit=1").text_at("next")}").body
-      == queue.body
 
     seen = prof.get("/applicants/{ann_id}/estimate")
     expect seen.body == ann.get("/estimate").body and seen.json_at("credits") == "0.00"
@@ -271,6 +269,20 @@ test "faculty see who has been referred, until a refusal settles the conflict" {
     _ = refuse(prof, "A", "U2")
     expect prof.get("/referrals").int_at("items.size") == 0
     expect ann.get("/estimate").text_at("awards.0.catalog") == "U1"
+  })
+}
+
+test "a page of referrals skips applicants who aren't waiting, and the next takes up after it" {
+  with_server(() => {
+    accept_all(open_office(), "A>U1 A>U2")
+    for (name, course) in [("ann", "B"), ("bo", "A"), ("cy", "B"), ("di", "A")] {
+      _ = enter(join(name, :applicant), course)
+    }
+
+    first = admin().get("/referrals?limit=1")
+    expect first.int_at("items.size") == 1 and first.text_at("items.0.applicant.name") == "bo"
+    rest = admin().get("/referrals?after={first.text_at("next")}")
+    expect rest.int_at("items.size") == 1 and rest.text_at("items.0.applicant.name") == "di"
   })
 }
 
