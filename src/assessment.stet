@@ -75,6 +75,12 @@ fn rank(offer: Offer) -> (Int, Int, Int, List<Int>) {
 fn is_short(offer: Offer) -> Bool { offer.trail.length <= max_short_length }
 
 fn covers(approval: Approval, offer: Offer) -> Bool {
+  // An approval is never stretched to another course, or to more or other classes.
+  claim if result {
+    approval.catalog == offer.catalog
+      and is_permutation(approval.class_ids, offer.trail.classes.map(class => class.id))
+  }
+
   approval.catalog == offer.catalog and approval.class_ids == offer.trail.class_ids()
 }
 

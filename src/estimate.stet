@@ -29,6 +29,9 @@ pub data Valuation is Json {
 }
 
 fn Valuation.of(offer: Offer) -> Valuation {
+  claim result.catalog == offer.catalog and result.credits == offer.credits
+  claim result.classes == offer.trail.classes and result.steps == offer.trail.steps
+
   Valuation {
     catalog: offer.catalog,
     credits: offer.credits,

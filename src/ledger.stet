@@ -40,6 +40,12 @@ pub fn Ledger.has_awarded(self, catalog: Code) -> Bool {
 }
 
 pub fn Ledger.can_grant(self, offer: Offer) -> Bool {
+  claim result == every award in @awards {
+    award.catalog != offer.catalog and every spent in award.trail.classes {
+      offer.trail.classes.all(class => class.id != spent.id)
+    }
+  }
+
   not @has_awarded(offer.catalog) and not @spent.any(class => offer.trail.spends(class.id))
 }
 
