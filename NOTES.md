@@ -1,9 +1,12 @@
 # Notes
 
 ## Open questions about the spec
-- **How long is a long trail?** The spec gives no number. Here it's more than three equivalents in a row.
-- **What is a conflict?** Here it's an original class whose short trails lead to different catalog courses.
-- **Does a refusal of one course also stop a pair that includes it?** Here it does, since that's the safer reading.
+- **How long is a long trail?** The spec gives no number. Here it's more than three equivalents in a row. The applicant's own transfers don't count toward that.
+- **What is a conflict?** Here it's an original class whose short trails lead to different catalog courses, even if one of them is direct. A long trail doesn't hold up a short one.
+- **Does a refusal of one course also stop a pair that includes it, or a direct equivalent?** Here it stops both, since that's the safer reading. It doesn't stop a trail that avoids the refused course, even if the applicant has that course as a copy.
+- **Does an earlier college's acceptance count as an equivalent?** Here it doesn't. A transfer only leads back to the original, and only admissions' table leads forward. So a class earns nothing if only its copy has an equivalent.
+- **What does a class earn if the catalog course is worth more?** Here it gets the course, with just the credits that it earned. If it earned more, the rest is lost.
+- **Who checks what an applicant enters?** Nobody here. A copy whose transfer isn't entered counts as an original. Grades, dates and quarter credits aren't modeled.
 
 ## What must always hold
 1. An original class is spent at most once, however many transcripts it's on.
@@ -12,3 +15,16 @@
 4. What faculty have refused isn't granted by any chain of equivalents.
 5. A long or conflicting trail earns nothing until faculty approve it.
 6. No applicant sees or changes another's records.
+
+## Other rules
+- Case and extra spaces don't matter in a college's name, and nor do case, spaces or hyphens in a code. Both are shown in capitals. Any other difference makes another college or course, so a misspelled refusal has no effect.
+- A course is worth 0.01 to 100 credits. An applicant may enter 500 courses and 1,000 transfers, and each course once, so a retake is one course.
+- A course may be transferred from several others, but never from itself, by any chain.
+- A course can't be removed while a later one is transferred from it. Removing a copy removes the transfers into it.
+- A catalog course can't be removed while an equivalent, a refusal or an approval names it.
+- Estimates aren't stored, so each change to the rules counts at once.
+- Any faculty member may lift a refusal or withdraw an approval, and no other role may.
+- An approval has no effect while its classes have no allowed trail to its course. It can displace an award that needed none. If two want the same class or course, the later wins.
+- Between equally good trails, the classes that were entered first are spent.
+- A search stops after 500,000 tries or 200,000 steps. Each class with no award or referral is then `unfinished`, and an approval only counts if its trail was found. If the search hadn't found every short trail, nothing is awarded without approval.
+- A page of referrals stops looking after two seconds, so it can be empty and still have a `next`.
