@@ -1,4 +1,5 @@
 import ./samples { class, code, equivalent }
+import ./trails { Equivalent, Target }
 
 fn catalog() -> Map<Code, Credits> { Map.of_pairs([(code("U1"), 4), (code("U2"), 4)]) }
 
@@ -12,11 +13,18 @@ test "an offer is the lesser of what was earned and what the catalog lists" {
   expect offer(class(1, "A", 5), "A>U1").credits == 4
 }
 
+// Code can't compare a trail's derivation, so this has all of the rest.
+fn fields(offer: Offer) -> (Code, Amount, List<Class>, List<Frozen<Equivalent>>, Target, Int) {
+  trail = offer.trail
+  (offer.catalog, offer.credits, trail.classes, trail.steps, trail.end, trail.length)
+}
+
 test "a class is spent once, and a catalog course is awarded once" {
   var ledger = Ledger()
   ledger.grant(offer(class(1, "A"), "A>U1"))
   ledger.grant(offer(class(1, "A"), "A>U2"))
   ledger.grant(offer(class(2, "B"), "B>U1"))
   ledger.grant(offer(class(2, "B"), "B>U2"))
-  expect ledger.awards == [offer(class(1, "A"), "A>U1"), offer(class(2, "B"), "B>U2")]
+  expect ledger.awards.map(fields)
+    == [offer(class(1, "A"), "A>U1"), offer(class(2, "B"), "B>U2")].map(fields)
 }

@@ -21,6 +21,7 @@ test "a pair waits for both halves, whichever arrives first" {
 
 test "one class doesn't supply both halves of a pair" {
   expect arrivals(find_trails(classes("A"), rules("A>B A>C B+C>U1"))).is_empty()
+  expect arrivals(find_trails(classes("A B"), rules("A>X A>Y B>Z X+Y>U1"))).is_empty()
 }
 
 test "a longer way is kept if it avoids a refused course" {

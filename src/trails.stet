@@ -3,6 +3,7 @@
 import json { Json }
 import sql { Row }
 import ./courses { Class, Code, Course }
+import ./derivations { Derivation }
 
 pub type Target = course(Course) | catalog(Code)
 pub Target is Json
@@ -22,11 +23,22 @@ pub type Trail {
   pub readonly steps: List<Frozen<Equivalent>>,
   pub readonly end: Target,
   pub readonly length: Int,  // The most equivalents that any one class passes through.
+  pub readonly derivation: ProofOnly<Derivation>,
 }
+  // The classes and steps are exactly those of one tree, in which all of them lead to the end.
+  claim @derivation.joins_up() and @end == @derivation.end()
+  claim @classes == @derivation.classes() and @steps == @derivation.steps()
+
+  // A course is used just as often as it's supplied, so none counts twice and none is left over.
+  claim every course: Course {
+    times_supplied(@classes, @steps, course)
+      == times_needed(@steps, course) + if @end == :course(course) { 1 } else { 0 }
+  }
+
   // Each step has all of the courses that it needs, from the classes or from earlier steps.
   claim every at, step in @steps { has_all_it_needs(step, @classes, @steps[..at]) }
 
-  // Each pair brings in one more class, so one class never stands for both halves.
+  // Each pair brings in one more class, and no class is at two of the tree's leaves.
   claim @classes.size == 1 + @steps.count(step => step.second is not none)
   claim @classes.all_distinct(class => class.id)
 
@@ -55,6 +67,14 @@ spec fn supplies(classes: [Class], steps: [Frozen<Equivalent>], course: Course) 
     or (any step in steps { step.to is :course(reached) and reached == course })
 }
 
+spec fn times_supplied(classes: [Class], steps: [Frozen<Equivalent>], course: Course) -> Int {
+  classes.count(class => class.course == course) + steps.count(step => step.to == :course(course))
+}
+
+spec fn times_needed(steps: [Frozen<Equivalent>], course: Course) -> Int {
+  steps.count(step => step.first == course) + steps.count(step => step.second == course)
+}
+
 // The trail makes up no class and no equivalent.
 pub spec fn is_drawn_from(trail: Trail, classes: [Class], table: [Frozen<Equivalent>]) -> Bool {
   (every class in trail.classes { classes.has(class) })
@@ -62,13 +82,25 @@ pub spec fn is_drawn_from(trail: Trail, classes: [Class], table: [Frozen<Equival
 }
 
 pub fn Trail.start(class: Class) -> Trail {
-  Trail { classes: [class], steps: [], end: :course(class.course), length: 0 }
+  Trail {
+    classes: [class],
+    steps: [],
+    end: :course(class.course),
+    length: 0,
+    derivation: proof_only(:taught(class)),
+  }
 }
 
 // Returns none unless `step` needs just the course that this trail ends at.
 pub fn Trail.follow(self, step: Frozen<Equivalent>) -> Trail? {
   if step.second is not none or not @ends_at(step.first) { return none }
-  Trail { classes: @classes, steps: @steps + [step], end: step.to, length: @length + 1 }
+  Trail {
+    classes: @classes,
+    steps: @steps + [step],
+    end: step.to,
+    length: @length + 1,
+    derivation: proof_only(:followed(@derivation, step)),
+  }
 }
 
 // Returns none unless `step` needs the two courses that these trails end at, and they share no
@@ -82,6 +114,7 @@ pub fn Trail.join(self, other: Trail, step: Frozen<Equivalent>) -> Trail? {
     steps: @steps + other.steps + [step],
     end: step.to,
     length: max(@length, other.length) + 1,
+    derivation: proof_only(:joined(@derivation, other.derivation, step)),
   }
 }
 
