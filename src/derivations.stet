@@ -46,3 +46,14 @@ pub spec fn Derivation.steps(self) -> [Frozen<Equivalent>] {
     :joined(left, right, step) => left.steps() + right.steps() + [step]
   }
 }
+
+// The most equivalents between any one class and the end.
+pub spec fn Derivation.length(self) -> Int {
+  claim result >= 0
+
+  match self {
+    :taught(_) => 0
+    :followed(from, _) => from.length() + 1
+    :joined(left, right, _) => max(left.length(), right.length()) + 1
+  }
+}

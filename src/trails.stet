@@ -28,6 +28,10 @@ pub type Trail {
   // The classes and steps are exactly those of one tree, in which all of them lead to the end.
   claim @derivation.joins_up() and @end == @derivation.end()
   claim @classes == @derivation.classes() and @steps == @derivation.steps()
+  claim @length == @derivation.length()
+
+  // A length can't hide steps or make them up. With one class, it's the number of steps.
+  claim @length <= @steps.size <= @length * @classes.size
 
   // A course is used just as often as it's supplied, so none counts twice and none is left over.
   claim every course: Course {
