@@ -48,6 +48,16 @@ pub fn assess(classes: [Class], rules: Rules, budget: Budget = Budget {}) -> Ass
       or is_unrivaled(award, result.allowed, grant_approved(result.allowed, rules.approvals))
   }
 
+  // `allowed` has every trail to the catalog that was found and isn't refused.
+  claim every trail in result.found.trails {
+    if trail.end is :catalog(code) and avoids_refusals(trail, code, rules.refusals) {
+      any offer in result.allowed { offer.trail == trail }
+    }
+  }
+
+  // The approvals that rule a rival out are really awarded.
+  claim grant_approved(result.allowed, rules.approvals).awards.is_prefix_of(result.awards)
+
   found = search.find_trails(classes, rules, budget)
   offers = ranked_offers(found.trails, rules.catalog)
   prove every offer in offers { is_drawn_from(offer.trail, classes, rules.equivalents) }
@@ -63,6 +73,11 @@ pub fn assess(classes: [Class], rules: Rules, budget: Budget = Budget {}) -> Ass
 
 fn ranked_offers(found: [Trail], catalog: Map<Code, Credits>) -> List<Offer> {
   claim every offer in result { found.has(offer.trail) }
+  claim every trail in found {
+    if trail.end is :catalog(_) {
+      any offer in result { offer.trail == trail }
+    }
+  }
 
   found.filter_map(trail => Offer.of(trail, catalog)).sorted_by(rank)
 }
@@ -106,6 +121,8 @@ fn settle(offers: [Offer], approvals: [Approval], has_all_short: Bool) -> (Ledge
   claim every award in result.0.awards {
     is_approved(award, approvals) or is_unrivaled(award, offers, grant_approved(offers, approvals))
   }
+
+  claim grant_approved(offers, approvals).awards.is_prefix_of(result.0.awards)
 
   var granted = grant_approved(offers, approvals)
   spec ruled = granted
