@@ -1,6 +1,6 @@
 // What it means for classes to lead to a course. Only claims use this, so it's never built.
-import ./courses { Class, Course }
-import ./trails { Equivalent, Target }
+import ./courses { Class, Code, Course }
+import ./trails { Equivalent, Refusal, Target }
 
 // A tree with a class at each leaf. A branch feeds exactly one equivalent, so nothing in it can be
 // used twice or lead nowhere.
@@ -29,7 +29,7 @@ pub spec fn Derivation.end(self) -> Target {
   }
 }
 
-spec fn Derivation.ends_at(self, course: Course) -> Bool { @end() == :course(course) }
+pub spec fn Derivation.ends_at(self, course: Course) -> Bool { @end() == :course(course) }
 
 pub spec fn Derivation.classes(self) -> [Class] {
   match self {
@@ -56,4 +56,56 @@ pub spec fn Derivation.length(self) -> Int {
     :followed(from, _) => from.length() + 1
     :joined(left, right, _) => max(left.length(), right.length()) + 1
   }
+}
+
+pub spec fn Derivation.spends(self, class_id: Int) -> Bool {
+  any class in @classes() { class.id == class_id }
+}
+
+pub spec fn Derivation.overlaps(self, other: Derivation) -> Bool {
+  any class in @classes() { other.spends(class.id) }
+}
+
+// These classes and equivalents permit it, whether or not a search ever finds it.
+pub spec fn Derivation.is_possible(self, classes: [Class], table: [Frozen<Equivalent>]) -> Bool {
+  match self {
+    :taught(class) => classes.has(class)
+    :followed(from, step) =>
+      from.is_possible(classes, table) and table.has(step) and can_follow(from, step)
+    :joined(left, right, step) => left.is_possible(classes, table)
+      and right.is_possible(classes, table)
+      and table.has(step)
+      and can_join(left, right, step)
+  }
+}
+
+pub spec fn can_follow(from: Derivation, step: Equivalent) -> Bool {
+  from.ends_at(step.first) and step.second is none
+}
+
+pub spec fn can_join(left: Derivation, right: Derivation, step: Equivalent) -> Bool {
+  left.ends_at(step.first)
+    and step.second is some(second)
+    and right.ends_at(second)
+    and not left.overlaps(right)
+}
+
+// Faculty have refused `catalog` to a course that one of its equivalents needs.
+pub spec fn Derivation.is_refused(self, catalog: Code, refusals: Set<Refusal>) -> Bool {
+  any step in @steps() { needs_refused(step, catalog, refusals) }
+}
+
+pub spec fn needs_refused(step: Equivalent, catalog: Code, refusals: Set<Refusal>) -> Bool {
+  refusals.has(Refusal { course: step.first, catalog })
+    or (step.second is some(course) and refusals.has(Refusal { course, catalog }))
+}
+
+// It takes the same classes to the same course, is no longer, and meets no other refusal.
+pub spec fn Derivation.is_as_good_as(self, other: Derivation, refusals: Set<Refusal>) -> Bool {
+  @end() == other.end()
+    and @length() <= other.length()
+    and (every id: Int { @spends(id) == other.spends(id) })
+    and every catalog: Code {
+      if @is_refused(catalog, refusals) { other.is_refused(catalog, refusals) }
+    }
 }

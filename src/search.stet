@@ -1,6 +1,9 @@
 // Follows equivalents forward from an applicant's original classes, shortest trails first.
 import ./courses { Class, Code, Course, Credits }
+import ./derivations { Derivation, can_follow, can_join, needs_refused }
 import ./trails { Approval, Equivalent, Refusal, Trail, is_drawn_from }
+
+part proofs/search
 
 // What admissions and faculty have decided, as far as it bears on one applicant.
 pub data Rules {
@@ -26,6 +29,7 @@ pub data Found {
 type Search {
   classes: List<Class>,
   table: List<Frozen<Equivalent>>,
+  refusals: ProofOnly<Set<Refusal>>,
   refused_to: Map<Course, List<Code>>,
   left: Budget,
   trails: List<Trail> = [],
@@ -36,45 +40,119 @@ type Search {
   barred: Map<(trails.Target, List<Int>), List<Set<Code>>> = Map(),
 }
   claim every trail in @trails { is_drawn_from(trail, @classes, @table) }
+  claim lists_refusals(@refused_to, @refusals)
+  claim is_shortest_first(@trails)
+  claim describes_kept(@barred, @trails, @refusals)
+
+// One of these trails is as good as `way`.
+pub spec fn has_match(trails: [Trail], way: Derivation, refusals: Set<Refusal>) -> Bool {
+  any trail in trails { trail.derivation.is_as_good_as(way, refusals) }
+}
 
 pub fn find_trails(classes: [Class], rules: Rules, budget: Budget = Budget {}) -> Found {
   claim every trail in result.trails { is_drawn_from(trail, classes, rules.equivalents) }
 
+  // No way is missed, unless it's longer than a search that ran out says that it got.
+  claim every way: Derivation {
+    if way.is_possible(classes, rules.equivalents)
+        and way.length() <= (result.stopped_at else way.length()) {
+      has_match(result.trails, way, rules.refusals)
+    }
+  }
+
   var search = Search {
     classes,
     table: rules.equivalents,
+    refusals: proof_only(rules.refusals),
     refused_to: index_by_course(rules.refusals),
     left: budget,
   }
 
-  for class in classes { search.keep_if_new(Trail.start(class)) }
+  for at, class in classes {
+    invariant search.classes == classes and search.table == rules.equivalents
+    invariant identical(search.refusals, rules.refusals) and search.arrived.is_empty()
+    invariant every trail in search.trails { trail.length == 0 }
+    invariant has_starts(search.trails, classes[..at], rules.refusals)
+
+    search.keep_if_new(Trail.start(class))
+  }
+
   stopped_at = search.run()
   Found { trails: search.trails, stopped_at }
 }
 
 // Gives each trail its turn. If the budget runs out, returns the length that it had got to.
 fn Search.run(edit self) -> Int? {
+  proved require has_starts(@trails, @classes, @refusals) and @arrived.is_empty()
+  proved require every trail in @trails { trail.length == 0 }
+  claim every way: Derivation {
+    if way.is_possible(@classes, @table) and way.length() <= (result else way.length()) {
+      has_match(@trails, way, @refusals)
+    }
+  }
+
   steps_from = index_by_source(@table)
   var next = 0
   while next < @trails.size {
+    invariant 0 <= next <= @trails.size
+    invariant has_starts(@trails, @classes, @refusals)
+    invariant lists_arrivals(@arrived, @trails, next)
+    invariant next == @trails.size
+      or every kept in @trails { kept.length <= @trails[next].length + 1 }
+    invariant have_had_turns(@trails, next, @table, @refusals)
+
     trail = @trails[next]
+    spec before = @trails
     if trail.end is :course(end) {
-      for at in steps_from.get(end) else [] {
-        if not @extend(trail, end, @table[at]) { return trail.length }
+      positions = steps_from.get(end) else []
+      for done, at in positions {
+        invariant before.is_prefix_of(@trails)
+        invariant every kept in @trails { kept.length <= trail.length + 1 }
+        invariant every k in 0..done { is_extended(@trails, next, @table[positions[k]], @refusals) }
+
+        spec earlier = @trails
+        has_budget = @extend(trail, proof_only(next), end, @table[at])
+        proof growing_loses_nothing(before, @trails, next, @classes, @table, @refusals)
+        prove every k in 0..done {
+          is_extended(@trails, next, @table[positions[k]], @refusals)
+        } by {
+          stays_extended(earlier, @trails, next, @table[positions[k]], @refusals)
+        }
+
+        if not has_budget {
+          proof misses_nothing(@trails, next, @classes, @table, @refusals)
+          return trail.length
+        }
       }
+
+      proof growing_loses_nothing(before, @trails, next, @classes, @table, @refusals)
 
       @arrived.get_or_insert(end, []).push(next)
     }
 
+    prove every step in @table { is_extended(@trails, next, step, @refusals) }
     next += 1
   }
 
+  proof misses_nothing(@trails, next, @classes, @table, @refusals)
   none
 }
 
 // Applies `step` to a trail that ends at `end`, in every way. Returns false if the budget runs out.
-fn Search.extend(edit self, trail: Trail, end: Course, step: Frozen<Equivalent>) -> Bool {
+fn Search.extend(
+  edit self,
+  trail: Trail,
+  turn: ProofOnly<Int>,
+  end: Course,
+  step: Frozen<Equivalent>,
+) -> Bool {
   proved require is_drawn_from(trail, @classes, @table) and @table.has(step)
+  proved require 0 <= turn < @trails.size and @trails[turn] == trail and trail.end == :course(end)
+  proved require lists_arrivals(@arrived, @trails, turn)
+  proved require every kept in @trails { kept.length <= trail.length + 1 }
+  claim (old @trails).is_prefix_of(@trails)
+  claim every kept in @trails { kept.length <= trail.length + 1 }
+  claim if result { is_extended(@trails, turn, step, @refusals) }
 
   if not @spend_try() { return false }
   second = step.second else {
@@ -84,10 +162,20 @@ fn Search.extend(edit self, trail: Trail, end: Course, step: Frozen<Equivalent>)
 
   is_first = step.first == end
   partners = copy (@arrived.get(if is_first { second } else { step.first }) else [])
-  for at in partners {
+  for done, at in partners {
+    invariant (old @trails).is_prefix_of(@trails)
+    invariant every kept in @trails { kept.length <= trail.length + 1 }
+    invariant every k in 0..done {
+      is_joined(@trails, trail.derivation, @trails[partners[k]].derivation, step, @refusals)
+    }
+
     if not @spend_try() { return false }
     joined = if is_first { trail.join(@trails[at], step) } else { @trails[at].join(trail, step) }
+    spec before = @trails
     if joined is some(longer) { @keep_if_new(longer) }
+    proof stays_matched(before, @trails, @refusals)
+    proof joins_either_way(trail.derivation, @trails[at].derivation, step, @trails, @refusals)
+    prove is_joined(@trails, trail.derivation, @trails[at].derivation, step, @refusals)
   }
 
   true
@@ -102,11 +190,23 @@ fn Search.spend_try(edit self) -> Bool {
 // that this one can. So a loop of equivalents ends, but a detour around a refused course is kept.
 fn Search.keep_if_new(edit self, take trail: Trail) {
   proved require is_drawn_from(trail, @classes, @table)
+  proved require every kept in @trails { kept.length <= trail.length }
+  claim @trails == old @trails or @trails == old @trails + [old trail]
+  claim has_match(@trails, (old trail).derivation, @refusals)
 
   barred = barred_from(trail, @refused_to)
+  prove describes(trail.end, trail.class_ids(), barred, trail.derivation, @refusals)
   edit earlier = @barred.get_or_insert((trail.end, trail.class_ids()), [])
   @left.tries -= earlier.size
-  if earlier.any(codes => barred.has_all(codes)) { return }
+  if earlier.any(codes => barred.has_all(codes)) {
+    prove every codes in earlier {
+      if barred.has_all(codes) { has_match(@trails, trail.derivation, @refusals) }
+    } by {
+      is_a_match(trail.class_ids(), codes, barred, trail.derivation, @trails, @refusals)
+    }
+
+    return
+  }
 
   earlier.push(barred)
   @left.steps -= trail.steps.size
@@ -114,6 +214,13 @@ fn Search.keep_if_new(edit self, take trail: Trail) {
 }
 
 fn barred_from(trail: Trail, refused_to: Map<Course, List<Code>>) -> Set<Code> {
+  claim every code: Code {
+    result.has(code) == any step in trail.steps {
+      has_code(refused_to, step.first, code)
+        or (step.second is some(second) and has_code(refused_to, second, code))
+    }
+  }
+
   var codes = Set<Code>()
   for step in trail.steps {
     codes.extend(refused_to.get(step.first) else [])
@@ -124,6 +231,15 @@ fn barred_from(trail: Trail, refused_to: Map<Course, List<Code>>) -> Set<Code> {
 }
 
 fn index_by_source(equivalents: [Frozen<Equivalent>]) -> Map<Course, List<Int>> {
+  claim every _, positions in result {
+    every at in positions { 0 <= at < equivalents.size }
+  }
+
+  claim every at, step in equivalents {
+    has_position(result, step.first, at)
+      and if step.second is some(second) { has_position(result, second, at) }
+  }
+
   var index = Map<Course, List<Int>>()
   for at, step in equivalents {
     index.get_or_insert(step.first, []).push(at)
@@ -134,6 +250,8 @@ fn index_by_source(equivalents: [Frozen<Equivalent>]) -> Map<Course, List<Int>> 
 }
 
 fn index_by_course(refusals: Set<Refusal>) -> Map<Course, List<Code>> {
+  claim lists_refusals(result, refusals)
+
   var index = Map<Course, List<Code>>()
   for refusal in refusals {
     index.get_or_insert(refusal.course, []).push(refusal.catalog)

@@ -3,7 +3,7 @@
 import json { Json }
 import sql { Row }
 import ./courses { Class, Code, Course }
-import ./derivations { Derivation }
+import ./derivations { Derivation, can_follow, can_join }
 
 pub type Target = course(Course) | catalog(Code)
 pub Target is Json
@@ -97,6 +97,9 @@ pub fn Trail.start(class: Class) -> Trail {
 
 // Returns none unless `step` needs just the course that this trail ends at.
 pub fn Trail.follow(self, step: Frozen<Equivalent>) -> Trail? {
+  claim (result is not none) == can_follow(@derivation, step)
+  claim if result is some(longer) { longer.derivation == :followed(@derivation, step) }
+
   if step.second is not none or not @ends_at(step.first) { return none }
   Trail {
     classes: @classes,
@@ -110,6 +113,11 @@ pub fn Trail.follow(self, step: Frozen<Equivalent>) -> Trail? {
 // Returns none unless `step` needs the two courses that these trails end at, and they share no
 // class.
 pub fn Trail.join(self, other: Trail, step: Frozen<Equivalent>) -> Trail? {
+  claim (result is not none) == can_join(@derivation, other.derivation, step)
+  claim if result is some(longer) {
+    longer.derivation == :joined(@derivation, other.derivation, step)
+  }
+
   if not @ends_at(step.first) or not other.ends_at(try step.second) { return none }
   if @classes.any(class => other.spends(class.id)) { return none }
 
