@@ -1,9 +1,12 @@
 // Decides which trails are awarded, and which are referred to faculty.
 import json { Json }
 import ./courses { Class, Code, Credits }
+import ./derivations { Derivation }
 import ./ledger { Ledger, Offer, spent_on }
 import ./search { Budget, Found, Rules }
 import ./trails { Approval, Trail, avoids_refusals, is_drawn_from }
+
+part proofs/assessment
 
 // A trail of more equivalents than this is long.
 const max_short_length = 3
@@ -58,6 +61,13 @@ pub fn assess(classes: [Class], rules: Rules, budget: Budget = Budget {}) -> Ass
   // The approvals that rule a rival out are really awarded.
   claim grant_approved(result.allowed, rules.approvals).awards.is_prefix_of(result.awards)
 
+  // So whatever the search did, no class is spent without approval if it had another short way.
+  claim every way: Derivation {
+    if is_permitted(way, classes, rules) and way.length() <= 3 {
+      is_left_to_faculty(way, result.awards, rules.approvals)
+    }
+  }
+
   found = search.find_trails(classes, rules, budget)
   offers = ranked_offers(found.trails, rules.catalog)
   prove every offer in offers { is_drawn_from(offer.trail, classes, rules.equivalents) }
@@ -68,6 +78,12 @@ pub fn assess(classes: [Class], rules: Rules, budget: Budget = Budget {}) -> Ass
   has_all_short = not (found.stopped_at is some(length) and length < max_short_length)
   (granted, referrals) = settle(allowed, rules.approvals, has_all_short)
   proof ledger.never_exceeds(granted, classes)
+  prove every way: Derivation {
+    if is_permitted(way, classes, rules) and way.length() <= (found.stopped_at else way.length()) {
+      is_offered(way, allowed)
+    }
+  }
+
   Assessment { awards: granted.awards, referrals, allowed, refused, found }
 }
 
@@ -112,6 +128,26 @@ spec fn is_unrivaled(award: Offer, offers: [Offer], approved: Ledger) -> Bool {
   }
 }
 
+// The classes and equivalents lead this way to a catalog course, and faculty haven't refused it.
+spec fn is_permitted(way: Derivation, classes: [Class], rules: Rules) -> Bool {
+  way.is_possible(classes, rules.equivalents)
+    and way.end() is :catalog(code)
+    and not way.is_refused(code, rules.refusals)
+}
+
+// The award has this way's catalog course, or one of its classes.
+spec fn rules_out(award: Offer, way: Derivation) -> Bool {
+  award.trail.end == way.end() or award.trail.derivation.overlaps(way)
+}
+
+// Either an approval rules this way out, or none of its classes is spent on another course.
+spec fn is_left_to_faculty(way: Derivation, awards: [Offer], approvals: [Approval]) -> Bool {
+  (any award in awards { is_approved(award, approvals) and rules_out(award, way) })
+    or every award in awards {
+      award.trail.end == way.end() or not award.trail.derivation.overlaps(way)
+    }
+}
+
 // `offers` has the best first.
 fn settle(offers: [Offer], approvals: [Approval], has_all_short: Bool) -> (Ledger, List<Referral>) {
   claim every award in result.0.awards {
@@ -123,6 +159,11 @@ fn settle(offers: [Offer], approvals: [Approval], has_all_short: Bool) -> (Ledge
   }
 
   claim grant_approved(offers, approvals).awards.is_prefix_of(result.0.awards)
+  claim every way: Derivation {
+    if way.length() <= 3 and (is_offered(way, offers) or not has_all_short) {
+      is_left_to_faculty(way, result.0.awards, approvals)
+    }
+  }
 
   var granted = grant_approved(offers, approvals)
   spec ruled = granted
@@ -135,6 +176,8 @@ fn settle(offers: [Offer], approvals: [Approval], has_all_short: Bool) -> (Ledge
       is_approved(award, approvals) or is_unrivaled(award, offers, ruled)
     }
 
+    invariant has_all_short or granted.awards == ruled.awards
+
     if offer.trail.classes.any(class => contested.has(class.id)) {
       referrals.push(Referral { offer, reason: :conflicting })
     } else if has_all_short {
@@ -142,6 +185,14 @@ fn settle(offers: [Offer], approvals: [Approval], has_all_short: Bool) -> (Ledge
     } else {
       referrals.push(Referral { offer, reason: :unfinished })
     }
+  }
+
+  prove every way: Derivation {
+    if way.length() <= 3 and (is_offered(way, offers) or not has_all_short) {
+      is_left_to_faculty(way, granted.awards, approvals)
+    }
+  } by {
+    leaves_to_faculty(way, offers, approvals, ruled, granted.awards)
   }
 
   for offer in offers {
