@@ -68,6 +68,29 @@ pub fn assess(classes: [Class], rules: Rules, budget: Budget = Budget {}) -> Ass
     }
   }
 
+  // No credit is lost in silence. A way's course is awarded, or one of its classes is spent, or
+  // all of them are referred for that course.
+  claim every way: Derivation {
+    if is_permitted(way, classes, rules) and result.found.covers_length(way.length()) {
+      is_accounted_for(way, result.awards, result.referrals)
+    }
+  }
+
+  // Nor is it held up without cause.
+  claim every referral in result.referrals {
+    result.allowed.has(referral.offer)
+      and is_warranted(referral, result.allowed, result.found.covers_length(3))
+  }
+
+  // What's allowed is real and unrefused, and is worth what it earned, up to what the catalog
+  // lists.
+  claim every award in result.awards { result.allowed.has(award) }
+  claim every offer in result.allowed {
+    is_drawn_from(offer.trail, classes, rules.equivalents)
+      and avoids_refusals(offer.trail, offer.catalog, rules.refusals)
+      and is_in_full(offer, rules.catalog)
+  }
+
   found = search.find_trails(classes, rules, budget)
   offers = ranked_offers(found.trails, rules.catalog)
   prove every offer in offers { is_drawn_from(offer.trail, classes, rules.equivalents) }
@@ -79,7 +102,7 @@ pub fn assess(classes: [Class], rules: Rules, budget: Budget = Budget {}) -> Ass
   (granted, referrals) = settle(allowed, rules.approvals, has_all_short)
   proof ledger.never_exceeds(granted, classes)
   prove every way: Derivation {
-    if is_permitted(way, classes, rules) and way.length() <= (found.stopped_at else way.length()) {
+    if is_permitted(way, classes, rules) and found.covers_length(way.length()) {
       is_offered(way, allowed)
     }
   }
@@ -88,7 +111,7 @@ pub fn assess(classes: [Class], rules: Rules, budget: Budget = Budget {}) -> Ass
 }
 
 fn ranked_offers(found: [Trail], catalog: Map<Code, Credits>) -> List<Offer> {
-  claim every offer in result { found.has(offer.trail) }
+  claim every offer in result { found.has(offer.trail) and is_in_full(offer, catalog) }
   claim every trail in found {
     if trail.end is :catalog(_) {
       any offer in result { offer.trail == trail }
@@ -148,6 +171,36 @@ spec fn is_left_to_faculty(way: Derivation, awards: [Offer], approvals: [Approva
     }
 }
 
+spec fn is_accounted_for(way: Derivation, awards: [Offer], referrals: [Referral]) -> Bool {
+  (any award in awards { rules_out(award, way) })
+    or (way.end() is :catalog(code)
+      and every class in way.classes() { refers(referrals, class.id, code) })
+}
+
+spec fn refers(referrals: [Referral], class_id: Int, catalog: Code) -> Bool {
+  any referral in referrals {
+    referral.offer.catalog == catalog and referral.offer.trail.derivation.spends(class_id)
+  }
+}
+
+spec fn is_warranted(referral: Referral, offers: [Offer], has_all_short: Bool) -> Bool {
+  offer = referral.offer
+  match referral.reason {
+    :long => offer.trail.length > 3
+    :unfinished => not has_all_short
+    :conflicting => offer.trail.length <= 3 and any rival in offers {
+      rival.trail.length <= 3
+        and rival.catalog != offer.catalog
+        and rival.trail.derivation.overlaps(offer.trail.derivation)
+    }
+  }
+}
+
+spec fn is_in_full(offer: Offer, catalog: Map<Code, Credits>) -> Bool {
+  catalog.get(offer.catalog) is some(listed)
+    and offer.credits == min(offer.trail.classes.sum(class => class.credits), listed)
+}
+
 // `offers` has the best first.
 fn settle(offers: [Offer], approvals: [Approval], has_all_short: Bool) -> (Ledger, List<Referral>) {
   claim every award in result.0.awards {
@@ -165,26 +218,26 @@ fn settle(offers: [Offer], approvals: [Approval], has_all_short: Bool) -> (Ledge
     }
   }
 
+  claim every way: Derivation {
+    if is_offered(way, offers) { is_accounted_for(way, result.0.awards, result.1) }
+  }
+
+  claim every referral in result.1 {
+    offers.has(referral.offer) and is_warranted(referral, offers, has_all_short)
+  }
+
   var granted = grant_approved(offers, approvals)
   spec ruled = granted
   short = offers.filter(offer => is_short(offer) and granted.can_grant(offer))
-  contested = contested_classes(short)
+  held = grant_uncontested(edit granted, short, has_all_short)
+  long = offers
+    .filter(offer => not is_short(offer) and granted.can_grant(offer))
+    .map(offer => Referral { offer, reason: :long })
+  waiting = held + long
+  referrals = without_repeats(waiting)
 
-  var referrals = List<Referral>()
-  for offer in short {
-    invariant every award in granted.awards {
-      is_approved(award, approvals) or is_unrivaled(award, offers, ruled)
-    }
-
-    invariant has_all_short or granted.awards == ruled.awards
-
-    if offer.trail.classes.any(class => contested.has(class.id)) {
-      referrals.push(Referral { offer, reason: :conflicting })
-    } else if has_all_short {
-      granted.grant(offer)
-    } else {
-      referrals.push(Referral { offer, reason: :unfinished })
-    }
+  prove every award in granted.awards {
+    is_approved(award, approvals) or is_unrivaled(award, offers, ruled)
   }
 
   prove every way: Derivation {
@@ -195,13 +248,55 @@ fn settle(offers: [Offer], approvals: [Approval], has_all_short: Bool) -> (Ledge
     leaves_to_faculty(way, offers, approvals, ruled, granted.awards)
   }
 
-  for offer in offers {
-    if not is_short(offer) and granted.can_grant(offer) {
-      referrals.push(Referral { offer, reason: :long })
+  prove every offer in offers { is_handled(offer, granted.awards, waiting) } by {
+    blocked_is_ruled_out(offer, ruled)
+    blocked_is_ruled_out(offer, granted)
+  }
+
+  prove every way: Derivation {
+    if is_offered(way, offers) { is_accounted_for(way, granted.awards, referrals) }
+  } by {
+    accounts_for(way, offers, granted.awards, waiting, referrals)
+  }
+
+  (granted, referrals)
+}
+
+// Returns the offers that have to wait for faculty.
+fn grant_uncontested(edit granted: Ledger, short: [Offer], has_all_short: Bool) -> List<Referral> {
+  claim (old granted.awards).is_prefix_of(granted.awards)
+  claim every award in granted.awards {
+    (old granted.awards).has(award)
+      or (has_all_short and short.has(award) and not has_rival(award, short))
+  }
+
+  claim every offer in short { is_handled(offer, granted.awards, result) }
+  claim every referral in result { is_held(referral, short, has_all_short) }
+
+  contested = contested_classes(short)
+  var referrals = List<Referral>()
+  for at, offer in short {
+    invariant (old granted.awards).is_prefix_of(granted.awards)
+    invariant every award in granted.awards {
+      (old granted.awards).has(award)
+        or (has_all_short and short.has(award) and not has_rival(award, short))
+    }
+
+    invariant every done in short[..at] { is_handled(done, granted.awards, referrals) }
+    invariant every referral in referrals { is_held(referral, short, has_all_short) }
+
+    prove has_rival(offer, short) == offer.trail.classes.any(class => contested.has(class.id))
+    proof blocked_is_ruled_out(offer, granted)
+    if offer.trail.classes.any(class => contested.has(class.id)) {
+      referrals.push(Referral { offer, reason: :conflicting })
+    } else if has_all_short {
+      granted.grant(offer)
+    } else {
+      referrals.push(Referral { offer, reason: :unfinished })
     }
   }
 
-  (granted, without_repeats(referrals))
+  referrals
 }
 
 // An approval only chooses among the offers, so it lapses with its trail.
@@ -226,13 +321,19 @@ fn contested_classes(offers: [Offer]) -> Set<Int> {
     }
   }
 
+  claim every id in result { is_contested(id, offers) }
+
   var wanted_for = Map<Int, Code>(), contested = Set<Int>()
   for at, offer in offers {
+    invariant every id, catalog in wanted_for { is_wanted(id, catalog, offers) }
+    invariant every id in contested { is_contested(id, offers) }
     invariant every done in offers[..at] {
       is_noted(done.trail.classes, done.catalog, wanted_for, contested)
     }
 
     for next, class in offer.trail.classes {
+      invariant every id, catalog in wanted_for { is_wanted(id, catalog, offers) }
+      invariant every id in contested { is_contested(id, offers) }
       invariant every done in offers[..at] {
         is_noted(done.trail.classes, done.catalog, wanted_for, contested)
       }
@@ -261,8 +362,14 @@ spec fn is_noted(
 
 // Faculty only need to see the first way from each class to each catalog course.
 fn without_repeats(referrals: [Referral]) -> List<Referral> {
+  claim every referral in result { referrals.has(referral) }
+  claim every referral in referrals { shows(result, referral.offer) }
+
   var shown = Set<(Int, Code)>(), kept = List<Referral>()
-  for referral in referrals {
+  for at, referral in referrals {
+    invariant every way in shown { refers(kept, way.0, way.1) }
+    invariant every done in referrals[..at] { shows(kept, done.offer) }
+
     ways = referral.offer.trail.classes.map(class => (class.id, referral.offer.catalog))
     if ways.any(way => not shown.has(way)) { kept.push(referral) }
     shown.extend(ways)

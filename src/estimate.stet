@@ -44,6 +44,8 @@ pub data Explained<R> { reason: R, valuation: format.Flat<Valuation> }
 pub Explained<R: Json> is Json
 
 fn explained<R: Plain>(offer: Offer, reason: R) -> Explained<R> {
+  claim identical(result.reason, reason) and result.valuation.value == Valuation.of(offer)
+
   Explained { reason, valuation: format.Flat(Valuation.of(offer)) }
 }
 
@@ -56,10 +58,12 @@ pub data TracedLine is Json {
 }
 
 pub fn Estimate.of(facts: Facts) -> Estimate {
-  // The reply has just the awards that the original classes get, so the claims of `assess` cover
-  // it.
+  // The reply has just the awards and referrals that the original classes get, so the claims of
+  // `assess` cover it.
   spec taught = tracing.originals(facts.lines, facts.transfers)
   claim result.awards == assessment.assess(taught, facts.rules).awards.map(Valuation.of)
+  claim result.referrals == assessment.assess(taught, facts.rules).referrals
+    .map(each => explained(each.offer, each.reason))
 
   claim result.credits == result.awards.sum(award => award.credits)
   claim result.credits <= tracing.earned(facts.lines, facts.transfers)

@@ -26,6 +26,8 @@ pub data Found {
   stopped_at: Int? = none,
 }
 
+pub spec fn Found.covers_length(self, length: Int) -> Bool { length <= (@stopped_at else length) }
+
 type Search {
   classes: List<Class>,
   table: List<Frozen<Equivalent>>,
@@ -54,8 +56,7 @@ pub fn find_trails(classes: [Class], rules: Rules, budget: Budget = Budget {}) -
 
   // No way is missed, unless it's longer than a search that ran out says that it got.
   claim every way: Derivation {
-    if way.is_possible(classes, rules.equivalents)
-        and way.length() <= (result.stopped_at else way.length()) {
+    if way.is_possible(classes, rules.equivalents) and result.covers_length(way.length()) {
       has_match(result.trails, way, rules.refusals)
     }
   }

@@ -16,6 +16,11 @@ pub fn originals(lines: [Line], transfers: [Transfer]) -> List<Class> {
       })
   }
 
+  claim every line in lines {
+    transfers.any(transfer => transfer.to_course_id == line.id)
+      or result.has(Class { id: line.id, course: line.course, credits: line.credits })
+  }
+
   claim result.sum(class => class.credits) == earned(lines, transfers)
 
   lines

@@ -35,3 +35,64 @@ proof fn leaves_to_faculty(
 
   prove approved.can_grant(rival) or any award in approved.awards { rules_out(award, way) }
 }
+
+spec fn is_wanted(class_id: Int, catalog: Code, offers: [Offer]) -> Bool {
+  any offer in offers {
+    offer.catalog == catalog and offer.trail.derivation.spends(class_id)
+  }
+}
+
+spec fn is_contested(class_id: Int, offers: [Offer]) -> Bool {
+  any a in offers {
+    a.trail.derivation.spends(class_id) and any b in offers {
+      b.catalog != a.catalog and b.trail.derivation.spends(class_id)
+    }
+  }
+}
+
+spec fn is_handled(offer: Offer, awards: [Offer], referrals: [Referral]) -> Bool {
+  (any award in awards { rules_out(award, offer.trail.derivation) })
+    or (any referral in referrals { referral.offer == offer })
+}
+
+spec fn shows(referrals: [Referral], offer: Offer) -> Bool {
+  every class in offer.trail.classes { refers(referrals, class.id, offer.catalog) }
+}
+
+proof fn accounts_for(
+  way: Derivation,
+  offers: [Offer],
+  awards: [Offer],
+  referrals: [Referral],
+  shown: [Referral],
+) {
+  require is_offered(way, offers), every offer in offers { is_handled(offer, awards, referrals) }
+  require every referral in referrals { shows(shown, referral.offer) }
+  claim is_accounted_for(way, awards, shown)
+
+  offer = offers.first_where(each => stands_for(each, way)) else return
+  prove every award in awards {
+    rules_out(award, offer.trail.derivation) == rules_out(award, way)
+  }
+
+  prove every class in way.classes() { offer.trail.derivation.spends(class.id) }
+}
+
+spec fn has_rival(offer: Offer, offers: [Offer]) -> Bool {
+  any rival in offers {
+    rival.catalog != offer.catalog and rival.trail.derivation.overlaps(offer.trail.derivation)
+  }
+}
+
+spec fn is_held(referral: Referral, short: [Offer], has_all_short: Bool) -> Bool {
+  short.has(referral.offer) and match referral.reason {
+    :conflicting => has_rival(referral.offer, short)
+    :unfinished => not has_all_short
+    :long => false
+  }
+}
+
+proof fn blocked_is_ruled_out(offer: Offer, granted: Ledger) {
+  claim granted.can_grant(offer)
+    or any award in granted.awards { rules_out(award, offer.trail.derivation) }
+}
