@@ -64,7 +64,7 @@ Staff are everyone but applicants. A list has `items`, and a `next` to pass as `
 6. The other short trails are awarded, one for each catalog course: the one with the most credits, then the fewest classes, then the shortest.
 7. A longer trail is referred as `long`, if its classes and its catalog course are still free.
 
-The reply has the total `credits`, and lists of `awards`, `referrals` and `declined` trails, each with its `classes` and its `steps`. Its `courses` has all that the applicant entered, each with the lines that it was `transferred_from`, its `originals` and an `outcome`:
+The reply has the total `credits`, and lists of `awards`, `referrals` and `declined` trails, each with its `classes` and its `steps`. Its `courses` has all that the applicant entered, each with the lines that it was `transferred_from`, its `originals` and the first `outcome` here that applies:
 
 | Outcome | Meaning |
 |-|-|

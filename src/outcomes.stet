@@ -40,12 +40,10 @@ pub fn explain(classes: [Class], assessed: Assessment, table: [Frozen<Equivalent
 
   awarded = Set.of(assessed.awards.map(award => award.catalog))
   for offer in assessed.allowed {
-    outcomes.decline(
-      offer,
-      if awarded.has(offer.catalog) { :already_awarded } else { :partner_spent },
-    )
+    if awarded.has(offer.catalog) { outcomes.decline(offer, :already_awarded) }
   }
 
+  for offer in assessed.allowed { outcomes.decline(offer, :partner_spent) }
   for offer in assessed.refused { outcomes.decline(offer, :refused) }
 
   outcomes.partners = missing_partners(assessed.found.trails, table)

@@ -23,6 +23,11 @@ test outcome {
   "A B", "A+B>C", ""                   => "no_equivalent no_equivalent"
 }
 
+test "a class gets the first outcome that applies, even if its best trail has a later one" {
+  outcomes = explained("A B C", "A>U3 B>U1 C>U1 A>D D>E E>F F+C>U2", "")
+  expect names_of(outcomes) == "awarded awarded already_awarded"
+}
+
 test "a class that earns nothing is shown its best trail, or the course that it lacks" {
   outcomes = explained("A C", "A>B B>U1 C>D E+D>U2 A+F>U3", "A>U1")
   expect outcomes.declined.map(each => each.offer.trail.steps.map(step => step.id)) == [[1, 2]]

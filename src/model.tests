@@ -1,0 +1,326 @@
+// A slow model of an estimate, which tries every way through a small world. It's written from
+// README.md's rules, and uses none of the program's searching or deciding.
+import random
+import ./courses { Amount, Code, College, Course, Credits }
+import ./estimate { Estimate, Valuation }
+import ./samples
+import ./trails { Equivalent }
+
+// Courses are numbers. The first `outside` are other colleges', and the next three are the catalog.
+pub const outside = 9
+
+// Credits are in hundredths.
+pub data Entry { id: Int, course: Int, credits: Int }
+pub data Link { id: Int, first: Int, second: Int?, to: Int }
+
+pub data World {
+  listed: List<Int> = [],  // The credits of each catalog course.
+  lines: List<Entry> = [],
+  transfers: List<(Int, Int)> = [],
+  links: List<Link> = [],
+  refusals: List<(Int, Int)> = [],
+  approvals: List<(List<Int>, Int)> = [],  // The latest is first.
+}
+
+// ## The model
+
+data Way { end: Int, classes: List<Int>, passed: List<Int> }
+
+fn united(a: [Int], b: [Int]) -> List<Int> { Set.of(a + b).keys().sorted() }
+
+fn sources(world: World, id: Int) -> List<Int> {
+  world.transfers.filter(((_, to)) => to == id).map(((from, _)) => from)
+}
+
+fn originals(world: World, id: Int) -> List<Int> {
+  from = sources(world, id)
+  if from.is_empty() { [id] } else { united([], from.flat_map(each => originals(world, each))) }
+}
+
+// Each way that can be made, with its least length.
+fn all_ways(world: World) -> Map<Way, Int> {
+  var ways = Map<Way, Int>()
+  for line in world.lines {
+    if not sources(world, line.id).is_empty() { continue }
+    ways[Way { end: line.course, classes: [line.id], passed: [line.course] }] = 0
+  }
+
+  var length = 0
+  loop {
+    length += 1
+    known = ways.keys()
+    for link in world.links {
+      for a in known.filter(way => way.end == link.first) {
+        alone = Way { end: link.to, classes: a.classes, passed: united(a.passed, [link.to]) }
+        if link.second is none { _ = ways.get_or_insert(alone, length) }
+        for b in known.filter(way => link.second == way.end) {
+          if a.classes.any(id => b.classes.has(id)) { continue }
+          (classes, passed) = (united(a.classes, b.classes), united(alone.passed, b.passed))
+          _ = ways.get_or_insert(Way { end: link.to, classes, passed }, length)
+        }
+      }
+    }
+
+    if ways.size == known.size { return ways }
+  }
+}
+
+pub data Option { end: Int, classes: List<Int>, credits: Int, length: Int, is_refused: Bool }
+
+// The best comes first.
+fn options(world: World, ways: Map<Way, Int>) -> List<Option> {
+  var found = List<Option>()
+  for way, length in ways {
+    if way.end < outside { continue }
+    earned = world.lines.filter(line => way.classes.has(line.id)).sum(line => line.credits)
+    found.push(Option {
+      end: way.end,
+      classes: way.classes,
+      credits: min(earned, world.listed[way.end - outside]),
+      length,
+      is_refused: way.passed.any(each => world.refusals.has((each, way.end))),
+    })
+  }
+
+  found.sorted_by(each => (-each.credits, each.classes.size, each.length, each.classes))
+}
+
+fn Option.overlaps(self, other: Option) -> Bool { @classes.any(id => other.classes.has(id)) }
+
+fn Option.fits(self, awards: [Option]) -> Bool {
+  awards.all(award => award.end != @end and not @overlaps(award))
+}
+
+pub data Expected {
+  ways: List<Way>,
+  options: List<Option>,
+  awards: List<Option>,
+  referrals: List<(Text, Option)>,
+}
+
+pub fn World.expected(self) -> Expected {
+  ways = all_ways(self)
+  all = options(self, ways)
+  possible = all.filter(option => not option.is_refused)
+  var awards = List<Option>(), referred = List<(Text, Option)>()
+  for (classes, end) in @approvals {
+    for option in possible {
+      if option.classes == classes and option.end == end and option.fits(awards) {
+        awards.push(option)
+      }
+    }
+  }
+
+  short = possible.filter(option => option.length <= 3 and option.fits(awards))
+  for option in short {
+    if short.any(rival => rival.end != option.end and rival.overlaps(option)) {
+      referred.push(("conflicting", option))
+    } else if option.fits(awards) {
+      awards.push(option)
+    }
+  }
+
+  for option in possible {
+    if option.length > 3 and option.fits(awards) { referred.push(("long", option)) }
+  }
+
+  // A referral is only shown if it's the first to take one of its classes to its course.
+  var referrals = List<(Text, Option)>()
+  for at, (reason, option) in referred {
+    earlier = referred[..at].filter(((_, each)) => each.end == option.end)
+    if option.classes.any(id => earlier.all(((_, each)) => not each.classes.has(id))) {
+      referrals.push((reason, option))
+    }
+  }
+
+  Expected { ways: ways.keys(), options: all, awards, referrals }
+}
+
+const declining: List<Text> = ["already_awarded", "partner_spent", "refused"]
+
+// The options that this class is in, and that earn nothing for this reason.
+fn Expected.declined(self, id: Int, reason: Str) -> List<Option> {
+  @options.filter(option => {
+    is_taken = @awards.any(award => award.end == option.end)
+    why = if option.is_refused {
+      "refused"
+    } else if is_taken {
+      "already_awarded"
+    } else {
+      "partner_spent"
+    }
+
+    option.classes.has(id) and why == reason
+  })
+}
+
+// Where this class reaches half of a pair, the other half, unless another class reaches that.
+fn Expected.missing_halves(self, world: World, id: Int) -> List<Int> {
+  var missing = List<Int>()
+  for link in world.links {
+    second = link.second else continue
+    for (half, other) in [(link.first, second), (second, link.first)] {
+      has_half = @ways.any(way => way.end == half and way.classes.has(id))
+      has_other = @ways.any(way => way.end == other and way.classes != [id])
+      if has_half and not has_other { missing.push(other) }
+    }
+  }
+
+  missing
+}
+
+fn Expected.outcome(self, world: World, id: Int) -> Text {
+  if not sources(world, id).is_empty() { return "copy_of_original" }
+  if @awards.any(award => award.classes.has(id)) { return "awarded" }
+  if @referrals.any(((_, option)) => option.classes.has(id)) { return "referred" }
+  for reason in declining {
+    if not @declined(id, reason).is_empty() { return reason }
+  }
+
+  if @missing_halves(world, id).is_empty() { "no_equivalent" } else { "needs_partner" }
+}
+
+// ## The same things in the program's terms
+
+// Three colleges and the catalog all use the same three codes, so none can be told by code alone.
+pub fn code(course: Int) -> Code { samples.code("C{course % 3}") }
+
+pub fn course(number: Int) -> Course {
+  college = College.read(["Ash", "Elm", "Oak"][number / 3]) else panic("that's a name")
+  Course { college, code: code(number) }
+}
+
+pub fn credits(hundredths: Int) -> Credits { Credits(Amount.units(hundredths)) }
+
+pub fn Link.equivalent(self) -> Equivalent {
+  Equivalent {
+    id: @id,
+    first: course(@first),
+    second: @second.map(each => course(each)),
+    to: if @to < outside { :course(course(@to)) } else { :catalog(code(@to)) },
+  }
+}
+
+// ## Comparing them
+
+fn Option.summary(self) -> Text { "{code(@end)} {credits(@credits)} {@classes}" }
+
+fn summary(valuation: Valuation) -> Text {
+  "{valuation.catalog} {valuation.credits} {valuation.classes.map(class => class.id).sorted()}"
+}
+
+// Returns what happened in this world, so that a test can tell that it tried each kind of case.
+pub fn compare(world: World, estimate: Estimate) -> List<Text> {
+  expected = world.expected()
+  expect estimate.credits.units == expected.awards.sum(award => award.credits)
+  expect estimate.awards.map(summary).sorted() == expected.awards.map(Option.summary).sorted()
+  expect estimate.referrals
+      .map(each => "{each.reason.name} {summary(each.valuation.value)}")
+      .sorted()
+    == expected.referrals.map(((reason, option)) => "{reason} {option.summary()}").sorted()
+
+  table = world.links.map(Link.equivalent)
+  shown = estimate.awards
+    + estimate.referrals.map(each => each.valuation.value)
+    + estimate.declined.map(each => each.valuation.value)
+  expect shown.all(each => each.steps.all(step => table.has(step.value)))
+
+  compare_courses(world, expected, estimate)
+  compare_declined(expected, estimate)
+
+  estimate.courses.map(each => copy each.outcome.name)
+    + estimate.referrals.map(each => copy each.reason.name)
+    + expected.awards.filter(each => each.length > 3).map(_ => "approved_long")
+    + expected.awards.filter(each => each.classes.size > 1).map(_ => "pair")
+    + expected.awards.map(each => if each.credits < world.listed[each.end - outside] {
+      "in_part"
+    } else {
+      "in_full"
+    })
+}
+
+pub const kinds: Str = """
+  awarded referred already_awarded partner_spent refused needs_partner no_equivalent
+  copy_of_original conflicting long approved_long pair in_part in_full
+  """
+
+fn compare_courses(world: World, expected: Expected, estimate: Estimate) {
+  expect estimate.courses
+      .map(each => each.line.value)
+      .map(line => (line.id, line.course, line.credits))
+    == world.lines.map(line => (line.id, course(line.course), credits(line.credits)))
+
+  for traced in estimate.courses {
+    id = traced.line.value.id
+    expect traced.transferred_from == sources(world, id)
+      and traced.originals == originals(world, id)
+    expect traced.outcome.name == expected.outcome(world, id)
+    if traced.outcome == :needs_partner {
+      expect Set.of(traced.needs_one_of else [])
+        == Set.of(expected.missing_halves(world, id).map(course))
+    } else {
+      expect traced.needs_one_of is none
+    }
+  }
+}
+
+// A class that's turned down is shown the best trail that has its outcome, and no other is shown.
+fn compare_declined(expected: Expected, estimate: Estimate) {
+  var needed = Set<Int>()
+  for traced in estimate.courses {
+    (id, reason) = (traced.line.value.id, traced.outcome.name)
+    if not declining.has(reason) { continue }
+    at = estimate.declined.find_where(
+      each => each.valuation.value.classes.any(class => class.id == id)
+    ) else panic("a class that's turned down has a trail")
+    needed.add(at)
+
+    // Trails from the same classes to different courses can be equally good.
+    all = expected.declined(id, reason)
+    best = all.filter(
+      each => (each.credits, each.length, each.classes)
+        == (all[0].credits, all[0].length, all[0].classes)
+    )
+    expect estimate.declined[at].reason.name == reason
+    expect best.map(Option.summary).has(summary(estimate.declined[at].valuation.value))
+  }
+
+  expect needed.size == estimate.declined.size
+}
+
+// ## Random worlds
+
+// There are few amounts, so that trails often tie.
+pub fn random_credits(edit rng: random.Rng) -> Int {
+  [100, 200, 250, 300, 400, 500, 825][rng.below(7)]
+}
+
+// Most links go a little way forward, so that long trails are common. The rest go anywhere.
+pub fn random_link(edit rng: random.Rng, id: Int) -> Link {
+  first = rng.below(outside)
+  second = if rng.below(4) == 0 { some(rng.below(outside)) } else { none }
+  to = if rng.below(3) == 0 { rng.below(outside + 3) } else { first + 1 + rng.below(3) }
+  Link { id, first, second, to }
+}
+
+pub fn random_world(edit rng: random.Rng) -> World {
+  listed = List.filled_by(3, _ => random_credits(edit rng))
+  lines = List.filled_by(2 + rng.below(4), id => Entry {
+    id,
+    course: id,
+    credits: random_credits(edit rng),
+  })
+
+  transfers = List.filled_by(rng.below(max(2, lines.size - 1)), _ => {
+    to = 1 + rng.below(lines.size - 1)
+    (rng.below(to), to)
+  })
+
+  links = List.filled_by(6 + rng.below(12), id => random_link(edit rng, id))
+  refusals = List.filled_by(rng.below(4), _ => (rng.below(outside), outside + rng.below(3)))
+  approvals = List.filled_by(rng.below(3), _ => {
+    (united([rng.below(lines.size)], [rng.below(lines.size)]), outside + rng.below(3))
+  })
+
+  World { listed, lines, transfers, links, refusals, approvals }
+}
