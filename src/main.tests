@@ -7,6 +7,8 @@ import server/access_test { Customer }
 import server/db { Schema }
 import server/scenarios { Reply, TestClient, anonymous, as_user }
 import server/test_db
+import ./mirror { Mirror }
+import ./model
 import ./samples
 
 with scenarios
@@ -314,6 +316,24 @@ test "a long trail earns its credits while faculty's approval stands" {
   })
 }
 
+test "a refusal overrides an approval, and of two approvals for one class the later wins" {
+  with_server(() => {
+    (prof, ann_id) = (join("prof", :faculty), add_account("ann", :applicant))
+    ann = sign_in("ann", ann_id)
+    accept_all(open_office(), "A>U1 A>B B>C C>D D>U2 A>E E>U2")
+    a = enter(ann, "A").int_at("id")
+    expect approve(prof, ann_id, "U1", [a]).status() == 201
+    id = refuse(prof, "A", "U1").int_at("id")
+    expect refuse(prof, "E", "U2").status() == 201
+    expect ann.get("/estimate").json_at("credits") == "0.00"
+
+    expect approve(prof, ann_id, "U2", [a]).status() == 201
+    expect prof.delete("/refusals/{id}").status() == 204
+    reply = ann.get("/estimate")
+    expect reply.int_at("awards.size") == 1 and reply.text_at("awards.0.catalog") == "U2"
+  })
+}
+
 test "when two faculty approve different uses of one class at once, only one is saved" {
   with_server(() => {
     profs = [join("cy", :faculty), join("di", :faculty)]
@@ -329,6 +349,34 @@ test "when two faculty approve different uses of one class at once, only one is 
     reply = ann.get("/estimate")
     expect reply.json_at("credits") == "3.00"
     expect reply.text_at("awards.0.catalog") == if statuses[0] == 201 { "U1" } else { "U2" }
+  })
+}
+
+fn new_mirror(seed: u32) -> Mirror {
+  applicants = ["ann", "bo"].map(name => {
+    id = add_account(name, :applicant)
+    (id, sign_in(name, id))
+  })
+
+  Mirror(seed, join("office", :admissions), join("prof", :faculty), applicants)
+}
+
+test "the server agrees with the model after every change" (seed: u32) {
+  set_time_limit(5m)
+  with_server(() => {
+    var played = new_mirror(seed)
+    played.play_round()
+  })
+}
+
+test "the server's worlds reach every kind of case and change" {
+  set_time_limit(5m)
+  with_server(() => {
+    var played = new_mirror(1)
+    for _ in 0..12 { played.play_round() }
+
+    expect model.kinds.words().filter(kind => not played.seen.has(kind)) == []
+    expect mirror.Change.all.filter(change => not played.seen.has(change.name)) == []
   })
 }
 

@@ -22,6 +22,8 @@ pub data World {
   approvals: List<(List<Int>, Int)> = [],  // The latest is first.
 }
 
+pub fn Link.needs(self) -> List<Int> { united([@first], [@second else @first]) }
+
 // ## The model
 
 data Way { end: Int, classes: List<Int>, passed: List<Int> }
