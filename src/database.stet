@@ -2,6 +2,7 @@
 import json { Json }
 import sql { Row }
 import server/db
+import server/db_rules
 import server/idempotency_sql
 
 // The reply to a request that adds a row.
@@ -117,5 +118,27 @@ pub Migrations is db.Schema {
         create index approval_by_applicant on approval (applicant_id, id)
         """,
     ),
+    db.step(
+      "index_transfer_by_target",
+      "create index concurrently if not exists transfer_by_target on transfer (applicant_id, to_course_id)",
+    ),
+    // A course that came from itself would have no original. `always` would follow the chain from
+    // each of the applicant's transfers at every write, so this only follows the new one's.
+    db_rules.on_insert("transfer_closes_no_loop", "transfer", closes_no_loop),
+    db_rules.on_update("transfer_moves_into_no_loop", "transfer", closes_no_loop),
   ]
 }
+
+// Two steps that have run use this, so never edit it. It has a subquery because a join would scan
+// all of the applicant's transfers at each link of the chain.
+const closes_no_loop: Literal = """
+  new.to_course_id not in (
+    with recursive source (id) as (
+      select new.from_course_id
+      union
+      select unnest(array(
+        select earlier.from_course_id from transfer earlier
+        where earlier.applicant_id = new.applicant_id and earlier.to_course_id = source.id))
+      from source)
+    select source.id from source)
+  """

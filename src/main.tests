@@ -205,6 +205,46 @@ test "transfers that are sent at once can't close a loop" {
   })
 }
 
+// Courses 1 to 4 are Ann's, and 1 was transferred to 2, and 2 to 3.
+const a_chain: Sql = """
+  insert into account (name, role) values ('ann', 'applicant');
+  insert into course (id, applicant_id, college, code, title, credits)
+  select n, 2, 'OAK', 'C' || n, 'Art', 3 from generate_series(1, 4) n;
+  insert into transfer (applicant_id, from_course_id, to_course_id) values (2, 1, 2), (2, 2, 3)
+  """
+
+// Writes to the database as a route without any checks would, and returns whether that was saved.
+fn is_saved(statement: sql.Statement) -> Bool {
+  with db.Pool = db.new_pool(), db.Db = test_db.of_scene() {
+    db.read_committed(tx => tx.execute(statement)) catch _ { return false }
+  }
+
+  true
+}
+
+fn saves_transfer(from: Int, to: Int) -> Bool {
+  is_saved(
+    "insert into transfer (applicant_id, from_course_id, to_course_id) values (2, {from}, {to})"
+  )
+}
+
+test "the database itself refuses to transfer a course from itself, by any chain" {
+  test_db.run(main, database.Migrations.steps, inserts: [a_chain], () => {
+    for (from, to) in [(4, 4), (2, 1), (3, 1)] { expect not saves_transfer(from, to) }
+    expect saves_transfer(1, 3) and saves_transfer(3, 4)
+    expect not is_saved("update transfer set to_course_id = 1 where to_course_id = 4")
+    expect is_saved("update transfer set from_course_id = 2 where to_course_id = 4")
+  })
+}
+
+test "writers that race outside the server can't close a loop either" {
+  test_db.run(main, database.Migrations.steps, inserts: [a_chain], () => {
+    links = [(3, 4), (4, 1)]
+    saved = simulate(only: [], () => tasks.map(links, ((from, to)) => saves_transfer(from, to)))
+    expect saved.sorted() == [false, true]
+  })
+}
+
 fn accept_all(office: TestClient, texts: Str) {
   for text in texts.words() { expect accept(office, text).status() == 201 }
 }
