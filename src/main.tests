@@ -7,6 +7,7 @@ import server/access_test { Customer }
 import server/db { Schema }
 import server/scenarios { Reply, TestClient, anonymous, as_user }
 import server/test_db
+import server/two_worlds
 import ./mirror { Mirror }
 import ./model
 import ./samples
@@ -459,4 +460,84 @@ test "each route keeps applicants apart" {
     :shared("GET /catalog"),
     :shared("GET /equivalents"),
   ])
+}
+
+// Both worlds add as many rows, since ids come from counters that all applicants share.
+test "no reply to one applicant depends on what another entered, or was approved for" {
+  set_time_limit(5m)
+  two_worlds.run(with_rules, worlds => {
+    (prof, bo) = (join("prof", :faculty), join("bo", :applicant))
+    ann_id = add_account("ann", :applicant)
+    ann = sign_in("ann", ann_id)
+    (a, b) = (enter(ann, "A").int_at("id"), enter(ann, "B").int_at("id"))
+    last = worlds.secretly_either(
+      owner: ann,
+      outsiders: [bo, anonymous()],
+      () => {
+        expect transfer(ann, enter(ann, "C").int_at("id"), b).status() == 201
+        approve(prof, ann_id, "U1", [a])
+      },
+      () => {
+        expect transfer(ann, b, enter(ann, "D", 5).int_at("id")).status() == 201
+        approve(prof, ann_id, "U2", [a])
+      },
+    )
+
+    expect last.status() == 201
+
+    // Bo has the same courses, and tries Ann's ids beside his own.
+    own = ["A", "B", "C"].map(name => enter(bo, name).int_at("id"))
+    for (from, to) in [(a, b), (b, b + 1), (b + 1, b), (a, own[0]), (own[0], b), (own[1], own[2])] {
+      _ = transfer(bo, from, to)
+    }
+  })
+}
+
+// README.md's table of routes. An empty body or an unknown id is only refused after the caller's
+// role.
+const roles_by_route: List<(Text, List<Role>)> = [
+  ("POST /accounts", [:admin]),
+  ("POST /accounts/99/token", [:admin]),
+  ("GET /catalog", [:applicant, :faculty, :admissions, :admin]),
+  ("PUT /catalog/U9", [:admissions]),
+  ("DELETE /catalog/U9", [:admissions]),
+  ("GET /equivalents", [:applicant, :faculty, :admissions, :admin]),
+  ("POST /equivalents", [:admissions]),
+  ("DELETE /equivalents/99", [:admissions]),
+  ("GET /courses", [:applicant]),
+  ("POST /courses", [:applicant]),
+  ("DELETE /courses/99", [:applicant]),
+  ("GET /transfers", [:applicant]),
+  ("POST /transfers", [:applicant]),
+  ("DELETE /transfers/99", [:applicant]),
+  ("GET /estimate", [:applicant]),
+  ("GET /applicants", [:faculty, :admissions, :admin]),
+  ("GET /applicants/99/estimate", [:faculty, :admissions, :admin]),
+  ("GET /referrals", [:faculty, :admissions, :admin]),
+  ("GET /refusals", [:faculty, :admissions, :admin]),
+  ("POST /refusals", [:faculty]),
+  ("DELETE /refusals/99", [:faculty]),
+  ("GET /approvals", [:faculty, :admissions, :admin]),
+  ("POST /approvals", [:faculty]),
+  ("DELETE /approvals/99", [:faculty]),
+]
+
+test "each route lets in just its roles" {
+  with_server(() => {
+    callers = Role.all.map(role => (role, join(role.name, role)))
+    for (route, roles) in roles_by_route {
+      (method, some(path)) = route.cut(' ') else panic("a route has a path")
+      (body, admitted) = match method {
+        "GET" => ("", if path.contains("99") { 404 } else { 200 })
+        "DELETE" => ("", 404)
+        else => if path.contains("99") { ("", 404) } else { ("\{}", 400) }
+      }
+
+      expect anonymous().call(method, path, body).status() == 401
+      for (role, caller) in callers {
+        expect caller.call(method, path, body).status()
+          == if roles.has(role) { admitted } else { 403 }
+      }
+    }
+  })
 }
