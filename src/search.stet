@@ -69,14 +69,7 @@ pub fn find_trails(classes: [Class], rules: Rules, budget: Budget = Budget {}) -
     left: budget,
   }
 
-  for at, class in classes {
-    invariant search.classes == classes and search.table == rules.equivalents
-    invariant identical(search.refusals, rules.refusals) and search.arrived.is_empty()
-    invariant every trail in search.trails { trail.length == 0 }
-    invariant has_starts(search.trails, classes[..at], rules.refusals)
-
-    search.keep_if_new(Trail.start(class))
-  }
+  for class in classes { search.keep_if_new(Trail.start(class)) }
 
   stopped_at = search.run()
   Found { trails: search.trails, stopped_at }
@@ -95,8 +88,6 @@ fn Search.run(edit self) -> Int? {
   steps_from = index_by_source(@table)
   var next = 0
   while next < @trails.size {
-    invariant 0 <= next <= @trails.size
-    invariant has_starts(@trails, @classes, @refusals)
     invariant lists_arrivals(@arrived, @trails, next)
     invariant next == @trails.size
       or every kept in @trails { kept.length <= @trails[next].length + 1 }
@@ -111,22 +102,14 @@ fn Search.run(edit self) -> Int? {
         invariant every kept in @trails { kept.length <= trail.length + 1 }
         invariant every k in 0..done { is_extended(@trails, next, @table[positions[k]], @refusals) }
 
-        spec earlier = @trails
         has_budget = @extend(trail, proof_only(next), end, @table[at])
         proof growing_loses_nothing(before, @trails, next, @classes, @table, @refusals)
-        prove every k in 0..done {
-          is_extended(@trails, next, @table[positions[k]], @refusals)
-        } by {
-          stays_extended(earlier, @trails, next, @table[positions[k]], @refusals)
-        }
 
         if not has_budget {
           proof misses_nothing(@trails, next, @classes, @table, @refusals)
           return trail.length
         }
       }
-
-      proof growing_loses_nothing(before, @trails, next, @classes, @table, @refusals)
 
       @arrived.get_or_insert(end, []).push(next)
     }
@@ -164,7 +147,6 @@ fn Search.extend(
   is_first = step.first == end
   partners = copy (@arrived.get(if is_first { second } else { step.first }) else [])
   for done, at in partners {
-    invariant (old @trails).is_prefix_of(@trails)
     invariant every kept in @trails { kept.length <= trail.length + 1 }
     invariant every k in 0..done {
       is_joined(@trails, trail.derivation, @trails[partners[k]].derivation, step, @refusals)
@@ -172,9 +154,7 @@ fn Search.extend(
 
     if not @spend_try() { return false }
     joined = if is_first { trail.join(@trails[at], step) } else { @trails[at].join(trail, step) }
-    spec before = @trails
     if joined is some(longer) { @keep_if_new(longer) }
-    proof stays_matched(before, @trails, @refusals)
     proof joins_either_way(trail.derivation, @trails[at].derivation, step, @trails, @refusals)
     prove is_joined(@trails, trail.derivation, @trails[at].derivation, step, @refusals)
   }

@@ -113,19 +113,6 @@ proof fn stays_matched(kept: [Trail], more: [Trail], refusals: Set<Refusal>) {
   }
 }
 
-proof fn stays_extended(
-  kept: [Trail],
-  more: [Trail],
-  turn: Int,
-  step: Frozen<Equivalent>,
-  refusals: Set<Refusal>,
-) {
-  require kept.is_prefix_of(more), is_extended(kept, turn, step, refusals)
-  claim is_extended(more, turn, step, refusals)
-
-  stays_matched(kept, more, refusals)
-}
-
 proof fn growing_loses_nothing(
   kept: [Trail],
   more: [Trail],
@@ -140,11 +127,6 @@ proof fn growing_loses_nothing(
   claim has_starts(more, classes, refusals) and have_had_turns(more, turns, table, refusals)
 
   stays_matched(kept, more, refusals)
-  prove every turn in 0..turns {
-    every step in table { is_extended(more, turn, step, refusals) }
-  } by {
-    stays_extended(kept, more, turn, step, refusals)
-  }
 }
 
 // ## One trail can stand for another
@@ -182,10 +164,6 @@ proof fn joins_either_way(
   }
 
   prove Derivation.joined(a, b, step).is_as_good_as(:joined(b, a, step), refusals)
-
-  if has_match(kept, :joined(a, b, step), refusals) {
-    passes_on_match(kept, :joined(a, b, step), :joined(b, a, step), refusals)
-  }
 }
 
 // ## The induction
