@@ -61,15 +61,16 @@ pub fn assess(classes: [Class], rules: Rules, budget: Budget = Budget {}) -> Ass
   // The approvals that rule a rival out are really awarded.
   claim grant_approved(result.allowed, rules.approvals).awards.is_prefix_of(result.awards)
 
-  // So whatever the search did, no class is spent without approval if it had another short way.
+  // So even if the search gave up, it takes an approval to spend a class on one course when it has
+  // a short way to another.
   claim every way: Derivation {
     if is_permitted(way, classes, rules) and way.length() <= 3 {
       is_left_to_faculty(way, result.awards, rules.approvals)
     }
   }
 
-  // No credit is lost in silence. A way's course is awarded, or one of its classes is spent, or
-  // all of them are referred for that course.
+  // No credit is lost in silence. As far as the search got, a way's course is awarded, or one of
+  // its classes is spent, or all of them are referred for that course.
   claim every way: Derivation {
     if is_permitted(way, classes, rules) and result.found.covers_length(way.length()) {
       is_accounted_for(way, result.awards, result.referrals)
@@ -347,17 +348,6 @@ fn contested_classes(offers: [Offer]) -> Set<Int> {
   }
 
   contested
-}
-
-spec fn is_noted(
-  classes: [Class],
-  catalog: Code,
-  wanted_for: Map<Int, Code>,
-  contested: Set<Int>,
-) -> Bool {
-  every class in classes {
-    contested.has(class.id) or wanted_for.get(class.id) == catalog
-  }
 }
 
 // Faculty only need to see the first way from each class to each catalog course.

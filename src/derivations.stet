@@ -29,7 +29,7 @@ pub spec fn Derivation.end(self) -> Target {
   }
 }
 
-pub spec fn Derivation.ends_at(self, course: Course) -> Bool { @end() == :course(course) }
+spec fn Derivation.ends_at(self, course: Course) -> Bool { @end() == :course(course) }
 
 pub spec fn Derivation.classes(self) -> [Class] {
   match self {
@@ -95,7 +95,7 @@ pub spec fn Derivation.is_refused(self, catalog: Code, refusals: Set<Refusal>) -
   any step in @steps() { needs_refused(step, catalog, refusals) }
 }
 
-pub spec fn needs_refused(step: Equivalent, catalog: Code, refusals: Set<Refusal>) -> Bool {
+spec fn needs_refused(step: Equivalent, catalog: Code, refusals: Set<Refusal>) -> Bool {
   refusals.has(Refusal { course: step.first, catalog })
     or (step.second is some(course) and refusals.has(Refusal { course, catalog }))
 }

@@ -1,6 +1,6 @@
 // Follows equivalents forward from an applicant's original classes, shortest trails first.
 import ./courses { Class, Code, Course, Credits }
-import ./derivations { Derivation, can_follow, can_join, needs_refused }
+import ./derivations { Derivation, can_follow, can_join }
 import ./trails { Approval, Equivalent, Refusal, Trail, is_drawn_from }
 
 part proofs/search
@@ -70,7 +70,6 @@ pub fn find_trails(classes: [Class], rules: Rules, budget: Budget = Budget {}) -
   }
 
   for class in classes { search.keep_if_new(Trail.start(class)) }
-
   stopped_at = search.run()
   Found { trails: search.trails, stopped_at }
 }
@@ -98,8 +97,6 @@ fn Search.run(edit self) -> Int? {
     if trail.end is :course(end) {
       positions = steps_from.get(end) else []
       for done, at in positions {
-        invariant before.is_prefix_of(@trails)
-        invariant every kept in @trails { kept.length <= trail.length + 1 }
         invariant every k in 0..done { is_extended(@trails, next, @table[positions[k]], @refusals) }
 
         has_budget = @extend(trail, proof_only(next), end, @table[at])

@@ -1,5 +1,64 @@
-// Carries what `settle` does with offers over to the ways that those offers stand for.
+// The terms and lemmas behind the claims of `assess`.
 part of assessment
+
+// ## Conflicts among offers
+
+spec fn is_noted(
+  classes: [Class],
+  catalog: Code,
+  wanted_for: Map<Int, Code>,
+  contested: Set<Int>,
+) -> Bool {
+  every class in classes {
+    contested.has(class.id) or wanted_for.get(class.id) == catalog
+  }
+}
+
+spec fn is_wanted(class_id: Int, catalog: Code, offers: [Offer]) -> Bool {
+  any offer in offers {
+    offer.catalog == catalog and offer.trail.derivation.spends(class_id)
+  }
+}
+
+spec fn is_contested(class_id: Int, offers: [Offer]) -> Bool {
+  any a in offers {
+    a.trail.derivation.spends(class_id) and any b in offers {
+      b.catalog != a.catalog and b.trail.derivation.spends(class_id)
+    }
+  }
+}
+
+spec fn has_rival(offer: Offer, offers: [Offer]) -> Bool {
+  any rival in offers {
+    rival.catalog != offer.catalog and rival.trail.derivation.overlaps(offer.trail.derivation)
+  }
+}
+
+// ## What becomes of each offer
+
+spec fn is_held(referral: Referral, short: [Offer], has_all_short: Bool) -> Bool {
+  short.has(referral.offer) and match referral.reason {
+    :conflicting => has_rival(referral.offer, short)
+    :unfinished => not has_all_short
+    :long => false
+  }
+}
+
+spec fn is_handled(offer: Offer, awards: [Offer], referrals: [Referral]) -> Bool {
+  (any award in awards { rules_out(award, offer.trail.derivation) })
+    or (any referral in referrals { referral.offer == offer })
+}
+
+spec fn shows(referrals: [Referral], offer: Offer) -> Bool {
+  every class in offer.trail.classes { refers(referrals, class.id, offer.catalog) }
+}
+
+proof fn blocked_is_ruled_out(offer: Offer, granted: Ledger) {
+  claim granted.can_grant(offer)
+    or any award in granted.awards { rules_out(award, offer.trail.derivation) }
+}
+
+// ## From offers to the ways that they stand for
 
 spec fn is_offered(way: Derivation, offers: [Offer]) -> Bool {
   any offer in offers { stands_for(offer, way) }
@@ -36,29 +95,6 @@ proof fn leaves_to_faculty(
   prove approved.can_grant(rival) or any award in approved.awards { rules_out(award, way) }
 }
 
-spec fn is_wanted(class_id: Int, catalog: Code, offers: [Offer]) -> Bool {
-  any offer in offers {
-    offer.catalog == catalog and offer.trail.derivation.spends(class_id)
-  }
-}
-
-spec fn is_contested(class_id: Int, offers: [Offer]) -> Bool {
-  any a in offers {
-    a.trail.derivation.spends(class_id) and any b in offers {
-      b.catalog != a.catalog and b.trail.derivation.spends(class_id)
-    }
-  }
-}
-
-spec fn is_handled(offer: Offer, awards: [Offer], referrals: [Referral]) -> Bool {
-  (any award in awards { rules_out(award, offer.trail.derivation) })
-    or (any referral in referrals { referral.offer == offer })
-}
-
-spec fn shows(referrals: [Referral], offer: Offer) -> Bool {
-  every class in offer.trail.classes { refers(referrals, class.id, offer.catalog) }
-}
-
 proof fn accounts_for(
   way: Derivation,
   offers: [Offer],
@@ -76,23 +112,4 @@ proof fn accounts_for(
   }
 
   prove every class in way.classes() { offer.trail.derivation.spends(class.id) }
-}
-
-spec fn has_rival(offer: Offer, offers: [Offer]) -> Bool {
-  any rival in offers {
-    rival.catalog != offer.catalog and rival.trail.derivation.overlaps(offer.trail.derivation)
-  }
-}
-
-spec fn is_held(referral: Referral, short: [Offer], has_all_short: Bool) -> Bool {
-  short.has(referral.offer) and match referral.reason {
-    :conflicting => has_rival(referral.offer, short)
-    :unfinished => not has_all_short
-    :long => false
-  }
-}
-
-proof fn blocked_is_ruled_out(offer: Offer, granted: Ledger) {
-  claim granted.can_grant(offer)
-    or any award in granted.awards { rules_out(award, offer.trail.derivation) }
 }
