@@ -11,15 +11,16 @@
 ## What must always hold
 1. An original class is spent at most once, however many transcripts it's on.
 2. The credits awarded never exceed those originally earned.
-3. An equivalent that needs two courses is only used with both.
+3. An equivalent that needs two courses is only used with both, and one class never stands for both.
 4. What faculty have refused isn't granted by any chain of equivalents.
 5. A long or conflicting trail earns nothing until faculty approve it.
 6. No applicant sees or changes another's records.
+7. A course is never transferred from itself, by any chain.
 
 ## Other rules
 - Case and extra spaces don't matter in a college's name, and nor do case, spaces or hyphens in a code. Both are shown in capitals. Any other difference makes another college or course, so a misspelled refusal has no effect.
 - A course is worth 0.01 to 100 credits. An applicant may enter 500 courses and 1,000 transfers, and each course once, so a retake is one course.
-- A course may be transferred from several others, but never from itself, by any chain.
+- A course may be transferred from several others.
 - A course can't be removed while a later one is transferred from it. Removing a copy removes the transfers into it.
 - A catalog course can't be removed while an equivalent, a refusal or an approval names it.
 - Estimates aren't stored, so each change to the rules counts at once.
@@ -27,4 +28,5 @@
 - An approval has no effect while its classes have no allowed trail to its course. It can displace an award that needed none. If two want the same class or course, the later wins.
 - Between equally good trails, the classes that were entered first are spent.
 - A search stops after 500,000 tries or 200,000 steps. Each class with no award or referral is then `unfinished`, and an approval only counts if its trail was found. If the search hadn't found every short trail, nothing is awarded without approval.
+- Ids come from counters that all applicants share, so a gap shows how many rows others have added.
 - A page of referrals stops looking after two seconds, so it can be empty and still have a `next`.

@@ -79,11 +79,26 @@ The reply has the total `credits`, and lists of `awards`, `referrals` and `decli
 
 ## What's proved, and what's tested
 
-These are proved of every estimate, for whatever courses, transfers and rules it's given:
+**These are proved** of every estimate, for whatever courses, transfers and rules it's given:
 - Only original classes are spent, each at most once, and no catalog course is awarded twice.
-- No award is more than its classes earned, and the total is no more than the original classes earned.
-- Each step of an award is an equivalent from the table, and has all the courses that it needs. Each pair takes a further class.
-- No award starts at or passes through a course that faculty have refused for it, even with an approval.
-- Without an approval, a trail isn't awarded if its measured length is over three, or if it conflicts with a short trail that was found and that no approval has ruled out. Measuring trails and finding all of them are only tested.
+- An award is worth what its classes earned, up to what the catalog lists. The total is no more than the original classes earned.
+- A trail's classes and steps form one tree, in which all of them lead to its catalog course. Each step is an equivalent from the table, and the two halves of a pair come from different classes.
+- No award or referral starts at or passes through a course that faculty have refused for it, even with an approval.
+- A trail's length is the most steps between one of its classes and its end. One that's over three isn't awarded without an approval of just those classes for that course.
+- It takes an approval to spend a class on one course if it has a short, unrefused trail to another, unless an approved award has taken that trail's course or one of its classes. That goes for every trail that the table permits, even if the search gave up before finding it.
+- No credit is lost in silence. For every unrefused trail that the table permits, its course is awarded, or one of its classes is spent, or all of its classes are referred for that course. If the search gave up, that only covers trails up to the length that it had reached.
+- A `long` referral is over three, and a `conflicting` one shares a class with a short, unrefused trail to another course. One is only `unfinished` if the search gave up among the short trails.
 
-That credit is awarded when it's due is only tested, against a slow model on thousands of small cases. So are the referrals and outcomes, the spelling of names, loading the right rows from the database, who may call each route, and requests that race or are repeated. test/largest.py runs the built server on the largest records that it allows.
+The proofs start from the rows that were loaded, and end at the estimate before it's written as JSON. They cover calls that return, so they don't rule out a panic or a request that runs out of time.
+
+**The database checks these** at each commit, whoever writes:
+- No course is transferred from itself, by any chain.
+- A transfer joins two courses of one applicant, and its source can't be removed.
+- Each catalog course that an equivalent, a refusal or an approval names is in the catalog.
+
+**These are only tested:**
+- Which of several trails wins, that an approval takes effect, that a trail which an approval rules out causes no referral, and each course's outcome, originals and declined trails. They're compared with a slow model on thousands of small cases.
+- Saving and loading the right rows, the JSON of an estimate, the list of referrals, and that only a referral can be approved. The server is compared with the same model after each kind of change.
+- That the search doesn't give up on ordinary records, and that classes are marked `unfinished` when it does. test/largest.py runs the built server on the largest records that it allows.
+- Who may call each route, and that no applicant can change another's records or get a reply that depends on what they say. Gaps in ids do show how many rows others have added.
+- The spelling of names, the limits on courses and transfers, and requests that race or are repeated.
