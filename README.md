@@ -100,5 +100,5 @@ The proofs start from the rows that were loaded, and end at the estimate before 
 - Which of several trails wins, that an approval takes effect, that a trail which an approval rules out causes no referral, and each course's outcome, originals and declined trails. They're compared with a slow model on thousands of small cases.
 - Saving and loading the right rows, the JSON of an estimate, the list of referrals, and that only a referral can be approved. The server is compared with the same model after each kind of change.
 - That the search doesn't give up on ordinary records, and that classes are marked `unfinished` when it does. test/largest.py runs the built server on the largest records that it allows.
-- Who may call each route, and that no applicant can change another's records or get a reply that depends on what they say. Gaps in ids do show how many rows others have added.
+- Who may call each route, and that no applicant can change another's records or get a reply that depends on what's in them. Gaps in ids do show how many rows others have added.
 - The spelling of names, the limits on courses and transfers, and requests that race or are repeated.
