@@ -47,6 +47,11 @@ test "a second class isn't spent if the first earns the whole course" {
   expect summary(assess(taken, rules("A+B>U1 A>U1"))) == "U1=4.00 [1]"
 }
 
+test "a long pair is referred, though each of its classes is referred alone for that course" {
+  referred = outcome("A B", "A>U1 A>U2 B>U1 B>U2 A+B>C C>D D>E E>U1")
+  expect referred.ends_with("; long U1=4.00 [1, 2]")
+}
+
 test "nothing is awarded unless every short trail was found" {
   table = rules("A>U1 A>B B>C C>D D>E E>U2")
   expect summary(assess(classes("A"), table, Budget { tries: 3 })) == "unfinished U1=3.00 [1]"

@@ -375,6 +375,18 @@ test "a refusal overrides an approval, and of two approvals for one class the la
   })
 }
 
+test "faculty can approve a class alone for a course that its pair is referred for too" {
+  with_server(() => {
+    (prof, ann_id) = (join("prof", :faculty), add_account("ann", :applicant))
+    ann = sign_in("ann", ann_id)
+    accept_all(open_office(), "A>U1 A+B>U1 A>U2")
+    a = enter(ann, "A").int_at("id")
+    _ = enter(ann, "B")
+    expect approve(prof, ann_id, "U1", [a]).status() == 201
+    expect ann.get("/estimate").json_at("credits") == "3.00"
+  })
+}
+
 test "when two faculty approve different uses of one class at once, only one is saved" {
   with_server(() => {
     profs = [join("cy", :faculty), join("di", :faculty)]
