@@ -77,7 +77,17 @@ pub fn assess(classes: [Class], rules: Rules, budget: Budget = Budget {}) -> Ass
     }
   }
 
-  // Nor is it held up without cause.
+  // Faculty can only approve what they're shown, so another trail's referral won't do, unless there
+  // are too many to show.
+  claim every way: Derivation {
+    if is_permitted(way, classes, rules)
+        and result.found.covers_length(way.length())
+        and result.referrals.size < 1_000 {
+      is_settled_or_referred(way, result.awards, result.referrals)
+    }
+  }
+
+  // Nor is credit held up without cause.
   claim every referral in result.referrals {
     result.allowed.has(referral.offer)
       and is_warranted(referral, result.allowed, result.found.covers_length(3))
@@ -176,6 +186,17 @@ spec fn is_accounted_for(way: Derivation, awards: [Offer], referrals: [Referral]
   (any award in awards { rules_out(award, way) })
     or (way.end() is :catalog(code)
       and every class in way.classes() { refers(referrals, class.id, code) })
+}
+
+spec fn is_settled_or_referred(way: Derivation, awards: [Offer], referrals: [Referral]) -> Bool {
+  (any award in awards { rules_out(award, way) })
+    or any referral in referrals { spends_alike(referral.offer, way) }
+}
+
+// The offer takes just this way's classes to its course.
+spec fn spends_alike(offer: Offer, way: Derivation) -> Bool {
+  offer.trail.end == way.end()
+    and every id: Int { offer.trail.derivation.spends(id) == way.spends(id) }
 }
 
 spec fn refers(referrals: [Referral], class_id: Int, catalog: Code) -> Bool {

@@ -126,11 +126,10 @@ pub fn World.expected(self) -> Expected {
     if option.length > 3 and option.fits(awards) { referred.push(("long", option)) }
   }
 
-  // A referral is only shown if it's the first to take one of its classes to its course.
+  // Trails from the same classes to the same course are one referral.
   var referrals = List<(Text, Option)>()
-  for at, (reason, option) in referred {
-    earlier = referred[..at].filter(((_, each)) => each.end == option.end)
-    if option.classes.any(id => earlier.all(((_, each)) => not each.classes.has(id))) {
+  for (reason, option) in referred {
+    if referrals.all(((_, each)) => each.end != option.end or each.classes != option.classes) {
       referrals.push((reason, option))
     }
   }
