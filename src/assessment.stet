@@ -11,6 +11,9 @@ part proofs/assessment
 // A trail of more equivalents than this is long.
 const max_short_length = 3
 
+// Pairs can combine in far more ways than faculty could read, so a longer list is abridged.
+const max_referrals_in_full = 1_000
+
 pub type Reason = conflicting | long | unfinished
 pub Reason is Json
 
@@ -244,6 +247,12 @@ fn settle(offers: [Offer], approvals: [Approval], has_all_short: Bool) -> (Ledge
     if is_offered(way, offers) { is_accounted_for(way, result.0.awards, result.1) }
   }
 
+  claim every way: Derivation {
+    if is_offered(way, offers) and result.1.size < max_referrals_in_full {
+      is_settled_or_referred(way, result.0.awards, result.1)
+    }
+  }
+
   claim every referral in result.1 {
     offers.has(referral.offer) and is_warranted(referral, offers, has_all_short)
   }
@@ -279,6 +288,14 @@ fn settle(offers: [Offer], approvals: [Approval], has_all_short: Bool) -> (Ledge
     if is_offered(way, offers) { is_accounted_for(way, granted.awards, referrals) }
   } by {
     accounts_for(way, offers, granted.awards, waiting, referrals)
+  }
+
+  prove every way: Derivation {
+    if is_offered(way, offers) and referrals.size < max_referrals_in_full {
+      is_settled_or_referred(way, granted.awards, referrals)
+    }
+  } by {
+    settles_or_refers(way, offers, granted.awards, waiting, referrals)
   }
 
   (granted, referrals)
@@ -371,20 +388,34 @@ fn contested_classes(offers: [Offer]) -> Set<Int> {
   contested
 }
 
-// Faculty only need to see the first way from each class to each catalog course.
+// Keeps the first referral of the same classes to the same course. Once the list is crowded, it
+// only adds those that take a class to a course for the first time.
 fn without_repeats(referrals: [Referral]) -> List<Referral> {
   claim every referral in result { referrals.has(referral) }
   claim every referral in referrals { shows(result, referral.offer) }
+  claim if result.size < max_referrals_in_full {
+    every referral in referrals { lists(result, choice_of(referral.offer)) }
+  }
 
-  var shown = Set<(Int, Code)>(), kept = List<Referral>()
+  var shown = Set<(Int, Code)>(), listed = Set<Approval>(), kept = List<Referral>()
   for at, referral in referrals {
     invariant every way in shown { refers(kept, way.0, way.1) }
     invariant every done in referrals[..at] { shows(kept, done.offer) }
+    invariant every choice in listed { lists(kept, choice) }
+    invariant if kept.size < max_referrals_in_full {
+      every done in referrals[..at] { listed.has(choice_of(done.offer)) }
+    }
 
     ways = referral.offer.trail.classes.map(class => (class.id, referral.offer.catalog))
-    if ways.any(way => not shown.has(way)) { kept.push(referral) }
+    is_new_choice = kept.size < max_referrals_in_full and listed.add(choice_of(referral.offer))
+    if is_new_choice or ways.any(way => not shown.has(way)) { kept.push(referral) }
     shown.extend(ways)
   }
 
   kept
+}
+
+// The approval that would grant this offer.
+fn choice_of(offer: Offer) -> Approval {
+  Approval { catalog: offer.catalog, class_ids: offer.trail.class_ids() }
 }

@@ -52,6 +52,17 @@ test "a long pair is referred, though each of its classes is referred alone for 
   expect referred.ends_with("; long U1=4.00 [1, 2]")
 }
 
+test "a crowded list of referrals is abridged, and still takes each class to each course" {
+  names = List.filled_by(80, n => "C{n}")
+  halves = List.filled_by(80, n => "C{n}>{if n < 40 { "L" } else { "R" }}")
+  referrals = assess(classes(names.join(" ")), rules("{halves.join(" ")} L+R>U1 L+R>U2")).referrals
+  ways =
+    referrals.flat_map(each => each.offer.trail.class_ids().map(id => (id, each.offer.catalog)))
+
+  // Of the 3,200 pairs, the first 1,000 have 13 of the first halves, and each other adds two.
+  expect referrals.size == 1_000 + 27 * 2 and Set.of(ways).size == 80 * 2
+}
+
 test "nothing is awarded unless every short trail was found" {
   table = rules("A>U1 A>B B>C C>D D>E E>U2")
   expect summary(assess(classes("A"), table, Budget { tries: 3 })) == "unfinished U1=3.00 [1]"

@@ -53,6 +53,10 @@ spec fn shows(referrals: [Referral], offer: Offer) -> Bool {
   every class in offer.trail.classes { refers(referrals, class.id, offer.catalog) }
 }
 
+spec fn lists(referrals: [Referral], choice: Approval) -> Bool {
+  any referral in referrals { choice_of(referral.offer) == choice }
+}
+
 proof fn blocked_is_ruled_out(offer: Offer, granted: Ledger) {
   claim granted.can_grant(offer)
     or any award in granted.awards { rules_out(award, offer.trail.derivation) }
@@ -65,9 +69,7 @@ spec fn is_offered(way: Derivation, offers: [Offer]) -> Bool {
 }
 
 spec fn stands_for(offer: Offer, way: Derivation) -> Bool {
-  offer.trail.end == way.end()
-    and offer.trail.length <= way.length()
-    and every id: Int { offer.trail.derivation.spends(id) == way.spends(id) }
+  spends_alike(offer, way) and offer.trail.length <= way.length()
 }
 
 proof fn leaves_to_faculty(
@@ -112,4 +114,32 @@ proof fn accounts_for(
   }
 
   prove every class in way.classes() { offer.trail.derivation.spends(class.id) }
+}
+
+proof fn settles_or_refers(
+  way: Derivation,
+  offers: [Offer],
+  awards: [Offer],
+  referrals: [Referral],
+  shown: [Referral],
+) {
+  require is_offered(way, offers), every offer in offers { is_handled(offer, awards, referrals) }
+  require every referral in referrals { lists(shown, choice_of(referral.offer)) }
+  claim is_settled_or_referred(way, awards, shown)
+
+  offer = offers.first_where(each => stands_for(each, way)) else return
+  prove every award in awards {
+    rules_out(award, offer.trail.derivation) == rules_out(award, way)
+  }
+
+  twin = shown.first_where(each => choice_of(each.offer) == choice_of(offer)) else return
+  prove every id: Int {
+    offer.trail.derivation.spends(id) == offer.trail.class_ids().has(id)
+  }
+
+  prove every id: Int {
+    twin.offer.trail.derivation.spends(id) == twin.offer.trail.class_ids().has(id)
+  }
+
+  prove spends_alike(twin.offer, way)
 }
