@@ -289,6 +289,28 @@ test "an estimate follows a pair, and a refusal stops it until that's lifted" {
   })
 }
 
+test "a refusal holds when its names are pasted from a typeset page" {
+  with_server(() => {
+    (office, prof, ann) = (open_office(), join("prof", :faculty), join("ann", :applicant))
+    typed = `{"college":"St. Mary's","code":"BIO-101"}`
+    expect office.post("/equivalents", `{"first":` + typed + `,"to":{"catalog":"U1"}}`).status()
+      == 201
+    expect ann.post("/courses", `{"course":` + typed + `,"title":"Cells","credits":3}`).status()
+      == 201
+    expect ann.get("/estimate").json_at("credits") == "3.00"
+
+    pasted = each(
+      typed.replace("-", "\u{2011}"),
+      typed.replace("101", "101\u{200b}"),
+      typed.replace("'", "\u{2019}"),
+    )
+
+    body = `{"course":` + pasted + `,"catalog":"U1","reason":"It has no lab."}`
+    expect prof.post("/refusals", body).status() == 201
+    expect ann.get("/estimate").json_at("credits") == "0.00"
+  })
+}
+
 test "faculty see who has been referred, until a refusal settles the conflict" {
   with_server(() => {
     (office, prof, bo) = (open_office(), join("prof", :faculty), join("bo", :applicant))
