@@ -19,3 +19,39 @@ test "a college has one spelling" {
 test "a stored college reads back as itself" (typed: Text) {
   if College.read(typed) is some(college) { expect College.read("{college}") == college }
 }
+
+// Every character that has this Unicode property.
+fn having(property: Str) -> List<Char> {
+  ranges = unicode.property_ranges(property) else panic("that's a property")
+  var all = List<Char>()
+  for at in 0..ranges.size by 2 {
+    for n in ranges[at]..=ranges[at + 1] { all.push(Char.of(u32(n)) else continue) }
+  }
+
+  all
+}
+
+fn is_same_name(a: Str, b: Str) -> Bool {
+  Code.read(a) is some(code)
+    and Code.read(b) == code
+    and College.read(a) is some(college)
+    and College.read(b) == college
+}
+
+test "no invisible character makes another name, wherever it is" {
+  for c in having("Default_Ignorable_Code_Point") {
+    expect is_same_name("É 1", "{c}E{c}\u{301} {c} 1 {c}")
+  }
+}
+
+test "no kind of space, hyphen or apostrophe makes another name" {
+  for c in having("White_Space") { expect is_same_name("A 1", "A{c}1") }
+  for c in having("Dash_Punctuation") + ['−'] { expect is_same_name("A-1", "A{c}1") }
+  for c in "‘’ʻʼ".chars { expect is_same_name("A'1", "A{c}1") }
+}
+
+test "no letter's case makes another name" {
+  for c in having("Cased_Letter") {
+    expect is_same_name("{c}", unicode.lower("{c}")) and is_same_name("{c}", unicode.upper("{c}"))
+  }
+}
