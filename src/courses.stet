@@ -1,5 +1,6 @@
 // How courses are named and measured. A name is put in one spelling as it's read, so that a refusal
-// or an equivalent can't be missed because of its case or spacing.
+// or an equivalent can't be missed because of its case, its spacing or its typesetting. A change to
+// that spelling needs a migration for the names that are already stored.
 import json { Json }
 import sql { Row }
 import unicode
@@ -22,7 +23,7 @@ pub Code is FromText {
   misfit = "must be a course code of 1 to 30 characters"
 
   fn read(text: Str) -> Code? {
-    Code { spelling: try capitalized(words(text.replace("-", " ")).join(""), 30) }
+    Code { spelling: try checked(words(text).join("").replace("-", ""), 30) }
   }
 
   // Only names that `read` has spelled are stored.
@@ -40,7 +41,7 @@ pub College is FromText {
   misfit = "must be a college's name of 1 to 100 characters"
 
   fn read(text: Str) -> College? {
-    College { spelling: try capitalized(words(text).join(" "), 100) }
+    College { spelling: try checked(words(text).join(" "), 100) }
   }
 
   inline fn read_saved(text: Str) -> College? { College { spelling: text } }
@@ -55,19 +56,29 @@ pub data Line is Json, Row { id: Int, course: Course, title: Text, credits: Cred
 // A course that an applicant really took, as opposed to a copy of it on a later transcript.
 pub data Class is Json { id: Int, course: Course, credits: Credits }
 
+// A name's words, in capitals and as a keyboard would type them.
 fn words(text: Str) -> List<Text> {
-  var spaced = ""
-  for c in text.chars {
-    spaced.push_char(if c.is_space() { ' ' } else { c })
+  var typed = ""
+
+  // A small letter can have two capitals, as ß has ẞ and SS.
+  for c in unicode.upper(unicode.lower(unicode.nfc(text))).chars {
+    if not unicode.is_default_ignorable(c) { typed.push_char(as_typed(c)) }
   }
 
-  spaced.words().map(word => copy word)
+  typed.words().map(word => copy word)
+}
+
+// Typeset pages and phones put these in place of a keyboard's space, hyphen and apostrophe.
+fn as_typed(c: Char) -> Char {
+  if c.is_space() { return ' ' }
+  if unicode.category(c) == :dash_punctuation or c == '−' { return '-' }
+  if c is '‘' | '’' | 'ʻ' | 'ʼ' { '\'' } else { c }
 }
 
 // Returns none if the name is empty, is too long or can't be printed.
-fn capitalized(name: Str, max_chars: Int) -> Text? {
-  capitals = unicode.nfc(unicode.upper(unicode.nfc(name)))
-  if not 1 <= capitals.char_count() <= max_chars { return none }
-  if capitals.char_list().any(c => c.is_unsafe_to_print()) { return none }
-  capitals
+fn checked(name: Str, max_chars: Int) -> Text? {
+  composed = unicode.nfc(name)
+  if not 1 <= composed.char_count() <= max_chars { return none }
+  if composed.char_list().any(c => c.is_unsafe_to_print()) { return none }
+  composed
 }

@@ -126,8 +126,11 @@ pub Migrations is db.Schema {
     // each of the applicant's transfers at every write, so this only follows the new one's.
     db_rules.on_insert("transfer_closes_no_loop", "transfer", closes_no_loop),
     db_rules.on_update("transfer_moves_into_no_loop", "transfer", closes_no_loop),
+    db.step("respell_names", respell_names),
   ]
 }
+
+const respell_names: Sql = embed "respell_names.sql"
 
 // Two steps that have run use this, so never edit it. It has a subquery because a join would scan
 // all of the applicant's transfers at each link of the chain.

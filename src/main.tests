@@ -311,6 +311,37 @@ test "a refusal holds when its names are pasted from a typeset page" {
   })
 }
 
+// Ann has the same course under two spellings, and so do the catalog, the table and the refusals.
+const typeset_rows: Sql = """
+  insert into account (name, role) values ('ann', 'applicant'), ('prof', 'faculty');
+  insert into catalog_course values
+    ('U\u{2011}1', 'Art', 4), ('U2', 'Art', 4), ('U\u{2013}2', 'Art', 4);
+  insert into course (applicant_id, college, code, title, credits) values
+    (2, 'E\u{ad}LM \u{200b}', 'A\u{2010}', 'Art', 3), (2, 'ELM', 'A\u{feff}', 'Art', 2),
+    (2, 'O\u{2019}K\u{2013}\u{1e9e}', 'B', 'Art', 1);
+  insert into equivalent (first_college, first_code, to_catalog) values
+    ('ELM', 'A\u{2212}', 'U\u{2011}1'), ('ELM', 'A', 'U\u{2011}1'), ('ELM', 'A', 'U2'),
+    ('O''K-SS', 'B', 'U\u{2013}2');
+  insert into refusal (college, code, catalog, reason, faculty_id) values
+    ('O\u{2bb}K-SS', 'B', 'U2', 'No lab', 3), ('O\u{2018}K-SS', 'B', 'U2', 'No lab', 3);
+  insert into approval (applicant_id, catalog, class_ids, faculty_id)
+  values (2, 'U\u{2011}1', array[1], 3)
+  """
+
+test "names that were stored with typeset characters are respelled, and their rulings hold" {
+  test_db.run(main, database.Migrations.steps[..12], inserts: [typeset_rows], () => {
+    (ann, prof) = (sign_in("ann", 2), sign_in("prof", 3))
+    reply = ann.get("/estimate")
+    expect reply.json_at("credits") == "3.00" and reply.text_at("awards.0.catalog") == "U1"
+    expect [0, 1, 2].map(at => reply.text_at("courses.{at}.outcome"))
+      == ["awarded", "no_equivalent", "refused"]
+    expect reply.text_at("courses.2.course.college") == "O'K-SS"
+    expect ["/catalog", "/equivalents", "/refusals"].map(
+      list => prof.get(list).int_at("items.size")
+    ) == [2, 3, 1]
+  })
+}
+
 test "faculty see who has been referred, until a refusal settles the conflict" {
   with_server(() => {
     (office, prof, bo) = (open_office(), join("prof", :faculty), join("bo", :applicant))
