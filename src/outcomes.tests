@@ -20,6 +20,8 @@ test outcome {
   "A B", "A>U1 A>C C>D D>E E+B>U2", "" => "awarded partner_spent"
   "A B", "A+B>U1", "A>U1"              => "refused refused"
   "A", "A>B A>C B+C>U1", ""            => "needs_partner"
+  "A B", "A+B>L L+C>U1 A>C", ""        => "needs_partner needs_partner"
+  "A B", "A+B>L A+B>R L+R>U1", ""      => "needs_partner needs_partner"
   "A B", "A+B>C", ""                   => "no_equivalent no_equivalent"
 }
 
