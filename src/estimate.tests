@@ -1,6 +1,6 @@
 // Compares estimates with the slow model in model.tests.
 import random
-import ./model { World, outside }
+import ./model { Entry, World, outside }
 import ./trails { Approval, Refusal }
 
 fn facts_of(world: World) -> Facts {
@@ -42,4 +42,29 @@ test "the model's worlds reach every kind of case" {
   for _ in 0..3_000 { seen.extend(compare(model.random_world(edit rng))) }
 
   for kind in model.kinds.words() { expect seen.has(kind) }
+}
+
+fn outcomes_in(world: World) -> List<Outcome> {
+  Estimate.of(facts_of(world)).courses.map(each => each.outcome)
+}
+
+// This doesn't use the model. Half of its equivalents are pairs, so that pairs often feed others.
+test "a class with no equivalent has none whatever other course is entered" {
+  set_time_limit(120s)
+  var rng = random.new(1)
+  for _ in 0..1_000 {
+    var world = model.random_world(edit rng)
+    for edit link in world.links {
+      if rng.below(3) == 0 { link.second = rng.below(outside) }
+    }
+
+    before = outcomes_in(world)
+    for course in world.lines.size..outside {
+      added = Entry { id: course, course, credits: 300 }
+      after = outcomes_in(World { ..world, lines: world.lines + [added] })
+      for at, outcome in before {
+        if outcome == :no_equivalent { expect after[at] is :no_equivalent | :needs_partner }
+      }
+    }
+  }
 }

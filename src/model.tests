@@ -155,15 +155,16 @@ fn Expected.declined(self, id: Int, reason: Str) -> List<Option> {
   })
 }
 
-// Where this class reaches half of a pair, the other half, unless another class reaches that.
+// Where this class reaches half of a pair, the other half, unless the classes left over reach that.
 fn Expected.missing_halves(self, world: World, id: Int) -> List<Int> {
   var missing = List<Int>()
   for link in world.links {
     second = link.second else continue
     for (half, other) in [(link.first, second), (second, link.first)] {
-      has_half = @ways.any(way => way.end == half and way.classes.has(id))
-      has_other = @ways.any(way => way.end == other and way.classes != [id])
-      if has_half and not has_other { missing.push(other) }
+      for way in @ways.filter(each => each.end == half and each.classes.has(id)) {
+        left_over = @ways.filter(each => each.classes.all(class => not way.classes.has(class)))
+        if left_over.all(each => each.end != other) { missing.push(other) }
+      }
     }
   }
 
