@@ -64,22 +64,24 @@ fn Outcomes.decline(edit self, offer: Offer, outcome: Outcome) {
   if @mark(offer.trail.classes, outcome) { @declined.push(Declined { offer, outcome }) }
 }
 
-// For each class that reaches one half of a pair, the other halves that no other class reaches.
+// For each class with a trail to one half of a pair, the other halves that no trail from the
+// remaining classes reaches. The search has tried each of these pairings, so its budget limits
+// them.
 fn missing_partners(found: [Trail], table: [Frozen<Equivalent>]) -> Map<Int, Set<Course>> {
-  var reached_by = Map<Course, Set<Int>>()
+  var reached_by = Map<Course, List<List<Int>>>()
   for trail in found {
     :course(end) = trail.end else continue
-    reached_by.get_or_insert(end, Set()).extend(trail.class_ids())
+    reached_by.get_or_insert(end, []).push(trail.class_ids())
   }
 
   var missing = Map<Int, Set<Course>>()
   for step in table {
     second = step.second else continue
     for (half, other) in [(step.first, second), (second, step.first)] {
-      for id in reached_by.get(half) else continue {
-        if not (reached_by.get(other) is some(ids) and ids.any(each => each != id)) {
-          missing.get_or_insert(id, Set()).add(other)
-        }
+      partners = reached_by.get(other) else []
+      for ids in reached_by.get(half) else continue {
+        if partners.any(partner => partner.all(id => not ids.has(id))) { continue }
+        for id in ids { missing.get_or_insert(id, Set()).add(other) }
       }
     }
   }
