@@ -49,6 +49,14 @@ test "only the admin hands out tokens, and a new token ends the last one" {
   })
 }
 
+test "the first admin isn't issued a token, since that couldn't end ADMIN_TOKEN" {
+  with_server(() => {
+    reply = admin().post("/accounts/1/token", "")
+    expect reply.status() == 409 and reply.text_at("code") == "set_by_operator"
+    expect join("bo", :admin).post("/accounts/1/token", "").status() == 409
+  })
+}
+
 test "a catalog course is added, and then changed under any spelling of its code" {
   with_server(() => {
     office = join("office", :admissions)
