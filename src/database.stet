@@ -127,6 +127,15 @@ pub Migrations is db.Schema {
     db_rules.on_insert("transfer_closes_no_loop", "transfer", closes_no_loop),
     db_rules.on_update("transfer_moves_into_no_loop", "transfer", closes_no_loop),
     db.step("respell_names", respell_names),
+    // The first admin signs in with ADMIN_TOKEN, and a stored token would outlast a change to that.
+    db.step(
+      "first_admin_has_no_stored_token",
+      """
+        update account set token_hash = null where id = 1;
+        alter table account
+          add constraint first_admin_has_no_stored_token check (id <> 1 or token_hash is null)
+        """,
+    ),
   ]
 }
 

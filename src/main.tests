@@ -57,6 +57,14 @@ test "the first admin isn't issued a token, since that couldn't end ADMIN_TOKEN"
   })
 }
 
+test "a token that was stored for the first admin is ended, and no writer can store another" {
+  store: Sql = "update account set token_hash = sha256('old') where id = 1"
+  test_db.run(main, database.Migrations.steps[..13], inserts: [store], () => {
+    expect test_db.rows("select count(token_hash) from account") == [[some("0")]]
+    expect not is_saved("update account set token_hash = sha256('new') where id = 1")
+  })
+}
+
 test "a catalog course is added, and then changed under any spelling of its code" {
   with_server(() => {
     office = join("office", :admissions)
