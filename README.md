@@ -38,7 +38,7 @@ Ann is awarded MATH101 once, for the 3 credits that she earned at Ash College.
 | Route | Who | Body, or what it does |
 |-|-|-|
 | `POST /accounts` | admin | `name`, and a `role` of applicant, faculty, admissions or admin |
-| `POST /accounts/:id/token` | admin | Issues a bearer token, and ends the last one |
+| `POST /accounts/:id/token` | admin | Issues a bearer token, and ends the last one. Account 1's is ADMIN_TOKEN, so it gets 409 |
 | `GET /catalog`, `GET /equivalents` | anyone signed in | |
 | `PUT`, `DELETE /catalog/:code` | admissions | `title`, `credits` |
 | `POST /equivalents`, `DELETE /equivalents/:id` | admissions | `first`, `second` if it needs two courses, `to` |
@@ -96,6 +96,7 @@ The proofs start from the rows that were loaded, and end at the estimate before 
 - No course is transferred from itself, by any chain.
 - A transfer joins two courses of one applicant, and its source can't be removed.
 - Each catalog course that an equivalent, a refusal or an approval names is in the catalog.
+- Account 1 has no token but ADMIN_TOKEN.
 
 **These are only tested:**
 - Which of several trails wins, that an approval takes effect, that a trail which an approval rules out causes no referral, and each course's outcome, originals and declined trails. They're compared with a slow model on thousands of small cases.
