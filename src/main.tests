@@ -76,6 +76,16 @@ test "a catalog course is added, and then changed under any spelling of its code
   })
 }
 
+test "a cross-listed course, whose code has a slash, is added and removed" {
+  with_server(() => {
+    (office, details) = (join("office", :admissions), `{"title":"Logic","credits":3}`)
+    expect office.put("/catalog/CS%2FECE-252", details).status() == 204
+    expect office.get("/catalog").text_at("items.0.code") == "CS/ECE252"
+    expect office.delete("/catalog/cs%2Fece252").status() == 204
+    expect office.put("/catalog/-", details).status() == 404
+  })
+}
+
 test "only admissions change the catalog" {
   with_server(() => {
     for role in [Role.applicant, :faculty, :admin] {
