@@ -40,7 +40,7 @@ Ann is awarded MATH101 once, for the 3 credits that she earned at Ash College.
 | `POST /accounts` | admin | `name`, and a `role` of applicant, faculty, admissions or admin |
 | `POST /accounts/:id/token` | admin | Issues a bearer token, and ends the last one. Account 1's is ADMIN_TOKEN, so it gets 409 |
 | `GET /catalog`, `GET /equivalents` | anyone signed in | |
-| `PUT`, `DELETE /catalog/:code` | admissions | `title`, `credits` |
+| `PUT`, `DELETE /catalog/:code` | admissions | `title`, `credits`. A slash in the code is sent as `%2F` |
 | `POST /equivalents`, `DELETE /equivalents/:id` | admissions | `first`, `second` if it needs two courses, `to` |
 | `GET`, `POST /courses`, `DELETE /courses/:id` | applicant | `course`, `title`, `credits` |
 | `GET`, `POST /transfers`, `DELETE /transfers/:id` | applicant | `from_course_id`, `to_course_id` |

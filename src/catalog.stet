@@ -2,7 +2,7 @@
 import error
 import json { Json }
 import server/db { Page, Tx }
-import server/http { SignedIn }
+import server/http { SignedIn, WithSlashes }
 import server/owned
 import server/verbs { Verbs }
 import ./access { Admissions, CatalogEntry }
@@ -10,27 +10,30 @@ import ./courses { Code, Credits, Title }
 
 pub fn add_routes(edit router: http.Router<Text>) {
   router.read("GET /catalog", list_courses)
-  router.change("PUT /catalog/:code", put_course)
-  router.change("DELETE /catalog/:code", remove_course)
+  router.change("PUT /catalog/:code*", put_course)
+  router.change("DELETE /catalog/:code*", remove_course)
 }
 
 fn list_courses(_: SignedIn<Text>, paging: owned.Wanted<100>) -> Page<CatalogEntry> {
   db.page<CatalogEntry>(access.catalog(), "code", paging.page())
 }
 
+// A cross-listed course has a code such as CS/ECE252.
+fn code_in(path: WithSlashes) -> Code { error.found(Code.read(path.text)) }
+
 data Details is Json { title: Title, credits: Credits }
 
-fn put_course(admissions: Admissions, edit tx: Tx, code: Code, details: Details) {
+fn put_course(admissions: Admissions, edit tx: Tx, code: WithSlashes, details: Details) {
   tx.execute("""
     insert into {access.catalog_to_edit(admissions)} (code, title, credits)
-    values ({code}, {details.title}, {details.credits})
+    values ({code_in(code)}, {details.title}, {details.credits})
     on conflict (code) do update set title = excluded.title, credits = excluded.credits
     """)
 }
 
 // A foreign key refuses this with 409 while anything names the course.
-fn remove_course(admissions: Admissions, edit tx: Tx, code: Code) {
-  tx.must_change("delete from {access.catalog_to_edit(admissions)} where code = {code}")
+fn remove_course(admissions: Admissions, edit tx: Tx, code: WithSlashes) {
+  tx.must_change("delete from {access.catalog_to_edit(admissions)} where code = {code_in(code)}")
 }
 
 pub fn require_listed(edit tx: Tx, code: Code) {

@@ -538,7 +538,7 @@ fn set_up_applicant(name: Str) -> Customer {
       "/approvals/*",
       "/referrals",
       "/refusals/*",
-      "PUT DELETE /catalog/:code",
+      "PUT DELETE /catalog/:code*",
       "POST DELETE /equivalents/*",
     ],
   }
