@@ -29,4 +29,5 @@
 - Between equally good trails, the classes that were entered first are spent.
 - A search stops after 500,000 tries or 200,000 steps. Each class with no award or referral is then `unfinished`, and an approval only counts if its trail was found. If the search hadn't found every short trail, nothing is awarded without approval.
 - Ids come from counters that all applicants share, so a gap shows how many rows others have added.
+- A server works out four estimates at once, and two for one caller. The rest take turns, and get 503 after 20 seconds.
 - A page of referrals stops looking after two seconds, so it can be empty and still have a `next`.

@@ -4,6 +4,7 @@ import json { Json }
 import server/db { Page, Tx }
 import server/http { Staff }
 import server/owned
+import server/slots
 import server/verbs { Verbs }
 import ./access { Applicant, Person, Records }
 import ./catalog
@@ -17,6 +18,11 @@ import ./trails { Approval }
 
 // For a route that works out estimates. One may load and search 100,000 equivalents.
 pub const cpu_limit = 20s
+
+// An estimate holds its equivalents in memory, which is about 60 MB for 100,000, so the rest wait.
+const max_at_once = 4
+const max_at_once_per_caller = 2
+const max_wait = 20s
 
 // How long a page of referrals goes on looking.
 const max_scan_time = 2s
@@ -72,8 +78,16 @@ fn list_referred(
 
 // The search runs after the snapshot has ended, so that it doesn't hold a connection.
 fn work_out(request: http.Request, records: Records) -> Estimate {
-  facts = db.snapshot(tx => load_facts(edit tx, records))
-  request.compute(() => Estimate.of(facts))
+  slots.run_when_free(
+    "estimates",
+    () => max_at_once,
+    max_wait,
+    max_per_tenant: max_at_once_per_caller,
+    () => {
+      facts = db.snapshot(tx => load_facts(edit tx, records))
+      request.compute(() => Estimate.of(facts))
+    },
+  ) else fail error.unavailable("Too many estimates are waiting.", code: "busy")
 }
 
 pub fn load_facts(edit tx: Tx, records: Records) -> Facts {
