@@ -1,5 +1,5 @@
 #!/usr/bin/env python3
-"""Runs the built server with little memory, and has an applicant ask too much of it."""
+"""Runs the built server with little memory, and has applicants ask too much of it."""
 import collections
 import http.client
 import json
@@ -10,6 +10,7 @@ from concurrent.futures import ThreadPoolExecutor
 
 ADMIN = "an-admin-token-for-this-script"
 COLLEGES, SUBJECTS = 50, 10
+MAX_CHANGES = 5000
 
 # Each college accepts every other's course in each subject, which makes 24,500 equivalents.
 TABLE = f"""
@@ -82,12 +83,30 @@ def many_estimates():
     at_once(tokens)
 
 
+def many_changes():
+    """Each change keeps its key for a day, even if its course is gone."""
+    token = join()
+    for n in range(MAX_CHANGES // 2):
+        status, added = enter(token, "A", f"add-{n}")
+        assert status == 201, (n, status)
+        assert send(token, "DELETE", f"/courses/{added['id']}", key=f"remove-{n}")[0] == 204
+
+    for path in ("/courses", "/transfers"):
+        for method, target in (("POST", path), ("DELETE", f"{path}/1")):
+            status, _ = send(token, method, target, {} if method == "POST" else None)
+            assert status == 429, (method, target, status)
+
+    assert estimate(token) == (200, 0)
+    assert enter(join(), "A")[0] == 201
+
+
 def main():
     settings = {**os.environ, "ADMIN_TOKEN": ADMIN, "STET_MEMORY": "160M"}
     server = subprocess.Popen([os.environ["PROGRAM"]], env=settings)
     try:
         wait_until_up()
         many_estimates()
+        many_changes()
     finally:
         server.terminate()
         server.wait()
