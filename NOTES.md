@@ -20,6 +20,7 @@
 ## Other rules
 - Case and extra spaces don't matter in a college's name, and nor do case, spaces or hyphens in a code. Both are shown in capitals, without invisible characters, and with any dash or apostrophe as a keyboard has it. Any other difference makes another college or course, so a misspelled refusal has no effect.
 - A course is worth 0.01 to 100 credits. An applicant may enter 500 courses and 1,000 transfers, and each course once, so a retake is one course.
+- An applicant may try 5,000 changes a day at each copy of the server, and then gets 429. They can still read.
 - A course may be transferred from several others.
 - A course can't be removed while a later one is transferred from it. Removing a copy removes the transfers into it.
 - A catalog course can't be removed while an equivalent, a refusal or an approval names it.

@@ -7,6 +7,7 @@ import keys
 import sql { Row }
 import server/auth
 import server/http { SignedIn, Staff }
+import server/rate
 import server/tables
 import server/verbs { NoDatabase }
 import ./courses { Code, College, Credits }
@@ -86,10 +87,18 @@ pub Faculty is verbs.Caller<Text> {
 
 pub fn Faculty.id(self) -> Int { account_id(@staff.id) }
 
+// Each change can keep an idempotency key for a day. This is enough to enter the largest records,
+// remove them and enter them again.
+const applicant_changes = rate.Rate { name: "applicant_changes", n: 5_000, per: 24h }
+
 pub check Applicant { caller: SignedIn<Text> }
 
 pub Applicant is verbs.Caller<Text> {
   checks = ["applicant"]
+
+  fn enter(by: SignedIn<Text>, request: http.Request) {
+    if request.may_write() { rate.enforce(applicant_changes, by.id) }
+  }
 
   fn admit(take by: SignedIn<Text>, _given: (), edit _tx: NoDatabase) -> Applicant {
     require_role(by.role, :applicant)
