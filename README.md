@@ -87,6 +87,7 @@ The reply has the total `credits`, and lists of `awards`, `referrals` and `decli
 - No award or referral starts at or passes through a course that faculty have refused for it, even with an approval.
 - A trail's length is the most steps between one of its classes and its end. One that's over three isn't awarded without an approval of just those classes for that course.
 - It takes an approval to spend a class on one course if it has a short, unrefused trail to another, unless an approved award has taken that trail's course or one of its classes. That goes for every trail that the table permits, even if the search gave up before finding it.
+- An approval takes effect if an unrefused trail of its classes to its course was found, unless another approved award has taken that course or one of those classes.
 - No credit is lost in silence. For every unrefused trail that the table permits, its course is awarded, or one of its classes is spent, or just those classes are referred for that course. In a list of 1,000 referrals or more, each of them is at least in some referral for it. If the search gave up, that only covers trails up to the length that it had reached.
 - A `long` referral is over three, and a `conflicting` one shares a class with a short, unrefused trail to another course. One is only `unfinished` if the search gave up among the short trails.
 
@@ -99,7 +100,7 @@ The proofs start from the rows that were loaded, and end at the estimate before 
 - Account 1 has no token but ADMIN_TOKEN.
 
 **These are only tested:**
-- Which of several trails wins, that an approval takes effect, that a trail which an approval rules out causes no referral, and each course's outcome, originals and declined trails. They're compared with a slow model on thousands of small cases.
+- Which of several trails or approvals wins, that a trail which an approval rules out causes no referral, and each course's outcome, originals and declined trails. They're compared with a slow model on thousands of small cases.
 - Saving and loading the right rows, the JSON of an estimate, the list of referrals, and that only a referral can be approved. The server is compared with the same model after each kind of change.
 - That the search doesn't give up on ordinary records, and that classes are marked `unfinished` when it does. test/largest.py runs the built server on the largest records that it allows.
 - Who may call each route, and that no applicant can change another's records or get a reply that depends on what's in them. Gaps in ids do show how many rows others have added.

@@ -72,6 +72,9 @@ pub fn assess(classes: [Class], rules: Rules, budget: Budget = Budget {}) -> Ass
     }
   }
 
+  // No approval is ignored. Only another approved award can take its course or one of its classes.
+  claim honors(result.awards, rules.approvals, result.allowed)
+
   // No credit is lost in silence. As far as the search got, a way's course is awarded, or one of
   // its classes is spent, or all of them are referred for that course.
   claim every way: Derivation {
@@ -165,6 +168,16 @@ spec fn is_unrivaled(award: Offer, offers: [Offer], approved: Ledger) -> Bool {
   }
 }
 
+spec fn honors(awards: [Offer], approvals: [Approval], offers: [Offer]) -> Bool {
+  every offer in offers {
+    if approvals.has(Approval { catalog: offer.catalog, class_ids: offer.trail.class_ids() }) {
+      any award in awards {
+        is_approved(award, approvals) and rules_out(award, offer.trail.derivation)
+      }
+    }
+  }
+}
+
 // The classes and equivalents lead this way to a catalog course, and faculty haven't refused it.
 spec fn is_permitted(way: Derivation, classes: [Class], rules: Rules) -> Bool {
   way.is_possible(classes, rules.equivalents)
@@ -237,6 +250,7 @@ fn settle(offers: [Offer], approvals: [Approval], has_all_short: Bool) -> (Ledge
   }
 
   claim grant_approved(offers, approvals).awards.is_prefix_of(result.0.awards)
+  claim honors(result.0.awards, approvals, offers)
   claim every way: Derivation {
     if way.length() <= 3 and (is_offered(way, offers) or not has_all_short) {
       is_left_to_faculty(way, result.0.awards, approvals)
@@ -267,6 +281,7 @@ fn settle(offers: [Offer], approvals: [Approval], has_all_short: Bool) -> (Ledge
   waiting = held + long
   referrals = without_repeats(waiting)
 
+  proof honors_all(ruled.awards, granted.awards, approvals, offers)
   prove every award in granted.awards {
     is_approved(award, approvals) or is_unrivaled(award, offers, ruled)
   }
@@ -341,10 +356,18 @@ fn grant_uncontested(edit granted: Ledger, short: [Offer], has_all_short: Bool) 
 // An approval only chooses among the offers, so it lapses with its trail.
 fn grant_approved(offers: [Offer], approvals: [Approval]) -> Ledger {
   claim every award in result.awards { offers.has(award) and is_approved(award, approvals) }
+  claim every approval in approvals { is_served(approval, offers, result.awards) }
 
   var granted = Ledger()
-  for approval in approvals {
-    if offers.first_where(offer => covers(approval, offer)) is some(offer) { granted.grant(offer) }
+  for at, approval in approvals {
+    invariant every done in approvals[..at] { is_served(done, offers, granted.awards) }
+
+    spec before = granted
+    if offers.first_where(offer => covers(approval, offer)) is some(offer) {
+      granted.grant(offer)
+      proof blocked_is_ruled_out(offer, before)
+      proof serves(approval, offer, offers, granted.awards)
+    }
   }
 
   granted

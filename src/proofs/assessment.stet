@@ -62,6 +62,39 @@ proof fn blocked_is_ruled_out(offer: Offer, granted: Ledger) {
     or any award in granted.awards { rules_out(award, offer.trail.derivation) }
 }
 
+// ## Approvals take effect
+
+spec fn is_served(approval: Approval, offers: [Offer], awards: [Offer]) -> Bool {
+  every offer in offers {
+    if covers(approval, offer) {
+      any award in awards { rules_out(award, offer.trail.derivation) }
+    }
+  }
+}
+
+proof fn serves(approval: Approval, first: Offer, offers: [Offer], awards: [Offer]) {
+  require covers(approval, first), any award in awards { rules_out(award, first.trail.derivation) }
+  claim is_served(approval, offers, awards)
+
+  prove every offer in offers {
+    every id: Int {
+      offer.trail.derivation.spends(id) == offer.trail.class_ids().has(id)
+    }
+  }
+
+  prove every id: Int {
+    first.trail.derivation.spends(id) == first.trail.class_ids().has(id)
+  }
+}
+
+proof fn honors_all(approved: [Offer], awards: [Offer], approvals: [Approval], offers: [Offer]) {
+  require approved.is_prefix_of(awards), every award in approved { is_approved(award, approvals) }
+  require every approval in approvals { is_served(approval, offers, approved) }
+  claim honors(awards, approvals, offers)
+
+  prove every award in approved { awards.has(award) }
+}
+
 // ## From offers to the ways that they stand for
 
 spec fn is_offered(way: Derivation, offers: [Offer]) -> Bool {
