@@ -91,8 +91,6 @@ proof fn honors_all(approved: [Offer], awards: [Offer], approvals: [Approval], o
   require approved.is_prefix_of(awards), every award in approved { is_approved(award, approvals) }
   require every approval in approvals { is_served(approval, offers, approved) }
   claim honors(awards, approvals, offers)
-
-  prove every award in approved { awards.has(award) }
 }
 
 // ## From offers to the ways that they stand for
