@@ -47,6 +47,11 @@ test "a second class isn't spent if the first earns the whole course" {
   expect summary(assess(taken, rules("A+B>U1 A>U1"))) == "U1=4.00 [1]"
 }
 
+test "a short trail takes its course from a long one that would earn more" {
+  taken = [class(1, "A", 4), class(2, "E", 1)]
+  expect summary(assess(taken, rules("A>B B>C C>D D>U1 E>U1"))) == "U1=1.00 [2]"
+}
+
 test "a long pair is referred, though each of its classes is referred alone for that course" {
   referred = outcome("A B", "A>U1 A>U2 B>U1 B>U2 A+B>C C>D D>E E>U1")
   expect referred.ends_with("; long U1=4.00 [1, 2]")
@@ -80,6 +85,10 @@ test "an approval grants a long trail, but not one that's refused or gone" {
   expect approved("A", "A>B B>C C>D D>U1", "", [(1, "U1")]) == "U1=3.00 [1]"
   expect approved("A", "A>B B>C C>D D>U1", "C>U1", [(1, "U1")]) == ""
   expect approved("A", "A>B B>C D>U1", "", [(1, "U1")]) == ""
+}
+
+test "an approval is of classes and a course, so it holds by another trail if one is refused" {
+  expect approved("A", "A>B B>C C>D D>U1 C>E E>F F>U1", "D>U1", [(1, "U1")]) == "U1=3.00 [1]"
 }
 
 test "an approval settles a conflict, and frees the classes that it doesn't spend" {

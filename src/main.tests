@@ -315,6 +315,37 @@ test "an estimate follows a pair, and a refusal stops it until that's lifted" {
   })
 }
 
+test "an estimate that races the removal of its catalog course has all of it or none" {
+  with_server(() => {
+    (office, ann) = (open_office(), join("ann", :applicant))
+    id = accept(office, "A>U1").int_at("id")
+    _ = enter(ann, "A")
+    _ = simulate(only: [], () => tasks.map_index(2, i => {
+      if i == 0 {
+        expect ["3.00", "0.00"].has(ann.get("/estimate").json_at("credits"))
+      } else {
+        expect office.delete("/equivalents/{id}").status() == 204
+        expect office.delete("/catalog/U1").status() == 204
+      }
+    }))
+  })
+}
+
+test "while the database is down, nobody is given an empty estimate or told that they're unknown" {
+  with_server(() => {
+    ann = join("ann", :applicant)
+    accept_all(open_office(), "A>U1")
+    _ = enter(ann, "A")
+    scenarios.set_peer("sql", :down)
+    expect ann.get("/estimate").status() == 503
+    for _ in 0..5 { expect admin().get("/referrals").status() == 503 }
+
+    scenarios.set_peer("sql", :ok)
+    scenarios.wait(1m)
+    expect ann.get("/estimate").json_at("credits") == "3.00"
+  })
+}
+
 test "a refusal holds when its names are pasted from a typeset page" {
   with_server(() => {
     (office, prof, ann) = (open_office(), join("prof", :faculty), join("ann", :applicant))
