@@ -1,6 +1,7 @@
 // Compares estimates with the slow model in model.tests.
 import random
 import ./model { Entry, World, outside }
+import ./samples
 import ./trails { Approval, Refusal }
 
 fn facts_of(world: World) -> Facts {
@@ -67,4 +68,28 @@ test "a class with no equivalent has none whatever other course is entered" {
       }
     }
   }
+}
+
+fn estimate_of(names: Str, equivalents: Str) -> Estimate {
+  lines = samples.classes(names)
+    .map(class => Line { id: class.id, course: class.course, title: "Art", credits: class.credits })
+
+  Estimate.of(Facts { lines, transfers: [], rules: samples.rules(equivalents) })
+}
+
+test "forty classes are searched to the end, where fifty colleges all accept each other's course" {
+  set_time_limit(120s)
+  names = List.filled_by(50, n => "C{n}")
+  table = names.flat_map(from => names.filter(to => to != from).map(to => "{from}>{to}"))
+  worked_out = estimate_of(names[..40].join(" "), "{table.join(" ")} C49>U1")
+  expect worked_out.credits == 3 and worked_out.waiting_ids().is_empty()
+}
+
+test "classes wait for faculty if the search gives up, even with no referral to show" {
+  set_time_limit(120s)
+  names = List.filled_by(10, n => "C{n}")
+  halves = List.filled_by(10, n => "C{n}>{if n < 5 { "L" } else { "R" }}")
+  worked_out = estimate_of(names.join(" "), "{halves.join(" ")} L+R>B B>L B>R B>U1")
+  expect worked_out.credits == 4 and worked_out.referrals.is_empty()
+  expect worked_out.waiting_ids() == [2, 3, 4, 5, 7, 8, 9, 10]
 }
