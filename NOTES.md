@@ -6,6 +6,10 @@
 - **Does a refusal of one course also stop a pair that includes it, or a direct equivalent?** Here it stops both, since that's the safer reading. It doesn't stop a trail that avoids the refused course, even if the applicant has that course as a copy.
 - **Does an earlier college's acceptance count as an equivalent?** Here it doesn't. A transfer only leads back to the original, and only admissions' table leads forward. So a class earns nothing if only its copy has an equivalent.
 - **What does a class earn if the catalog course is worth more?** Here it gets the course, with just the credits that it earned. If it earned more, the rest is lost.
+- **Is an approval of one trail, or of its classes?** Here it's of the classes and the catalog course. If the trail that faculty saw is removed or refused, any other unrefused trail from those classes is awarded, however long, and isn't referred again. It could lapse instead.
+- **Should a long trail be referred if a short one has its course for less?** Here it isn't, and it can't be approved. So entering a 1-credit class can end the referral of a 4-credit one.
+- **How do faculty close a case that they won't or can't approve?** Here their only no is a refusal, which applies to every applicant. A class that's `unfinished` has no trail to approve, so it stays on their list. Ten classes can cause that, if a pair leads back to both of its own halves. They could be given a ruling on one applicant that needs no trail.
+- **Should a class be told of a partner that wouldn't help?** Here `needs_one_of` lists the other half even if the pair is refused or leads nowhere, so it's no advice on what to take. It could list only those that would earn credit.
 - **Who checks what an applicant enters?** Nobody here. A copy whose transfer isn't entered counts as an original. Grades, dates and quarter credits aren't modeled.
 
 ## What must always hold
@@ -13,9 +17,10 @@
 2. The credits awarded never exceed those originally earned.
 3. An equivalent that needs two courses is only used with both, and one class never stands for both.
 4. What faculty have refused isn't granted by any chain of equivalents.
-5. A long or conflicting trail earns nothing until faculty approve it.
+5. A long or conflicting trail earns nothing until faculty approve its classes for its course.
 6. No applicant sees or changes another's records.
 7. A course is never transferred from itself, by any chain.
+8. Faculty are shown each trail that waits for them, and can approve it, unless there are over 1,000 or the search gave up.
 
 ## Other rules
 - Case and extra spaces don't matter in a college's name, and nor do case, spaces or hyphens in a code. Both are shown in capitals, without invisible characters, and with any dash or apostrophe as a keyboard has it. Any other difference makes another college or course, so a misspelled refusal has no effect.
@@ -24,6 +29,7 @@
 - A course may be transferred from several others.
 - A course can't be removed while a later one is transferred from it. Removing a copy removes the transfers into it.
 - A catalog course can't be removed while an equivalent, a refusal or an approval names it.
+- An account can't be removed, and staff accounts aren't listed. To shut one out, issue it a new token and keep that back.
 - Estimates aren't stored, so each change to the rules counts at once.
 - Any faculty member may lift a refusal or withdraw an approval, and no other role may.
 - An approval has no effect while its classes have no allowed trail to its course. It can displace an award that needed none. If two want the same class or course, the later wins.

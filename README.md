@@ -59,7 +59,7 @@ Staff are everyone but applicants. A list has `items`, and a `next` to pass as `
 1. A course that didn't arrive by transfer is an *original class*. The rest are copies, and earn nothing themselves.
 2. A *trail* leads from original classes through equivalents to a catalog course. It's worth what its classes earned, up to the credits that the catalog lists.
 3. A trail is dropped if faculty have refused its catalog course to any course along it.
-4. Trails that faculty have approved are awarded first.
+4. If faculty have approved some classes for a catalog course, their best trail to it is awarded first.
 5. If a class's remaining short trails lead to different catalog courses, they're referred as `conflicting`. A short trail has at most three equivalents in a row.
 6. The other short trails are awarded, one for each catalog course: the one with the most credits, then the fewest classes, then the shortest.
 7. A longer trail is referred as `long`, if its classes and its catalog course are still free.
@@ -75,7 +75,7 @@ The reply has the total `credits`, and lists of `awards`, `referrals` and `decli
 | `already_awarded` | Other classes earned its catalog course |
 | `partner_spent` | The other class of its pair went to another award |
 | `refused` | Faculty have refused every trail from it |
-| `needs_partner` | It reaches half of a pair, and `needs_one_of` lists what's missing |
+| `needs_partner` | It reaches half of a pair, and the remaining classes don't reach the other. `needs_one_of` lists what's missing |
 | `no_equivalent` | No trail reaches the catalog |
 
 ## What's proved, and what's tested
@@ -88,7 +88,7 @@ The reply has the total `credits`, and lists of `awards`, `referrals` and `decli
 - A trail's length is the most steps between one of its classes and its end. One that's over three isn't awarded without an approval of just those classes for that course.
 - It takes an approval to spend a class on one course if it has a short, unrefused trail to another, unless an approved award has taken that trail's course or one of its classes. That goes for every trail that the table permits, even if the search gave up before finding it.
 - An approval takes effect if an unrefused trail of its classes to its course was found, unless another approved award has taken that course or one of those classes.
-- No credit is lost in silence. For every unrefused trail that the table permits, its course is awarded, or one of its classes is spent, or just those classes are referred for that course. In a list of 1,000 referrals or more, each of them is at least in some referral for it. If the search gave up, that only covers trails up to the length that it had reached.
+- No credit is lost in silence. For every unrefused trail that the table permits, its course is awarded (perhaps for less), or one of its classes is spent, or just those classes are referred for that course. In a list of 1,000 referrals or more, each of them is at least in some referral for it. If the search gave up, that only covers trails up to the length that it had reached.
 - A `long` referral is over three, and a `conflicting` one shares a class with a short, unrefused trail to another course. One is only `unfinished` if the search gave up among the short trails.
 
 The proofs start from the rows that were loaded, and end at the estimate before it's written as JSON. They cover calls that return, so they don't rule out a panic or a request that runs out of time.
@@ -105,3 +105,4 @@ The proofs start from the rows that were loaded, and end at the estimate before 
 - That the search doesn't give up on ordinary records, and that classes are marked `unfinished` when it does. test/largest.py runs the built server on the largest records that it allows.
 - Who may call each route, and that no applicant can change another's records or get a reply that depends on what's in them. Gaps in ids do show how many rows others have added.
 - The spelling of names, the limits on courses and transfers, and requests that race or are repeated.
+- That many estimates at once don't use up memory, and the limit on an applicant's changes. test/greedy.py tries both on the built server, and needs psql.
