@@ -1,16 +1,9 @@
 # Notes
 
 ## Open questions about the spec
-- **How long is a long trail?** The spec gives no number. Here it's more than three equivalents in a row. The applicant's own transfers don't count toward that.
-- **What is a conflict?** Here it's an original class whose short trails lead to different catalog courses, even if one of them is direct. A long trail doesn't hold up a short one.
-- **Does a refusal of one course also stop a pair that includes it, or a direct equivalent?** Here it stops both, since that's the safer reading. It doesn't stop a trail that avoids the refused course, even if the applicant has that course as a copy.
-- **Does an earlier college's acceptance count as an equivalent?** Here it doesn't. A transfer only leads back to the original, and only admissions' table leads forward. So a class earns nothing if only its copy has an equivalent.
-- **What does a class earn if the catalog course is worth more?** Here it gets the course, with just the credits that it earned. If it earned more, the rest is lost.
 - **Is an approval of one trail, or of its classes?** Here it's of the classes and the catalog course. If the trail that faculty saw is removed or refused, any other unrefused trail from those classes is awarded, however long, and isn't referred again. It could lapse instead.
 - **Should a long trail be referred if a short one has its course for less?** Here it isn't, and it can't be approved. So entering a 1-credit class can end the referral of a 4-credit one.
-- **How do faculty close a case that they won't or can't approve?** Here their only no is a refusal, which applies to every applicant. A class that's `unfinished` has no trail to approve, so it stays on their list. Ten classes can cause that, if a pair leads back to both of its own halves. They could be given a ruling on one applicant that needs no trail.
 - **Should a class be told of a partner that wouldn't help?** Here `needs_one_of` lists the other half even if the pair is refused or leads nowhere, so it's no advice on what to take. It could list only those that would earn credit.
-- **Who checks what an applicant enters?** Nobody here. A copy whose transfer isn't entered counts as an original. Grades, dates and quarter credits aren't modeled.
 
 ## What must always hold
 1. An original class is spent at most once, however many transcripts it's on.
@@ -23,6 +16,13 @@
 8. Faculty are shown each trail that waits for them, and can approve it, unless there are over 1,000 or the search gave up.
 
 ## Other rules
+- A trail is long if it has more than three equivalents in a row. The applicant's own transfers don't count toward that.
+- A conflict is an original class whose short trails lead to different catalog courses, even if one of them is direct. A long trail doesn't hold up a short one.
+- A refusal also stops a pair that includes its course, and a direct equivalent. It doesn't stop a trail that avoids that course, even if the applicant has it as a copy.
+- An earlier college's acceptance isn't an equivalent. A transfer only leads back to the original, so a class earns nothing if only its copy has an equivalent.
+- A class gets its course with the credits that it earned, up to what the catalog lists. The rest is lost.
+- Faculty's only no is a refusal, which applies to every applicant. They can't turn down just one, or close an `unfinished` class.
+- Entries are self-reported, and nobody checks them. Grades, dates and quarter credits aren't modeled.
 - Case and extra spaces don't matter in a college's name, and nor do case, spaces or hyphens in a code. Both are shown in capitals, without invisible characters, and with any dash or apostrophe as a keyboard has it. Any other difference makes another college or course, so a misspelled refusal has no effect.
 - A course is worth 0.01 to 100 credits. An applicant may enter 500 courses and 1,000 transfers, and each course once, so a retake is one course.
 - An applicant may try 5,000 changes a day at each copy of the server, and then gets 429. They can still read.
@@ -35,6 +35,6 @@
 - An approval has no effect while its classes have no allowed trail to its course. It can displace an award that needed none. If two want the same class or course, the later wins.
 - Between equally good trails, the classes that were entered first are spent.
 - A search stops after 500,000 tries or 200,000 steps. Each class with no award or referral is then `unfinished`, and an approval only counts if its trail was found. If the search hadn't found every short trail, nothing is awarded without approval.
-- Ids come from counters that all applicants share, so a gap shows how many rows others have added.
+- Ids come from counters that all applicants share, so a gap shows how many rows others have added. That's acceptable.
 - A server works out four estimates at once, and two for one caller. The rest take turns, and get 503 after 20 seconds.
 - A page of referrals stops looking after two seconds, so it can be empty and still have a `next`.

@@ -4,6 +4,8 @@ An HTTP service on Postgres that follows an applicant's credits through every co
 
 Applicants enter their courses and earlier transfers. Admissions keep the catalog and the table of equivalents. Faculty refuse courses, and rule on the trails that are referred to them.
 
+Entries are self-reported, and nothing checks them against a transcript. **A copy whose transfer isn't entered counts as an original,** so a class that's entered under two names, with no transfer between them, can earn credit twice.
+
 ## Running it
 
 `stet build` writes tmp/main, and `stet release` writes one to ship. It needs Postgres 14 or later, named by DATABASE_URL, and creates its own tables. HOST and PORT default to 127.0.0.1 and 8080. To try it on a development database:
