@@ -8,6 +8,7 @@ import server/db { Schema }
 import server/scenarios { Reply, TestClient, anonymous, as_user }
 import server/test_db
 import server/two_worlds
+import ./estimate { Estimate, Valuation }
 import ./mirror { Mirror }
 import ./model
 import ./samples
@@ -512,6 +513,83 @@ test "when two faculty approve different uses of one class at once, only one is 
     reply = ann.get("/estimate")
     expect reply.json_at("credits") == "3.00"
     expect reply.text_at("awards.0.catalog") == if statuses[0] == 201 { "U1" } else { "U2" }
+  })
+}
+
+// An applicant, and the staff who keep a table for them.
+data Case { office: TestClient, prof: TestClient, ann: TestClient, ann_id: Int }
+
+// The ids of the equivalents count from 1, and so do those of the classes.
+fn with_case(equivalents: Str, classes: [(Str, Int)], scene: fn(Case)) {
+  with_server(() => {
+    (office, prof) = (open_office(), join("prof", :faculty))
+    ann_id = add_account("ann", :applicant)
+    ann = sign_in("ann", ann_id)
+    accept_all(office, equivalents)
+    for (name, credits) in classes { expect enter(ann, name, credits).status() == 201 }
+    scene(Case { office, prof, ann, ann_id })
+  })
+}
+
+fn Case.estimate(self) -> Estimate { json.decode<Estimate>(@ann.get("/estimate").body) }
+
+fn describe(trail: Valuation) -> Text {
+  "{trail.catalog}={trail.credits} by {trail.steps.map(step => step.id)}"
+}
+
+// The total, the awards and then the referrals.
+fn Case.summary(self) -> Text {
+  shown = @estimate()
+  referrals = shown.referrals.map(each => "{each.reason.name} {describe(each.valuation.value)}")
+  "{shown.credits}: {(shown.awards.map(describe) + referrals).join("; ")}"
+}
+
+fn Case.approved_steps(self) -> List<Text> {
+  listed = @prof.get("/approvals")
+  List.filled_by(listed.int_at("items.size"), at => listed.json_at("items.{at}.step_ids"))
+}
+
+const two_long_trails: Str = "A>B B>C C>D D>U1 A>P P>Q Q>R R>S S>U1"
+
+test "an approval lapses while its trail is refused, and another long trail is referred" {
+  with_case(two_long_trails, [("A", 3)], case => {
+    expect case.summary() == "0.00: long U1=3.00 by [1, 2, 3, 4]"
+    expect approve(case.prof, case.ann_id, "U1", [1]).status() == 201
+    expect case.summary() == "3.00: U1=3.00 by [1, 2, 3, 4]"
+
+    id = refuse(case.prof, "C", "U1").int_at("id")
+    expect case.summary() == "0.00: long U1=3.00 by [5, 6, 7, 8, 9]"
+    expect case.approved_steps() == ["[1,2,3,4]"]
+    expect case.prof.delete("/refusals/{id}").status() == 204
+    expect case.summary() == "3.00: U1=3.00 by [1, 2, 3, 4]"
+  })
+}
+
+test "an approval lapses for good when an equivalent is removed, and another can be made" {
+  with_case(two_long_trails, [("A", 3)], case => {
+    expect approve(case.prof, case.ann_id, "U1", [1]).status() == 201
+    expect case.office.delete("/equivalents/2").status() == 204
+    expect case.summary() == "0.00: long U1=3.00 by [5, 6, 7, 8, 9]"
+
+    id = approve(case.prof, case.ann_id, "U1", [1]).int_at("id")
+    expect case.summary() == "3.00: U1=3.00 by [5, 6, 7, 8, 9]"
+    expect case.approved_steps() == ["[1,2,3,4]", "[5,6,7,8,9]"]
+
+    expect case.prof.delete("/approvals/{id}").status() == 204
+    accept_all(case.office, "B>C")
+    expect case.summary() == "0.00: long U1=3.00 by [1, 10, 3, 4]"
+  })
+}
+
+test "an award shows the trail that was approved, though a shorter one has appeared" {
+  with_case("A>B B>U1 A>U2", [("A", 3)], case => {
+    expect case.summary() == "0.00: conflicting U2=3.00 by [3]; conflicting U1=3.00 by [1, 2]"
+    expect approve(case.prof, case.ann_id, "U1", [1]).status() == 201
+    accept_all(case.office, "A>U1")
+    expect case.summary() == "3.00: U1=3.00 by [1, 2]"
+
+    expect refuse(case.prof, "B", "U1").status() == 201
+    expect case.summary() == "0.00: conflicting U2=3.00 by [3]; conflicting U1=3.00 by [4]"
   })
 }
 
