@@ -27,6 +27,7 @@ data Ruling is Json, Row {
   applicant_id: Int,
   catalog: Code,
   class_ids: List<Int>,
+  step_ids: List<Int>,
   faculty_id: Int,
 }
 
@@ -45,13 +46,14 @@ data NewApproval is Json { applicant_id: Int, catalog: Code, class_ids: List<Int
 fn approve(faculty: Faculty, edit tx: Tx, new: NewApproval) -> Created<Added> {
   class_ids = new.class_ids.sorted()
   facts = estimates.load_facts(edit tx, access.records_of(faculty.staff, new.applicant_id))
-  if not Estimate.of(facts).refers(new.catalog, class_ids) {
-    fail error.conflict("That isn't one of the applicant's referrals.", code: "not_referred")
-  }
+  step_ids = Estimate.of(facts).referred_steps(new.catalog, class_ids)
+    else fail error.conflict("That isn't one of the applicant's referrals.", code: "not_referred")
 
   Created(row.required(tx.execute_one<Added>("""
-    insert into {access.approvals_to_edit(faculty)} (applicant_id, catalog, class_ids, faculty_id)
-    values ({new.applicant_id}, {new.catalog}, {class_ids}::bigint[], {faculty.id()})
+    insert into {access.approvals_to_edit(faculty)}
+      (applicant_id, catalog, class_ids, step_ids, faculty_id)
+    values ({new.applicant_id}, {new.catalog}, {class_ids}::bigint[], {step_ids}::bigint[],
+      {faculty.id()})
     returning *
     """)))
 }

@@ -136,6 +136,12 @@ pub Migrations is db.Schema {
           add constraint first_admin_has_no_stored_token check (id <> 1 or token_hash is null)
         """,
     ),
+    // An equivalent is never edited and its id is never reused, so these can't come to mean others.
+    // An earlier approval has no trail on record, and gets an empty list.
+    db.step(
+      "approval_names_its_steps",
+      "alter table approval add column step_ids bigint[] not null default array[]::bigint[]",
+    ),
   ]
 }
 

@@ -94,10 +94,13 @@ pub fn Estimate.waiting_ids(self) -> List<Int> {
   @courses.filter(each => each.outcome is :referred | :unfinished).map(each => each.line.value.id)
 }
 
-// `class_ids` is in ascending order.
-pub fn Estimate.refers(self, catalog: Code, class_ids: [Int]) -> Bool {
-  @referrals.any(referral => {
-    referred = referral.valuation.value
+// The ids of the steps that the referral of these classes shows, if there is one. `class_ids` is in
+// ascending order.
+pub fn Estimate.referred_steps(self, catalog: Code, class_ids: [Int]) -> List<Int>? {
+  referral = try @referrals.first_where(each => {
+    referred = each.valuation.value
     referred.catalog == catalog and referred.classes.map(class => class.id).sorted() == class_ids
   })
+
+  referral.valuation.value.steps.map(step => step.id)
 }

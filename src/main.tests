@@ -549,6 +549,14 @@ fn Case.approved_steps(self) -> List<Text> {
   List.filled_by(listed.int_at("items.size"), at => listed.json_at("items.{at}.step_ids"))
 }
 
+test "an approval is listed with the steps that its referral showed, in their order" {
+  with_case("D+E>U1 C>D B>C A>B", [("E", 3), ("A", 3)], case => {
+    expect case.summary() == "0.00: long U1=4.00 by [4, 3, 2, 1]"
+    expect approve(case.prof, case.ann_id, "U1", [2, 1]).status() == 201
+    expect case.approved_steps() == ["[4,3,2,1]"]
+  })
+}
+
 const two_long_trails: Str = "A>B B>C C>D D>U1 A>P P>Q Q>R R>S S>U1"
 
 test "an approval lapses while its trail is refused, and another long trail is referred" {
