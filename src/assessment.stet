@@ -43,7 +43,7 @@ pub fn assess(classes: [Class], rules: Rules, budget: Budget = Budget {}) -> Ass
   // No chain gets around a refusal, of an original class or of any course along the way.
   claim every award in result.awards { avoids_refusals(award.trail, award.catalog, rules.refusals) }
 
-  // A long trail earns nothing unless faculty have approved it.
+  // A long trail earns nothing unless faculty have approved that very trail.
   claim every award in result.awards {
     award.trail.length <= 3 or is_approved(award, rules.approvals)
   }
@@ -156,7 +156,11 @@ fn covers(approval: Approval, offer: Offer) -> Bool {
 }
 
 spec fn is_approved(offer: Offer, approvals: [Approval]) -> Bool {
-  any approval in approvals { covers(approval, offer) }
+  any approval in approvals {
+    approval.catalog == offer.catalog
+      and approval.class_ids == offer.trail.class_ids()
+      and approval.step_ids == offer.trail.steps.map(step => step.id)
+  }
 }
 
 // No short trail that faculty's approvals leave open would spend one of its classes elsewhere.
@@ -170,7 +174,7 @@ spec fn is_unrivaled(award: Offer, offers: [Offer], approved: Ledger) -> Bool {
 
 spec fn honors(awards: [Offer], approvals: [Approval], offers: [Offer]) -> Bool {
   every offer in offers {
-    if approvals.has(Approval { catalog: offer.catalog, class_ids: offer.trail.class_ids() }) {
+    if is_approved(offer, approvals) {
       any award in awards {
         is_approved(award, approvals) and rules_out(award, offer.trail.derivation)
       }
@@ -420,7 +424,7 @@ fn without_repeats(referrals: [Referral]) -> List<Referral> {
     every referral in referrals { lists(result, choice_of(referral.offer)) }
   }
 
-  var shown = Set<(Int, Code)>(), listed = Set<Approval>(), kept = List<Referral>()
+  var shown = Set<(Int, Code)>(), listed = Set<(Code, List<Int>)>(), kept = List<Referral>()
   for at, referral in referrals {
     invariant every way in shown { refers(kept, way.0, way.1) }
     invariant every done in referrals[..at] { shows(kept, done.offer) }
@@ -438,7 +442,5 @@ fn without_repeats(referrals: [Referral]) -> List<Referral> {
   kept
 }
 
-// The approval that would grant this offer.
-fn choice_of(offer: Offer) -> Approval {
-  Approval { catalog: offer.catalog, class_ids: offer.trail.class_ids() }
-}
+// What faculty name when they approve this offer's referral.
+fn choice_of(offer: Offer) -> (Code, List<Int>) { (offer.catalog, offer.trail.class_ids()) }

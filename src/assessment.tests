@@ -74,24 +74,33 @@ test "nothing is awarded unless every short trail was found" {
   expect summary(assess(classes("A"), table, Budget { tries: 4 })) == "U1=3.00 [1]"
 }
 
-// Each approval is of one class, and the latest is first.
-fn approved(names: Str, equivalents: Str, refused: Str, approvals: [(Int, Str)]) -> Text {
+// Each approval is of one class and some steps, and the latest is first.
+fn approved(
+  names: Str,
+  equivalents: Str,
+  refused: Str,
+  approvals: [(Int, Str, List<Int>)],
+) -> Text {
   var table = rules(equivalents, refused)
-  table.approvals = approvals.map(((id, name)) => Approval { catalog: code(name), class_ids: [id] })
+  table.approvals = approvals.map(((id, name, step_ids)) => {
+    Approval { catalog: code(name), class_ids: [id], step_ids }
+  })
+
   summary(assess(classes(names), table))
 }
 
 test "an approval grants a long trail, but not one that's refused or gone" {
-  expect approved("A", "A>B B>C C>D D>U1", "", [(1, "U1")]) == "U1=3.00 [1]"
-  expect approved("A", "A>B B>C C>D D>U1", "C>U1", [(1, "U1")]) == ""
-  expect approved("A", "A>B B>C D>U1", "", [(1, "U1")]) == ""
+  expect approved("A", "A>B B>C C>D D>U1", "", [(1, "U1", [1, 2, 3, 4])]) == "U1=3.00 [1]"
+  expect approved("A", "A>B B>C C>D D>U1", "C>U1", [(1, "U1", [1, 2, 3, 4])]) == ""
+  expect approved("A", "A>B B>C D>U1", "", [(1, "U1", [1, 2, 4, 3])]) == ""
 }
 
-test "an approval is of classes and a course, so it holds by another trail if one is refused" {
-  expect approved("A", "A>B B>C C>D D>U1 C>E E>F F>U1", "D>U1", [(1, "U1")]) == "U1=3.00 [1]"
+test "an approval doesn't pass to another trail if its own is refused" {
+  expect approved("A", "A>B B>C C>D D>U1 C>E E>F F>U1", "D>U1", [(1, "U1", [1, 2, 3, 4])])
+    == "long U1=3.00 [1]"
 }
 
 test "an approval settles a conflict, and frees the classes that it doesn't spend" {
-  expect approved("A B", "A>U1 A>U2 B>U1 B>U2", "", [(1, "U2")]) == "U2=3.00 [1]; U1=3.00 [2]"
-  expect approved("A", "A>U1 A>U2", "", [(1, "U2"), (1, "U1")]) == "U2=3.00 [1]"
+  expect approved("A B", "A>U1 A>U2 B>U1 B>U2", "", [(1, "U2", [2])]) == "U2=3.00 [1]; U1=3.00 [2]"
+  expect approved("A", "A>U1 A>U2", "", [(1, "U2", [2]), (1, "U1", [1])]) == "U2=3.00 [1]"
 }

@@ -12,9 +12,10 @@ fn facts_of(world: World) -> Facts {
       course: model.course(from),
       catalog: model.code(to),
     })),
-    approvals: world.approvals.map(((class_ids, to)) => Approval {
-      catalog: model.code(to),
-      class_ids,
+    approvals: world.approvals.map(ruling => Approval {
+      catalog: model.code(ruling.end),
+      class_ids: ruling.classes,
+      step_ids: ruling.links,
     }),
   }
 
@@ -43,6 +44,16 @@ test "the model's worlds reach every kind of case" {
   for _ in 0..3_000 { seen.extend(compare(model.random_world(edit rng))) }
 
   for kind in model.kinds.words() { expect seen.has(kind) }
+}
+
+test "an estimate is the same without the approvals that have lapsed" {
+  set_time_limit(120s)
+  var rng = random.new(1)
+  for _ in 0..1_000 {
+    world = model.random_world(edit rng)
+    standing = World { ..world, approvals: world.approvals.filter(each => world.upholds(each)) }
+    expect Estimate.of(facts_of(world)) == Estimate.of(facts_of(standing))
+  }
 }
 
 fn outcomes_in(world: World) -> List<Outcome> {

@@ -4,7 +4,7 @@ import json
 import random
 import server/scenarios { Reply, TestClient }
 import ./estimate { Estimate }
-import ./model { Entry, Link, World, outside }
+import ./model { Entry, Link, Ruling, World, outside }
 
 // One of the model's facts, and the id of its row.
 data Saved<T> { id: Int, fact: T }
@@ -14,7 +14,7 @@ type Applicant {
   client: TestClient,
   lines: List<Entry> = [],
   transfers: List<Saved<(Int, Int)>> = [],
-  approvals: List<Saved<(List<Int>, Int)>> = [],
+  approvals: List<Saved<Ruling>> = [],
 }
 
 pub type Mirror {
@@ -222,10 +222,20 @@ fn Mirror.approve(edit self, who: Int) {
     expected = @world(who).expected()
     referred = expected.referrals.map(((_, option)) => (option.classes, option.end))
     all = expected.options.map(option => (option.classes, option.end))
-    fact = copy (@rng.choice(if is_any { all } else { referred }) else return)
-    body = json.object().put("applicant_id", @applicants[who].id).put("catalog", model.code(fact.1))
-    reply = @prof.post("/approvals", body.put("class_ids", fact.0.reversed()).finish())
-    id = added(reply, if referred.has(fact) { 201 } else { 409 }) else continue
+    (classes, end) = copy (@rng.choice(if is_any { all } else { referred }) else return)
+    shown = json.decode<Estimate>(@applicants[who].client.get("/estimate").body).referrals
+    body = json.object().put("applicant_id", @applicants[who].id).put("catalog", model.code(end))
+    reply = @prof.post("/approvals", body.put("class_ids", classes.reversed()).finish())
+    id = added(reply, if referred.has((classes, end)) { 201 } else { 409 }) else continue
+
+    // The model allows any of the equally good trails, so this has to see which one was shown.
+    trail = shown
+      .map(each => each.valuation.value)
+      .filter(each => {
+        each.catalog == model.code(end) and each.classes.map(class => class.id).sorted() == classes
+      })[0]
+
+    fact = Ruling { end, classes, links: trail.steps.map(step => step.id) }
     @applicants[who].approvals.push(Saved { id, fact })
   }
 }

@@ -13,13 +13,16 @@ pub const outside = 9
 pub data Entry { id: Int, course: Int, credits: Int }
 pub data Link { id: Int, first: Int, second: Int?, to: Int }
 
+// Faculty were shown a trail of these classes and links, and approved it.
+pub data Ruling { end: Int, classes: List<Int>, links: List<Int> }
+
 pub data World {
   listed: List<Int> = [],  // The credits of each catalog course.
   lines: List<Entry> = [],
   transfers: List<(Int, Int)> = [],
   links: List<Link> = [],
   refusals: List<(Int, Int)> = [],
-  approvals: List<(List<Int>, Int)> = [],  // The latest is first.
+  approvals: List<Ruling> = [],  // The latest is first.
 }
 
 pub fn Link.needs(self) -> List<Int> { united([@first], [@second else @first]) }
@@ -93,10 +96,18 @@ fn Option.fits(self, awards: [Option]) -> Bool {
   awards.all(award => award.end != @end and not @overlaps(award))
 }
 
+// Each of its links is still in the table, and needs no course that's refused.
+pub fn World.upholds(self, ruling: Ruling) -> Bool {
+  kept = ruling.links.filter_map(id => @links.first_where(link => link.id == id))
+  0 < kept.size == ruling.links.size
+    and kept.flat_map(Link.needs).all(each => not @refusals.has((each, ruling.end)))
+}
+
 pub data Expected {
   ways: List<Way>,
   options: List<Option>,
   awards: List<Option>,
+  approved: List<Ruling>,  // Those that the awards rest on.
   referrals: List<(Text, Option)>,
 }
 
@@ -104,11 +115,12 @@ pub fn World.expected(self) -> Expected {
   ways = all_ways(self)
   all = options(self, ways)
   possible = all.filter(option => not option.is_refused)
-  var awards = List<Option>(), referred = List<(Text, Option)>()
-  for (classes, end) in @approvals {
+  var awards = List<Option>(), approved = List<Ruling>(), referred = List<(Text, Option)>()
+  for ruling in @approvals.filter(each => @upholds(each)) {
     for option in possible {
-      if option.classes == classes and option.end == end and option.fits(awards) {
+      if option.classes == ruling.classes and option.end == ruling.end and option.fits(awards) {
         awards.push(option)
+        approved.push(ruling)
       }
     }
   }
@@ -134,7 +146,7 @@ pub fn World.expected(self) -> Expected {
     }
   }
 
-  Expected { ways: ways.keys(), options: all, awards, referrals }
+  Expected { ways: ways.keys(), options: all, awards, approved, referrals }
 }
 
 const declining: List<Text> = ["already_awarded", "partner_spent", "refused"]
@@ -221,6 +233,9 @@ pub fn compare(world: World, estimate: Estimate) -> List<Text> {
       .sorted()
     == expected.referrals.map(((reason, option)) => "{reason} {option.summary()}").sorted()
 
+  routes = estimate.awards.map(award => (award.catalog, award.steps.map(step => step.id)))
+  for ruling in expected.approved { expect routes.has((code(ruling.end), ruling.links)) }
+
   table = world.links.map(Link.equivalent)
   shown = estimate.awards
     + estimate.referrals.map(each => each.valuation.value)
@@ -233,6 +248,7 @@ pub fn compare(world: World, estimate: Estimate) -> List<Text> {
   estimate.courses.map(each => copy each.outcome.name)
     + estimate.referrals.map(each => copy each.reason.name)
     + expected.awards.filter(each => each.length > 3).map(_ => "approved_long")
+    + world.approvals.filter(each => not world.upholds(each)).map(_ => "lapsed")
     + expected.awards.filter(each => each.classes.size > 1).map(_ => "pair")
     + expected.awards.map(each => if each.credits < world.listed[each.end - outside] {
       "in_part"
@@ -243,7 +259,7 @@ pub fn compare(world: World, estimate: Estimate) -> List<Text> {
 
 pub const kinds: Str = """
   awarded referred already_awarded partner_spent refused needs_partner no_equivalent
-  copy_of_original conflicting long approved_long pair in_part in_full
+  copy_of_original conflicting long approved_long lapsed pair in_part in_full
   """
 
 fn compare_courses(world: World, expected: Expected, estimate: Estimate) {
@@ -305,6 +321,25 @@ pub fn random_link(edit rng: random.Rng, id: Int) -> Link {
   Link { id, first, second, to }
 }
 
+// Trails to the catalog that wander at random, so they may take a detour or go around a loop.
+pub fn random_rulings(edit rng: random.Rng, lines: [Entry], links: [Link]) -> List<Ruling> {
+  var made = lines.map(line => Ruling { end: line.course, classes: [line.id], links: [] })
+  for _ in 0..40 {
+    link = rng.choice(links) else break
+    var next = copy (rng.choice(made.filter(each => each.end == link.first)) else continue)
+    if link.second is some(second) {
+      free = made.filter(each => each.classes.all(id => not next.classes.has(id)))
+      other = copy (rng.choice(free.filter(each => each.end == second)) else continue)
+      next.classes = united(next.classes, other.classes)
+      next.links += other.links
+    }
+
+    made.push(Ruling { end: link.to, classes: next.classes, links: next.links + [link.id] })
+  }
+
+  made.filter(each => each.end >= outside)
+}
+
 pub fn random_world(edit rng: random.Rng) -> World {
   listed = List.filled_by(3, _ => random_credits(edit rng))
   lines = List.filled_by(2 + rng.below(4), id => Entry {
@@ -318,11 +353,15 @@ pub fn random_world(edit rng: random.Rng) -> World {
     (rng.below(to), to)
   })
 
-  links = List.filled_by(6 + rng.below(12), id => random_link(edit rng, id))
+  var links = List.filled_by(6 + rng.below(12), id => random_link(edit rng, id))
   refusals = List.filled_by(rng.below(4), _ => (rng.below(outside), outside + rng.below(3)))
-  approvals = List.filled_by(rng.below(3), _ => {
-    (united([rng.below(lines.size)], [rng.below(lines.size)]), outside + rng.below(3))
-  })
+  var approvals = random_rulings(edit rng, lines, links)
+  rng.shuffle(edit approvals)
+  approvals.truncate(rng.below(3))
+
+  // Since those were approved, a link may have been removed, or removed and entered again.
+  if rng.below(3) == 0 { _ = links.remove(rng.below(links.size)) }
+  if rng.below(3) == 0 { links[rng.below(links.size)].id = 99 }
 
   World { listed, lines, transfers, links, refusals, approvals }
 }

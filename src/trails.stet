@@ -14,9 +14,9 @@ pub data Equivalent is Json { id: Int, first: Course, second: Course?, to: Targe
 // Faculty have ruled that `course` doesn't count toward this catalog course.
 pub data Refusal is Row { course: Course, catalog: Code }
 
-// Faculty have ruled that these classes of one applicant count as this catalog course. The ids are
-// in ascending order.
-pub data Approval is Row { catalog: Code, class_ids: List<Int> }
+// Faculty have approved one trail of one applicant. The classes' ids are in ascending order, and
+// the steps' are in the trail's.
+pub data Approval is Row { catalog: Code, class_ids: List<Int>, step_ids: List<Int> }
 
 pub type Trail {
   pub readonly classes: List<Class>,

@@ -53,7 +53,7 @@ spec fn shows(referrals: [Referral], offer: Offer) -> Bool {
   every class in offer.trail.classes { refers(referrals, class.id, offer.catalog) }
 }
 
-spec fn lists(referrals: [Referral], choice: Approval) -> Bool {
+spec fn lists(referrals: [Referral], choice: (Code, List<Int>)) -> Bool {
   any referral in referrals { choice_of(referral.offer) == choice }
 }
 
