@@ -1,7 +1,6 @@
 # Notes
 
 ## Open questions about the spec
-- **Is an approval of one trail, or of its classes?** Here it's of the classes and the catalog course. If the trail that faculty saw is removed or refused, any other unrefused trail from those classes is awarded, however long, and isn't referred again. It could lapse instead.
 - **Should a long trail be referred if a short one has its course for less?** Here it isn't, and it can't be approved. So entering a 1-credit class can end the referral of a 4-credit one.
 - **Should a class be told of a partner that wouldn't help?** Here `needs_one_of` lists the other half even if the pair is refused or leads nowhere, so it's no advice on what to take. It could list only those that would earn credit.
 
@@ -10,7 +9,7 @@
 2. The credits awarded never exceed those originally earned.
 3. An equivalent that needs two courses is only used with both, and one class never stands for both.
 4. What faculty have refused isn't granted by any chain of equivalents.
-5. A long or conflicting trail earns nothing until faculty approve its classes for its course.
+5. A long or conflicting trail earns nothing unless faculty approved that very trail.
 6. No applicant sees or changes another's records.
 7. A course is never transferred from itself, by any chain.
 8. Faculty are shown each trail that waits for them, and can approve it, unless there are over 1,000 or the search gave up.
@@ -32,9 +31,11 @@
 - An account can't be removed, and staff accounts aren't listed. To shut one out, issue it a new token and keep that back.
 - Estimates aren't stored, so each change to the rules counts at once.
 - Any faculty member may lift a refusal or withdraw an approval, and no other role may.
-- An approval has no effect while its classes have no allowed trail to its course. It can displace an award that needed none. If two want the same class or course, the later wins.
+- An approval that has lapsed stays listed. An equivalent that's removed and entered again is a new one, so it doesn't bring an approval back.
+- An approval with empty `step_ids` has no trail on record, and has lapsed for good.
+- An approval has no effect while one of its classes is gone or is a copy. It can displace an award that needed none. If two want the same class or course, the later wins.
 - Between equally good trails, the classes that were entered first are spent.
-- A search stops after 500,000 tries or 200,000 steps. Each class with no award or referral is then `unfinished`, and an approval only counts if its trail was found. If the search hadn't found every short trail, nothing is awarded without approval.
+- A search stops after 500,000 tries or 200,000 steps. Each class with no award or referral is then `unfinished`, but approvals still count. If the search hadn't found every short trail, nothing is awarded without approval.
 - Ids come from counters that all applicants share, so a gap shows how many rows others have added. That's acceptable.
 - A server works out four estimates at once, and two for one caller. The rest take turns, and get 503 after 20 seconds.
 - A page of referrals stops looking after two seconds, so it can be empty and still have a `next`.

@@ -50,8 +50,8 @@ Ann is awarded MATH101 once, for the 3 credits that she earned at Ash College.
 | `GET /applicants`, `GET /applicants/:id/estimate` | staff | |
 | `GET /referrals` | staff | The applicants who are waiting for faculty |
 | `POST /refusals`, `DELETE /refusals/:id` | faculty | `course`, `catalog`, `reason`. It applies to every applicant |
-| `POST /approvals`, `DELETE /approvals/:id` | faculty | The `applicant_id`, `catalog` and `class_ids` of a referral |
-| `GET /refusals`, `GET /approvals?applicant_id=` | staff | |
+| `POST /approvals`, `DELETE /approvals/:id` | faculty | The `applicant_id`, `catalog` and `class_ids` of a referral. It approves the trail that the referral shows then |
+| `GET /refusals`, `GET /approvals?applicant_id=` | staff | An approval has the `step_ids` of its trail, in order |
 | `GET /healthz` | anyone | |
 
 Staff are everyone but applicants. A list has `items`, and a `next` to pass as `?after=` until there's none. A write may carry an `idempotency-key`.
@@ -61,7 +61,7 @@ Staff are everyone but applicants. A list has `items`, and a `next` to pass as `
 1. A course that didn't arrive by transfer is an *original class*. The rest are copies, and earn nothing themselves.
 2. A *trail* leads from original classes through equivalents to a catalog course. It's worth what its classes earned, up to the credits that the catalog lists.
 3. A trail is dropped if faculty have refused its catalog course to any course along it.
-4. If faculty have approved some classes for a catalog course, their best trail to it is awarded first.
+4. A trail that faculty have approved is awarded first, even if a shorter one has appeared since. While it's refused or one of its equivalents is gone, the approval lapses, and the estimate is as if there were none.
 5. If a class's remaining short trails lead to different catalog courses, they're referred as `conflicting`. A short trail has at most three equivalents in a row.
 6. The other short trails are awarded, one for each catalog course: the one with the most credits, then the fewest classes, then the shortest.
 7. A longer trail is referred as `long`, if its classes and its catalog course are still free.
@@ -87,9 +87,9 @@ The reply has the total `credits`, and lists of `awards`, `referrals` and `decli
 - An award is worth what its classes earned, up to what the catalog lists. The total is no more than the original classes earned.
 - A trail's classes and steps form one tree, in which all of them lead to its catalog course. Each step is an equivalent from the table, and the two halves of a pair come from different classes.
 - No award or referral starts at or passes through a course that faculty have refused for it, even with an approval.
-- A trail's length is the most steps between one of its classes and its end. One that's over three isn't awarded without an approval of just those classes for that course.
-- It takes an approval to spend a class on one course if it has a short, unrefused trail to another, unless an approved award has taken that trail's course or one of its classes. That goes for every trail that the table permits, even if the search gave up before finding it.
-- An approval takes effect if an unrefused trail of its classes to its course was found, unless another approved award has taken that course or one of those classes.
+- A trail's length is the most steps between one of its classes and its end. One that's over three isn't awarded without an approval of just those classes and those steps.
+- It takes such an approval to spend a class on one course if it has a short, unrefused trail to another, unless an approved award has taken that trail's course or one of its classes. That goes for every trail that the table permits, even if the search gave up before finding it.
+- An approval takes effect if its trail was found and isn't refused, unless another approved award has taken that course or one of those classes. Finding that trail again from its ids is only tested.
 - No credit is lost in silence. For every unrefused trail that the table permits, its course is awarded (perhaps for less), or one of its classes is spent, or just those classes are referred for that course. In a list of 1,000 referrals or more, each of them is at least in some referral for it. If the search gave up, that only covers trails up to the length that it had reached.
 - A `long` referral is over three, and a `conflicting` one shares a class with a short, unrefused trail to another course. One is only `unfinished` if the search gave up among the short trails.
 
@@ -102,8 +102,8 @@ The proofs start from the rows that were loaded, and end at the estimate before 
 - Account 1 has no token but ADMIN_TOKEN.
 
 **These are only tested:**
-- Which of several trails or approvals wins, that a trail which an approval rules out causes no referral, and each course's outcome, originals and declined trails. They're compared with a slow model on thousands of small cases.
-- Saving and loading the right rows, the JSON of an estimate, the list of referrals, and that only a referral can be approved. The server is compared with the same model after each kind of change.
+- Which of several trails or approvals wins, that a trail which an approval rules out causes no referral, that a lapsed approval changes nothing, and each course's outcome, originals and declined trails. They're compared with a slow model on thousands of small cases.
+- Saving and loading the right rows, the JSON of an estimate, the list of referrals, and that only a referral can be approved, with the steps that it shows. The server is compared with the same model after each kind of change.
 - That the search doesn't give up on ordinary records, and that classes are marked `unfinished` when it does. test/largest.py runs the built server on the largest records that it allows.
 - Who may call each route, and that no applicant can change another's records or get a reply that depends on what's in them. Gaps in ids do show how many rows others have added.
 - The spelling of names, the limits on courses and transfers, and requests that race or are repeated.

@@ -152,7 +152,9 @@ fn covers(approval: Approval, offer: Offer) -> Bool {
       and is_permutation(approval.class_ids, offer.trail.classes.map(class => class.id))
   }
 
-  approval.catalog == offer.catalog and approval.class_ids == offer.trail.class_ids()
+  approval.catalog == offer.catalog
+    and approval.class_ids == offer.trail.class_ids()
+    and approval.step_ids == offer.trail.step_ids()
 }
 
 spec fn is_approved(offer: Offer, approvals: [Approval]) -> Bool {

@@ -100,6 +100,12 @@ test "an approval doesn't pass to another trail if its own is refused" {
     == "long U1=3.00 [1]"
 }
 
+test "an approval holds even if the search gives up before it reaches that trail" {
+  var table = rules("A>B B>C C>D D>U1")
+  table.approvals = [Approval { catalog: code("U1"), class_ids: [1], step_ids: [1, 2, 3, 4] }]
+  expect summary(assess(classes("A"), table, Budget { tries: 1 })) == "U1=3.00 [1]"
+}
+
 test "an approval settles a conflict, and frees the classes that it doesn't spend" {
   expect approved("A B", "A>U1 A>U2 B>U1 B>U2", "", [(1, "U2", [2])]) == "U2=3.00 [1]; U1=3.00 [2]"
   expect approved("A", "A>U1 A>U2", "", [(1, "U2", [2]), (1, "U1", [1])]) == "U2=3.00 [1]"

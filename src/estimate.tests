@@ -46,6 +46,28 @@ test "the model's worlds reach every kind of case" {
   for kind in model.kinds.words() { expect seen.has(kind) }
 }
 
+// Half of the equivalents are pairs, so that pairs often feed others.
+fn world_of_pairs(edit rng: random.Rng) -> World {
+  var world = model.random_world(edit rng)
+  for edit link in world.links {
+    if rng.below(3) == 0 { link.second = rng.below(outside) }
+  }
+
+  world
+}
+
+test "any trail that's approved is awarded by just its steps" {
+  set_time_limit(120s)
+  var rng = random.new(1)
+  for _ in 0..1_000 {
+    world = World { ..world_of_pairs(edit rng), transfers: [], refusals: [] }
+    for ruling in model.random_rulings(edit rng, world.lines, world.links) {
+      awards = Estimate.of(facts_of(World { ..world, approvals: [ruling] })).awards
+      expect awards[0].steps.map(step => step.id) == ruling.links
+    }
+  }
+}
+
 test "an estimate is the same without the approvals that have lapsed" {
   set_time_limit(120s)
   var rng = random.new(1)
@@ -60,16 +82,12 @@ fn outcomes_in(world: World) -> List<Outcome> {
   Estimate.of(facts_of(world)).courses.map(each => each.outcome)
 }
 
-// This doesn't use the model. Half of its equivalents are pairs, so that pairs often feed others.
+// This doesn't use the model.
 test "a class with no equivalent has none whatever other course is entered" {
   set_time_limit(120s)
   var rng = random.new(1)
   for _ in 0..1_000 {
-    var world = model.random_world(edit rng)
-    for edit link in world.links {
-      if rng.below(3) == 0 { link.second = rng.below(outside) }
-    }
-
+    world = world_of_pairs(edit rng)
     before = outcomes_in(world)
     for course in world.lines.size..outside {
       added = Entry { id: course, course, credits: 300 }

@@ -389,6 +389,10 @@ const typeset_rows: Sql = """
 test "names that were stored with typeset characters are respelled, and their rulings hold" {
   test_db.run(main, database.Migrations.steps[..12], inserts: [typeset_rows], () => {
     (ann, prof) = (sign_in("ann", 2), sign_in("prof", 3))
+
+    // The approval is respelled too, but has no trail on record, so it has to be made again.
+    expect prof.get("/approvals").text_at("items.0.catalog") == "U1"
+    expect approve(prof, 2, "U1", [1]).status() == 201
     reply = ann.get("/estimate")
     expect reply.json_at("credits") == "3.00" and reply.text_at("awards.0.catalog") == "U1"
     expect [0, 1, 2].map(at => reply.text_at("courses.{at}.outcome"))
@@ -598,6 +602,25 @@ test "an award shows the trail that was approved, though a shorter one has appea
 
     expect refuse(case.prof, "B", "U1").status() == 201
     expect case.summary() == "0.00: conflicting U2=3.00 by [3]; conflicting U1=3.00 by [4]"
+  })
+}
+
+const approved_with_no_steps: Sql = """
+  insert into account (name, role) values ('ann', 'applicant'), ('prof', 'faculty');
+  insert into catalog_course values ('U1', 'Art', 4), ('U2', 'Art', 4);
+  insert into course (applicant_id, college, code, title, credits) values (2, 'ELM', 'A', 'Art', 3);
+  insert into equivalent (first_college, first_code, to_catalog)
+  values ('ELM', 'A', 'U1'), ('ELM', 'A', 'U2');
+  insert into approval (applicant_id, catalog, class_ids, faculty_id) values (2, 'U1', array[1], 3)
+  """
+
+test "an approval that was stored with no trail lapses, and is listed with no steps" {
+  test_db.run(main, database.Migrations.steps[..14], inserts: [approved_with_no_steps], () => {
+    (office, prof) = (join("office", :admissions), sign_in("prof", 3))
+    case = Case { office, prof, ann: sign_in("ann", 2), ann_id: 2 }
+    expect case.summary() == "0.00: conflicting U1=3.00 by [1]; conflicting U2=3.00 by [2]"
+    expect approve(prof, 2, "U1", [1]).status() == 201
+    expect case.summary() == "3.00: U1=3.00 by [1]" and case.approved_steps() == ["[]", "[1]"]
   })
 }
 

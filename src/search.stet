@@ -71,7 +71,27 @@ pub fn find_trails(classes: [Class], rules: Rules, budget: Budget = Budget {}) -
 
   for class in classes { search.keep_if_new(Trail.start(class)) }
   stopped_at = search.run()
-  Found { trails: search.trails, stopped_at }
+  var found = search.trails
+  found.append(approved_trails(classes, rules))
+  Found { trails: found, stopped_at }
+}
+
+// A search drops a trail if it has one as good, but an approval is of just its own. This leaves out
+// those that have lost a class or an equivalent.
+fn approved_trails(classes: [Class], rules: Rules) -> List<Trail> {
+  claim every trail in result { is_drawn_from(trail, classes, rules.equivalents) }
+
+  named = Set.of(rules.approvals.flat_map(approval => approval.step_ids))
+  by_id = Map.of(rules.equivalents.filter(step => named.has(step.id)), step => (step.id, step))
+  var approved = List<Trail>()
+  for approval in rules.approvals {
+    steps = approval.step_ids.filter_map(id => by_id.get(id))
+    if steps.size < approval.step_ids.size { continue }
+    spent = classes.filter(class => approval.class_ids.has(class.id))
+    approved.push(Trail.retrace(spent, steps) else continue)
+  }
+
+  approved
 }
 
 // Gives each trail its turn. If the budget runs out, returns the length that it had got to.

@@ -130,11 +130,42 @@ pub fn Trail.join(self, other: Trail, step: Frozen<Equivalent>) -> Trail? {
   }
 }
 
+// Rebuilds a trail from its classes and its steps. Returns none if they aren't those of a trail.
+pub fn Trail.retrace(classes: [Class], steps: [Frozen<Equivalent>]) -> Trail? {
+  claim if result is some(trail) { is_drawn_from(trail, classes, steps) }
+
+  var starts = classes.map(Trail.start), branches = List<Trail>()
+  for step in steps {
+    invariant every trail in starts { is_drawn_from(trail, classes, steps) }
+    invariant every trail in branches { is_drawn_from(trail, classes, steps) }
+
+    last = try take_branch(edit branches, edit starts, step.second else step.first)
+    longer = if step.second is none {
+      last.follow(step)
+    } else {
+      (try take_branch(edit branches, edit starts, step.first)).join(last, step)
+    }
+
+    branches.push(try longer)
+  }
+
+  if starts.is_empty() and branches.size == 1 { branches.pop() } else { none }
+}
+
+// A step comes straight after the branches that it builds on, so if the latest doesn't supply its
+// course, a class has to. If both could, the one that's left will serve a later step as well.
+fn take_branch(edit branches: List<Trail>, edit starts: List<Trail>, course: Course) -> Trail? {
+  if branches.last() is some(latest) and latest.ends_at(course) { return branches.pop() }
+  starts.remove(try starts.find_where(start => start.ends_at(course)))
+}
+
 fn Trail.ends_at(self, course: Course) -> Bool { @end is :course(end) and end == course }
 
 pub fn Trail.spends(self, class_id: Int) -> Bool { @classes.any(class => class.id == class_id) }
 
 pub fn Trail.class_ids(self) -> List<Int> { @classes.map(class => class.id).sorted() }
+
+pub fn Trail.step_ids(self) -> List<Int> { @steps.map(step => step.id) }
 
 // Faculty haven't refused `catalog` to any course that the trail starts at or passes through.
 pub spec fn avoids_refusals(trail: Trail, catalog: Code, refusals: Set<Refusal>) -> Bool {

@@ -1,4 +1,4 @@
-import ./samples { class, code, equivalent, refusals }
+import ./samples { class, classes, code, equivalent, refusals }
 
 fn trail(id: Int, name: Str, steps: Str = "") -> Trail {
   var built = Trail.start(class(id, name))
@@ -20,6 +20,19 @@ test "a pair needs both of its courses, from different classes" {
   expect joined.class_ids() == [1, 2] and joined.length == 2 and joined.steps.size == 2
   expect trail(1, "B").join(trail(2, "D"), pair) is none
   expect trail(1, "A", "A>B").join(trail(1, "A", "A>C"), pair) is none
+}
+
+test "a trail is retraced only from all of its classes and steps, in their order" {
+  (taken, steps) = (classes("C A"), "A>B B+C>D D>U1".words().map(text => equivalent(text)))
+  expect Trail.retrace(taken, steps)?.steps == steps
+  expect Trail.retrace(classes(each("A", "C", "C A B")), steps) is none
+  expect Trail.retrace(taken, each(steps[1..], steps.reversed()[..], steps[..0])) is none
+}
+
+test "a trail is retraced in order when a class and a branch supply the same course" {
+  texts = each("A>Q P+Q>R Q+R>U1", "A>Q P>S S+Q>R Q+R>U1", "A>Q Q+P>R R+Q>U1", "Q+P>R A>Q R+Q>U1")
+  steps = texts.words().map(text => equivalent(text))
+  expect Trail.retrace(classes("A P Q"), steps)?.steps == steps
 }
 
 test "a refusal covers each course on a trail, for one catalog course" {
