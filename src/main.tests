@@ -11,6 +11,7 @@ import server/two_worlds
 import ./estimate { Estimate, Valuation }
 import ./mirror { Mirror }
 import ./model
+import ./outcomes { Outcome }
 import ./samples
 
 with scenarios
@@ -621,6 +622,44 @@ test "an approval that was stored with no trail lapses, and is listed with no st
     expect case.summary() == "0.00: conflicting U1=3.00 by [1]; conflicting U2=3.00 by [2]"
     expect approve(prof, 2, "U1", [1]).status() == 201
     expect case.summary() == "3.00: U1=3.00 by [1]" and case.approved_steps() == ["[]", "[1]"]
+  })
+}
+
+fn Case.outcomes(self) -> List<Outcome> { @estimate().courses.map(each => each.outcome) }
+
+test "a long trail is referred beside a smaller award, which its approval replaces" {
+  with_case("A>B B>C C>D D>U1 E>U1", [("A", 4), ("E", 1)], case => {
+    expect case.summary() == "1.00: U1=1.00 by [5]; long U1=4.00 by [1, 2, 3, 4]"
+    expect case.outcomes() == [:referred, :awarded]
+    expect case.prof.get("/referrals").int_at("items.0.applicant.id") == case.ann_id
+
+    expect approve(case.prof, case.ann_id, "U1", [1]).status() == 201
+    expect case.summary() == "4.00: U1=4.00 by [1, 2, 3, 4]"
+    expect case.outcomes() == [:awarded, :already_awarded]
+  })
+}
+
+test "a long trail isn't referred beside an award that's worth as much" {
+  with_case("A>B B>C C>D D>U1 E>U1", [("A", 4), ("E", 4)], case => {
+    expect case.summary() == "4.00: U1=4.00 by [5]"
+    expect case.outcomes() == [:already_awarded, :awarded]
+  })
+}
+
+test "a long trail isn't referred beside a smaller award that faculty approved" {
+  with_case("A>B B>C C>D D>U1 E>U1 E>U2", [("A", 4), ("E", 1)], case => {
+    expect approve(case.prof, case.ann_id, "U1", [2]).status() == 201
+    expect case.summary() == "1.00: U1=1.00 by [5]"
+    expect approve(case.prof, case.ann_id, "U1", [1]).status() == 409
+  })
+}
+
+test "a long pair is referred beside its own class's award, until the other is spent elsewhere" {
+  with_case("A>U1 A+B>L L>M M>N N>U1", [("A", 3), ("B", 1)], case => {
+    expect case.summary() == "3.00: U1=3.00 by [1]; long U1=4.00 by [2, 3, 4, 5]"
+    expect case.outcomes() == [:awarded, :referred]
+    accept_all(case.office, "B>U2")
+    expect case.summary() == "4.00: U1=3.00 by [1]; U2=1.00 by [6]"
   })
 }
 
