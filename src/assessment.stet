@@ -75,11 +75,13 @@ pub fn assess(classes: [Class], rules: Rules, budget: Budget = Budget {}) -> Ass
   // No approval is ignored. Only another approved award can take its course or one of its classes.
   claim honors(result.awards, rules.approvals, result.allowed)
 
-  // No credit is lost in silence. As far as the search got, a way's course is awarded, or one of
-  // its classes is spent, or all of them are referred for that course.
+  // No credit is lost in silence. As far as the search got, a way's course is awarded for as much
+  // or by an approval, or one of its classes is spent on another, or all of them are referred for
+  // that course. So a smaller award that needed no approval never hides it.
   claim every way: Derivation {
     if is_permitted(way, classes, rules) and result.found.covers_length(way.length()) {
-      is_accounted_for(way, result.awards, result.referrals)
+      is_settled(way, result.awards, rules.approvals, result.allowed)
+        or is_shown(way, result.referrals)
     }
   }
 
@@ -89,7 +91,8 @@ pub fn assess(classes: [Class], rules: Rules, budget: Budget = Budget {}) -> Ass
     if is_permitted(way, classes, rules)
         and result.found.covers_length(way.length())
         and result.referrals.size < 1_000 {
-      is_settled_or_referred(way, result.awards, result.referrals)
+      is_settled(way, result.awards, rules.approvals, result.allowed)
+        or is_referred(way, result.referrals)
     }
   }
 
@@ -129,18 +132,22 @@ pub fn assess(classes: [Class], rules: Rules, budget: Budget = Budget {}) -> Ass
 
 fn ranked_offers(found: [Trail], catalog: Map<Code, Credits>) -> List<Offer> {
   claim every offer in result { found.has(offer.trail) and is_in_full(offer, catalog) }
+  claim is_largest_first(result)
   claim every trail in found {
     if trail.end is :catalog(_) {
       any offer in result { offer.trail == trail }
     }
   }
 
-  found.filter_map(trail => Offer.of(trail, catalog)).sorted_by(rank)
+  var offers = found.filter_map(trail => Offer.of(trail, catalog)).sorted_by(tie_rank)
+  offers.sort_by_int(offer => -offer.credits.units)
+  offers
 }
 
-// The most credits come first, then the fewest classes, the shortest trail and the first entered.
-fn rank(offer: Offer) -> (Int, Int, Int, List<Int>) {
-  (-offer.credits.units, offer.trail.classes.size, offer.trail.length, offer.trail.class_ids())
+// Among equal credits, the fewest classes come first, then the shortest trail and the first
+// entered.
+fn tie_rank(offer: Offer) -> (Int, Int, List<Int>) {
+  (offer.trail.classes.size, offer.trail.length, offer.trail.class_ids())
 }
 
 fn is_short(offer: Offer) -> Bool { offer.trail.length <= max_short_length }
@@ -204,15 +211,33 @@ spec fn is_left_to_faculty(way: Derivation, awards: [Offer], approvals: [Approva
     }
 }
 
-spec fn is_accounted_for(way: Derivation, awards: [Offer], referrals: [Referral]) -> Bool {
-  (any award in awards { rules_out(award, way) })
-    or (way.end() is :catalog(code)
-      and every class in way.classes() { refers(referrals, class.id, code) })
+spec fn is_settled(
+  way: Derivation,
+  awards: [Offer],
+  approvals: [Approval],
+  offers: [Offer],
+) -> Bool {
+  any offer in offers {
+    spends_alike(offer, way) and any award in awards { outweighs(award, offer, approvals) }
+  }
 }
 
-spec fn is_settled_or_referred(way: Derivation, awards: [Offer], referrals: [Referral]) -> Bool {
-  (any award in awards { rules_out(award, way) })
-    or any referral in referrals { spends_alike(referral.offer, way) }
+// The award spends one of the offer's classes on another course, or has the offer's course by an
+// approval or for as much.
+spec fn outweighs(award: Offer, offer: Offer, approvals: [Approval]) -> Bool {
+  if award.catalog == offer.catalog {
+    is_approved(award, approvals) or award.credits >= offer.credits
+  } else {
+    award.trail.derivation.overlaps(offer.trail.derivation)
+  }
+}
+
+spec fn is_shown(way: Derivation, referrals: [Referral]) -> Bool {
+  way.end() is :catalog(code) and every class in way.classes() { refers(referrals, class.id, code) }
+}
+
+spec fn is_referred(way: Derivation, referrals: [Referral]) -> Bool {
+  any referral in referrals { spends_alike(referral.offer, way) }
 }
 
 // The offer takes just this way's classes to its course.
@@ -247,6 +272,7 @@ spec fn is_in_full(offer: Offer, catalog: Map<Code, Credits>) -> Bool {
 
 // `offers` has the best first.
 fn settle(offers: [Offer], approvals: [Approval], has_all_short: Bool) -> (Ledger, List<Referral>) {
+  proved require is_largest_first(offers)
   claim every award in result.0.awards {
     offers.has(award) and (is_short(award) or is_approved(award, approvals))
   }
@@ -264,12 +290,14 @@ fn settle(offers: [Offer], approvals: [Approval], has_all_short: Bool) -> (Ledge
   }
 
   claim every way: Derivation {
-    if is_offered(way, offers) { is_accounted_for(way, result.0.awards, result.1) }
+    if is_offered(way, offers) {
+      is_settled(way, result.0.awards, approvals, offers) or is_shown(way, result.1)
+    }
   }
 
   claim every way: Derivation {
     if is_offered(way, offers) and result.1.size < max_referrals_in_full {
-      is_settled_or_referred(way, result.0.awards, result.1)
+      is_settled(way, result.0.awards, approvals, offers) or is_referred(way, result.1)
     }
   }
 
@@ -300,23 +328,25 @@ fn settle(offers: [Offer], approvals: [Approval], has_all_short: Bool) -> (Ledge
     leaves_to_faculty(way, offers, approvals, ruled, granted.awards)
   }
 
-  prove every offer in offers { is_handled(offer, granted.awards, waiting) } by {
+  prove every offer in offers { is_handled(offer, granted.awards, approvals, waiting) } by {
     blocked_is_ruled_out(offer, ruled)
     blocked_is_ruled_out(offer, granted)
   }
 
   prove every way: Derivation {
-    if is_offered(way, offers) { is_accounted_for(way, granted.awards, referrals) }
+    if is_offered(way, offers) {
+      is_settled(way, granted.awards, approvals, offers) or is_shown(way, referrals)
+    }
   } by {
-    accounts_for(way, offers, granted.awards, waiting, referrals)
+    accounts_for(way, offers, granted.awards, approvals, waiting, referrals)
   }
 
   prove every way: Derivation {
     if is_offered(way, offers) and referrals.size < max_referrals_in_full {
-      is_settled_or_referred(way, granted.awards, referrals)
+      is_settled(way, granted.awards, approvals, offers) or is_referred(way, referrals)
     }
   } by {
-    settles_or_refers(way, offers, granted.awards, waiting, referrals)
+    settles_or_refers(way, offers, granted.awards, approvals, waiting, referrals)
   }
 
   (granted, referrals)
@@ -324,13 +354,14 @@ fn settle(offers: [Offer], approvals: [Approval], has_all_short: Bool) -> (Ledge
 
 // Returns the offers that have to wait for faculty.
 fn grant_uncontested(edit granted: Ledger, short: [Offer], has_all_short: Bool) -> List<Referral> {
+  proved require is_largest_first(short) and every offer in short { granted.can_grant(offer) }
   claim (old granted.awards).is_prefix_of(granted.awards)
   claim every award in granted.awards {
     (old granted.awards).has(award)
       or (has_all_short and short.has(award) and not has_rival(award, short))
   }
 
-  claim every offer in short { is_handled(offer, granted.awards, result) }
+  claim every offer in short { is_handled(offer, granted.awards, [], result) }
   claim every referral in result { is_held(referral, short, has_all_short) }
 
   contested = contested_classes(short)
@@ -342,7 +373,11 @@ fn grant_uncontested(edit granted: Ledger, short: [Offer], has_all_short: Bool) 
         or (has_all_short and short.has(award) and not has_rival(award, short))
     }
 
-    invariant every done in short[..at] { is_handled(done, granted.awards, referrals) }
+    invariant every award in granted.awards {
+      (old granted.awards).has(award) or short[..at].has(award)
+    }
+
+    invariant every done in short[..at] { is_handled(done, granted.awards, [], referrals) }
     invariant every referral in referrals { is_held(referral, short, has_all_short) }
 
     prove has_rival(offer, short) == offer.trail.classes.any(class => contested.has(class.id))

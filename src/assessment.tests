@@ -29,7 +29,8 @@ test outcome {
   "A", "A>B B>U1 A>C C>U1", "B>U1"   => "U1=3.00 [1]"
   "A", "A>U1 A>B B>U2", "A>U1"       => "U2=3.00 [1]"
 
-  // A long trail is referred, unless a short one has spent its class or awarded its course.
+  // A long trail is referred, unless a short one has spent its class or earned as much for its
+  // course.
   "A", "A>B B>C C>D D>U1", ""        => "long U1=3.00 [1]"
   "A", "A>B B>C C>D D>U1", "A>U1"    => ""
   "A", "A>B B>C C>D D>U1 A>U2", ""   => "U2=3.00 [1]"
@@ -47,9 +48,9 @@ test "a second class isn't spent if the first earns the whole course" {
   expect summary(assess(taken, rules("A+B>U1 A>U1"))) == "U1=4.00 [1]"
 }
 
-test "a short trail takes its course from a long one that would earn more" {
+test "a short trail is awarded, and a long one that would earn more is referred" {
   taken = [class(1, "A", 4), class(2, "E", 1)]
-  expect summary(assess(taken, rules("A>B B>C C>D D>U1 E>U1"))) == "U1=1.00 [2]"
+  expect summary(assess(taken, rules("A>B B>C C>D D>U1 E>U1"))) == "U1=1.00 [2]; long U1=4.00 [1]"
 }
 
 test "a long pair is referred, though each of its classes is referred alone for that course" {

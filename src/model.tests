@@ -125,7 +125,8 @@ pub fn World.expected(self) -> Expected {
     }
   }
 
-  short = possible.filter(option => option.length <= 3 and option.fits(awards))
+  open = possible.filter(option => option.fits(awards))
+  short = open.filter(option => option.length <= 3)
   for option in short {
     if short.any(rival => rival.end != option.end and rival.overlaps(option)) {
       referred.push(("conflicting", option))
@@ -134,8 +135,10 @@ pub fn World.expected(self) -> Expected {
     }
   }
 
-  for option in possible {
-    if option.length > 3 and option.fits(awards) { referred.push(("long", option)) }
+  // No approval has an open option's course, so a smaller award of it doesn't stand in the way.
+  for option in open {
+    others = awards.filter(award => award.end != option.end or award.credits >= option.credits)
+    if option.length > 3 and option.fits(others) { referred.push(("long", option)) }
   }
 
   // Trails from the same classes to the same course are one referral.
@@ -248,6 +251,9 @@ pub fn compare(world: World, estimate: Estimate) -> List<Text> {
   estimate.courses.map(each => copy each.outcome.name)
     + estimate.referrals.map(each => copy each.reason.name)
     + expected.awards.filter(each => each.length > 3).map(_ => "approved_long")
+    + expected.referrals
+      .filter(((_, each)) => each.length > 3 and not each.fits(expected.awards))
+      .map(_ => "larger_long")
     + world.approvals.filter(each => not world.upholds(each)).map(_ => "lapsed")
     + expected.awards.filter(each => each.classes.size > 1).map(_ => "pair")
     + expected.awards.map(each => if each.credits < world.listed[each.end - outside] {
@@ -259,7 +265,7 @@ pub fn compare(world: World, estimate: Estimate) -> List<Text> {
 
 pub const kinds: Str = """
   awarded referred already_awarded partner_spent refused needs_partner no_equivalent
-  copy_of_original conflicting long approved_long lapsed pair in_part in_full
+  copy_of_original conflicting long approved_long larger_long lapsed pair in_part in_full
   """
 
 fn compare_courses(world: World, expected: Expected, estimate: Estimate) {

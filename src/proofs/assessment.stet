@@ -44,8 +44,19 @@ spec fn is_held(referral: Referral, short: [Offer], has_all_short: Bool) -> Bool
   }
 }
 
-spec fn is_handled(offer: Offer, awards: [Offer], referrals: [Referral]) -> Bool {
-  (any award in awards { rules_out(award, offer.trail.derivation) })
+spec fn is_largest_first(offers: [Offer]) -> Bool {
+  every j in 0..offers.size {
+    every i in 0..j { offers[i].credits >= offers[j].credits }
+  }
+}
+
+spec fn is_handled(
+  offer: Offer,
+  awards: [Offer],
+  approvals: [Approval],
+  referrals: [Referral],
+) -> Bool {
+  (any award in awards { outweighs(award, offer, approvals) })
     or (any referral in referrals { referral.offer == offer })
 }
 
@@ -132,18 +143,16 @@ proof fn accounts_for(
   way: Derivation,
   offers: [Offer],
   awards: [Offer],
+  approvals: [Approval],
   referrals: [Referral],
   shown: [Referral],
 ) {
-  require is_offered(way, offers), every offer in offers { is_handled(offer, awards, referrals) }
+  require is_offered(way, offers),
+    every offer in offers { is_handled(offer, awards, approvals, referrals) }
   require every referral in referrals { shows(shown, referral.offer) }
-  claim is_accounted_for(way, awards, shown)
+  claim is_settled(way, awards, approvals, offers) or is_shown(way, shown)
 
   offer = offers.first_where(each => stands_for(each, way)) else return
-  prove every award in awards {
-    rules_out(award, offer.trail.derivation) == rules_out(award, way)
-  }
-
   prove every class in way.classes() { offer.trail.derivation.spends(class.id) }
 }
 
@@ -151,18 +160,16 @@ proof fn settles_or_refers(
   way: Derivation,
   offers: [Offer],
   awards: [Offer],
+  approvals: [Approval],
   referrals: [Referral],
   shown: [Referral],
 ) {
-  require is_offered(way, offers), every offer in offers { is_handled(offer, awards, referrals) }
+  require is_offered(way, offers),
+    every offer in offers { is_handled(offer, awards, approvals, referrals) }
   require every referral in referrals { lists(shown, choice_of(referral.offer)) }
-  claim is_settled_or_referred(way, awards, shown)
+  claim is_settled(way, awards, approvals, offers) or is_referred(way, shown)
 
   offer = offers.first_where(each => stands_for(each, way)) else return
-  prove every award in awards {
-    rules_out(award, offer.trail.derivation) == rules_out(award, way)
-  }
-
   twin = shown.first_where(each => choice_of(each.offer) == choice_of(offer)) else return
   prove every id: Int {
     offer.trail.derivation.spends(id) == offer.trail.class_ids().has(id)
