@@ -1,7 +1,6 @@
 # Notes
 
 ## Open questions about the spec
-- **Should a long trail be referred if a short one has its course for less?** Here it isn't, and it can't be approved. So entering a 1-credit class can end the referral of a 4-credit one.
 - **Should a class be told of a partner that wouldn't help?** Here `needs_one_of` lists the other half even if the pair is refused or leads nowhere, so it's no advice on what to take. It could list only those that would earn credit.
 
 ## What must always hold
@@ -13,6 +12,7 @@
 6. No applicant sees or changes another's records.
 7. A course is never transferred from itself, by any chain.
 8. Faculty are shown each trail that waits for them, and can approve it, unless there are over 1,000 or the search gave up.
+9. A smaller award that needed no approval never, by itself, hides a larger trail to the same course from faculty.
 
 ## Other rules
 - A trail is long if it has more than three equivalents in a row. The applicant's own transfers don't count toward that.

@@ -64,7 +64,7 @@ Staff are everyone but applicants. A list has `items`, and a `next` to pass as `
 4. A trail that faculty have approved is awarded first, even if a shorter one has appeared since. While it's refused or one of its equivalents is gone, the approval lapses, and the estimate is as if there were none.
 5. If a class's remaining short trails lead to different catalog courses, they're referred as `conflicting`. A short trail has at most three equivalents in a row.
 6. The other short trails are awarded, one for each catalog course: the one with the most credits, then the fewest classes, then the shortest.
-7. A longer trail is referred as `long`, if its classes and its catalog course are still free.
+7. A longer trail is referred as `long`, unless one of its classes is spent on another course, or its own course is awarded for as much or by an approval. A smaller award stands until the trail is approved, which replaces it.
 8. Trails from the same classes to the same course are one referral. After the first 1,000, a referral is only listed if it's the first to take one of its classes to its course.
 
 The reply has the total `credits`, and lists of `awards`, `referrals` and `declined` trails, each with its `classes` and its `steps`. Its `courses` has all that the applicant entered, each with the lines that it was `transferred_from`, its `originals` and the first `outcome` here that applies:
@@ -90,7 +90,7 @@ The reply has the total `credits`, and lists of `awards`, `referrals` and `decli
 - A trail's length is the most steps between one of its classes and its end. One that's over three isn't awarded without an approval of just those classes and those steps.
 - It takes such an approval to spend a class on one course if it has a short, unrefused trail to another, unless an approved award has taken that trail's course or one of its classes. That goes for every trail that the table permits, even if the search gave up before finding it.
 - An approval takes effect if its trail was found and isn't refused, unless another approved award has taken that course or one of those classes. Finding that trail again from its ids is only tested.
-- No credit is lost in silence. For every unrefused trail that the table permits, its course is awarded (perhaps for less), or one of its classes is spent, or just those classes are referred for that course. In a list of 1,000 referrals or more, each of them is at least in some referral for it. If the search gave up, that only covers trails up to the length that it had reached.
+- No credit is lost in silence. For every unrefused trail that the table permits, its course is awarded for as much or by an approval, or one of its classes is spent on another course, or just those classes are referred for that course. In a list of 1,000 referrals or more, each of them is at least in some referral for it. If the search gave up, that only covers trails up to the length that it had reached.
 - A `long` referral is over three, and a `conflicting` one shares a class with a short, unrefused trail to another course. One is only `unfinished` if the search gave up among the short trails.
 
 The proofs start from the rows that were loaded, and end at the estimate before it's written as JSON. They cover calls that return, so they don't rule out a panic or a request that runs out of time.

@@ -305,12 +305,12 @@ fn settle(offers: [Offer], approvals: [Approval], has_all_short: Bool) -> (Ledge
     offers.has(referral.offer) and is_warranted(referral, offers, has_all_short)
   }
 
-  var granted = grant_approved(offers, approvals)
-  spec ruled = granted
+  ruled = grant_approved(offers, approvals)
+  var granted = ruled
   short = offers.filter(offer => is_short(offer) and granted.can_grant(offer))
   held = grant_uncontested(edit granted, short, has_all_short)
   long = offers
-    .filter(offer => not is_short(offer) and granted.can_grant(offer))
+    .filter(offer => not is_short(offer) and ruled.can_grant(offer) and would_add(offer, granted))
     .map(offer => Referral { offer, reason: :long })
   waiting = held + long
   referrals = without_repeats(waiting)
@@ -330,7 +330,14 @@ fn settle(offers: [Offer], approvals: [Approval], has_all_short: Bool) -> (Ledge
 
   prove every offer in offers { is_handled(offer, granted.awards, approvals, waiting) } by {
     blocked_is_ruled_out(offer, ruled)
-    blocked_is_ruled_out(offer, granted)
+    prove if not ruled.can_grant(offer) {
+      any award in granted.awards { outweighs(award, offer, approvals) }
+    }
+
+    prove if short.has(offer) { is_handled(offer, granted.awards, approvals, waiting) }
+    prove if not is_short(offer) and ruled.can_grant(offer) {
+      is_handled(offer, granted.awards, approvals, waiting)
+    }
   }
 
   prove every way: Derivation {
@@ -350,6 +357,19 @@ fn settle(offers: [Offer], approvals: [Approval], has_all_short: Bool) -> (Ledge
   }
 
   (granted, referrals)
+}
+
+// Approving this offer would raise its course's credits, and take no class from another course.
+fn would_add(offer: Offer, granted: Ledger) -> Bool {
+  claim result or any award in granted.awards { outweighs(award, offer, []) }
+
+  granted.awards.all(award => {
+    if award.catalog == offer.catalog {
+      award.credits < offer.credits
+    } else {
+      not award.trail.classes.any(class => offer.trail.spends(class.id))
+    }
+  })
 }
 
 // Returns the offers that have to wait for faculty.

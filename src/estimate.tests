@@ -44,6 +44,9 @@ test "the model's worlds reach every kind of case" {
   for _ in 0..3_000 { seen.extend(compare(model.random_world(edit rng))) }
 
   for kind in model.kinds.words() { expect seen.has(kind) }
+
+  // This is too rare for the server's few worlds, so main.tests has cases of it.
+  expect seen.has("larger_long")
 }
 
 // Half of the equivalents are pairs, so that pairs often feed others.

@@ -265,7 +265,7 @@ pub fn compare(world: World, estimate: Estimate) -> List<Text> {
 
 pub const kinds: Str = """
   awarded referred already_awarded partner_spent refused needs_partner no_equivalent
-  copy_of_original conflicting long approved_long larger_long lapsed pair in_part in_full
+  copy_of_original conflicting long approved_long lapsed pair in_part in_full
   """
 
 fn compare_courses(world: World, expected: Expected, estimate: Estimate) {
