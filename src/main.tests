@@ -663,6 +663,30 @@ test "a long pair is referred beside its own class's award, until the other is s
   })
 }
 
+// The first class's outcome, and any courses that it's told to take.
+fn Case.advice(self) -> Text {
+  line = @estimate().courses[0]
+  needed = line.needs_one_of else return line.outcome.name
+  "{line.outcome.name}: {needed.map(course => "{course.code}").join(" ")}"
+}
+
+test "a partner isn't named if its pair is refused or leads nowhere" {
+  with_case("A+B>U1 A+C>L A+D>U2", [("A", 3)], case => {
+    expect refuse(case.prof, "B", "U1").status() == 201
+    expect case.advice() == "needs_partner: D"
+    expect refuse(case.prof, "A", "U2").status() == 201
+    expect case.advice() == "no_equivalent"
+  })
+}
+
+test "a partner is named if it needs one more course, unless that's refused" {
+  with_case("A+B>L L+C>U1", [("A", 3)], case => {
+    expect case.advice() == "needs_partner: B"
+    expect refuse(case.prof, "C", "U1").status() == 201
+    expect case.advice() == "no_equivalent"
+  })
+}
+
 fn new_mirror(seed: u32) -> Mirror {
   applicants = ["ann", "bo"].map(name => {
     id = add_account(name, :applicant)
