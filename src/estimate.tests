@@ -59,6 +59,14 @@ fn world_of_pairs(edit rng: random.Rng) -> World {
   world
 }
 
+test "an estimate agrees with the model where pairs feed pairs" {
+  set_time_limit(120s)
+  var rng = random.new(1)
+  for _ in 0..2_000 {
+    _ = compare(World { ..world_of_pairs(edit rng), approvals: [] })
+  }
+}
+
 test "any trail that's approved is awarded by just its steps" {
   set_time_limit(120s)
   var rng = random.new(1)
@@ -86,7 +94,7 @@ fn outcomes_in(world: World) -> List<Outcome> {
 }
 
 // This doesn't use the model.
-test "a class with no equivalent has none whatever other course is entered" {
+test "a class with no equivalent earns nothing whatever other course is entered" {
   set_time_limit(120s)
   var rng = random.new(1)
   for _ in 0..1_000 {
@@ -96,7 +104,7 @@ test "a class with no equivalent has none whatever other course is entered" {
       added = Entry { id: course, course, credits: 300 }
       after = outcomes_in(World { ..world, lines: world.lines + [added] })
       for at, outcome in before {
-        if outcome == :no_equivalent { expect after[at] is :no_equivalent | :needs_partner }
+        if outcome == :no_equivalent { expect after[at] is :no_equivalent | :refused }
       }
     }
   }

@@ -170,15 +170,56 @@ fn Expected.declined(self, id: Int, reason: Str) -> List<Option> {
   })
 }
 
-// Where this class reaches half of a pair, the other half, unless the classes left over reach that.
+// A way for someone who has taken every course once. `taken` has a bit for each that it spends.
+data Hope { end: Int, taken: Int, has_class: Bool = false, has_pair: Bool = false }
+
+// With every course to draw on, some unrefused way takes `start` to `half`, through `pair` and on
+// to this catalog course.
+fn World.could_earn(self, start: Int, half: Int, pair: Link, end: Int) -> Bool {
+  links = @links.filter(link => link.needs().all(each => not @refusals.has((each, end))))
+  var hopes =
+    Set.of(List.filled_by(outside, n => Hope { end: n, taken: 1 << n, has_class: n == start }))
+  loop {
+    known = hopes.keys()
+    for link in links {
+      seconds = match link.second {
+        some(second) => known.filter(each => each.end == second)
+        none => [Hope { end: -1, taken: 0 }]
+      }
+
+      for a in known.filter(each => each.end == link.first) {
+        for b in seconds.filter(each => (each.taken & a.taken) == 0) {
+          enters = link == pair and [a, b].any(each => each.has_class and each.end == half)
+          hopes.add(Hope {
+            end: link.to,
+            taken: a.taken | b.taken,
+            has_class: a.has_class or b.has_class,
+            has_pair: a.has_pair or b.has_pair or enters,
+          })
+        }
+      }
+    }
+
+    if hopes.any(each => each.end == end and each.has_pair) { return true }
+    if hopes.size == known.size { return false }
+  }
+}
+
+// Where this class reaches half of a pair, the other half, unless the classes left over reach that
+// or it couldn't help.
 fn Expected.missing_halves(self, world: World, id: Int) -> List<Int> {
+  start = world.lines.filter(line => line.id == id)[0].course
   var missing = List<Int>()
   for link in world.links {
     second = link.second else continue
     for (half, other) in [(link.first, second), (second, link.first)] {
-      for way in @ways.filter(each => each.end == half and each.classes.has(id)) {
+      is_missing = @ways.filter(each => each.end == half and each.classes.has(id)).any(way => {
         left_over = @ways.filter(each => each.classes.all(class => not way.classes.has(class)))
-        if left_over.all(each => each.end != other) { missing.push(other) }
+        left_over.all(each => each.end != other)
+      })
+
+      if is_missing and [0, 1, 2].any(at => world.could_earn(start, half, link, outside + at)) {
+        missing.push(other)
       }
     }
   }
