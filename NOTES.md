@@ -1,7 +1,7 @@
 # Notes
 
 ## Open questions about the spec
-- **Should a class be told of a partner that wouldn't help?** Here `needs_one_of` lists the other half even if the pair is refused or leads nowhere, so it's no advice on what to take. It could list only those that would earn credit.
+None.
 
 ## What must always hold
 1. An original class is spent at most once, however many transcripts it's on.
@@ -36,6 +36,8 @@
 - An approval has no effect while one of its classes is gone or is a copy. It can displace an award that needed none. If two want the same class or course, the later wins.
 - Between equally good trails, the classes that were entered first are spent.
 - A search stops after 500,000 tries or 200,000 steps. Each class with no award or referral is then `unfinished`, but approvals still count. If the search hadn't found every short trail, nothing is awarded without approval.
+- `needs_one_of` supposes that the applicant could take any course that they hold only as a copy, and could take no course twice. A course that a trail needs twice has to come from an equivalent the second time.
+- Checking for a course that's needed twice stops after 500,000 tries, which the classes share equally. A half is then listed if it has an unrefused trail otherwise.
 - Ids come from counters that all applicants share, so a gap shows how many rows others have added. That's acceptable.
 - A server works out four estimates at once, and two for one caller. The rest take turns, and get 503 after 20 seconds.
 - A page of referrals stops looking after two seconds, so it can be empty and still have a `next`.

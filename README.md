@@ -77,8 +77,8 @@ The reply has the total `credits`, and lists of `awards`, `referrals` and `decli
 | `already_awarded` | Other classes earned its catalog course |
 | `partner_spent` | The other class of its pair went to another award |
 | `refused` | Faculty have refused every trail from it |
-| `needs_partner` | It reaches half of a pair, and the remaining classes don't reach the other. `needs_one_of` lists what's missing |
-| `no_equivalent` | No trail reaches the catalog |
+| `needs_partner` | It reaches half of a pair, and the remaining classes don't reach the other. `needs_one_of` lists each missing half whose pair could take the class to the catalog unrefused, perhaps with other courses too. That trail may be long, or end at a course that's already awarded |
+| `no_equivalent` | No trail reaches the catalog, and taking more courses wouldn't give it an unrefused one |
 
 ## What's proved, and what's tested
 
@@ -102,7 +102,7 @@ The proofs start from the rows that were loaded, and end at the estimate before 
 - Account 1 has no token but ADMIN_TOKEN.
 
 **These are only tested:**
-- Which of several trails or approvals wins, that a trail which an approval rules out causes no referral, that a lapsed approval changes nothing, and each course's outcome, originals and declined trails. They're compared with a slow model on thousands of small cases.
+- Which of several trails or approvals wins, that a trail which an approval rules out causes no referral, that a lapsed approval changes nothing, and each course's outcome, originals, declined trails and `needs_one_of`. They're compared with a slow model on thousands of small cases.
 - Saving and loading the right rows, the JSON of an estimate, the list of referrals, and that only a referral can be approved, with the steps that it shows. The server is compared with the same model after each kind of change.
 - That the search doesn't give up on ordinary records, and that classes are marked `unfinished` when it does. test/largest.py runs the built server on the largest records that it allows.
 - Who may call each route, and that no applicant can change another's records or get a reply that depends on what's in them. Gaps in ids do show how many rows others have added.

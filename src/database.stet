@@ -142,6 +142,10 @@ pub Migrations is db.Schema {
       "approval_names_its_steps",
       "alter table approval add column step_ids bigint[] not null default array[]::bigint[]",
     ),
+    db.step(
+      "index_equivalent_by_target",
+      "create index concurrently if not exists equivalent_by_target on equivalent (to_college, to_code)",
+    ),
   ]
 }
 

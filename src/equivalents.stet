@@ -72,7 +72,7 @@ fn remove_equivalent(admissions: Admissions, edit tx: Tx, id: Int) {
   tx.must_change("delete from {access.equivalents_to_edit(admissions)} where id = {id}")
 }
 
-// Every equivalent that a trail from these courses could use, or could use with a second course.
+// Every equivalent that a trail from these courses could use, or could use with other courses.
 pub fn reachable_from(edit tx: Tx, starts: [Course]) -> List<Frozen<Equivalent>> {
   (colleges, codes) = (starts.map(start => start.college), starts.map(start => start.code))
   stored = tx.all<EquivalentRow>("""
@@ -85,6 +85,40 @@ pub fn reachable_from(edit tx: Tx, starts: [Course]) -> List<Frozen<Equivalent>>
     select distinct step.* from reached join {access.equivalents()} step
       on (college, code) in ((first_college, first_code), (second_college, second_code))
     order by step.id
+    """)
+
+  table = stored.map(each => Frozen.of(from_row(each)))
+  table + stand_ins(edit tx, table)
+}
+
+// A pair that's partway along a trail may need a course which that trail has already spent. These
+// are the other equivalents by which the applicant could get it again.
+fn stand_ins(edit tx: Tx, table: [Frozen<Equivalent>]) -> List<Frozen<Equivalent>> {
+  if table.all(step => step.second is none) { return [] }
+  led_to = Set.of(table.map(step => step.to))
+  var halves = Set<Course>()
+  for pair in table {
+    second = pair.second else continue
+    if led_to.has(:course(pair.first)) { halves.add(second) }
+    if led_to.has(:course(second)) { halves.add(pair.first) }
+  }
+
+  if halves.is_empty() { return [] }
+  (colleges, codes) = (halves.map(half => half.college), halves.map(half => half.code))
+  stored = tx.all<EquivalentRow>("""
+    with recursive needed (college, code) as (
+      select * from unnest({colleges}::text[], {codes}::text[])
+      union
+      select source.college, source.code from needed
+        join {access.equivalents()} step on (needed.college, needed.code) = (to_college, to_code),
+        lateral (values (step.first_college, step.first_code), (step.second_college, step.second_code))
+          source (college, code)
+      where source.college is not null)
+    select * from {access.equivalents()} wanted where id in (
+      select step.id from needed
+        join {access.equivalents()} step on (college, code) = (step.to_college, step.to_code)
+      except select unnest({table.map(step => step.id)}::bigint[]))
+    order by id
     """)
 
   stored.map(each => Frozen.of(from_row(each)))

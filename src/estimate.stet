@@ -70,14 +70,14 @@ pub fn Estimate.of(facts: Facts) -> Estimate {
 
   classes = tracing.originals(facts.lines, facts.transfers)
   assessed = assessment.assess(classes, facts.rules)
-  fates = outcomes.explain(classes, assessed, facts.rules.equivalents)
+  fates = outcomes.explain(classes, assessed, facts.rules)
   history = History(facts.transfers)
   traced = facts.lines.map(line => TracedLine {
     line: format.Flat(line),
     transferred_from: history.sources_of(line.id),
     originals: history.originals_of(line.id),
     outcome: fates.by_class.get(line.id) else :copy_of_original,
-    needs_one_of: fates.partners.get(line.id)?.keys(),
+    needs_one_of: fates.partners.get(line.id),
   })
 
   Estimate {

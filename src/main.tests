@@ -687,6 +687,26 @@ test "a partner is named if it needs one more course, unless that's refused" {
   })
 }
 
+test "a partner that's needed twice is only named if other courses could stand in for it" {
+  with_case("A+B>L L+B>U1", [("A", 3)], case => {
+    expect case.advice() == "no_equivalent"
+
+    // Nothing that the applicant has leads to these.
+    accept_all(case.office, each("Z>B", "Y+Z>B"))
+    expect case.advice() == "needs_partner: B"
+    expect refuse(case.prof, "Z", "U1").status() == 201
+    expect case.advice() == "no_equivalent"
+  })
+}
+
+test "a stand-in that the trail needs too has to have one of its own" {
+  with_case("A+B>L L+C>M M+B>U1 C+Y>B", [("A", 3)], case => {
+    expect case.advice() == "no_equivalent"
+    accept_all(case.office, "Z>C")
+    expect case.advice() == "needs_partner: B"
+  })
+}
+
 fn new_mirror(seed: u32) -> Mirror {
   applicants = ["ann", "bo"].map(name => {
     id = add_account(name, :applicant)

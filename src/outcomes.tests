@@ -3,7 +3,7 @@ import ./search { Budget }
 
 fn explained(names: Str, equivalents: Str, refused: Str, budget: Budget = Budget {}) -> Outcomes {
   (taken, table) = (classes(names), rules(equivalents, refused))
-  explain(taken, assessment.assess(taken, table, budget), table.equivalents)
+  explain(taken, assessment.assess(taken, table, budget), table)
 }
 
 fn names_of(outcomes: Outcomes) -> Text {
@@ -33,7 +33,7 @@ test "a class gets the first outcome that applies, even if its best trail has a 
 test "a class that earns nothing is shown its best trail, or the course that it lacks" {
   outcomes = explained("A C", "A>B B>U1 C>D E+D>U2 A+F>U3", "A>U1")
   expect outcomes.declined.map(each => each.offer.trail.steps.map(step => step.id)) == [[1, 2]]
-  expect outcomes.partners.keys() == [2] and outcomes.partners[2].keys() == [course("E")]
+  expect outcomes.partners.keys() == [2] and outcomes.partners[2] == [course("E")]
 }
 
 test "a class isn't turned down by a search that didn't finish" {

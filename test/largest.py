@@ -106,6 +106,25 @@ def explosive_pairs(office):
     assert call(token, "GET", "/estimate")["credits"] == 4
 
 
+def most_partners(office):
+    """Each class reaches half of 900 pairs, of which a third lead nowhere and a third are refused."""
+    _, token = join("applicant")
+    _, faculty = join("faculty")
+    hub = course("Gum", "H")
+    for n in range(900):
+        to = {"catalog": f"U{n // 3}"} if n % 3 else {"course": course("Gum", "L")}
+        accept(office, hub, to, course("Gum", f"P{n}"))
+        if n % 3 == 1:
+            refusal = {"course": course("Gum", f"P{n}"), "catalog": f"U{n // 3}", "reason": "No lab"}
+            call(faculty, "POST", "/refusals", refusal)
+    for n in range(MAX_COURSES):
+        accept(office, course("Haw", f"C{n}"), {"course": hub})
+        enter(token, course("Haw", f"C{n}"))
+    useful = [course("GUM", f"P{n}") for n in range(2, 900, 3)]
+    estimate = timed("most partners", token, "GET", "/estimate")
+    assert all(line["needs_one_of"] == useful for line in estimate["courses"])
+
+
 def main():
     server = subprocess.Popen([os.environ["PROGRAM"]], env={**os.environ, "ADMIN_TOKEN": ADMIN})
     try:
@@ -114,6 +133,7 @@ def main():
         most_classes(office)
         most_transfers()
         explosive_pairs(office)
+        most_partners(office)
     finally:
         server.terminate()
         server.wait()

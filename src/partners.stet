@@ -1,0 +1,226 @@
+// Finds the missing halves of pairs that would be worth taking. Nothing here changes an award.
+import ./courses { Class, Course }
+import ./search { Budget, Rules }
+import ./trails { Target, Trail }
+
+// For each of these classes that has any, the courses that it lacks for a pair through which it
+// could reach the catalog unrefused. The applicant may have to take other courses as well.
+pub fn worth_taking(
+  classes: [Class],
+  found: [Trail],
+  rules: Rules,
+  budget: Budget = Budget {},
+) -> Map<Int, List<Course>> {
+  if classes.is_empty() or rules.equivalents.all(step => step.second is none) { return Map() }
+  network = Network(rules)
+  missing = network.missing_halves(found)
+  var seekers = classes.filter_map(class => Seeker {
+    id: class.id,
+    start: try network.targets.position(:course(class.course)),
+    doubtful: try missing.get(class.id),
+    tries: budget.tries / classes.size,
+  })
+
+  into = network.hops.group_by(hop => hop.to)
+  for goal in network.goals(rules) {
+    if seekers.all(seeker => seeker.doubtful.is_empty()) { break }
+    routes = Routes(goal, into)
+    for edit seeker in seekers { seeker.try_routes(routes) }
+  }
+
+  var partners = Map<Int, List<Course>>()
+  for seeker in seekers {
+    useful = missing[seeker.id].difference(seeker.doubtful).filter_map(hop => hop.partner)
+    if not useful.is_empty() {
+      partners[seeker.id] = Set.of(useful).map(at => network.course(at))
+    }
+  }
+
+  partners
+}
+
+// ## The table as a graph
+
+// An equivalent, as it's entered from one of its courses. A pair has a hop from each.
+data Hop { from: Int, partner: Int?, to: Int }
+
+// In this module, a course is known by its position in `targets`.
+type Network { targets: Set<Target> = Set(), hops: List<Hop> = [] }
+
+fn Network.new(rules: Rules) -> Network {
+  var network = Network {}
+  for step in rules.equivalents {
+    (from, to) = (network.number(:course(step.first)), network.number(step.to))
+    partner = step.second.map(second => network.number(:course(second)))
+    network.hops.push(Hop { from, partner, to })
+    if partner is some(second) { network.hops.push(Hop { from: second, partner: from, to }) }
+  }
+
+  network
+}
+
+fn Network.number(edit self, target: Target) -> Int {
+  @targets.add(target)
+  @targets.position(target) else panic("it was just added")
+}
+
+fn Network.course(self, at: Int) -> Course {
+  :course(course) = @targets.key_at(at) else panic("a pair needs other colleges' courses")
+  course
+}
+
+// For each class with a trail to one half of a pair, the hops whose partner no trail from the
+// remaining classes reaches. The search has tried each of these pairings, so its budget limits
+// them.
+fn Network.missing_halves(self, found: [Trail]) -> Map<Int, Set<Hop>> {
+  var reached_by = Map<Int, List<List<Int>>>()
+  for trail in found {
+    reached_by.get_or_insert(@targets.position(trail.end) else continue, []).push(trail.class_ids())
+  }
+
+  var missing = Map<Int, Set<Hop>>()
+  for hop in @hops {
+    partners = reached_by.get(hop.partner else continue) else []
+    for ids in reached_by.get(hop.from) else continue {
+      if partners.any(partner => partner.all(id => not ids.has(id))) { continue }
+      for id in ids { missing.get_or_insert(id, Set()).add(hop) }
+    }
+  }
+
+  missing
+}
+
+// Some catalog courses, and the courses that faculty have refused for each of them.
+data Goal { ends: List<Int>, refused: Set<Int> }
+
+// Catalog courses with the same refusals share a goal, so most tables have few.
+fn Network.goals(self, rules: Rules) -> List<Goal> {
+  refusals = rules.refusals.keys().group_by(refusal => refusal.catalog)
+  var ends = Map<List<Int>, List<Int>>()
+  for end in 0..@targets.size {
+    :catalog(code) = @targets.key_at(end) else continue
+    refused =
+      (refusals.get(code) else []).filter_map(each => @targets.position(:course(each.course)))
+    ends.get_or_insert(refused.sorted(), []).push(end)
+  }
+
+  ends.map((refused, alike) => Goal { ends: alike, refused: Set.of(refused) })
+}
+
+// ## The ways to one goal
+
+// The hops that lead on to a goal, and need no course that's refused for it.
+type Routes { ends: Set<Int>, from: Map<Int, List<Hop>>, into: Map<Int, List<Hop>> }
+
+fn Routes.new(goal: Goal, all_into: Map<Int, List<Hop>>) -> Routes {
+  var kept = List<Hop>(), reached = Set.of(goal.ends), next = 0
+  while next < reached.size {
+    for hop in all_into.get(reached.key_at(next)) else [] {
+      if goal.refused.has(hop.from) or (hop.partner is some(other) and goal.refused.has(other)) {
+        continue
+      }
+
+      kept.push(hop)
+      reached.add(hop.from)
+    }
+
+    next += 1
+  }
+
+  Routes {
+    ends: Set.of(goal.ends),
+    from: kept.group_by(hop => hop.from),
+    into: kept.group_by(hop => hop.to),
+  }
+}
+
+// The pairs that a class would come to on its way, if it always had a partner.
+fn Routes.pairs_from(self, start: Int) -> List<Hop> {
+  var pairs = List<Hop>(), reached = Set.of([start]), next = 0
+  while next < reached.size {
+    for hop in @from.get(reached.key_at(next)) else [] {
+      if hop.partner is not none { pairs.push(hop) }
+      reached.add(hop.to)
+    }
+
+    next += 1
+  }
+
+  pairs
+}
+
+// ## Each course can be taken once
+
+// A class, and the pairs with a missing half that aren't yet known to help it.
+type Seeker { id: Int, start: Int, doubtful: Set<Hop>, tries: Int }
+
+type OutOfTries {}
+
+fn Seeker.try_routes(edit self, routes: Routes) {
+  if not routes.from.has(@start) { return }
+  if not @doubtful.any(pair => routes.into.has(pair.to)) { return }
+  for pair in routes.pairs_from(@start) {
+    if not @doubtful.has(pair) { continue }
+
+    // There's a way, so it only remains to see if each would need some course twice. That can take
+    // exponential time, and is so rarely true that the half is named if the tries run out.
+    is_useful = @can_finish(routes, pair) catch OutOfTries {} { true }
+    if is_useful { @doubtful.swap_remove(pair) }
+  }
+}
+
+// How far a class has got, and the courses that it has spent on the way.
+data Plan { at: Int, is_past_pair: Bool, taken: Set<Int> }
+
+// Looks for a way through `pair` to the goal. It drops a plan if an earlier one got as far on less.
+fn Seeker.can_finish(edit self, routes: Routes, pair: Hop) -> Bool {
+  var plans = Deque.of([Plan { at: @start, is_past_pair: false, taken: Set.of([@start]) }])
+  var tried = Map<(Int, Bool), List<Set<Int>>>()
+  while plans.pop_front() is some(plan) {
+    edit earlier = tried.get_or_insert((plan.at, plan.is_past_pair), [])
+    @tries -= earlier.size
+    if earlier.any(taken => plan.taken.has_all(taken)) { continue }
+    earlier.push(plan.taken)
+
+    for hop in routes.from.get(plan.at) else [] {
+      is_past_pair = plan.is_past_pair or hop == pair
+      for taken in @supply(routes, hop.partner, plan.taken) {
+        if is_past_pair and routes.ends.has(hop.to) { return true }
+        plans.push_back(Plan { at: hop.to, is_past_pair, taken })
+      }
+    }
+  }
+
+  false
+}
+
+// What has been spent after each way to get this course, if one is needed. One that's already spent
+// has to come from an equivalent, and `sought` has those that are on their way from one.
+fn Seeker.supply(
+  edit self,
+  routes: Routes,
+  needed: Int?,
+  take taken: Set<Int>,
+  sought: [Int] = [],
+) -> List<Set<Int>> {
+  @tries -= taken.size
+  if @tries < 0 { fail OutOfTries {} }
+  course = needed else return [taken]
+  if taken.add(course) { return [taken] }
+  if sought.has(course) { return [] }
+
+  also_sought = sought + [course]
+  var ways = List<Set<Int>>()
+  for hop in routes.into.get(course) else [] {
+    // A pair has two hops, and one will do.
+    if hop.partner is some(other) and other < hop.from { continue }
+
+    // allow(may-not-terminate): Each call spends a try for each course in `taken`, which has all of
+    // `sought`, so it's at most 1,000 deep.
+    for with_first in take @supply(routes, hop.from, copy taken, also_sought) {
+      ways.append(@supply(routes, hop.partner, with_first, also_sought))
+    }
+  }
+
+  ways
+}
