@@ -1,7 +1,7 @@
 # Notes
 
 ## Open questions about the spec
-None.
+- **Should a request to approve name its steps?** It approves the trail that the referral shows at that moment. If the rules change between a faculty member's look and their request, that can be a trail that they didn't see. The list of approvals shows which it was. An optional `step_ids` in the request could get 409 instead.
 
 ## What must always hold
 1. An original class is spent at most once, however many transcripts it's on.

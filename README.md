@@ -104,7 +104,7 @@ The proofs start from the rows that were loaded, and end at the estimate before 
 **These are only tested:**
 - Which of several trails or approvals wins, that a trail which an approval rules out causes no referral, that a lapsed approval changes nothing, and each course's outcome, originals, declined trails and `needs_one_of`. They're compared with a slow model on thousands of small cases.
 - Saving and loading the right rows, the JSON of an estimate, the list of referrals, and that only a referral can be approved, with the steps that it shows. The server is compared with the same model after each kind of change.
-- That the search doesn't give up on ordinary records, and that classes are marked `unfinished` when it does. test/largest.py runs the built server on the largest records that it allows.
+- That the search doesn't give up on ordinary records, and that classes are marked `unfinished` when it does. The check that a trail wouldn't need one course twice can give up too, and then `needs_one_of` may name a course that wouldn't help. test/largest.py runs the built server on the largest records that it allows.
 - Who may call each route, and that no applicant can change another's records or get a reply that depends on what's in them. Gaps in ids do show how many rows others have added.
 - The spelling of names, the limits on courses and transfers, and requests that race or are repeated.
 - That many estimates at once don't use up memory, and the limit on an applicant's changes. test/greedy.py tries both on the built server, and needs psql.

@@ -21,7 +21,7 @@ pub data Budget {
 }
 
 pub data Found {
-  trails: List<Trail>,
+  trails: List<Trail>,  // The shortest first, and then those that faculty have approved.
   // Set if the budget ran out. Only the trails of up to this length were all found.
   stopped_at: Int? = none,
 }
