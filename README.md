@@ -50,7 +50,7 @@ Ann is awarded MATH101 once, for the 3 credits that she earned at Ash College.
 | `GET /applicants`, `GET /applicants/:id/estimate` | staff | |
 | `GET /referrals` | staff | The applicants who are waiting for faculty |
 | `POST /refusals`, `DELETE /refusals/:id` | faculty | `course`, `catalog`, `reason`. It applies to every applicant |
-| `POST /approvals`, `DELETE /approvals/:id` | faculty | The `applicant_id`, `catalog` and `class_ids` of a referral. It approves the trail that the referral shows then |
+| `POST /approvals`, `DELETE /approvals/:id` | faculty | The `applicant_id`, `catalog` and `class_ids` of a referral. It approves the trail that the referral shows then. With `step_ids`, it gets 409 unless they're that trail's, in order |
 | `GET /refusals`, `GET /approvals?applicant_id=` | staff | An approval has the `step_ids` of its trail, in order |
 | `GET /healthz` | anyone | |
 

@@ -39,15 +39,20 @@ fn list_approvals(staff: Staff<Text>, filter: Filter, paging: owned.Wanted<100>)
   db.page<Ruling>(rows, "id", paging.page())
 }
 
-data NewApproval is Json { applicant_id: Int, catalog: Code, class_ids: List<Int> }
+data NewApproval is Json {
+  applicant_id: Int,
+  catalog: Code,
+  class_ids: List<Int>,
+  step_ids: List<Int>? = none,  // The trail that the caller saw, which may have changed since.
+}
 
 // The estimate is worked out in the same transaction, so of two approvals that want the same class,
 // the second finds that its referral has gone.
 fn approve(faculty: Faculty, edit tx: Tx, new: NewApproval) -> Created<Added> {
   class_ids = new.class_ids.sorted()
   facts = estimates.load_facts(edit tx, access.records_of(faculty.staff, new.applicant_id))
-  step_ids = Estimate.of(facts).referred_steps(new.catalog, class_ids)
-    else fail error.conflict("That isn't one of the applicant's referrals.", code: "not_referred")
+  step_ids = Estimate.of(facts).referred_steps(new.catalog, class_ids) else fail not_referred()
+  if new.step_ids is some(seen) and seen != step_ids { fail not_referred() }
 
   Created(row.required(tx.execute_one<Added>("""
     insert into {access.approvals_to_edit(faculty)}
@@ -56,6 +61,10 @@ fn approve(faculty: Faculty, edit tx: Tx, new: NewApproval) -> Created<Added> {
       {faculty.id()})
     returning *
     """)))
+}
+
+fn not_referred() -> error.Error {
+  error.conflict("That isn't one of the applicant's referrals.", code: "not_referred")
 }
 
 fn withdraw(faculty: Faculty, edit tx: Tx, id: Int) {

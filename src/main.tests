@@ -564,6 +564,28 @@ test "an approval is listed with the steps that its referral showed, in their or
 
 const two_long_trails: Str = "A>B B>C C>D D>U1 A>P P>Q Q>R R>S S>U1"
 
+// Approves the first class for U1.
+fn Case.approve_steps(self, step_ids: List<Int>) -> Reply {
+  body = json.object().put("applicant_id", @ann_id).put("catalog", "U1").put("class_ids", [1])
+  @prof.post("/approvals", body.put("step_ids", step_ids).finish())
+}
+
+test "a request that names its steps only approves those that the referral shows" {
+  with_case(two_long_trails, [("A", 3)], case => {
+    others: List<List<Int>> = [[], [4, 3, 2, 1], [1, 2, 3], [1, 2, 3, 4, 4], [5, 6, 7, 8, 9]]
+    for step_ids in others {
+      reply = case.approve_steps(step_ids)
+      expect reply.status() == 409 and reply.text_at("code") == "not_referred"
+    }
+
+    // The referral changes after faculty have looked at it.
+    expect case.office.delete("/equivalents/2").status() == 204
+    expect case.approve_steps([1, 2, 3, 4]).status() == 409
+    expect case.approve_steps([5, 6, 7, 8, 9]).status() == 201
+    expect case.approved_steps() == ["[5,6,7,8,9]"]
+  })
+}
+
 test "an approval lapses while its trail is refused, and another long trail is referred" {
   with_case(two_long_trails, [("A", 3)], case => {
     expect case.summary() == "0.00: long U1=3.00 by [1, 2, 3, 4]"
