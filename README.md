@@ -44,7 +44,8 @@ Ann is awarded MATH101 once, for the 3 credits that she earned at Ash College.
 | `GET /catalog`, `GET /equivalents` | anyone signed in | |
 | `PUT`, `DELETE /catalog/:code` | admissions | `title`, `credits`. A slash in the code is sent as `%2F` |
 | `POST /equivalents`, `DELETE /equivalents/:id` | admissions | `first`, `second` if it needs two courses, `to` |
-| `GET`, `POST /courses`, `DELETE /courses/:id` | applicant | `course`, `title`, `credits` |
+| `GET`, `POST /courses`, `DELETE /courses/:id` | applicant | `course`, `title`, `credits`, and any of the details below |
+| `PUT /courses/:id/details` | applicant | `grade` (A+ to D-, F, W or P), `year` (1900 to 2100) and `system` (`semester` or `quarter`). Any that's left out is cleared |
 | `GET`, `POST /transfers`, `DELETE /transfers/:id` | applicant | `from_course_id`, `to_course_id` |
 | `GET /estimate` | applicant | Their own estimate |
 | `GET /applicants`, `GET /applicants/:id/estimate` | staff | |

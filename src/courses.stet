@@ -4,11 +4,23 @@
 import json { Json }
 import sql { Row }
 import unicode
+import ./grades { Grade }
 
 pub type Amount = Decimal(2)
 
 // What one course is worth.
 pub type Credits = Amount where 0.01 <= it <= 100
+
+pub type System = semester | quarter
+pub System is Json
+pub System is Row
+
+// A hundredth of a quarter credit would round down to nothing.
+pub fn is_worth_something(credits: Credits, system: System?) -> Bool {
+  system != System.quarter or credits >= 0.02
+}
+
+pub type Year = Int where 1900 <= it <= 2100
 
 pub type Title = Text where 1 <= it.char_count() <= 200
 
@@ -51,10 +63,32 @@ pub College is FromText {
 pub data Course is Json, Row { college: College, code: Code }
 
 // A course as one of an applicant's transcripts lists it.
-pub data Line is Json, Row { id: Int, course: Course, title: Text, credits: Credits }
+pub data Line is Json, Row {
+  id: Int,
+  course: Course,
+  title: Text,
+  credits: Credits,
+  grade: Grade? = none,
+  year: Year? = none,
+  system: System? = none,  // Credits are a semester's unless this says otherwise.
+} where is_worth_something(credits, system)
 
 // A course that an applicant really took, as opposed to a copy of it on a later transcript.
-pub data Class is Json { id: Int, course: Course, credits: Credits }
+pub data Class is Json {
+  id: Int,
+  course: Course,
+  credits: Credits,
+  grade: Grade? = none,
+  year: Year? = none,
+  system: System? = none,
+} where is_worth_something(credits, system)
+
+pub fn Line.as_class(self) -> Class {
+  claim result.id == @id and result.course == @course and result.credits == @credits
+  claim result.grade == @grade and result.year == @year and result.system == @system
+
+  Class { id: @id, course: @course, credits: @credits, grade: @grade, year: @year, system: @system }
+}
 
 // A name's words, in capitals and as a keyboard would type them.
 fn words(text: Str) -> List<Text> {

@@ -146,6 +146,17 @@ pub Migrations is db.Schema {
       "index_equivalent_by_target",
       "create index concurrently if not exists equivalent_by_target on equivalent (to_college, to_code)",
     ),
+    // These can be edited, so an approval is judged by them at each estimate.
+    db.step(
+      "course_has_details",
+      """
+        alter table course
+          add column grade text check (grade ~ '^([A-D][+-]?|[FWP])$'),
+          add column year integer check (year between 1900 and 2100),
+          add column system text check (system in ('semester', 'quarter')),
+          add check (system <> 'quarter' or credits >= 0.02)
+        """,
+    ),
   ]
 }
 

@@ -729,6 +729,80 @@ test "a stand-in that the trail needs too has to have one of its own" {
   })
 }
 
+// ## Grades, years and credit systems
+
+// `fields` is the rest of the JSON object, with the credits.
+fn enter_with(applicant: TestClient, name: Str, fields: Str) -> Reply {
+  course = json.encode(samples.course(name))
+  applicant.post("/courses", "\{\"course\":{course},\"title\":\"Art\",{fields}}")
+}
+
+fn Case.put_details(self, id: Int, details: Str) {
+  expect @ann.put("/courses/{id}/details", details).status() == 204
+}
+
+test "a course's details are shown with it, and are replaced as a whole" {
+  with_case("K>U1", [], case => {
+    details = `"credits":3.00,"grade":"B+","year":1900,"system":"semester"`
+    expect enter_with(case.ann, "K", details).status() == 201
+      and enter(case.ann, "L").status() == 201
+    expect transfer(case.ann, 1, 2).status() == 201
+    expect case.ann.get("/courses").json_at("items.0").contains(details)
+    for path in ["courses.0", "awards.0.classes.0"] {
+      expect case.ann.get("/estimate").json_at(path).contains(details)
+    }
+
+    case.put_details(1, `{"year":2100}`)
+    expect case.ann.get("/courses").json_at("items.0").ends_with(`"credits":3.00,"year":2100}`)
+    case.put_details(1, `{}`)
+    reply = case.ann.get("/estimate")
+    expect reply.json_at("awards.0.classes.0")
+      == `{"id":1,"course":{"college":"ELM","code":"K"},"credits":3.00}`
+    expect reply.json_at("courses.1.transferred_from") == "[1]"
+  })
+}
+
+test "each grade is stored as it's written" {
+  with_case("", [("K", 3)], case => {
+    for grade in "A+ A A- B+ B B- C+ C C- D+ D D- F W P".words() {
+      case.put_details(1, json.object().put("grade", grade).finish())
+      expect case.ann.get("/courses").text_at("items.0.grade") == grade
+    }
+  })
+}
+
+test "details that are wrong, or aren't the applicant's own, change nothing" {
+  with_case("", [], case => {
+    expect enter_with(case.ann, "K", `"credits":0.01,"grade":"A","year":2020`).status() == 201
+    before = case.ann.get("/courses").body
+    wrong = [
+      `"grade":"E"`,
+      `"grade":"a"`,
+      `"grade":"F+"`,
+      `"grade":"a_plus"`,
+      `"grade":""`,
+      `"year":1899`,
+      `"year":2101`,
+      `"year":2020.5`,
+      `"system":"trimester"`,
+      `"system":"quarter"`,
+    ]
+
+    for field in wrong {
+      expect case.ann.put("/courses/1/details", "\{{field}}").status() == 400
+      expect enter_with(case.ann, "L", `"credits":0.01,` + field).status() == 400
+    }
+
+    expect join("bo", :applicant).put("/courses/1/details", `{}`).status() == 404
+    expect case.prof.put("/courses/1/details", `{}`).status() == 403
+    expect not is_saved("update course set system = 'quarter'")
+    expect case.ann.get("/courses").body == before
+    expect enter_with(case.ann, "L", `"credits":0.02,"system":"quarter"`).status() == 201
+  })
+}
+
+// ## The server as a whole
+
 fn new_mirror(seed: u32) -> Mirror {
   applicants = ["ann", "bo"].map(name => {
     id = add_account(name, :applicant)
@@ -769,6 +843,9 @@ fn set_up_applicant(name: Str) -> Customer {
   (applicant, prof) = (sign_in(name, id), join("prof", :faculty))
   ids = ["A", "B", "C", "D"].map(course => enter(applicant, course).int_at("id"))
   for at in 1..=2 { expect transfer(applicant, ids[0], ids[at]).status() == 201 }
+  details = `"grade":"B","year":2020,"system":"quarter"`
+  expect applicant.put("/courses/{ids[0]}/details", "\{{details}}").status() == 204
+  expect enter_with(applicant, "E", `"credits":3,` + details).status() == 201
   expect approve(prof, id, "U1", [ids[0]]).status() == 201
   for list in ["/courses", "/transfers"] {
     _ = applicant.get("{list}?after={applicant.get("{list}?limit=1").text_at("next")}")
@@ -842,6 +919,7 @@ const roles_by_route: List<(Text, List<Role>)> = [
   ("DELETE /equivalents/99", [:admissions]),
   ("GET /courses", [:applicant]),
   ("POST /courses", [:applicant]),
+  ("PUT /courses/99/details", [:applicant]),
   ("DELETE /courses/99", [:applicant]),
   ("GET /transfers", [:applicant]),
   ("POST /transfers", [:applicant]),
@@ -866,6 +944,7 @@ test "each route lets in just its roles" {
       (body, admitted) = match method {
         "GET" => ("", if path.contains("99") { 404 } else { 200 })
         "DELETE" => ("", 404)
+        "PUT" if path.contains("99") => ("\{}", 404)
         else => if path.contains("99") { ("", 404) } else { ("\{}", 400) }
       }
 

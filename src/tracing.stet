@@ -11,21 +11,18 @@ pub data Transfer is Json, Row { id: Int, from_course_id: Int, to_course_id: Int
 pub fn originals(lines: [Line], transfers: [Transfer]) -> List<Class> {
   claim every class in result {
     (every transfer in transfers { transfer.to_course_id != class.id })
-      and (any line in lines {
-        line.id == class.id and line.course == class.course and line.credits == class.credits
-      })
+      and (any line in lines { class == line.as_class() })
   }
 
   claim every line in lines {
-    transfers.any(transfer => transfer.to_course_id == line.id)
-      or result.has(Class { id: line.id, course: line.course, credits: line.credits })
+    transfers.any(transfer => transfer.to_course_id == line.id) or result.has(line.as_class())
   }
 
   claim result.sum(class => class.credits) == earned(lines, transfers)
 
   lines
     .filter(line => transfers.all(transfer => transfer.to_course_id != line.id))
-    .map(line => Class { id: line.id, course: line.course, credits: line.credits })
+    .map(Line.as_class)
 }
 
 pub spec fn earned(lines: [Line], transfers: [Transfer]) -> courses.Amount {

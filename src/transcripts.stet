@@ -8,8 +8,9 @@ import server/owned
 import server/row
 import server/verbs { Verbs }
 import ./access { Applicant }
-import ./courses { Course, Credits, Line, Title }
+import ./courses { Course, Credits, Line, System, Title, Year }
 import ./database { Added }
+import ./grades { Grade }
 import ./tracing { History, Transfer }
 
 const max_courses = 500
@@ -18,6 +19,7 @@ const max_transfers = 1_000
 pub fn add_routes(edit router: http.Router<Text>) {
   router.read("GET /courses", list_courses)
   router.change("POST /courses", add_course)
+  router.change("PUT /courses/:id/details", put_details)
   router.change("DELETE /courses/:id", remove_course)
   router.read("GET /transfers", list_transfers)
   router.change("POST /transfers", add_transfer)
@@ -28,9 +30,24 @@ fn list_courses(applicant: Applicant, paging: owned.Wanted<500>) -> Page<Line> {
   db.page<Line>(access.own_courses(applicant), "id", paging.page())
 }
 
-data NewCourse is Json { course: Course, title: Title, credits: Credits }
+data NewCourse is Json {
+  course: Course,
+  title: Title,
+  credits: Credits,
+  grade: Grade? = none,
+  year: Year? = none,
+  system: System? = none,
+}
+
+fn require_worth(credits: Credits, system: System?) {
+  error.check(
+    courses.is_worth_something(credits, system),
+    "A quarter course needs at least 0.02 credits.",
+  )
+}
 
 fn add_course(applicant: Applicant, edit tx: Tx, new: NewCourse) -> Created<Added> {
+  require_worth(new.credits, new.system)
   lines = access.own_courses(applicant)
   if row.required(tx.one<Int>("select count(*) from {lines}")) >= max_courses {
     fail error.conflict("You can enter at most {max_courses} courses.", code: "quota")
@@ -38,12 +55,24 @@ fn add_course(applicant: Applicant, edit tx: Tx, new: NewCourse) -> Created<Adde
 
   Created(
     tx.execute_one<Added>("""
-      insert into {lines} (college, code, title, credits)
-      values ({new.course.college}, {new.course.code}, {new.title}, {new.credits})
+      insert into {lines} (college, code, title, credits, grade, year, system)
+      values ({new.course.college}, {new.course.code}, {new.title}, {new.credits},
+        {new.grade}, {new.year}, {new.system})
       on conflict (applicant_id, college, code) do nothing returning *
       """)
       else fail error.conflict("You have already entered that course.", code: "duplicate")
   )
+}
+
+data Details is Json { grade: Grade? = none, year: Year? = none, system: System? = none }
+
+fn put_details(applicant: Applicant, edit tx: Tx, id: Int, details: Details) {
+  lines = access.own_courses(applicant)
+  require_worth(error.found(tx.find<Line>(lines, id)).credits, details.system)
+  tx.must_change("""
+    update {lines} set grade = {details.grade}, year = {details.year}, system = {details.system}
+    where id = {id}
+    """)
 }
 
 // A foreign key refuses this with 409 while a later line comes from the course, since that copy
