@@ -34,7 +34,7 @@ pub fn assess(classes: [Class], rules: Rules, budget: Budget = Budget {}) -> Ass
   claim result.awards.all_distinct(award => award.catalog)
 
   // The credits awarded never exceed those originally earned. Offer says the same of each award.
-  claim result.awards.sum(award => award.credits) <= classes.sum(class => class.credits)
+  claim 3 * result.awards.sum(award => award.credits).units <= classes.sum(Class.thirds)
 
   // Only the applicant's classes and the staff's equivalents are used. Trail says that they join
   // up, and that a pair has both of its courses.
@@ -267,7 +267,7 @@ spec fn is_warranted(referral: Referral, offers: [Offer], has_all_short: Bool) -
 
 spec fn is_in_full(offer: Offer, catalog: Map<Code, Credits>) -> Bool {
   catalog.get(offer.catalog) is some(listed)
-    and offer.credits == min(offer.trail.classes.sum(class => class.credits), listed)
+    and offer.credits.units == min(offer.trail.classes.sum(Class.thirds) / 3, listed.units)
 }
 
 // `offers` has the best first.

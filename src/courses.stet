@@ -90,6 +90,21 @@ pub fn Line.as_class(self) -> Class {
   Class { id: @id, course: @course, credits: @credits, grade: @grade, year: @year, system: @system }
 }
 
+// What a class earned, in thirds of a hundredth of a semester credit, so that sums are exact.
+pub fn Class.thirds(self) -> Int {
+  claim result == @credits.units * if @system is some(:quarter) { 2 } else { 3 }
+  claim 3 <= result <= 30_000
+
+  if @system == System.quarter { @credits.units * 2 } else { @credits.units * 3 }
+}
+
+// What these classes earned together in semester credits, rounded down to a hundredth.
+pub fn worth(classes: [Class]) -> Amount {
+  claim result.units == classes.sum(Class.thirds) / 3
+
+  Amount.units(classes.sum(Class.thirds) / 3)
+}
+
 // A name's words, in capitals and as a keyboard would type them.
 fn words(text: Str) -> List<Text> {
   var typed = ""

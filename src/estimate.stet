@@ -66,7 +66,7 @@ pub fn Estimate.of(facts: Facts) -> Estimate {
     .map(each => explained(each.offer, each.reason))
 
   claim result.credits == result.awards.sum(award => award.credits)
-  claim result.credits <= tracing.earned(facts.lines, facts.transfers)
+  claim 3 * result.credits.units <= tracing.thirds_earned(facts.lines, facts.transfers)
 
   classes = tracing.originals(facts.lines, facts.transfers)
   assessed = assessment.assess(classes, facts.rules)

@@ -19,23 +19,18 @@ fn facts_of(world: World) -> Facts {
     }),
   }
 
-  lines = world.lines.map(line => Line {
-    id: line.id,
-    course: model.course(line.course),
-    title: "Art",
-    credits: model.credits(line.credits),
-  })
-
   transfers =
     world.transfers.map(((from, to)) => Transfer { id: 0, from_course_id: from, to_course_id: to })
-  Facts { lines, transfers, rules }
+  Facts { lines: world.lines.map(Entry.line), transfers, rules }
 }
 
 fn compare(world: World) -> List<Text> { model.compare(world, Estimate.of(facts_of(world))) }
 
 test "an estimate agrees with the model" (seed: u32) {
   var rng = random.new(seed)
-  _ = compare(model.random_world(edit rng))
+  world = model.random_world(edit rng)
+  _ = compare(world)
+  _ = compare(world.with_random_details(edit rng))
 }
 
 test "the model's worlds reach every kind of case" {
@@ -65,6 +60,23 @@ test "an estimate agrees with the model where pairs feed pairs" {
   for _ in 0..2_000 {
     _ = compare(World { ..world_of_pairs(edit rng), approvals: [] })
   }
+}
+
+test "an estimate agrees with the model where records have details" {
+  set_time_limit(120s)
+  var rng = random.new(1), seen = Set<Text>()
+  for round in 0..3_000 {
+    var world = model.random_world(edit rng)
+    if round % 3 == 0 {
+      // Its own approvals are of the links as they were before they became pairs.
+      world = world_of_pairs(edit rng)
+      world.approvals = copy model.random_rulings(edit rng, world.lines, world.links).last_items(2)
+    }
+
+    seen.extend(compare(world.with_random_details(edit rng)))
+  }
+
+  for kind in model.kinds.words() { expect seen.has(kind) }
 }
 
 test "any trail that's approved is awarded by just its steps" {

@@ -9,27 +9,27 @@ pub type Offer {
   pub readonly trail: Trail,
 }
   claim @trail.end is :catalog(code) and code == @catalog
-  claim 0 < @credits <= @trail.classes.sum(class => class.credits)
+  claim 0 < @credits and 3 * @credits.units <= @trail.classes.sum(Class.thirds)
 
 // Returns none if the trail ends at another college's course.
 pub fn Offer.of(trail: Trail, catalog: Map<Code, Credits>) -> Offer? {
   claim (result is not none) == (trail.end is :catalog(_))
   claim if result is some(offer) {
     offer.trail == trail
-      and offer.credits == min(trail.classes.sum(class => class.credits), catalog[offer.catalog])
+      and offer.credits.units
+        == min(trail.classes.sum(Class.thirds) / 3, catalog[offer.catalog].units)
   }
 
   :catalog(code) = trail.end else return none
   listed = catalog.get(code) else panic("an equivalent only names a course that's in the catalog")
-  earned: Amount = trail.classes.sum(class => class.credits)
-  Offer { catalog: code, credits: min(earned, listed), trail }
+  Offer { catalog: code, credits: min(courses.worth(trail.classes), listed), trail }
 }
 
 pub type Ledger { pub readonly awards: List<Offer> = [], spent: List<Class> = [] }
   claim @spent == spent_on(@awards)
   claim @spent.all_distinct(class => class.id)
   claim @awards.all_distinct(award => award.catalog)
-  claim @awards.sum(award => award.credits) <= @spent.sum(class => class.credits)
+  claim 3 * @awards.sum(award => award.credits).units <= @spent.sum(Class.thirds)
 
 pub spec fn spent_on(awards: [Offer]) -> [Class] { awards.flat_map(award => award.trail.classes) }
 
@@ -64,14 +64,14 @@ pub proof fn never_exceeds(ledger: Ledger, classes: [Class]) {
     every class in award.trail.classes { classes.has(class) }
   }
 
-  claim ledger.awards.sum(award => award.credits) <= classes.sum(class => class.credits)
+  claim 3 * ledger.awards.sum(award => award.credits).units <= classes.sum(Class.thirds)
 
   part_is_worth_no_more(ledger.spent, classes)
 }
 
 proof fn part_is_worth_no_more(part: [Class], whole: [Class]) {
   require part.all_distinct(class => class.id), every class in part { whole.has(class) }
-  claim part.sum(class => class.credits) <= whole.sum(class => class.credits)
+  claim part.sum(Class.thirds) <= whole.sum(Class.thirds)
 
   last = part.last() else return
   at = whole.find(last) else return

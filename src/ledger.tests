@@ -13,6 +13,14 @@ test "an offer is the lesser of what was earned and what the catalog lists" {
   expect offer(class(1, "A", 5), "A>U1").credits == 4
 }
 
+test "quarter credits are added up, then rounded down, then capped" {
+  quarter = Class { ..class(1, "A", 5), system: :quarter }
+  expect offer(quarter, "A>U1").credits == 3.33
+  expect offer(Class { ..quarter, credits: 0.02 }, "A>U1").credits == 0.01
+  expect offer(Class { ..quarter, credits: 7 }, "A>U1").credits == 4
+  expect courses.worth([quarter, Class { ..quarter, id: 2, credits: 1 }, class(3, "C", 1)]) == 5
+}
+
 // Code can't compare a trail's derivation, so this has all of the rest.
 fn fields(offer: Offer) -> (Code, Amount, List<Class>, List<Frozen<Equivalent>>, Target, Int) {
   trail = offer.trail

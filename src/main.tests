@@ -733,8 +733,8 @@ test "a stand-in that the trail needs too has to have one of its own" {
 
 // `fields` is the rest of the JSON object, with the credits.
 fn enter_with(applicant: TestClient, name: Str, fields: Str) -> Reply {
-  course = json.encode(samples.course(name))
-  applicant.post("/courses", "\{\"course\":{course},\"title\":\"Art\",{fields}}")
+  (course, title) = (json.encode(samples.course(name)), json.quote("Notes of {applicant.name}"))
+  applicant.post("/courses", "\{\"course\":{course},\"title\":{title},{fields}}")
 }
 
 fn Case.put_details(self, id: Int, details: Str) {
@@ -801,6 +801,22 @@ test "details that are wrong, or aren't the applicant's own, change nothing" {
   })
 }
 
+test "a quarter credit is worth two thirds, and is shown as it was entered" {
+  with_case("K>U1 L>U1 M+N>U2", [], case => {
+    _ = enter_with(case.ann, "K", `"credits":5,"system":"quarter"`)
+    expect case.summary() == "3.33: U1=3.33 by [1]"
+    expect case.estimate().awards[0].classes[0].credits == 5
+
+    _ = enter_with(case.ann, "L", `"credits":3.5,"system":"semester"`)
+    expect case.summary() == "3.50: U1=3.50 by [2]"
+    expect case.outcomes() == [:already_awarded, :awarded]
+
+    _ = enter_with(case.ann, "M", `"credits":4,"system":"quarter"`)
+    _ = enter_with(case.ann, "N", `"credits":2,"system":"quarter"`)
+    expect case.summary() == "7.50: U2=4.00 by [3]; U1=3.50 by [2]"
+  })
+}
+
 // ## The server as a whole
 
 fn new_mirror(seed: u32) -> Mirror {
@@ -841,11 +857,13 @@ fn with_rules(scene: fn()) {
 fn set_up_applicant(name: Str) -> Customer {
   id = add_account(name, :applicant)
   (applicant, prof) = (sign_in(name, id), join("prof", :faculty))
-  ids = ["A", "B", "C", "D"].map(course => enter(applicant, course).int_at("id"))
-  for at in 1..=2 { expect transfer(applicant, ids[0], ids[at]).status() == 201 }
   details = `"grade":"B","year":2020,"system":"quarter"`
+  ids = ["A", "B", "C", "D"].map(course => {
+    enter_with(applicant, course, `"credits":3,` + details).int_at("id")
+  })
+
+  for at in 1..=2 { expect transfer(applicant, ids[0], ids[at]).status() == 201 }
   expect applicant.put("/courses/{ids[0]}/details", "\{{details}}").status() == 204
-  expect enter_with(applicant, "E", `"credits":3,` + details).status() == 201
   expect approve(prof, id, "U1", [ids[0]]).status() == 201
   for list in ["/courses", "/transfers"] {
     _ = applicant.get("{list}?after={applicant.get("{list}?limit=1").text_at("next")}")

@@ -1,7 +1,7 @@
 // A slow model of an estimate, which tries every way through a small world. It's written from
 // README.md's rules, and uses none of the program's searching or deciding.
 import random
-import ./courses { Amount, Code, College, Course, Credits }
+import ./courses { Amount, Code, College, Course, Credits, Line, System }
 import ./estimate { Estimate, Valuation }
 import ./samples
 import ./trails { Equivalent }
@@ -10,7 +10,7 @@ import ./trails { Equivalent }
 pub const outside = 9
 
 // Credits are in hundredths.
-pub data Entry { id: Int, course: Int, credits: Int }
+pub data Entry { id: Int, course: Int, credits: Int, system: System? = none }
 pub data Link { id: Int, first: Int, second: Int?, to: Int }
 
 // Faculty were shown a trail of these classes and links, and approved it.
@@ -77,7 +77,9 @@ fn options(world: World, ways: Map<Way, Int>) -> List<Option> {
   var found = List<Option>()
   for way, length in ways {
     if way.end < outside { continue }
-    earned = world.lines.filter(line => way.classes.has(line.id)).sum(line => line.credits)
+    lines = world.lines.filter(line => way.classes.has(line.id))
+    quarter = lines.filter(line => line.system == System.quarter).sum(line => line.credits)
+    earned = lines.sum(line => line.credits) - quarter + quarter * 2 / 3
     found.push(Option {
       end: way.end,
       classes: way.classes,
@@ -250,6 +252,16 @@ pub fn course(number: Int) -> Course {
 
 pub fn credits(hundredths: Int) -> Credits { Credits(Amount.units(hundredths)) }
 
+pub fn Entry.line(self) -> Line {
+  Line {
+    id: @id,
+    course: course(@course),
+    title: "Art",
+    credits: credits(@credits),
+    system: @system,
+  }
+}
+
 pub fn Link.equivalent(self) -> Equivalent {
   Equivalent {
     id: @id,
@@ -285,6 +297,8 @@ pub fn compare(world: World, estimate: Estimate) -> List<Text> {
     + estimate.referrals.map(each => each.valuation.value)
     + estimate.declined.map(each => each.valuation.value)
   expect shown.all(each => each.steps.all(step => table.has(step.value)))
+  entered = world.lines.map(line => line.line().as_class())
+  expect shown.all(each => each.classes.all(class => entered.has(class)))
 
   compare_courses(world, expected, estimate)
   compare_declined(expected, estimate)
@@ -310,10 +324,7 @@ pub const kinds: Str = """
   """
 
 fn compare_courses(world: World, expected: Expected, estimate: Estimate) {
-  expect estimate.courses
-      .map(each => each.line.value)
-      .map(line => (line.id, line.course, line.credits))
-    == world.lines.map(line => (line.id, course(line.course), credits(line.credits)))
+  expect estimate.courses.map(each => each.line.value) == world.lines.map(Entry.line)
 
   for traced in estimate.courses {
     id = traced.line.value.id
@@ -411,4 +422,14 @@ pub fn random_world(edit rng: random.Rng) -> World {
   if rng.below(3) == 0 { links[rng.below(links.size)].id = 99 }
 
   World { listed, lines, transfers, links, refusals, approvals }
+}
+
+pub fn Entry.with_random_details(self, edit rng: random.Rng) -> Entry {
+  systems: List<System?> = [none, :semester, :quarter, :quarter]
+  Entry { ..self, system: systems[rng.below(systems.size)] }
+}
+
+// The same world, with the fields that are optional.
+pub fn World.with_random_details(self, edit rng: random.Rng) -> World {
+  World { ..self, lines: @lines.map(line => line.with_random_details(edit rng)) }
 }

@@ -18,16 +18,21 @@ pub fn originals(lines: [Line], transfers: [Transfer]) -> List<Class> {
     transfers.any(transfer => transfer.to_course_id == line.id) or result.has(line.as_class())
   }
 
-  claim result.sum(class => class.credits) == earned(lines, transfers)
+  claim result.sum(Class.thirds) == thirds_earned(lines, transfers)
 
   lines
     .filter(line => transfers.all(transfer => transfer.to_course_id != line.id))
     .map(Line.as_class)
 }
 
-pub spec fn earned(lines: [Line], transfers: [Transfer]) -> courses.Amount {
+// In thirds of a hundredth of a credit, since a quarter credit is two thirds of one.
+pub spec fn thirds_earned(lines: [Line], transfers: [Transfer]) -> Int {
   lines.sum(line => {
-    if transfers.any(transfer => transfer.to_course_id == line.id) { 0 } else { line.credits }
+    if transfers.any(transfer => transfer.to_course_id == line.id) {
+      0
+    } else {
+      line.credits.units * if line.system is some(:quarter) { 2 } else { 3 }
+    }
   })
 }
 
