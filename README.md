@@ -59,7 +59,7 @@ Staff are everyone but applicants. A list has `items`, and a `next` to pass as `
 
 ## How an estimate is made
 
-1. A course that didn't arrive by transfer is an *original class*. The rest are copies, and earn nothing themselves.
+1. A course that didn't arrive by transfer is an *original class*. The rest are copies, and earn nothing themselves, so their details never count. An original with F or W is in no trail.
 2. A *trail* leads from original classes through equivalents to a catalog course. It's worth what its classes earned, up to the credits that the catalog lists. A quarter credit is two thirds of a credit, and the sum is rounded down to a hundredth.
 3. A trail is dropped if faculty have refused its catalog course to any course along it.
 4. A trail that faculty have approved is awarded first, even if a shorter one has appeared since. While it's refused or one of its equivalents is gone, the approval lapses, and the estimate is as if there were none.
@@ -73,6 +73,7 @@ The reply has the total `credits`, and lists of `awards`, `referrals` and `decli
 | Outcome | Meaning |
 |-|-|
 | `copy_of_original` | See its originals |
+| `not_passed` | Its grade is F or W |
 | `awarded`, `referred` | It's in an award, or a referral |
 | `unfinished` | There were too many trails to search, so it's referred |
 | `already_awarded` | Other classes earned its catalog course |

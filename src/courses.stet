@@ -90,6 +90,8 @@ pub fn Line.as_class(self) -> Class {
   Class { id: @id, course: @course, credits: @credits, grade: @grade, year: @year, system: @system }
 }
 
+pub fn Class.has_passed(self) -> Bool { @grade is not some(:f | :w) }
+
 // What a class earned, in thirds of a hundredth of a semester credit, so that sums are exact.
 pub fn Class.thirds(self) -> Int {
   claim result == @credits.units * if @system is some(:quarter) { 2 } else { 3 }

@@ -58,9 +58,9 @@ pub data TracedLine is Json {
 }
 
 pub fn Estimate.of(facts: Facts) -> Estimate {
-  // The reply has just the awards and referrals that the original classes get, so the claims of
+  // The reply has just the awards and referrals that the passed originals get, so the claims of
   // `assess` cover it.
-  spec taught = tracing.originals(facts.lines, facts.transfers)
+  spec taught = tracing.passed_originals(facts.lines, facts.transfers)
   claim result.awards == assessment.assess(taught, facts.rules).awards.map(Valuation.of)
   claim result.referrals == assessment.assess(taught, facts.rules).referrals
     .map(each => explained(each.offer, each.reason))
@@ -68,9 +68,8 @@ pub fn Estimate.of(facts: Facts) -> Estimate {
   claim result.credits == result.awards.sum(award => award.credits)
   claim 3 * result.credits.units <= tracing.thirds_earned(facts.lines, facts.transfers)
 
-  classes = tracing.originals(facts.lines, facts.transfers)
-  assessed = assessment.assess(classes, facts.rules)
-  fates = outcomes.explain(classes, assessed, facts.rules)
+  assessed = assessment.assess(tracing.passed_originals(facts.lines, facts.transfers), facts.rules)
+  fates = outcomes.explain(tracing.originals(facts.lines, facts.transfers), assessed, facts.rules)
   history = History(facts.transfers)
   traced = facts.lines.map(line => TracedLine {
     line: format.Flat(line),

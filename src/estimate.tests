@@ -76,7 +76,7 @@ test "an estimate agrees with the model where records have details" {
     seen.extend(compare(world.with_random_details(edit rng)))
   }
 
-  for kind in model.kinds.words() { expect seen.has(kind) }
+  expect "{model.kinds} {model.detailed_kinds}".words().filter(kind => not seen.has(kind)) == []
 }
 
 test "any trail that's approved is awarded by just its steps" {

@@ -93,7 +93,7 @@ fn work_out(request: http.Request, records: Records) -> Estimate {
 pub fn load_facts(edit tx: Tx, records: Records) -> Facts {
   lines = tx.all<Line>("select * from {records.courses} order by id")
   transfers = tx.all<Transfer>("select * from {records.transfers} order by id")
-  taught = tracing.originals(lines, transfers).map(class => class.course)
+  taught = tracing.passed_originals(lines, transfers).map(class => class.course)
   table = equivalents.reachable_from(edit tx, taught)
   targets = table.filter_map(step => if step.to is :catalog(code) { code } else { none })
   rules = Rules {

@@ -817,6 +817,21 @@ test "a quarter credit is worth two thirds, and is shown as it was entered" {
   })
 }
 
+test "a class that wasn't passed earns nothing by a copy or a pair, and can be taken again" {
+  with_case("K+L>U1 L>M M>U2", [("K", 3), ("L", 3), ("M", 3)], case => {
+    expect transfer(case.ann, 2, 3).status() == 201
+    case.put_details(2, each(`{"grade":"F"}`, `{"grade":"W"}`))
+    case.put_details(3, `{"grade":"A"}`)
+    expect case.summary() == "0.00: " and case.advice() == "needs_partner: L"
+    expect case.outcomes() == [:needs_partner, :not_passed, :copy_of_original]
+
+    // A copy's grade doesn't count against its original either.
+    case.put_details(2, `{"grade":"D-"}`)
+    case.put_details(3, `{"grade":"F"}`)
+    expect case.outcomes() == [:referred, :referred, :copy_of_original]
+  })
+}
+
 // ## The server as a whole
 
 fn new_mirror(seed: u32) -> Mirror {

@@ -3,6 +3,7 @@
 import random
 import ./courses { Amount, Code, College, Course, Credits, Line, System }
 import ./estimate { Estimate, Valuation }
+import ./grades { Grade }
 import ./samples
 import ./trails { Equivalent }
 
@@ -10,7 +11,7 @@ import ./trails { Equivalent }
 pub const outside = 9
 
 // Credits are in hundredths.
-pub data Entry { id: Int, course: Int, credits: Int, system: System? = none }
+pub data Entry { id: Int, course: Int, credits: Int, grade: Text? = none, system: System? = none }
 pub data Link { id: Int, first: Int, second: Int?, to: Int }
 
 // Faculty were shown a trail of these classes and links, and approved it.
@@ -42,11 +43,15 @@ fn originals(world: World, id: Int) -> List<Int> {
   if from.is_empty() { [id] } else { united([], from.flat_map(each => originals(world, each))) }
 }
 
+fn Entry.is_failed(self) -> Bool { @grade is some(grade) and (grade == "F" or grade == "W") }
+
+fn World.line(self, id: Int) -> Entry { @lines.filter(line => line.id == id)[0] }
+
 // Each way that can be made, with its least length.
 fn all_ways(world: World) -> Map<Way, Int> {
   var ways = Map<Way, Int>()
   for line in world.lines {
-    if not sources(world, line.id).is_empty() { continue }
+    if line.is_failed() or not sources(world, line.id).is_empty() { continue }
     ways[Way { end: line.course, classes: [line.id], passed: [line.course] }] = 0
   }
 
@@ -210,7 +215,7 @@ fn World.could_earn(self, start: Int, half: Int, pair: Link, end: Int) -> Bool {
 // Where this class reaches half of a pair, the other half, unless the classes left over reach that
 // or it couldn't help.
 fn Expected.missing_halves(self, world: World, id: Int) -> List<Int> {
-  start = world.lines.filter(line => line.id == id)[0].course
+  start = world.line(id).course
   var missing = List<Int>()
   for link in world.links {
     second = link.second else continue
@@ -231,6 +236,7 @@ fn Expected.missing_halves(self, world: World, id: Int) -> List<Int> {
 
 fn Expected.outcome(self, world: World, id: Int) -> Text {
   if not sources(world, id).is_empty() { return "copy_of_original" }
+  if world.line(id).is_failed() { return "not_passed" }
   if @awards.any(award => award.classes.has(id)) { return "awarded" }
   if @referrals.any(((_, option)) => option.classes.has(id)) { return "referred" }
   for reason in declining {
@@ -252,12 +258,15 @@ pub fn course(number: Int) -> Course {
 
 pub fn credits(hundredths: Int) -> Credits { Credits(Amount.units(hundredths)) }
 
+pub fn grade(letter: Str) -> Grade { Grade.read(letter) else panic("that's a grade") }
+
 pub fn Entry.line(self) -> Line {
   Line {
     id: @id,
     course: course(@course),
     title: "Art",
     credits: credits(@credits),
+    grade: @grade.map(letter => grade(letter)),
     system: @system,
   }
 }
@@ -322,6 +331,9 @@ pub const kinds: Str = """
   awarded referred already_awarded partner_spent refused needs_partner no_equivalent
   copy_of_original conflicting long approved_long lapsed pair in_part in_full
   """
+
+// These only come up where records have details.
+pub const detailed_kinds: Str = "not_passed"
 
 fn compare_courses(world: World, expected: Expected, estimate: Estimate) {
   expect estimate.courses.map(each => each.line.value) == world.lines.map(Entry.line)
@@ -424,9 +436,14 @@ pub fn random_world(edit rng: random.Rng) -> World {
   World { listed, lines, transfers, links, refusals, approvals }
 }
 
+// The best is first.
+const letters: Str = "A+ A A- B+ B B- C+ C C- D+ D D-"
+
 pub fn Entry.with_random_details(self, edit rng: random.Rng) -> Entry {
   systems: List<System?> = [none, :semester, :quarter, :quarter]
-  Entry { ..self, system: systems[rng.below(systems.size)] }
+  grades = "{letters} F W P P".words().map(letter => copy letter)
+  grade: Text? = grades.get(rng.below(grades.size + 2))
+  Entry { ..self, grade, system: systems[rng.below(systems.size)] }
 }
 
 // The same world, with the fields that are optional.

@@ -9,6 +9,7 @@ import ./search { Rules }
 // A class gets the first of these that applies.
 pub type Outcome =
   | copy_of_original
+  | not_passed
   | awarded
   | referred
   | unfinished       // The search ran out of budget, so faculty have to look.
@@ -32,6 +33,7 @@ pub data Outcomes {
 
 pub fn explain(classes: [Class], assessed: Assessment, rules: Rules) -> Outcomes {
   var outcomes = Outcomes {}
+  _ = outcomes.mark(classes.filter(class => not class.has_passed()), :not_passed)
   for award in assessed.awards { _ = outcomes.mark(award.trail.classes, :awarded) }
   for referral in assessed.referrals { _ = outcomes.mark(referral.offer.trail.classes, :referred) }
   if assessed.found.stopped_at is not none {

@@ -36,6 +36,13 @@ test "a class that earns nothing is shown its best trail, or the course that it 
   expect outcomes.partners.keys() == [2] and outcomes.partners[2] == [course("E")]
 }
 
+test "a class that wasn't passed doesn't wait for a search that didn't finish" {
+  (taken, table) = (classes("A"), rules("A>B B>C C>U1"))
+  failed = Class { ..samples.class(2, "B"), grade: :f }
+  outcomes = explain(taken + [failed], assessment.assess(taken, table, Budget { tries: 1 }), table)
+  expect names_of(outcomes) == "unfinished not_passed"
+}
+
 test "a class isn't turned down by a search that didn't finish" {
   outcomes = explained("A B", "A>U1 B>C C>D D>E E>F F>U2", "", Budget { tries: 4 })
   expect names_of(outcomes) == "awarded unfinished"

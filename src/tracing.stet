@@ -18,17 +18,30 @@ pub fn originals(lines: [Line], transfers: [Transfer]) -> List<Class> {
     transfers.any(transfer => transfer.to_course_id == line.id) or result.has(line.as_class())
   }
 
-  claim result.sum(Class.thirds) == thirds_earned(lines, transfers)
-
   lines
     .filter(line => transfers.all(transfer => transfer.to_course_id != line.id))
     .map(Line.as_class)
 }
 
+// The originals that may be in a trail.
+pub fn passed_originals(lines: [Line], transfers: [Transfer]) -> List<Class> {
+  claim every class in result {
+    originals(lines, transfers).has(class) and class.grade is not some(:f | :w)
+  }
+
+  claim every class in originals(lines, transfers) {
+    class.grade is some(:f | :w) or result.has(class)
+  }
+
+  claim result.sum(Class.thirds) == thirds_earned(lines, transfers)
+
+  originals(lines, transfers).filter(Class.has_passed)
+}
+
 // In thirds of a hundredth of a credit, since a quarter credit is two thirds of one.
 pub spec fn thirds_earned(lines: [Line], transfers: [Transfer]) -> Int {
   lines.sum(line => {
-    if transfers.any(transfer => transfer.to_course_id == line.id) {
+    if line.grade is some(:f | :w) or transfers.any(transfer => transfer.to_course_id == line.id) {
       0
     } else {
       line.credits.units * if line.system is some(:quarter) { 2 } else { 3 }
