@@ -42,7 +42,7 @@ Ann is awarded MATH101 once, for the 3 credits that she earned at Ash College.
 | `POST /accounts` | admin | `name`, and a `role` of applicant, faculty, admissions or admin |
 | `POST /accounts/:id/token` | admin | Issues a bearer token, and ends the last one. Account 1's is ADMIN_TOKEN, so it gets 409 |
 | `GET /catalog`, `GET /equivalents` | anyone signed in | |
-| `PUT`, `DELETE /catalog/:code` | admissions | `title`, `credits`. A slash in the code is sent as `%2F` |
+| `PUT`, `DELETE /catalog/:code` | admissions | `title`, `credits`, and a `min_grade` from A+ to D-, which is cleared if it's left out. A slash in the code is sent as `%2F` |
 | `POST /equivalents`, `DELETE /equivalents/:id` | admissions | `first`, `second` if it needs two courses, `to` |
 | `GET`, `POST /courses`, `DELETE /courses/:id` | applicant | `course`, `title`, `credits`, and any of the details below |
 | `PUT /courses/:id/details` | applicant | `grade` (A+ to D-, F, W or P), `year` (1900 to 2100) and `system` (`semester` or `quarter`). Any that's left out is cleared |
@@ -61,8 +61,8 @@ Staff are everyone but applicants. A list has `items`, and a `next` to pass as `
 
 1. A course that didn't arrive by transfer is an *original class*. The rest are copies, and earn nothing themselves, so their details never count. An original with F or W is in no trail.
 2. A *trail* leads from original classes through equivalents to a catalog course. It's worth what its classes earned, up to the credits that the catalog lists. A quarter credit is two thirds of a credit, and the sum is rounded down to a hundredth.
-3. A trail is dropped if faculty have refused its catalog course to any course along it.
-4. A trail that faculty have approved is awarded first, even if a shorter one has appeared since. While it's refused or one of its equivalents is gone, the approval lapses, and the estimate is as if there were none.
+3. A trail is dropped if faculty have refused its catalog course to any course along it. It's also dropped unless it *qualifies*: each of its classes has at least the catalog course's `min_grade`. P counts as C, and a missing grade fails any minimum.
+4. A trail that faculty have approved is awarded first, even if a shorter one has appeared since. While it's refused, it doesn't qualify or one of its equivalents is gone, the approval lapses, and the estimate is as if there were none.
 5. If a class's remaining short trails lead to different catalog courses, they're referred as `conflicting`. A short trail has at most three equivalents in a row.
 6. The other short trails are awarded, one for each catalog course: the one with the most credits, then the fewest classes, then the shortest.
 7. A longer trail is referred as `long`, unless one of its classes is spent on another course, or its own course is awarded for as much or by an approval. A smaller award stands until the trail is approved, which replaces it.
@@ -78,6 +78,7 @@ The reply has the total `credits`, and lists of `awards`, `referrals` and `decli
 | `unfinished` | There were too many trails to search, so it's referred |
 | `already_awarded` | Other classes earned its catalog course |
 | `partner_spent` | The other class of its pair went to another award |
+| `not_qualified` | It has unrefused trails, and none qualifies. The best is `declined`, with `unmet`: a `class_id` and a `condition` for each failure, in order of class id |
 | `refused` | Faculty have refused every trail from it |
 | `needs_partner` | It reaches half of a pair, and the remaining classes don't reach the other. `needs_one_of` lists each missing half whose pair could take the class to the catalog unrefused, perhaps with other courses too. That trail may be long, or end at a course that's already awarded |
 | `no_equivalent` | No trail reaches the catalog, and taking more courses wouldn't give it an unrefused one |

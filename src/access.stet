@@ -11,6 +11,7 @@ import server/rate
 import server/tables
 import server/verbs { NoDatabase }
 import ./courses { Code, College, Credits }
+import ./grades { Minimum }
 import ./trails { Refusal }
 
 // ## Callers
@@ -126,7 +127,13 @@ pub fn applicants(staff: Staff<Text>) -> sql.Rows<Person> {
 }
 
 pub type Catalog {}
-pub data CatalogEntry is Json, Row { code: Code, title: Text, credits: Credits }
+
+pub data CatalogEntry is Json, Row {
+  code: Code,
+  title: Text,
+  credits: Credits,
+  min_grade: Minimum?,
+}
 
 Catalog is tables.Unowned {
   name = "catalog_course"

@@ -1,6 +1,6 @@
 // Decides which trails are awarded, and which are referred to faculty.
 import json { Json }
-import ./courses { Class, Code, Credits }
+import ./courses { Class, Code, Listing }
 import ./derivations { Derivation }
 import ./ledger { Ledger, Offer, spent_on }
 import ./search { Budget, Found, Rules }
@@ -24,7 +24,7 @@ pub data Assessment {
   referrals: List<Referral>,
   // All that was considered, with the best offer first.
   allowed: List<Offer>,
-  refused: List<Offer>,
+  barred: List<Offer>,  // These are refused, or don't qualify.
   found: Found,
 }
 
@@ -43,6 +43,12 @@ pub fn assess(classes: [Class], rules: Rules, budget: Budget = Budget {}) -> Ass
   // No chain gets around a refusal, of an original class or of any course along the way.
   claim every award in result.awards { avoids_refusals(award.trail, award.catalog, rules.refusals) }
 
+  // No class earns credit that its own grade rules out, and no such trail is referred.
+  claim every award in result.awards { qualifies(award.trail.derivation, rules.catalog) }
+  claim every referral in result.referrals {
+    qualifies(referral.offer.trail.derivation, rules.catalog)
+  }
+
   // A long trail earns nothing unless faculty have approved that very trail.
   claim every award in result.awards {
     award.trail.length <= 3 or is_approved(award, rules.approvals)
@@ -54,9 +60,11 @@ pub fn assess(classes: [Class], rules: Rules, budget: Budget = Budget {}) -> Ass
       or is_unrivaled(award, result.allowed, grant_approved(result.allowed, rules.approvals))
   }
 
-  // `allowed` has every trail to the catalog that was found and isn't refused.
+  // `allowed` has every trail to the catalog that was found, qualifies and isn't refused.
   claim every trail in result.found.trails {
-    if trail.end is :catalog(code) and avoids_refusals(trail, code, rules.refusals) {
+    if trail.end is :catalog(code)
+        and avoids_refusals(trail, code, rules.refusals)
+        and qualifies(trail.derivation, rules.catalog) {
       any offer in result.allowed { offer.trail == trail }
     }
   }
@@ -102,20 +110,21 @@ pub fn assess(classes: [Class], rules: Rules, budget: Budget = Budget {}) -> Ass
       and is_warranted(referral, result.allowed, result.found.covers_length(3))
   }
 
-  // What's allowed is real and unrefused, and is worth what it earned, up to what the catalog
-  // lists.
+  // What's allowed is real, unrefused and qualified, and is worth what it earned, up to what the
+  // catalog lists.
   claim every award in result.awards { result.allowed.has(award) }
   claim every offer in result.allowed {
     is_drawn_from(offer.trail, classes, rules.equivalents)
       and avoids_refusals(offer.trail, offer.catalog, rules.refusals)
+      and qualifies(offer.trail.derivation, rules.catalog)
       and is_in_full(offer, rules.catalog)
   }
 
   found = search.find_trails(classes, rules, budget)
   offers = ranked_offers(found.trails, rules.catalog)
   prove every offer in offers { is_drawn_from(offer.trail, classes, rules.equivalents) }
-  allowed = offers.filter(offer => not offer.trail.is_refused(offer.catalog, rules.refusals))
-  refused = offers.filter(offer => offer.trail.is_refused(offer.catalog, rules.refusals))
+  allowed = offers.filter(offer => is_allowed(offer, rules))
+  barred = offers.filter(offer => not is_allowed(offer, rules))
 
   // A conflict can only be ruled out if every short trail was found.
   has_all_short = not (found.stopped_at is some(length) and length < max_short_length)
@@ -127,10 +136,14 @@ pub fn assess(classes: [Class], rules: Rules, budget: Budget = Budget {}) -> Ass
     }
   }
 
-  Assessment { awards: granted.awards, referrals, allowed, refused, found }
+  Assessment { awards: granted.awards, referrals, allowed, barred, found }
 }
 
-fn ranked_offers(found: [Trail], catalog: Map<Code, Credits>) -> List<Offer> {
+fn is_allowed(offer: Offer, rules: Rules) -> Bool {
+  offer.qualifies() and not offer.trail.is_refused(offer.catalog, rules.refusals)
+}
+
+fn ranked_offers(found: [Trail], catalog: Map<Code, Listing>) -> List<Offer> {
   claim every offer in result { found.has(offer.trail) and is_in_full(offer, catalog) }
   claim is_largest_first(result)
   claim every trail in found {
@@ -191,10 +204,21 @@ spec fn honors(awards: [Offer], approvals: [Approval], offers: [Offer]) -> Bool 
   }
 }
 
-// The classes and equivalents lead this way to a catalog course, and faculty haven't refused it.
+// Each of its classes has at least the grade that its catalog course asks for.
+spec fn qualifies(way: Derivation, catalog: Map<Code, Listing>) -> Bool {
+  if way.end() is :catalog(code)
+      and catalog.get(code) is some(listed)
+      and listed.min_grade is some(needed) {
+    every class in way.classes() { class.grade is some(grade) and grade.rank >= needed.rank }
+  }
+}
+
+// The classes and equivalents lead this way to a catalog course, it qualifies, and faculty haven't
+// refused it.
 spec fn is_permitted(way: Derivation, classes: [Class], rules: Rules) -> Bool {
   way.is_possible(classes, rules.equivalents)
     and way.end() is :catalog(code)
+    and qualifies(way, rules.catalog)
     and not way.is_refused(code, rules.refusals)
 }
 
@@ -265,9 +289,10 @@ spec fn is_warranted(referral: Referral, offers: [Offer], has_all_short: Bool) -
   }
 }
 
-spec fn is_in_full(offer: Offer, catalog: Map<Code, Credits>) -> Bool {
+spec fn is_in_full(offer: Offer, catalog: Map<Code, Listing>) -> Bool {
   catalog.get(offer.catalog) is some(listed)
-    and offer.credits.units == min(offer.trail.classes.sum(Class.thirds) / 3, listed.units)
+    and offer.min_grade == listed.min_grade
+    and offer.credits.units == min(offer.trail.classes.sum(Class.thirds) / 3, listed.credits.units)
 }
 
 // `offers` has the best first.

@@ -6,7 +6,8 @@ import server/http { SignedIn, WithSlashes }
 import server/owned
 import server/verbs { Verbs }
 import ./access { Admissions, CatalogEntry }
-import ./courses { Code, Credits, Title }
+import ./courses { Code, Credits, Listing, Title }
+import ./grades { Minimum }
 
 pub fn add_routes(edit router: http.Router<Text>) {
   router.read("GET /catalog", list_courses)
@@ -21,13 +22,14 @@ fn list_courses(_: SignedIn<Text>, paging: owned.Wanted<100>) -> Page<CatalogEnt
 // A cross-listed course has a code such as CS/ECE252.
 fn code_in(path: WithSlashes) -> Code { error.found(Code.read(path.text)) }
 
-data Details is Json { title: Title, credits: Credits }
+data Details is Json { title: Title, credits: Credits, min_grade: Minimum? = none }
 
 fn put_course(admissions: Admissions, edit tx: Tx, code: WithSlashes, details: Details) {
   tx.execute("""
-    insert into {access.catalog_to_edit(admissions)} (code, title, credits)
-    values ({code_in(code)}, {details.title}, {details.credits})
-    on conflict (code) do update set title = excluded.title, credits = excluded.credits
+    insert into {access.catalog_to_edit(admissions)} (code, title, credits, min_grade)
+    values ({code_in(code)}, {details.title}, {details.credits}, {details.min_grade})
+    on conflict (code) do update
+    set title = excluded.title, credits = excluded.credits, min_grade = excluded.min_grade
     """)
 }
 
@@ -42,8 +44,11 @@ pub fn require_listed(edit tx: Tx, code: Code) {
   }
 }
 
-pub fn credits_of(edit tx: Tx, codes: [Code]) -> Map<Code, Credits> {
+pub fn listings_of(edit tx: Tx, codes: [Code]) -> Map<Code, Listing> {
   entries =
     tx.all<CatalogEntry>("select * from {access.catalog()} where code = any({codes}::text[])")
-  Map.of(entries, entry => (entry.code, entry.credits))
+  Map.of(
+    entries,
+    entry => (entry.code, Listing { credits: entry.credits, min_grade: entry.min_grade }),
+  )
 }

@@ -4,7 +4,7 @@
 import json { Json }
 import sql { Row }
 import unicode
-import ./grades { Grade }
+import ./grades { Grade, Minimum }
 
 pub type Amount = Decimal(2)
 
@@ -58,6 +58,9 @@ pub College is FromText {
 
   inline fn read_saved(text: Str) -> College? { College { spelling: text } }
 }
+
+// What the catalog says of one of the university's courses.
+pub data Listing { credits: Credits, min_grade: Minimum? = none }
 
 // A course at another college. The university's own are known by their codes alone.
 pub data Course is Json, Row { college: College, code: Code }

@@ -157,6 +157,10 @@ pub Migrations is db.Schema {
           add check (system <> 'quarter' or credits >= 0.02)
         """,
     ),
+    db.step(
+      "catalog_course_has_a_minimum",
+      "alter table catalog_course add column min_grade text check (min_grade ~ '^[A-D][+-]?$')",
+    ),
   ]
 }
 

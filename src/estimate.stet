@@ -3,8 +3,9 @@ import format
 import json { Json }
 import ./assessment { Reason }
 import ./courses { Amount, Class, Code, Course, Line }
+import ./grades { Minimum }
 import ./ledger { Offer }
-import ./outcomes { Outcome }
+import ./outcomes { Outcome, Unmet }
 import ./search { Rules }
 import ./tracing { History, Transfer }
 import ./trails { Equivalent }
@@ -23,6 +24,7 @@ pub data Estimate is Json {
 // A catalog course, and the trail to it. Each step comes after those that it builds on.
 pub data Valuation is Json {
   catalog: Code,
+  min_grade: Minimum?,
   credits: Amount,
   classes: List<Class>,
   steps: List<Frozen<Equivalent>>,
@@ -34,13 +36,14 @@ fn Valuation.of(offer: Offer) -> Valuation {
 
   Valuation {
     catalog: offer.catalog,
+    min_grade: offer.min_grade,
     credits: offer.credits,
     classes: offer.trail.classes,
     steps: offer.trail.steps,
   }
 }
 
-pub data Explained<R> { reason: R, valuation: format.Flat<Valuation> }
+pub data Explained<R> { reason: R, valuation: format.Flat<Valuation>, unmet: List<Unmet>? = none }
 pub Explained<R: Json> is Json
 
 fn explained<R: Plain>(offer: Offer, reason: R) -> Explained<R> {
@@ -83,7 +86,10 @@ pub fn Estimate.of(facts: Facts) -> Estimate {
     credits: assessed.awards.sum(award => award.credits),
     awards: assessed.awards.map(Valuation.of),
     referrals: assessed.referrals.map(each => explained(each.offer, each.reason)),
-    declined: fates.declined.map(each => explained(each.offer, each.outcome)),
+    declined: fates.declined.map(each => Explained {
+      ..explained(each.offer, each.outcome),
+      unmet: each.unmet(),
+    }),
     courses: traced,
   }
 }

@@ -6,7 +6,7 @@ import ./trails { Approval, Refusal }
 
 fn facts_of(world: World) -> Facts {
   rules = Rules {
-    catalog: Map.of([0, 1, 2], at => (model.code(outside + at), model.credits(world.listed[at]))),
+    catalog: Map.of([0, 1, 2], at => (model.code(outside + at), world.listing(at))),
     equivalents: world.links.map(link => Frozen.of(link.equivalent())),
     refusals: Set.of(world.refusals.map(((from, to)) => Refusal {
       course: model.course(from),

@@ -97,7 +97,7 @@ pub fn load_facts(edit tx: Tx, records: Records) -> Facts {
   table = equivalents.reachable_from(edit tx, taught)
   targets = table.filter_map(step => if step.to is :catalog(code) { code } else { none })
   rules = Rules {
-    catalog: catalog.credits_of(edit tx, targets),
+    catalog: catalog.listings_of(edit tx, targets),
     equivalents: table,
     refusals: refusals.of_catalog_courses(edit tx, targets),
     approvals: tx.all<Approval>("select * from {records.approvals} order by id desc"),

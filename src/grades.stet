@@ -28,3 +28,11 @@ pub Grade is FromText {
 
   fn read(text: Str) -> Grade? { Grade.all.first_where(grade => grade.letter == text) }
 }
+
+// The least that a catalog course accepts.
+pub type Minimum = Grade where it is not (:f | :w | :p), "must be a grade from A+ to D-"
+
+pub fn meets(grade: Grade?, minimum: Grade?) -> Bool {
+  needed = minimum else return true
+  grade is some(earned) and earned.rank >= needed.rank
+}

@@ -1,10 +1,12 @@
 // What a trail is worth, and the ledger that spends original classes on catalog courses.
-import ./courses { Amount, Class, Code, Credits }
+import ./courses { Amount, Class, Code, Listing }
+import ./grades { Minimum }
 import ./trails { Trail }
 
 // A trail that reaches the catalog, and what it would earn there.
 pub type Offer {
   pub readonly catalog: Code,
+  pub readonly min_grade: Minimum?,
   pub readonly credits: Amount,
   pub readonly trail: Trail,
 }
@@ -12,17 +14,23 @@ pub type Offer {
   claim 0 < @credits and 3 * @credits.units <= @trail.classes.sum(Class.thirds)
 
 // Returns none if the trail ends at another college's course.
-pub fn Offer.of(trail: Trail, catalog: Map<Code, Credits>) -> Offer? {
+pub fn Offer.of(trail: Trail, catalog: Map<Code, Listing>) -> Offer? {
   claim (result is not none) == (trail.end is :catalog(_))
   claim if result is some(offer) {
     offer.trail == trail
+      and offer.min_grade == catalog[offer.catalog].min_grade
       and offer.credits.units
-        == min(trail.classes.sum(Class.thirds) / 3, catalog[offer.catalog].units)
+        == min(trail.classes.sum(Class.thirds) / 3, catalog[offer.catalog].credits.units)
   }
 
   :catalog(code) = trail.end else return none
   listed = catalog.get(code) else panic("an equivalent only names a course that's in the catalog")
-  Offer { catalog: code, credits: min(courses.worth(trail.classes), listed), trail }
+  credits = min(courses.worth(trail.classes), listed.credits)
+  Offer { catalog: code, min_grade: listed.min_grade, credits, trail }
+}
+
+pub fn Offer.qualifies(self) -> Bool {
+  @trail.classes.all(class => grades.meets(class.grade, @min_grade))
 }
 
 pub type Ledger { pub readonly awards: List<Offer> = [], spent: List<Class> = [] }

@@ -1,7 +1,8 @@
+import ./courses { Credits }
 import ./samples { class, code, equivalent }
 import ./trails { Equivalent, Target }
 
-fn catalog() -> Map<Code, Credits> { Map.of_pairs([(code("U1"), 4), (code("U2"), 4)]) }
+fn catalog() -> Map<Code, Listing> { samples.rules("").catalog }
 
 fn offer(from: Class, step: Str) -> Offer {
   trail = Trail.start(from).follow(equivalent(step)) else panic("it applies")

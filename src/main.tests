@@ -765,7 +765,7 @@ test "a course's details are shown with it, and are replaced as a whole" {
 test "each grade is stored as it's written" {
   with_case("", [("K", 3)], case => {
     for grade in "A+ A A- B+ B B- C+ C C- D+ D D- F W P".words() {
-      case.put_details(1, json.object().put("grade", grade).finish())
+      case.put_grade(1, grade)
       expect case.ann.get("/courses").text_at("items.0.grade") == grade
     }
   })
@@ -829,6 +829,68 @@ test "a class that wasn't passed earns nothing by a copy or a pair, and can be t
     case.put_details(2, `{"grade":"D-"}`)
     case.put_details(3, `{"grade":"F"}`)
     expect case.outcomes() == [:referred, :referred, :copy_of_original]
+  })
+}
+
+fn Case.put_grade(self, id: Int, grade: Str) {
+  @put_details(id, json.object().put("grade", grade).finish())
+}
+
+// Puts U1 again.
+fn Case.put_minimum(self, grade: Str?) -> Reply {
+  var body = json.object().put("title", "Art").put("credits", 4)
+  if grade is some(letter) { body = body.put("min_grade", letter) }
+  @office.put("/catalog/U1", body.finish())
+}
+
+// Each trail that's declined, with what it doesn't meet.
+fn Case.declined(self) -> List<Text> {
+  @estimate().declined.map(each => "{describe(each.valuation.value)} {json.encode(each.unmet)}")
+}
+
+test "a catalog course's minimum is a letter grade, and is shown with it and its trails" {
+  with_case("K>U1", [("K", 3)], case => {
+    expect case.put_minimum("D-").status() == 204
+    for grade in ["P", "F", "W", "E", "c"] { expect case.put_minimum(grade).status() == 400 }
+    expect case.ann.get("/catalog").text_at("items.0.min_grade") == "D-"
+    expect case.ann.get("/estimate").text_at("declined.0.min_grade") == "D-"
+    expect case.put_minimum(none).status() == 204
+    expect ["/catalog", "/estimate"].all(path => not case.ann.get(path).contains("min_grade"))
+  })
+}
+
+test "a minimum is met by the original's grade, and never by its copy's" {
+  with_case("K>L L>U1", [("K", 3), ("L", 3)], case => {
+    expect case.put_minimum("C").status() == 204 and transfer(case.ann, 1, 2).status() == 201
+    case.put_grade(2, "A")
+    for details in [`{"grade":"D"}`, `{"grade":"C-"}`, `{}`] {
+      case.put_grade(1, "P")
+      expect case.summary() == "3.00: U1=3.00 by [1, 2]"
+      case.put_details(1, details)
+      expect case.summary() == "0.00: " and case.outcomes() == [:not_qualified, :copy_of_original]
+      expect case.declined() == [`U1=3.00 by [1, 2] [{"class_id":1,"condition":"grade"}]`]
+    }
+
+    expect case.put_minimum(none).status() == 204
+    expect case.summary() == "3.00: U1=3.00 by [1, 2]"
+  })
+}
+
+test "an approval lapses while its class is under the minimum, and then counts again" {
+  with_case("K>L L>M M>N N>U1", [("K", 3)], case => {
+    case.put_grade(1, "C")
+    expect case.approve_steps([4, 3, 2, 1]).status() == 409
+    expect case.approve_steps([1, 2, 3, 4]).status() == 201
+    expect case.summary() == "3.00: U1=3.00 by [1, 2, 3, 4]"
+
+    expect case.put_minimum("B").status() == 204
+    expect case.summary() == "0.00: " and case.prof.get("/referrals").int_at("items.size") == 0
+    expect case.approve_steps([1, 2, 3, 4]).status() == 409
+    expect approve(case.prof, case.ann_id, "U1", [1]).status() == 409
+
+    case.put_grade(1, "B")
+    expect case.summary() == "3.00: U1=3.00 by [1, 2, 3, 4]"
+    expect case.approved_steps() == ["[1,2,3,4]"]
   })
 }
 

@@ -1,9 +1,10 @@
 // A slow model of an estimate, which tries every way through a small world. It's written from
 // README.md's rules, and uses none of the program's searching or deciding.
 import random
-import ./courses { Amount, Code, College, Course, Credits, Line, System }
-import ./estimate { Estimate, Valuation }
-import ./grades { Grade }
+import ./courses { Amount, Code, College, Course, Credits, Line, Listing, System }
+import ./estimate { Estimate, Explained, Valuation }
+import ./grades { Grade, Minimum }
+import ./outcomes { Outcome, Unmet }
 import ./samples
 import ./trails { Equivalent }
 
@@ -19,6 +20,7 @@ pub data Ruling { end: Int, classes: List<Int>, links: List<Int> }
 
 pub data World {
   listed: List<Int> = [],  // The credits of each catalog course.
+  minimums: List<Text?> = [none, none, none],
   lines: List<Entry> = [],
   transfers: List<(Int, Int)> = [],
   links: List<Link> = [],
@@ -44,6 +46,20 @@ fn originals(world: World, id: Int) -> List<Int> {
 }
 
 fn Entry.is_failed(self) -> Bool { @grade is some(grade) and (grade == "F" or grade == "W") }
+
+// The best is first.
+const letters: Str = "A+ A A- B+ B B- C+ C C- D+ D D-"
+
+fn World.has_grade_for(self, id: Int, end: Int) -> Bool {
+  minimum = @minimums[end - outside] else return true
+  earned = @line(id).grade else return false
+  for letter in letters.words() {
+    if letter == earned or (letter == "C" and earned == "P") { return true }
+    if letter == minimum { break }
+  }
+
+  false
+}
 
 fn World.line(self, id: Int) -> Entry { @lines.filter(line => line.id == id)[0] }
 
@@ -75,7 +91,14 @@ fn all_ways(world: World) -> Map<Way, Int> {
   }
 }
 
-pub data Option { end: Int, classes: List<Int>, credits: Int, length: Int, is_refused: Bool }
+pub data Option {
+  end: Int,
+  classes: List<Int>,
+  credits: Int,
+  length: Int,
+  is_refused: Bool,
+  qualifies: Bool,
+}
 
 // The best comes first.
 fn options(world: World, ways: Map<Way, Int>) -> List<Option> {
@@ -91,6 +114,7 @@ fn options(world: World, ways: Map<Way, Int>) -> List<Option> {
       credits: min(earned, world.listed[way.end - outside]),
       length,
       is_refused: way.passed.any(each => world.refusals.has((each, way.end))),
+      qualifies: way.classes.all(id => world.has_grade_for(id, way.end)),
     })
   }
 
@@ -103,11 +127,14 @@ fn Option.fits(self, awards: [Option]) -> Bool {
   awards.all(award => award.end != @end and not @overlaps(award))
 }
 
-// Each of its links is still in the table, and needs no course that's refused.
+// Each of its links is still in the table and needs no course that's refused, and it qualifies.
 pub fn World.upholds(self, ruling: Ruling) -> Bool {
   kept = ruling.links.filter_map(id => @links.first_where(link => link.id == id))
   0 < kept.size == ruling.links.size
     and kept.flat_map(Link.needs).all(each => not @refusals.has((each, ruling.end)))
+    and ruling.classes.all(
+      id => @lines.any(line => line.id == id) and @has_grade_for(id, ruling.end)
+    )
 }
 
 pub data Expected {
@@ -121,7 +148,7 @@ pub data Expected {
 pub fn World.expected(self) -> Expected {
   ways = all_ways(self)
   all = options(self, ways)
-  possible = all.filter(option => not option.is_refused)
+  possible = all.filter(option => option.qualifies and not option.is_refused)
   var awards = List<Option>(), approved = List<Ruling>(), referred = List<(Text, Option)>()
   for ruling in @approvals.filter(each => @upholds(each)) {
     for option in possible {
@@ -159,7 +186,7 @@ pub fn World.expected(self) -> Expected {
   Expected { ways: ways.keys(), options: all, awards, approved, referrals }
 }
 
-const declining: List<Text> = ["already_awarded", "partner_spent", "refused"]
+const declining: List<Text> = ["already_awarded", "partner_spent", "not_qualified", "refused"]
 
 // The options that this class is in, and that earn nothing for this reason.
 fn Expected.declined(self, id: Int, reason: Str) -> List<Option> {
@@ -167,6 +194,8 @@ fn Expected.declined(self, id: Int, reason: Str) -> List<Option> {
     is_taken = @awards.any(award => award.end == option.end)
     why = if option.is_refused {
       "refused"
+    } else if not option.qualifies {
+      "not_qualified"
     } else if is_taken {
       "already_awarded"
     } else {
@@ -260,6 +289,13 @@ pub fn credits(hundredths: Int) -> Credits { Credits(Amount.units(hundredths)) }
 
 pub fn grade(letter: Str) -> Grade { Grade.read(letter) else panic("that's a grade") }
 
+pub fn World.listing(self, at: Int) -> Listing {
+  Listing {
+    credits: credits(@listed[at]),
+    min_grade: @minimums[at].map(letter => Minimum(grade(letter))),
+  }
+}
+
 pub fn Entry.line(self) -> Line {
   Line {
     id: @id,
@@ -288,6 +324,10 @@ fn summary(valuation: Valuation) -> Text {
   "{valuation.catalog} {valuation.credits} {valuation.classes.map(class => class.id).sorted()}"
 }
 
+fn end_of(valuation: Valuation) -> Int {
+  [outside, outside + 1, outside + 2].filter(end => code(end) == valuation.catalog)[0]
+}
+
 // Returns what happened in this world, so that a test can tell that it tried each kind of case.
 pub fn compare(world: World, estimate: Estimate) -> List<Text> {
   expected = world.expected()
@@ -306,11 +346,13 @@ pub fn compare(world: World, estimate: Estimate) -> List<Text> {
     + estimate.referrals.map(each => each.valuation.value)
     + estimate.declined.map(each => each.valuation.value)
   expect shown.all(each => each.steps.all(step => table.has(step.value)))
+  expect shown.all(each => each.min_grade == world.listing(end_of(each) - outside).min_grade)
   entered = world.lines.map(line => line.line().as_class())
   expect shown.all(each => each.classes.all(class => entered.has(class)))
 
   compare_courses(world, expected, estimate)
   compare_declined(expected, estimate)
+  for each in estimate.declined { compare_unmet(world, each) }
 
   estimate.courses.map(each => copy each.outcome.name)
     + estimate.referrals.map(each => copy each.reason.name)
@@ -333,7 +375,7 @@ pub const kinds: Str = """
   """
 
 // These only come up where records have details.
-pub const detailed_kinds: Str = "not_passed"
+pub const detailed_kinds: Str = "not_passed not_qualified"
 
 fn compare_courses(world: World, expected: Expected, estimate: Estimate) {
   expect estimate.courses.map(each => each.line.value) == world.lines.map(Entry.line)
@@ -374,6 +416,18 @@ fn compare_declined(expected: Expected, estimate: Estimate) {
   }
 
   expect needed.size == estimate.declined.size
+}
+
+fn compare_unmet(world: World, declined: Explained<Outcome>) {
+  expect (declined.unmet is not none) == (declined.reason == :not_qualified)
+  unmet = declined.unmet else return
+  trail = declined.valuation.value
+  failing = trail.classes
+    .map(class => class.id)
+    .sorted()
+    .filter(id => not world.has_grade_for(id, end_of(trail)))
+  expect not unmet.is_empty()
+    and unmet == failing.map(id => Unmet { class_id: id, condition: :grade })
 }
 
 // ## Random worlds
@@ -436,9 +490,6 @@ pub fn random_world(edit rng: random.Rng) -> World {
   World { listed, lines, transfers, links, refusals, approvals }
 }
 
-// The best is first.
-const letters: Str = "A+ A A- B+ B B- C+ C C- D+ D D-"
-
 pub fn Entry.with_random_details(self, edit rng: random.Rng) -> Entry {
   systems: List<System?> = [none, :semester, :quarter, :quarter]
   grades = "{letters} F W P P".words().map(letter => copy letter)
@@ -446,7 +497,16 @@ pub fn Entry.with_random_details(self, edit rng: random.Rng) -> Entry {
   Entry { ..self, grade, system: systems[rng.below(systems.size)] }
 }
 
+pub fn random_minimum(edit rng: random.Rng) -> Text? {
+  all = letters.words().map(letter => copy letter)
+  all.get(rng.below(all.size * 2))
+}
+
 // The same world, with the fields that are optional.
 pub fn World.with_random_details(self, edit rng: random.Rng) -> World {
-  World { ..self, lines: @lines.map(line => line.with_random_details(edit rng)) }
+  World {
+    ..self,
+    minimums: @minimums.map(_ => random_minimum(edit rng)),
+    lines: @lines.map(line => line.with_random_details(edit rng)),
+  }
 }

@@ -2,6 +2,7 @@
 import json { Json }
 import ./assessment { Assessment }
 import ./courses { Class, Course }
+import ./grades
 import ./ledger { Offer }
 import ./partners
 import ./search { Rules }
@@ -15,6 +16,7 @@ pub type Outcome =
   | unfinished       // The search ran out of budget, so faculty have to look.
   | already_awarded  // Its catalog course was awarded for other classes.
   | partner_spent    // Its pair's other class went to another award.
+  | not_qualified    // Each of its unrefused trails asks for a grade that a class lacks.
   | refused
   | needs_partner
   | no_equivalent
@@ -23,6 +25,21 @@ pub Outcome is Json
 
 // A trail that reached the catalog and earned nothing.
 pub data Declined { offer: Offer, outcome: Outcome }
+
+pub type Condition = grade
+pub Condition is Json
+
+// One reason that a trail doesn't qualify.
+pub data Unmet is Json { class_id: Int, condition: Condition }
+
+// What the applicant would have to correct, if that's why the trail was declined.
+pub fn Declined.unmet(self) -> List<Unmet>? {
+  if @outcome != :not_qualified { return none }
+  @offer.trail.classes
+    .filter(class => not grades.meets(class.grade, @offer.min_grade))
+    .map(class => Unmet { class_id: class.id, condition: :grade })
+    .sorted_by(each => each.class_id)
+}
 
 pub data Outcomes {
   by_class: Map<Int, Outcome> = Map(),
@@ -47,7 +64,12 @@ pub fn explain(classes: [Class], assessed: Assessment, rules: Rules) -> Outcomes
   }
 
   for offer in assessed.allowed { outcomes.decline(offer, :partner_spent) }
-  for offer in assessed.refused { outcomes.decline(offer, :refused) }
+  for offer in assessed.barred {
+    if offer.trail.is_refused(offer.catalog, rules.refusals) { continue }
+    outcomes.decline(offer, :not_qualified)
+  }
+
+  for offer in assessed.barred { outcomes.decline(offer, :refused) }
 
   left = classes.filter(class => not outcomes.by_class.has(class.id))
   outcomes.partners = partners.worth_taking(left, assessed.found.trails, rules)

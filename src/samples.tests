@@ -1,5 +1,5 @@
 // Short ways to write courses and equivalents. A name that begins with U is in the catalog.
-import ./courses { Class, Code, College, Course, Credits }
+import ./courses { Class, Code, College, Course, Credits, Listing }
 import ./search { Rules }
 import ./trails { Equivalent, Refusal }
 
@@ -43,6 +43,6 @@ pub fn classes(names: Str) -> List<Class> {
 pub fn rules(equivalents: Str, refused: Str = "") -> Rules {
   var all = List<Frozen<Equivalent>>()
   for text in equivalents.words() { all.push(equivalent(text, all.size + 1)) }
-  catalog = Map.of(["U1", "U2", "U3"], name => (code(name), Credits(4)))
+  catalog = Map.of(["U1", "U2", "U3"], name => (code(name), Listing { credits: 4 }))
   Rules { catalog, equivalents: all, refusals: refusals(refused) }
 }

@@ -1,5 +1,5 @@
 // Follows equivalents forward from an applicant's original classes, shortest trails first.
-import ./courses { Class, Code, Course, Credits }
+import ./courses { Class, Code, Course, Listing }
 import ./derivations { Derivation, can_follow, can_join }
 import ./trails { Approval, Equivalent, Refusal, Trail, is_drawn_from }
 
@@ -7,7 +7,7 @@ part proofs/search
 
 // What admissions and faculty have decided, as far as it bears on one applicant.
 pub data Rules {
-  catalog: Map<Code, Credits>,
+  catalog: Map<Code, Listing>,
   equivalents: List<Frozen<Equivalent>>,
   refusals: Set<Refusal>,
   approvals: List<Approval> = [],  // The latest is first, and wins if two want the same class.
