@@ -43,7 +43,7 @@ Ann is awarded MATH101 once, for the 3 credits that she earned at Ash College.
 | `POST /accounts/:id/token` | admin | Issues a bearer token, and ends the last one. Account 1's is ADMIN_TOKEN, so it gets 409 |
 | `GET /catalog`, `GET /equivalents` | anyone signed in | |
 | `PUT`, `DELETE /catalog/:code` | admissions | `title`, `credits`, and a `min_grade` from A+ to D-, which is cleared if it's left out. A slash in the code is sent as `%2F` |
-| `POST /equivalents`, `DELETE /equivalents/:id` | admissions | `first`, `second` if it needs two courses, `to` |
+| `POST /equivalents`, `DELETE /equivalents/:id` | admissions | `first`, `second` if it needs two courses, `to`, and either or both of `from_year` and `to_year`, which are inclusive |
 | `GET`, `POST /courses`, `DELETE /courses/:id` | applicant | `course`, `title`, `credits`, and any of the details below |
 | `PUT /courses/:id/details` | applicant | `grade` (A+ to D-, F, W or P), `year` (1900 to 2100) and `system` (`semester` or `quarter`). Any that's left out is cleared |
 | `GET`, `POST /transfers`, `DELETE /transfers/:id` | applicant | `from_course_id`, `to_course_id` |

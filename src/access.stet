@@ -10,7 +10,7 @@ import server/http { SignedIn, Staff }
 import server/rate
 import server/tables
 import server/verbs { NoDatabase }
-import ./courses { Code, College, Credits }
+import ./courses { Code, College, Credits, Year }
 import ./grades { Minimum }
 import ./trails { Refusal }
 
@@ -157,6 +157,8 @@ pub data EquivalentRow is Row {
   to_college: College?,
   to_code: Code?,
   to_catalog: Code?,
+  from_year: Year?,
+  to_year: Year?,
 }
 
 Equivalents is tables.Unowned {

@@ -161,6 +161,15 @@ pub Migrations is db.Schema {
       "catalog_course_has_a_minimum",
       "alter table catalog_course add column min_grade text check (min_grade ~ '^[A-D][+-]?$')",
     ),
+    db.step(
+      "equivalent_has_years",
+      """
+        alter table equivalent
+          add column from_year integer check (from_year between 1900 and 2100),
+          add column to_year integer check (to_year between 1900 and 2100),
+          add check (from_year <= to_year)
+        """,
+    ),
   ]
 }
 

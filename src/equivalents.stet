@@ -7,7 +7,7 @@ import server/owned
 import server/verbs { Verbs }
 import ./access { Admissions, EquivalentRow }
 import ./catalog
-import ./courses { Code, College, Course }
+import ./courses { Code, College, Course, Year }
 import ./database { Added }
 import ./trails { Equivalent, Target }
 
@@ -33,6 +33,8 @@ fn from_row(stored: EquivalentRow) -> Equivalent {
     first: Course { college: stored.first_college, code: stored.first_code },
     second: course_of(stored.second_college, stored.second_code),
     to,
+    from_year: stored.from_year,
+    to_year: stored.to_year,
   }
 }
 
@@ -40,10 +42,20 @@ fn course_of(college: College?, code: Code?) -> Course? {
   Course { college: try college, code: try code }
 }
 
-data NewEquivalent is Json { first: Course, second: Course? = none, to: Target }
+data NewEquivalent is Json {
+  first: Course,
+  second: Course? = none,
+  to: Target,
+  from_year: Year? = none,
+  to_year: Year? = none,
+}
 
 fn add_equivalent(admissions: Admissions, edit tx: Tx, new: NewEquivalent) -> Created<Added> {
   error.check(new.second != new.first, "A pair needs two different courses.")
+  if new.from_year is some(first) and new.to_year is some(last) {
+    error.check(first <= last, "from_year can't be after to_year.")
+  }
+
   var to_course: Course? = none, to_catalog: Code? = none
   match new.to {
     :course(course) => {
@@ -59,9 +71,10 @@ fn add_equivalent(admissions: Admissions, edit tx: Tx, new: NewEquivalent) -> Cr
   Created(
     tx.execute_one<Added>("""
       insert into {access.equivalents_to_edit(admissions)}
-        (first_college, first_code, second_college, second_code, to_college, to_code, to_catalog)
+        (first_college, first_code, second_college, second_code, to_college, to_code, to_catalog,
+          from_year, to_year)
       values ({new.first.college}, {new.first.code}, {new.second?.college}, {new.second?.code},
-        {to_course?.college}, {to_course?.code}, {to_catalog})
+        {to_course?.college}, {to_course?.code}, {to_catalog}, {new.from_year}, {new.to_year})
       on conflict do nothing returning *
       """)
       else fail error.conflict("That equivalent is already in the table.", code: "duplicate")

@@ -894,6 +894,26 @@ test "an approval lapses while its class is under the minimum, and then counts a
   })
 }
 
+test "an equivalent's years are shown with it, and don't make it a new one" {
+  with_case("K>L@2020-2020 L>M@1900- M>U1@-2100", [("K", 3)], case => {
+    case.put_details(1, `{"year":2020}`)
+    listed = case.ann.get("/equivalents")
+    expect listed.json_at("items.0").ends_with(`}},"from_year":2020,"to_year":2020}`)
+    expect listed.json_at("items.1").ends_with(`}},"from_year":1900}`)
+    expect listed.json_at("items.2").ends_with(`"U1"},"to_year":2100}`)
+    expect case.ann.get("/estimate").json_at("awards.0.steps") == listed.json_at("items")
+
+    for text in ["K>L", "K>L@2021-"] { expect accept(case.office, text).status() == 409 }
+    expect accept(case.office, "K>U2@2021-2020").status() == 400
+    for years in [`"from_year":1899`, `"to_year":2101`] {
+      body = `{"first":{"college":"Elm","code":"K"},"to":{"catalog":"U2"},` + years + "}"
+      expect case.office.post("/equivalents", body).status() == 400
+    }
+
+    expect case.ann.get("/equivalents").body == listed.body
+  })
+}
+
 // ## The server as a whole
 
 fn new_mirror(seed: u32) -> Mirror {

@@ -1,5 +1,5 @@
 // Short ways to write courses and equivalents. A name that begins with U is in the catalog.
-import ./courses { Class, Code, College, Course, Credits, Listing }
+import ./courses { Class, Code, College, Course, Credits, Listing, Year }
 import ./search { Rules }
 import ./trails { Equivalent, Refusal }
 
@@ -13,15 +13,21 @@ pub fn class(id: Int, name: Str, credits: Credits = 3) -> Class {
   Class { id, course: course(name), credits }
 }
 
-// Reads "A>B" or "A+B>C".
+fn year(text: Str) -> Year? { Year(try text.to_int()) }
+
+// Reads "A>B" or "A+B>C", and then any years, as in "A>B@2020-2024" or "A>B@-2019".
 pub fn equivalent(text: Str, id: Int = 0) -> Frozen<Equivalent> {
-  (sources, some(to)) = text.cut('>') else panic("an equivalent has a target")
+  (link, years) = text.cut('@')
+  (from_year, to_year) = (years else "").cut('-')
+  (sources, some(to)) = link.cut('>') else panic("an equivalent has a target")
   (first, second) = sources.cut('+')
   Frozen.of(Equivalent {
     id,
     first: course(first),
     second: second.map(name => course(name)),
     to: if to.starts_with("U") { :catalog(code(to)) } else { :course(course(to)) },
+    from_year: year(from_year),
+    to_year: year(to_year else ""),
   })
 }
 

@@ -2,14 +2,22 @@
 // here, one equivalent at a time, so the claims on the type hold of every trail in the program.
 import json { Json }
 import sql { Row }
-import ./courses { Class, Code, Course }
+import ./courses { Class, Code, Course, Year }
 import ./derivations { Derivation, can_follow, can_join }
 
 pub type Target = course(Course) | catalog(Code)
 pub Target is Json
 
-// Admissions accept `first`, together with `second` if there is one, as `to`.
-pub data Equivalent is Json { id: Int, first: Course, second: Course?, to: Target }
+// Admissions accept `first`, together with `second` if there is one, as `to`. Both years are
+// inclusive.
+pub data Equivalent is Json {
+  id: Int,
+  first: Course,
+  second: Course?,
+  to: Target,
+  from_year: Year? = none,
+  to_year: Year? = none,
+}
 
 // Faculty have ruled that `course` doesn't count toward this catalog course.
 pub data Refusal is Row { course: Course, catalog: Code }
