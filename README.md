@@ -61,7 +61,7 @@ Staff are everyone but applicants. A list has `items`, and a `next` to pass as `
 
 1. A course that didn't arrive by transfer is an *original class*. The rest are copies, and earn nothing themselves, so their details never count. An original with F or W is in no trail.
 2. A *trail* leads from original classes through equivalents to a catalog course. It's worth what its classes earned, up to the credits that the catalog lists. A quarter credit is two thirds of a credit, and the sum is rounded down to a hundredth.
-3. A trail is dropped if faculty have refused its catalog course to any course along it. It's also dropped unless it *qualifies*: each of its classes has at least the catalog course's `min_grade`. P counts as C, and a missing grade fails any minimum.
+3. A trail is dropped if faculty have refused its catalog course to any course along it. It's also dropped unless it *qualifies*: each of its classes has at least the catalog course's `min_grade`, and each step's years include the year of every class that leads into it. P counts as C. A missing grade fails any minimum, and a missing year fails any step that has years.
 4. A trail that faculty have approved is awarded first, even if a shorter one has appeared since. While it's refused, it doesn't qualify or one of its equivalents is gone, the approval lapses, and the estimate is as if there were none.
 5. If a class's remaining short trails lead to different catalog courses, they're referred as `conflicting`. A short trail has at most three equivalents in a row.
 6. The other short trails are awarded, one for each catalog course: the one with the most credits, then the fewest classes, then the shortest.
@@ -78,7 +78,7 @@ The reply has the total `credits`, and lists of `awards`, `referrals` and `decli
 | `unfinished` | There were too many trails to search, so it's referred |
 | `already_awarded` | Other classes earned its catalog course |
 | `partner_spent` | The other class of its pair went to another award |
-| `not_qualified` | It has unrefused trails, and none qualifies. The best is `declined`, with `unmet`: a `class_id` and a `condition` for each failure, in order of class id |
+| `not_qualified` | It has unrefused trails, and none qualifies. The best is `declined`, with `unmet`: for each failure, a `class_id`, a `condition` of `grade` or `year`, and for a year the `step_id`. They're in order of class id, with the grade first and then the steps in order |
 | `refused` | Faculty have refused every trail from it |
 | `needs_partner` | It reaches half of a pair, and the remaining classes don't reach the other. `needs_one_of` lists each missing half whose pair could take the class to the catalog unrefused, perhaps with other courses too. That trail may be long, or end at a course that's already awarded |
 | `no_equivalent` | No trail reaches the catalog, and taking more courses wouldn't give it an unrefused one |

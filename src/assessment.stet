@@ -43,7 +43,7 @@ pub fn assess(classes: [Class], rules: Rules, budget: Budget = Budget {}) -> Ass
   // No chain gets around a refusal, of an original class or of any course along the way.
   claim every award in result.awards { avoids_refusals(award.trail, award.catalog, rules.refusals) }
 
-  // No class earns credit that its own grade rules out, and no such trail is referred.
+  // No class earns credit that its own grade or year rules out, and no such trail is referred.
   claim every award in result.awards { qualifies(award.trail.derivation, rules.catalog) }
   claim every referral in result.referrals {
     qualifies(referral.offer.trail.derivation, rules.catalog)
@@ -143,7 +143,7 @@ fn is_allowed(offer: Offer, rules: Rules) -> Bool {
   offer.qualifies() and not offer.trail.is_refused(offer.catalog, rules.refusals)
 }
 
-fn ranked_offers(found: [Trail], catalog: Map<Code, Listing>) -> List<Offer> {
+pub fn ranked_offers(found: [Trail], catalog: Map<Code, Listing>) -> List<Offer> {
   claim every offer in result { found.has(offer.trail) and is_in_full(offer, catalog) }
   claim is_largest_first(result)
   claim every trail in found {
@@ -204,13 +204,14 @@ spec fn honors(awards: [Offer], approvals: [Approval], offers: [Offer]) -> Bool 
   }
 }
 
-// Each of its classes has at least the grade that its catalog course asks for.
+// Each of its classes is within its steps' years, and has the grade that its course asks for.
 spec fn qualifies(way: Derivation, catalog: Map<Code, Listing>) -> Bool {
-  if way.end() is :catalog(code)
-      and catalog.get(code) is some(listed)
-      and listed.min_grade is some(needed) {
-    every class in way.classes() { class.grade is some(grade) and grade.rank >= needed.rank }
-  }
+  way.is_timely()
+    and if way.end() is :catalog(code)
+        and catalog.get(code) is some(listed)
+        and listed.min_grade is some(needed) {
+          every class in way.classes() { class.grade is some(grade) and grade.rank >= needed.rank }
+        }
 }
 
 // The classes and equivalents lead this way to a catalog course, it qualifies, and faculty haven't

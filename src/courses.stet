@@ -22,6 +22,12 @@ pub fn is_worth_something(credits: Credits, system: System?) -> Bool {
 
 pub type Year = Int where 1900 <= it <= 2100
 
+// Both ends are inclusive. A missing year fails if there's either.
+pub fn is_within(year: Year?, from_year: Year?, to_year: Year?) -> Bool {
+  taken = year else return from_year is none and to_year is none
+  (from_year else taken) <= taken <= (to_year else taken)
+}
+
 pub type Title = Text where 1 <= it.char_count() <= 200
 
 // A course's code, in capitals and with no spaces or hyphens, such as MATH101.

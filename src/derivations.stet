@@ -66,6 +66,24 @@ pub spec fn Derivation.overlaps(self, other: Derivation) -> Bool {
   any class in @classes() { other.spends(class.id) }
 }
 
+// Each equivalent's years include the year of every class that leads into it, however far back.
+pub spec fn Derivation.is_timely(self) -> Bool {
+  match self {
+    :taught(_) => true
+    :followed(from, step) => from.is_timely() and applies_to_all(step, from.classes())
+    :joined(left, right, step) => left.is_timely()
+      and right.is_timely()
+      and applies_to_all(step, left.classes() + right.classes())
+  }
+}
+
+pub spec fn applies_to_all(step: Equivalent, classes: [Class]) -> Bool {
+  every class in classes {
+    (if step.from_year is some(first) { class.year is some(year) and first <= year })
+      and (if step.to_year is some(last) { class.year is some(year) and year <= last })
+  }
+}
+
 // These classes and equivalents permit it, whether or not a search ever finds it.
 pub spec fn Derivation.is_possible(self, classes: [Class], table: [Frozen<Equivalent>]) -> Bool {
   match self {

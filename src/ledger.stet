@@ -30,7 +30,7 @@ pub fn Offer.of(trail: Trail, catalog: Map<Code, Listing>) -> Offer? {
 }
 
 pub fn Offer.qualifies(self) -> Bool {
-  @trail.classes.all(class => grades.meets(class.grade, @min_grade))
+  @trail.is_timely() and @trail.classes.all(class => grades.meets(class.grade, @min_grade))
 }
 
 pub type Ledger { pub readonly awards: List<Offer> = [], spent: List<Class> = [] }

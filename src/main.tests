@@ -914,6 +914,53 @@ test "an equivalent's years are shown with it, and don't make it a new one" {
   })
 }
 
+fn Case.put_year(self, id: Int, year: Int) {
+  @put_details(id, json.object().put("year", year).finish())
+}
+
+test "a class's year chooses between equivalents, with no conflict" {
+  with_case("K>U1@-2019 K>U2@2020-", [("K", 3)], case => {
+    case.put_year(1, 2019)
+    expect case.summary() == "3.00: U1=3.00 by [1]"
+    case.put_year(1, 2020)
+    expect case.summary() == "3.00: U2=3.00 by [2]"
+    case.put_details(1, `{}`)
+    expect case.summary() == "0.00: " and case.outcomes() == [:not_qualified]
+  })
+}
+
+test "a trail that's out of its years hides no longer one" {
+  with_case("K>U1@-2019 K>L L>U1@2020-2024", [("K", 3)], case => {
+    case.put_year(1, 2022)
+    expect case.summary() == "3.00: U1=3.00 by [2, 3]"
+    case.put_year(1, 2025)
+    expect case.outcomes() == [:not_qualified]
+    expect case.declined() == [`U1=3.00 by [1] [{"class_id":1,"condition":"year","step_id":1}]`]
+    accept_all(case.office, "K>M M>N N>Q Q>U1")
+    expect case.summary() == "0.00: long U1=3.00 by [4, 5, 6, 7]"
+  })
+}
+
+test "a step's years apply to each class that leads into it, and to no other" {
+  with_case("K>M@2020- M+L>U1@-2022", [("K", 3), ("L", 3)], case => {
+    case.put_year(1, 2021)
+    case.put_year(2, 2015)
+    expect case.summary() == "4.00: U1=4.00 by [1, 2]"
+    case.put_year(1, 2023)
+    expect case.outcomes() == [:not_qualified, :not_qualified]
+    expect case.declined() == [`U1=4.00 by [1, 2] [{"class_id":1,"condition":"year","step_id":2}]`]
+  })
+}
+
+test "what's unmet is listed by class, with the grade and then the steps in the trail's order" {
+  with_case("M+L>U1@-2022 K>M@2020-", [("L", 3), ("K", 3)], case => {
+    expect case.put_minimum("D").status() == 204
+    unmet = case.estimate().declined[0].unmet else []
+    expect unmet.map(each => (each.class_id, each.step_id))
+      == [(1, none), (1, some(1)), (2, none), (2, some(2)), (2, some(1))]
+  })
+}
+
 // ## The server as a whole
 
 fn new_mirror(seed: u32) -> Mirror {

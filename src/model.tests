@@ -1,7 +1,7 @@
 // A slow model of an estimate, which tries every way through a small world. It's written from
 // README.md's rules, and uses none of the program's searching or deciding.
 import random
-import ./courses { Amount, Code, College, Course, Credits, Line, Listing, System }
+import ./courses { Amount, Code, College, Course, Credits, Line, Listing, System, Year }
 import ./estimate { Estimate, Explained, Valuation }
 import ./grades { Grade, Minimum }
 import ./outcomes { Outcome, Unmet }
@@ -12,8 +12,23 @@ import ./trails { Equivalent }
 pub const outside = 9
 
 // Credits are in hundredths.
-pub data Entry { id: Int, course: Int, credits: Int, grade: Text? = none, system: System? = none }
-pub data Link { id: Int, first: Int, second: Int?, to: Int }
+pub data Entry {
+  id: Int,
+  course: Int,
+  credits: Int,
+  grade: Text? = none,
+  year: Year? = none,
+  system: System? = none,
+}
+
+pub data Link {
+  id: Int,
+  first: Int,
+  second: Int?,
+  to: Int,
+  from_year: Year? = none,
+  to_year: Year? = none,
+}
 
 // Faculty were shown a trail of these classes and links, and approved it.
 pub data Ruling { end: Int, classes: List<Int>, links: List<Int> }
@@ -32,7 +47,7 @@ pub fn Link.needs(self) -> List<Int> { united([@first], [@second else @first]) }
 
 // ## The model
 
-data Way { end: Int, classes: List<Int>, passed: List<Int> }
+data Way { end: Int, classes: List<Int>, passed: List<Int>, is_timely: Bool = true }
 
 fn united(a: [Int], b: [Int]) -> List<Int> { Set.of(a + b).keys().sorted() }
 
@@ -63,6 +78,49 @@ fn World.has_grade_for(self, id: Int, end: Int) -> Bool {
 
 fn World.line(self, id: Int) -> Entry { @lines.filter(line => line.id == id)[0] }
 
+// Those of these classes whose years the link doesn't include.
+fn World.missed_by(self, link: Link, classes: [Int]) -> List<Int> {
+  if link.from_year is none and link.to_year is none { return [] }
+  classes.filter(id => {
+    year = @line(id).year else return true
+    year < (link.from_year else 1900) or year > (link.to_year else 2100)
+  })
+}
+
+// A tree made of the links from `rest` on. Each miss is a class's id and a link's.
+data Reading { rest: Int, classes: List<Int>, misses: List<(Int, Int)> = [] }
+
+// Every way to supply a course from one of these classes, or from the last of these links.
+fn World.supplies(self, course: Int, classes: [Int], links: [Link]) -> List<Reading> {
+  var all = classes
+    .filter(id => @line(id).course == course)
+    .map(id => Reading { rest: links.size, classes: [id] })
+  link = links.last() else return all
+  if link.to != course { return all }
+  for b in @supplies(link.second else link.first, classes, links[..links.size - 1]) {
+    firsts = if link.second is none {
+      [Reading { rest: b.rest, classes: [] }]
+    } else {
+      @supplies(link.first, classes.filter(id => not b.classes.has(id)), links[..b.rest])
+    }
+
+    for a in firsts {
+      both = a.classes + b.classes
+      misses = a.misses + b.misses + @missed_by(link, both).map(id => (id, link.id))
+      all.push(Reading { rest: a.rest, classes: both, misses })
+    }
+  }
+
+  all
+}
+
+// The trees that have just these classes and links.
+fn World.readings(self, end: Int, classes: [Int], link_ids: [Int]) -> List<Reading> {
+  links = link_ids.flat_map(id => @links.filter(link => link.id == id))
+  @supplies(end, classes, links)
+    .filter(each => each.rest == 0 and each.classes.size == classes.size)
+}
+
 // Each way that can be made, with its least length.
 fn all_ways(world: World) -> Map<Way, Int> {
   var ways = Map<Way, Int>()
@@ -77,12 +135,20 @@ fn all_ways(world: World) -> Map<Way, Int> {
     known = ways.keys()
     for link in world.links {
       for a in known.filter(way => way.end == link.first) {
-        alone = Way { end: link.to, classes: a.classes, passed: united(a.passed, [link.to]) }
+        alone = Way {
+          end: link.to,
+          classes: a.classes,
+          passed: united(a.passed, [link.to]),
+          is_timely: a.is_timely and world.missed_by(link, a.classes).is_empty(),
+        }
+
         if link.second is none { _ = ways.get_or_insert(alone, length) }
         for b in known.filter(way => link.second == way.end) {
           if a.classes.any(id => b.classes.has(id)) { continue }
           (classes, passed) = (united(a.classes, b.classes), united(alone.passed, b.passed))
-          _ = ways.get_or_insert(Way { end: link.to, classes, passed }, length)
+          is_timely =
+            alone.is_timely and b.is_timely and world.missed_by(link, b.classes).is_empty()
+          _ = ways.get_or_insert(Way { end: link.to, classes, passed, is_timely }, length)
         }
       }
     }
@@ -114,7 +180,7 @@ fn options(world: World, ways: Map<Way, Int>) -> List<Option> {
       credits: min(earned, world.listed[way.end - outside]),
       length,
       is_refused: way.passed.any(each => world.refusals.has((each, way.end))),
-      qualifies: way.classes.all(id => world.has_grade_for(id, way.end)),
+      qualifies: way.is_timely and way.classes.all(id => world.has_grade_for(id, way.end)),
     })
   }
 
@@ -135,6 +201,7 @@ pub fn World.upholds(self, ruling: Ruling) -> Bool {
     and ruling.classes.all(
       id => @lines.any(line => line.id == id) and @has_grade_for(id, ruling.end)
     )
+    and @readings(ruling.end, ruling.classes, ruling.links).any(each => each.misses.is_empty())
 }
 
 pub data Expected {
@@ -303,6 +370,7 @@ pub fn Entry.line(self) -> Line {
     title: "Art",
     credits: credits(@credits),
     grade: @grade.map(letter => grade(letter)),
+    year: @year,
     system: @system,
   }
 }
@@ -313,6 +381,8 @@ pub fn Link.equivalent(self) -> Equivalent {
     first: course(@first),
     second: @second.map(each => course(each)),
     to: if @to < outside { :course(course(@to)) } else { :catalog(code(@to)) },
+    from_year: @from_year,
+    to_year: @to_year,
   }
 }
 
@@ -326,6 +396,13 @@ fn summary(valuation: Valuation) -> Text {
 
 fn end_of(valuation: Valuation) -> Int {
   [outside, outside + 1, outside + 2].filter(end => code(end) == valuation.catalog)[0]
+}
+
+// The trees that have the trail's classes in the order that it shows them.
+fn readings_of(world: World, trail: Valuation) -> List<Reading> {
+  ids = trail.classes.map(class => class.id)
+  world.readings(end_of(trail), ids, trail.steps.map(step => step.id))
+    .filter(each => each.classes == ids)
 }
 
 // Returns what happened in this world, so that a test can tell that it tried each kind of case.
@@ -347,6 +424,10 @@ pub fn compare(world: World, estimate: Estimate) -> List<Text> {
     + estimate.declined.map(each => each.valuation.value)
   expect shown.all(each => each.steps.all(step => table.has(step.value)))
   expect shown.all(each => each.min_grade == world.listing(end_of(each) - outside).min_grade)
+  for each in estimate.awards + estimate.referrals.map(each => each.valuation.value) {
+    expect readings_of(world, each).any(reading => reading.misses.is_empty())
+  }
+
   entered = world.lines.map(line => line.line().as_class())
   expect shown.all(each => each.classes.all(class => entered.has(class)))
 
@@ -356,6 +437,9 @@ pub fn compare(world: World, estimate: Estimate) -> List<Text> {
 
   estimate.courses.map(each => copy each.outcome.name)
     + estimate.referrals.map(each => copy each.reason.name)
+    + estimate.declined.flat_map(
+      each => (each.unmet else []).map(entry => copy entry.condition.name)
+    )
     + expected.awards.filter(each => each.length > 3).map(_ => "approved_long")
     + expected.referrals
       .filter(((_, each)) => each.length > 3 and not each.fits(expected.awards))
@@ -375,7 +459,7 @@ pub const kinds: Str = """
   """
 
 // These only come up where records have details.
-pub const detailed_kinds: Str = "not_passed not_qualified"
+pub const detailed_kinds: Str = "not_passed not_qualified grade year"
 
 fn compare_courses(world: World, expected: Expected, estimate: Estimate) {
   expect estimate.courses.map(each => each.line.value) == world.lines.map(Entry.line)
@@ -422,12 +506,22 @@ fn compare_unmet(world: World, declined: Explained<Outcome>) {
   expect (declined.unmet is not none) == (declined.reason == :not_qualified)
   unmet = declined.unmet else return
   trail = declined.valuation.value
-  failing = trail.classes
-    .map(class => class.id)
-    .sorted()
-    .filter(id => not world.has_grade_for(id, end_of(trail)))
-  expect not unmet.is_empty()
-    and unmet == failing.map(id => Unmet { class_id: id, condition: :grade })
+  expect not unmet.is_empty() and readings_of(world, trail).any(reading => {
+    var entries = List<Unmet>()
+    for class_id in reading.classes.sorted() {
+      if not world.has_grade_for(class_id, end_of(trail)) {
+        entries.push(Unmet { class_id, condition: :grade })
+      }
+
+      for (id, step_id) in reading.misses {
+        if id == class_id {
+          entries.push_unique(Unmet { class_id, condition: :year, step_id })
+        }
+      }
+    }
+
+    entries == unmet
+  })
 }
 
 // ## Random worlds
@@ -494,7 +588,23 @@ pub fn Entry.with_random_details(self, edit rng: random.Rng) -> Entry {
   systems: List<System?> = [none, :semester, :quarter, :quarter]
   grades = "{letters} F W P P".words().map(letter => copy letter)
   grade: Text? = grades.get(rng.below(grades.size + 2))
-  Entry { ..self, grade, system: systems[rng.below(systems.size)] }
+  Entry { ..self, grade, year: random_year(edit rng, 6), system: systems[rng.below(systems.size)] }
+}
+
+// There are five years, so a larger `choices` makes none more likely.
+fn random_year(edit rng: random.Rng, choices: Int) -> Year? {
+  n = rng.below(choices)
+  if n < 5 { Year(2018 + n) } else { none }
+}
+
+pub fn Link.with_random_years(self, edit rng: random.Rng) -> Link {
+  (a, b) = (random_year(edit rng, 20), random_year(edit rng, 20))
+  is_backward = a is some(first) and b is some(last) and first > last
+  if is_backward {
+    Link { ..self, from_year: b, to_year: a }
+  } else {
+    Link { ..self, from_year: a, to_year: b }
+  }
 }
 
 pub fn random_minimum(edit rng: random.Rng) -> Text? {
@@ -508,5 +618,6 @@ pub fn World.with_random_details(self, edit rng: random.Rng) -> World {
     ..self,
     minimums: @minimums.map(_ => random_minimum(edit rng)),
     lines: @lines.map(line => line.with_random_details(edit rng)),
+    links: @links.map(link => link.with_random_years(edit rng)),
   }
 }

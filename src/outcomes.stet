@@ -5,7 +5,7 @@ import ./courses { Class, Course }
 import ./grades
 import ./ledger { Offer }
 import ./partners
-import ./search { Rules }
+import ./search { Budget, Found, Rules }
 
 // A class gets the first of these that applies.
 pub type Outcome =
@@ -16,7 +16,7 @@ pub type Outcome =
   | unfinished       // The search ran out of budget, so faculty have to look.
   | already_awarded  // Its catalog course was awarded for other classes.
   | partner_spent    // Its pair's other class went to another award.
-  | not_qualified    // Each of its unrefused trails asks for a grade that a class lacks.
+  | not_qualified    // Each of its unrefused trails asks for another grade or year.
   | refused
   | needs_partner
   | no_equivalent
@@ -26,19 +26,29 @@ pub Outcome is Json
 // A trail that reached the catalog and earned nothing.
 pub data Declined { offer: Offer, outcome: Outcome }
 
-pub type Condition = grade
+pub type Condition = grade | year
 pub Condition is Json
 
 // One reason that a trail doesn't qualify.
-pub data Unmet is Json { class_id: Int, condition: Condition }
+pub data Unmet is Json { class_id: Int, condition: Condition, step_id: Int? = none }
 
 // What the applicant would have to correct, if that's why the trail was declined.
 pub fn Declined.unmet(self) -> List<Unmet>? {
   if @outcome != :not_qualified { return none }
-  @offer.trail.classes
+  var unmet = @offer.trail.classes
     .filter(class => not grades.meets(class.grade, @offer.min_grade))
     .map(class => Unmet { class_id: class.id, condition: :grade })
-    .sorted_by(each => each.class_id)
+
+  for miss in @offer.trail.misses {
+    unmet.append(miss.class_ids.map(class_id => Unmet {
+      class_id,
+      condition: :year,
+      step_id: miss.step_id,
+    }))
+  }
+
+  // A trail that loops can take a class through one step twice.
+  Set.of(unmet).keys().sorted_by(each => each.class_id)
 }
 
 pub data Outcomes {
@@ -48,7 +58,12 @@ pub data Outcomes {
   partners: Map<Int, List<Course>> = Map(),
 }
 
-pub fn explain(classes: [Class], assessed: Assessment, rules: Rules) -> Outcomes {
+pub fn explain(
+  classes: [Class],
+  assessed: Assessment,
+  rules: Rules,
+  budget: Budget = Budget {},
+) -> Outcomes {
   var outcomes = Outcomes {}
   _ = outcomes.mark(classes.filter(class => not class.has_passed()), :not_passed)
   for award in assessed.awards { _ = outcomes.mark(award.trail.classes, :awarded) }
@@ -64,18 +79,38 @@ pub fn explain(classes: [Class], assessed: Assessment, rules: Rules) -> Outcomes
   }
 
   for offer in assessed.allowed { outcomes.decline(offer, :partner_spent) }
-  for offer in assessed.barred {
-    if offer.trail.is_refused(offer.catalog, rules.refusals) { continue }
-    outcomes.decline(offer, :not_qualified)
+  left = outcomes.unmarked(classes)
+  if left.is_empty() { return outcomes }
+  if rules.equivalents.any(step => step.has_years()) {
+    // The first search stopped short of the trails that years rule out.
+    found = search.find_trails(classes.filter(Class.has_passed), rules, budget, heeds_years: false)
+    outcomes.explain_rest(left, found, assessment.ranked_offers(found.trails, rules.catalog), rules)
+  } else {
+    outcomes.explain_rest(left, assessed.found, assessed.barred, rules)
   }
 
-  for offer in assessed.barred { outcomes.decline(offer, :refused) }
-
-  left = classes.filter(class => not outcomes.by_class.has(class.id))
-  outcomes.partners = partners.worth_taking(left, assessed.found.trails, rules)
-  _ = outcomes.mark(classes.filter(class => outcomes.partners.has(class.id)), :needs_partner)
-  _ = outcomes.mark(classes, :no_equivalent)
   outcomes
+}
+
+// These classes are in no allowed trail, so each offer that has one is refused or doesn't qualify.
+fn Outcomes.explain_rest(edit self, classes: [Class], found: Found, offers: [Offer], rules: Rules) {
+  for offer in offers {
+    if not offer.trail.is_refused(offer.catalog, rules.refusals) { @decline(offer, :not_qualified) }
+  }
+
+  if found.stopped_at is not none {
+    _ = @mark(classes, :unfinished)
+    return
+  }
+
+  for offer in offers { @decline(offer, :refused) }
+  @partners = partners.worth_taking(@unmarked(classes), found.trails, rules)
+  _ = @mark(classes.filter(class => @partners.has(class.id)), :needs_partner)
+  _ = @mark(classes, :no_equivalent)
+}
+
+fn Outcomes.unmarked(self, classes: [Class]) -> List<Class> {
+  classes.filter(class => not @by_class.has(class.id))
 }
 
 // Gives this outcome to each class that has none yet, and returns whether there was one.

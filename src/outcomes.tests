@@ -3,7 +3,7 @@ import ./search { Budget }
 
 fn explained(names: Str, equivalents: Str, refused: Str, budget: Budget = Budget {}) -> Outcomes {
   (taken, table) = (classes(names), rules(equivalents, refused))
-  explain(taken, assessment.assess(taken, table, budget), table)
+  explain(taken, assessment.assess(taken, table, budget), table, budget)
 }
 
 fn names_of(outcomes: Outcomes) -> Text {
@@ -46,4 +46,19 @@ test "a class that wasn't passed doesn't wait for a search that didn't finish" {
 test "a class isn't turned down by a search that didn't finish" {
   outcomes = explained("A B", "A>U1 B>C C>D D>E E>F F>U2", "", Budget { tries: 4 })
   expect names_of(outcomes) == "awarded unfinished"
+}
+
+test "trails that years rule out don't use up the search for those that qualify" {
+  table = "A>U1 B>U2@2020- B>C@2020- C>D D>E E>F F>G G>U3 Z>Y@2020- Y>X X>W W>U3"
+  outcomes = explained("A B Z", table, "", Budget { tries: 6 })
+  expect names_of(outcomes) == "awarded not_qualified unfinished"
+}
+
+test "a class that misses one step twice has one entry for it" {
+  taken = [samples.class(1, "A", 1), samples.class(2, "B", 1), samples.class(3, "C", 1)]
+  table = rules("A>H@2020- H+B>A H+C>U1")
+  declined = explain(taken, assessment.assess(taken, table), table).declined
+  expect declined.map(each => each.offer.trail.step_ids()) == [[1, 2, 1, 3]]
+  expect declined[0].unmet()
+    == [1, 2].map(class_id => Unmet { class_id, condition: :year, step_id: 1 })
 }

@@ -33,6 +33,7 @@ type Search {
   table: List<Frozen<Equivalent>>,
   refusals: ProofOnly<Set<Refusal>>,
   refused_to: Map<Course, List<Code>>,
+  heeds_years: Bool,
   left: Budget,
   trails: List<Trail> = [],
   // The positions of the trails that have had their turn, by the course that they end at. A pair is
@@ -42,6 +43,9 @@ type Search {
   barred: Map<(trails.Target, List<Int>), List<Set<Code>>> = Map(),
 }
   claim every trail in @trails { is_drawn_from(trail, @classes, @table) }
+  claim if @heeds_years {
+    every trail in @trails { trail.derivation.is_timely() }
+  }
   claim lists_refusals(@refused_to, @refusals)
   claim is_shortest_first(@trails)
   claim describes_kept(@barred, @trails, @refusals)
@@ -51,12 +55,22 @@ pub spec fn has_match(trails: [Trail], way: Derivation, refusals: Set<Refusal>) 
   any trail in trails { trail.derivation.is_as_good_as(way, refusals) }
 }
 
-pub fn find_trails(classes: [Class], rules: Rules, budget: Budget = Budget {}) -> Found {
+// A trail ends at a step whose years rule it out, so that it can't displace a longer one or use up
+// the budget. With `heeds_years` off it goes on, which is only good for explaining an outcome.
+pub fn find_trails(
+  classes: [Class],
+  rules: Rules,
+  budget: Budget = Budget {},
+  heeds_years: Bool = true,
+) -> Found {
   claim every trail in result.trails { is_drawn_from(trail, classes, rules.equivalents) }
 
-  // No way is missed, unless it's longer than a search that ran out says that it got.
+  // No timely way is missed, unless it's longer than a search that ran out says that it got.
   claim every way: Derivation {
-    if way.is_possible(classes, rules.equivalents) and result.covers_length(way.length()) {
+    if heeds_years
+        and way.is_possible(classes, rules.equivalents)
+        and way.is_timely()
+        and result.covers_length(way.length()) {
       has_match(result.trails, way, rules.refusals)
     }
   }
@@ -66,6 +80,7 @@ pub fn find_trails(classes: [Class], rules: Rules, budget: Budget = Budget {}) -
     table: rules.equivalents,
     refusals: proof_only(rules.refusals),
     refused_to: index_by_course(rules.refusals),
+    heeds_years,
     left: budget,
   }
 
@@ -99,7 +114,10 @@ fn Search.run(edit self) -> Int? {
   proved require has_starts(@trails, @classes, @refusals) and @arrived.is_empty()
   proved require every trail in @trails { trail.length == 0 }
   claim every way: Derivation {
-    if way.is_possible(@classes, @table) and way.length() <= (result else way.length()) {
+    if @heeds_years
+        and way.is_possible(@classes, @table)
+        and way.is_timely()
+        and way.length() <= (result else way.length()) {
       has_match(@trails, way, @refusals)
     }
   }
@@ -192,6 +210,7 @@ fn Search.keep_if_new(edit self, take trail: Trail) {
   claim @trails == old @trails or @trails == old @trails + [old trail]
   claim has_match(@trails, (old trail).derivation, @refusals)
 
+  if @heeds_years and not trail.is_timely() { return }
   barred = barred_from(trail, @refused_to)
   prove describes(trail.end, trail.class_ids(), barred, trail.derivation, @refusals)
   edit earlier = @barred.get_or_insert((trail.end, trail.class_ids()), [])

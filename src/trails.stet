@@ -3,7 +3,7 @@
 import json { Json }
 import sql { Row }
 import ./courses { Class, Code, Course, Year }
-import ./derivations { Derivation, can_follow, can_join }
+import ./derivations { Derivation, applies_to_all, can_follow, can_join }
 
 pub type Target = course(Course) | catalog(Code)
 pub Target is Json
@@ -19,6 +19,8 @@ pub data Equivalent is Json {
   to_year: Year? = none,
 }
 
+pub fn Equivalent.has_years(self) -> Bool { @from_year is not none or @to_year is not none }
+
 // Faculty have ruled that `course` doesn't count toward this catalog course.
 pub data Refusal is Row { course: Course, catalog: Code }
 
@@ -26,17 +28,22 @@ pub data Refusal is Row { course: Course, catalog: Code }
 // the steps' are in the trail's.
 pub data Approval is Row { catalog: Code, class_ids: List<Int>, step_ids: List<Int> }
 
+// These classes lead into this step, and its years don't include theirs.
+pub data Miss { step_id: Int, class_ids: List<Int> }
+
 pub type Trail {
   pub readonly classes: List<Class>,
   pub readonly steps: List<Frozen<Equivalent>>,
   pub readonly end: Target,
   pub readonly length: Int,  // The most equivalents that any one class passes through.
+  pub readonly misses: List<Frozen<Miss>>,  // In the order of the steps.
   pub readonly derivation: ProofOnly<Derivation>,
 }
   // The classes and steps are exactly those of one tree, in which all of them lead to the end.
   claim @derivation.joins_up() and @end == @derivation.end()
   claim @classes == @derivation.classes() and @steps == @derivation.steps()
   claim @length == @derivation.length()
+  claim @misses.is_empty() == @derivation.is_timely()
 
   // A length can't hide steps or make them up. With one class, it's the number of steps.
   claim @length <= @steps.size <= @length * @classes.size
@@ -99,6 +106,7 @@ pub fn Trail.start(class: Class) -> Trail {
     steps: [],
     end: :course(class.course),
     length: 0,
+    misses: [],
     derivation: proof_only(:taught(class)),
   }
 }
@@ -114,6 +122,7 @@ pub fn Trail.follow(self, step: Frozen<Equivalent>) -> Trail? {
     steps: @steps + [step],
     end: step.to,
     length: @length + 1,
+    misses: @misses + misses_at(step, @classes),
     derivation: proof_only(:followed(@derivation, step)),
   }
 }
@@ -129,14 +138,28 @@ pub fn Trail.join(self, other: Trail, step: Frozen<Equivalent>) -> Trail? {
   if not @ends_at(step.first) or not other.ends_at(try step.second) { return none }
   if @classes.any(class => other.spends(class.id)) { return none }
 
+  classes = @classes + other.classes
+  misses = @misses + other.misses + misses_at(step, classes)
   Trail {
-    classes: @classes + other.classes,
+    classes,
     steps: @steps + other.steps + [step],
     end: step.to,
     length: max(@length, other.length) + 1,
+    misses,
     derivation: proof_only(:joined(@derivation, other.derivation, step)),
   }
 }
+
+fn misses_at(step: Equivalent, classes: [Class]) -> List<Frozen<Miss>> {
+  claim result.is_empty() == applies_to_all(step, classes)
+
+  if not step.has_years() { return [] }
+  missed = classes.filter(class => not courses.is_within(class.year, step.from_year, step.to_year))
+  if missed.is_empty() { return [] }
+  [Frozen.of(Miss { step_id: step.id, class_ids: missed.map(class => class.id) })]
+}
+
+pub fn Trail.is_timely(self) -> Bool { @misses.is_empty() }
 
 // Rebuilds a trail from its classes and its steps. Returns none if they aren't those of a trail.
 pub fn Trail.retrace(classes: [Class], steps: [Frozen<Equivalent>]) -> Trail? {
