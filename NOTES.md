@@ -37,7 +37,7 @@
 - Estimates aren't stored, so each change to the rules counts at once.
 - Any faculty member may lift a refusal or withdraw an approval, and no other role may.
 - An approval that has lapsed stays listed. An equivalent that's removed and entered again is a new one, so it doesn't bring an approval back.
-- An approval lapses while its trail doesn't qualify, and counts again once it does.
+- An approval lapses while its trail doesn't qualify, and counts again once it does. If its classes can enter its steps in more than one way, it's enough that one way qualifies.
 - A request to approve that has `step_ids` gets 409 unless they're just those that the referral shows, in order. An empty list never is.
 - An approval with empty `step_ids` has no trail on record, and has lapsed for good.
 - An approval has no effect while one of its classes is gone or is a copy. It can displace an award that needed none. If two want the same class or course, the later wins.

@@ -91,11 +91,30 @@ test "any trail that's approved is awarded by just its steps" {
   }
 }
 
+test "an approved trail is awarded just if it qualifies" {
+  set_time_limit(120s)
+  var rng = random.new(1)
+  for _ in 0..2_000 {
+    world = World { ..world_of_pairs(edit rng), transfers: [], refusals: [] }.with_random_details(
+      edit rng
+    )
+    passed = world.lines.filter(line => not line.is_failed())
+    for ruling in model.random_rulings(edit rng, passed, world.links) {
+      awards = Estimate.of(facts_of(World { ..world, approvals: [ruling] })).awards
+      trails = awards.map(
+        award => (award.classes.map(class => class.id).sorted(), award.steps.map(step => step.id))
+      )
+      expect trails.has((ruling.classes, ruling.links)) == world.upholds(ruling)
+    }
+  }
+}
+
 test "an estimate is the same without the approvals that have lapsed" {
   set_time_limit(120s)
   var rng = random.new(1)
-  for _ in 0..1_000 {
-    world = model.random_world(edit rng)
+  for round in 0..2_000 {
+    var world = model.random_world(edit rng)
+    if round >= 1_000 { world = world.with_random_details(edit rng) }
     standing = World { ..world, approvals: world.approvals.filter(each => world.upholds(each)) }
     expect Estimate.of(facts_of(world)) == Estimate.of(facts_of(standing))
   }

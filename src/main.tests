@@ -961,6 +961,21 @@ test "what's unmet is listed by class, with the grade and then the steps in the 
   })
 }
 
+// Q can enter at either pair, with A at the other, and the ids of the classes and steps are the
+// same.
+test "an approval holds if its steps can be read in two ways, and just one is within their years" {
+  with_case("A>Q P+Q>R@2020- Q+R>U1 Q>U2", [("A", 3), ("P", 3), ("Q", 3)], case => {
+    case.put_year(2, 2020)
+    case.put_year(each(1, 3), 2020)
+    expect case.summary().starts_with("0.00: conflicting U1=4.00 by [1, 2, 3]")
+    expect approve(case.prof, case.ann_id, "U1", [1, 2, 3]).status() == 201
+
+    // The search now keeps only this shorter trail.
+    accept_all(case.office, "A+P>S S+Q>U1")
+    expect case.summary() == "4.00: U1=4.00 by [1, 2, 3]"
+  })
+}
+
 // ## The server as a whole
 
 fn new_mirror(seed: u32) -> Mirror {

@@ -60,7 +60,7 @@ fn originals(world: World, id: Int) -> List<Int> {
   if from.is_empty() { [id] } else { united([], from.flat_map(each => originals(world, each))) }
 }
 
-fn Entry.is_failed(self) -> Bool { @grade is some(grade) and (grade == "F" or grade == "W") }
+pub fn Entry.is_failed(self) -> Bool { @grade is some(grade) and (grade == "F" or grade == "W") }
 
 // The best is first.
 const letters: Str = "A+ A A- B+ B B- C+ C C- D+ D D-"

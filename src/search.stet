@@ -92,7 +92,7 @@ pub fn find_trails(
 }
 
 // A search drops a trail if it has one as good, but an approval is of just its own. This leaves out
-// those that have lost a class or an equivalent.
+// those that have lost a class or an equivalent, or are out of their years.
 fn approved_trails(classes: [Class], rules: Rules) -> List<Trail> {
   claim every trail in result { is_drawn_from(trail, classes, rules.equivalents) }
 

@@ -161,33 +161,46 @@ fn misses_at(step: Equivalent, classes: [Class]) -> List<Frozen<Miss>> {
 
 pub fn Trail.is_timely(self) -> Bool { @misses.is_empty() }
 
-// Rebuilds a trail from its classes and its steps. Returns none if they aren't those of a trail.
+// Rebuilds a timely trail from its classes and its steps. Returns none if there isn't one.
+//
+// If a class and a branch supply the same course, they may be able to change places, and the years
+// may only allow one way. So this tries both.
 pub fn Trail.retrace(classes: [Class], steps: [Frozen<Equivalent>]) -> Trail? {
   claim if result is some(trail) { is_drawn_from(trail, classes, steps) }
 
-  var starts = classes.map(Trail.start), branches = List<Trail>()
-  for step in steps {
-    invariant every trail in starts { is_drawn_from(trail, classes, steps) }
-    invariant every trail in branches { is_drawn_from(trail, classes, steps) }
+  starts = classes.map(Trail.start)
 
-    last = try take_branch(edit branches, edit starts, step.second else step.first)
-    longer = if step.second is none {
-      last.follow(step)
-    } else {
-      (try take_branch(edit branches, edit starts, step.first)).join(last, step)
+  // A step comes straight after its branches. `ending[at]` has those that end just before step
+  // `at`.
+  var ending: List<List<Trail>> = [[]]
+  for at, step in steps {
+    var made = List<Trail>()
+    for last in suppliers(ending[at], starts, step.second else step.first) {
+      keep_branch(edit made, last.follow(step))
+      if step.second is none { continue }
+      for first in suppliers(ending[at - last.steps.size], starts, step.first) {
+        keep_branch(edit made, first.join(last, step))
+      }
     }
 
-    branches.push(try longer)
+    ending.push(made)
   }
 
-  if starts.is_empty() and branches.size == 1 { branches.pop() } else { none }
+  ending[steps.size].first_where(
+    trail => trail.steps.size == steps.size and trail.classes.size == classes.size
+  )
 }
 
-// A step comes straight after the branches that it builds on, so if the latest doesn't supply its
-// course, a class has to. If both could, the one that's left will serve a later step as well.
-fn take_branch(edit branches: List<Trail>, edit starts: List<Trail>, course: Course) -> Trail? {
-  if branches.last() is some(latest) and latest.ends_at(course) { return branches.pop() }
-  starts.remove(try starts.find_where(start => start.ends_at(course)))
+fn suppliers(branches: [Trail], starts: [Trail], course: Course) -> List<Trail> {
+  branches.filter(trail => trail.ends_at(course)) + starts.filter(trail => trail.ends_at(course))
+}
+
+// Branches that have the same run of steps need the same classes, so one of them will do.
+fn keep_branch(edit made: List<Trail>, take branch: Trail?) {
+  trail = branch else return
+  if trail.is_timely() and made.all(each => each.steps.size != trail.steps.size) {
+    made.push(trail)
+  }
 }
 
 fn Trail.ends_at(self, course: Course) -> Bool { @end is :course(end) and end == course }
