@@ -80,8 +80,8 @@ The reply has the total `credits`, and lists of `awards`, `referrals` and `decli
 | `partner_spent` | The other class of its pair went to another award |
 | `not_qualified` | It has unrefused trails, and none qualifies. The best is `declined`, with `unmet`: for each failure, a `class_id`, a `condition` of `grade` or `year`, and for a year the `step_id`. They're in order of class id, with the grade first and then the steps in order |
 | `refused` | Faculty have refused every trail from it |
-| `needs_partner` | It reaches half of a pair, and the remaining classes don't reach the other. `needs_one_of` lists each missing half whose pair could take the class to the catalog unrefused, perhaps with other courses too. That trail may be long, or end at a course that's already awarded |
-| `no_equivalent` | No trail reaches the catalog, and taking more courses wouldn't give it an unrefused one |
+| `needs_partner` | It reaches half of a pair, and the remaining classes don't reach the other. `needs_one_of` lists each missing half whose pair could take the class to the catalog unrefused, perhaps with other courses too, if the class's own grade and year would qualify. That trail may be long, or end at a course that's already awarded |
+| `no_equivalent` | No trail reaches the catalog, and taking more courses wouldn't give it an unrefused one that it qualifies for |
 
 ## What's proved, and what's tested
 

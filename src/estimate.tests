@@ -141,6 +141,25 @@ test "a class with no equivalent earns nothing whatever other course is entered"
   }
 }
 
+// Nor does this.
+test "a class with no equivalent is never awarded or referred, whatever is entered beside it" {
+  set_time_limit(120s)
+  var rng = random.new(1)
+  for _ in 0..1_000 {
+    world = world_of_pairs(edit rng).with_random_details(edit rng)
+    before = outcomes_in(world)
+    for course in world.lines.size..outside {
+      added = Entry { id: course, course, credits: 300, grade: "A+", year: 2020 }
+      after = outcomes_in(World { ..world, lines: world.lines + [added] })
+      for at, outcome in before {
+        if outcome == :no_equivalent {
+          expect after[at] is :no_equivalent | :not_qualified | :refused
+        }
+      }
+    }
+  }
+}
+
 fn estimate_of(names: Str, equivalents: Str) -> Estimate {
   lines = samples.classes(names)
     .map(class => Line { id: class.id, course: class.course, title: "Art", credits: class.credits })

@@ -876,6 +876,24 @@ test "a minimum is met by the original's grade, and never by its copy's" {
   })
 }
 
+test "a partner is only named if the class's own grade would do" {
+  with_case("K+L>U1", [("K", 3), ("L", 3)], case => {
+    case.put_grade(1, "B")
+    case.put_grade(2, "F")
+    expect case.advice() == "needs_partner: L" and case.outcomes()[1] == :not_passed
+    case.put_grade(2, "D")
+    expect case.summary() == "4.00: U1=4.00 by [1]"
+
+    expect case.put_minimum("C").status() == 204
+    expect case.outcomes() == [:not_qualified, :not_qualified]
+    expect case.declined() == [`U1=4.00 by [1] [{"class_id":2,"condition":"grade"}]`]
+    case.put_grade(2, "W")
+    expect case.advice() == "needs_partner: L"
+    case.put_grade(1, "D")
+    expect case.advice() == "no_equivalent"
+  })
+}
+
 test "an approval lapses while its class is under the minimum, and then counts again" {
   with_case("K>L L>M M>N N>U1", [("K", 3)], case => {
     case.put_grade(1, "C")

@@ -276,15 +276,18 @@ fn Expected.declined(self, id: Int, reason: Str) -> List<Option> {
 // A way for someone who has taken every course once. `taken` has a bit for each that it spends.
 data Hope { end: Int, taken: Int, has_class: Bool = false, has_pair: Bool = false }
 
-// With every course to draw on, some unrefused way takes `start` to `half`, through `pair` and on
-// to this catalog course.
-fn World.could_earn(self, start: Int, half: Int, pair: Link, end: Int) -> Bool {
+// With every course to draw on, some unrefused way takes this class to `half`, through `pair` and
+// on to this catalog course. Only that class has to qualify.
+fn World.could_earn(self, id: Int, half: Int, pair: Link, end: Int) -> Bool {
+  if not @has_grade_for(id, end) { return false }
+  start = @line(id).course
   links = @links.filter(link => link.needs().all(each => not @refusals.has((each, end))))
   var hopes =
     Set.of(List.filled_by(outside, n => Hope { end: n, taken: 1 << n, has_class: n == start }))
   loop {
     known = hopes.keys()
     for link in links {
+      is_closed = not @missed_by(link, [id]).is_empty()
       seconds = match link.second {
         some(second) => known.filter(each => each.end == second)
         none => [Hope { end: -1, taken: 0 }]
@@ -292,6 +295,7 @@ fn World.could_earn(self, start: Int, half: Int, pair: Link, end: Int) -> Bool {
 
       for a in known.filter(each => each.end == link.first) {
         for b in seconds.filter(each => (each.taken & a.taken) == 0) {
+          if (a.has_class or b.has_class) and is_closed { continue }
           enters = link == pair and [a, b].any(each => each.has_class and each.end == half)
           hopes.add(Hope {
             end: link.to,
@@ -311,7 +315,6 @@ fn World.could_earn(self, start: Int, half: Int, pair: Link, end: Int) -> Bool {
 // Where this class reaches half of a pair, the other half, unless the classes left over reach that
 // or it couldn't help.
 fn Expected.missing_halves(self, world: World, id: Int) -> List<Int> {
-  start = world.line(id).course
   var missing = List<Int>()
   for link in world.links {
     second = link.second else continue
@@ -321,7 +324,7 @@ fn Expected.missing_halves(self, world: World, id: Int) -> List<Int> {
         left_over.all(each => each.end != other)
       })
 
-      if is_missing and [0, 1, 2].any(at => world.could_earn(start, half, link, outside + at)) {
+      if is_missing and [0, 1, 2].any(at => world.could_earn(id, half, link, outside + at)) {
         missing.push(other)
       }
     }

@@ -1,10 +1,12 @@
 // Finds the missing halves of pairs that would be worth taking. Nothing here changes an award.
-import ./courses { Class, Course }
+import ./courses { Class, Course, Year }
+import ./grades { Grade }
 import ./search { Budget, Rules }
 import ./trails { Target, Trail }
 
 // For each of these classes that has any, the courses that it lacks for a pair through which it
-// could reach the catalog unrefused. The applicant may have to take other courses as well.
+// could reach the catalog unrefused, with its own grade and year. The applicant may have to take
+// other courses as well, and all but the class itself are assumed to qualify.
 pub fn worth_taking(
   classes: [Class],
   found: [Trail],
@@ -16,6 +18,8 @@ pub fn worth_taking(
   missing = network.missing_halves(found)
   var seekers = classes.filter_map(class => Seeker {
     id: class.id,
+    grade: class.grade,
+    year: class.year,
     start: try network.targets.position(:course(class.course)),
     doubtful: try missing.get(class.id),
     tries: budget.tries / classes.size,
@@ -25,7 +29,9 @@ pub fn worth_taking(
   for goal in network.goals(rules) {
     if seekers.all(seeker => seeker.doubtful.is_empty()) { break }
     routes = Routes(goal, into)
-    for edit seeker in seekers { seeker.try_routes(routes) }
+    for edit seeker in seekers {
+      if grades.meets(seeker.grade, goal.min_grade) { seeker.try_routes(routes) }
+    }
   }
 
   var partners = Map<Int, List<Course>>()
@@ -42,7 +48,9 @@ pub fn worth_taking(
 // ## The table as a graph
 
 // An equivalent, as it's entered from one of its courses. A pair has a hop from each.
-data Hop { from: Int, partner: Int?, to: Int }
+data Hop { from: Int, partner: Int?, to: Int, from_year: Year?, to_year: Year? }
+
+fn Hop.admits(self, year: Year?) -> Bool { courses.is_within(year, @from_year, @to_year) }
 
 // In this module, a course is known by its position in `targets`.
 type Network { targets: Set<Target> = Set(), hops: List<Hop> = [] }
@@ -52,8 +60,11 @@ fn Network.new(rules: Rules) -> Network {
   for step in rules.equivalents {
     (from, to) = (network.number(:course(step.first)), network.number(step.to))
     partner = step.second.map(second => network.number(:course(second)))
-    network.hops.push(Hop { from, partner, to })
-    if partner is some(second) { network.hops.push(Hop { from: second, partner: from, to }) }
+    hop = Hop { from, partner, to, from_year: step.from_year, to_year: step.to_year }
+    network.hops.push(hop)
+    if partner is some(second) {
+      network.hops.push(Hop { ..hop, from: second, partner: from })
+    }
   }
 
   network
@@ -90,21 +101,22 @@ fn Network.missing_halves(self, found: [Trail]) -> Map<Int, Set<Hop>> {
   missing
 }
 
-// Some catalog courses, and the courses that faculty have refused for each of them.
-data Goal { ends: List<Int>, refused: Set<Int> }
+// Some catalog courses, the courses that faculty have refused for each, and the grade that each
+// needs.
+data Goal { ends: List<Int>, refused: Set<Int>, min_grade: Grade? }
 
-// Catalog courses with the same refusals share a goal, so most tables have few.
+// Catalog courses with the same refusals and minimum share a goal, so most tables have few.
 fn Network.goals(self, rules: Rules) -> List<Goal> {
   refusals = rules.refusals.keys().group_by(refusal => refusal.catalog)
-  var ends = Map<List<Int>, List<Int>>()
+  var ends = Map<(List<Int>, Grade?), List<Int>>()
   for end in 0..@targets.size {
     :catalog(code) = @targets.key_at(end) else continue
     refused =
       (refusals.get(code) else []).filter_map(each => @targets.position(:course(each.course)))
-    ends.get_or_insert(refused.sorted(), []).push(end)
+    ends.get_or_insert((refused.sorted(), rules.catalog[code].min_grade), []).push(end)
   }
 
-  ends.map((refused, alike) => Goal { ends: alike, refused: Set.of(refused) })
+  ends.map((key, alike) => Goal { ends: alike, refused: Set.of(key.0), min_grade: key.1 })
 }
 
 // ## The ways to one goal
@@ -134,32 +146,43 @@ fn Routes.new(goal: Goal, all_into: Map<Int, List<Hop>>) -> Routes {
   }
 }
 
-// The pairs that a class would come to on its way, if it always had a partner.
-fn Routes.pairs_from(self, start: Int) -> List<Hop> {
-  var pairs = List<Hop>(), reached = Set.of([start]), next = 0
+// The pairs that a class of this year would come to on its way, if it always had a partner.
+fn Routes.pairs_from(self, start: Int, year: Year?) -> List<Hop> {
+  var hops = List<Hop>(), reached = Set.of([start]), next = 0, was_stopped = false
   while next < reached.size {
     for hop in @from.get(reached.key_at(next)) else [] {
-      if hop.partner is not none { pairs.push(hop) }
-      reached.add(hop.to)
+      if hop.admits(year) {
+        hops.push(hop)
+        reached.add(hop.to)
+      } else {
+        was_stopped = true
+      }
     }
 
     next += 1
   }
 
-  pairs
+  if was_stopped {
+    // Some of these may now lead nowhere.
+    ends = reached.intersection(@ends).keys()
+    onward = Routes(Goal { ends, refused: Set(), min_grade: none }, hops.group_by(hop => hop.to))
+    hops.retain(hop => onward.into.has(hop.to))
+  }
+
+  hops.filter(hop => hop.partner is not none)
 }
 
 // ## Each course can be taken once
 
 // A class, and the pairs with a missing half that aren't yet known to help it.
-type Seeker { id: Int, start: Int, doubtful: Set<Hop>, tries: Int }
+type Seeker { id: Int, grade: Grade?, year: Year?, start: Int, doubtful: Set<Hop>, tries: Int }
 
 type OutOfTries {}
 
 fn Seeker.try_routes(edit self, routes: Routes) {
   if not routes.from.has(@start) { return }
   if not @doubtful.any(pair => routes.into.has(pair.to)) { return }
-  for pair in routes.pairs_from(@start) {
+  for pair in routes.pairs_from(@start, @year) {
     if not @doubtful.has(pair) { continue }
 
     // There's a way, so it only remains to see if each would need some course twice. That can take
@@ -183,6 +206,7 @@ fn Seeker.can_finish(edit self, routes: Routes, pair: Hop) -> Bool {
     earlier.push(plan.taken)
 
     for hop in routes.from.get(plan.at) else [] {
+      if not hop.admits(@year) { continue }
       is_past_pair = plan.is_past_pair or hop == pair
       for taken in @supply(routes, hop.partner, plan.taken) {
         if is_past_pair and routes.ends.has(hop.to) { return true }

@@ -3,7 +3,12 @@ import ./samples { classes, rules }
 // The courses that the first class is told to take.
 fn named(names: Str, equivalents: Str, refused: Str, budget: Budget = Budget {}) -> Text {
   (taken, table) = (classes(names), rules(equivalents, refused))
-  listed = worth_taking(taken[..1], search.find_trails(taken, table).trails, table, budget)
+  listed = worth_taking(
+    taken[..1],
+    search.find_trails(taken, table, heeds_years: false).trails,
+    table,
+    budget,
+  )
   (listed.get(1) else []).map(course => "{course.code}").join(" ")
 }
 
@@ -34,9 +39,18 @@ test advice {
   "A", "A+B>L L+B>U1 Z>B", "Z>U1"          => ""
   "A", "A+B>L L+B>U1 Y+Z>B", ""            => "B"
   "A", "A+B>L L+C>M M+B>U1 C>B", ""        => ""
+
+  // A has no year, so it can't take a step that has any. The other courses are assumed to.
+  "A", "A>H@2020- H+B>U1", ""              => ""
+  "A", "A+B>U1@2020- A+C>U1", ""           => "C"
+  "A", "A+B>L L>U1@2020-", ""              => ""
+  "A", "A+B>L L>U1@2020- L>M M>U1", ""     => "B"
+  "A", "A+B>L L+B>U1 L>U1@2020-", ""       => ""
+  "A", "A+B>L L+B>U1 Z>B@2020-", ""        => "B"
+  "A Z", "Z>B@2020- A+B>L L+C>U1", ""      => "C"
 }
 
-test "when the tries run out, a half is only left out if it's refused or leads nowhere" {
-  table = "A+B>L L+B>U1 A+C>M A+D>U2"
+test "when the tries run out, a half is only left out if it's refused, untimely or leads nowhere" {
+  table = "A+B>L L+B>U1 A+C>M A+D>U2 A+E>N N>U1@2020-"
   expect named("A", table, "D>U2", Budget { tries: 0 }) == "B"
 }
