@@ -932,6 +932,21 @@ test "an equivalent's years are shown with it, and don't make it a new one" {
   })
 }
 
+test "an approval that races a lower grade earns nothing, whichever is saved first" {
+  with_case("K>L L>M M>N N>U1", [("K", 3)], case => {
+    expect case.put_minimum("C").status() == 204
+    case.put_grade(1, "C")
+    statuses = simulate(only: [], () => tasks.map_index(2, i => {
+      if i == 0 { return case.approve_steps([1, 2, 3, 4]).status() }
+      case.ann.put("/courses/1/details", `{"grade":"D"}`).status()
+    }))
+
+    expect [201, 409].has(statuses[0]) and statuses[1] == 204
+    expect case.approved_steps().size == if statuses[0] == 201 { 1 } else { 0 }
+    expect case.summary() == "0.00: " and case.outcomes() == [:not_qualified]
+  })
+}
+
 fn Case.put_year(self, id: Int, year: Int) {
   @put_details(id, json.object().put("year", year).finish())
 }
@@ -1009,7 +1024,7 @@ test "the server agrees with the model after every change" (seed: u32) {
   set_time_limit(5m)
   with_server(() => {
     var played = new_mirror(seed)
-    played.play_round()
+    for has_details in [false, true] { played.play_round(has_details) }
   })
 }
 
@@ -1017,9 +1032,10 @@ test "the server's worlds reach every kind of case and change" {
   set_time_limit(5m)
   with_server(() => {
     var played = new_mirror(1)
-    for _ in 0..12 { played.play_round() }
+    for round in 0..18 { played.play_round(has_details: round >= 12) }
 
-    expect model.kinds.words().filter(kind => not played.seen.has(kind)) == []
+    expect "{model.kinds} {model.detailed_kinds}".words().filter(kind => not played.seen.has(kind))
+      == []
     expect mirror.Change.all.filter(change => not played.seen.has(change.name)) == []
   })
 }

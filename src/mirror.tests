@@ -22,7 +22,9 @@ pub type Mirror {
   office: TestClient,
   prof: TestClient,
   applicants: List<Applicant>,
+  has_details: Bool = false,  // Whether this round's records have the optional fields.
   listed: List<Int> = [0, 0, 0],
+  minimums: List<Text?> = [none, none, none],
   links: List<Link> = [],
   refusals: List<Saved<(Int, Int)>> = [],
   // The kinds of case that have come up, and the changes that have altered an estimate.
@@ -36,6 +38,7 @@ pub type Change =
   | refuse
   | lift
   | enter
+  | put_details
   | remove_line
   | transfer
   | remove_transfer
@@ -58,7 +61,8 @@ pub fn Mirror.new(
 }
 
 // Makes a new world, and then each kind of change to it.
-pub fn Mirror.play_round(edit self) {
+pub fn Mirror.play_round(edit self, has_details: Bool) {
+  @has_details = has_details
   @clear()
   for at in 0..3 { @relist(at) }
   for _ in 0..16 { @add_link() }
@@ -89,6 +93,7 @@ fn Mirror.world(self, who: Int) -> World {
   applicant = @applicants[who]
   World {
     listed: @listed,
+    minimums: @minimums,
     lines: applicant.lines,
     transfers: applicant.transfers.map(each => each.fact),
     links: @links,
@@ -136,6 +141,7 @@ fn Mirror.make(edit self, change: Change, who: Int) {
       expect @prof.delete("/refusals/{refusal.id}").status() == 204
     }
     :enter => @enter(who)
+    :put_details => if @has_details { @put_details(who) }
     :remove_line => @remove_line(who)
     :transfer => @transfer(who)
     :remove_transfer => if take_any(edit @applicants[who].transfers, edit @rng) is some(transfer) {
@@ -160,12 +166,18 @@ fn added(reply: Reply, status: Int) -> Int? {
 
 fn Mirror.relist(edit self, at: Int) {
   @listed[at] = model.random_credits(edit @rng)
-  body = json.object().put("title", "Art").put("credits", model.credits(@listed[at])).finish()
+  @minimums[at] = if @has_details { model.random_minimum(edit @rng) } else { none }
+  body = json.object()
+    .put("title", "Art")
+    .put("credits", model.credits(@listed[at]))
+    .put("min_grade", @minimums[at])
+    .finish()
   expect @office.put("/catalog/{model.code(outside + at)}", body).status() == 204
 }
 
 fn Mirror.add_link(edit self) {
-  link = model.random_link(edit @rng, 0)
+  var link = model.random_link(edit @rng, 0)
+  if @has_details { link = link.with_random_years(edit @rng) }
   is_sound = link.second != link.first and not link.needs().has(link.to)
   is_new = @links.all(each => each.to != link.to or each.needs() != link.needs())
   reply = @office.post("/equivalents", json.encode(link.equivalent()).replace(`"id":0,`, ""))
@@ -182,13 +194,24 @@ fn Mirror.refuse(edit self) {
 }
 
 fn Mirror.enter(edit self, who: Int) {
-  (course, credits) = (@rng.below(6), model.random_credits(edit @rng))
+  var entry = Entry { id: 0, course: @rng.below(6), credits: model.random_credits(edit @rng) }
+  if @has_details { entry = entry.with_random_details(edit @rng) }
   edit applicant = @applicants[who]
-  body = json.object().put("course", model.course(course)).put("credits", model.credits(credits))
-  reply = applicant.client.post("/courses", body.put("title", "Art").finish())
-  id = added(reply, if applicant.lines.any(line => line.course == course) { 409 } else { 201 })
-    else return
-  applicant.lines.push(Entry { id, course, credits })
+  reply = applicant.client.post("/courses", json.encode(entry.line()).replace(`"id":0,`, ""))
+  id = added(
+    reply,
+    if applicant.lines.any(line => line.course == entry.course) { 409 } else { 201 },
+  ) else return
+  applicant.lines.push(Entry { ..entry, id })
+}
+
+fn Mirror.put_details(edit self, who: Int) {
+  edit applicant = @applicants[who]
+  if applicant.lines.is_empty() { return }
+  edit entry = applicant.lines[@rng.below(applicant.lines.size)]
+  entry = entry.with_random_details(edit @rng)
+  body = json.object().put("grade", entry.grade).put("year", entry.year).put("system", entry.system)
+  expect applicant.client.put("/courses/{entry.id}/details", body.finish()).status() == 204
 }
 
 fn Mirror.remove_line(edit self, who: Int) {
