@@ -47,12 +47,13 @@ def course(college, code):
     return {"college": college, "code": code}
 
 
-def enter(token, where, status=None):
-    return call(token, "POST", "/courses", {"course": where, "title": "é" * 200, "credits": 3}, status)
+def enter(token, where, status=None, **details):
+    body = {"course": where, "title": "é" * 200, "credits": 3, **details}
+    return call(token, "POST", "/courses", body, status)
 
 
-def accept(office, first, to, second=None):
-    call(office, "POST", "/equivalents", {"first": first, "second": second, "to": to})
+def accept(office, first, to, second=None, **years):
+    call(office, "POST", "/equivalents", {"first": first, "second": second, "to": to, **years})
 
 
 def most_classes(office):
@@ -125,6 +126,35 @@ def most_partners(office):
     assert all(line["needs_one_of"] == useful for line in estimate["courses"])
 
 
+def most_details(office):
+    """Of the most classes allowed, a quarter each qualify, fail, are too old and lack a partner."""
+    _, token = join("applicant")
+    for n in range(MAX_COURSES):
+        start, middle = course("Ivy", f"C{n}"), course("Ivy", f"M{n}")
+        partner = course("Ivy", f"P{n}") if n % 4 == 3 else None
+        call(office, "PUT", f"/catalog/V{n}", {"title": "Art", "credits": 4, "min_grade": "C"})
+        accept(office, start, {"course": middle}, from_year=1900)
+        accept(office, middle, {"catalog": f"V{n}"}, partner, from_year=2000, to_year=2100)
+        details = {"grade": "F" if n % 4 == 1 else "P", "year": 1999 if n % 4 == 2 else 2000}
+        enter(token, start, system="quarter", **details)
+    estimate = timed("most details", token, "GET", "/estimate")
+    assert estimate["credits"] == 2 * MAX_COURSES // 4
+    outcomes = ["awarded", "not_passed", "not_qualified", "needs_partner"]
+    assert [line["outcome"] for line in estimate["courses"]] == outcomes * (MAX_COURSES // 4)
+
+
+def explosive_old_pairs(office):
+    """Pairs that explode, but not for classes this old, don't hold up another class's award."""
+    _, token = join("applicant")
+    for n in range(MAX_COURSES - 1):
+        half = course("Elm", "LR"[n % 2])
+        accept(office, course("Jay", f"C{n}"), {"course": half}, from_year=2020)
+        enter(token, course("Jay", f"C{n}"), year=2019)
+    enter(token, course("Ash", "C1"))
+    estimate = timed("explosive old pairs", token, "GET", "/estimate")
+    assert estimate["credits"] == 3 and estimate["referrals"] == []
+
+
 def main():
     server = subprocess.Popen([os.environ["PROGRAM"]], env={**os.environ, "ADMIN_TOKEN": ADMIN})
     try:
@@ -134,6 +164,8 @@ def main():
         most_transfers()
         explosive_pairs(office)
         most_partners(office)
+        most_details(office)
+        explosive_old_pairs(office)
     finally:
         server.terminate()
         server.wait()
