@@ -20,7 +20,8 @@ pub fn is_worth_something(credits: Credits, system: System?) -> Bool {
   system != System.quarter or credits >= 0.02
 }
 
-pub type Year = Int where 1900 <= it <= 2100
+// It's a u16 because an estimate may copy and hash two for each of 100,000 equivalents.
+pub type Year = u16 where 1900 <= it <= 2100
 
 // Both ends are inclusive. A missing year fails if there's either.
 pub fn is_within(year: Year?, from_year: Year?, to_year: Year?) -> Bool {
