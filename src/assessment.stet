@@ -126,6 +126,8 @@ pub fn assess(classes: [Class], rules: Rules, budget: Budget = Budget {}) -> Ass
   allowed = offers.filter(offer => is_allowed(offer, rules))
   barred = offers.filter(offer => not is_allowed(offer, rules))
 
+  prove every offer in allowed { qualifies(offer.trail.derivation, rules.catalog) }
+
   // A conflict can only be ruled out if every short trail was found.
   has_all_short = not (found.stopped_at is some(length) and length < max_short_length)
   (granted, referrals) = settle(allowed, rules.approvals, has_all_short)
@@ -134,12 +136,20 @@ pub fn assess(classes: [Class], rules: Rules, budget: Budget = Budget {}) -> Ass
     if is_permitted(way, classes, rules) and found.covers_length(way.length()) {
       is_offered(way, allowed)
     }
+  } by {
+    offers_permitted(way, classes, rules, found.trails, allowed)
   }
 
   Assessment { awards: granted.awards, referrals, allowed, barred, found }
 }
 
 fn is_allowed(offer: Offer, rules: Rules) -> Bool {
+  claim if is_in_full(offer, rules.catalog) {
+    result
+      == (qualifies(offer.trail.derivation, rules.catalog)
+        and avoids_refusals(offer.trail, offer.catalog, rules.refusals))
+  }
+
   offer.qualifies() and not offer.trail.is_refused(offer.catalog, rules.refusals)
 }
 

@@ -86,6 +86,10 @@ pub spec fn applies_to_all(step: Equivalent, classes: [Class]) -> Bool {
 
 // These classes and equivalents permit it, whether or not a search ever finds it.
 pub spec fn Derivation.is_possible(self, classes: [Class], table: [Frozen<Equivalent>]) -> Bool {
+  claim if result {
+    every class in @classes() { classes.has(class) }
+  }
+
   match self {
     :taught(class) => classes.has(class)
     :followed(from, step) =>

@@ -32,6 +32,7 @@ pub data Valuation is Json {
 
 fn Valuation.of(offer: Offer) -> Valuation {
   claim result.catalog == offer.catalog and result.credits == offer.credits
+  claim result.min_grade == offer.min_grade
   claim result.classes == offer.trail.classes and result.steps == offer.trail.steps
 
   Valuation {
@@ -67,6 +68,11 @@ pub fn Estimate.of(facts: Facts) -> Estimate {
   claim result.awards == assessment.assess(taught, facts.rules).awards.map(Valuation.of)
   claim result.referrals == assessment.assess(taught, facts.rules).referrals
     .map(each => explained(each.offer, each.reason))
+
+  // Whatever its copies say, a class that was failed or dropped earns nothing.
+  claim every award in result.awards {
+    every class in award.classes { class.grade is not some(:f | :w) }
+  }
 
   claim result.credits == result.awards.sum(award => award.credits)
   claim 3 * result.credits.units <= tracing.thirds_earned(facts.lines, facts.transfers)

@@ -1,6 +1,6 @@
 // Follows equivalents forward from an applicant's original classes, shortest trails first.
 import ./courses { Class, Code, Course, Listing }
-import ./derivations { Derivation, can_follow, can_join }
+import ./derivations { Derivation, applies_to_all, can_follow, can_join }
 import ./trails { Approval, Equivalent, Refusal, Trail, is_drawn_from }
 
 part proofs/search
@@ -43,9 +43,7 @@ type Search {
   barred: Map<(trails.Target, List<Int>), List<Set<Code>>> = Map(),
 }
   claim every trail in @trails { is_drawn_from(trail, @classes, @table) }
-  claim if @heeds_years {
-    every trail in @trails { trail.derivation.is_timely() }
-  }
+  claim if @heeds_years { are_timely(@trails) }
   claim lists_refusals(@refused_to, @refusals)
   claim is_shortest_first(@trails)
   claim describes_kept(@barred, @trails, @refusals)
@@ -63,7 +61,13 @@ pub fn find_trails(
   budget: Budget = Budget {},
   heeds_years: Bool = true,
 ) -> Found {
+  require every j in 0..classes.size {
+    every i in 0..j { classes[i].id != classes[j].id }
+  }
+
   claim every trail in result.trails { is_drawn_from(trail, classes, rules.equivalents) }
+
+  claim if heeds_years { are_timely(result.trails) }
 
   // No timely way is missed, unless it's longer than a search that ran out says that it got.
   claim every way: Derivation {
@@ -95,6 +99,7 @@ pub fn find_trails(
 // those that have lost a class or an equivalent, or are out of their years.
 fn approved_trails(classes: [Class], rules: Rules) -> List<Trail> {
   claim every trail in result { is_drawn_from(trail, classes, rules.equivalents) }
+  claim are_timely(result)
 
   named = Set.of(rules.approvals.flat_map(approval => approval.step_ids))
   by_id = Map.of(rules.equivalents.filter(step => named.has(step.id)), step => (step.id, step))
@@ -111,6 +116,7 @@ fn approved_trails(classes: [Class], rules: Rules) -> List<Trail> {
 
 // Gives each trail its turn. If the budget runs out, returns the length that it had got to.
 fn Search.run(edit self) -> Int? {
+  proved require @classes.all_distinct(class => class.id)
   proved require has_starts(@trails, @classes, @refusals) and @arrived.is_empty()
   proved require every trail in @trails { trail.length == 0 }
   claim every way: Derivation {
@@ -208,7 +214,7 @@ fn Search.keep_if_new(edit self, take trail: Trail) {
   proved require is_drawn_from(trail, @classes, @table)
   proved require every kept in @trails { kept.length <= trail.length }
   claim @trails == old @trails or @trails == old @trails + [old trail]
-  claim has_match(@trails, (old trail).derivation, @refusals)
+  claim is_covered(@trails, (old trail).derivation, @refusals)
 
   if @heeds_years and not trail.is_timely() { return }
   barred = barred_from(trail, @refused_to)

@@ -100,6 +100,10 @@ pub spec fn is_drawn_from(trail: Trail, classes: [Class], table: [Frozen<Equival
     and (every step in trail.steps { table.has(step) })
 }
 
+spec fn are_usable(trails: [Trail], classes: [Class], table: [Frozen<Equivalent>]) -> Bool {
+  every trail in trails { is_drawn_from(trail, classes, table) and trail.is_timely() }
+}
+
 pub fn Trail.start(class: Class) -> Trail {
   Trail {
     classes: [class],
@@ -166,19 +170,28 @@ pub fn Trail.is_timely(self) -> Bool { @misses.is_empty() }
 // If a class and a branch supply the same course, they may be able to change places, and the years
 // may only allow one way. So this tries both.
 pub fn Trail.retrace(classes: [Class], steps: [Frozen<Equivalent>]) -> Trail? {
-  claim if result is some(trail) { is_drawn_from(trail, classes, steps) }
+  claim if result is some(trail) { is_drawn_from(trail, classes, steps) and trail.is_timely() }
 
   starts = classes.map(Trail.start)
+  prove are_usable(starts, classes, steps)
 
   // A step comes straight after its branches. `ending[at]` has those that end just before step
   // `at`.
   var ending: List<List<Trail>> = [[]]
   for at, step in steps {
+    invariant every branches in ending { are_usable(branches, classes, steps) }
+
     var made = List<Trail>()
     for last in suppliers(ending[at], starts, step.second else step.first) {
+      invariant are_usable(made, classes, steps)
+
+      prove is_drawn_from(last, classes, steps)
       keep_branch(edit made, last.follow(step))
       if step.second is none { continue }
       for first in suppliers(ending[at - last.steps.size], starts, step.first) {
+        invariant are_usable(made, classes, steps)
+
+        prove is_drawn_from(first, classes, steps)
         keep_branch(edit made, first.join(last, step))
       }
     }
@@ -192,6 +205,8 @@ pub fn Trail.retrace(classes: [Class], steps: [Frozen<Equivalent>]) -> Trail? {
 }
 
 fn suppliers(branches: [Trail], starts: [Trail], course: Course) -> List<Trail> {
+  claim every trail in result { branches.has(trail) or starts.has(trail) }
+
   branches.filter(trail => trail.ends_at(course)) + starts.filter(trail => trail.ends_at(course))
 }
 

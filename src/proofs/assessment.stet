@@ -114,6 +114,35 @@ spec fn stands_for(offer: Offer, way: Derivation) -> Bool {
   spends_alike(offer, way) and offer.trail.length <= way.length()
 }
 
+proof fn offers_permitted(
+  way: Derivation,
+  classes: [Class],
+  rules: Rules,
+  found: [Trail],
+  allowed: [Offer],
+) {
+  require is_permitted(way, classes, rules), search.has_match(found, way, rules.refusals)
+  require classes.all_distinct(class => class.id)
+  require every trail in found {
+    is_drawn_from(trail, classes, rules.equivalents) and trail.derivation.is_timely()
+  }
+
+  require every trail in found {
+    if trail.end is :catalog(code)
+        and avoids_refusals(trail, code, rules.refusals)
+        and qualifies(trail.derivation, rules.catalog) {
+      any offer in allowed { offer.trail == trail }
+    }
+  }
+
+  claim is_offered(way, allowed)
+
+  trail = found.first_where(each => each.derivation.is_as_good_as(way, rules.refusals)) else return
+  search.has_same_classes(trail, way, classes, rules.equivalents)
+  prove qualifies(trail.derivation, rules.catalog)
+  prove trail.end is :catalog(code) and avoids_refusals(trail, code, rules.refusals)
+}
+
 proof fn leaves_to_faculty(
   way: Derivation,
   offers: [Offer],

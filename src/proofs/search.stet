@@ -61,11 +61,20 @@ spec fn is_shortest_first(kept: [Trail]) -> Bool {
   }
 }
 
+spec fn are_timely(kept: [Trail]) -> Bool {
+  every trail in kept { trail.derivation.is_timely() }
+}
+
 spec fn has_starts(kept: [Trail], classes: [Class], refusals: Set<Refusal>) -> Bool {
   every class in classes { has_match(kept, :taught(class), refusals) }
 }
 
-// If `step` pairs these two, in either order, the result has a match.
+// A way that's out of its years needs no match.
+spec fn is_covered(kept: [Trail], way: Derivation, refusals: Set<Refusal>) -> Bool {
+  if way.is_timely() { has_match(kept, way, refusals) }
+}
+
+// If `step` pairs these two, in either order, the result is covered.
 spec fn is_joined(
   kept: [Trail],
   a: Derivation,
@@ -73,8 +82,8 @@ spec fn is_joined(
   step: Frozen<Equivalent>,
   refusals: Set<Refusal>,
 ) -> Bool {
-  (if can_join(a, b, step) { has_match(kept, :joined(a, b, step), refusals) })
-    and (if can_join(b, a, step) { has_match(kept, :joined(b, a, step), refusals) })
+  (if can_join(a, b, step) { is_covered(kept, :joined(a, b, step), refusals) })
+    and (if can_join(b, a, step) { is_covered(kept, :joined(b, a, step), refusals) })
 }
 
 // `step` has been applied to the trail at `turn`, alone and with each trail before it.
@@ -86,7 +95,7 @@ spec fn is_extended(
 ) -> Bool {
   0 <= turn < kept.size
     and (if can_follow(kept[turn].derivation, step) {
-      has_match(kept, :followed(kept[turn].derivation, step), refusals)
+      is_covered(kept, :followed(kept[turn].derivation, step), refusals)
     })
     and every at in 0..turn {
       is_joined(kept, kept[turn].derivation, kept[at].derivation, step, refusals)
@@ -131,6 +140,21 @@ proof fn growing_loses_nothing(
 
 // ## One trail can stand for another
 
+// Trails are matched by their classes' ids, so they have the same grades and years too.
+pub proof fn has_same_classes(
+  trail: Trail,
+  way: Derivation,
+  classes: [Class],
+  table: [Frozen<Equivalent>],
+) {
+  require classes.all_distinct(class => class.id)
+  require is_drawn_from(trail, classes, table), way.is_possible(classes, table)
+  require every id: Int { trail.derivation.spends(id) == way.spends(id) }
+  claim every class in trail.classes { way.classes().has(class) }
+
+  prove every class in trail.classes { way.spends(class.id) }
+}
+
 proof fn is_a_match(
   ids: [Int],
   codes: Set<Code>,
@@ -159,8 +183,8 @@ proof fn joins_either_way(
   refusals: Set<Refusal>,
 ) {
   claim a.overlaps(b) == b.overlaps(a)
-  claim if has_match(kept, :joined(a, b, step), refusals) {
-    has_match(kept, :joined(b, a, step), refusals)
+  claim if is_covered(kept, :joined(a, b, step), refusals) {
+    is_covered(kept, :joined(b, a, step), refusals)
   }
 
   prove Derivation.joined(a, b, step).is_as_good_as(:joined(b, a, step), refusals)
@@ -177,8 +201,12 @@ proof fn misses_nothing(
 ) {
   require 0 <= turns <= kept.size, is_shortest_first(kept)
   require has_starts(kept, classes, refusals), have_had_turns(kept, turns, table, refusals)
+  require classes.all_distinct(class => class.id)
+  require every trail in kept { is_drawn_from(trail, classes, table) }
   claim every way: Derivation {
-    if way.is_possible(classes, table)
+    if are_timely(kept)
+        and way.is_possible(classes, table)
+        and way.is_timely()
         and (turns == kept.size or way.length() <= kept[turns].length) {
       has_match(kept, way, refusals)
     }
@@ -197,6 +225,8 @@ proof fn finds(
 ) {
   require 0 <= turns <= kept.size, is_shortest_first(kept)
   require has_starts(kept, classes, refusals), have_had_turns(kept, turns, table, refusals)
+  require classes.all_distinct(class => class.id), are_timely(kept), way.is_timely()
+  require every trail in kept { is_drawn_from(trail, classes, table) }
   require way.is_possible(classes, table), turns == kept.size or way.length() <= kept[turns].length
   claim has_match(kept, way, refusals)
 
@@ -206,6 +236,7 @@ proof fn finds(
       finds(from, kept, turns, classes, table, refusals)
       i = position_of_match(kept, from, refusals)
       prove i < turns and is_extended(kept, i, step, refusals)
+      has_same_classes(kept[i], from, classes, table)
       follows_as_well(kept[i].derivation, from, step, refusals)
       passes_on_match(kept, :followed(kept[i].derivation, step), way, refusals)
     }
@@ -213,7 +244,11 @@ proof fn finds(
       finds(left, kept, turns, classes, table, refusals)
       finds(right, kept, turns, classes, table, refusals)
       (i, j) = (position_of_match(kept, left, refusals), position_of_match(kept, right, refusals))
+      has_same_classes(kept[i], left, classes, table)
+      has_same_classes(kept[j], right, classes, table)
       joins_as_well(kept[i].derivation, kept[j].derivation, left, right, step, refusals)
+      prove applies_to_all(step, kept[i].classes) and applies_to_all(step, kept[j].classes)
+      prove Derivation.joined(kept[i].derivation, kept[j].derivation, step).is_timely()
       prove i != j
       prove max(i, j) < turns and is_extended(kept, max(i, j), step, refusals)
       passes_on_match(kept, :joined(kept[i].derivation, kept[j].derivation, step), way, refusals)
