@@ -2,6 +2,7 @@
 
 ## Open questions about the spec
 - **Should `min_grade` be shown in a trail?** A trail only names its catalog course, but the ticket says "trails included". So each award, referral and declined trail has `min_grade` beside `catalog`. Refusals and approvals don't.
+- **Should faculty see a changed grade, year or system again?** An approval names only classes and steps. So an applicant who changes `quarter` to `semester` afterward gets the larger award, and one who raises a grade revives a lapsed approval, with no new referral.
 
 ## What must always hold
 1. An original class is spent at most once, however many transcripts it's on.
@@ -14,7 +15,7 @@
 8. Faculty are shown each trail that waits for them, and can approve it, unless there are over 1,000 or the search gave up.
 9. A smaller award that needed no approval never, by itself, hides a larger trail to the same course from faculty.
 10. No class earns credit that its own grade or year rules out, by any copy, chain, pair or approval.
-11. A trail that doesn't qualify is never awarded or referred, causes no conflict, and hides no other trail.
+11. A trail that doesn't qualify is never awarded or referred, causes no conflict, and hides no other trail unless the search gave up.
 
 ## Other rules
 - A trail is long if it has more than three equivalents in a row. The applicant's own transfers don't count toward that.
@@ -43,7 +44,7 @@
 - An approval has no effect while one of its classes is gone or is a copy. It can displace an award that needed none. If two want the same class or course, the later wins.
 - Between equally good trails, the classes that were entered first are spent.
 - A search stops after 500,000 tries or 200,000 steps. Each class with no award or referral is then `unfinished`, but approvals still count. If the search hadn't found every short trail, nothing is awarded without approval.
-- A trail's search ends at a step whose years rule it out, but a trail that's refused or under a minimum counts toward those limits. A second search, with the same limits, finds what years rule out. If only that one stops, awards and referrals stand, and a class that it can't explain is `unfinished`.
+- A search drops a trail at the step whose years rule it out, but one that's refused or under a minimum counts toward those limits. A second search, with the same limits, finds what years rule out. If only that one stops, awards and referrals stand, and a class that it can't explain is `unfinished`.
 - A class that passes through one equivalent twice has one `unmet` entry for it.
 - `needs_one_of` supposes that the applicant could take any course that they hold only as a copy, and could take no course twice. A course that a trail needs twice has to come from an equivalent the second time.
 - `needs_one_of` only names a half if the class's own grade and year would qualify all the way to the catalog. It supposes that the other courses would qualify, even those that are already entered, and that one that wasn't passed can be taken again.

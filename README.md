@@ -2,7 +2,7 @@
 
 An HTTP service on Postgres that follows an applicant's credits through every college that accepted them, so that each course is valued once, from where it was really taught.
 
-Applicants enter their courses and earlier transfers. Admissions keep the catalog and the table of equivalents. Faculty refuse courses, and rule on the trails that are referred to them.
+Applicants enter their courses, with any grades and years, and their earlier transfers. Admissions keep the catalog and the table of equivalents. Faculty refuse courses, and rule on the trails that are referred to them.
 
 Entries are self-reported, and nothing checks them against a transcript. **A copy whose transfer isn't entered counts as an original,** so a class that's entered under two names, with no transfer between them, can earn credit twice.
 
@@ -68,7 +68,7 @@ Staff are everyone but applicants. A list has `items`, and a `next` to pass as `
 7. A longer trail is referred as `long`, unless one of its classes is spent on another course, or its own course is awarded for as much or by an approval. A smaller award stands until the trail is approved, which replaces it.
 8. Trails from the same classes to the same course are one referral. After the first 1,000, a referral is only listed if it's the first to take one of its classes to its course.
 
-The reply has the total `credits`, and lists of `awards`, `referrals` and `declined` trails, each with its `classes` and its `steps`. Its `courses` has all that the applicant entered, each with the lines that it was `transferred_from`, its `originals` and the first `outcome` here that applies:
+The reply has the total `credits`, and lists of `awards`, `referrals` and `declined` trails, each with its `classes`, its `steps` and any `min_grade`. A class shows its credits as they were entered. Its `courses` has all that the applicant entered, each with the lines that it was `transferred_from`, its `originals` and the first `outcome` here that applies:
 
 | Outcome | Meaning |
 |-|-|
@@ -85,16 +85,17 @@ The reply has the total `credits`, and lists of `awards`, `referrals` and `decli
 
 ## What's proved, and what's tested
 
-**These are proved** of every estimate, for whatever courses, transfers and rules it's given:
+**These are proved** of every estimate, for whatever courses, transfers and rules it's given. That the classes have different ids is checked on every call.
 - Only original classes are spent, each at most once, and no catalog course is awarded twice.
-- An award is worth what its classes earned, up to what the catalog lists. The total is no more than the original classes earned.
+- An award is worth what its classes earned, rounded down to a hundredth, up to what the catalog lists. The total is no more than the passed originals earned. Both count a quarter credit as two thirds.
+- No award or referral has a class with F or W, one that's under its catalog course's minimum, or one that leads into a step whose years don't include its own, even with an approval. The order of the grades is only tested.
 - A trail's classes and steps form one tree, in which all of them lead to its catalog course. Each step is an equivalent from the table, and the two halves of a pair come from different classes.
 - No award or referral starts at or passes through a course that faculty have refused for it, even with an approval.
 - A trail's length is the most steps between one of its classes and its end. One that's over three isn't awarded without an approval of just those classes and those steps.
-- It takes such an approval to spend a class on one course if it has a short, unrefused trail to another, unless an approved award has taken that trail's course or one of its classes. That goes for every trail that the table permits, even if the search gave up before finding it.
-- An approval takes effect if its trail was found and isn't refused, unless another approved award has taken that course or one of those classes. Finding that trail again from its ids is only tested.
-- No credit is lost in silence. For every unrefused trail that the table permits, its course is awarded for as much or by an approval, or one of its classes is spent on another course, or just those classes are referred for that course. In a list of 1,000 referrals or more, each of them is at least in some referral for it. If the search gave up, that only covers trails up to the length that it had reached.
-- A `long` referral is over three, and a `conflicting` one shares a class with a short, unrefused trail to another course. One is only `unfinished` if the search gave up among the short trails.
+- It takes such an approval to spend a class on one course if it has a short, unrefused, qualifying trail to another, unless an approved award has taken that trail's course or one of its classes. That goes for every trail that the table permits, even if the search gave up before finding it.
+- An approval takes effect if its trail was found, qualifies and isn't refused, unless another approved award has taken that course or one of those classes. Finding that trail again from its ids is only tested.
+- No credit is lost in silence. For every unrefused, qualifying trail that the table permits, its course is awarded for as much or by an approval, or one of its classes is spent on another course, or just those classes are referred for that course. In a list of 1,000 referrals or more, each of them is at least in some referral for it. If the search gave up, that only covers trails up to the length that it had reached.
+- A `long` referral is over three, and a `conflicting` one shares a class with a short, unrefused, qualifying trail to another course. One is only `unfinished` if the search gave up among the short trails.
 
 The proofs start from the rows that were loaded, and end at the estimate before it's written as JSON. They cover calls that return, so they don't rule out a panic or a request that runs out of time.
 
@@ -102,11 +103,12 @@ The proofs start from the rows that were loaded, and end at the estimate before 
 - No course is transferred from itself, by any chain.
 - A transfer joins two courses of one applicant, and its source can't be removed.
 - Each catalog course that an equivalent, a refusal or an approval names is in the catalog.
+- Each grade, year and system is a valid one, an equivalent's years are in order, and a quarter course has at least 0.02 credits.
 - Account 1 has no token but ADMIN_TOKEN.
 
 **These are only tested:**
-- Which of several trails or approvals wins, that a trail which an approval rules out causes no referral, that a lapsed approval changes nothing, and each course's outcome, originals, declined trails and `needs_one_of`. They're compared with a slow model on thousands of small cases.
-- Saving and loading the right rows, the JSON of an estimate, the list of referrals, and that only a referral can be approved, with the steps that it shows. The server is compared with the same model after each kind of change.
+- Which of several trails or approvals wins, that a trail which an approval rules out causes no referral, that a lapsed approval changes nothing, and each course's outcome, originals, declined trails, `unmet` and `needs_one_of`. They're compared with a slow model on thousands of small cases.
+- Saving and loading the right rows, the JSON of an estimate, the list of referrals, and that only a referral can be approved, with the steps that it shows and any that the request names. The server is compared with the same model after each kind of change.
 - That the search doesn't give up on ordinary records, and that classes are marked `unfinished` when it does. The check that a trail wouldn't need one course twice can give up too, and then `needs_one_of` may name a course that wouldn't help. test/largest.py runs the built server on the largest records that it allows.
 - Who may call each route, and that no applicant can change another's records or get a reply that depends on what's in them. Gaps in ids do show how many rows others have added.
 - The spelling of names, the limits on courses and transfers, and requests that race or are repeated.

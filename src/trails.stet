@@ -163,6 +163,7 @@ fn misses_at(step: Equivalent, classes: [Class]) -> List<Frozen<Miss>> {
   [Frozen.of(Miss { step_id: step.id, class_ids: missed.map(class => class.id) })]
 }
 
+// Each step's years include those of the classes that lead into it.
 pub fn Trail.is_timely(self) -> Bool { @misses.is_empty() }
 
 // Rebuilds a timely trail from its classes and its steps. Returns none if there isn't one.
@@ -175,8 +176,7 @@ pub fn Trail.retrace(classes: [Class], steps: [Frozen<Equivalent>]) -> Trail? {
   starts = classes.map(Trail.start)
   prove are_usable(starts, classes, steps)
 
-  // A step comes straight after its branches. `ending[at]` has those that end just before step
-  // `at`.
+  // A step comes straight after its branches. `ending[at]` has those that step `at` can follow.
   var ending: List<List<Trail>> = [[]]
   for at, step in steps {
     invariant every branches in ending { are_usable(branches, classes, steps) }
