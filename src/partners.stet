@@ -113,7 +113,9 @@ fn Network.goals(self, rules: Rules) -> List<Goal> {
     :catalog(code) = @targets.key_at(end) else continue
     refused =
       (refusals.get(code) else []).filter_map(each => @targets.position(:course(each.course)))
-    ends.get_or_insert((refused.sorted(), rules.catalog[code].min_grade), []).push(end)
+    listed =
+      rules.catalog.get(code) else panic("an equivalent only names a course that's in the catalog")
+    ends.get_or_insert((refused.sorted(), listed.min_grade), []).push(end)
   }
 
   ends.map((key, alike) => Goal { ends: alike, refused: Set.of(key.0), min_grade: key.1 })
