@@ -1,30 +1,35 @@
 # Notes
 
 ## Open questions about the spec
-- **Should `min_grade` be shown in a trail?** A trail only names its catalog course, but the ticket says "trails included". So each award, referral and declined trail has `min_grade` beside `catalog`. Refusals and approvals don't.
-- **Should faculty see a changed grade, year or system again?** An approval names only classes and steps. So an applicant who changes `quarter` to `semester` afterward gets the larger award, and one who raises a grade revives a lapsed approval, with no new referral.
+- **What should a declined pair give if one of its classes is counted elsewhere?** The ticket gives an `already_awarded` trail all that its classes are worth, but that would break rules 1 and 2. With K>U1 and K+L>U1, K (5) and L (3) would total 13 credits of the 8 earned. So the pair gives only L's 3.
+- **Should a long trail that's `already_awarded` give elective credit?** The ticket says that each such trail does, but that would break rule 5. So it shows 0 unless faculty approved it. It isn't referred, so they can't approve it now, and its classes get nothing from a short trail that isn't shown either.
 
 ## What must always hold
-1. An original class is spent at most once, however many transcripts it's on.
-2. The credits awarded never exceed those originally earned, counting a quarter credit as two thirds.
+1. An original class is spent at most once, however many transcripts or trails it's on, and elective credit spends it too.
+2. The credits awarded, with the elective ones, never exceed those originally earned, counting a quarter credit as two thirds.
 3. An equivalent that needs two courses is only used with both, and one class never stands for both.
 4. What faculty have refused isn't granted by any chain of equivalents.
-5. A long or conflicting trail earns nothing unless faculty approved that very trail.
+5. A long or conflicting trail earns nothing, not even elective credit, unless faculty approved that very trail.
 6. No applicant sees or changes another's records.
 7. A course is never transferred from itself, by any chain.
 8. Faculty are shown each trail that waits for them, and can approve it, unless there are over 1,000 or the search gave up.
 9. A smaller award that needed no approval never, by itself, hides a larger trail to the same course from faculty.
 10. No class earns credit that its own grade or year rules out, by any copy, chain, pair or approval.
 11. A trail that doesn't qualify is never awarded or referred, causes no conflict, and hides no other trail unless the search gave up.
+12. `total_credits` is `credits` plus `elective_credits`, and each elective credit is shown on the trail that it comes from.
+13. Elective credit plays no part in choosing between trails.
 
 ## Other rules
 - A trail is long if it has more than three equivalents in a row. The applicant's own transfers don't count toward that.
 - A conflict is an original class whose short trails lead to different catalog courses, even if one of them is direct. A long trail doesn't hold up a short one.
 - A refusal also stops a pair that includes its course, and a direct equivalent. It doesn't stop a trail that avoids that course, even if the applicant has it as a copy.
 - An earlier college's acceptance isn't an equivalent. A transfer only leads back to the original, so a class earns nothing if only its copy has an equivalent.
-- A class gets its course with the credits that it earned, up to what the catalog lists. The rest is lost.
+- A class gets its course with the credits that it earned, up to what the catalog lists. The rest is elective credit.
+- A class that's waiting in a referral isn't spent, so it counts in an `already_awarded` pair until it's awarded.
+- A class that's `unfinished` gives no elective credit, but an award still does if the search gave up.
+- Each award, referral and declined trail has `min_grade` beside `catalog`. Refusals and approvals don't.
 - Faculty's only no is a refusal, which applies to every applicant. They can't turn down just one, or close an `unfinished` class.
-- Entries are self-reported, and nobody checks them. An applicant may change a grade, a year or a system at any time, even after an approval.
+- Entries are self-reported, and nobody checks them. An applicant may change a grade, a year or a system at any time. An approval rules on the match between courses, so that needs no new referral.
 - A grade or a system has to be spelled exactly, so `b+` gets 400. A null is the same as leaving the field out. `system` is only shown if it was entered.
 - A+ is above A. A class with no grade has passed.
 - An equivalent's years can't be edited, and the same equivalent can't be entered again with other years.
