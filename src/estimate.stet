@@ -15,6 +15,8 @@ pub data Facts { lines: List<Line>, transfers: List<Transfer>, rules: Rules }
 
 pub data Estimate is Json {
   credits: Amount,
+  elective_credits: Amount,
+  total_credits: Amount,
   awards: List<Valuation>,
   referrals: List<Explained<Reason>>,
   declined: List<Explained<Outcome>>,
@@ -26,6 +28,7 @@ pub data Valuation is Json {
   catalog: Code,
   min_grade: Minimum?,
   credits: Amount,
+  elective_credits: Amount? = none,
   classes: List<Class>,
   steps: List<Frozen<Equivalent>>,
 }
@@ -42,6 +45,10 @@ fn Valuation.of(offer: Offer) -> Valuation {
     classes: offer.trail.classes,
     steps: offer.trail.steps,
   }
+}
+
+fn Valuation.of_award(offer: Offer) -> Valuation {
+  Valuation { ..Valuation.of(offer), elective_credits: offer.leftover() }
 }
 
 pub data Explained<R> { reason: R, valuation: format.Flat<Valuation>, unmet: List<Unmet>? = none }
@@ -65,7 +72,7 @@ pub fn Estimate.of(facts: Facts) -> Estimate {
   // The reply has just the awards and referrals that the passed originals get, so the claims of
   // `assess` cover it.
   spec taught = tracing.passed_originals(facts.lines, facts.transfers)
-  claim result.awards == assessment.assess(taught, facts.rules).awards.map(Valuation.of)
+  claim result.awards == assessment.assess(taught, facts.rules).awards.map(Valuation.of_award)
   claim result.referrals == assessment.assess(taught, facts.rules).referrals
     .map(each => explained(each.offer, each.reason))
 
@@ -88,9 +95,13 @@ pub fn Estimate.of(facts: Facts) -> Estimate {
     needs_one_of: fates.partners.get(line.id),
   })
 
+  credits = assessed.awards.sum(award => award.credits)
+  elective_credits = assessed.awards.sum(Offer.leftover)
   Estimate {
-    credits: assessed.awards.sum(award => award.credits),
-    awards: assessed.awards.map(Valuation.of),
+    credits,
+    elective_credits,
+    total_credits: credits + elective_credits,
+    awards: assessed.awards.map(Valuation.of_award),
     referrals: assessed.referrals.map(each => explained(each.offer, each.reason)),
     declined: fates.declined.map(each => Explained {
       ..explained(each.offer, each.outcome),

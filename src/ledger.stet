@@ -29,6 +29,9 @@ pub fn Offer.of(trail: Trail, catalog: Map<Code, Listing>) -> Offer? {
   Offer { catalog: code, min_grade: listed.min_grade, credits, trail }
 }
 
+// What its classes are worth beyond the credits that the catalog lists.
+pub fn Offer.leftover(self) -> Amount { courses.worth(@trail.classes) - @credits }
+
 pub fn Offer.qualifies(self) -> Bool {
   @trail.is_timely() and @trail.classes.all(class => grades.meets(class.grade, @min_grade))
 }

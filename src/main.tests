@@ -1009,6 +1009,59 @@ test "an approval holds if its steps can be read in two ways, and just one is wi
   })
 }
 
+// ## Elective credit
+
+// The estimate's three figures, which faculty have to be shown too.
+fn Case.figures(self) -> Text {
+  reply = @ann.get("/estimate")
+  expect @prof.get("/applicants/{@ann_id}/estimate").body == reply.body
+  ["credits", "elective_credits", "total_credits"].map(field => reply.json_at(field)).join(" ")
+}
+
+// Each trail's credits and any elective ones, with the awards first.
+fn Case.electives(self) -> Text {
+  shown = @estimate()
+  trails = shown.awards.map(award => with_elective("awarded", award))
+    + shown.referrals.map(each => with_elective(each.reason.name, each.valuation.value))
+    + shown.declined.map(each => with_elective(each.reason.name, each.valuation.value))
+  trails.join("; ")
+}
+
+fn with_elective(fate: Str, trail: Valuation) -> Text {
+  elective = trail.elective_credits.map(credits => "+{credits}") else ""
+  names = trail.classes.map(class => "{class.course.code}").join("")
+  "{names} {fate} {trail.catalog}={trail.credits}{elective}"
+}
+
+test "what an award's classes are worth beyond the catalog's credits is elective" {
+  with_case("K>U1 L>U2", [], case => {
+    expect case.figures() == "0.00 0.00 0.00"
+    expect enter(case.ann, "K", 5).status() == 201 and enter(case.ann, "L", 3).status() == 201
+    expect case.electives() == "K awarded U1=4.00+1.00; L awarded U2=3.00+0.00"
+    expect case.ann.get("/estimate").json_at("awards.0.elective_credits") == "1.00"
+    expect case.figures() == "7.00 1.00 8.00"
+
+    expect case.office.put("/catalog/U1", `{"title":"Art","credits":5}`).status() == 204
+    expect case.figures() == "8.00 0.00 8.00"
+  })
+}
+
+test "a pair's quarter credits are added up before its elective credit is rounded down" {
+  with_case("K+L>U1", [("K", 5), ("L", 2)], case => {
+    for id in [1, 2] { case.put_details(id, `{"system":"quarter"}`) }
+    expect case.electives() == "KL awarded U1=4.00+0.66" and case.figures() == "4.00 0.66 4.66"
+  })
+}
+
+test "a referral gives no elective credit until it's approved" {
+  with_case("K>L L>M M>N N>U1", [("K", 5)], case => {
+    expect case.electives() == "K long U1=4.00" and case.figures() == "0.00 0.00 0.00"
+    expect not case.ann.get("/estimate").json_at("referrals.0").contains("elective_credits")
+    expect approve(case.prof, case.ann_id, "U1", [1]).status() == 201
+    expect case.figures() == "4.00 1.00 5.00"
+  })
+}
+
 // ## The server as a whole
 
 fn new_mirror(seed: u32) -> Mirror {

@@ -166,18 +166,21 @@ pub data Option {
   qualifies: Bool,
 }
 
+fn World.earned(self, classes: [Int]) -> Int {
+  lines = @lines.filter(line => classes.has(line.id))
+  quarter = lines.filter(line => line.system == System.quarter).sum(line => line.credits)
+  lines.sum(line => line.credits) - quarter + quarter * 2 / 3
+}
+
 // The best comes first.
 fn options(world: World, ways: Map<Way, Int>) -> List<Option> {
   var found = List<Option>()
   for way, length in ways {
     if way.end < outside { continue }
-    lines = world.lines.filter(line => way.classes.has(line.id))
-    quarter = lines.filter(line => line.system == System.quarter).sum(line => line.credits)
-    earned = lines.sum(line => line.credits) - quarter + quarter * 2 / 3
     found.push(Option {
       end: way.end,
       classes: way.classes,
-      credits: min(earned, world.listed[way.end - outside]),
+      credits: min(world.earned(way.classes), world.listed[way.end - outside]),
       length,
       is_refused: way.passed.any(each => world.refusals.has((each, way.end))),
       qualifies: way.is_timely and way.classes.all(id => world.has_grade_for(id, way.end)),
@@ -437,6 +440,7 @@ pub fn compare(world: World, estimate: Estimate) -> List<Text> {
   compare_courses(world, expected, estimate)
   compare_declined(expected, estimate)
   for each in estimate.declined { compare_unmet(world, each) }
+  compare_electives(world, estimate)
 
   estimate.courses.map(each => copy each.outcome.name)
     + estimate.referrals.map(each => copy each.reason.name)
@@ -525,6 +529,21 @@ fn compare_unmet(world: World, declined: Explained<Outcome>) {
 
     entries == unmet
   })
+}
+
+// The trails themselves have been compared already.
+fn compare_electives(world: World, estimate: Estimate) {
+  var total = 0
+  for award in estimate.awards {
+    earned = world.earned(award.classes.map(class => class.id))
+    beyond = max(earned - world.listed[end_of(award) - outside], 0)
+    expect award.elective_credits == Amount.units(beyond)
+    total += beyond
+  }
+
+  expect estimate.referrals.all(each => each.valuation.value.elective_credits is none)
+  expect estimate.elective_credits.units == total
+  expect estimate.total_credits.units == estimate.credits.units + total
 }
 
 // ## Random worlds
