@@ -175,6 +175,10 @@ fn tie_rank(offer: Offer) -> (Int, Int, List<Int>) {
 
 fn is_short(offer: Offer) -> Bool { offer.trail.length <= max_short_length }
 
+pub fn is_short_or_approved(offer: Offer, approvals: [Approval]) -> Bool {
+  is_short(offer) or approvals.any(approval => covers(approval, offer))
+}
+
 fn covers(approval: Approval, offer: Offer) -> Bool {
   // An approval is never stretched to another course, or to more or other classes.
   claim if result {

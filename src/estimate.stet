@@ -3,6 +3,7 @@ import format
 import json { Json }
 import ./assessment { Reason }
 import ./courses { Amount, Class, Code, Course, Line }
+import ./electives { Share }
 import ./grades { Minimum }
 import ./ledger { Offer }
 import ./outcomes { Outcome, Unmet }
@@ -60,6 +61,15 @@ fn explained<R: Plain>(offer: Offer, reason: R) -> Explained<R> {
   Explained { reason, valuation: format.Flat(Valuation.of(offer)) }
 }
 
+fn explain_declined(share: Share) -> Explained<Outcome> {
+  valuation = Valuation { ..Valuation.of(share.declined.offer), elective_credits: share.credits() }
+  Explained {
+    reason: share.declined.outcome,
+    valuation: format.Flat(valuation),
+    unmet: share.declined.unmet(),
+  }
+}
+
 pub data TracedLine is Json {
   line: format.Flat<Line>,
   transferred_from: List<Int>,
@@ -95,18 +105,17 @@ pub fn Estimate.of(facts: Facts) -> Estimate {
     needs_one_of: fates.partners.get(line.id),
   })
 
+  shares = electives.share_out(fates.declined, assessed.awards, facts.rules.approvals)
   credits = assessed.awards.sum(award => award.credits)
-  elective_credits = assessed.awards.sum(Offer.leftover)
+  elective_credits =
+    assessed.awards.sum(Offer.leftover) + shares.sum(share => courses.worth(share.classes))
   Estimate {
     credits,
     elective_credits,
     total_credits: credits + elective_credits,
     awards: assessed.awards.map(Valuation.of_award),
     referrals: assessed.referrals.map(each => explained(each.offer, each.reason)),
-    declined: fates.declined.map(each => Explained {
-      ..explained(each.offer, each.outcome),
-      unmet: each.unmet(),
-    }),
+    declined: shares.map(explain_declined),
     courses: traced,
   }
 }

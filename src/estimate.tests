@@ -40,8 +40,8 @@ test "the model's worlds reach every kind of case" {
 
   for kind in model.kinds.words() { expect seen.has(kind) }
 
-  // This is too rare for the server's few worlds, so main.tests has cases of it.
-  expect seen.has("larger_long")
+  // These are too rare for the server's few worlds, so main.tests has cases of them.
+  for kind in ["larger_long", "shared_elective", "long_elective"] { expect seen.has(kind) }
 }
 
 // Half of the equivalents are pairs, so that pairs often feed others.

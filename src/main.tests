@@ -1062,6 +1062,84 @@ test "a referral gives no elective credit until it's approved" {
   })
 }
 
+test "a second class for an awarded course is all elective, unless it's refused" {
+  with_case("K>U1 L>U1", [("K", 5), ("L", 6)], case => {
+    expect case.electives() == "K awarded U1=4.00+1.00; L already_awarded U1=4.00+6.00"
+    expect case.ann.get("/estimate").json_at("declined.0.elective_credits") == "6.00"
+    expect case.figures() == "4.00 7.00 11.00"
+
+    expect refuse(case.prof, "L", "U1").status() == 201
+    expect case.electives() == "K awarded U1=4.00+1.00; L refused U1=4.00"
+    expect not case.ann.get("/estimate").json_at("declined.0").contains("elective_credits")
+    expect case.figures() == "4.00 1.00 5.00"
+  })
+}
+
+test "a pair for an awarded course is elective too" {
+  with_case("K+L>U1 M>U1", [("K", 2), ("L", 1), ("M", 4)], case => {
+    expect case.electives() == "M awarded U1=4.00+0.00; KL already_awarded U1=3.00+3.00"
+    expect case.figures() == "4.00 3.00 7.00"
+  })
+}
+
+test "a class that doesn't qualify, wasn't passed or has no equivalent gives no elective credit" {
+  with_case("K>U1 L>U1 M>U1", [("K", 5), ("L", 3), ("M", 3), ("N", 3)], case => {
+    expect case.put_minimum("C").status() == 204
+    for at, grade in ["B", "D", "F", "A"] { case.put_grade(at + 1, grade) }
+    expect case.electives() == "K awarded U1=4.00+1.00; L not_qualified U1=3.00"
+    expect case.figures() == "4.00 1.00 5.00"
+    case.put_grade(2, "C")
+    expect case.figures() == "4.00 4.00 8.00"
+  })
+}
+
+test "a declined pair doesn't count a class that an award has spent" {
+  with_case("K>U1 K+L>U1", [("K", 5), ("L", 3)], case => {
+    expect case.electives() == "K awarded U1=4.00+1.00; KL already_awarded U1=4.00+3.00"
+    expect case.figures() == "4.00 4.00 8.00"
+  })
+}
+
+test "a class that's in two declined trails counts in the first" {
+  with_case("K+L>U1 K+M>U1 N>U1", [("K", 2), ("L", 2), ("M", 1), ("N", 4)], case => {
+    expect case.electives()
+      == "N awarded U1=4.00+0.00; KL already_awarded U1=4.00+4.00; KM already_awarded U1=3.00+1.00"
+    expect case.figures() == "4.00 5.00 9.00"
+  })
+}
+
+test "a referred class counts in a declined pair until it's awarded" {
+  with_case("M>U1 K+L>U1 K>P P>Q Q>R R>U2", [("K", 2), ("L", 1), ("M", 4)], case => {
+    expect case.electives()
+      == "M awarded U1=4.00+0.00; K long U2=2.00; KL already_awarded U1=3.00+3.00"
+    expect approve(case.prof, case.ann_id, "U2", [1]).status() == 201
+    expect case.figures() == "6.00 1.00 7.00"
+  })
+}
+
+test "a long trail that faculty haven't approved gives no elective credit, and spends no class" {
+  with_case("K>P P>Q Q>R R>U1 M>U1", [("K", 4), ("L", 1), ("M", 4)], case => {
+    expect case.electives() == "M awarded U1=4.00+0.00; K already_awarded U1=4.00+0.00"
+    expect case.figures() == "4.00 0.00 4.00"
+
+    accept_all(case.office, "K+L>U1")
+    expect case.electives()
+      == "M awarded U1=4.00+0.00; K already_awarded U1=4.00+0.00; KL already_awarded U1=4.00+5.00"
+  })
+}
+
+test "an approved long trail is elective when a later approval takes its course" {
+  with_case("K>R L>R R>S S>T T>U1", [("K", 3), ("L", 2)], case => {
+    expect approve(case.prof, case.ann_id, "U1", [1]).status() == 201
+    expect case.electives() == "K awarded U1=3.00+0.00; L already_awarded U1=2.00+0.00"
+
+    id = refuse(case.prof, "K", "U1").int_at("id")
+    expect approve(case.prof, case.ann_id, "U1", [2]).status() == 201
+    expect case.prof.delete("/refusals/{id}").status() == 204
+    expect case.electives() == "L awarded U1=2.00+0.00; K already_awarded U1=3.00+3.00"
+  })
+}
+
 // ## The server as a whole
 
 fn new_mirror(seed: u32) -> Mirror {

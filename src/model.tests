@@ -88,7 +88,7 @@ fn World.missed_by(self, link: Link, classes: [Int]) -> List<Int> {
 }
 
 // A tree made of the links from `rest` on. Each miss is a class's id and a link's.
-data Reading { rest: Int, classes: List<Int>, misses: List<(Int, Int)> = [] }
+data Reading { rest: Int, classes: List<Int>, length: Int = 0, misses: List<(Int, Int)> = [] }
 
 // Every way to supply a course from one of these classes, or from the last of these links.
 fn World.supplies(self, course: Int, classes: [Int], links: [Link]) -> List<Reading> {
@@ -107,7 +107,8 @@ fn World.supplies(self, course: Int, classes: [Int], links: [Link]) -> List<Read
     for a in firsts {
       both = a.classes + b.classes
       misses = a.misses + b.misses + @missed_by(link, both).map(id => (id, link.id))
-      all.push(Reading { rest: a.rest, classes: both, misses })
+      length = max(a.length, b.length) + 1
+      all.push(Reading { rest: a.rest, classes: both, length, misses })
     }
   }
 
@@ -440,9 +441,9 @@ pub fn compare(world: World, estimate: Estimate) -> List<Text> {
   compare_courses(world, expected, estimate)
   compare_declined(expected, estimate)
   for each in estimate.declined { compare_unmet(world, each) }
-  compare_electives(world, estimate)
 
-  estimate.courses.map(each => copy each.outcome.name)
+  compare_electives(world, estimate)
+    + estimate.courses.map(each => copy each.outcome.name)
     + estimate.referrals.map(each => copy each.reason.name)
     + estimate.declined.flat_map(
       each => (each.unmet else []).map(entry => copy entry.condition.name)
@@ -462,7 +463,7 @@ pub fn compare(world: World, estimate: Estimate) -> List<Text> {
 
 pub const kinds: Str = """
   awarded referred already_awarded partner_spent refused needs_partner no_equivalent
-  copy_of_original conflicting long approved_long lapsed pair in_part in_full
+  copy_of_original conflicting long approved_long lapsed pair in_part in_full whole_elective
   """
 
 // These only come up where records have details.
@@ -531,9 +532,9 @@ fn compare_unmet(world: World, declined: Explained<Outcome>) {
   })
 }
 
-// The trails themselves have been compared already.
-fn compare_electives(world: World, estimate: Estimate) {
-  var total = 0
+// The trails themselves have been compared already. Returns the kinds of case that came up.
+fn compare_electives(world: World, estimate: Estimate) -> List<Text> {
+  var total = 0, seen = List<Text>()
   for award in estimate.awards {
     earned = world.earned(award.classes.map(class => class.id))
     beyond = max(earned - world.listed[end_of(award) - outside], 0)
@@ -541,9 +542,34 @@ fn compare_electives(world: World, estimate: Estimate) {
     total += beyond
   }
 
+  var counted = estimate.awards.flat_map(award => award.classes.map(class => class.id))
+  for each in estimate.declined {
+    trail = each.valuation.value
+    expect (trail.elective_credits is not none) == (each.reason == :already_awarded)
+    shown = trail.elective_credits else continue
+    ids = trail.classes.map(class => class.id).sorted()
+    ruling = Ruling { end: end_of(trail), classes: ids, links: trail.steps.map(step => step.id) }
+    is_long = readings_of(world, trail).all(reading => reading.length > 3)
+    if is_long and not world.approvals.has(ruling) {
+      expect shown == 0
+      seen.push("long_elective")
+      continue
+    }
+
+    free = ids.filter(id => not counted.has(id))
+    expect shown.units == world.earned(free)
+    seen.push(if free == ids { "whole_elective" } else { "shared_elective" })
+    counted += free
+    total += shown.units
+  }
+
   expect estimate.referrals.all(each => each.valuation.value.elective_credits is none)
   expect estimate.elective_credits.units == total
   expect estimate.total_credits.units == estimate.credits.units + total
+
+  taught = world.lines.filter(line => not line.is_failed() and sources(world, line.id).is_empty())
+  expect estimate.total_credits.units <= world.earned(taught.map(line => line.id))
+  seen
 }
 
 // ## Random worlds
