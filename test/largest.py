@@ -155,6 +155,21 @@ def explosive_old_pairs(office):
     assert estimate["credits"] == 3 and estimate["referrals"] == []
 
 
+def most_electives(office):
+    """One class is awarded a course, and is also in a declined pair with each of the others."""
+    applicant_id, token = join("applicant")
+    hub = course("Koa", "H")
+    accept(office, hub, {"catalog": "U0"})
+    enter(token, hub, credits=100)
+    for n in range(MAX_COURSES - 1):
+        accept(office, hub, {"catalog": "U0"}, course("Koa", f"C{n}"))
+        enter(token, course("Koa", f"C{n}"), credits=100)
+    estimate = timed("most electives", token, "GET", "/estimate")
+    assert [each["elective_credits"] for each in estimate["declined"]] == [100] * (MAX_COURSES - 1)
+    assert (estimate["credits"], estimate["total_credits"]) == (4, 100 * MAX_COURSES)
+    assert call(office, "GET", f"/applicants/{applicant_id}/estimate") == estimate
+
+
 def main():
     server = subprocess.Popen([os.environ["PROGRAM"]], env={**os.environ, "ADMIN_TOKEN": ADMIN})
     try:
@@ -166,6 +181,7 @@ def main():
         most_partners(office)
         most_details(office)
         explosive_old_pairs(office)
+        most_electives(office)
     finally:
         server.terminate()
         server.wait()
