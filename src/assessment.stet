@@ -176,6 +176,8 @@ fn tie_rank(offer: Offer) -> (Int, Int, List<Int>) {
 fn is_short(offer: Offer) -> Bool { offer.trail.length <= max_short_length }
 
 pub fn is_short_or_approved(offer: Offer, approvals: [Approval]) -> Bool {
+  claim result == (offer.trail.length <= 3 or is_approved(offer, approvals))
+
   is_short(offer) or approvals.any(approval => covers(approval, offer))
 }
 
@@ -191,7 +193,7 @@ fn covers(approval: Approval, offer: Offer) -> Bool {
     and approval.step_ids == offer.trail.step_ids()
 }
 
-spec fn is_approved(offer: Offer, approvals: [Approval]) -> Bool {
+pub spec fn is_approved(offer: Offer, approvals: [Approval]) -> Bool {
   any approval in approvals {
     approval.catalog == offer.catalog
       and approval.class_ids == offer.trail.class_ids()

@@ -62,6 +62,11 @@ fn explained<R: Plain>(offer: Offer, reason: R) -> Explained<R> {
 }
 
 fn explain_declined(share: Share) -> Explained<Outcome> {
+  claim result.reason == share.declined.outcome
+  claim if result.valuation.value.elective_credits is some(credits) {
+    credits.units == share.classes.sum(Class.thirds) / 3
+  }
+
   valuation = Valuation { ..Valuation.of(share.declined.offer), elective_credits: share.credits() }
   Explained {
     reason: share.declined.outcome,
@@ -86,6 +91,13 @@ pub fn Estimate.of(facts: Facts) -> Estimate {
   claim result.referrals == assessment.assess(taught, facts.rules).referrals
     .map(each => explained(each.offer, each.reason))
 
+  // Likewise, the claims of `share_out` cover its declined trails.
+  spec decided = assessment.assess(taught, facts.rules)
+  spec turned_down =
+    outcomes.explain(tracing.originals(facts.lines, facts.transfers), decided, facts.rules).declined
+  claim result.declined
+    == electives.share_out(turned_down, decided.awards, facts.rules.approvals).map(explain_declined)
+
   // Whatever its copies say, a class that was failed or dropped earns nothing.
   claim every award in result.awards {
     every class in award.classes { class.grade is not some(:f | :w) }
@@ -93,6 +105,36 @@ pub fn Estimate.of(facts: Facts) -> Estimate {
 
   claim result.credits == result.awards.sum(award => award.credits)
   claim 3 * result.credits.units <= tracing.thirds_earned(facts.lines, facts.transfers)
+
+  // An award's elective credits are the rest of what its classes are worth.
+  claim every award in result.awards {
+    award.elective_credits is some(rest)
+      and 0 <= rest
+      and award.credits.units + rest.units == award.classes.sum(Class.thirds) / 3
+  }
+
+  // The only other trails that have any are those whose course was already awarded.
+  claim every each in result.referrals { each.valuation.value.elective_credits is none }
+  claim every each in result.declined {
+    (each.valuation.value.elective_credits is not none) == (each.reason == :already_awarded)
+  }
+
+  // Each elective credit is shown on a trail, and even with them nobody gets more than they earned.
+  claim result.elective_credits
+    == result.awards.sum(award => award.elective_credits else 0)
+      + result.declined.sum(each => each.valuation.value.elective_credits else 0)
+  claim result.total_credits == result.credits + result.elective_credits
+  claim 3 * result.total_credits.units <= tracing.thirds_earned(facts.lines, facts.transfers)
+
+  // Elective credit doesn't get around a refusal, a grade, a year or the review of a long trail.
+  claim every each in result.declined {
+    if each.valuation.value.elective_credits is some(credits) and credits > 0 {
+      any offer in decided.allowed {
+        each.valuation.value == Valuation { ..Valuation.of(offer), elective_credits: credits }
+          and (offer.trail.length <= 3 or assessment.is_approved(offer, facts.rules.approvals))
+      }
+    }
+  }
 
   assessed = assessment.assess(tracing.passed_originals(facts.lines, facts.transfers), facts.rules)
   fates = outcomes.explain(tracing.originals(facts.lines, facts.transfers), assessed, facts.rules)
@@ -106,16 +148,28 @@ pub fn Estimate.of(facts: Facts) -> Estimate {
   })
 
   shares = electives.share_out(fates.declined, assessed.awards, facts.rules.approvals)
-  credits = assessed.awards.sum(award => award.credits)
-  elective_credits =
-    assessed.awards.sum(Offer.leftover) + shares.sum(share => courses.worth(share.classes))
+  (awards, declined) = (assessed.awards.map(Valuation.of_award), shares.map(explain_declined))
+  credits = awards.sum(award => award.credits)
+  elective_credits = awards.sum(award => award.elective_credits else 0)
+    + declined.sum(each => each.valuation.value.elective_credits else 0)
+
+  prove every share in shares {
+    every class in share.classes { taught.has(class) }
+  }
+
+  proof electives.never_exceeds(assessed.awards, shares, taught)
+  prove credits.units + awards.sum(award => award.elective_credits else 0).units
+    == assessed.awards.sum(award => award.trail.classes.sum(Class.thirds) / 3)
+  prove declined.sum(each => each.valuation.value.elective_credits else 0).units
+    == shares.sum(share => share.classes.sum(Class.thirds) / 3)
+
   Estimate {
     credits,
     elective_credits,
     total_credits: credits + elective_credits,
-    awards: assessed.awards.map(Valuation.of_award),
+    awards,
     referrals: assessed.referrals.map(each => explained(each.offer, each.reason)),
-    declined: shares.map(explain_declined),
+    declined,
     courses: traced,
   }
 }

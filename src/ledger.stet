@@ -30,7 +30,11 @@ pub fn Offer.of(trail: Trail, catalog: Map<Code, Listing>) -> Offer? {
 }
 
 // What its classes are worth beyond the credits that the catalog lists.
-pub fn Offer.leftover(self) -> Amount { courses.worth(@trail.classes) - @credits }
+pub fn Offer.leftover(self) -> Amount {
+  claim 0 <= result and (@credits + result).units == @trail.classes.sum(Class.thirds) / 3
+
+  courses.worth(@trail.classes) - @credits
+}
 
 pub fn Offer.qualifies(self) -> Bool {
   @trail.is_timely() and @trail.classes.all(class => grades.meets(class.grade, @min_grade))
@@ -80,7 +84,7 @@ pub proof fn never_exceeds(ledger: Ledger, classes: [Class]) {
   part_is_worth_no_more(ledger.spent, classes)
 }
 
-proof fn part_is_worth_no_more(part: [Class], whole: [Class]) {
+pub proof fn part_is_worth_no_more(part: [Class], whole: [Class]) {
   require part.all_distinct(class => class.id), every class in part { whole.has(class) }
   claim part.sum(Class.thirds) <= whole.sum(Class.thirds)
 

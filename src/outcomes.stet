@@ -64,6 +64,11 @@ pub fn explain(
   rules: Rules,
   budget: Budget = Budget {},
 ) -> Outcomes {
+  // Elective credit relies on this, since what's allowed is real, unrefused and qualified.
+  claim every each in result.declined {
+    if each.outcome == :already_awarded { assessed.allowed.has(each.offer) }
+  }
+
   var outcomes = Outcomes {}
   _ = outcomes.mark(classes.filter(class => not class.has_passed()), :not_passed)
   for award in assessed.awards { _ = outcomes.mark(award.trail.classes, :awarded) }
