@@ -61,7 +61,7 @@ pub fn share_out(declined: [Declined], awards: [Offer], approvals: [Approval]) -
   shares
 }
 
-spec fn can_earn(declined: Declined, approvals: [Approval]) -> Bool {
+pub spec fn can_earn(declined: Declined, approvals: [Approval]) -> Bool {
   declined.outcome == :already_awarded
     and (declined.offer.trail.length <= 3 or assessment.is_approved(declined.offer, approvals))
 }

@@ -65,6 +65,7 @@ fn explain_declined(share: Share) -> Explained<Outcome> {
   claim result.reason == share.declined.outcome
   claim if result.valuation.value.elective_credits is some(credits) {
     credits.units == share.classes.sum(Class.thirds) / 3
+      and (credits == 0 or not share.classes.is_empty())
   }
 
   valuation = Valuation { ..Valuation.of(share.declined.offer), elective_credits: share.credits() }
@@ -149,9 +150,15 @@ pub fn Estimate.of(facts: Facts) -> Estimate {
 
   shares = electives.share_out(fates.declined, assessed.awards, facts.rules.approvals)
   (awards, declined) = (assessed.awards.map(Valuation.of_award), shares.map(explain_declined))
-  credits = awards.sum(award => award.credits)
+  credits = assessed.awards.sum(award => award.credits)
   elective_credits = awards.sum(award => award.elective_credits else 0)
     + declined.sum(each => each.valuation.value.elective_credits else 0)
+
+  prove every share in shares {
+    share.classes.is_empty()
+      or (assessed.allowed.has(share.declined.offer)
+        and electives.can_earn(share.declined, facts.rules.approvals))
+  }
 
   prove every share in shares {
     every class in share.classes { taught.has(class) }
