@@ -68,7 +68,7 @@ Staff are everyone but applicants. A list has `items`, and a `next` to pass as `
 7. A longer trail is referred as `long`, unless one of its classes is spent on another course, or its own course is awarded for as much or by an approval. A smaller award stands until the trail is approved, which replaces it.
 8. Trails from the same classes to the same course are one referral. After the first 1,000, a referral is only listed if it's the first to take one of its classes to its course.
 
-The reply has the total `credits`, and lists of `awards`, `referrals` and `declined` trails, each with its `classes`, its `steps` and any `min_grade`. A class shows its credits as they were entered. Its `courses` has all that the applicant entered, each with the lines that it was `transferred_from`, its `originals` and the first `outcome` here that applies:
+The reply has the awards' `credits`, the `elective_credits` and `total_credits` (below), and lists of `awards`, `referrals` and `declined` trails, each with its `classes`, its `steps` and any `min_grade`. A class shows its credits as they were entered. Its `courses` has all that the applicant entered, each with the lines that it was `transferred_from`, its `originals` and the first `outcome` here that applies:
 
 | Outcome | Meaning |
 |-|-|
@@ -83,11 +83,24 @@ The reply has the total `credits`, and lists of `awards`, `referrals` and `decli
 | `needs_partner` | It reaches half of a pair, and the remaining classes don't reach the other. `needs_one_of` lists each missing half whose pair could take the class to the catalog unrefused, perhaps with other courses too, if the class's own grade and year would qualify. That trail may be long, or end at a course that's already awarded |
 | `no_equivalent` | No trail reaches the catalog, and taking more courses wouldn't give it an unrefused one that it qualifies for |
 
+### Elective credit
+
+It's worked out last, and plays no part in choosing between trails. Classes are valued as in step 2: a trail's are added up, and then rounded down.
+
+- An award's `elective_credits` is what its classes are worth beyond the credits that the catalog lists, or 0.
+- A trail that's declined as `already_awarded` has `elective_credits` too: what its classes are worth, with no cap from the catalog. There are two exceptions:
+  - A class is only spent once, so the trail leaves out any that's in an award, or that an earlier trail in `declined` has counted. If K (5) is awarded a course of 4, and the pair of K and L (3) is declined, the award shows 1 and the pair shows 3.
+  - A long trail shows 0, and counts no class, unless faculty approved that very trail.
+- Referrals and other declined trails don't have the field, and a class with no equivalent earns none.
+- The estimate's `elective_credits` is the sum of those that its trails show, and `total_credits` is that plus `credits`. Both are always there.
+
 ## What's proved, and what's tested
 
 **These are proved** of every estimate, for whatever courses, transfers and rules it's given. That the classes have different ids is checked on every call.
-- Only original classes are spent, each at most once, and no catalog course is awarded twice.
-- An award is worth what its classes earned, rounded down to a hundredth, up to what the catalog lists. The total is no more than the passed originals earned. Both count a quarter credit as two thirds.
+- Only original classes are spent, each at most once, whether on an award or as a declined trail's elective credit. No catalog course is awarded twice.
+- An award is worth what its classes earned, rounded down to a hundredth, up to what the catalog lists, and its `elective_credits` is the rest. Even `total_credits` is no more than the passed originals earned. All count a quarter credit as two thirds.
+- `elective_credits` is the sum of those that the trails show, and `total_credits` is that plus `credits`. Just the awards and the `already_awarded` trails have the field.
+- A declined trail only gives elective credit if it qualifies, isn't refused, and is short or approved. An `already_awarded` trail that's short or approved gives what its classes are worth, less only those that are spent elsewhere. Which trails are declined, and which of them gets a class that they share, is only tested.
 - No award or referral has a class with F or W, one that's under its catalog course's minimum, or one that leads into a step whose years don't include its own, even with an approval. The order of the grades is only tested.
 - A trail's classes and steps form one tree, in which all of them lead to its catalog course. Each step is an equivalent from the table, and the two halves of a pair come from different classes.
 - No award or referral starts at or passes through a course that faculty have refused for it, even with an approval.
