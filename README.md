@@ -96,19 +96,28 @@ It's worked out last, and plays no part in choosing between trails. Classes are 
 
 ## What's proved, and what's tested
 
-**These are proved** of every estimate, for whatever courses, transfers and rules it's given. That the classes have different ids is checked on every call.
+**These are proved** of every estimate, for whatever courses, transfers and rules it's given. That the classes have different ids is checked on every call. A trail is *valid* here if the table permits it, it qualifies and it isn't refused.
+
+Credits:
 - Only original classes are spent, each at most once, whether on an award or as a declined trail's elective credit. No catalog course is awarded twice.
-- An award is worth what its classes earned, rounded down to a hundredth, up to what the catalog lists, and its `elective_credits` is the rest. Even `total_credits` is no more than the passed originals earned. All count a quarter credit as two thirds.
-- `elective_credits` is the sum of those that the trails show, and `total_credits` is that plus `credits`. Just the awards and the `already_awarded` trails have the field.
-- A declined trail only gives elective credit if it qualifies, isn't refused, and is short or approved. An `already_awarded` trail that's short or approved gives what its classes are worth, less only those that are spent elsewhere. Which trails are declined, and which of them gets a class that they share, is only tested.
-- No award or referral has a class with F or W, one that's under its catalog course's minimum, or one that leads into a step whose years don't include its own, even with an approval. The order of the grades is only tested.
-- A trail's classes and steps form one tree, in which all of them lead to its catalog course. Each step is an equivalent from the table, and the two halves of a pair come from different classes.
-- No award or referral starts at or passes through a course that faculty have refused for it, even with an approval.
-- A trail's length is the most steps between one of its classes and its end. One that's over three isn't awarded without an approval of just those classes and those steps.
-- It takes such an approval to spend a class on one course if it has a short, unrefused, qualifying trail to another, unless an approved award has taken that trail's course or one of its classes. That goes for every trail that the table permits, even if the search gave up before finding it.
-- An approval takes effect if its trail was found, qualifies and isn't refused, unless another approved award has taken that course or one of those classes. Finding that trail again from its ids is only tested.
-- No credit is lost in silence. For every unrefused, qualifying trail that the table permits, its course is awarded for as much or by an approval, or one of its classes is spent on another course, or just those classes are referred for that course. In a list of 1,000 referrals or more, each of them is at least in some referral for it. If the search gave up, that only covers trails up to the length that it had reached.
-- A `long` referral is over three, and a `conflicting` one shares a class with a short, unrefused, qualifying trail to another course. One is only `unfinished` if the search gave up among the short trails.
+- An award is worth what its classes earned, rounded down to a hundredth, up to what the catalog lists. Its `elective_credits` is the rest.
+- A declined trail only gives elective credit if it's valid, and is short or approved. If such a trail is shown as `already_awarded`, it gives what its classes are worth, less any that are spent elsewhere.
+- Only awards and `already_awarded` trails have `elective_credits`. The estimate's is their sum, and `total_credits` is that plus `credits`.
+- `total_credits` is no more than the passed originals earned. All of these count a quarter credit as two thirds.
+
+The trail of an award or a referral:
+- All of its classes and steps lead to its catalog course. Each step is an equivalent from the table, and the two halves of a pair come from different classes.
+- It qualifies, even if it's approved. So no class has F or W, is under the catalog course's minimum, or is outside the years of a step that it leads into. The order of the grades is only tested.
+- It doesn't start at or pass through a course that faculty have refused for its catalog course, even if it's approved.
+
+What's left to faculty:
+- A long trail, with more than three steps between a class and its end, isn't awarded without an approval of just those classes and steps.
+- A class isn't awarded one course without an approval while it has a short, valid trail to another, even one that the search didn't find. That other trail stops counting once an approved award takes its course or one of its classes.
+- An approval takes effect if its trail was found and is valid, unless another approved award has taken that course or one of those classes. Finding that trail again from its ids is only tested.
+- A referral's reason is true. A `long` one has over three steps in a row, a `conflicting` one shares a class with a short, valid trail to another course, and one is only `unfinished` if the search gave up among the short trails.
+- No catalog course is missed in silence. The classes of each valid trail are referred together for its course, unless that's awarded for as much or by an approval, or one of them is awarded another course. With 1,000 referrals or more, each class is at least in some referral for that course. If the search gave up, this only covers trails up to the length that it had reached.
+
+**It isn't proved that an applicant gets all the elective credit that they're due.** Which trails are declined, for what reason, and which of them gets a class that they share, is only tested. If a class's long trail is the one that's declined, its short one gives it nothing (see REVIEWS.md). And the rule on conflicts only covers awards, so a class that's waiting for faculty can still give elective credit in a declined pair.
 
 The proofs start from the rows that were loaded, and end at the estimate before it's written as JSON. They cover calls that return, so they don't rule out a panic or a request that runs out of time.
 
