@@ -29,3 +29,51 @@ Each of these was seen. README.md or NOTES.md names all but the last.
 5. **On a dense table the search gives up, and even direct equivalents earn nothing.** Where 80 colleges all accept each other's courses, 40 classes that each have a direct equivalent get 0 credits, and need 40 approvals. So do 20 classes with 116 colleges. With 50 colleges, all 40 are awarded. If it only gives up among the long trails, the awards stand, but second classes get no elective credit, and faculty can't close them.
 6. **A misspelled refusal is accepted, and does nothing.** With a stray full stop after the college's name it gets 201, and the course is still awarded.
 7. **Approvals don't take turns as estimates do,** though each works one out, and NOTES.md says that a server works out four at once. On a table of 98,000 equivalents, the server's peak memory was 170 MB for 40 estimates at once, and 610 MB for 40 approvals. All were answered, and only faculty can send them.
+
+## 2027-01-09, of 3abb2cb
+
+The code is the same as in the review above, so its findings stand. This one looked where that didn't, and uses the same notation.
+
+### What was tried
+All of it was through the running server, on Postgres. Only what's listed below went wrong, and nothing panicked.
+- The time that `needs_one_of` takes on large, linked tables with refusals and years, and what one slow estimate does to other callers.
+- Two copies on one database, with approvals, transfers and repeated keys racing between them, and a token replaced at one and used at the other.
+- An upgrade from 2d771fd, before grades and years. Its approval, idempotency keys and `next` all still worked.
+- Database connections cut during 2,400 writes that were retried with their keys. None was lost or doubled. Also callers that hang up, and 64 applicants writing at once.
+- Paging through odd catalog codes, bad `limit` and `after` values, control characters, and capitals outside English.
+- An estimate of 30 MB, from 500 classes that each lead to 190 catalog courses, and 189 approvals for that applicant.
+- The gaps that README.md and NOTES.md name in pairs, years, details, retakes and lapsed approvals.
+
+### Bugs
+**1. One applicant's estimate can run out of time, and then the list of referrals fails for all staff.**
+- Input: colleges C0 to C49 each teach S0 to S299, and the catalog has U0 to U299. For each subject n, there are these, which make 45,900 equivalents and 300 refusals:
+  - Each college's Sn leads to Sn at the next three colleges, wrapping around.
+  - C0's Sn leads to C0's next subject, wrapping around.
+  - C1's Sn leads to Un, with `from_year` 2000.
+  - C0's LECn and LABn together lead to C0's Sn.
+  - Faculty have refused Un to C10's Sn.
+
+  An applicant enters C0's LEC0 to LEC39 (3 each), with no labs and no years. One who joined earlier and one who joined later each have a conflict.
+- Right answer: 0 credits and 40 classes with `no_equivalent`, within a few seconds, and a list of referrals with the other two applicants. No class can take even one step, and the refusals don't change the answer. Without them, it takes 0.6 s. With them and a year of 2020 on each class, the estimate takes 0.5 s.
+- What it did: the estimate got 504 after 30 s, for the applicant and for staff. `GET /referrals` got 504 each time too. With `limit=1` it gave the earlier applicant, and then 504 for the next page, so it never reached the later one. That breaks rule 8 in NOTES.md. The error doesn't say whose record is the cause.
+- Fewer classes are slow too: one took 5 s, four took 10 s, twelve took 24 s, and 24 took from 26 s to over 30. A year of 1999 is as slow as none. With 15 colleges (14,400 equivalents), 100 classes got 504. It also happened on a random table in which 2% of the equivalents crossed subjects, but not where no subject led to another.
+- While two such applicants each had two estimates running, a third with one direct equivalent got 503 after 20 s.
+
+**2. Case matters in a Turkish college's name, so a refusal can be missed.**
+- Input: admissions accept MATH101 at `Boğaziçi Üniversitesi` as U1, and an applicant enters it (4) with that spelling. Faculty refuse U1 to MATH101 at `BOĞAZİÇİ ÜNİVERSİTESİ`, which is the same name in Turkish capitals.
+- Right answer: `refused`, and 0 credits. NOTES.md says that case doesn't matter in a college's name.
+- What it did: it accepted the refusal, and still awarded U1 for 4. Likewise, an applicant who enters the name in capitals gets `no_equivalent`. `Πανεπιστήμιο` and `ΠΑΝΕΠΙΣΤΗΜΙΟ` are two colleges as well, though Greek drops its accents in capitals.
+
+**3. A new equivalent wipes out the elective credit of an approved trail.** This is much like the first review's bug, but the class has no short trail.
+- Input: the table is L>A>B>C>D>U1 and M>E>F>G>U1, and the classes are L (4) and M (4). Faculty approve L. Its grade is put to F, faculty approve M, and L's grade is put to A. The figures are 4, 4 and 8. Now admissions add A>C.
+- Right answer: still 4, 4 and 8. L's approved trail is whole, qualifies and isn't refused, so its approval hasn't lapsed.
+- What it did: 4, 0 and 4. It shows L's new trail of four steps, with 0 elective, and refers nothing.
+
+### For the owner to decide
+Each of these was seen, and follows from a rule in README.md or NOTES.md.
+1. **Half of a pair earns elective credit while its other half is spent elsewhere.** With K+X>U1, L+X>U1 and M+X>U1, the classes K, L and M (3 each) earn nothing, but one X (1) makes that 4, 6 and 10. The spec says that a pair requires both, and here one lab serves three lectures. It's also uneven. With K+L>U1, K>U2 and M>U1, once K (4) is approved for U2, L (3) earns nothing. Entering the unrelated M (4) then gives L 3 elective.
+2. **An applicant can undo faculty's choice in a conflict.** With K>U1, and K>U2 from 2000, faculty approve U2 for K (4, year 2020). The applicant clears the year, and is awarded U1, with nothing referred.
+3. **Extending an equivalent's years takes away approved credit.** The only way is to remove it and enter it again. With K>U1, and K>U2 approved, moving the second's `to_year` from 2026 to 2027 took K from 4 credits to 0 and a new referral. The lapsed approval is listed just like a live one. An equivalent also can't have two spans of years, such as 2000 to 2010 and 2015 on.
+4. **Editing one detail clears the others, which can raise the total.** K (6 quarter) totals 4. Putting just its grade makes those semester credits, and the total is 6. Likewise, putting a catalog course without its `min_grade` awards it to a class with a D.
+5. **A course that can be taken twice for credit,** such as an ensemble, gets 409 the second time, even with another year.
+6. **A class can't earn two catalog courses.** With K>U1 and K>U2, a year-long K (8) is a conflict, and faculty can approve only one. The other 4 credits are elective.
