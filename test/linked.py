@@ -1,6 +1,8 @@
 #!/usr/bin/env python3
 """Runs the built server on a large table whose subjects all lead to each other."""
+import itertools
 import os
+import random
 import subprocess
 import time
 
@@ -52,10 +54,10 @@ def join_with_conflict():
     return applicant_id
 
 
-def lectures_without_labs(office):
+def lectures_without_labs(faculty):
     """Refusals that don't change the answer don't hold it up."""
     earlier = join_with_conflict()
-    _, token = join("applicant")
+    applicant_id, token = join("applicant")
     later = join_with_conflict()
     ids = [enter(token, course("C0", f"LEC{n}"))["id"] for n in range(40)]
     for year, outcome in ((None, "no_equivalent"), (1999, "no_equivalent"), (2020, "needs_partner")):
@@ -64,7 +66,66 @@ def lectures_without_labs(office):
         estimate = estimate_within(3, token)
         assert [estimate[each] for each in ("credits", "elective_credits", "total_credits")] == [0] * 3
         assert [line["outcome"] for line in estimate["courses"]] == [outcome] * 40
-        assert referred_ids(office) == referred_ids(office, limit=1) == [earlier, later]
+        assert referred_ids(faculty) == referred_ids(faculty, limit=1) == [earlier, later]
+    run_sql(f"delete from course where applicant_id = {applicant_id}")
+
+
+def drawn_walls(faculty, seed, lectures, gap_count):
+    """Whatever is refused, an estimate comes in time, and only an explanation can be unfinished."""
+    rng = random.Random(seed)
+    wall = lectures + rng.randrange(10)
+    years = [None, *rng.sample(range(1980, 2030), rng.choice([4, 40]))]
+
+    # The subjects before the wall earn nothing, and only the gaps can be earned by way of it.
+    gaps = rng.sample(range(wall, 300), gap_count)
+    run_sql(f"""
+        delete from refusal where college <> 'C10';
+        insert into refusal (college, code, catalog, reason, faculty_id)
+        select case when n < {wall} then 'C1' else 'C0' end, 'S' || least(n, {wall}), 'U' || n,
+          'No lab', 1
+        from generate_series(0, 299) n where n <> all(array{gaps}::int[])""")
+
+    before = referred_ids(faculty)
+    applicant_id, token = join("applicant")
+    right = []
+    for n in range(lectures):
+        year = rng.choice(years)
+        enter(token, course("C0", f"LEC{n}"), year=year)
+        right.append("needs_partner" if gaps and (year or 0) >= 2000 else "no_equivalent")
+    for code in ("K", "DIRECT", "HALF"):
+        enter(token, course("Ash", code))
+
+    estimate = estimate_within(10, token)
+    outcomes = [line["outcome"] for line in estimate["courses"]]
+    print(f"seed {seed}: {outcomes.count('unfinished')} of {lectures} unfinished")
+    assert all(shown in (exact, "unfinished") for shown, exact in zip(outcomes, right))
+    assert outcomes[lectures:] == ["referred", "awarded", "needs_partner"]
+    assert (estimate["total_credits"], len(estimate["referrals"])) == (3, 2)
+    assert referred_ids(faculty) == before + [applicant_id]
+    run_sql(f"delete from course where applicant_id = {applicant_id}")
+
+
+# Each of 60,000 trails has to remember the 2,000 catalog courses that are refused to it.
+TOO_MUCH = """
+    insert into catalog_course select 'V' || n, 'Art', 4 from generate_series(1, 2000) n;
+    insert into equivalent (first_college, first_code, to_college, to_code)
+    select 'ELM', 'C' || n, 'ELM', 'H' from generate_series(1, 30) n;
+    insert into equivalent (first_college, first_code, to_catalog)
+    select 'ELM', 'H', 'V' || n from generate_series(1, 2000) n;
+    insert into refusal (college, code, catalog, reason, faculty_id)
+    select 'ELM', 'H', 'V' || n, 'No lab', 1 from generate_series(1, 2000) n"""
+
+
+def no_estimate_at_all(faculty):
+    """An applicant whose estimate can't be worked out is listed, and so are the others."""
+    run_sql(TOO_MUCH)
+    before = referred_ids(faculty)
+    applicant_id, token = join("applicant")
+    later = join_with_conflict()
+    for n in range(1, 31):
+        enter(token, course("Elm", f"C{n}"))
+    call(token, "GET", "/estimate", status=507)
+    assert referred_ids(faculty) == referred_ids(faculty, limit=1) == before + [applicant_id, later]
 
 
 def main():
@@ -72,10 +133,17 @@ def main():
     try:
         wait_until_up()
         _, office = join("admissions")
+        _, faculty = join("faculty")
         run_sql(TABLE)
         for code in ("U0", "U1"):
             accept(office, course("Ash", "K"), {"catalog": code})
-        lectures_without_labs(office)
+        accept(office, course("Ash", "DIRECT"), {"catalog": "U2"})
+        call(office, "PUT", "/catalog/LAST", {"title": "Art", "credits": 4})
+        accept(office, course("Ash", "HALF"), {"catalog": "LAST"}, course("Ash", "OTHER"))
+        lectures_without_labs(faculty)
+        for seed, sizes in enumerate(itertools.product([3, 100], [0, 1, 150])):
+            drawn_walls(faculty, seed, *sizes)
+        no_estimate_at_all(faculty)
     finally:
         server.terminate()
         server.wait()
