@@ -50,6 +50,7 @@
 - Between equally good trails, the classes that were entered first are spent.
 - A search stops after 500,000 tries or 200,000 steps. Each class with no award or referral is then `unfinished`, but approvals still count. If the search hadn't found every short trail, nothing is awarded without approval.
 - A search drops a trail at the step whose years rule it out, but one that's refused or under a minimum counts toward those limits. A second search, with the same limits, finds what years rule out. If only that one stops, awards and referrals stand, and a class that it can't explain is `unfinished`.
+- That second search, and the search for `needs_one_of`, each stop after 20 million looks at an equivalent or a refusal. In the latter each class still has an equal share, so an easy one gets its answer. An `unfinished` class has no `needs_one_of`.
 - A class that passes through one equivalent twice has one `unmet` entry for it.
 - `needs_one_of` supposes that the applicant could take any course that they hold only as a copy, and could take no course twice. A course that a trail needs twice has to come from an equivalent the second time.
 - `needs_one_of` only names a half if the class's own grade and year would qualify all the way to the catalog. It supposes that the other courses would qualify, even those that are already entered, and that one that wasn't passed can be taken again.

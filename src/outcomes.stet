@@ -89,16 +89,29 @@ pub fn explain(
   if rules.equivalents.any(step => step.has_years()) {
     // The first search stopped short of the trails that years rule out.
     found = search.find_trails(classes.filter(Class.has_passed), rules, budget, heeds_years: false)
-    outcomes.explain_rest(left, found, assessment.ranked_offers(found.trails, rules.catalog), rules)
+    outcomes.explain_rest(
+      left,
+      found,
+      assessment.ranked_offers(found.trails, rules.catalog),
+      rules,
+      budget,
+    )
   } else {
-    outcomes.explain_rest(left, assessed.found, assessed.barred, rules)
+    outcomes.explain_rest(left, assessed.found, assessed.barred, rules, budget)
   }
 
   outcomes
 }
 
 // These classes are in no allowed trail, so each offer that has one is refused or doesn't qualify.
-fn Outcomes.explain_rest(edit self, classes: [Class], found: Found, offers: [Offer], rules: Rules) {
+fn Outcomes.explain_rest(
+  edit self,
+  classes: [Class],
+  found: Found,
+  offers: [Offer],
+  rules: Rules,
+  budget: Budget,
+) {
   for offer in offers {
     if not offer.trail.is_refused(offer.catalog, rules.refusals) { @decline(offer, :not_qualified) }
   }
@@ -109,7 +122,9 @@ fn Outcomes.explain_rest(edit self, classes: [Class], found: Found, offers: [Off
   }
 
   for offer in offers { @decline(offer, :refused) }
-  @partners = partners.worth_taking(@unmarked(classes), found.trails, rules)
+  advice = partners.worth_taking(@unmarked(classes), found.trails, rules, budget)
+  @partners = advice.partners
+  _ = @mark(classes.filter(class => advice.unfinished.has(class.id)), :unfinished)
   _ = @mark(classes.filter(class => @partners.has(class.id)), :needs_partner)
   _ = @mark(classes, :no_equivalent)
 }

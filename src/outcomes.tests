@@ -54,6 +54,28 @@ test "trails that years rule out don't use up the search for those that qualify"
   expect names_of(outcomes) == "awarded not_qualified unfinished"
 }
 
+test "a class that takes too long to explain is unfinished, and the others are as they were" {
+  // Only the last of A's three goals is open to it, and Z's goal comes after those.
+  table = "K>U1 A+B>L L>M M>N N>O O>P P>Q Q>U1 Q>U2 Q>U3 Z+Y>U3"
+  exact = explained("K A Z", table, "L>U1 M>U2")
+  expect names_of(exact) == "awarded needs_partner needs_partner"
+
+  hurried = explained("K A Z", table, "L>U1 M>U2", Budget { looks: 8 })
+  expect names_of(hurried) == "awarded unfinished needs_partner"
+  expect hurried.partners.keys() == [3] and hurried.partners[3] == exact.partners[3]
+}
+
+test "refusals count against the search for what years rule out, and not against awards" {
+  (table, refused) = ("K>U1 A>H@2000- H>U1 H>U2 H>U3", "H>U1 H>U2 H>U3 K>U2 K>U3")
+  expect outcome("K A", table, refused) == "awarded refused"
+  expect names_of(explained("K A", table, refused, Budget { looks: 30 })) == "awarded unfinished"
+}
+
+test "a class whose year keeps it from the catalog costs nothing for each refusal" {
+  outcomes = explained("A", "A+B>L L>U1@2000- L>U2@2000-", "L>U2", Budget { looks: 1 })
+  expect names_of(outcomes) == "no_equivalent"
+}
+
 test "a class that misses one step twice has one entry for it" {
   taken = [samples.class(1, "A", 1), samples.class(2, "B", 1), samples.class(3, "C", 1)]
   table = rules("A>H@2020- H+B>A H+C>U1")

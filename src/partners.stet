@@ -4,6 +4,11 @@ import ./grades { Grade }
 import ./search { Budget, Rules }
 import ./trails { Target, Trail }
 
+pub data Advice {
+  partners: Map<Int, List<Course>> = Map(),
+  unfinished: Set<Int> = Set(),  // The ids of the classes for which the budget ran out.
+}
+
 // For each of these classes that has any, the courses that it lacks for a pair through which it
 // could reach the catalog unrefused, with its own grade and year. The applicant may have to take
 // other courses as well, and all but the class itself are assumed to qualify.
@@ -12,10 +17,11 @@ pub fn worth_taking(
   found: [Trail],
   rules: Rules,
   budget: Budget = Budget {},
-) -> Map<Int, List<Course>> {
-  if classes.is_empty() or rules.equivalents.all(step => step.second is none) { return Map() }
+) -> Advice {
+  var advice = Advice {}
+  if classes.is_empty() or rules.equivalents.all(step => step.second is none) { return advice }
   network = Network(rules)
-  missing = network.missing_halves(found)
+  (missing, goals) = (network.missing_halves(found), network.goals(rules))
   var seekers = classes.filter_map(class => Seeker {
     id: class.id,
     grade: class.grade,
@@ -23,26 +29,41 @@ pub fn worth_taking(
     start: try network.targets.position(:course(class.course)),
     doubtful: try missing.get(class.id),
     tries: budget.tries / classes.size,
+    looks: budget.looks / classes.size,
   })
 
+  from = network.hops_by_source()
+  for edit seeker in seekers { seeker.find_hopes(goals, from) }
+
   into = network.hops.group_by(hop => hop.to)
-  for goal in network.goals(rules) {
-    if seekers.all(seeker => seeker.doubtful.is_empty()) { break }
-    routes = Routes(goal, into)
+  var looks = budget.looks
+  for at, goal in goals {
+    var shared_routes: Routes? = none
     for edit seeker in seekers {
-      if grades.meets(seeker.grade, goal.min_grade) { seeker.try_routes(routes) }
+      if not seeker.hopes[at] or seeker.doubtful.is_empty() { continue }
+
+      // A class always has its own share, so that hard ones don't leave an easy one unfinished.
+      if looks <= 0 and seeker.looks <= 0 {
+        advice.unfinished.add(seeker.id)
+        continue
+      }
+
+      before = seeker.looks
+      if shared_routes is none { shared_routes = Routes(goal, into, edit seeker.looks) }
+      if shared_routes is some(routes) { seeker.try_routes(routes) }
+      looks -= before - seeker.looks
     }
   }
 
-  var partners = Map<Int, List<Course>>()
   for seeker in seekers {
+    if advice.unfinished.has(seeker.id) { continue }
     useful = missing[seeker.id].difference(seeker.doubtful).filter_map(hop => hop.partner)
     if not useful.is_empty() {
-      partners[seeker.id] = Set.of(useful).map(at => network.course(at))
+      advice.partners[seeker.id] = Set.of(useful).map(at => network.course(at))
     }
   }
 
-  partners
+  advice
 }
 
 // ## The table as a graph
@@ -78,6 +99,12 @@ fn Network.number(edit self, target: Target) -> Int {
 fn Network.course(self, at: Int) -> Course {
   :course(course) = @targets.key_at(at) else panic("a pair needs other colleges' courses")
   course
+}
+
+fn Network.hops_by_source(self) -> List<List<Hop>> {
+  var from = List.filled(@targets.size, List<Hop>())
+  for hop in @hops { from[hop.from].push(hop) }
+  from
 }
 
 // For each class with a trail to one half of a pair, the hops whose partner no trail from the
@@ -124,12 +151,18 @@ fn Network.goals(self, rules: Rules) -> List<Goal> {
 // ## The ways to one goal
 
 // The hops that lead on to a goal, and need no course that's refused for it.
-type Routes { ends: Set<Int>, from: Map<Int, List<Hop>>, into: Map<Int, List<Hop>> }
+type Routes {
+  ends: Set<Int>,
+  pairs: Set<Hop>,
+  from: Map<Int, List<Hop>>,
+  into: Map<Int, List<Hop>>,
+}
 
-fn Routes.new(goal: Goal, all_into: Map<Int, List<Hop>>) -> Routes {
+fn Routes.new(goal: Goal, all_into: Map<Int, List<Hop>>, edit looks: Int) -> Routes {
   var kept = List<Hop>(), reached = Set.of(goal.ends), next = 0
   while next < reached.size {
     for hop in all_into.get(reached.key_at(next)) else [] {
+      looks -= 1
       if goal.refused.has(hop.from) or (hop.partner is some(other) and goal.refused.has(other)) {
         continue
       }
@@ -143,16 +176,18 @@ fn Routes.new(goal: Goal, all_into: Map<Int, List<Hop>>) -> Routes {
 
   Routes {
     ends: Set.of(goal.ends),
+    pairs: Set.of(kept.filter(hop => hop.partner is not none)),
     from: kept.group_by(hop => hop.from),
     into: kept.group_by(hop => hop.to),
   }
 }
 
 // The pairs that a class of this year would come to on its way, if it always had a partner.
-fn Routes.pairs_from(self, start: Int, year: Year?) -> List<Hop> {
+fn Routes.pairs_from(self, start: Int, year: Year?, edit looks: Int) -> List<Hop> {
   var hops = List<Hop>(), reached = Set.of([start]), next = 0, was_stopped = false
   while next < reached.size {
     for hop in @from.get(reached.key_at(next)) else [] {
+      looks -= 1
       if hop.admits(year) {
         hops.push(hop)
         reached.add(hop.to)
@@ -167,7 +202,11 @@ fn Routes.pairs_from(self, start: Int, year: Year?) -> List<Hop> {
   if was_stopped {
     // Some of these may now lead nowhere.
     ends = reached.intersection(@ends).keys()
-    onward = Routes(Goal { ends, refused: Set(), min_grade: none }, hops.group_by(hop => hop.to))
+    onward = Routes(
+      Goal { ends, refused: Set(), min_grade: none },
+      hops.group_by(hop => hop.to),
+      edit looks,
+    )
     hops.retain(hop => onward.into.has(hop.to))
   }
 
@@ -177,14 +216,43 @@ fn Routes.pairs_from(self, start: Int, year: Year?) -> List<Hop> {
 // ## Each course can be taken once
 
 // A class, and the pairs with a missing half that aren't yet known to help it.
-type Seeker { id: Int, grade: Grade?, year: Year?, start: Int, doubtful: Set<Hop>, tries: Int }
+type Seeker {
+  id: Int,
+  grade: Grade?,
+  year: Year?,
+  start: Int,
+  doubtful: Set<Hop>,
+  tries: Int,
+  looks: Int,
+  hopes: List<Bool> = [],  // For each goal, whether it's worth trying.
+}
+
+// Refusals only take ways away, so one walk that ignores them rules out each goal that the class's
+// year or grade keeps it from. A table can have a goal for each catalog course.
+fn Seeker.find_hopes(edit self, goals: [Goal], from: [List<Hop>]) {
+  var is_reached = List.filled(from.size, false), waiting: List<Int> = [@start]
+  is_reached[@start] = true
+  while waiting.pop() is some(at) {
+    @looks -= from[at].size
+    for hop in from[at] {
+      if is_reached[hop.to] or not hop.admits(@year) { continue }
+      is_reached[hop.to] = true
+      waiting.push(hop.to)
+    }
+  }
+
+  @hopes = goals.map(
+    goal => grades.meets(@grade, goal.min_grade) and goal.ends.any(end => is_reached[end])
+  )
+}
 
 type OutOfTries {}
 
 fn Seeker.try_routes(edit self, routes: Routes) {
   if not routes.from.has(@start) { return }
-  if not @doubtful.any(pair => routes.into.has(pair.to)) { return }
-  for pair in routes.pairs_from(@start, @year) {
+  @looks -= min(@doubtful.size, routes.pairs.size)
+  if not @doubtful.has_any(routes.pairs) { return }
+  for pair in routes.pairs_from(@start, @year, edit @looks) {
     if not @doubtful.has(pair) { continue }
 
     // There's a way, so it only remains to see if each would need some course twice. That can take

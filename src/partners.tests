@@ -9,7 +9,7 @@ fn named(names: Str, equivalents: Str, refused: Str, budget: Budget = Budget {})
     table,
     budget,
   )
-  (listed.get(1) else []).map(course => "{course.code}").join(" ")
+  (listed.partners.get(1) else []).map(course => "{course.code}").join(" ")
 }
 
 fn advice(names: Str, equivalents: Str, refused: Str) -> Text { named(names, equivalents, refused) }

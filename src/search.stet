@@ -16,9 +16,13 @@ pub data Rules {
 // Pairs that feed other pairs can combine in exponentially many ways, so a search has a budget. It
 // counts work and not time, so that the same records always get the same estimate.
 pub data Budget {
-  tries: Int = 500_000,  // Attempts to apply an equivalent.
-  steps: Int = 200_000,  // The steps in all of the trails that are made.
+  tries: Int = 500_000,     // Attempts to apply an equivalent.
+  steps: Int = 200_000,     // The steps in all of the trails that are made.
+  looks: Int = 20_000_000,  // At an equivalent or a refusal, only to explain an outcome.
 }
+
+// A refusal that's kept for a trail takes memory too, so it counts as this many more looks.
+const looks_to_keep = 8
 
 pub data Found {
   trails: List<Trail>,  // The shortest first, and then those that faculty have approved.
@@ -205,7 +209,7 @@ fn Search.extend(
 
 fn Search.spend_try(edit self) -> Bool {
   @left.tries -= 1
-  @left.tries >= 0 and @left.steps >= 0
+  @left.tries >= 0 and @left.steps >= 0 and @left.looks >= 0
 }
 
 // Drops a trail if an earlier one takes the same classes to the same course, and can go on to all
@@ -218,6 +222,7 @@ fn Search.keep_if_new(edit self, take trail: Trail) {
 
   if @heeds_years and not trail.is_timely() { return }
   barred = barred_from(trail, @refused_to)
+  if not @heeds_years { @left.looks -= trail.steps.size + barred.size }
   prove describes(trail.end, trail.class_ids(), barred, trail.derivation, @refusals)
   edit earlier = @barred.get_or_insert((trail.end, trail.class_ids()), [])
   @left.tries -= earlier.size
@@ -231,6 +236,7 @@ fn Search.keep_if_new(edit self, take trail: Trail) {
     return
   }
 
+  if not @heeds_years { @left.looks -= looks_to_keep * barred.size }
   earlier.push(barred)
   @left.steps -= trail.steps.size
   @trails.push(trail)

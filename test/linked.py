@@ -70,6 +70,12 @@ def lectures_without_labs(faculty):
     run_sql(f"delete from course where applicant_id = {applicant_id}")
 
 
+# These have no years and are all refused, so it takes both years and refusals to rule a class out.
+DECOYS = """
+    insert into equivalent (first_college, first_code, to_catalog)
+    select 'C10', 'S' || n, 'U' || n from generate_series(0, 299) n"""
+
+
 def drawn_walls(faculty, seed, lectures, gap_count):
     """Whatever is refused, an estimate comes in time, and only an explanation can be unfinished."""
     rng = random.Random(seed)
@@ -143,6 +149,8 @@ def main():
         lectures_without_labs(faculty)
         for seed, sizes in enumerate(itertools.product([3, 100], [0, 1, 150])):
             drawn_walls(faculty, seed, *sizes)
+        run_sql(DECOYS)
+        drawn_walls(faculty, 6, lectures=140, gap_count=150)
         no_estimate_at_all(faculty)
     finally:
         server.terminate()
