@@ -18,6 +18,7 @@
 11. A trail that doesn't qualify is never awarded or referred, causes no conflict, and hides no other trail unless the search gave up.
 12. `total_credits` is `credits` plus `elective_credits`, and each elective credit is shown on the trail that it comes from.
 13. Elective credit plays no part in choosing between trails.
+14. One applicant's records never keep staff from the other applicants' referrals.
 
 ## Other rules
 - A trail is long if it has more than three equivalents in a row. The applicant's own transfers don't count toward that.
@@ -58,3 +59,4 @@
 - Ids come from counters that all applicants share, so a gap shows how many rows others have added. That's acceptable.
 - A server works out four estimates at once, and two for one caller. The rest take turns, and get 503 after 20 seconds.
 - A page of referrals stops looking after two seconds, so it can be empty and still have a `next`.
+- If an applicant's estimate takes a page of referrals over 15 seconds or 256 MB, they're listed with each original class that they passed. Their estimate itself may still get 504 or 507.

@@ -1,6 +1,7 @@
 // The routes that give an estimate. None is stored, so a new equivalent or refusal counts at once.
 import error
 import json { Json }
+import tasks
 import server/db { Page, Tx }
 import server/http { Staff }
 import server/owned
@@ -27,13 +28,22 @@ const max_wait = 20s
 // How long a page of referrals goes on looking.
 const max_scan_time = 2s
 
+// What a page of referrals spends on one applicant. The memory is what their own estimate would
+// have, and the time leaves the page enough to finish in.
+const max_time_each = 15s
+const max_memory_each = 256 << 20
+
 pub fn add_routes(edit router: http.Router<Text>) {
   router.read("GET /applicants", list_applicants)
   router.with(http.Options { cpu: cpu_limit }, group => {
     group.read("GET /estimate", show_own)
     group.read("GET /applicants/:id/estimate", show_to_staff)
-    group.read("GET /referrals", list_referred)
   })
+
+  router.with(
+    http.Options { cpu: cpu_limit, memory: 2 * max_memory_each },
+    group => group.read("GET /referrals", list_referred),
+  )
 }
 
 fn list_applicants(staff: Staff<Text>, paging: owned.Wanted<100>) -> Page<Person> {
@@ -41,12 +51,12 @@ fn list_applicants(staff: Staff<Text>, paging: owned.Wanted<100>) -> Page<Person
 }
 
 fn show_own(applicant: Applicant, request: http.Request) -> Estimate {
-  work_out(request, access.own_records(applicant))
+  in_turn(() => work_out(request, access.own_records(applicant)))
 }
 
 fn show_to_staff(staff: Staff<Text>, request: http.Request, id: Int) -> Estimate {
   _ = error.found(db.one<Person>("select * from {access.applicants(staff)} where id = {id}"))
-  work_out(request, access.records_of(staff, id))
+  in_turn(() => work_out(request, access.records_of(staff, id)))
 }
 
 data Referred is Json { applicant: Person, waiting_course_ids: List<Int> }
@@ -63,7 +73,8 @@ fn list_referred(
   loop {
     one = db.page<Person>(access.applicants(staff), "id", db.PageRequest { after, limit: 1 })
     for applicant in one.items {
-      waiting_course_ids = work_out(request, access.records_of(staff, applicant.id)).waiting_ids()
+      waiting_course_ids =
+        in_turn(() => waiting_ids(request, access.records_of(staff, applicant.id)))
       if not waiting_course_ids.is_empty() {
         items.push(Referred { applicant, waiting_course_ids })
       }
@@ -76,23 +87,48 @@ fn list_referred(
   }
 }
 
-// The search runs after the snapshot has ended, so that it doesn't hold a connection.
-fn work_out(request: http.Request, records: Records) -> Estimate {
+// If an applicant's estimate can't be worked out, all of their classes wait for faculty, as they do
+// when a search gives up. Failing would keep staff from everyone who comes after.
+fn waiting_ids(request: http.Request, records: Records) -> List<Int> {
+  tried = tasks.within(max_time_each, () => {
+    tasks.isolated(
+      limits: tasks.Limits { memory: max_memory_each },
+      count_frozen: false,
+      () => some(work_out(request, records).waiting_ids()),
+    ) catch e {
+      if e is error.Error(cause) and not tasks.is_canceled() { fail cause }
+      none
+    }
+  })
+
+  if tried is :whole(some(ids)) { return ids }
+  (lines, transfers) = db.snapshot(tx => load_transcripts(edit tx, records))
+  tracing.passed_originals(lines, transfers).map(class => class.id)
+}
+
+fn in_turn<R>(work: fn() -> R fails error.Error) -> R {
   slots.run_when_free(
     "estimates",
     () => max_at_once,
     max_wait,
     max_per_tenant: max_at_once_per_caller,
-    () => {
-      facts = db.snapshot(tx => load_facts(edit tx, records))
-      request.compute(() => Estimate.of(facts))
-    },
+    work,
   ) else fail error.unavailable("Too many estimates are waiting.", code: "busy")
 }
 
-pub fn load_facts(edit tx: Tx, records: Records) -> Facts {
+// The search runs after the snapshot has ended, so that it doesn't hold a connection.
+fn work_out(request: http.Request, records: Records) -> Estimate {
+  facts = db.snapshot(tx => load_facts(edit tx, records))
+  request.compute(() => Estimate.of(facts))
+}
+
+fn load_transcripts(edit tx: Tx, records: Records) -> (List<Line>, List<Transfer>) {
   lines = tx.all<Line>("select * from {records.courses} order by id")
-  transfers = tx.all<Transfer>("select * from {records.transfers} order by id")
+  (lines, tx.all<Transfer>("select * from {records.transfers} order by id"))
+}
+
+pub fn load_facts(edit tx: Tx, records: Records) -> Facts {
+  (lines, transfers) = load_transcripts(edit tx, records)
   taught = tracing.passed_originals(lines, transfers).map(class => class.course)
   table = equivalents.reachable_from(edit tx, taught)
   targets = table.filter_map(step => if step.to is :catalog(code) { code } else { none })

@@ -38,14 +38,18 @@ def estimate_within(seconds, token):
     return estimate
 
 
-def referred_ids(staff, limit=100):
-    ids, after = [], ""
+def referred(staff, limit=100):
+    items, after = [], ""
     while True:
         page = call(staff, "GET", f"/referrals?limit={limit}&after={after}")
-        ids += [each["applicant"]["id"] for each in page["items"]]
+        items += page["items"]
         after = page.get("next")
         if not after:
-            return ids
+            return items
+
+
+def referred_ids(staff, limit=100):
+    return [each["applicant"]["id"] for each in referred(staff, limit)]
 
 
 def join_with_conflict():
@@ -128,10 +132,35 @@ def no_estimate_at_all(faculty):
     before = referred_ids(faculty)
     applicant_id, token = join("applicant")
     later = join_with_conflict()
-    for n in range(1, 31):
-        enter(token, course("Elm", f"C{n}"))
+    ids = [enter(token, course("Elm", f"C{n}"))["id"] for n in range(1, 31)]
+    enter(token, course("Elm", "failed"), grade="F")
     call(token, "GET", "/estimate", status=507)
     assert referred_ids(faculty) == referred_ids(faculty, limit=1) == before + [applicant_id, later]
+    assert [each["waiting_course_ids"] for each in referred(faculty)][-2] == ids
+
+
+# Each of 90,000 tries looks up the 8,000 catalog courses that are refused to the trail.
+TOO_SLOW = """
+    insert into catalog_course select 'W' || n, 'Art', 4 from generate_series(1, 8000) n;
+    insert into equivalent (first_college, first_code, to_college, to_code)
+    select 'FIR', 'C' || a, 'FIR', 'C' || b from generate_series(1, 300) a, generate_series(1, 300) b
+    where a <> b;
+    insert into equivalent (first_college, first_code, second_college, second_code, to_catalog)
+    select 'FIR', 'C1', 'FIR', 'LAB', 'W' || n from generate_series(1, 8000) n;
+    insert into refusal (college, code, catalog, reason, faculty_id)
+    select 'FIR', 'C1', 'W' || n, 'No lab', 1 from generate_series(1, 8000) n;
+    analyze equivalent, refusal, catalog_course"""
+
+
+def no_estimate_in_time(faculty):
+    """So is one whose estimate would take longer than a request may."""
+    run_sql(TOO_SLOW)
+    before = referred_ids(faculty)
+    applicant_id, token = join("applicant")
+    later = join_with_conflict()
+    for code in ("C1", "C2", "C3"):
+        enter(token, course("Fir", code))
+    assert referred_ids(faculty) == before + [applicant_id, later]
 
 
 def main():
@@ -152,6 +181,7 @@ def main():
         run_sql(DECOYS)
         drawn_walls(faculty, 6, lectures=140, gap_count=150)
         no_estimate_at_all(faculty)
+        no_estimate_in_time(faculty)
     finally:
         server.terminate()
         server.wait()
