@@ -1140,6 +1140,87 @@ test "an approved long trail is elective when a later approval takes its course"
   })
 }
 
+fn Case.list_course(self, code: Str, credits: Int) {
+  body = json.object().put("title", "Art").put("credits", credits).finish()
+  expect @office.put("/catalog/{code}", body).status() == 204
+}
+
+test "a long trail to another course doesn't take away a direct one's elective credit" {
+  with_case("K>U1 L>U1 M>U2", [("K", 3), ("L", 5), ("M", 4)], case => {
+    case.list_course("U1", 3)
+    expect case.figures() == "7.00 5.00 12.00"
+    accept_all(case.office, "L>A A>B B>C C>U2")
+    expect case.figures() == "7.00 5.00 12.00"
+    expect case.electives()
+      == "M awarded U2=4.00+0.00; K awarded U1=3.00+0.00; L already_awarded U1=3.00+5.00"
+  })
+}
+
+test "a long pair doesn't take away the elective credit of one of its classes" {
+  with_case("K>U1 L>U1 L+M>A A>B B>C C>U1", [("K", 4), ("L", 3)], case => {
+    expect case.figures() == "4.00 3.00 7.00"
+    expect enter(case.ann, "M", 1).status() == 201
+    expect case.figures() == "4.00 3.00 7.00"
+    expect case.electives()
+      == "K awarded U1=4.00+0.00; LM already_awarded U1=4.00+0.00; L already_awarded U1=3.00+3.00"
+    expect case.outcomes() == [:awarded, :already_awarded, :already_awarded]
+  })
+}
+
+test "an approved trail keeps its elective credit when a shorter long one appears" {
+  with_case("L>A A>B B>C C>D D>U1 M>E E>F F>G G>U1", [("L", 4), ("M", 4)], case => {
+    expect approve(case.prof, case.ann_id, "U1", [1]).status() == 201
+    case.put_grade(1, "F")
+    expect approve(case.prof, case.ann_id, "U1", [2]).status() == 201
+    case.put_grade(1, "A")
+    expect case.figures() == "4.00 4.00 8.00"
+
+    accept_all(case.office, "A>C")
+    expect case.figures() == "4.00 4.00 8.00"
+    expect case.declined() == ["U1=4.00 by [1, 2, 3, 4, 5] null"]
+  })
+}
+
+test "one lab serves one lecture" {
+  with_case("K+X>U1 L+X>U1 M+X>U1 L+Y>U1", [("K", 3), ("L", 3), ("M", 3), ("X", 1)], case => {
+    expect case.electives()
+      == "KX awarded U1=4.00+0.00; LX already_awarded U1=4.00+0.00; MX already_awarded U1=4.00+0.00"
+    expect case.figures() == "4.00 0.00 4.00"
+    expect case.outcomes() == [:awarded, :already_awarded, :already_awarded, :awarded]
+
+    expect enter(case.ann, "Y", 1).status() == 201
+    expect case.electives()
+      == "KX awarded U1=4.00+0.00; LY already_awarded U1=4.00+4.00; MX already_awarded U1=4.00+0.00"
+    expect case.figures() == "4.00 4.00 8.00"
+  })
+}
+
+test "of two declined pairs that share a class, only the first gives elective credit" {
+  with_case("N>U1 K+L>U1 K+M>U1", [("N", 4), ("K", 2), ("L", 1), ("M", 1)], case => {
+    first = "N awarded U1=4.00+0.00; KL already_awarded U1=3.00+3.00"
+    expect case.electives() == "{first}; KM already_awarded U1=3.00+0.00"
+    expect case.figures() == "4.00 3.00 7.00"
+
+    accept_all(case.office, "M>U1")
+    expect case.electives() == "{first}; M already_awarded U1=1.00+1.00"
+    expect case.figures() == "4.00 4.00 8.00"
+  })
+}
+
+test "a pair gives no elective credit while one of its classes waits for faculty" {
+  with_case("K>U1 K>U2", [("K", 5), ("L", 3), ("M", 4)], case => {
+    for code in ["U3", "U4"] { case.list_course(code, 4) }
+    accept_all(case.office, "K+L>U3 M>U3 M>U4")
+    expect approve(case.prof, case.ann_id, "U3", [3]).status() == 201
+    expect case.outcomes() == [:referred, :already_awarded, :awarded]
+    expect case.electives().ends_with("K conflicting U2=4.00; KL already_awarded U3=4.00+0.00")
+    expect case.figures() == "4.00 0.00 4.00"
+
+    expect approve(case.prof, case.ann_id, "U1", [1]).status() == 201
+    expect case.figures() == "8.00 1.00 9.00"
+  })
+}
+
 // ## The server as a whole
 
 fn new_mirror(seed: u32) -> Mirror {
