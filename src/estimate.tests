@@ -79,6 +79,24 @@ test "an estimate agrees with the model where records have details" {
   expect "{model.kinds} {model.detailed_kinds}".words().filter(kind => not seen.has(kind)) == []
 }
 
+// Every class is an original and most trails end at one course, so many are declined.
+test "an estimate agrees with the model where classes compete for elective credit" {
+  set_time_limit(120s)
+  var rng = random.new(1), seen = Set<Text>()
+  for _ in 0..2_000 {
+    var world = World { ..model.random_world(edit rng), transfers: [] }
+    for edit link in world.links {
+      if link.to > outside and rng.below(4) > 0 { link.to = outside }
+    }
+
+    world.approvals =
+      copy model.random_rulings(edit rng, world.lines, world.links).last_items(rng.below(6))
+    seen.extend(compare(world))
+  }
+
+  for kind in "whole shared long approved".words() { expect seen.has("{kind}_elective") }
+}
+
 test "any trail that's approved is awarded by just its steps" {
   set_time_limit(120s)
   var rng = random.new(1)

@@ -188,8 +188,10 @@ fn options(world: World, ways: Map<Way, Int>) -> List<Option> {
     })
   }
 
-  found.sorted_by(each => (-each.credits, each.classes.size, each.length, each.classes))
+  found.sorted_by(Option.rank)
 }
+
+fn Option.rank(self) -> (Int, Int, Int, List<Int>) { (-@credits, @classes.size, @length, @classes) }
 
 fn Option.overlaps(self, other: Option) -> Bool { @classes.any(id => other.classes.has(id)) }
 
@@ -214,6 +216,25 @@ pub data Expected {
   awards: List<Option>,
   approved: List<Ruling>,  // Those that the awards rest on.
   referrals: List<(Text, Option)>,
+  electives: List<Option>,  // The declined options that give elective credit.
+}
+
+// The options that can earn elective credit, with the best first. An approved one is as long as the
+// trail that faculty saw.
+fn World.can_earn(self, all: [Option], awards: [Option]) -> List<Option> {
+  second = all.filter(
+    each => each.qualifies and not each.is_refused and awards.any(award => award.end == each.end)
+  )
+
+  var able = second.filter(each => each.length <= 3)
+  for ruling in @approvals.filter(each => @upholds(each)) {
+    option = second.first_where(each => each.end == ruling.end and each.classes == ruling.classes)
+      else continue
+    timely = @readings(ruling.end, ruling.classes, ruling.links).filter(each => each.misses.is_empty())
+    able.push(Option { ..option, length: timely[0].length })
+  }
+
+  able.sorted_by(Option.rank)
 }
 
 pub fn World.expected(self) -> Expected {
@@ -254,7 +275,13 @@ pub fn World.expected(self) -> Expected {
     }
   }
 
-  Expected { ways: ways.keys(), options: all, awards, approved, referrals }
+  var electives = List<Option>()
+  for option in @can_earn(all, awards) {
+    others = awards + referrals.map(((_, each)) => each) + electives
+    if not others.any(other => other.overlaps(option)) { electives.push(option) }
+  }
+
+  Expected { ways: ways.keys(), options: all, awards, approved, referrals, electives }
 }
 
 const declining: List<Text> = ["already_awarded", "partner_spent", "not_qualified", "refused"]
@@ -439,10 +466,10 @@ pub fn compare(world: World, estimate: Estimate) -> List<Text> {
   expect shown.all(each => each.classes.all(class => entered.has(class)))
 
   compare_courses(world, expected, estimate)
-  compare_declined(expected, estimate)
+  compare_declined(world, expected, estimate)
   for each in estimate.declined { compare_unmet(world, each) }
 
-  compare_electives(world, estimate)
+  compare_electives(world, expected, estimate)
     + estimate.courses.map(each => copy each.outcome.name)
     + estimate.referrals.map(each => copy each.reason.name)
     + estimate.declined.flat_map(
@@ -486,23 +513,32 @@ fn compare_courses(world: World, expected: Expected, estimate: Estimate) {
   }
 }
 
-// A class that's turned down is shown the best trail that has its outcome, and no other is shown.
-fn compare_declined(expected: Expected, estimate: Estimate) {
+fn ids_of(trail: Valuation) -> List<Int> { trail.classes.map(class => class.id).sorted() }
+
+fn gives_elective(trail: Valuation) -> Bool { (trail.elective_credits else 0) > 0 }
+
+// A class that's turned down is shown the trail that gives it elective credit, or else the best
+// that has its outcome. No other is shown.
+fn compare_declined(world: World, expected: Expected, estimate: Estimate) {
   var needed = Set<Int>()
+  trails = estimate.declined.map(each => each.valuation.value)
   for traced in estimate.courses {
     (id, reason) = (traced.line.value.id, traced.outcome.name)
     if not declining.has(reason) { continue }
-    at = estimate.declined.find_where(
-      each => each.valuation.value.classes.any(class => class.id == id)
-    ) else panic("a class that's turned down has a trail")
+    at = trails.find_where(each => ids_of(each).has(id) and gives_elective(each))
+      else trails.find_where(each => ids_of(each).has(id))
+      else panic("a class that's turned down has a trail")
     needed.add(at)
 
     // Trails from the same classes to different courses can be equally good.
-    all = expected.declined(id, reason)
-    best = all.filter(
-      each => (each.credits, each.length, each.classes)
-        == (all[0].credits, all[0].length, all[0].classes)
-    )
+    earning = expected.electives.filter(each => each.classes.has(id))
+    all = if earning.is_empty() {
+      expected.declined(id, reason)
+    } else {
+      world.can_earn(expected.options, expected.awards).filter(each => each.classes == earning[0].classes)
+    }
+
+    best = all.filter(each => each.rank() == all[0].rank())
     expect estimate.declined[at].reason.name == reason
     expect best.map(Option.summary).has(summary(estimate.declined[at].valuation.value))
   }
@@ -533,7 +569,7 @@ fn compare_unmet(world: World, declined: Explained<Outcome>) {
 }
 
 // The trails themselves have been compared already. Returns the kinds of case that came up.
-fn compare_electives(world: World, estimate: Estimate) -> List<Text> {
+fn compare_electives(world: World, expected: Expected, estimate: Estimate) -> List<Text> {
   var total = 0, seen = List<Text>()
   for award in estimate.awards {
     earned = world.earned(award.classes.map(class => class.id))
@@ -542,25 +578,35 @@ fn compare_electives(world: World, estimate: Estimate) -> List<Text> {
     total += beyond
   }
 
-  var counted = estimate.awards.flat_map(award => award.classes.map(class => class.id))
+  var giving = List<List<Int>>()
   for each in estimate.declined {
     trail = each.valuation.value
     expect (trail.elective_credits is not none) == (each.reason == :already_awarded)
     shown = trail.elective_credits else continue
-    ids = trail.classes.map(class => class.id).sorted()
+    ids = ids_of(trail)
     ruling = Ruling { end: end_of(trail), classes: ids, links: trail.steps.map(step => step.id) }
     is_long = readings_of(world, trail).all(reading => reading.length > 3)
-    if is_long and not world.approvals.has(ruling) {
-      expect shown == 0
-      seen.push("long_elective")
+    if shown == 0 {
+      seen.push(if is_long { "long_elective" } else { "shared_elective" })
       continue
     }
 
-    free = ids.filter(id => not counted.has(id))
-    expect shown.units == world.earned(free)
-    seen.push(if free == ids { "whole_elective" } else { "shared_elective" })
-    counted += free
+    expect not is_long or world.approvals.has(ruling)
+    expect shown.units == world.earned(ids)
+    seen.push(if is_long { "approved_elective" } else { "whole_elective" })
+    giving.push(ids)
     total += shown.units
+  }
+
+  expect giving == expected.electives.map(each => each.classes)
+
+  // Whichever trails were taken, none has a class that's spent elsewhere or waiting for faculty,
+  // and none that can earn is left with all of its classes free.
+  busy = estimate.awards.flat_map(ids_of) + estimate.referrals.flat_map(each => ids_of(each.valuation.value))
+  spent = giving.flat_map(ids => ids)
+  expect spent.all(id => not busy.has(id) and spent.count(each => each == id) == 1)
+  for option in world.can_earn(expected.options, expected.awards) {
+    expect option.classes.any(id => busy.has(id) or spent.has(id))
   }
 
   expect estimate.referrals.all(each => each.valuation.value.elective_credits is none)
