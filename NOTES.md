@@ -1,8 +1,7 @@
 # Notes
 
 ## Open questions about the spec
-- **What should a declined pair give if one of its classes is counted elsewhere?** The ticket gives an `already_awarded` trail all that its classes are worth, but that would break rules 1 and 2. With K>U1 and K+L>U1, K (5) and L (3) would total 13 credits of the 8 earned. So the pair gives only L's 3.
-- **Should a long trail that's `already_awarded` give elective credit?** The ticket says that each such trail does, but that would break rule 5. So it shows 0 unless faculty approved it. It isn't referred, so they can't approve it now, and its classes get nothing from a short trail that isn't shown either.
+None.
 
 ## What must always hold
 1. An original class is spent at most once, however many transcripts or trails it's on, and elective credit spends it too.
@@ -19,6 +18,8 @@
 12. `total_credits` is `credits` plus `elective_credits`, and each elective credit is shown on the trail that it comes from.
 13. Elective credit plays no part in choosing between trails.
 14. One applicant's records never keep staff from the other applicants' referrals.
+15. A declined trail gives elective credit only by spending all of its classes, none of which is spent elsewhere or waiting for faculty.
+16. Unless the search gave up, no trail that can earn elective credit is left with all of its classes unspent and in no referral.
 
 ## Other rules
 - A trail is long if it has more than three equivalents in a row. The applicant's own transfers don't count toward that.
@@ -26,7 +27,8 @@
 - A refusal also stops a pair that includes its course, and a direct equivalent. It doesn't stop a trail that avoids that course, even if the applicant has it as a copy.
 - An earlier college's acceptance isn't an equivalent. A transfer only leads back to the original, so a class earns nothing if only its copy has an equivalent.
 - A class gets its course with the credits that it earned, up to what the catalog lists. The rest is elective credit.
-- A class that's waiting in a referral isn't spent, so it counts in an `already_awarded` pair until it's awarded.
+- Trails that can earn elective credit are ranked by their `credits`, which the catalog caps, and not by the elective credit that they'd give.
+- `declined` is in the order of the outcomes, and then has the best first, whether or not it gives elective credit.
 - A class that's `unfinished` gives no elective credit, but an award still does if the search gave up.
 - Each award, referral and declined trail has `min_grade` beside `catalog`. Refusals and approvals don't.
 - Faculty's only no is a refusal, which applies to every applicant. They can't turn down just one, or close an `unfinished` class.

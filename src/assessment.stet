@@ -169,7 +169,7 @@ pub fn ranked_offers(found: [Trail], catalog: Map<Code, Listing>) -> List<Offer>
 
 // Among equal credits, the fewest classes come first, then the shortest trail and the first
 // entered.
-fn tie_rank(offer: Offer) -> (Int, Int, List<Int>) {
+pub fn tie_rank(offer: Offer) -> (Int, Int, List<Int>) {
   (offer.trail.classes.size, offer.trail.length, offer.trail.class_ids())
 }
 

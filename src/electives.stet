@@ -1,73 +1,72 @@
-// Gives elective credit for the trails whose course was awarded for other classes. Nothing here
-// changes an award or an outcome.
-import ./assessment
-import ./courses { Amount, Class }
+// Chooses the trails that give elective credit, among those whose course was awarded for other
+// classes. Nothing here changes an award or a referral.
+import ./assessment { Assessment }
+import ./courses { Class }
 import ./ledger { Offer, spent_on }
-import ./outcomes { Declined }
 import ./trails { Approval }
 
-// A declined trail, and those of its classes that it spends on elective credit.
-pub data Share { declined: Declined, classes: List<Class> }
+// Takes the best first. Each spends all of its classes, since a pair needs both.
+pub fn choose(assessed: Assessment, approvals: [Approval]) -> List<Offer> {
+  proved require spent_on(assessed.awards).all_distinct(class => class.id)
+  claim every offer in result {
+    assessed.allowed.has(offer) and can_earn(offer, assessed.awards, approvals)
+  }
 
-pub fn Share.credits(self) -> Amount? {
-  if @declined.outcome == :already_awarded { courses.worth(@classes) } else { none }
-}
+  // No class is spent twice, or while it waits for faculty.
+  claim (spent_on(assessed.awards) + spent_on(result)).all_distinct(class => class.id)
+  claim every class in spent_on(result) { not has_id(waiting(assessed), class.id) }
 
-// A declined pair can have a class that's in an award or in another declined trail. The award keeps
-// it, or else the first of those trails that can earn.
-pub fn share_out(declined: [Declined], awards: [Offer], approvals: [Approval]) -> List<Share> {
-  proved require spent_on(awards).all_distinct(class => class.id)
-  claim result.map(share => share.declined) == declined
-
-  // A trail only gives its own classes, and a long one gives none unless faculty approved it.
-  claim every share in result {
-    every class in share.classes {
-      share.declined.offer.trail.classes.has(class) and can_earn(share.declined, approvals)
+  // A trail that can earn is only passed over for a class that's spent or waiting.
+  claim if assessed.found.stopped_at is none {
+    every offer in assessed.allowed {
+      if can_earn(offer, assessed.awards, approvals) {
+        any class in offer.trail.classes { has_id(in_use(assessed, result), class.id) }
+      }
     }
   }
 
-  // No class is spent twice.
-  claim all_spent(awards, result).all_distinct(class => class.id)
+  // Each class that isn't awarded or referred is then unfinished, and waits for faculty too.
+  if assessed.found.stopped_at is not none { return [] }
 
-  // A trail that can earn only leaves out a class that's spent elsewhere.
-  claim every each in declined {
-    if can_earn(each, approvals) {
-      every class in each.offer.trail.classes { has_id(all_spent(awards, result), class.id) }
-    }
-  }
-
-  var spent = Set.of(awards.flat_map(award => award.trail.classes).map(class => class.id))
-  var shares = List<Share>()
-  for at, each in declined {
-    invariant every id: Int { spent.has(id) == has_id(all_spent(awards, shares), id) }
-    invariant all_spent(awards, shares).all_distinct(class => class.id)
-    invariant every done in declined[..at] {
-      if can_earn(done, approvals) {
-        every class in done.offer.trail.classes { spent.has(class.id) }
+  awarded = Set.of(assessed.awards.map(award => award.catalog))
+  held = assessed.awards.flat_map(award => award.trail.classes)
+    + assessed.referrals.flat_map(referral => referral.offer.trail.classes)
+  var used = Set.of(held.map(class => class.id)), chosen = List<Offer>()
+  for at, offer in assessed.allowed {
+    invariant every id: Int { used.has(id) == has_id(in_use(assessed, chosen), id) }
+    invariant (spent_on(assessed.awards) + spent_on(chosen)).all_distinct(class => class.id)
+    invariant every class in spent_on(chosen) { not has_id(waiting(assessed), class.id) }
+    invariant every done in assessed.allowed[..at] {
+      if can_earn(done, assessed.awards, approvals) {
+        any class in done.trail.classes { used.has(class.id) }
       }
     }
 
-    earns =
-      each.outcome == :already_awarded and assessment.is_short_or_approved(each.offer, approvals)
-    classes = each.offer.trail.classes.filter(class => earns and not spent.has(class.id))
-    prove classes.all_distinct(class => class.id)
-    spec after = all_spent(awards, shares) + classes
-    prove after.all_distinct(class => class.id)
-    spent.extend(classes.map(class => class.id))
-    shares.push(Share { declined: each, classes })
-    prove all_spent(awards, shares) == after
+    if not awarded.has(offer.catalog) or offer.trail.classes.any(class => used.has(class.id)) {
+      continue
+    }
+
+    if assessment.is_short_or_approved(offer, approvals) {
+      used.extend(offer.trail.classes.map(class => class.id))
+      chosen.push(offer)
+    }
   }
 
-  shares
+  chosen
 }
 
-pub spec fn can_earn(declined: Declined, approvals: [Approval]) -> Bool {
-  declined.outcome == :already_awarded
-    and (declined.offer.trail.length <= 3 or assessment.is_approved(declined.offer, approvals))
+// Of an offer that qualifies and isn't refused.
+pub spec fn can_earn(offer: Offer, awards: [Offer], approvals: [Approval]) -> Bool {
+  (any award in awards { award.catalog == offer.catalog })
+    and (offer.trail.length <= 3 or assessment.is_approved(offer, approvals))
 }
 
-spec fn all_spent(awards: [Offer], shares: [Share]) -> [Class] {
-  spent_on(awards) + shares.flat_map(share => share.classes)
+spec fn waiting(assessed: Assessment) -> [Class] {
+  assessed.referrals.flat_map(referral => referral.offer.trail.classes)
+}
+
+spec fn in_use(assessed: Assessment, chosen: [Offer]) -> [Class] {
+  spent_on(assessed.awards) + waiting(assessed) + spent_on(chosen)
 }
 
 spec fn has_id(classes: [Class], id: Int) -> Bool {
@@ -75,35 +74,24 @@ spec fn has_id(classes: [Class], id: Int) -> Bool {
 }
 
 // Awards and elective credit from some classes never add up to more than those classes earned.
-pub proof fn never_exceeds(awards: [Offer], shares: [Share], classes: [Class]) {
-  require all_spent(awards, shares).all_distinct(class => class.id)
-  require every award in awards {
-    every class in award.trail.classes { classes.has(class) }
-  }
-
-  require every share in shares {
-    every class in share.classes { classes.has(class) }
+pub proof fn never_exceeds(awards: [Offer], chosen: [Offer], classes: [Class]) {
+  require (spent_on(awards) + spent_on(chosen)).all_distinct(class => class.id)
+  require every offer in awards + chosen {
+    every class in offer.trail.classes { classes.has(class) }
   }
 
   claim 3 * awards.sum(award => award.trail.classes.sum(Class.thirds) / 3)
-      + 3 * shares.sum(share => share.classes.sum(Class.thirds) / 3)
+      + 3 * chosen.sum(offer => offer.trail.classes.sum(Class.thirds) / 3)
     <= classes.sum(Class.thirds)
 
-  ledger.part_is_worth_no_more(all_spent(awards, shares), classes)
-  awards_round_down(awards)
-  shares_round_down(shares)
+  ledger.part_is_worth_no_more(spent_on(awards) + spent_on(chosen), classes)
+  rounds_down(awards)
+  rounds_down(chosen)
 }
 
-proof fn awards_round_down(awards: [Offer]) {
-  claim 3 * awards.sum(award => award.trail.classes.sum(Class.thirds) / 3)
-    <= spent_on(awards).sum(Class.thirds)
+proof fn rounds_down(offers: [Offer]) {
+  claim 3 * offers.sum(offer => offer.trail.classes.sum(Class.thirds) / 3)
+    <= spent_on(offers).sum(Class.thirds)
 
-  if not awards.is_empty() { awards_round_down(awards[..awards.size - 1]) }
-}
-
-proof fn shares_round_down(shares: [Share]) {
-  claim 3 * shares.sum(share => share.classes.sum(Class.thirds) / 3)
-    <= shares.flat_map(share => share.classes).sum(Class.thirds)
-
-  if not shares.is_empty() { shares_round_down(shares[..shares.size - 1]) }
+  if not offers.is_empty() { rounds_down(offers[..offers.size - 1]) }
 }

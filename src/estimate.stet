@@ -3,10 +3,10 @@ import format
 import json { Json }
 import ./assessment { Reason }
 import ./courses { Amount, Class, Code, Course, Line }
-import ./electives { Share }
+import ./electives
 import ./grades { Minimum }
 import ./ledger { Offer }
-import ./outcomes { Outcome, Unmet }
+import ./outcomes { Declined, Outcome, Unmet }
 import ./search { Rules }
 import ./tracing { History, Transfer }
 import ./trails { Equivalent }
@@ -61,19 +61,53 @@ fn explained<R: Plain>(offer: Offer, reason: R) -> Explained<R> {
   Explained { reason, valuation: format.Flat(Valuation.of(offer)) }
 }
 
-fn explain_declined(share: Share) -> Explained<Outcome> {
-  claim result.reason == share.declined.outcome
-  claim if result.valuation.value.elective_credits is some(credits) {
-    credits.units == share.classes.sum(Class.thirds) / 3
-      and (credits == 0 or not share.classes.is_empty())
+fn Valuation.of_elective(offer: Offer) -> Valuation {
+  Valuation { ..Valuation.of(offer), elective_credits: courses.worth(offer.trail.classes) }
+}
+
+// A declined trail, and whether it gives all that its classes are worth or nothing.
+data Share { declined: Declined, earns: Bool }
+
+fn Share.explained(self) -> Explained<Outcome> {
+  valuation = if @earns {
+    Valuation.of_elective(@declined.offer)
+  } else if @declined.outcome == :already_awarded {
+    Valuation { ..Valuation.of(@declined.offer), elective_credits: 0 }
+  } else {
+    Valuation.of(@declined.offer)
   }
 
-  valuation = Valuation { ..Valuation.of(share.declined.offer), elective_credits: share.credits() }
   Explained {
-    reason: share.declined.outcome,
+    reason: @declined.outcome,
     valuation: format.Flat(valuation),
-    unmet: share.declined.unmet(),
+    unmet: @declined.unmet(),
   }
+}
+
+fn list_declined(earning: [Offer], others: [Declined]) -> List<Explained<Outcome>> {
+  claim every each in result {
+    (each.valuation.value.elective_credits is not none) == (each.reason == :already_awarded)
+  }
+
+  claim every each in result {
+    if gives_elective(each) {
+      any offer in earning { each.valuation.value == Valuation.of_elective(offer) }
+    }
+  }
+
+  claim result.sum(each => each.valuation.value.elective_credits else 0).units
+    == earning.sum(offer => offer.trail.classes.sum(Class.thirds) / 3)
+
+  shares = earning.map(offer => Share {
+    declined: Declined { offer, outcome: :already_awarded },
+    earns: true,
+  }) + others.map(declined => Share { declined, earns: false })
+
+  shares.sorted_by(share => share.declined.rank()).map(Share.explained)
+}
+
+spec fn gives_elective(each: Explained<Outcome>) -> Bool {
+  each.valuation.value.elective_credits is some(credits) and credits != 0
 }
 
 pub data TracedLine is Json {
@@ -92,12 +126,18 @@ pub fn Estimate.of(facts: Facts) -> Estimate {
   claim result.referrals == assessment.assess(taught, facts.rules).referrals
     .map(each => explained(each.offer, each.reason))
 
-  // Likewise, the claims of `share_out` cover its declined trails.
+  // Likewise, the claims of `choose` cover the declined trails that give elective credit.
   spec decided = assessment.assess(taught, facts.rules)
-  spec turned_down =
-    outcomes.explain(tracing.originals(facts.lines, facts.transfers), decided, facts.rules).declined
-  claim result.declined
-    == electives.share_out(turned_down, decided.awards, facts.rules.approvals).map(explain_declined)
+  spec chosen = electives.choose(decided, facts.rules.approvals)
+  claim result.declined == list_declined(
+    chosen,
+    outcomes.explain(
+      tracing.originals(facts.lines, facts.transfers),
+      decided,
+      chosen,
+      facts.rules,
+    ).declined,
+  )
 
   // Whatever its copies say, a class that was failed or dropped earns nothing.
   claim every award in result.awards {
@@ -128,17 +168,24 @@ pub fn Estimate.of(facts: Facts) -> Estimate {
   claim 3 * result.total_credits.units <= tracing.thirds_earned(facts.lines, facts.transfers)
 
   // Elective credit doesn't get around a refusal, a grade, a year or the review of a long trail.
+  // A trail that gives any gives all that its classes are worth.
   claim every each in result.declined {
-    if each.valuation.value.elective_credits is some(credits) and credits > 0 {
+    if gives_elective(each) {
       any offer in decided.allowed {
-        each.valuation.value == Valuation { ..Valuation.of(offer), elective_credits: credits }
-          and (offer.trail.length <= 3 or assessment.is_approved(offer, facts.rules.approvals))
+        each.valuation.value == Valuation.of_elective(offer)
+          and electives.can_earn(offer, decided.awards, facts.rules.approvals)
       }
     }
   }
 
   assessed = assessment.assess(tracing.passed_originals(facts.lines, facts.transfers), facts.rules)
-  fates = outcomes.explain(tracing.originals(facts.lines, facts.transfers), assessed, facts.rules)
+  earning = electives.choose(assessed, facts.rules.approvals)
+  fates = outcomes.explain(
+    tracing.originals(facts.lines, facts.transfers),
+    assessed,
+    earning,
+    facts.rules,
+  )
   history = History(facts.transfers)
   traced = facts.lines.map(line => TracedLine {
     line: format.Flat(line),
@@ -148,27 +195,15 @@ pub fn Estimate.of(facts: Facts) -> Estimate {
     needs_one_of: fates.partners.get(line.id),
   })
 
-  shares = electives.share_out(fates.declined, assessed.awards, facts.rules.approvals)
-  (awards, declined) = (assessed.awards.map(Valuation.of_award), shares.map(explain_declined))
+  (awards, declined) =
+    (assessed.awards.map(Valuation.of_award), list_declined(earning, fates.declined))
   credits = assessed.awards.sum(award => award.credits)
   elective_credits = awards.sum(award => award.elective_credits else 0)
     + declined.sum(each => each.valuation.value.elective_credits else 0)
 
-  prove every share in shares {
-    share.classes.is_empty()
-      or (assessed.allowed.has(share.declined.offer)
-        and electives.can_earn(share.declined, facts.rules.approvals))
-  }
-
-  prove every share in shares {
-    every class in share.classes { taught.has(class) }
-  }
-
-  proof electives.never_exceeds(assessed.awards, shares, taught)
+  proof electives.never_exceeds(assessed.awards, earning, taught)
   prove credits.units + awards.sum(award => award.elective_credits else 0).units
     == assessed.awards.sum(award => award.trail.classes.sum(Class.thirds) / 3)
-  prove declined.sum(each => each.valuation.value.elective_credits else 0).units
-    == shares.sum(share => share.classes.sum(Class.thirds) / 3)
 
   Estimate {
     credits,

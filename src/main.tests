@@ -1093,27 +1093,27 @@ test "a class that doesn't qualify, wasn't passed or has no equivalent gives no 
   })
 }
 
-test "a declined pair doesn't count a class that an award has spent" {
+test "a declined pair gives nothing if an award has spent one of its classes" {
   with_case("K>U1 K+L>U1", [("K", 5), ("L", 3)], case => {
-    expect case.electives() == "K awarded U1=4.00+1.00; KL already_awarded U1=4.00+3.00"
-    expect case.figures() == "4.00 4.00 8.00"
+    expect case.electives() == "K awarded U1=4.00+1.00; KL already_awarded U1=4.00+0.00"
+    expect case.figures() == "4.00 1.00 5.00"
   })
 }
 
 test "a class that's in two declined trails counts in the first" {
   with_case("K+L>U1 K+M>U1 N>U1", [("K", 2), ("L", 2), ("M", 1), ("N", 4)], case => {
     expect case.electives()
-      == "N awarded U1=4.00+0.00; KL already_awarded U1=4.00+4.00; KM already_awarded U1=3.00+1.00"
-    expect case.figures() == "4.00 5.00 9.00"
+      == "N awarded U1=4.00+0.00; KL already_awarded U1=4.00+4.00; KM already_awarded U1=3.00+0.00"
+    expect case.figures() == "4.00 4.00 8.00"
   })
 }
 
-test "a referred class counts in a declined pair until it's awarded" {
+test "a declined pair gives nothing while one of its classes is in a long referral, or is awarded" {
   with_case("M>U1 K+L>U1 K>P P>Q Q>R R>U2", [("K", 2), ("L", 1), ("M", 4)], case => {
     expect case.electives()
-      == "M awarded U1=4.00+0.00; K long U2=2.00; KL already_awarded U1=3.00+3.00"
+      == "M awarded U1=4.00+0.00; K long U2=2.00; KL already_awarded U1=3.00+0.00"
     expect approve(case.prof, case.ann_id, "U2", [1]).status() == 201
-    expect case.figures() == "6.00 1.00 7.00"
+    expect case.figures() == "6.00 0.00 6.00"
   })
 }
 
@@ -1123,8 +1123,7 @@ test "a long trail that faculty haven't approved gives no elective credit, and s
     expect case.figures() == "4.00 0.00 4.00"
 
     accept_all(case.office, "K+L>U1")
-    expect case.electives()
-      == "M awarded U1=4.00+0.00; K already_awarded U1=4.00+0.00; KL already_awarded U1=4.00+5.00"
+    expect case.electives() == "M awarded U1=4.00+0.00; KL already_awarded U1=4.00+5.00"
   })
 }
 

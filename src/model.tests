@@ -230,7 +230,8 @@ fn World.can_earn(self, all: [Option], awards: [Option]) -> List<Option> {
   for ruling in @approvals.filter(each => @upholds(each)) {
     option = second.first_where(each => each.end == ruling.end and each.classes == ruling.classes)
       else continue
-    timely = @readings(ruling.end, ruling.classes, ruling.links).filter(each => each.misses.is_empty())
+    timely =
+      @readings(ruling.end, ruling.classes, ruling.links).filter(each => each.misses.is_empty())
     able.push(Option { ..option, length: timely[0].length })
   }
 
@@ -535,7 +536,8 @@ fn compare_declined(world: World, expected: Expected, estimate: Estimate) {
     all = if earning.is_empty() {
       expected.declined(id, reason)
     } else {
-      world.can_earn(expected.options, expected.awards).filter(each => each.classes == earning[0].classes)
+      world.can_earn(expected.options, expected.awards)
+        .filter(each => each.classes == earning[0].classes)
     }
 
     best = all.filter(each => each.rank() == all[0].rank())
@@ -602,7 +604,8 @@ fn compare_electives(world: World, expected: Expected, estimate: Estimate) -> Li
 
   // Whichever trails were taken, none has a class that's spent elsewhere or waiting for faculty,
   // and none that can earn is left with all of its classes free.
-  busy = estimate.awards.flat_map(ids_of) + estimate.referrals.flat_map(each => ids_of(each.valuation.value))
+  busy = estimate.awards.flat_map(ids_of)
+    + estimate.referrals.flat_map(each => ids_of(each.valuation.value))
   spent = giving.flat_map(ids => ids)
   expect spent.all(id => not busy.has(id) and spent.count(each => each == id) == 1)
   for option in world.can_earn(expected.options, expected.awards) {

@@ -23,8 +23,13 @@ pub type Outcome =
 
 pub Outcome is Json
 
-// A trail that reached the catalog and earned nothing.
+// A trail that reached the catalog, and wasn't awarded or referred.
 pub data Declined { offer: Offer, outcome: Outcome }
+
+// In the order of the outcomes, and then with the best first.
+pub fn Declined.rank(self) -> (Int, Int, (Int, Int, List<Int>)) {
+  (Int(@outcome), -@offer.credits.units, assessment.tie_rank(@offer))
+}
 
 pub type Condition = grade | year
 pub Condition is Json
@@ -53,22 +58,19 @@ pub fn Declined.unmet(self) -> List<Unmet>? {
 
 pub data Outcomes {
   by_class: Map<Int, Outcome> = Map(),
-  declined: List<Declined> = [],
+  declined: List<Declined> = [],  // All but those that give elective credit.
   // For a class that needs a partner, the courses of which any one would complete a useful pair.
   partners: Map<Int, List<Course>> = Map(),
 }
 
+// `earning` has the trails that give elective credit, so their classes need no other.
 pub fn explain(
   classes: [Class],
   assessed: Assessment,
+  earning: [Offer],
   rules: Rules,
   budget: Budget = Budget {},
 ) -> Outcomes {
-  // Elective credit relies on this, since what's allowed is real, unrefused and qualified.
-  claim every each in result.declined {
-    if each.outcome == :already_awarded { assessed.allowed.has(each.offer) }
-  }
-
   var outcomes = Outcomes {}
   _ = outcomes.mark(classes.filter(class => not class.has_passed()), :not_passed)
   for award in assessed.awards { _ = outcomes.mark(award.trail.classes, :awarded) }
@@ -78,6 +80,7 @@ pub fn explain(
     return outcomes
   }
 
+  for offer in earning { _ = outcomes.mark(offer.trail.classes, :already_awarded) }
   awarded = Set.of(assessed.awards.map(award => award.catalog))
   for offer in assessed.allowed {
     if awarded.has(offer.catalog) { outcomes.decline(offer, :already_awarded) }

@@ -3,7 +3,7 @@ import ./search { Budget }
 
 fn explained(names: Str, equivalents: Str, refused: Str, budget: Budget = Budget {}) -> Outcomes {
   (taken, table) = (classes(names), rules(equivalents, refused))
-  explain(taken, assessment.assess(taken, table, budget), table, budget)
+  explain(taken, assessment.assess(taken, table, budget), [], table, budget)
 }
 
 fn names_of(outcomes: Outcomes) -> Text {
@@ -39,7 +39,8 @@ test "a class that earns nothing is shown its best trail, or the course that it 
 test "a class that wasn't passed doesn't wait for a search that didn't finish" {
   (taken, table) = (classes("A"), rules("A>B B>C C>U1"))
   failed = Class { ..samples.class(2, "B"), grade: :f }
-  outcomes = explain(taken + [failed], assessment.assess(taken, table, Budget { tries: 1 }), table)
+  outcomes =
+    explain(taken + [failed], assessment.assess(taken, table, Budget { tries: 1 }), [], table)
   expect names_of(outcomes) == "unfinished not_passed"
 }
 
@@ -79,7 +80,7 @@ test "a class whose year keeps it from the catalog costs nothing for each refusa
 test "a class that misses one step twice has one entry for it" {
   taken = [samples.class(1, "A", 1), samples.class(2, "B", 1), samples.class(3, "C", 1)]
   table = rules("A>H@2020- H+B>A H+C>U1")
-  declined = explain(taken, assessment.assess(taken, table), table).declined
+  declined = explain(taken, assessment.assess(taken, table), [], table).declined
   expect declined.map(each => each.offer.trail.step_ids()) == [[1, 2, 1, 3]]
   expect declined[0].unmet()
     == [1, 2].map(class_id => Unmet { class_id, condition: :year, step_id: 1 })

@@ -164,6 +164,13 @@ def most_electives(office):
     for n in range(MAX_COURSES - 1):
         accept(office, hub, {"catalog": "U0"}, course("Koa", f"C{n}"))
         enter(token, course("Koa", f"C{n}"), credits=100)
+    estimate = timed("most declined pairs", token, "GET", "/estimate")
+    assert [each["elective_credits"] for each in estimate["declined"]] == [0] * (MAX_COURSES - 1)
+    assert (estimate["credits"], estimate["total_credits"]) == (4, 100)
+
+    # Now each of the others has a trail of its own too.
+    for n in range(MAX_COURSES - 1):
+        accept(office, course("Koa", f"C{n}"), {"catalog": "U0"})
     estimate = timed("most electives", token, "GET", "/estimate")
     assert [each["elective_credits"] for each in estimate["declined"]] == [100] * (MAX_COURSES - 1)
     assert (estimate["credits"], estimate["total_credits"]) == (4, 100 * MAX_COURSES)
