@@ -69,6 +69,14 @@ pub fn assess(classes: [Class], rules: Rules, budget: Budget = Budget {}) -> Ass
     }
   }
 
+  // So as far as the search got, it takes each way's classes to its course by a trail that's no
+  // longer.
+  claim every way: Derivation {
+    if is_permitted(way, classes, rules) and result.found.covers_length(way.length()) {
+      is_offered(way, result.allowed)
+    }
+  }
+
   // The approvals that rule a rival out are really awarded.
   claim grant_approved(result.allowed, rules.approvals).awards.is_prefix_of(result.awards)
 
@@ -232,7 +240,7 @@ spec fn qualifies(way: Derivation, catalog: Map<Code, Listing>) -> Bool {
 
 // The classes and equivalents lead this way to a catalog course, it qualifies, and faculty haven't
 // refused it.
-spec fn is_permitted(way: Derivation, classes: [Class], rules: Rules) -> Bool {
+pub spec fn is_permitted(way: Derivation, classes: [Class], rules: Rules) -> Bool {
   way.is_possible(classes, rules.equivalents)
     and way.end() is :catalog(code)
     and qualifies(way, rules.catalog)

@@ -2,6 +2,7 @@
 // classes. Nothing here changes an award or a referral.
 import ./assessment { Assessment }
 import ./courses { Class }
+import ./derivations { Derivation }
 import ./ledger { Offer, spent_on }
 import ./trails { Approval }
 
@@ -14,13 +15,13 @@ pub fn choose(assessed: Assessment, approvals: [Approval]) -> List<Offer> {
 
   // No class is spent twice, or while it waits for faculty.
   claim (spent_on(assessed.awards) + spent_on(result)).all_distinct(class => class.id)
-  claim every class in spent_on(result) { not has_id(waiting(assessed), class.id) }
+  claim every offer in result { is_free(offer, assessed) }
 
   // A trail that can earn is only passed over for a class that's spent or waiting.
   claim if assessed.found.stopped_at is none {
     every offer in assessed.allowed {
       if can_earn(offer, assessed.awards, approvals) {
-        any class in offer.trail.classes { has_id(in_use(assessed, result), class.id) }
+        any class in offer.trail.classes { is_used(class.id, assessed, result) }
       }
     }
   }
@@ -29,30 +30,60 @@ pub fn choose(assessed: Assessment, approvals: [Approval]) -> List<Offer> {
   if assessed.found.stopped_at is not none { return [] }
 
   awarded = Set.of(assessed.awards.map(award => award.catalog))
-  held = assessed.awards.flat_map(award => award.trail.classes)
-    + assessed.referrals.flat_map(referral => referral.offer.trail.classes)
-  var used = Set.of(held.map(class => class.id)), chosen = List<Offer>()
-  for at, offer in assessed.allowed {
-    invariant every id: Int { used.has(id) == has_id(in_use(assessed, chosen), id) }
-    invariant (spent_on(assessed.awards) + spent_on(chosen)).all_distinct(class => class.id)
-    invariant every class in spent_on(chosen) { not has_id(waiting(assessed), class.id) }
-    invariant every done in assessed.allowed[..at] {
-      if can_earn(done, assessed.awards, approvals) {
-        any class in done.trail.classes { used.has(class.id) }
-      }
-    }
+  able = assessed.allowed.filter(
+    offer => awarded.has(offer.catalog) and assessment.is_short_or_approved(offer, approvals)
+  )
+  prove every offer in assessed.allowed {
+    if can_earn(offer, assessed.awards, approvals) { able.has(offer) }
+  }
 
-    if not awarded.has(offer.catalog) or offer.trail.classes.any(class => used.has(class.id)) {
-      continue
-    }
-
-    if assessment.is_short_or_approved(offer, approvals) {
-      used.extend(offer.trail.classes.map(class => class.id))
-      chosen.push(offer)
-    }
+  chosen = take_free(able, held_ids(assessed))
+  prove every offer in able {
+    any class in offer.trail.classes { is_used(class.id, assessed, chosen) }
   }
 
   chosen
+}
+
+fn held_ids(assessed: Assessment) -> Set<Int> {
+  claim every id: Int { result.has(id) == is_held(id, assessed) }
+
+  var ids = Set<Int>()
+  for award in assessed.awards { ids.extend(award.trail.classes.map(class => class.id)) }
+  for each in assessed.referrals { ids.extend(each.offer.trail.classes.map(class => class.id)) }
+  ids
+}
+
+// Passes over each offer that has one of the held classes, or one of an offer that's been taken.
+fn take_free(offers: [Offer], held: Set<Int>) -> List<Offer> {
+  claim every offer in result { offers.has(offer) }
+  claim spent_on(result).all_distinct(class => class.id)
+  claim every class in spent_on(result) { not held.has(class.id) }
+  claim every offer in offers {
+    any class in offer.trail.classes { held.has(class.id) or has_id(spent_on(result), class.id) }
+  }
+
+  var used = copy held, taken = List<Offer>()
+  for at, offer in offers {
+    invariant every id: Int {
+      used.has(id) == (held.has(id) or has_id(spent_on(taken), id))
+    }
+
+    invariant spent_on(taken).all_distinct(class => class.id)
+    invariant every class in spent_on(taken) { not held.has(class.id) }
+    invariant every done in offers[..at] {
+      any class in done.trail.classes { used.has(class.id) }
+    }
+
+    if offer.trail.classes.any(class => used.has(class.id)) { continue }
+    spec after = spent_on(taken) + offer.trail.classes
+    prove after.all_distinct(class => class.id)
+    used.extend(offer.trail.classes.map(class => class.id))
+    taken.push(offer)
+    prove spent_on(taken) == after
+  }
+
+  taken
 }
 
 // Of an offer that qualifies and isn't refused.
@@ -61,16 +92,44 @@ pub spec fn can_earn(offer: Offer, awards: [Offer], approvals: [Approval]) -> Bo
     and (offer.trail.length <= 3 or assessment.is_approved(offer, approvals))
 }
 
-spec fn waiting(assessed: Assessment) -> [Class] {
-  assessed.referrals.flat_map(referral => referral.offer.trail.classes)
+// The class is in an award or a referral.
+spec fn is_held(id: Int, assessed: Assessment) -> Bool {
+  (any award in assessed.awards { has_id(award.trail.classes, id) })
+    or (any each in assessed.referrals { has_id(each.offer.trail.classes, id) })
 }
 
-spec fn in_use(assessed: Assessment, chosen: [Offer]) -> [Class] {
-  spent_on(assessed.awards) + waiting(assessed) + spent_on(chosen)
+pub spec fn is_free(offer: Offer, assessed: Assessment) -> Bool {
+  every class in offer.trail.classes { not is_held(class.id, assessed) }
+}
+
+pub spec fn is_used(id: Int, assessed: Assessment, chosen: [Offer]) -> Bool {
+  is_held(id, assessed) or has_id(spent_on(chosen), id)
 }
 
 spec fn has_id(classes: [Class], id: Int) -> Bool {
   any class in classes { class.id == id }
+}
+
+// What `choose` says of each offer holds of each short way that one stands for.
+pub proof fn leaves_no_way(
+  way: Derivation,
+  assessed: Assessment,
+  chosen: [Offer],
+  approvals: [Approval],
+) {
+  require assessment.is_offered(way, assessed.allowed), way.length() <= 3
+  require any award in assessed.awards { award.trail.end == way.end() }
+  require every offer in assessed.allowed {
+    if can_earn(offer, assessed.awards, approvals) {
+      any class in offer.trail.classes { is_used(class.id, assessed, chosen) }
+    }
+  }
+
+  claim any class in way.classes() { is_used(class.id, assessed, chosen) }
+
+  offer = assessed.allowed.first_where(each => assessment.stands_for(each, way)) else return
+  prove can_earn(offer, assessed.awards, approvals)
+  prove every class in offer.trail.classes { way.spends(class.id) }
 }
 
 // Awards and elective credit from some classes never add up to more than those classes earned.

@@ -3,6 +3,7 @@ import format
 import json { Json }
 import ./assessment { Reason }
 import ./courses { Amount, Class, Code, Course, Line }
+import ./derivations { Derivation }
 import ./electives
 import ./grades { Minimum }
 import ./ledger { Offer }
@@ -68,7 +69,13 @@ fn Valuation.of_elective(offer: Offer) -> Valuation {
 // A declined trail, and whether it gives all that its classes are worth or nothing.
 data Share { declined: Declined, earns: Bool }
 
+spec fn Share.hundredths(self) -> Int {
+  if @earns { @declined.offer.trail.classes.sum(Class.thirds) / 3 } else { 0 }
+}
+
 fn Share.explained(self) -> Explained<Outcome> {
+  claim (result.valuation.value.elective_credits else 0).units == @hundredths()
+
   valuation = if @earns {
     Valuation.of_elective(@declined.offer)
   } else if @declined.outcome == :already_awarded {
@@ -95,6 +102,10 @@ fn list_declined(earning: [Offer], others: [Declined]) -> List<Explained<Outcome
     }
   }
 
+  claim every offer in earning {
+    any each in result { each.valuation.value == Valuation.of_elective(offer) }
+  }
+
   claim result.sum(each => each.valuation.value.elective_credits else 0).units
     == earning.sum(offer => offer.trail.classes.sum(Class.thirds) / 3)
 
@@ -103,7 +114,12 @@ fn list_declined(earning: [Offer], others: [Declined]) -> List<Explained<Outcome
     earns: true,
   }) + others.map(declined => Share { declined, earns: false })
 
-  shares.sorted_by(share => share.declined.rank()).map(Share.explained)
+  prove shares.sum(Share.hundredths)
+    == earning.sum(offer => offer.trail.classes.sum(Class.thirds) / 3)
+  ranked = shares.sorted_by(share => share.declined.rank())
+  prove ranked.sum(Share.hundredths)
+    == earning.sum(offer => offer.trail.classes.sum(Class.thirds) / 3)
+  ranked.map(Share.explained)
 }
 
 spec fn gives_elective(each: Explained<Outcome>) -> Bool {
@@ -168,14 +184,28 @@ pub fn Estimate.of(facts: Facts) -> Estimate {
   claim 3 * result.total_credits.units <= tracing.thirds_earned(facts.lines, facts.transfers)
 
   // Elective credit doesn't get around a refusal, a grade, a year or the review of a long trail.
-  // A trail that gives any gives all that its classes are worth.
+  // A trail that gives any gives all that its classes are worth, and none of them is in an award or
+  // is waiting for faculty.
   claim every each in result.declined {
     if gives_elective(each) {
       any offer in decided.allowed {
         each.valuation.value == Valuation.of_elective(offer)
           and electives.can_earn(offer, decided.awards, facts.rules.approvals)
+          and electives.is_free(offer, decided)
       }
     }
+  }
+
+  // Unless the search gave up, no short way to an awarded course has all of its classes free.
+  claim every way: Derivation {
+    if decided.found.stopped_at is none
+        and assessment.is_permitted(way, taught, facts.rules)
+        and way.length() <= 3
+        and any award in decided.awards { award.trail.end == way.end() } {
+      any class in way.classes() { electives.is_used(class.id, decided, chosen) }
+    }
+  } by {
+    electives.leaves_no_way(way, decided, chosen, facts.rules.approvals)
   }
 
   assessed = assessment.assess(tracing.passed_originals(facts.lines, facts.transfers), facts.rules)

@@ -106,11 +106,11 @@ proof fn honors_all(approved: [Offer], awards: [Offer], approvals: [Approval], o
 
 // ## From offers to the ways that they stand for
 
-spec fn is_offered(way: Derivation, offers: [Offer]) -> Bool {
+pub spec fn is_offered(way: Derivation, offers: [Offer]) -> Bool {
   any offer in offers { stands_for(offer, way) }
 }
 
-spec fn stands_for(offer: Offer, way: Derivation) -> Bool {
+pub spec fn stands_for(offer: Offer, way: Derivation) -> Bool {
   spends_alike(offer, way) and offer.trail.length <= way.length()
 }
 
