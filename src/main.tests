@@ -405,6 +405,81 @@ test "names that were stored with typeset characters are respelled, and their ru
   })
 }
 
+fn at_college(college: Str) -> Text {
+  json.object().put("college", college).put("code", "MATH101").finish()
+}
+
+fn enter_at(applicant: TestClient, college: Str) -> Reply {
+  applicant.post("/courses", `{"course":` + at_college(college) + `,"title":"Art","credits":4}`)
+}
+
+fn accept_at(office: TestClient, college: Str) -> Reply {
+  office.post("/equivalents", `{"first":` + at_college(college) + `,"to":{"catalog":"U1"}}`)
+}
+
+fn refuse_at(prof: TestClient, college: Str) -> Reply {
+  prof.post("/refusals", `{"course":` + at_college(college) + `,"catalog":"U1","reason":"No lab"}`)
+}
+
+test "a refusal holds in Turkish or Greek capitals" {
+  (small, capitals, shown) = each(
+    ("Boğaziçi Üniversitesi", "BOĞAZİÇİ ÜNİVERSİTESİ", "BOĞAZIÇI ÜNIVERSITESI"),
+    ("Πανεπιστήμιο", "ΠΑΝΕΠΙΣΤΗΜΙΟ", "ΠΑΝΕΠΙΣΤΗΜΙΟ"),
+  )
+
+  with_case("", [], case => {
+    expect accept_at(case.office, small).status() == 201
+    expect enter_at(case.ann, capitals).status() == 201
+    expect case.ann.get("/courses").text_at("items.0.course.college") == shown
+    expect case.summary() == "4.00: U1=4.00 by [1]"
+
+    for college in [small, capitals] {
+      id = refuse_at(case.prof, college).int_at("id")
+      expect case.outcomes() == [:refused] and case.figures() == "0.00 0.00 0.00"
+      expect case.prof.delete("/refusals/{id}").status() == 204
+    }
+  })
+}
+
+test "other accents still make another college" {
+  with_case("", [], case => {
+    expect accept_at(case.office, "Université Laval").status() == 201
+    expect enter_at(case.ann, "UNIVERSITE LAVAL").status() == 201
+    expect case.outcomes() == [:no_equivalent]
+  })
+}
+
+// Ann's two classes, their equivalents and their refusals, as an earlier build spelled them.
+const accented_rows: Sql = """
+  insert into account (name, role) values ('ann', 'applicant'), ('prof', 'faculty');
+  insert into catalog_course values ('U1', 'Art', 4);
+  insert into course (applicant_id, college, code, title, credits) values
+    (2, 'BOĞAZİÇİ ÜNİVERSİTESİ', 'MATH101', 'Art', 4), (2, 'ΠΑΝΕΠΙΣΤΉΜΙΟ', 'MATH101', 'Art', 4);
+  insert into equivalent (first_college, first_code, to_catalog) values
+    ('BOĞAZIÇI ÜNIVERSITESI', 'MATH101', 'U1'), ('ΠΑΝΕΠΙΣΤΉΜΙΟ', 'MATH101', 'U1');
+  insert into refusal (college, code, catalog, reason, faculty_id) values
+    ('BOĞAZİÇİ ÜNİVERSİTESİ', 'MATH101', 'U1', 'No lab', 3),
+    ('ΠΑΝΕΠΙΣΤΗΜΙΟ', 'MATH101', 'U1', 'No lab', 3)
+  """
+
+// Starts on rows that were stored before Turkish and Greek names were respelled. Ann's id is 2.
+fn with_old_names(rows: Sql, scene: fn(Case)) {
+  test_db.run(main, database.Migrations.steps[..19], inserts: [rows], () => {
+    (office, prof) = (join("office", :admissions), sign_in("prof", 3))
+    scene(Case { office, prof, ann: sign_in("ann", 2), ann_id: 2 })
+  })
+}
+
+test "a refusal that was stored in Turkish or Greek capitals holds" {
+  with_old_names(accented_rows, case => {
+    expect case.outcomes() == [:refused, :refused] and case.figures() == "0.00 0.00 0.00"
+    expect case.estimate().courses.map(each => "{each.line.value.course.college}")
+      == ["BOĞAZIÇI ÜNIVERSITESI", "ΠΑΝΕΠΙΣΤΗΜΙΟ"]
+    for id in [1, 2] { expect case.prof.delete("/refusals/{id}").status() == 204 }
+    expect case.figures() == "4.00 4.00 8.00"
+  })
+}
+
 test "faculty see who has been referred, until a refusal settles the conflict" {
   with_server(() => {
     (office, prof, bo) = (open_office(), join("prof", :faculty), join("bo", :applicant))
