@@ -55,3 +55,42 @@ test "no letter's case makes another name" {
     expect is_same_name("{c}", unicode.lower("{c}")) and is_same_name("{c}", unicode.upper("{c}"))
   }
 }
+
+fn spelled(college: Str) -> Text { College.read(college)?.spelling else panic("that's a name") }
+
+// The marks that Greek and Latin letters are taken apart into, less the one that's a letter itself.
+fn accents() -> List<Char> {
+  List
+    .filled_by(0x70, n => 0x300 + n)
+    .filter_map(n => Char.of(u32(n)))
+    .filter(c => not unicode.is_default_ignorable(c) and not unicode.upper("{c}").contains("Ι"))
+}
+
+test "each kind of I is one letter in a college's name, whatever other accent it has" {
+  letter = each("İ", "I", "ı", "i", "i\u{307}", "I\u{200b}\u{307}")
+  expect spelled("{letter}zm{letter}r") == "IZMIR"
+  for accent in accents().filter(c => c != '\u{307}') {
+    expect spelled("{letter}{accent}") == unicode.nfc("I{accent}")
+  }
+}
+
+test "no accent on a Greek letter counts in a college's name, or is shown" {
+  for c in having("Letter").filter(c => unicode.script(c) == :greek) {
+    // An iota that's written under a letter is a letter itself, and follows it in capitals.
+    parts = unicode.nfd("{c}").char_list().filter(part => not accents().has(part))
+    plain = spelled(parts.map(part => "{part}").join(""))
+    expect spelled("{c}") == plain and unicode.nfd(plain) == plain
+  }
+
+  for accent in accents() { expect spelled("α{accent}ι\u{308}{accent}") == "ΑΙ" }
+}
+
+test "every other accent counts, and a code keeps them all" {
+  for accent in accents() {
+    for letter in "EZЖ1".chars {
+      expect spelled("Αi{letter}{accent}") != spelled("Αi{letter}")
+    }
+  }
+
+  expect Code.read("İή1")?.spelling == "İΉ1"
+}

@@ -8,6 +8,7 @@ import server/db { Schema }
 import server/scenarios { Reply, TestClient, anonymous, as_user }
 import server/test_db
 import server/two_worlds
+import ./courses { Code, College }
 import ./estimate { Estimate, Valuation }
 import ./mirror { Mirror }
 import ./model
@@ -477,6 +478,35 @@ test "a refusal that was stored in Turkish or Greek capitals holds" {
       == ["BOĞAZIÇI ÜNIVERSITESI", "ΠΑΝΕΠΙΣΤΗΜΙΟ"]
     for id in [1, 2] { expect case.prof.delete("/refusals/{id}").status() == 204 }
     expect case.figures() == "4.00 4.00 8.00"
+  })
+}
+
+// A refusal for each letter in and around the Latin and Greek blocks, with and without accents. Its
+// reason has the name as it was stored.
+const every_letter: Sql = """
+  insert into account (name, role) values ('ann', 'applicant'), ('prof', 'faculty');
+  insert into catalog_course values ('U1', 'Art', 4);
+  insert into refusal (college, code, catalog, reason, faculty_id)
+  select name, 'C' || row_number() over (), 'U1', name, 3 from (
+    select normalize(chr(n) || accents, nfc) as name
+    from generate_series(65, 43877) n,
+      unnest(array['', '\u{307}', '\u{323}\u{307}\u{301}', '\u{308}\u{342}']) accents
+    where n < 1280 or n between 7424 and 8500 or n = 43877) names
+  """
+
+test "each stored name is respelled just as a new one would be" {
+  with_old_names(every_letter, _ => {
+    var compared = 0
+    for row in test_db.rows("select reason, college from refusal") {
+      [some(before), some(after)] = row else panic("those columns can't be null")
+
+      // A code is spelled as a college's name used to be, so this skips what was never stored.
+      if Code.read(before).map(code => "{code}") != before { continue }
+      expect College.read(before).map(college => "{college}") == after
+      compared += 1
+    }
+
+    expect compared > 4_000
   })
 }
 
