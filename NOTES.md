@@ -36,7 +36,7 @@ None.
 - A grade or a system has to be spelled exactly, so `b+` gets 400. A null is the same as leaving the field out. `system` is only shown if it was entered.
 - A+ is above A. A class with no grade has passed.
 - An equivalent's years can't be edited, and the same equivalent can't be entered again with other years.
-- Case and extra spaces don't matter in a college's name, and nor do case, spaces or hyphens in a code. Both are shown in capitals, without invisible characters, and with any dash or apostrophe as a keyboard has it. Any other difference makes another college or course, so a misspelled refusal has no effect.
+- Case and extra spaces don't matter in a college's name, and nor do case, spaces or hyphens in a code. Both are shown in capitals, without invisible characters, and with any dash or apostrophe as a keyboard has it. README.md gives the rule for Turkish and Greek names. Any other difference makes another college or course, so a misspelled refusal has no effect.
 - A course is worth 0.01 to 100 credits. An applicant may enter 500 courses and 1,000 transfers, and each course once, so a retake is one course.
 - An applicant may try 5,000 changes a day at each copy of the server, and then gets 429. They can still read.
 - A course may be transferred from several others.

@@ -57,6 +57,14 @@ Ann is awarded MATH101 once, for the 3 credits that she earned at Ash College.
 
 Staff are everyone but applicants. A list has `items`, and a `next` to pass as `?after=` until there's none. A write may carry an `idempotency-key`.
 
+## Colleges' names
+
+A name is shown in capitals, and its case doesn't matter. İ, I, ı and i are one letter, shown as I. Accents on Greek letters, including breathings and the diaeresis, are ignored and aren't shown. **Other accents still count,** so `Université Laval` and `UNIVERSITE LAVAL` are two colleges. A course's code keeps its İ and all of its accents.
+
+Names that an earlier build stored are respelled when this one first starts, so stop the earlier one first. It won't start on that database again. If two records now match, both are kept with their ids, and the same one can't be entered again until both are gone:
+- Two equivalents both apply, each in its own years, and an approval still names its own. A pair whose halves now match still needs two classes.
+- Two refusals both stand, so faculty have to lift both.
+
 ## How an estimate is made
 
 1. A course that didn't arrive by transfer is an *original class*. The rest are copies, and earn nothing themselves, so their details never count. An original with F or W is in no trail.

@@ -60,7 +60,7 @@ pub College is FromText {
   misfit = "must be a college's name of 1 to 100 characters"
 
   fn read(text: Str) -> College? {
-    College { spelling: try checked(words(text).join(" "), 100) }
+    College { spelling: try checked(without_case_marks(words(text).join(" ")), 100) }
   }
 
   inline fn read_saved(text: Str) -> College? { College { spelling: text } }
@@ -135,6 +135,25 @@ fn as_typed(c: Char) -> Char {
   if unicode.category(c) == :dash_punctuation or c == '−' { return '-' }
   if c is '‘' | '’' | 'ʻ' | 'ʼ' { '\'' } else { c }
 }
+
+// Takes out the marks that come and go with case: Turkish dots the capital of i, and Greek drops or
+// changes its accents in capitals.
+fn without_case_marks(capitals: Str) -> Text {
+  var kept = "", letter = ' '
+  for c in unicode.nfd(capitals).chars {
+    if c is not '\u{300}'..='\u{36f}' {
+      letter = c
+    } else if is_greek_letter(letter) or (letter == 'I' and c == '\u{307}') {
+      continue
+    }
+
+    kept.push_char(c)
+  }
+
+  kept
+}
+
+fn is_greek_letter(c: Char) -> Bool { unicode.is_letter(c) and unicode.script(c) == :greek }
 
 // Returns none if the name is empty, is too long or can't be printed.
 fn checked(name: Str, max_chars: Int) -> Text? {

@@ -170,10 +170,13 @@ pub Migrations is db.Schema {
           add check (from_year <= to_year)
         """,
     ),
+    // An older build would store names in the old spelling, which no refusal would match.
+    db.step("respell_colleges", respell_colleges).block_rollback(),
   ]
 }
 
 const respell_names: Sql = embed "respell_names.sql"
+const respell_colleges: Sql = embed "respell_colleges.sql"
 
 // Two steps that have run use this, so never edit it. It has a subquery because a join would scan
 // all of the applicant's transfers at each link of the chain.

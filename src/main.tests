@@ -481,6 +481,50 @@ test "a refusal that was stored in Turkish or Greek capitals holds" {
   })
 }
 
+// One college has three spellings, and one equivalent leads from one of those to another.
+const twin_rules: Sql = """
+  insert into account (name, role) values ('ann', 'applicant'), ('prof', 'faculty');
+  insert into catalog_course values ('U1', 'Art', 4), ('U2', 'Art', 4);
+  insert into course (applicant_id, college, code, title, credits, year)
+  values (2, 'İZMİR', 'MATH101', 'Art', 4, 2020);
+  insert into equivalent (first_college, first_code, to_college, to_code, to_catalog, to_year) values
+    ('IZMIR', 'MATH101', null, null, 'U1', 2010), ('İZMIR', 'MATH101', null, null, 'U1', null),
+    ('İZMİR', 'MATH101', null, null, 'U1', null), ('İZMİR', 'MATH101', null, null, 'U2', null),
+    ('İZMİR', 'MATH101', 'IZMIR', 'MATH101', null, null);
+  insert into equivalent (first_college, first_code, second_college, second_code, to_catalog) values
+    ('İZMİR', 'MATH101', 'IZMIR', 'MATH101', 'U1'),
+    ('İZMİR', 'A', 'İZMİR', 'B', 'U1'), ('IZMIR', 'B', 'IZMIR', 'A', 'U1');
+  insert into refusal (college, code, catalog, reason, faculty_id) values
+    ('İZMİR', 'MATH101', 'U1', 'No lab', 3), ('IZMIR', 'MATH101', 'U1', 'Too short', 3),
+    ('İZMIR', 'MATH101', 'U1', 'Too old', 3);
+  insert into approval (applicant_id, catalog, class_ids, step_ids, faculty_id)
+  values (2, 'U1', array[1], array[3], 3)
+  """
+
+test "equivalents and refusals that now match are all kept, and can't be entered again" {
+  with_old_names(twin_rules, case => {
+    expect case.prof.get("/equivalents").int_at("items.size") == 8
+    expect case.prof.get("/refusals").text_at("items.2.reason") == "Too old"
+    for id in each([1, 2, 3], [2, 1, 3], [3, 2, 1]) {
+      expect case.summary() == "4.00: U2=4.00 by [4]"
+      expect refuse_at(case.prof, "İzmir").status() == 409
+      expect case.prof.delete("/refusals/{id}").status() == 204
+    }
+
+    // The approval still names its own equivalent.
+    expect case.summary() == "4.00: U1=4.00 by [3]"
+    for id in 1..=3 {
+      expect accept_at(case.office, "İzmir").status() == 409
+      expect case.office.delete("/equivalents/{id}").status() == 204
+    }
+
+    // One class isn't both halves of the pair whose halves now match.
+    expect case.summary() == "4.00: U2=4.00 by [4]"
+    expect accept_at(case.office, "İzmir").status() == 201
+    expect refuse_at(case.prof, "İzmir").status() == 201
+  })
+}
+
 // A refusal for each letter in and around the Latin and Greek blocks, with and without accents. Its
 // reason has the name as it was stored.
 const every_letter: Sql = """

@@ -58,7 +58,7 @@ fn add_course(applicant: Applicant, edit tx: Tx, new: NewCourse) -> Created<Adde
       insert into {lines} (college, code, title, credits, grade, year, system)
       values ({new.course.college}, {new.course.code}, {new.title}, {new.credits},
         {new.grade}, {new.year}, {new.system})
-      on conflict (applicant_id, college, code) do nothing returning *
+      on conflict (applicant_id, college, code) where twin_of is null do nothing returning *
       """)
       else fail error.conflict("You have already entered that course.", code: "duplicate")
   )
