@@ -64,6 +64,7 @@ A name is shown in capitals, and its case doesn't matter. İ, I, ı and i are on
 Names that an earlier build stored are respelled when this one first starts, so stop the earlier one first. It won't start on that database again. If two records now match, both are kept with their ids, and the same one can't be entered again until both are gone:
 - Two equivalents both apply, each in its own years, and an approval still names its own. A pair whose halves now match still needs two classes.
 - Two refusals both stand, so faculty have to lift both.
+- Two of an applicant's courses are one class, so it earns once. The original is the one that was passed, or if both were, the latest to be approved, then the one that's worth more, then the first entered. The estimate shows a passed one that isn't chosen as transferred from it. But if one arrived by transfer from another course, the other is a copy too.
 
 ## How an estimate is made
 

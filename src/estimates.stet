@@ -102,7 +102,7 @@ fn waiting_ids(request: http.Request, records: Records) -> List<Int> {
   })
 
   if tried is :whole(some(ids)) { return ids }
-  (lines, transfers) = db.snapshot(tx => load_transcripts(edit tx, records))
+  (lines, transfers, _) = db.snapshot(tx => load_records(edit tx, records))
   tracing.passed_originals(lines, transfers).map(class => class.id)
 }
 
@@ -122,13 +122,16 @@ fn work_out(request: http.Request, records: Records) -> Estimate {
   request.compute(() => Estimate.of(facts))
 }
 
-fn load_transcripts(edit tx: Tx, records: Records) -> (List<Line>, List<Transfer>) {
+fn load_records(edit tx: Tx, records: Records) -> (List<Line>, List<Transfer>, List<Approval>) {
   lines = tx.all<Line>("select * from {records.courses} order by id")
-  (lines, tx.all<Transfer>("select * from {records.transfers} order by id"))
+  entered = tx.all<Transfer>("select * from {records.transfers} order by id")
+  approvals = tx.all<Approval>("select * from {records.approvals} order by id desc")
+  transfers = tracing.with_repeats(lines, entered, approvals)
+  (lines, transfers, approvals)
 }
 
 pub fn load_facts(edit tx: Tx, records: Records) -> Facts {
-  (lines, transfers) = load_transcripts(edit tx, records)
+  (lines, transfers, approvals) = load_records(edit tx, records)
   taught = tracing.passed_originals(lines, transfers).map(class => class.course)
   table = equivalents.reachable_from(edit tx, taught)
   targets = table.filter_map(step => if step.to is :catalog(code) { code } else { none })
@@ -136,7 +139,7 @@ pub fn load_facts(edit tx: Tx, records: Records) -> Facts {
     catalog: catalog.listings_of(edit tx, targets),
     equivalents: table,
     refusals: refusals.of_catalog_courses(edit tx, targets),
-    approvals: tx.all<Approval>("select * from {records.approvals} order by id desc"),
+    approvals,
   }
 
   Facts { lines, transfers, rules }

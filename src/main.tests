@@ -525,6 +525,41 @@ test "equivalents and refusals that now match are all kept, and can't be entered
   })
 }
 
+// Ann entered one class under three spellings, and transferred the second to Elm. Faculty approved
+// the third, which is worth the least.
+const twin_courses: Sql = """
+  insert into account (name, role) values ('ann', 'applicant'), ('prof', 'faculty');
+  insert into catalog_course values ('U1', 'Art', 4);
+  insert into course (applicant_id, college, code, title, credits) values
+    (2, 'İZMİR', 'MATH101', 'Art', 3), (2, 'İZMIR', 'MATH101', 'Art', 4),
+    (2, 'IZMIR', 'MATH101', 'Art', 2), (2, 'ELM', 'A', 'Art', 4);
+  insert into transfer (applicant_id, from_course_id, to_course_id) values (2, 2, 4);
+  insert into equivalent (first_college, first_code, to_catalog) values ('IZMIR', 'MATH101', 'U1');
+  insert into approval (applicant_id, catalog, class_ids, step_ids, faculty_id)
+  values (2, 'U1', array[3], array[1], 3)
+  """
+
+test "an applicant's courses that now match are all kept, and are one class" {
+  with_old_names(twin_courses, case => {
+    expect case.ann.get("/transfers").int_at("items.size") == 1
+    expect case.estimate().courses.map(each => each.originals[0]) == [3, 3, 3, 3]
+    expect case.figures() == "2.00 0.00 2.00"
+
+    expect case.prof.delete("/approvals/1").status() == 204
+    expect case.outcomes() == [:copy_of_original, :awarded, :copy_of_original, :copy_of_original]
+    expect case.figures() == "4.00 0.00 4.00"
+
+    case.put_grade(2, "F")
+    expect case.outcomes() == [:awarded, :not_passed, :copy_of_original, :copy_of_original]
+    for id in [1, 4, 2, 3] {
+      expect enter_at(case.ann, "İzmir").status() == 409
+      expect case.ann.delete("/courses/{id}").status() == 204
+    }
+
+    expect enter_at(case.ann, "İzmir").status() == 201
+  })
+}
+
 // A refusal for each letter in and around the Latin and Greek blocks, with and without accents. Its
 // reason has the name as it was stored.
 const every_letter: Sql = """

@@ -2,6 +2,7 @@
 import json { Json }
 import sql { Row }
 import ./courses { Class, Line }
+import ./trails { Approval }
 
 // A college accepted one line, and recorded it as another. A line may have several sources, as
 // when a lecture and its lab became one course.
@@ -47,6 +48,35 @@ pub spec fn thirds_earned(lines: [Line], transfers: [Transfer]) -> Int {
       line.credits.units * if line.system is some(:quarter) { 2 } else { 3 }
     }
   })
+}
+
+// Adds the transfers that make one class of an applicant's lines for the same course. They can only
+// have several if they entered it under spellings that have since come to match.
+pub fn with_repeats(lines: [Line], transfers: [Transfer], approvals: [Approval]) -> List<Transfer> {
+  var all = copy transfers
+  for _, alike in lines.group_by(line => line.course) {
+    if alike.size == 1 { continue }
+    history = History(all)
+    copies = alike.map(line => line.id).filter(id => not history.sources_of(id).is_empty())
+
+    // The one that stays an original is the latest to be approved, or else is worth the most.
+    taught = passed_originals(alike, all).sorted_by(class => {
+      approved_at = approvals.find_where(each => each.class_ids.has(class.id)) else approvals.size
+      (approved_at, -class.thirds())
+    })
+
+    // But none does if the course arrived by transfer from another.
+    source = copies.first_where(id => taught.all(class => not history.would_loop(id, class.id)))
+      else taught.first()?.id
+      else continue
+    for class in taught {
+      if class.id != source {
+        all.push(Transfer { id: 0, from_course_id: source, to_course_id: class.id })
+      }
+    }
+  }
+
+  all
 }
 
 // The transfers, arranged to be followed backward.

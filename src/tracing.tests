@@ -1,3 +1,5 @@
+import random
+import ./model
 import ./samples { class, course }
 
 fn transfers(links: [(Int, Int)]) -> List<Transfer> {
@@ -19,4 +21,38 @@ test "a line is traced through splits and merges" {
   expect history.originals_of(1) == [1] and history.originals_of(3) == [1]
   expect history.originals_of(5) == [1, 2]
   expect history.would_loop(5, 1) and history.would_loop(2, 2) and not history.would_loop(3, 2)
+}
+
+// Each line is a course's name and its credits, and the ids count from 0.
+fn lines_of(entered: [(Int, Int)]) -> List<Line> {
+  List.filled_by(entered.size, id => Line {
+    id,
+    course: course("C{entered[id].0}"),
+    title: "Art",
+    credits: model.credits(entered[id].1),
+  })
+}
+
+test "a course that arrived by transfer isn't an original under another spelling" {
+  lines = lines_of([(1, 300), (2, 400), (2, 400)])
+  transfers = with_repeats(lines, [Transfer { id: 1, from_course_id: 0, to_course_id: 2 }], [])
+  expect originals(lines, transfers).map(class => class.id) == [0]
+}
+
+test "no course is two originals, and no line is left without one" {
+  var rng = random.new(1)
+  for _ in 0..2_000 {
+    lines = lines_of(List.filled_by(7, _ => (rng.below(3), model.random_credits(edit rng))))
+    var entered = List<Transfer>()
+    for id in 0..rng.below(5) {
+      (from_course_id, to_course_id) = (rng.below(7), rng.below(7))
+      if History(entered).would_loop(from_course_id, to_course_id) { continue }
+      entered.push(Transfer { id, from_course_id, to_course_id })
+    }
+
+    transfers = with_repeats(lines, entered, [])
+    taught = originals(lines, transfers)
+    expect Set.of(taught.map(class => class.course)).size == taught.size
+    expect lines.all(line => not History(transfers).originals_of(line.id).is_empty())
+  }
 }
