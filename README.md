@@ -49,7 +49,7 @@ Ann is awarded MATH101 once, for the 3 credits that she earned at Ash College.
 | `GET`, `POST /transfers`, `DELETE /transfers/:id` | applicant | `from_course_id`, `to_course_id` |
 | `GET /estimate` | applicant | Their own estimate |
 | `GET /applicants`, `GET /applicants/:id/estimate` | staff | |
-| `GET /referrals` | staff | The applicants who are waiting for faculty |
+| `GET /referrals` | staff | The applicants who are waiting for faculty, and any whose estimate can't be worked out |
 | `POST /refusals`, `DELETE /refusals/:id` | faculty | `course`, `catalog`, `reason`. It applies to every applicant |
 | `POST /approvals`, `DELETE /approvals/:id` | faculty | The `applicant_id`, `catalog` and `class_ids` of a referral. It approves the trail that the referral shows then. With `step_ids`, it gets 409 unless they're that trail's, in order |
 | `GET /refusals`, `GET /approvals?applicant_id=` | staff | An approval has the `step_ids` of its trail, in order |
@@ -84,7 +84,7 @@ The reply has the awards' `credits`, the `elective_credits` and `total_credits` 
 | `copy_of_original` | See its originals |
 | `not_passed` | Its grade is F or W |
 | `awarded`, `referred` | It's in an award, or a referral |
-| `unfinished` | There were too many trails to search, so it's referred |
+| `unfinished` | There were too many trails to search, or it would take too long to explain why it earned nothing. Its applicant is in the list of referrals |
 | `already_awarded` | Other classes earned its catalog course |
 | `partner_spent` | The other class of its pair went to another award |
 | `not_qualified` | It has unrefused trails, and none qualifies. The best is `declined`, with `unmet`: for each failure, a `class_id`, a `condition` of `grade` or `year`, and for a year the `step_id`. They're in order of class id, with the grade first and then the steps in order |
@@ -97,9 +97,11 @@ The reply has the awards' `credits`, the `elective_credits` and `total_credits` 
 It's worked out last, and plays no part in choosing between trails. Classes are valued as in step 2: a trail's are added up, and then rounded down.
 
 - An award's `elective_credits` is what its classes are worth beyond the credits that the catalog lists, or 0.
-- A trail that's declined as `already_awarded` has `elective_credits` too: what its classes are worth, with no cap from the catalog. There are two exceptions:
-  - A class is only spent once, so the trail leaves out any that's in an award, or that an earlier trail in `declined` has counted. If K (5) is awarded a course of 4, and the pair of K and L (3) is declined, the award shows 1 and the pair shows 3.
-  - A long trail shows 0, and counts no class, unless faculty approved that very trail.
+- A trail *can earn* if its catalog course is awarded, it qualifies, it isn't refused, and it's short or faculty approved that very trail.
+- Those trails are taken best first: the most credits, then the fewest classes, then the shortest, then the classes that were entered first. One is passed over if it has a class in an award, in a referral, or in a trail that was taken before it.
+- Each one that's taken is declined as `already_awarded`, and its `elective_credits` is all that its classes are worth, with no cap from the catalog. So a trail gives everything or nothing.
+- Any other `already_awarded` class is shown its best trail to an awarded course, with 0. If K (5) is awarded a course of 4, and the pair of K and L (3) is declined, the award shows 1 and the pair shows 0. A long trail isn't referred for elective credit alone.
+- If the search gave up, no declined trail gives any.
 - Referrals and other declined trails don't have the field, and a class with no equivalent earns none.
 - The estimate's `elective_credits` is the sum of those that its trails show, and `total_credits` is that plus `credits`. Both are always there.
 
@@ -110,7 +112,8 @@ It's worked out last, and plays no part in choosing between trails. Classes are 
 Credits:
 - Only original classes are spent, each at most once, whether on an award or as a declined trail's elective credit. No catalog course is awarded twice.
 - An award is worth what its classes earned, rounded down to a hundredth, up to what the catalog lists. Its `elective_credits` is the rest.
-- A declined trail only gives elective credit if it's valid, and is short or approved. If such a trail is shown as `already_awarded`, it gives what its classes are worth, less any that are spent elsewhere.
+- A declined trail only gives elective credit if it's valid, its course is awarded, it's short or approved, and none of its classes is in an award or a referral. It then gives all that they're worth.
+- Unless the search gave up, each short, valid trail to an awarded course has a class in an award, a referral or a trail that gives elective credit. So does each approved one that was found.
 - Only awards and `already_awarded` trails have `elective_credits`. The estimate's is their sum, and `total_credits` is that plus `credits`.
 - `total_credits` is no more than the passed originals earned. All of these count a quarter credit as two thirds.
 
@@ -126,9 +129,9 @@ What's left to faculty:
 - A referral's reason is true. A `long` one has over three steps in a row, a `conflicting` one shares a class with a short, valid trail to another course, and one is only `unfinished` if the search gave up among the short trails.
 - No catalog course is missed in silence. The classes of each valid trail are referred together for its course, unless that's awarded for as much or by an approval, or one of them is awarded another course. With 1,000 referrals or more, each class is at least in some referral for that course. If the search gave up, this only covers trails up to the length that it had reached.
 
-**It isn't proved that an applicant gets all the elective credit that they're due.** Which trails are declined, for what reason, and which of them gets a class that they share, is only tested. If a class's long trail is the one that's declined, its short one gives it nothing (see REVIEWS.md). And the rule on conflicts only covers awards, so a class that's waiting for faculty can still give elective credit in a declined pair.
+That the *best* trails are the ones taken for elective credit is only tested, and so is which trails are shown with none.
 
-The proofs start from the rows that were loaded, and end at the estimate before it's written as JSON. They cover calls that return, so they don't rule out a panic or a request that runs out of time.
+The proofs start from the rows that were loaded, after courses that now match have been made one class, and end at the estimate before it's written as JSON. They cover calls that return, so they don't rule out a panic or a request that runs out of time.
 
 **The database checks these** at each commit, whoever writes:
 - No course is transferred from itself, by any chain.
@@ -141,6 +144,7 @@ The proofs start from the rows that were loaded, and end at the estimate before 
 - Which of several trails or approvals wins, that a trail which an approval rules out causes no referral, that a lapsed approval changes nothing, and each course's outcome, originals, declined trails, `unmet` and `needs_one_of`. They're compared with a slow model on thousands of small cases.
 - Saving and loading the right rows, the JSON of an estimate, the list of referrals, and that only a referral can be approved, with the steps that it shows and any that the request names. The server is compared with the same model after each kind of change.
 - That the search doesn't give up on ordinary records, and that classes are marked `unfinished` when it does. The check that a trail wouldn't need one course twice can give up too, and then `needs_one_of` may name a course that wouldn't help. test/largest.py runs the built server on the largest records that it allows.
+- That explaining an outcome ends in time, and that one applicant's estimate doesn't keep staff from the other referrals, even if it runs out of time or memory. test/linked.py tries both on the built server, and needs psql.
 - Who may call each route, and that no applicant can change another's records or get a reply that depends on what's in them. Gaps in ids do show how many rows others have added.
-- The spelling of names, the limits on courses and transfers, and requests that race or are repeated.
+- The spelling of names, what becomes of stored ones that now match, the limits on courses and transfers, and requests that race or are repeated.
 - That many estimates at once don't use up memory, and the limit on an applicant's changes. test/greedy.py tries both on the built server, and needs psql.
