@@ -145,7 +145,7 @@ pub proof fn never_exceeds(awards: [Offer], chosen: [Offer], classes: [Class]) {
 
   ledger.part_is_worth_no_more(spent_on(awards) + spent_on(chosen), classes)
   rounds_down(awards)
-  rounds_down(chosen)
+  rounds_down(chosen)  // Each trail's worth is rounded down by itself, as an award's is.
 }
 
 proof fn rounds_down(offers: [Offer]) {
