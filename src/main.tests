@@ -8,12 +8,13 @@ import server/db { Schema }
 import server/scenarios { Reply, TestClient, anonymous, as_user }
 import server/test_db
 import server/two_worlds
-import ./courses { Code, College }
+import ./courses { Amount, Code, College }
 import ./estimate { Estimate, Valuation }
 import ./mirror { Mirror }
 import ./model
 import ./outcomes { Outcome }
 import ./samples
+import ./scenes/requests { accept, approve, enter, list_course, put_details, refuse, transfer }
 
 with scenarios
 
@@ -71,9 +72,9 @@ test "a token that was stored for the first admin is ended, and no writer can st
 test "a catalog course is added, and then changed under any spelling of its code" {
   with_server(() => {
     office = join("office", :admissions)
-    expect office.put("/catalog/MATH101", `{"title":"Calculus","credits":3}`).status() == 204
-    expect office.put("/catalog/math-101", `{"title":"Calculus I","credits":4.5}`).status() == 204
-    expect office.put("/catalog/MATH101", `{"title":"Calculus","credits":0}`).status() == 400
+    expect list_course(office, "MATH101", 3, title: "Calculus").status() == 204
+    expect list_course(office, "math-101", 4.5, title: "Calculus I").status() == 204
+    expect list_course(office, "MATH101", 0).status() == 400
     expect office.get("/catalog").json_at("items")
       == `[{"code":"MATH101","title":"Calculus I","credits":4.50}]`
   })
@@ -81,18 +82,18 @@ test "a catalog course is added, and then changed under any spelling of its code
 
 test "a cross-listed course, whose code has a slash, is added and removed" {
   with_server(() => {
-    (office, details) = (join("office", :admissions), `{"title":"Logic","credits":3}`)
-    expect office.put("/catalog/CS%2FECE-252", details).status() == 204
+    office = join("office", :admissions)
+    expect list_course(office, "CS%2FECE-252").status() == 204
     expect office.get("/catalog").text_at("items.0.code") == "CS/ECE252"
     expect office.delete("/catalog/cs%2Fece252").status() == 204
-    expect office.put("/catalog/-", details).status() == 404
+    expect list_course(office, "-").status() == 404
   })
 }
 
 test "only admissions change the catalog" {
   with_server(() => {
     for role in [Role.applicant, :faculty, :admin] {
-      expect join("ann", role).put("/catalog/U1", `{"title":"Art","credits":3}`).status() == 403
+      expect list_course(join("ann", role), "U1").status() == 403
     }
   })
 }
@@ -100,16 +101,8 @@ test "only admissions change the catalog" {
 // Returns someone in admissions, who has listed U1 and U2 at four credits each.
 fn open_office() -> TestClient {
   office = join("office", :admissions)
-  for code in ["U1", "U2"] {
-    expect office.put("/catalog/{code}", `{"title":"Art","credits":4}`).status() == 204
-  }
-
+  for code in ["U1", "U2"] { expect list_course(office, code).status() == 204 }
   office
-}
-
-// Takes an equivalent as samples.tests writes it, such as "A+B>U1".
-fn accept(office: TestClient, text: Str) -> Reply {
-  office.post("/equivalents", json.encode(samples.equivalent(text).value).replace(`"id":0,`, ""))
 }
 
 test "equivalents are added, listed and removed" {
@@ -139,11 +132,6 @@ test "an equivalent has to be new, and has to lead somewhere" {
   })
 }
 
-fn refuse(prof: TestClient, name: Str, code: Str) -> Reply {
-  body = json.object().put("course", samples.course(name)).put("catalog", code)
-  prof.post("/refusals", body.put("reason", "It has no lab.").finish())
-}
-
 test "only faculty make and lift refusals" {
   with_server(() => {
     (office, prof, ann) = (open_office(), join("prof", :faculty), join("ann", :applicant))
@@ -161,11 +149,6 @@ test "only faculty make and lift refusals" {
     expect prof.delete("/refusals/{id}").status() == 204
     expect prof.get("/refusals").int_at("items.size") == 0
   })
-}
-
-fn enter(applicant: TestClient, name: Str, credits: Int = 3) -> Reply {
-  body = json.object().put("course", samples.course(name)).put("title", "Notes of {applicant.name}")
-  applicant.post("/courses", body.put("credits", credits).finish())
 }
 
 test "an applicant enters each course once, and nobody else can remove it" {
@@ -201,11 +184,6 @@ test "of two courses sent at once for the last place, one is refused" {
     ann = sign_in("ann", 2)
     expect tasks.map_index(2, i => enter(ann, "A{i}").status()).sorted() == [201, 409]
   })
-}
-
-fn transfer(applicant: TestClient, from_id: Int, to_id: Int) -> Reply {
-  body = json.object().put("from_course_id", from_id).put("to_course_id", to_id).finish()
-  applicant.post("/transfers", body)
 }
 
 test "a transfer joins two of the applicant's own courses, and keeps its source in place" {
@@ -352,21 +330,17 @@ test "while the database is down, nobody is given an empty estimate or told that
 test "a refusal holds when its names are pasted from a typeset page" {
   with_server(() => {
     (office, prof, ann) = (open_office(), join("prof", :faculty), join("ann", :applicant))
-    typed = `{"college":"St. Mary's","code":"BIO-101"}`
-    expect office.post("/equivalents", `{"first":` + typed + `,"to":{"catalog":"U1"}}`).status()
-      == 201
-    expect ann.post("/courses", `{"course":` + typed + `,"title":"Cells","credits":3}`).status()
-      == 201
+    expect accept(office, "BIO-101>U1", college: "St. Mary's").status() == 201
+    expect enter(ann, "BIO-101", college: "St. Mary's").status() == 201
     expect ann.get("/estimate").json_at("credits") == "3.00"
 
-    pasted = each(
-      typed.replace("-", "\u{2011}"),
-      typed.replace("101", "101\u{200b}"),
-      typed.replace("'", "\u{2019}"),
+    (college, code) = each(
+      ("St. Mary's", "BIO\u{2011}101"),
+      ("St. Mary's", "BIO-101\u{200b}"),
+      ("St. Mary\u{2019}s", "BIO-101"),
     )
 
-    body = `{"course":` + pasted + `,"catalog":"U1","reason":"It has no lab."}`
-    expect prof.post("/refusals", body).status() == 201
+    expect refuse(prof, code, "U1", college).status() == 201
     expect ann.get("/estimate").json_at("credits") == "0.00"
   })
 }
@@ -406,22 +380,6 @@ test "names that were stored with typeset characters are respelled, and their ru
   })
 }
 
-fn at_college(college: Str) -> Text {
-  json.object().put("college", college).put("code", "MATH101").finish()
-}
-
-fn enter_at(applicant: TestClient, college: Str) -> Reply {
-  applicant.post("/courses", `{"course":` + at_college(college) + `,"title":"Art","credits":4}`)
-}
-
-fn accept_at(office: TestClient, college: Str) -> Reply {
-  office.post("/equivalents", `{"first":` + at_college(college) + `,"to":{"catalog":"U1"}}`)
-}
-
-fn refuse_at(prof: TestClient, college: Str) -> Reply {
-  prof.post("/refusals", `{"course":` + at_college(college) + `,"catalog":"U1","reason":"No lab"}`)
-}
-
 test "a refusal holds in Turkish or Greek capitals" {
   (small, capitals, shown) = each(
     ("Boğaziçi Üniversitesi", "BOĞAZİÇİ ÜNİVERSİTESİ", "BOĞAZIÇI ÜNIVERSITESI"),
@@ -429,13 +387,13 @@ test "a refusal holds in Turkish or Greek capitals" {
   )
 
   with_case("", [], case => {
-    expect accept_at(case.office, small).status() == 201
-    expect enter_at(case.ann, capitals).status() == 201
+    expect accept(case.office, "MATH101>U1", college: small).status() == 201
+    expect enter(case.ann, "MATH101", 4, college: capitals).status() == 201
     expect case.ann.get("/courses").text_at("items.0.course.college") == shown
     expect case.summary() == "4.00: U1=4.00 by [1]"
 
     for college in [small, capitals] {
-      id = refuse_at(case.prof, college).int_at("id")
+      id = refuse(case.prof, "MATH101", "U1", college: college).int_at("id")
       expect case.outcomes() == [:refused] and case.figures() == "0.00 0.00 0.00"
       expect case.prof.delete("/refusals/{id}").status() == 204
     }
@@ -444,8 +402,8 @@ test "a refusal holds in Turkish or Greek capitals" {
 
 test "other accents still make another college" {
   with_case("", [], case => {
-    expect accept_at(case.office, "Université Laval").status() == 201
-    expect enter_at(case.ann, "UNIVERSITE LAVAL").status() == 201
+    expect accept(case.office, "MATH101>U1", college: "Université Laval").status() == 201
+    expect enter(case.ann, "MATH101", 4, college: "UNIVERSITE LAVAL").status() == 201
     expect case.outcomes() == [:no_equivalent]
   })
 }
@@ -507,21 +465,21 @@ test "equivalents and refusals that now match are all kept, and can't be entered
     expect case.prof.get("/refusals").text_at("items.2.reason") == "Too old"
     for id in each([1, 2, 3], [2, 1, 3], [3, 2, 1]) {
       expect case.summary() == "4.00: U2=4.00 by [4]"
-      expect refuse_at(case.prof, "İzmir").status() == 409
+      expect refuse(case.prof, "MATH101", "U1", college: "İzmir").status() == 409
       expect case.prof.delete("/refusals/{id}").status() == 204
     }
 
     // The approval still names its own equivalent.
     expect case.summary() == "4.00: U1=4.00 by [3]"
     for id in 1..=3 {
-      expect accept_at(case.office, "İzmir").status() == 409
+      expect accept(case.office, "MATH101>U1", college: "İzmir").status() == 409
       expect case.office.delete("/equivalents/{id}").status() == 204
     }
 
     // One class isn't both halves of the pair whose halves now match.
     expect case.summary() == "4.00: U2=4.00 by [4]"
-    expect accept_at(case.office, "İzmir").status() == 201
-    expect refuse_at(case.prof, "İzmir").status() == 201
+    expect accept(case.office, "MATH101>U1", college: "İzmir").status() == 201
+    expect refuse(case.prof, "MATH101", "U1", college: "İzmir").status() == 201
   })
 }
 
@@ -552,11 +510,11 @@ test "an applicant's courses that now match are all kept, and are one class" {
     case.put_grade(2, "F")
     expect case.outcomes() == [:awarded, :not_passed, :copy_of_original, :copy_of_original]
     for id in [1, 4, 2, 3] {
-      expect enter_at(case.ann, "İzmir").status() == 409
+      expect enter(case.ann, "MATH101", 4, college: "İzmir").status() == 409
       expect case.ann.delete("/courses/{id}").status() == 204
     }
 
-    expect enter_at(case.ann, "İzmir").status() == 201
+    expect enter(case.ann, "MATH101", 4, college: "İzmir").status() == 201
   })
 }
 
@@ -627,11 +585,6 @@ test "a page of referrals skips applicants who aren't waiting, and the next take
     rest = admin().get("/referrals?after={first.text_at("next")}")
     expect rest.int_at("items.size") == 1 and rest.text_at("items.0.applicant.name") == "di"
   })
-}
-
-fn approve(prof: TestClient, applicant_id: Int, code: Str, class_ids: List<Int>) -> Reply {
-  body = json.object().put("applicant_id", applicant_id).put("catalog", code)
-  prof.post("/approvals", body.put("class_ids", class_ids).finish())
 }
 
 test "a long trail earns its credits while faculty's approval stands" {
@@ -709,7 +662,7 @@ test "when two faculty approve different uses of one class at once, only one is 
 data Case { office: TestClient, prof: TestClient, ann: TestClient, ann_id: Int }
 
 // The ids of the equivalents count from 1, and so do those of the classes.
-fn with_case(equivalents: Str, classes: [(Str, Int)], scene: fn(Case)) {
+fn with_case(equivalents: Str, classes: [(Str, Amount)], scene: fn(Case)) {
   with_server(() => {
     (office, prof) = (open_office(), join("prof", :faculty))
     ann_id = add_account("ann", :applicant)
@@ -748,24 +701,18 @@ test "an approval is listed with the steps that its referral showed, in their or
 
 const two_long_trails: Str = "A>B B>C C>D D>U1 A>P P>Q Q>R R>S S>U1"
 
-// Approves the first class for U1.
-fn Case.approve_steps(self, step_ids: List<Int>) -> Reply {
-  body = json.object().put("applicant_id", @ann_id).put("catalog", "U1").put("class_ids", [1])
-  @prof.post("/approvals", body.put("step_ids", step_ids).finish())
-}
-
 test "a request that names its steps only approves those that the referral shows" {
   with_case(two_long_trails, [("A", 3)], case => {
     others: List<List<Int>> = [[], [4, 3, 2, 1], [1, 2, 3], [1, 2, 3, 4, 4], [5, 6, 7, 8, 9]]
     for step_ids in others {
-      reply = case.approve_steps(step_ids)
+      reply = approve(case.prof, case.ann_id, "U1", [1], step_ids: step_ids)
       expect reply.status() == 409 and reply.text_at("code") == "not_referred"
     }
 
     // The referral changes after faculty have looked at it.
     expect case.office.delete("/equivalents/2").status() == 204
-    expect case.approve_steps([1, 2, 3, 4]).status() == 409
-    expect case.approve_steps([5, 6, 7, 8, 9]).status() == 201
+    expect approve(case.prof, case.ann_id, "U1", [1], step_ids: [1, 2, 3, 4]).status() == 409
+    expect approve(case.prof, case.ann_id, "U1", [1], step_ids: [5, 6, 7, 8, 9]).status() == 201
     expect case.approved_steps() == ["[5,6,7,8,9]"]
   })
 }
@@ -915,25 +862,19 @@ test "a stand-in that the trail needs too has to have one of its own" {
 
 // ## Grades, years and credit systems
 
-// `fields` is the rest of the JSON object, with the credits.
-fn enter_with(applicant: TestClient, name: Str, fields: Str) -> Reply {
-  (course, title) = (json.encode(samples.course(name)), json.quote("Notes of {applicant.name}"))
-  applicant.post("/courses", "\{\"course\":{course},\"title\":{title},{fields}}")
-}
-
 fn Case.put_details(self, id: Int, details: Str) {
-  expect @ann.put("/courses/{id}/details", details).status() == 204
+  expect put_details(@ann, id, details).status() == 204
 }
 
 test "a course's details are shown with it, and are replaced as a whole" {
   with_case("K>U1", [], case => {
-    details = `"credits":3.00,"grade":"B+","year":1900,"system":"semester"`
-    expect enter_with(case.ann, "K", details).status() == 201
-      and enter(case.ann, "L").status() == 201
+    details = `"grade":"B+","year":1900,"system":"semester"`
+    expect enter(case.ann, "K", 3, "\{{details}}").status() == 201
+    expect enter(case.ann, "L").status() == 201
     expect transfer(case.ann, 1, 2).status() == 201
-    expect case.ann.get("/courses").json_at("items.0").contains(details)
+    expect case.ann.get("/courses").json_at("items.0").contains(`"credits":3.00,` + details)
     for path in ["courses.0", "awards.0.classes.0"] {
-      expect case.ann.get("/estimate").json_at(path).contains(details)
+      expect case.ann.get("/estimate").json_at(path).contains(`"credits":3.00,` + details)
     }
 
     case.put_details(1, `{"year":2100}`)
@@ -957,7 +898,7 @@ test "each grade is stored as it's written" {
 
 test "details that are wrong, or aren't the applicant's own, change nothing" {
   with_case("", [], case => {
-    expect enter_with(case.ann, "K", `"credits":0.01,"grade":"A","year":2020`).status() == 201
+    expect enter(case.ann, "K", 0.01, `{"grade":"A","year":2020}`).status() == 201
     before = case.ann.get("/courses").body
     wrong = [
       `"grade":"E"`,
@@ -973,30 +914,30 @@ test "details that are wrong, or aren't the applicant's own, change nothing" {
     ]
 
     for field in wrong {
-      expect case.ann.put("/courses/1/details", "\{{field}}").status() == 400
-      expect enter_with(case.ann, "L", `"credits":0.01,` + field).status() == 400
+      expect put_details(case.ann, 1, "\{{field}}").status() == 400
+      expect enter(case.ann, "L", 0.01, "\{{field}}").status() == 400
     }
 
-    expect join("bo", :applicant).put("/courses/1/details", `{}`).status() == 404
-    expect case.prof.put("/courses/1/details", `{}`).status() == 403
+    expect put_details(join("bo", :applicant), 1, `{}`).status() == 404
+    expect put_details(case.prof, 1, `{}`).status() == 403
     expect not is_saved("update course set system = 'quarter'")
     expect case.ann.get("/courses").body == before
-    expect enter_with(case.ann, "L", `"credits":0.02,"system":"quarter"`).status() == 201
+    expect enter(case.ann, "L", 0.02, `{"system":"quarter"}`).status() == 201
   })
 }
 
 test "a quarter credit is worth two thirds, and is shown as it was entered" {
   with_case("K>U1 L>U1 M+N>U2", [], case => {
-    _ = enter_with(case.ann, "K", `"credits":5,"system":"quarter"`)
+    _ = enter(case.ann, "K", 5, `{"system":"quarter"}`)
     expect case.summary() == "3.33: U1=3.33 by [1]"
     expect case.estimate().awards[0].classes[0].credits == 5
 
-    _ = enter_with(case.ann, "L", `"credits":3.5,"system":"semester"`)
+    _ = enter(case.ann, "L", 3.5, `{"system":"semester"}`)
     expect case.summary() == "3.50: U1=3.50 by [2]"
     expect case.outcomes() == [:already_awarded, :awarded]
 
-    _ = enter_with(case.ann, "M", `"credits":4,"system":"quarter"`)
-    _ = enter_with(case.ann, "N", `"credits":2,"system":"quarter"`)
+    _ = enter(case.ann, "M", 4, `{"system":"quarter"}`)
+    _ = enter(case.ann, "N", 2, `{"system":"quarter"}`)
     expect case.summary() == "7.50: U2=4.00 by [3]; U1=3.50 by [2]"
   })
 }
@@ -1020,13 +961,6 @@ fn Case.put_grade(self, id: Int, grade: Str) {
   @put_details(id, json.object().put("grade", grade).finish())
 }
 
-// Puts U1 again.
-fn Case.put_minimum(self, grade: Str?) -> Reply {
-  var body = json.object().put("title", "Art").put("credits", 4)
-  if grade is some(letter) { body = body.put("min_grade", letter) }
-  @office.put("/catalog/U1", body.finish())
-}
-
 // Each trail that's declined, with what it doesn't meet.
 fn Case.declined(self) -> List<Text> {
   @estimate().declined.map(each => "{describe(each.valuation.value)} {json.encode(each.unmet)}")
@@ -1034,18 +968,22 @@ fn Case.declined(self) -> List<Text> {
 
 test "a catalog course's minimum is a letter grade, and is shown with it and its trails" {
   with_case("K>U1", [("K", 3)], case => {
-    expect case.put_minimum("D-").status() == 204
-    for grade in ["P", "F", "W", "E", "c"] { expect case.put_minimum(grade).status() == 400 }
+    expect list_course(case.office, "U1", min_grade: "D-").status() == 204
+    for grade in ["P", "F", "W", "E", "c"] {
+      expect list_course(case.office, "U1", min_grade: grade).status() == 400
+    }
+
     expect case.ann.get("/catalog").text_at("items.0.min_grade") == "D-"
     expect case.ann.get("/estimate").text_at("declined.0.min_grade") == "D-"
-    expect case.put_minimum(none).status() == 204
+    expect list_course(case.office, "U1").status() == 204
     expect ["/catalog", "/estimate"].all(path => not case.ann.get(path).contains("min_grade"))
   })
 }
 
 test "a minimum is met by the original's grade, and never by its copy's" {
   with_case("K>L L>U1", [("K", 3), ("L", 3)], case => {
-    expect case.put_minimum("C").status() == 204 and transfer(case.ann, 1, 2).status() == 201
+    expect list_course(case.office, "U1", min_grade: "C").status() == 204
+      and transfer(case.ann, 1, 2).status() == 201
     case.put_grade(2, "A")
     for details in [`{"grade":"D"}`, `{"grade":"C-"}`, `{}`] {
       case.put_grade(1, "P")
@@ -1055,7 +993,7 @@ test "a minimum is met by the original's grade, and never by its copy's" {
       expect case.declined() == [`U1=3.00 by [1, 2] [{"class_id":1,"condition":"grade"}]`]
     }
 
-    expect case.put_minimum(none).status() == 204
+    expect list_course(case.office, "U1").status() == 204
     expect case.summary() == "3.00: U1=3.00 by [1, 2]"
   })
 }
@@ -1068,7 +1006,7 @@ test "a partner is only named if the class's own grade would do" {
     case.put_grade(2, "D")
     expect case.summary() == "4.00: U1=4.00 by [1]"
 
-    expect case.put_minimum("C").status() == 204
+    expect list_course(case.office, "U1", min_grade: "C").status() == 204
     expect case.outcomes() == [:not_qualified, :not_qualified]
     expect case.declined() == [`U1=4.00 by [1] [{"class_id":2,"condition":"grade"}]`]
     case.put_grade(2, "W")
@@ -1081,13 +1019,13 @@ test "a partner is only named if the class's own grade would do" {
 test "an approval lapses while its class is under the minimum, and then counts again" {
   with_case("K>L L>M M>N N>U1", [("K", 3)], case => {
     case.put_grade(1, "C")
-    expect case.approve_steps([4, 3, 2, 1]).status() == 409
-    expect case.approve_steps([1, 2, 3, 4]).status() == 201
+    expect approve(case.prof, case.ann_id, "U1", [1], step_ids: [4, 3, 2, 1]).status() == 409
+    expect approve(case.prof, case.ann_id, "U1", [1], step_ids: [1, 2, 3, 4]).status() == 201
     expect case.summary() == "3.00: U1=3.00 by [1, 2, 3, 4]"
 
-    expect case.put_minimum("B").status() == 204
+    expect list_course(case.office, "U1", min_grade: "B").status() == 204
     expect case.summary() == "0.00: " and case.prof.get("/referrals").int_at("items.size") == 0
-    expect case.approve_steps([1, 2, 3, 4]).status() == 409
+    expect approve(case.prof, case.ann_id, "U1", [1], step_ids: [1, 2, 3, 4]).status() == 409
     expect approve(case.prof, case.ann_id, "U1", [1]).status() == 409
 
     case.put_grade(1, "B")
@@ -1106,10 +1044,8 @@ test "an equivalent's years are shown with it, and don't make it a new one" {
     expect case.ann.get("/estimate").json_at("awards.0.steps") == listed.json_at("items")
 
     for text in ["K>L", "K>L@2021-"] { expect accept(case.office, text).status() == 409 }
-    expect accept(case.office, "K>U2@2021-2020").status() == 400
-    for years in [`"from_year":1899`, `"to_year":2101`] {
-      body = `{"first":{"college":"Elm","code":"K"},"to":{"catalog":"U2"},` + years + "}"
-      expect case.office.post("/equivalents", body).status() == 400
+    for text in ["K>U2@2021-2020", "K>U2@1899-", "K>U2@-2101"] {
+      expect accept(case.office, text).status() == 400
     }
 
     expect case.ann.get("/equivalents").body == listed.body
@@ -1118,11 +1054,14 @@ test "an equivalent's years are shown with it, and don't make it a new one" {
 
 test "an approval that races a lower grade earns nothing, whichever is saved first" {
   with_case("K>L L>M M>N N>U1", [("K", 3)], case => {
-    expect case.put_minimum("C").status() == 204
+    expect list_course(case.office, "U1", min_grade: "C").status() == 204
     case.put_grade(1, "C")
     statuses = simulate(only: [], () => tasks.map_index(2, i => {
-      if i == 0 { return case.approve_steps([1, 2, 3, 4]).status() }
-      case.ann.put("/courses/1/details", `{"grade":"D"}`).status()
+      if i == 0 {
+        return approve(case.prof, case.ann_id, "U1", [1], step_ids: [1, 2, 3, 4]).status()
+      }
+
+      put_details(case.ann, 1, `{"grade":"D"}`).status()
     }))
 
     expect [201, 409].has(statuses[0]) and statuses[1] == 204
@@ -1171,7 +1110,7 @@ test "a step's years apply to each class that leads into it, and to no other" {
 
 test "what's unmet is listed by class, with the grade and then the steps in the trail's order" {
   with_case("M+L>U1@-2022 K>M@2020-", [("L", 3), ("K", 3)], case => {
-    expect case.put_minimum("D").status() == 204
+    expect list_course(case.office, "U1", min_grade: "D").status() == 204
     unmet = case.estimate().declined[0].unmet else []
     expect unmet.map(each => (each.class_id, each.step_id))
       == [(1, none), (1, some(1)), (2, none), (2, some(2)), (2, some(1))]
@@ -1225,7 +1164,7 @@ test "what an award's classes are worth beyond the catalog's credits is elective
     expect case.ann.get("/estimate").json_at("awards.0.elective_credits") == "1.00"
     expect case.figures() == "7.00 1.00 8.00"
 
-    expect case.office.put("/catalog/U1", `{"title":"Art","credits":5}`).status() == 204
+    expect list_course(case.office, "U1", 5).status() == 204
     expect case.figures() == "8.00 0.00 8.00"
   })
 }
@@ -1268,7 +1207,7 @@ test "a pair for an awarded course is elective too" {
 
 test "a class that doesn't qualify, wasn't passed or has no equivalent gives no elective credit" {
   with_case("K>U1 L>U1 M>U1", [("K", 5), ("L", 3), ("M", 3), ("N", 3)], case => {
-    expect case.put_minimum("C").status() == 204
+    expect list_course(case.office, "U1", min_grade: "C").status() == 204
     for at, grade in ["B", "D", "F", "A"] { case.put_grade(at + 1, grade) }
     expect case.electives() == "K awarded U1=4.00+1.00; L not_qualified U1=3.00"
     expect case.figures() == "4.00 1.00 5.00"
@@ -1323,14 +1262,9 @@ test "an approved long trail is elective when a later approval takes its course"
   })
 }
 
-fn Case.list_course(self, code: Str, credits: Int) {
-  body = json.object().put("title", "Art").put("credits", credits).finish()
-  expect @office.put("/catalog/{code}", body).status() == 204
-}
-
 test "a long trail to another course doesn't take away a direct one's elective credit" {
   with_case("K>U1 L>U1 M>U2", [("K", 3), ("L", 5), ("M", 4)], case => {
-    case.list_course("U1", 3)
+    expect list_course(case.office, "U1", 3).status() == 204
     expect case.figures() == "7.00 5.00 12.00"
     accept_all(case.office, "L>A A>B B>C C>U2")
     expect case.figures() == "7.00 5.00 12.00"
@@ -1392,7 +1326,7 @@ test "of two declined pairs that share a class, only the first gives elective cr
 
 test "a pair gives no elective credit while one of its classes waits for faculty" {
   with_case("K>U1 K>U2", [("K", 5), ("L", 3), ("M", 4)], case => {
-    for code in ["U3", "U4"] { case.list_course(code, 4) }
+    for code in ["U3", "U4"] { expect list_course(case.office, code, 4).status() == 204 }
     accept_all(case.office, "K+L>U3 M>U3 M>U4")
     expect approve(case.prof, case.ann_id, "U3", [3]).status() == 201
     expect case.outcomes() == [:referred, :already_awarded, :awarded]
@@ -1445,13 +1379,10 @@ fn with_rules(scene: fn()) {
 fn set_up_applicant(name: Str) -> Customer {
   id = add_account(name, :applicant)
   (applicant, prof) = (sign_in(name, id), join("prof", :faculty))
-  details = `"grade":"B","year":2020,"system":"quarter"`
-  ids = ["A", "B", "C", "D"].map(course => {
-    enter_with(applicant, course, `"credits":3,` + details).int_at("id")
-  })
-
+  details = `{"grade":"B","year":2020,"system":"quarter"}`
+  ids = ["A", "B", "C", "D"].map(course => enter(applicant, course, 3, details).int_at("id"))
   for at in 1..=2 { expect transfer(applicant, ids[0], ids[at]).status() == 201 }
-  expect applicant.put("/courses/{ids[0]}/details", "\{{details}}").status() == 204
+  expect put_details(applicant, ids[0], details).status() == 204
   expect approve(prof, id, "U1", [ids[0]]).status() == 201
   for list in ["/courses", "/transfers"] {
     _ = applicant.get("{list}?after={applicant.get("{list}?limit=1").text_at("next")}")

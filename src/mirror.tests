@@ -5,6 +5,7 @@ import random
 import server/scenarios { Reply, TestClient }
 import ./estimate { Estimate }
 import ./model { Entry, Link, Ruling, World, outside }
+import ./scenes/requests
 
 // One of the model's facts, and the id of its row.
 data Saved<T> { id: Int, fact: T }
@@ -158,6 +159,9 @@ fn take_any<T>(edit items: List<T>, edit rng: random.Rng) -> T? {
   if items.is_empty() { none } else { items.remove(rng.below(items.size)) }
 }
 
+// The model's courses and equivalents are sent whole, since an estimate has to show them whole.
+fn as_new<T: json.Json>(record: T) -> Text { json.encode(record).replace(`"id":0,`, "") }
+
 // Returns the new row's id, if it should have been added.
 fn added(reply: Reply, status: Int) -> Int? {
   expect reply.status() == status
@@ -167,12 +171,8 @@ fn added(reply: Reply, status: Int) -> Int? {
 fn Mirror.relist(edit self, at: Int) {
   @listed[at] = model.random_credits(edit @rng)
   @minimums[at] = if @has_details { model.random_minimum(edit @rng) } else { none }
-  body = json.object()
-    .put("title", "Art")
-    .put("credits", model.credits(@listed[at]))
-    .put("min_grade", @minimums[at])
-    .finish()
-  expect @office.put("/catalog/{model.code(outside + at)}", body).status() == 204
+  (code, credits) = (model.code(outside + at), model.credits(@listed[at]))
+  expect requests.list_course(@office, "{code}", credits, @minimums[at]).status() == 204
 }
 
 fn Mirror.add_link(edit self) {
@@ -180,15 +180,15 @@ fn Mirror.add_link(edit self) {
   if @has_details { link = link.with_random_years(edit @rng) }
   is_sound = link.second != link.first and not link.needs().has(link.to)
   is_new = @links.all(each => each.to != link.to or each.needs() != link.needs())
-  reply = @office.post("/equivalents", json.encode(link.equivalent()).replace(`"id":0,`, ""))
+  reply = @office.post("/equivalents", as_new(link.equivalent()))
   id = added(reply, if not is_sound { 400 } else if is_new { 201 } else { 409 }) else return
   @links.push(Link { ..link, id })
 }
 
 fn Mirror.refuse(edit self) {
   fact = (@rng.below(outside), outside + @rng.below(3))
-  body = json.object().put("course", model.course(fact.0)).put("catalog", model.code(fact.1))
-  reply = @prof.post("/refusals", body.put("reason", "It has no lab.").finish())
+  course = model.course(fact.0)
+  reply = requests.refuse(@prof, "{course.code}", "{model.code(fact.1)}", "{course.college}")
   id = added(reply, if @refusals.any(each => each.fact == fact) { 409 } else { 201 }) else return
   @refusals.push(Saved { id, fact })
 }
@@ -197,7 +197,7 @@ fn Mirror.enter(edit self, who: Int) {
   var entry = Entry { id: 0, course: @rng.below(6), credits: model.random_credits(edit @rng) }
   if @has_details { entry = entry.with_random_details(edit @rng) }
   edit applicant = @applicants[who]
-  reply = applicant.client.post("/courses", json.encode(entry.line()).replace(`"id":0,`, ""))
+  reply = applicant.client.post("/courses", as_new(entry.line()))
   id = added(
     reply,
     if applicant.lines.any(line => line.course == entry.course) { 409 } else { 201 },
@@ -211,7 +211,7 @@ fn Mirror.put_details(edit self, who: Int) {
   edit entry = applicant.lines[@rng.below(applicant.lines.size)]
   entry = entry.with_random_details(edit @rng)
   body = json.object().put("grade", entry.grade).put("year", entry.year).put("system", entry.system)
-  expect applicant.client.put("/courses/{entry.id}/details", body.finish()).status() == 204
+  expect requests.put_details(applicant.client, entry.id, body.finish()).status() == 204
 }
 
 fn Mirror.remove_line(edit self, who: Int) {
@@ -232,9 +232,8 @@ fn Mirror.transfer(edit self, who: Int) {
   edit applicant = @applicants[who]
   from = @rng.choice(applicant.lines)?.id else return
   to = @rng.choice(applicant.lines)?.id else return
-  body = json.object().put("from_course_id", from).put("to_course_id", to).finish()
   is_refused = applicant.leads(to, from) or applicant.transfers.any(each => each.fact == (from, to))
-  id = added(applicant.client.post("/transfers", body), if is_refused { 409 } else { 201 })
+  id = added(requests.transfer(applicant.client, from, to), if is_refused { 409 } else { 201 })
     else return
   applicant.transfers.push(Saved { id, fact: (from, to) })
 }
@@ -247,8 +246,7 @@ fn Mirror.approve(edit self, who: Int) {
     all = expected.options.map(option => (option.classes, option.end))
     (classes, end) = copy (@rng.choice(if is_any { all } else { referred }) else return)
     shown = json.decode<Estimate>(@applicants[who].client.get("/estimate").body).referrals
-    body = json.object().put("applicant_id", @applicants[who].id).put("catalog", model.code(end))
-    reply = @prof.post("/approvals", body.put("class_ids", classes.reversed()).finish())
+    reply = requests.approve(@prof, @applicants[who].id, "{model.code(end)}", classes.reversed())
     id = added(reply, if referred.has((classes, end)) { 201 } else { 409 }) else continue
 
     // The model allows any of the equally good trails, so this has to see which one was shown.

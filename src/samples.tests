@@ -1,5 +1,6 @@
 // Short ways to write courses and equivalents. A name that begins with U is in the catalog.
-import ./courses { Class, Code, College, Course, Credits, Listing, Year }
+import json
+import ./courses { Class, Code, College, Course, Credits, Listing }
 import ./search { Rules }
 import ./trails { Equivalent, Refusal }
 
@@ -13,22 +14,33 @@ pub fn class(id: Int, name: Str, credits: Credits = 3) -> Class {
   Class { id, course: course(name), credits }
 }
 
-fn year(text: Str) -> Year? { Year(try text.to_int()) }
+pub fn course_json(code: Str, college: Str) -> json.Writer {
+  json.object().put("college", college).put("code", code)
+}
 
-// Reads "A>B" or "A+B>C", and then any years, as in "A>B@2020-2024" or "A>B@-2019".
-pub fn equivalent(text: Str, id: Int = 0) -> Frozen<Equivalent> {
+// Reads "A>B" or "A+B>C", and then any years, as in "A>B@2020-2024" or "A>B@-2019". Nothing is
+// respelled or checked, so a test can send the server a wrong one.
+pub fn equivalent_json(text: Str, college: Str) -> json.Writer {
   (link, years) = text.cut('@')
   (from_year, to_year) = (years else "").cut('-')
   (sources, some(to)) = link.cut('>') else panic("an equivalent has a target")
   (first, second) = sources.cut('+')
-  Frozen.of(Equivalent {
-    id,
-    first: course(first),
-    second: second.map(name => course(name)),
-    to: if to.starts_with("U") { :catalog(code(to)) } else { :course(course(to)) },
-    from_year: year(from_year),
-    to_year: year(to_year else ""),
-  })
+  target = if to.starts_with("U") {
+    json.object().put("catalog", to)
+  } else {
+    json.object().object("course", course_json(to, college))
+  }
+
+  var body = json.object().object("first", course_json(first, college)).object("to", target)
+  if second is some(name) { body = body.object("second", course_json(name, college)) }
+  if from_year.to_int() is some(year) { body = body.put("from_year", year) }
+  if to_year?.to_int() is some(year) { body = body.put("to_year", year) }
+  body
+}
+
+pub fn equivalent(text: Str, id: Int = 0) -> Frozen<Equivalent> {
+  body = equivalent_json(text, "Elm").put("id", id).finish()
+  Frozen.of(json.try_decode<Equivalent>(body) else panic("a test's equivalent is valid"))
 }
 
 // Reads a list such as "A>U1 B>U2".
