@@ -1,46 +1,20 @@
 // These tests run the real server beside an empty database, on a simulated network and clock.
 import json
-import keys { FakeKeys }
 import sql
 import tasks
 import server/access_test { Customer }
-import server/db { Schema }
 import server/scenarios { Reply, TestClient, anonymous, as_user }
 import server/test_db
 import server/two_worlds
 import ./courses { Amount, Code, College }
-import ./estimate { Estimate, Valuation }
 import ./mirror { Mirror }
 import ./model
-import ./outcomes { Outcome }
 import ./samples
+import ./scenes/cases { Case, accept_all, open_office, with_case, with_old_case }
 import ./scenes/requests { accept, approve, enter, list_course, put_details, refuse, transfer }
+import ./scenes/setup { add_account, admin, is_saved, join, sign_in, with_rows, with_server }
 
 with scenarios
-
-const admin_token: Str = "the admin's token for tests"
-
-// The test database accepts any client, so its password is empty.
-with Keys, KeyChecks =
-  FakeKeys.with_keys([("DATABASE_URL", "".bytes), ("ADMIN_TOKEN", admin_token.bytes)])
-
-fn with_server(scene: fn()) { test_db.run(main, database.Migrations.steps, scene) }
-
-fn with_token(name: Str, token: Str) -> TestClient {
-  as_user(name).with_header("authorization", "Bearer {token}")
-}
-
-fn admin() -> TestClient { with_token("admin", admin_token) }
-
-fn add_account(name: Str, role: Role) -> Int {
-  admin().post("/accounts", json.object().put("name", name).put("role", role).finish()).int_at("id")
-}
-
-fn sign_in(name: Str, id: Int) -> TestClient {
-  with_token(name, admin().post("/accounts/{id}/token", "").text_at("token"))
-}
-
-fn join(name: Str, role: Role) -> TestClient { sign_in(name, add_account(name, role)) }
 
 test "only the admin hands out tokens, and a new token ends the last one" {
   with_server(() => {
@@ -63,7 +37,7 @@ test "the first admin isn't issued a token, since that couldn't end ADMIN_TOKEN"
 
 test "a token that was stored for the first admin is ended, and no writer can store another" {
   store: Sql = "update account set token_hash = sha256('old') where id = 1"
-  test_db.run(main, database.Migrations.steps[..13], inserts: [store], () => {
+  with_rows([store], migrations: 13, () => {
     expect test_db.rows("select count(token_hash) from account") == [[some("0")]]
     expect not is_saved("update account set token_hash = sha256('new') where id = 1")
   })
@@ -98,13 +72,6 @@ test "only admissions change the catalog" {
   })
 }
 
-// Returns someone in admissions, who has listed U1 and U2 at four credits each.
-fn open_office() -> TestClient {
-  office = join("office", :admissions)
-  for code in ["U1", "U2"] { expect list_course(office, code).status() == 204 }
-  office
-}
-
 test "equivalents are added, listed and removed" {
   with_server(() => {
     office = open_office()
@@ -133,21 +100,21 @@ test "an equivalent has to be new, and has to lead somewhere" {
 }
 
 test "only faculty make and lift refusals" {
-  with_server(() => {
-    (office, prof, ann) = (open_office(), join("prof", :faculty), join("ann", :applicant))
-    id = refuse(prof, "A", "U1").int_at("id")
-    expect refuse(prof, "a", "u1").status() == 409 and refuse(prof, "A", "U9").status() == 422
-    expect office.get("/refusals").text_at("items.0.reason") == "It has no lab."
-    expect ann.get("/refusals").status() == 403
+  with_case("", [], case => {
+    id = refuse(case.prof, "A", "U1").int_at("id")
+    expect refuse(case.prof, "a", "u1").status() == 409
+      and refuse(case.prof, "A", "U9").status() == 422
+    expect case.office.get("/refusals").text_at("items.0.reason") == "It has no lab."
+    expect case.ann.get("/refusals").status() == 403
 
-    for other in [office, ann, admin()] {
+    for other in [case.office, case.ann, admin()] {
       expect refuse(other, "B", "U1").status() == 403
       expect other.delete("/refusals/{id}").status() == 403
     }
 
-    expect office.delete("/catalog/U1").status() == 409
-    expect prof.delete("/refusals/{id}").status() == 204
-    expect prof.get("/refusals").int_at("items.size") == 0
+    expect case.office.delete("/catalog/U1").status() == 409
+    expect case.prof.delete("/refusals/{id}").status() == 204
+    expect case.prof.get("/refusals").int_at("items.size") == 0
   })
 }
 
@@ -180,7 +147,7 @@ test "of two courses sent at once for the last place, one is refused" {
     select 2, 'OAK', 'C' || n, 'Art', 3 from generate_series(1, 499) n
     """
 
-  test_db.run(main, database.Migrations.steps, inserts: [nearly_full], () => {
+  with_rows([nearly_full], () => {
     ann = sign_in("ann", 2)
     expect tasks.map_index(2, i => enter(ann, "A{i}").status()).sorted() == [201, 409]
   })
@@ -221,15 +188,6 @@ const a_chain: Sql = """
   insert into transfer (applicant_id, from_course_id, to_course_id) values (2, 1, 2), (2, 2, 3)
   """
 
-// Writes to the database as a route without any checks would, and returns whether that was saved.
-fn is_saved(statement: sql.Statement) -> Bool {
-  with db.Pool = db.new_pool(), db.Db = test_db.of_scene() {
-    db.read_committed(tx => tx.execute(statement)) catch _ { return false }
-  }
-
-  true
-}
-
 fn saves_transfer(from: Int, to: Int) -> Bool {
   is_saved(
     "insert into transfer (applicant_id, from_course_id, to_course_id) values (2, {from}, {to})"
@@ -237,7 +195,7 @@ fn saves_transfer(from: Int, to: Int) -> Bool {
 }
 
 test "the database itself refuses to transfer a course from itself, by any chain" {
-  test_db.run(main, database.Migrations.steps, inserts: [a_chain], () => {
+  with_rows([a_chain], () => {
     for (from, to) in [(4, 4), (2, 1), (3, 1)] { expect not saves_transfer(from, to) }
     expect saves_transfer(1, 3) and saves_transfer(3, 4)
     expect not is_saved("update transfer set to_course_id = 1 where to_course_id = 4")
@@ -246,26 +204,19 @@ test "the database itself refuses to transfer a course from itself, by any chain
 }
 
 test "writers that race outside the server can't close a loop either" {
-  test_db.run(main, database.Migrations.steps, inserts: [a_chain], () => {
+  with_rows([a_chain], () => {
     links = [(3, 4), (4, 1)]
     saved = simulate(only: [], () => tasks.map(links, ((from, to)) => saves_transfer(from, to)))
     expect saved.sorted() == [false, true]
   })
 }
 
-fn accept_all(office: TestClient, texts: Str) {
-  for text in texts.words() { expect accept(office, text).status() == 201 }
-}
-
 test "a class on three transcripts is valued once, from where it was taught" {
-  with_server(() => {
-    (office, ann) = (open_office(), join("ann", :applicant))
-    accept_all(office, "A>B B>U1 C>U2")
-    a = enter(ann, "A", 3).int_at("id")
-    (b, c) = (enter(ann, "B", 4).int_at("id"), enter(ann, "C", 5).int_at("id"))
-    expect transfer(ann, b, c).status() == 201 and transfer(ann, a, b).status() == 201
+  with_case("A>B B>U1 C>U2", [("A", 3), ("B", 4), ("C", 5)], case => {
+    (a, b, c) = (1, 2, 3)
+    expect transfer(case.ann, b, c).status() == 201 and transfer(case.ann, a, b).status() == 201
 
-    reply = ann.get("/estimate")
+    reply = case.ann.get("/estimate")
     expect reply.json_at("credits") == "3.00" and reply.int_at("awards.size") == 1
     expect reply.text_at("awards.0.catalog") == "U1"
     expect reply.int_at("awards.0.classes.0.id") == a
@@ -279,60 +230,50 @@ test "a class on three transcripts is valued once, from where it was taught" {
 }
 
 test "an estimate follows a pair, and a refusal stops it until that's lifted" {
-  with_server(() => {
-    (office, prof, ann) = (open_office(), join("prof", :faculty), join("ann", :applicant))
-    accept_all(office, "A>B B>A C+B>D D>U1")
-    _ = enter(ann, "A")
-    expect ann.get("/estimate").json_at("credits") == "0.00"
-    expect ann.get("/estimate").text_at("courses.0.needs_one_of.0.code") == "C"
-    _ = enter(ann, "C")
-    expect ann.get("/estimate").json_at("credits") == "4.00"
+  with_case("A>B B>A C+B>D D>U1", [("A", 3)], case => {
+    expect case.ann.get("/estimate").json_at("credits") == "0.00"
+    expect case.ann.get("/estimate").text_at("courses.0.needs_one_of.0.code") == "C"
+    _ = enter(case.ann, "C")
+    expect case.ann.get("/estimate").json_at("credits") == "4.00"
 
-    id = refuse(prof, each("a", "B", "C", "D"), "U1").int_at("id")
-    expect ann.get("/estimate").json_at("credits") == "0.00"
-    expect ann.get("/estimate").text_at("declined.0.reason") == "refused"
-    expect prof.delete("/refusals/{id}").status() == 204
-    expect ann.get("/estimate").json_at("credits") == "4.00"
+    id = refuse(case.prof, each("a", "B", "C", "D"), "U1").int_at("id")
+    expect case.ann.get("/estimate").json_at("credits") == "0.00"
+    expect case.ann.get("/estimate").text_at("declined.0.reason") == "refused"
+    expect case.prof.delete("/refusals/{id}").status() == 204
+    expect case.ann.get("/estimate").json_at("credits") == "4.00"
   })
 }
 
 test "an estimate that races the removal of its catalog course has all of it or none" {
-  with_server(() => {
-    (office, ann) = (open_office(), join("ann", :applicant))
-    id = accept(office, "A>U1").int_at("id")
-    _ = enter(ann, "A")
+  with_case("A>U1", [("A", 3)], case => {
     _ = simulate(only: [], () => tasks.map_index(2, i => {
       if i == 0 {
-        expect ["3.00", "0.00"].has(ann.get("/estimate").json_at("credits"))
+        expect ["3.00", "0.00"].has(case.ann.get("/estimate").json_at("credits"))
       } else {
-        expect office.delete("/equivalents/{id}").status() == 204
-        expect office.delete("/catalog/U1").status() == 204
+        expect case.office.delete("/equivalents/1").status() == 204
+        expect case.office.delete("/catalog/U1").status() == 204
       }
     }))
   })
 }
 
 test "while the database is down, nobody is given an empty estimate or told that they're unknown" {
-  with_server(() => {
-    ann = join("ann", :applicant)
-    accept_all(open_office(), "A>U1")
-    _ = enter(ann, "A")
+  with_case("A>U1", [("A", 3)], case => {
     scenarios.set_peer("sql", :down)
-    expect ann.get("/estimate").status() == 503
+    expect case.ann.get("/estimate").status() == 503
     for _ in 0..5 { expect admin().get("/referrals").status() == 503 }
 
     scenarios.set_peer("sql", :ok)
     scenarios.wait(1m)
-    expect ann.get("/estimate").json_at("credits") == "3.00"
+    expect case.ann.get("/estimate").json_at("credits") == "3.00"
   })
 }
 
 test "a refusal holds when its names are pasted from a typeset page" {
-  with_server(() => {
-    (office, prof, ann) = (open_office(), join("prof", :faculty), join("ann", :applicant))
-    expect accept(office, "BIO-101>U1", college: "St. Mary's").status() == 201
-    expect enter(ann, "BIO-101", college: "St. Mary's").status() == 201
-    expect ann.get("/estimate").json_at("credits") == "3.00"
+  with_case("", [], case => {
+    expect accept(case.office, "BIO-101>U1", college: "St. Mary's").status() == 201
+    expect enter(case.ann, "BIO-101", college: "St. Mary's").status() == 201
+    expect case.ann.get("/estimate").json_at("credits") == "3.00"
 
     (college, code) = each(
       ("St. Mary's", "BIO\u{2011}101"),
@@ -340,14 +281,13 @@ test "a refusal holds when its names are pasted from a typeset page" {
       ("St. Mary\u{2019}s", "BIO-101"),
     )
 
-    expect refuse(prof, code, "U1", college).status() == 201
-    expect ann.get("/estimate").json_at("credits") == "0.00"
+    expect refuse(case.prof, code, "U1", college).status() == 201
+    expect case.ann.get("/estimate").json_at("credits") == "0.00"
   })
 }
 
 // Ann has the same course under two spellings, and so do the catalog, the table and the refusals.
 const typeset_rows: Sql = """
-  insert into account (name, role) values ('ann', 'applicant'), ('prof', 'faculty');
   insert into catalog_course values
     ('U\u{2011}1', 'Art', 4), ('U2', 'Art', 4), ('U\u{2013}2', 'Art', 4);
   insert into course (applicant_id, college, code, title, credits) values
@@ -363,19 +303,17 @@ const typeset_rows: Sql = """
   """
 
 test "names that were stored with typeset characters are respelled, and their rulings hold" {
-  test_db.run(main, database.Migrations.steps[..12], inserts: [typeset_rows], () => {
-    (ann, prof) = (sign_in("ann", 2), sign_in("prof", 3))
-
+  with_old_case(typeset_rows, migrations: 12, case => {
     // The approval is respelled too, but has no trail on record, so it has to be made again.
-    expect prof.get("/approvals").text_at("items.0.catalog") == "U1"
-    expect approve(prof, 2, "U1", [1]).status() == 201
-    reply = ann.get("/estimate")
+    expect case.prof.get("/approvals").text_at("items.0.catalog") == "U1"
+    expect approve(case.prof, case.ann_id, "U1", [1]).status() == 201
+    reply = case.ann.get("/estimate")
     expect reply.json_at("credits") == "3.00" and reply.text_at("awards.0.catalog") == "U1"
     expect [0, 1, 2].map(at => reply.text_at("courses.{at}.outcome"))
       == ["awarded", "no_equivalent", "refused"]
     expect reply.text_at("courses.2.course.college") == "O'K-SS"
     expect ["/catalog", "/equivalents", "/refusals"].map(
-      list => prof.get(list).int_at("items.size")
+      list => case.prof.get(list).int_at("items.size")
     ) == [2, 3, 1]
   })
 }
@@ -408,9 +346,11 @@ test "other accents still make another college" {
   })
 }
 
+// The number of migrations that had run before Turkish and Greek names were respelled.
+const before_turkish_and_greek = 19
+
 // Ann's two classes, their equivalents and their refusals, as an earlier build spelled them.
 const accented_rows: Sql = """
-  insert into account (name, role) values ('ann', 'applicant'), ('prof', 'faculty');
   insert into catalog_course values ('U1', 'Art', 4);
   insert into course (applicant_id, college, code, title, credits) values
     (2, 'BOĞAZİÇİ ÜNİVERSİTESİ', 'MATH101', 'Art', 4), (2, 'ΠΑΝΕΠΙΣΤΉΜΙΟ', 'MATH101', 'Art', 4);
@@ -421,16 +361,8 @@ const accented_rows: Sql = """
     ('ΠΑΝΕΠΙΣΤΗΜΙΟ', 'MATH101', 'U1', 'No lab', 3)
   """
 
-// Starts on rows that were stored before Turkish and Greek names were respelled. Ann's id is 2.
-fn with_old_names(rows: Sql, scene: fn(Case)) {
-  test_db.run(main, database.Migrations.steps[..19], inserts: [rows], () => {
-    (office, prof) = (join("office", :admissions), sign_in("prof", 3))
-    scene(Case { office, prof, ann: sign_in("ann", 2), ann_id: 2 })
-  })
-}
-
 test "a refusal that was stored in Turkish or Greek capitals holds" {
-  with_old_names(accented_rows, case => {
+  with_old_case(accented_rows, before_turkish_and_greek, case => {
     expect case.outcomes() == [:refused, :refused] and case.figures() == "0.00 0.00 0.00"
     expect case.estimate().courses.map(each => "{each.line.value.course.college}")
       == ["BOĞAZIÇI ÜNIVERSITESI", "ΠΑΝΕΠΙΣΤΗΜΙΟ"]
@@ -441,7 +373,6 @@ test "a refusal that was stored in Turkish or Greek capitals holds" {
 
 // One college has three spellings, and one equivalent leads from one of those to another.
 const twin_rules: Sql = """
-  insert into account (name, role) values ('ann', 'applicant'), ('prof', 'faculty');
   insert into catalog_course values ('U1', 'Art', 4), ('U2', 'Art', 4);
   insert into course (applicant_id, college, code, title, credits, year)
   values (2, 'İZMİR', 'MATH101', 'Art', 4, 2020);
@@ -460,7 +391,7 @@ const twin_rules: Sql = """
   """
 
 test "equivalents and refusals that now match are all kept, and can't be entered again" {
-  with_old_names(twin_rules, case => {
+  with_old_case(twin_rules, before_turkish_and_greek, case => {
     expect case.prof.get("/equivalents").int_at("items.size") == 8
     expect case.prof.get("/refusals").text_at("items.2.reason") == "Too old"
     for id in each([1, 2, 3], [2, 1, 3], [3, 2, 1]) {
@@ -486,7 +417,6 @@ test "equivalents and refusals that now match are all kept, and can't be entered
 // Ann entered one class under three spellings, and transferred the second to Elm. Faculty approved
 // the third, which is worth the least.
 const twin_courses: Sql = """
-  insert into account (name, role) values ('ann', 'applicant'), ('prof', 'faculty');
   insert into catalog_course values ('U1', 'Art', 4);
   insert into course (applicant_id, college, code, title, credits) values
     (2, 'İZMİR', 'MATH101', 'Art', 3), (2, 'İZMIR', 'MATH101', 'Art', 4),
@@ -498,7 +428,7 @@ const twin_courses: Sql = """
   """
 
 test "an applicant's courses that now match are all kept, and are one class" {
-  with_old_names(twin_courses, case => {
+  with_old_case(twin_courses, before_turkish_and_greek, case => {
     expect case.ann.get("/transfers").int_at("items.size") == 1
     expect case.estimate().courses.map(each => each.originals[0]) == [3, 3, 3, 3]
     expect case.figures() == "2.00 0.00 2.00"
@@ -521,7 +451,6 @@ test "an applicant's courses that now match are all kept, and are one class" {
 // A refusal for each letter in and around the Latin and Greek blocks, with and without accents. Its
 // reason has the name as it was stored.
 const every_letter: Sql = """
-  insert into account (name, role) values ('ann', 'applicant'), ('prof', 'faculty');
   insert into catalog_course values ('U1', 'Art', 4);
   insert into refusal (college, code, catalog, reason, faculty_id)
   select name, 'C' || row_number() over (), 'U1', name, 3 from (
@@ -532,7 +461,7 @@ const every_letter: Sql = """
   """
 
 test "each stored name is respelled just as a new one would be" {
-  with_old_names(every_letter, _ => {
+  with_old_case(every_letter, before_turkish_and_greek, _ => {
     var compared = 0
     for row in test_db.rows("select reason, college from refusal") {
       [some(before), some(after)] = row else panic("those columns can't be null")
@@ -548,28 +477,24 @@ test "each stored name is respelled just as a new one would be" {
 }
 
 test "faculty see who has been referred, until a refusal settles the conflict" {
-  with_server(() => {
-    (office, prof, bo) = (open_office(), join("prof", :faculty), join("bo", :applicant))
-    ann_id = add_account("ann", :applicant)
-    ann = sign_in("ann", ann_id)
-    accept_all(office, "A>U1 A>B B>U2")
-    id = enter(ann, "A").int_at("id")
+  with_case("A>U1 A>B B>U2", [("A", 3)], case => {
+    bo = join("bo", :applicant)
     _ = enter(bo, "B")
 
-    expect prof.get("/applicants").int_at("items.size") == 2
-    queue = prof.get("/referrals")
-    expect queue.int_at("items.size") == 1 and queue.int_at("items.0.applicant.id") == ann_id
-    expect queue.json_at("items.0.waiting_course_ids") == "[{id}]"
+    expect case.prof.get("/applicants").int_at("items.size") == 2
+    queue = case.prof.get("/referrals")
+    expect queue.int_at("items.size") == 1 and queue.int_at("items.0.applicant.id") == case.ann_id
+    expect queue.json_at("items.0.waiting_course_ids") == "[1]"
 
-    seen = prof.get("/applicants/{ann_id}/estimate")
-    expect seen.body == ann.get("/estimate").body and seen.json_at("credits") == "0.00"
+    seen = case.prof.get("/applicants/{case.ann_id}/estimate")
+    expect seen.body == case.ann.get("/estimate").body and seen.json_at("credits") == "0.00"
     expect seen.text_at("referrals.1.reason") == "conflicting"
-    expect bo.get("/applicants/{ann_id}/estimate").status() == 403
-    expect prof.get("/applicants/1/estimate").status() == 404
+    expect bo.get("/applicants/{case.ann_id}/estimate").status() == 403
+    expect case.prof.get("/applicants/1/estimate").status() == 404
 
-    _ = refuse(prof, "A", "U2")
-    expect prof.get("/referrals").int_at("items.size") == 0
-    expect ann.get("/estimate").text_at("awards.0.catalog") == "U1"
+    _ = refuse(case.prof, "A", "U2")
+    expect case.prof.get("/referrals").int_at("items.size") == 0
+    expect case.ann.get("/estimate").text_at("awards.0.catalog") == "U1"
   })
 }
 
@@ -588,107 +513,60 @@ test "a page of referrals skips applicants who aren't waiting, and the next take
 }
 
 test "a long trail earns its credits while faculty's approval stands" {
-  with_server(() => {
-    (office, prof) = (open_office(), join("prof", :faculty))
-    ann_id = add_account("ann", :applicant)
-    ann = sign_in("ann", ann_id)
-    accept_all(office, "A>B B>C C>D D+E>U1")
-    (e, a) = (enter(ann, "E").int_at("id"), enter(ann, "A").int_at("id"))
-    expect ann.get("/estimate").text_at("referrals.0.reason") == "long"
+  with_case("A>B B>C C>D D+E>U1", [("E", 3), ("A", 3)], case => {
+    (e, a) = (1, 2)
+    expect case.ann.get("/estimate").text_at("referrals.0.reason") == "long"
 
-    for other in [ann, office] { expect approve(other, ann_id, "U1", [a, e]).status() == 403 }
-    expect approve(prof, ann_id, "U1", [a]).status() == 409
-    expect approve(prof, ann_id, "U2", [a, e]).status() == 409
-    id = approve(prof, ann_id, "U1", [a, e]).int_at("id")
-    expect ann.get("/estimate").json_at("credits") == "4.00"
-    expect office.get("/approvals?applicant_id={ann_id}").int_at("items.0.id") == id
-    expect office.get("/approvals?applicant_id=1").int_at("items.size") == 0
+    for other in [case.ann, case.office] {
+      expect approve(other, case.ann_id, "U1", [a, e]).status() == 403
+    }
 
-    expect office.delete("/approvals/{id}").status() == 403
-    expect prof.delete("/approvals/{id}").status() == 204
-    expect ann.get("/estimate").json_at("credits") == "0.00"
+    expect approve(case.prof, case.ann_id, "U1", [a]).status() == 409
+    expect approve(case.prof, case.ann_id, "U2", [a, e]).status() == 409
+    id = approve(case.prof, case.ann_id, "U1", [a, e]).int_at("id")
+    expect case.ann.get("/estimate").json_at("credits") == "4.00"
+    expect case.office.get("/approvals?applicant_id={case.ann_id}").int_at("items.0.id") == id
+    expect case.office.get("/approvals?applicant_id=1").int_at("items.size") == 0
+
+    expect case.office.delete("/approvals/{id}").status() == 403
+    expect case.prof.delete("/approvals/{id}").status() == 204
+    expect case.ann.get("/estimate").json_at("credits") == "0.00"
   })
 }
 
 test "a refusal overrides an approval, and of two approvals for one class the later wins" {
-  with_server(() => {
-    (prof, ann_id) = (join("prof", :faculty), add_account("ann", :applicant))
-    ann = sign_in("ann", ann_id)
-    accept_all(open_office(), "A>U1 A>B B>C C>D D>U2 A>E E>U2")
-    a = enter(ann, "A").int_at("id")
-    expect approve(prof, ann_id, "U1", [a]).status() == 201
-    id = refuse(prof, "A", "U1").int_at("id")
-    expect refuse(prof, "E", "U2").status() == 201
-    expect ann.get("/estimate").json_at("credits") == "0.00"
+  with_case("A>U1 A>B B>C C>D D>U2 A>E E>U2", [("A", 3)], case => {
+    expect approve(case.prof, case.ann_id, "U1", [1]).status() == 201
+    id = refuse(case.prof, "A", "U1").int_at("id")
+    expect refuse(case.prof, "E", "U2").status() == 201
+    expect case.ann.get("/estimate").json_at("credits") == "0.00"
 
-    expect approve(prof, ann_id, "U2", [a]).status() == 201
-    expect prof.delete("/refusals/{id}").status() == 204
-    reply = ann.get("/estimate")
+    expect approve(case.prof, case.ann_id, "U2", [1]).status() == 201
+    expect case.prof.delete("/refusals/{id}").status() == 204
+    reply = case.ann.get("/estimate")
     expect reply.int_at("awards.size") == 1 and reply.text_at("awards.0.catalog") == "U2"
   })
 }
 
 test "faculty can approve a class alone for a course that its pair is referred for too" {
-  with_server(() => {
-    (prof, ann_id) = (join("prof", :faculty), add_account("ann", :applicant))
-    ann = sign_in("ann", ann_id)
-    accept_all(open_office(), "A>U1 A+B>U1 A>U2")
-    a = enter(ann, "A").int_at("id")
-    _ = enter(ann, "B")
-    expect approve(prof, ann_id, "U1", [a]).status() == 201
-    expect ann.get("/estimate").json_at("credits") == "3.00"
+  with_case("A>U1 A+B>U1 A>U2", [("A", 3), ("B", 3)], case => {
+    expect approve(case.prof, case.ann_id, "U1", [1]).status() == 201
+    expect case.ann.get("/estimate").json_at("credits") == "3.00"
   })
 }
 
 test "when two faculty approve different uses of one class at once, only one is saved" {
-  with_server(() => {
-    profs = [join("cy", :faculty), join("di", :faculty)]
-    ann_id = add_account("ann", :applicant)
-    ann = sign_in("ann", ann_id)
-    accept_all(open_office(), "A>U1 A>U2")
-    id = enter(ann, "A").int_at("id")
+  with_case("A>U1 A>U2", [("A", 3)], case => {
+    profs = [case.prof, join("di", :faculty)]
     statuses = simulate(only: [], () => {
-      tasks.map_index(2, i => approve(profs[i], ann_id, "U{i + 1}", [id]).status())
+      tasks.map_index(2, i => approve(profs[i], case.ann_id, "U{i + 1}", [1]).status())
     })
 
     expect statuses.sorted() == [201, 409]
-    reply = ann.get("/estimate")
+    reply = case.ann.get("/estimate")
     expect reply.json_at("credits") == "3.00"
     expect reply.text_at("awards.0.catalog") == if statuses[0] == 201 { "U1" } else { "U2" }
   })
-}
-
-// An applicant, and the staff who keep a table for them.
-data Case { office: TestClient, prof: TestClient, ann: TestClient, ann_id: Int }
-
-// The ids of the equivalents count from 1, and so do those of the classes.
-fn with_case(equivalents: Str, classes: [(Str, Amount)], scene: fn(Case)) {
-  with_server(() => {
-    (office, prof) = (open_office(), join("prof", :faculty))
-    ann_id = add_account("ann", :applicant)
-    ann = sign_in("ann", ann_id)
-    accept_all(office, equivalents)
-    for (name, credits) in classes { expect enter(ann, name, credits).status() == 201 }
-    scene(Case { office, prof, ann, ann_id })
-  })
-}
-
-fn Case.estimate(self) -> Estimate { json.decode<Estimate>(@ann.get("/estimate").body) }
-
-fn describe(trail: Valuation) -> Text {
-  "{trail.catalog}={trail.credits} by {trail.steps.map(step => step.id)}"
-}
-
-// The total, the awards and then the referrals.
-fn Case.summary(self) -> Text {
-  shown = @estimate()
-  referrals = shown.referrals.map(each => "{each.reason.name} {describe(each.valuation.value)}")
-  "{shown.credits}: {(shown.awards.map(describe) + referrals).join("; ")}"
-}
-
-fn Case.approved_steps(self) -> List<Text> {
-  listed = @prof.get("/approvals")
-  List.filled_by(listed.int_at("items.size"), at => listed.json_at("items.{at}.step_ids"))
 }
 
 test "an approval is listed with the steps that its referral showed, in their order" {
@@ -760,7 +638,6 @@ test "an award shows the trail that was approved, though a shorter one has appea
 }
 
 const approved_with_no_steps: Sql = """
-  insert into account (name, role) values ('ann', 'applicant'), ('prof', 'faculty');
   insert into catalog_course values ('U1', 'Art', 4), ('U2', 'Art', 4);
   insert into course (applicant_id, college, code, title, credits) values (2, 'ELM', 'A', 'Art', 3);
   insert into equivalent (first_college, first_code, to_catalog)
@@ -769,16 +646,12 @@ const approved_with_no_steps: Sql = """
   """
 
 test "an approval that was stored with no trail lapses, and is listed with no steps" {
-  test_db.run(main, database.Migrations.steps[..14], inserts: [approved_with_no_steps], () => {
-    (office, prof) = (join("office", :admissions), sign_in("prof", 3))
-    case = Case { office, prof, ann: sign_in("ann", 2), ann_id: 2 }
+  with_old_case(approved_with_no_steps, migrations: 14, case => {
     expect case.summary() == "0.00: conflicting U1=3.00 by [1]; conflicting U2=3.00 by [2]"
-    expect approve(prof, 2, "U1", [1]).status() == 201
+    expect approve(case.prof, case.ann_id, "U1", [1]).status() == 201
     expect case.summary() == "3.00: U1=3.00 by [1]" and case.approved_steps() == ["[]", "[1]"]
   })
 }
-
-fn Case.outcomes(self) -> List<Outcome> { @estimate().courses.map(each => each.outcome) }
 
 test "a long trail is referred beside a smaller award, which its approval replaces" {
   with_case("A>B B>C C>D D>U1 E>U1", [("A", 4), ("E", 1)], case => {
@@ -814,13 +687,6 @@ test "a long pair is referred beside its own class's award, until the other is s
     accept_all(case.office, "B>U2")
     expect case.summary() == "4.00: U1=3.00 by [1]; U2=1.00 by [6]"
   })
-}
-
-// The first class's outcome, and any courses that it's told to take.
-fn Case.advice(self) -> Text {
-  line = @estimate().courses[0]
-  needed = line.needs_one_of else return line.outcome.name
-  "{line.outcome.name}: {needed.map(course => "{course.code}").join(" ")}"
 }
 
 test "a partner isn't named if its pair is refused or leads nowhere" {
@@ -861,10 +727,6 @@ test "a stand-in that the trail needs too has to have one of its own" {
 }
 
 // ## Grades, years and credit systems
-
-fn Case.put_details(self, id: Int, details: Str) {
-  expect put_details(@ann, id, details).status() == 204
-}
 
 test "a course's details are shown with it, and are replaced as a whole" {
   with_case("K>U1", [], case => {
@@ -955,15 +817,6 @@ test "a class that wasn't passed earns nothing by a copy or a pair, and can be t
     case.put_details(3, `{"grade":"F"}`)
     expect case.outcomes() == [:referred, :referred, :copy_of_original]
   })
-}
-
-fn Case.put_grade(self, id: Int, grade: Str) {
-  @put_details(id, json.object().put("grade", grade).finish())
-}
-
-// Each trail that's declined, with what it doesn't meet.
-fn Case.declined(self) -> List<Text> {
-  @estimate().declined.map(each => "{describe(each.valuation.value)} {json.encode(each.unmet)}")
 }
 
 test "a catalog course's minimum is a letter grade, and is shown with it and its trails" {
@@ -1070,10 +923,6 @@ test "an approval that races a lower grade earns nothing, whichever is saved fir
   })
 }
 
-fn Case.put_year(self, id: Int, year: Int) {
-  @put_details(id, json.object().put("year", year).finish())
-}
-
 test "a class's year chooses between equivalents, with no conflict" {
   with_case("K>U1@-2019 K>U2@2020-", [("K", 3)], case => {
     case.put_year(1, 2019)
@@ -1133,28 +982,6 @@ test "an approval holds if its steps can be read in two ways, and just one is wi
 }
 
 // ## Elective credit
-
-// The estimate's three figures, which faculty have to be shown too.
-fn Case.figures(self) -> Text {
-  reply = @ann.get("/estimate")
-  expect @prof.get("/applicants/{@ann_id}/estimate").body == reply.body
-  ["credits", "elective_credits", "total_credits"].map(field => reply.json_at(field)).join(" ")
-}
-
-// Each trail's credits and any elective ones, with the awards first.
-fn Case.electives(self) -> Text {
-  shown = @estimate()
-  trails = shown.awards.map(award => with_elective("awarded", award))
-    + shown.referrals.map(each => with_elective(each.reason.name, each.valuation.value))
-    + shown.declined.map(each => with_elective(each.reason.name, each.valuation.value))
-  trails.join("; ")
-}
-
-fn with_elective(fate: Str, trail: Valuation) -> Text {
-  elective = trail.elective_credits.map(credits => "+{credits}") else ""
-  names = trail.classes.map(class => "{class.course.code}").join("")
-  "{names} {fate} {trail.catalog}={trail.credits}{elective}"
-}
 
 test "what an award's classes are worth beyond the catalog's credits is elective" {
   with_case("K>U1 L>U2", [], case => {
