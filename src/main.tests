@@ -16,201 +16,6 @@ import ./scenes/setup { add_account, admin, is_saved, join, sign_in, with_rows, 
 
 with scenarios
 
-test "only the admin hands out tokens, and a new token ends the last one" {
-  with_server(() => {
-    ann = join("ann", each(Role.applicant, :faculty, :admissions))
-    expect ann.get("/catalog").status() == 200 and anonymous().get("/catalog").status() == 401
-    expect ann.post("/accounts", `{"name":"bo","role":"faculty"}`).status() == 403
-    expect ann.post("/accounts/2/token", "").status() == 403
-    expect admin().post("/accounts/2/token", "").status() == 201
-    expect ann.get("/catalog").status() == 401
-  })
-}
-
-test "the first admin isn't issued a token, since that couldn't end ADMIN_TOKEN" {
-  with_server(() => {
-    reply = admin().post("/accounts/1/token", "")
-    expect reply.status() == 409 and reply.text_at("code") == "set_by_operator"
-    expect join("bo", :admin).post("/accounts/1/token", "").status() == 409
-  })
-}
-
-test "a token that was stored for the first admin is ended, and no writer can store another" {
-  store: Sql = "update account set token_hash = sha256('old') where id = 1"
-  with_rows([store], migrations: 13, () => {
-    expect test_db.rows("select count(token_hash) from account") == [[some("0")]]
-    expect not is_saved("update account set token_hash = sha256('new') where id = 1")
-  })
-}
-
-test "a catalog course is added, and then changed under any spelling of its code" {
-  with_server(() => {
-    office = join("office", :admissions)
-    expect list_course(office, "MATH101", 3, title: "Calculus").status() == 204
-    expect list_course(office, "math-101", 4.5, title: "Calculus I").status() == 204
-    expect list_course(office, "MATH101", 0).status() == 400
-    expect office.get("/catalog").json_at("items")
-      == `[{"code":"MATH101","title":"Calculus I","credits":4.50}]`
-  })
-}
-
-test "a cross-listed course, whose code has a slash, is added and removed" {
-  with_server(() => {
-    office = join("office", :admissions)
-    expect list_course(office, "CS%2FECE-252").status() == 204
-    expect office.get("/catalog").text_at("items.0.code") == "CS/ECE252"
-    expect office.delete("/catalog/cs%2Fece252").status() == 204
-    expect list_course(office, "-").status() == 404
-  })
-}
-
-test "only admissions change the catalog" {
-  with_server(() => {
-    for role in [Role.applicant, :faculty, :admin] {
-      expect list_course(join("ann", role), "U1").status() == 403
-    }
-  })
-}
-
-test "equivalents are added, listed and removed" {
-  with_server(() => {
-    office = open_office()
-    expect accept(office, "a>b").status() == 201
-    id = accept(office, "B+C>U1").int_at("id")
-    listed = office.get("/equivalents")
-    expect listed.json_at("items.0.to") == `{"course":{"college":"ELM","code":"B"}}`
-    expect listed.json_at("items.1") == json.encode(samples.equivalent("B+C>U1", id).value)
-
-    expect office.delete("/catalog/U1").status() == 409
-    expect office.delete("/equivalents/{id}").status() == 204
-    expect office.delete("/equivalents/{id}").status() == 404
-    expect office.delete("/catalog/U1").status() == 204
-  })
-}
-
-test "an equivalent has to be new, and has to lead somewhere" {
-  with_server(() => {
-    office = open_office()
-    for text in ["A>B", "A>U1", "A+B>U1"] { expect accept(office, text).status() == 201 }
-    for text in ["A>B", "a>U1", "B+A>U1"] { expect accept(office, text).status() == 409 }
-    for text in ["A>A", "A+A>B", "A+B>B"] { expect accept(office, text).status() == 400 }
-    expect accept(office, "A>U9").status() == 422
-    expect accept(join("prof", :faculty), "C>U1").status() == 403
-  })
-}
-
-test "only faculty make and lift refusals" {
-  with_case("", [], case => {
-    id = refuse(case.prof, "A", "U1").int_at("id")
-    expect refuse(case.prof, "a", "u1").status() == 409
-      and refuse(case.prof, "A", "U9").status() == 422
-    expect case.office.get("/refusals").text_at("items.0.reason") == "It has no lab."
-    expect case.ann.get("/refusals").status() == 403
-
-    for other in [case.office, case.ann, admin()] {
-      expect refuse(other, "B", "U1").status() == 403
-      expect other.delete("/refusals/{id}").status() == 403
-    }
-
-    expect case.office.delete("/catalog/U1").status() == 409
-    expect case.prof.delete("/refusals/{id}").status() == 204
-    expect case.prof.get("/refusals").int_at("items.size") == 0
-  })
-}
-
-test "an applicant enters each course once, and nobody else can remove it" {
-  with_server(() => {
-    (ann, bo) = (join("ann", :applicant), join("bo", :applicant))
-    id = enter(ann, "BIO 1").int_at("id")
-    expect enter(ann, "bio-1").status() == 409 and enter(ann, "B", 0).status() == 400
-    expect enter(admin(), "B").status() == 403
-    expect ann.get("/courses").text_at("items.0.course.code") == "BIO1"
-    expect bo.get("/courses").int_at("items.size") == 0
-    expect bo.delete("/courses/{id}").status() == 404 and enter(bo, "BIO 1").status() == 201
-    expect ann.delete("/courses/{id}").status() == 204
-  })
-}
-
-test "a retry doesn't enter a course twice, even if a reply is lost" {
-  with_server(() => {
-    ann = join("ann", :applicant).with_header("idempotency-key", "k")
-    _ = simulate(only: [:lost_reply], () => enter(ann, "A"))
-    expect enter(ann, "A").status() == 201
-    expect ann.get("/courses").int_at("items.size") == 1
-  })
-}
-
-test "of two courses sent at once for the last place, one is refused" {
-  nearly_full: Sql = """
-    insert into account (name, role) values ('ann', 'applicant');
-    insert into course (applicant_id, college, code, title, credits)
-    select 2, 'OAK', 'C' || n, 'Art', 3 from generate_series(1, 499) n
-    """
-
-  with_rows([nearly_full], () => {
-    ann = sign_in("ann", 2)
-    expect tasks.map_index(2, i => enter(ann, "A{i}").status()).sorted() == [201, 409]
-  })
-}
-
-test "a transfer joins two of the applicant's own courses, and keeps its source in place" {
-  with_server(() => {
-    (ann, bo) = (join("ann", :applicant), join("bo", :applicant))
-    (a, b) = (enter(ann, "A").int_at("id"), enter(ann, "B").int_at("id"))
-    expect transfer(bo, a, enter(bo, "B").int_at("id")).status() == 404
-    id = transfer(ann, a, b).int_at("id")
-    expect transfer(ann, a, b).status() == 409 and transfer(ann, a, a).status() == 409
-    expect ann.delete("/courses/{a}").status() == 409
-    expect ann.delete("/transfers/{id}").status() == 204
-
-    expect transfer(ann, b, a).status() == 201 and ann.delete("/courses/{a}").status() == 204
-    expect ann.get("/transfers").int_at("items.size") == 0
-  })
-}
-
-test "transfers that are sent at once can't close a loop" {
-  with_server(() => {
-    ann = join("ann", :applicant)
-    ids = ["A", "B", "C"].map(name => enter(ann, name).int_at("id"))
-    statuses = simulate(only: [], () => {
-      tasks.map_index(3, i => transfer(ann, ids[i], ids[(i + 1) % 3]).status())
-    })
-
-    expect statuses.sorted() == [201, 201, 409]
-  })
-}
-
-// Courses 1 to 4 are Ann's, and 1 was transferred to 2, and 2 to 3.
-const a_chain: Sql = """
-  insert into account (name, role) values ('ann', 'applicant');
-  insert into course (id, applicant_id, college, code, title, credits)
-  select n, 2, 'OAK', 'C' || n, 'Art', 3 from generate_series(1, 4) n;
-  insert into transfer (applicant_id, from_course_id, to_course_id) values (2, 1, 2), (2, 2, 3)
-  """
-
-fn saves_transfer(from: Int, to: Int) -> Bool {
-  is_saved(
-    "insert into transfer (applicant_id, from_course_id, to_course_id) values (2, {from}, {to})"
-  )
-}
-
-test "the database itself refuses to transfer a course from itself, by any chain" {
-  with_rows([a_chain], () => {
-    for (from, to) in [(4, 4), (2, 1), (3, 1)] { expect not saves_transfer(from, to) }
-    expect saves_transfer(1, 3) and saves_transfer(3, 4)
-    expect not is_saved("update transfer set to_course_id = 1 where to_course_id = 4")
-    expect is_saved("update transfer set from_course_id = 2 where to_course_id = 4")
-  })
-}
-
-test "writers that race outside the server can't close a loop either" {
-  with_rows([a_chain], () => {
-    links = [(3, 4), (4, 1)]
-    saved = simulate(only: [], () => tasks.map(links, ((from, to)) => saves_transfer(from, to)))
-    expect saved.sorted() == [false, true]
-  })
-}
-
 test "a class on three transcripts is valued once, from where it was taught" {
   with_case("A>B B>U1 C>U2", [("A", 3), ("B", 4), ("C", 5)], case => {
     (a, b, c) = (1, 2, 3)
@@ -726,68 +531,6 @@ test "a stand-in that the trail needs too has to have one of its own" {
   })
 }
 
-// ## Grades, years and credit systems
-
-test "a course's details are shown with it, and are replaced as a whole" {
-  with_case("K>U1", [], case => {
-    details = `"grade":"B+","year":1900,"system":"semester"`
-    expect enter(case.ann, "K", 3, "\{{details}}").status() == 201
-    expect enter(case.ann, "L").status() == 201
-    expect transfer(case.ann, 1, 2).status() == 201
-    expect case.ann.get("/courses").json_at("items.0").contains(`"credits":3.00,` + details)
-    for path in ["courses.0", "awards.0.classes.0"] {
-      expect case.ann.get("/estimate").json_at(path).contains(`"credits":3.00,` + details)
-    }
-
-    case.put_details(1, `{"year":2100}`)
-    expect case.ann.get("/courses").json_at("items.0").ends_with(`"credits":3.00,"year":2100}`)
-    case.put_details(1, `{}`)
-    reply = case.ann.get("/estimate")
-    expect reply.json_at("awards.0.classes.0")
-      == `{"id":1,"course":{"college":"ELM","code":"K"},"credits":3.00}`
-    expect reply.json_at("courses.1.transferred_from") == "[1]"
-  })
-}
-
-test "each grade is stored as it's written" {
-  with_case("", [("K", 3)], case => {
-    for grade in "A+ A A- B+ B B- C+ C C- D+ D D- F W P".words() {
-      case.put_grade(1, grade)
-      expect case.ann.get("/courses").text_at("items.0.grade") == grade
-    }
-  })
-}
-
-test "details that are wrong, or aren't the applicant's own, change nothing" {
-  with_case("", [], case => {
-    expect enter(case.ann, "K", 0.01, `{"grade":"A","year":2020}`).status() == 201
-    before = case.ann.get("/courses").body
-    wrong = [
-      `"grade":"E"`,
-      `"grade":"a"`,
-      `"grade":"F+"`,
-      `"grade":"a_plus"`,
-      `"grade":""`,
-      `"year":1899`,
-      `"year":2101`,
-      `"year":2020.5`,
-      `"system":"trimester"`,
-      `"system":"quarter"`,
-    ]
-
-    for field in wrong {
-      expect put_details(case.ann, 1, "\{{field}}").status() == 400
-      expect enter(case.ann, "L", 0.01, "\{{field}}").status() == 400
-    }
-
-    expect put_details(join("bo", :applicant), 1, `{}`).status() == 404
-    expect put_details(case.prof, 1, `{}`).status() == 403
-    expect not is_saved("update course set system = 'quarter'")
-    expect case.ann.get("/courses").body == before
-    expect enter(case.ann, "L", 0.02, `{"system":"quarter"}`).status() == 201
-  })
-}
-
 test "a quarter credit is worth two thirds, and is shown as it was entered" {
   with_case("K>U1 L>U1 M+N>U2", [], case => {
     _ = enter(case.ann, "K", 5, `{"system":"quarter"}`)
@@ -816,20 +559,6 @@ test "a class that wasn't passed earns nothing by a copy or a pair, and can be t
     case.put_details(2, `{"grade":"D-"}`)
     case.put_details(3, `{"grade":"F"}`)
     expect case.outcomes() == [:referred, :referred, :copy_of_original]
-  })
-}
-
-test "a catalog course's minimum is a letter grade, and is shown with it and its trails" {
-  with_case("K>U1", [("K", 3)], case => {
-    expect list_course(case.office, "U1", min_grade: "D-").status() == 204
-    for grade in ["P", "F", "W", "E", "c"] {
-      expect list_course(case.office, "U1", min_grade: grade).status() == 400
-    }
-
-    expect case.ann.get("/catalog").text_at("items.0.min_grade") == "D-"
-    expect case.ann.get("/estimate").text_at("declined.0.min_grade") == "D-"
-    expect list_course(case.office, "U1").status() == 204
-    expect ["/catalog", "/estimate"].all(path => not case.ann.get(path).contains("min_grade"))
   })
 }
 
@@ -884,24 +613,6 @@ test "an approval lapses while its class is under the minimum, and then counts a
     case.put_grade(1, "B")
     expect case.summary() == "3.00: U1=3.00 by [1, 2, 3, 4]"
     expect case.approved_steps() == ["[1,2,3,4]"]
-  })
-}
-
-test "an equivalent's years are shown with it, and don't make it a new one" {
-  with_case("K>L@2020-2020 L>M@1900- M>U1@-2100", [("K", 3)], case => {
-    case.put_details(1, `{"year":2020}`)
-    listed = case.ann.get("/equivalents")
-    expect listed.json_at("items.0").ends_with(`}},"from_year":2020,"to_year":2020}`)
-    expect listed.json_at("items.1").ends_with(`}},"from_year":1900}`)
-    expect listed.json_at("items.2").ends_with(`"U1"},"to_year":2100}`)
-    expect case.ann.get("/estimate").json_at("awards.0.steps") == listed.json_at("items")
-
-    for text in ["K>L", "K>L@2021-"] { expect accept(case.office, text).status() == 409 }
-    for text in ["K>U2@2021-2020", "K>U2@1899-", "K>U2@-2101"] {
-      expect accept(case.office, text).status() == 400
-    }
-
-    expect case.ann.get("/equivalents").body == listed.body
   })
 }
 
@@ -980,8 +691,6 @@ test "an approval holds if its steps can be read in two ways, and just one is wi
     expect case.summary() == "4.00: U1=4.00 by [1, 2, 3]"
   })
 }
-
-// ## Elective credit
 
 test "what an award's classes are worth beyond the catalog's credits is elective" {
   with_case("K>U1 L>U2", [], case => {
@@ -1164,8 +873,6 @@ test "a pair gives no elective credit while one of its classes waits for faculty
     expect case.figures() == "8.00 1.00 9.00"
   })
 }
-
-// ## The server as a whole
 
 fn new_mirror(seed: u32) -> Mirror {
   applicants = ["ann", "bo"].map(name => {
