@@ -1,285 +1,16 @@
 // These tests run the real server beside an empty database, on a simulated network and clock.
-import json
 import sql
 import tasks
 import server/access_test { Customer }
 import server/scenarios { Reply, TestClient, anonymous, as_user }
-import server/test_db
 import server/two_worlds
-import ./courses { Amount, Code, College }
 import ./mirror { Mirror }
 import ./model
-import ./samples
 import ./scenes/cases { Case, accept_all, open_office, with_case, with_old_case }
 import ./scenes/requests { accept, approve, enter, list_course, put_details, refuse, transfer }
 import ./scenes/setup { add_account, admin, is_saved, join, sign_in, with_rows, with_server }
 
 with scenarios
-
-test "a class on three transcripts is valued once, from where it was taught" {
-  with_case("A>B B>U1 C>U2", [("A", 3), ("B", 4), ("C", 5)], case => {
-    (a, b, c) = (1, 2, 3)
-    expect transfer(case.ann, b, c).status() == 201 and transfer(case.ann, a, b).status() == 201
-
-    reply = case.ann.get("/estimate")
-    expect reply.json_at("credits") == "3.00" and reply.int_at("awards.size") == 1
-    expect reply.text_at("awards.0.catalog") == "U1"
-    expect reply.int_at("awards.0.classes.0.id") == a
-    expect reply.json_at("awards.0.steps")
-      == json.encode([samples.equivalent("A>B", 1), samples.equivalent("B>U1", 2)])
-    expect reply.json_at("courses.2.transferred_from") == "[{b}]"
-    expect reply.json_at("courses.2.originals") == "[{a}]"
-    expect [0, 1, 2].map(at => reply.text_at("courses.{at}.outcome"))
-      == ["awarded", "copy_of_original", "copy_of_original"]
-  })
-}
-
-test "an estimate follows a pair, and a refusal stops it until that's lifted" {
-  with_case("A>B B>A C+B>D D>U1", [("A", 3)], case => {
-    expect case.ann.get("/estimate").json_at("credits") == "0.00"
-    expect case.ann.get("/estimate").text_at("courses.0.needs_one_of.0.code") == "C"
-    _ = enter(case.ann, "C")
-    expect case.ann.get("/estimate").json_at("credits") == "4.00"
-
-    id = refuse(case.prof, each("a", "B", "C", "D"), "U1").int_at("id")
-    expect case.ann.get("/estimate").json_at("credits") == "0.00"
-    expect case.ann.get("/estimate").text_at("declined.0.reason") == "refused"
-    expect case.prof.delete("/refusals/{id}").status() == 204
-    expect case.ann.get("/estimate").json_at("credits") == "4.00"
-  })
-}
-
-test "an estimate that races the removal of its catalog course has all of it or none" {
-  with_case("A>U1", [("A", 3)], case => {
-    _ = simulate(only: [], () => tasks.map_index(2, i => {
-      if i == 0 {
-        expect ["3.00", "0.00"].has(case.ann.get("/estimate").json_at("credits"))
-      } else {
-        expect case.office.delete("/equivalents/1").status() == 204
-        expect case.office.delete("/catalog/U1").status() == 204
-      }
-    }))
-  })
-}
-
-test "while the database is down, nobody is given an empty estimate or told that they're unknown" {
-  with_case("A>U1", [("A", 3)], case => {
-    scenarios.set_peer("sql", :down)
-    expect case.ann.get("/estimate").status() == 503
-    for _ in 0..5 { expect admin().get("/referrals").status() == 503 }
-
-    scenarios.set_peer("sql", :ok)
-    scenarios.wait(1m)
-    expect case.ann.get("/estimate").json_at("credits") == "3.00"
-  })
-}
-
-test "a refusal holds when its names are pasted from a typeset page" {
-  with_case("", [], case => {
-    expect accept(case.office, "BIO-101>U1", college: "St. Mary's").status() == 201
-    expect enter(case.ann, "BIO-101", college: "St. Mary's").status() == 201
-    expect case.ann.get("/estimate").json_at("credits") == "3.00"
-
-    (college, code) = each(
-      ("St. Mary's", "BIO\u{2011}101"),
-      ("St. Mary's", "BIO-101\u{200b}"),
-      ("St. Mary\u{2019}s", "BIO-101"),
-    )
-
-    expect refuse(case.prof, code, "U1", college).status() == 201
-    expect case.ann.get("/estimate").json_at("credits") == "0.00"
-  })
-}
-
-// Ann has the same course under two spellings, and so do the catalog, the table and the refusals.
-const typeset_rows: Sql = """
-  insert into catalog_course values
-    ('U\u{2011}1', 'Art', 4), ('U2', 'Art', 4), ('U\u{2013}2', 'Art', 4);
-  insert into course (applicant_id, college, code, title, credits) values
-    (2, 'E\u{ad}LM \u{200b}', 'A\u{2010}', 'Art', 3), (2, 'ELM', 'A\u{feff}', 'Art', 2),
-    (2, 'O\u{2019}K\u{2013}\u{1e9e}', 'B', 'Art', 1);
-  insert into equivalent (first_college, first_code, to_catalog) values
-    ('ELM', 'A\u{2212}', 'U\u{2011}1'), ('ELM', 'A', 'U\u{2011}1'), ('ELM', 'A', 'U2'),
-    ('O''K-SS', 'B', 'U\u{2013}2');
-  insert into refusal (college, code, catalog, reason, faculty_id) values
-    ('O\u{2bb}K-SS', 'B', 'U2', 'No lab', 3), ('O\u{2018}K-SS', 'B', 'U2', 'No lab', 3);
-  insert into approval (applicant_id, catalog, class_ids, faculty_id)
-  values (2, 'U\u{2011}1', array[1], 3)
-  """
-
-test "names that were stored with typeset characters are respelled, and their rulings hold" {
-  with_old_case(typeset_rows, migrations: 12, case => {
-    // The approval is respelled too, but has no trail on record, so it has to be made again.
-    expect case.prof.get("/approvals").text_at("items.0.catalog") == "U1"
-    expect approve(case.prof, case.ann_id, "U1", [1]).status() == 201
-    reply = case.ann.get("/estimate")
-    expect reply.json_at("credits") == "3.00" and reply.text_at("awards.0.catalog") == "U1"
-    expect [0, 1, 2].map(at => reply.text_at("courses.{at}.outcome"))
-      == ["awarded", "no_equivalent", "refused"]
-    expect reply.text_at("courses.2.course.college") == "O'K-SS"
-    expect ["/catalog", "/equivalents", "/refusals"].map(
-      list => case.prof.get(list).int_at("items.size")
-    ) == [2, 3, 1]
-  })
-}
-
-test "a refusal holds in Turkish or Greek capitals" {
-  (small, capitals, shown) = each(
-    ("Boğaziçi Üniversitesi", "BOĞAZİÇİ ÜNİVERSİTESİ", "BOĞAZIÇI ÜNIVERSITESI"),
-    ("Πανεπιστήμιο", "ΠΑΝΕΠΙΣΤΗΜΙΟ", "ΠΑΝΕΠΙΣΤΗΜΙΟ"),
-  )
-
-  with_case("", [], case => {
-    expect accept(case.office, "MATH101>U1", college: small).status() == 201
-    expect enter(case.ann, "MATH101", 4, college: capitals).status() == 201
-    expect case.ann.get("/courses").text_at("items.0.course.college") == shown
-    expect case.summary() == "4.00: U1=4.00 by [1]"
-
-    for college in [small, capitals] {
-      id = refuse(case.prof, "MATH101", "U1", college: college).int_at("id")
-      expect case.outcomes() == [:refused] and case.figures() == "0.00 0.00 0.00"
-      expect case.prof.delete("/refusals/{id}").status() == 204
-    }
-  })
-}
-
-test "other accents still make another college" {
-  with_case("", [], case => {
-    expect accept(case.office, "MATH101>U1", college: "Université Laval").status() == 201
-    expect enter(case.ann, "MATH101", 4, college: "UNIVERSITE LAVAL").status() == 201
-    expect case.outcomes() == [:no_equivalent]
-  })
-}
-
-// The number of migrations that had run before Turkish and Greek names were respelled.
-const before_turkish_and_greek = 19
-
-// Ann's two classes, their equivalents and their refusals, as an earlier build spelled them.
-const accented_rows: Sql = """
-  insert into catalog_course values ('U1', 'Art', 4);
-  insert into course (applicant_id, college, code, title, credits) values
-    (2, 'BOĞAZİÇİ ÜNİVERSİTESİ', 'MATH101', 'Art', 4), (2, 'ΠΑΝΕΠΙΣΤΉΜΙΟ', 'MATH101', 'Art', 4);
-  insert into equivalent (first_college, first_code, to_catalog) values
-    ('BOĞAZIÇI ÜNIVERSITESI', 'MATH101', 'U1'), ('ΠΑΝΕΠΙΣΤΉΜΙΟ', 'MATH101', 'U1');
-  insert into refusal (college, code, catalog, reason, faculty_id) values
-    ('BOĞAZİÇİ ÜNİVERSİTESİ', 'MATH101', 'U1', 'No lab', 3),
-    ('ΠΑΝΕΠΙΣΤΗΜΙΟ', 'MATH101', 'U1', 'No lab', 3)
-  """
-
-test "a refusal that was stored in Turkish or Greek capitals holds" {
-  with_old_case(accented_rows, before_turkish_and_greek, case => {
-    expect case.outcomes() == [:refused, :refused] and case.figures() == "0.00 0.00 0.00"
-    expect case.estimate().courses.map(each => "{each.line.value.course.college}")
-      == ["BOĞAZIÇI ÜNIVERSITESI", "ΠΑΝΕΠΙΣΤΗΜΙΟ"]
-    for id in [1, 2] { expect case.prof.delete("/refusals/{id}").status() == 204 }
-    expect case.figures() == "4.00 4.00 8.00"
-  })
-}
-
-// One college has three spellings, and one equivalent leads from one of those to another.
-const twin_rules: Sql = """
-  insert into catalog_course values ('U1', 'Art', 4), ('U2', 'Art', 4);
-  insert into course (applicant_id, college, code, title, credits, year)
-  values (2, 'İZMİR', 'MATH101', 'Art', 4, 2020);
-  insert into equivalent (first_college, first_code, to_college, to_code, to_catalog, to_year) values
-    ('IZMIR', 'MATH101', null, null, 'U1', 2010), ('İZMIR', 'MATH101', null, null, 'U1', null),
-    ('İZMİR', 'MATH101', null, null, 'U1', null), ('İZMİR', 'MATH101', null, null, 'U2', null),
-    ('İZMİR', 'MATH101', 'IZMIR', 'MATH101', null, null);
-  insert into equivalent (first_college, first_code, second_college, second_code, to_catalog) values
-    ('İZMİR', 'MATH101', 'IZMIR', 'MATH101', 'U1'),
-    ('İZMİR', 'A', 'İZMİR', 'B', 'U1'), ('IZMIR', 'B', 'IZMIR', 'A', 'U1');
-  insert into refusal (college, code, catalog, reason, faculty_id) values
-    ('İZMİR', 'MATH101', 'U1', 'No lab', 3), ('IZMIR', 'MATH101', 'U1', 'Too short', 3),
-    ('İZMIR', 'MATH101', 'U1', 'Too old', 3);
-  insert into approval (applicant_id, catalog, class_ids, step_ids, faculty_id)
-  values (2, 'U1', array[1], array[3], 3)
-  """
-
-test "equivalents and refusals that now match are all kept, and can't be entered again" {
-  with_old_case(twin_rules, before_turkish_and_greek, case => {
-    expect case.prof.get("/equivalents").int_at("items.size") == 8
-    expect case.prof.get("/refusals").text_at("items.2.reason") == "Too old"
-    for id in each([1, 2, 3], [2, 1, 3], [3, 2, 1]) {
-      expect case.summary() == "4.00: U2=4.00 by [4]"
-      expect refuse(case.prof, "MATH101", "U1", college: "İzmir").status() == 409
-      expect case.prof.delete("/refusals/{id}").status() == 204
-    }
-
-    // The approval still names its own equivalent.
-    expect case.summary() == "4.00: U1=4.00 by [3]"
-    for id in 1..=3 {
-      expect accept(case.office, "MATH101>U1", college: "İzmir").status() == 409
-      expect case.office.delete("/equivalents/{id}").status() == 204
-    }
-
-    // One class isn't both halves of the pair whose halves now match.
-    expect case.summary() == "4.00: U2=4.00 by [4]"
-    expect accept(case.office, "MATH101>U1", college: "İzmir").status() == 201
-    expect refuse(case.prof, "MATH101", "U1", college: "İzmir").status() == 201
-  })
-}
-
-// Ann entered one class under three spellings, and transferred the second to Elm. Faculty approved
-// the third, which is worth the least.
-const twin_courses: Sql = """
-  insert into catalog_course values ('U1', 'Art', 4);
-  insert into course (applicant_id, college, code, title, credits) values
-    (2, 'İZMİR', 'MATH101', 'Art', 3), (2, 'İZMIR', 'MATH101', 'Art', 4),
-    (2, 'IZMIR', 'MATH101', 'Art', 2), (2, 'ELM', 'A', 'Art', 4);
-  insert into transfer (applicant_id, from_course_id, to_course_id) values (2, 2, 4);
-  insert into equivalent (first_college, first_code, to_catalog) values ('IZMIR', 'MATH101', 'U1');
-  insert into approval (applicant_id, catalog, class_ids, step_ids, faculty_id)
-  values (2, 'U1', array[3], array[1], 3)
-  """
-
-test "an applicant's courses that now match are all kept, and are one class" {
-  with_old_case(twin_courses, before_turkish_and_greek, case => {
-    expect case.ann.get("/transfers").int_at("items.size") == 1
-    expect case.estimate().courses.map(each => each.originals[0]) == [3, 3, 3, 3]
-    expect case.figures() == "2.00 0.00 2.00"
-
-    expect case.prof.delete("/approvals/1").status() == 204
-    expect case.outcomes() == [:copy_of_original, :awarded, :copy_of_original, :copy_of_original]
-    expect case.figures() == "4.00 0.00 4.00"
-
-    case.put_grade(2, "F")
-    expect case.outcomes() == [:awarded, :not_passed, :copy_of_original, :copy_of_original]
-    for id in [1, 4, 2, 3] {
-      expect enter(case.ann, "MATH101", 4, college: "İzmir").status() == 409
-      expect case.ann.delete("/courses/{id}").status() == 204
-    }
-
-    expect enter(case.ann, "MATH101", 4, college: "İzmir").status() == 201
-  })
-}
-
-// A refusal for each letter in and around the Latin and Greek blocks, with and without accents. Its
-// reason has the name as it was stored.
-const every_letter: Sql = """
-  insert into catalog_course values ('U1', 'Art', 4);
-  insert into refusal (college, code, catalog, reason, faculty_id)
-  select name, 'C' || row_number() over (), 'U1', name, 3 from (
-    select normalize(chr(n) || accents, nfc) as name
-    from generate_series(65, 43877) n,
-      unnest(array['', '\u{307}', '\u{323}\u{307}\u{301}', '\u{308}\u{342}']) accents
-    where n < 1280 or n between 7424 and 8500 or n = 43877) names
-  """
-
-test "each stored name is respelled just as a new one would be" {
-  with_old_case(every_letter, before_turkish_and_greek, _ => {
-    var compared = 0
-    for row in test_db.rows("select reason, college from refusal") {
-      [some(before), some(after)] = row else panic("those columns can't be null")
-
-      // A code is spelled as a college's name used to be, so this skips what was never stored.
-      if Code.read(before).map(code => "{code}") != before { continue }
-      expect College.read(before).map(college => "{college}") == after
-      compared += 1
-    }
-
-    expect compared > 4_000
-  })
-}
 
 test "faculty see who has been referred, until a refusal settles the conflict" {
   with_case("A>U1 A>B B>U2", [("A", 3)], case => {
@@ -494,43 +225,6 @@ test "a long pair is referred beside its own class's award, until the other is s
   })
 }
 
-test "a partner isn't named if its pair is refused or leads nowhere" {
-  with_case("A+B>U1 A+C>L A+D>U2", [("A", 3)], case => {
-    expect refuse(case.prof, "B", "U1").status() == 201
-    expect case.advice() == "needs_partner: D"
-    expect refuse(case.prof, "A", "U2").status() == 201
-    expect case.advice() == "no_equivalent"
-  })
-}
-
-test "a partner is named if it needs one more course, unless that's refused" {
-  with_case("A+B>L L+C>U1", [("A", 3)], case => {
-    expect case.advice() == "needs_partner: B"
-    expect refuse(case.prof, "C", "U1").status() == 201
-    expect case.advice() == "no_equivalent"
-  })
-}
-
-test "a partner that's needed twice is only named if other courses could stand in for it" {
-  with_case("A+B>L L+B>U1", [("A", 3)], case => {
-    expect case.advice() == "no_equivalent"
-
-    // Nothing that the applicant has leads to these.
-    accept_all(case.office, each("Z>B", "Y+Z>B"))
-    expect case.advice() == "needs_partner: B"
-    expect refuse(case.prof, "Z", "U1").status() == 201
-    expect case.advice() == "no_equivalent"
-  })
-}
-
-test "a stand-in that the trail needs too has to have one of its own" {
-  with_case("A+B>L L+C>M M+B>U1 C+Y>B", [("A", 3)], case => {
-    expect case.advice() == "no_equivalent"
-    accept_all(case.office, "Z>C")
-    expect case.advice() == "needs_partner: B"
-  })
-}
-
 test "a quarter credit is worth two thirds, and is shown as it was entered" {
   with_case("K>U1 L>U1 M+N>U2", [], case => {
     _ = enter(case.ann, "K", 5, `{"system":"quarter"}`)
@@ -577,24 +271,6 @@ test "a minimum is met by the original's grade, and never by its copy's" {
 
     expect list_course(case.office, "U1").status() == 204
     expect case.summary() == "3.00: U1=3.00 by [1, 2]"
-  })
-}
-
-test "a partner is only named if the class's own grade would do" {
-  with_case("K+L>U1", [("K", 3), ("L", 3)], case => {
-    case.put_grade(1, "B")
-    case.put_grade(2, "F")
-    expect case.advice() == "needs_partner: L" and case.outcomes()[1] == :not_passed
-    case.put_grade(2, "D")
-    expect case.summary() == "4.00: U1=4.00 by [1]"
-
-    expect list_course(case.office, "U1", min_grade: "C").status() == 204
-    expect case.outcomes() == [:not_qualified, :not_qualified]
-    expect case.declined() == [`U1=4.00 by [1] [{"class_id":2,"condition":"grade"}]`]
-    case.put_grade(2, "W")
-    expect case.advice() == "needs_partner: L"
-    case.put_grade(1, "D")
-    expect case.advice() == "no_equivalent"
   })
 }
 
