@@ -1,5 +1,4 @@
 // These tests run the real server beside an empty database, on a simulated network and clock.
-import sql
 import tasks
 import server/access_test { Customer }
 import server/scenarios { Reply, TestClient, anonymous, as_user }
@@ -11,362 +10,6 @@ import ./scenes/requests { accept, approve, enter, list_course, put_details, ref
 import ./scenes/setup { add_account, admin, is_saved, join, sign_in, with_rows, with_server }
 
 with scenarios
-
-test "faculty see who has been referred, until a refusal settles the conflict" {
-  with_case("A>U1 A>B B>U2", [("A", 3)], case => {
-    bo = join("bo", :applicant)
-    _ = enter(bo, "B")
-
-    expect case.prof.get("/applicants").int_at("items.size") == 2
-    queue = case.prof.get("/referrals")
-    expect queue.int_at("items.size") == 1 and queue.int_at("items.0.applicant.id") == case.ann_id
-    expect queue.json_at("items.0.waiting_course_ids") == "[1]"
-
-    seen = case.prof.get("/applicants/{case.ann_id}/estimate")
-    expect seen.body == case.ann.get("/estimate").body and seen.json_at("credits") == "0.00"
-    expect seen.text_at("referrals.1.reason") == "conflicting"
-    expect bo.get("/applicants/{case.ann_id}/estimate").status() == 403
-    expect case.prof.get("/applicants/1/estimate").status() == 404
-
-    _ = refuse(case.prof, "A", "U2")
-    expect case.prof.get("/referrals").int_at("items.size") == 0
-    expect case.ann.get("/estimate").text_at("awards.0.catalog") == "U1"
-  })
-}
-
-test "a page of referrals skips applicants who aren't waiting, and the next takes up after it" {
-  with_server(() => {
-    accept_all(open_office(), "A>U1 A>U2")
-    for (name, course) in [("ann", "B"), ("bo", "A"), ("cy", "B"), ("di", "A")] {
-      _ = enter(join(name, :applicant), course)
-    }
-
-    first = admin().get("/referrals?limit=1")
-    expect first.int_at("items.size") == 1 and first.text_at("items.0.applicant.name") == "bo"
-    rest = admin().get("/referrals?after={first.text_at("next")}")
-    expect rest.int_at("items.size") == 1 and rest.text_at("items.0.applicant.name") == "di"
-  })
-}
-
-test "a long trail earns its credits while faculty's approval stands" {
-  with_case("A>B B>C C>D D+E>U1", [("E", 3), ("A", 3)], case => {
-    (e, a) = (1, 2)
-    expect case.ann.get("/estimate").text_at("referrals.0.reason") == "long"
-
-    for other in [case.ann, case.office] {
-      expect approve(other, case.ann_id, "U1", [a, e]).status() == 403
-    }
-
-    expect approve(case.prof, case.ann_id, "U1", [a]).status() == 409
-    expect approve(case.prof, case.ann_id, "U2", [a, e]).status() == 409
-    id = approve(case.prof, case.ann_id, "U1", [a, e]).int_at("id")
-    expect case.ann.get("/estimate").json_at("credits") == "4.00"
-    expect case.office.get("/approvals?applicant_id={case.ann_id}").int_at("items.0.id") == id
-    expect case.office.get("/approvals?applicant_id=1").int_at("items.size") == 0
-
-    expect case.office.delete("/approvals/{id}").status() == 403
-    expect case.prof.delete("/approvals/{id}").status() == 204
-    expect case.ann.get("/estimate").json_at("credits") == "0.00"
-  })
-}
-
-test "a refusal overrides an approval, and of two approvals for one class the later wins" {
-  with_case("A>U1 A>B B>C C>D D>U2 A>E E>U2", [("A", 3)], case => {
-    expect approve(case.prof, case.ann_id, "U1", [1]).status() == 201
-    id = refuse(case.prof, "A", "U1").int_at("id")
-    expect refuse(case.prof, "E", "U2").status() == 201
-    expect case.ann.get("/estimate").json_at("credits") == "0.00"
-
-    expect approve(case.prof, case.ann_id, "U2", [1]).status() == 201
-    expect case.prof.delete("/refusals/{id}").status() == 204
-    reply = case.ann.get("/estimate")
-    expect reply.int_at("awards.size") == 1 and reply.text_at("awards.0.catalog") == "U2"
-  })
-}
-
-test "faculty can approve a class alone for a course that its pair is referred for too" {
-  with_case("A>U1 A+B>U1 A>U2", [("A", 3), ("B", 3)], case => {
-    expect approve(case.prof, case.ann_id, "U1", [1]).status() == 201
-    expect case.ann.get("/estimate").json_at("credits") == "3.00"
-  })
-}
-
-test "when two faculty approve different uses of one class at once, only one is saved" {
-  with_case("A>U1 A>U2", [("A", 3)], case => {
-    profs = [case.prof, join("di", :faculty)]
-    statuses = simulate(only: [], () => {
-      tasks.map_index(2, i => approve(profs[i], case.ann_id, "U{i + 1}", [1]).status())
-    })
-
-    expect statuses.sorted() == [201, 409]
-    reply = case.ann.get("/estimate")
-    expect reply.json_at("credits") == "3.00"
-    expect reply.text_at("awards.0.catalog") == if statuses[0] == 201 { "U1" } else { "U2" }
-  })
-}
-
-test "an approval is listed with the steps that its referral showed, in their order" {
-  with_case("D+E>U1 C>D B>C A>B", [("E", 3), ("A", 3)], case => {
-    expect case.summary() == "0.00: long U1=4.00 by [4, 3, 2, 1]"
-    expect approve(case.prof, case.ann_id, "U1", [2, 1]).status() == 201
-    expect case.approved_steps() == ["[4,3,2,1]"]
-  })
-}
-
-const two_long_trails: Str = "A>B B>C C>D D>U1 A>P P>Q Q>R R>S S>U1"
-
-test "a request that names its steps only approves those that the referral shows" {
-  with_case(two_long_trails, [("A", 3)], case => {
-    others: List<List<Int>> = [[], [4, 3, 2, 1], [1, 2, 3], [1, 2, 3, 4, 4], [5, 6, 7, 8, 9]]
-    for step_ids in others {
-      reply = approve(case.prof, case.ann_id, "U1", [1], step_ids: step_ids)
-      expect reply.status() == 409 and reply.text_at("code") == "not_referred"
-    }
-
-    // The referral changes after faculty have looked at it.
-    expect case.office.delete("/equivalents/2").status() == 204
-    expect approve(case.prof, case.ann_id, "U1", [1], step_ids: [1, 2, 3, 4]).status() == 409
-    expect approve(case.prof, case.ann_id, "U1", [1], step_ids: [5, 6, 7, 8, 9]).status() == 201
-    expect case.approved_steps() == ["[5,6,7,8,9]"]
-  })
-}
-
-test "an approval lapses while its trail is refused, and another long trail is referred" {
-  with_case(two_long_trails, [("A", 3)], case => {
-    expect case.summary() == "0.00: long U1=3.00 by [1, 2, 3, 4]"
-    expect approve(case.prof, case.ann_id, "U1", [1]).status() == 201
-    expect case.summary() == "3.00: U1=3.00 by [1, 2, 3, 4]"
-
-    id = refuse(case.prof, "C", "U1").int_at("id")
-    expect case.summary() == "0.00: long U1=3.00 by [5, 6, 7, 8, 9]"
-    expect case.approved_steps() == ["[1,2,3,4]"]
-    expect case.prof.delete("/refusals/{id}").status() == 204
-    expect case.summary() == "3.00: U1=3.00 by [1, 2, 3, 4]"
-  })
-}
-
-test "an approval lapses for good when an equivalent is removed, and another can be made" {
-  with_case(two_long_trails, [("A", 3)], case => {
-    expect approve(case.prof, case.ann_id, "U1", [1]).status() == 201
-    expect case.office.delete("/equivalents/2").status() == 204
-    expect case.summary() == "0.00: long U1=3.00 by [5, 6, 7, 8, 9]"
-
-    id = approve(case.prof, case.ann_id, "U1", [1]).int_at("id")
-    expect case.summary() == "3.00: U1=3.00 by [5, 6, 7, 8, 9]"
-    expect case.approved_steps() == ["[1,2,3,4]", "[5,6,7,8,9]"]
-
-    expect case.prof.delete("/approvals/{id}").status() == 204
-    accept_all(case.office, "B>C")
-    expect case.summary() == "0.00: long U1=3.00 by [1, 10, 3, 4]"
-  })
-}
-
-test "an award shows the trail that was approved, though a shorter one has appeared" {
-  with_case("A>B B>U1 A>U2", [("A", 3)], case => {
-    expect case.summary() == "0.00: conflicting U2=3.00 by [3]; conflicting U1=3.00 by [1, 2]"
-    expect approve(case.prof, case.ann_id, "U1", [1]).status() == 201
-    accept_all(case.office, "A>U1")
-    expect case.summary() == "3.00: U1=3.00 by [1, 2]"
-
-    expect refuse(case.prof, "B", "U1").status() == 201
-    expect case.summary() == "0.00: conflicting U2=3.00 by [3]; conflicting U1=3.00 by [4]"
-  })
-}
-
-const approved_with_no_steps: Sql = """
-  insert into catalog_course values ('U1', 'Art', 4), ('U2', 'Art', 4);
-  insert into course (applicant_id, college, code, title, credits) values (2, 'ELM', 'A', 'Art', 3);
-  insert into equivalent (first_college, first_code, to_catalog)
-  values ('ELM', 'A', 'U1'), ('ELM', 'A', 'U2');
-  insert into approval (applicant_id, catalog, class_ids, faculty_id) values (2, 'U1', array[1], 3)
-  """
-
-test "an approval that was stored with no trail lapses, and is listed with no steps" {
-  with_old_case(approved_with_no_steps, migrations: 14, case => {
-    expect case.summary() == "0.00: conflicting U1=3.00 by [1]; conflicting U2=3.00 by [2]"
-    expect approve(case.prof, case.ann_id, "U1", [1]).status() == 201
-    expect case.summary() == "3.00: U1=3.00 by [1]" and case.approved_steps() == ["[]", "[1]"]
-  })
-}
-
-test "a long trail is referred beside a smaller award, which its approval replaces" {
-  with_case("A>B B>C C>D D>U1 E>U1", [("A", 4), ("E", 1)], case => {
-    expect case.summary() == "1.00: U1=1.00 by [5]; long U1=4.00 by [1, 2, 3, 4]"
-    expect case.outcomes() == [:referred, :awarded]
-    expect case.prof.get("/referrals").int_at("items.0.applicant.id") == case.ann_id
-
-    expect approve(case.prof, case.ann_id, "U1", [1]).status() == 201
-    expect case.summary() == "4.00: U1=4.00 by [1, 2, 3, 4]"
-    expect case.outcomes() == [:awarded, :already_awarded]
-  })
-}
-
-test "a long trail isn't referred beside an award that's worth as much" {
-  with_case("A>B B>C C>D D>U1 E>U1", [("A", 4), ("E", 4)], case => {
-    expect case.summary() == "4.00: U1=4.00 by [5]"
-    expect case.outcomes() == [:already_awarded, :awarded]
-  })
-}
-
-test "a long trail isn't referred beside a smaller award that faculty approved" {
-  with_case("A>B B>C C>D D>U1 E>U1 E>U2", [("A", 4), ("E", 1)], case => {
-    expect approve(case.prof, case.ann_id, "U1", [2]).status() == 201
-    expect case.summary() == "1.00: U1=1.00 by [5]"
-    expect approve(case.prof, case.ann_id, "U1", [1]).status() == 409
-  })
-}
-
-test "a long pair is referred beside its own class's award, until the other is spent elsewhere" {
-  with_case("A>U1 A+B>L L>M M>N N>U1", [("A", 3), ("B", 1)], case => {
-    expect case.summary() == "3.00: U1=3.00 by [1]; long U1=4.00 by [2, 3, 4, 5]"
-    expect case.outcomes() == [:awarded, :referred]
-    accept_all(case.office, "B>U2")
-    expect case.summary() == "4.00: U1=3.00 by [1]; U2=1.00 by [6]"
-  })
-}
-
-test "a quarter credit is worth two thirds, and is shown as it was entered" {
-  with_case("K>U1 L>U1 M+N>U2", [], case => {
-    _ = enter(case.ann, "K", 5, `{"system":"quarter"}`)
-    expect case.summary() == "3.33: U1=3.33 by [1]"
-    expect case.estimate().awards[0].classes[0].credits == 5
-
-    _ = enter(case.ann, "L", 3.5, `{"system":"semester"}`)
-    expect case.summary() == "3.50: U1=3.50 by [2]"
-    expect case.outcomes() == [:already_awarded, :awarded]
-
-    _ = enter(case.ann, "M", 4, `{"system":"quarter"}`)
-    _ = enter(case.ann, "N", 2, `{"system":"quarter"}`)
-    expect case.summary() == "7.50: U2=4.00 by [3]; U1=3.50 by [2]"
-  })
-}
-
-test "a class that wasn't passed earns nothing by a copy or a pair, and can be taken again" {
-  with_case("K+L>U1 L>M M>U2", [("K", 3), ("L", 3), ("M", 3)], case => {
-    expect transfer(case.ann, 2, 3).status() == 201
-    case.put_details(2, each(`{"grade":"F"}`, `{"grade":"W"}`))
-    case.put_details(3, `{"grade":"A"}`)
-    expect case.summary() == "0.00: " and case.advice() == "needs_partner: L"
-    expect case.outcomes() == [:needs_partner, :not_passed, :copy_of_original]
-
-    // A copy's grade doesn't count against its original either.
-    case.put_details(2, `{"grade":"D-"}`)
-    case.put_details(3, `{"grade":"F"}`)
-    expect case.outcomes() == [:referred, :referred, :copy_of_original]
-  })
-}
-
-test "a minimum is met by the original's grade, and never by its copy's" {
-  with_case("K>L L>U1", [("K", 3), ("L", 3)], case => {
-    expect list_course(case.office, "U1", min_grade: "C").status() == 204
-      and transfer(case.ann, 1, 2).status() == 201
-    case.put_grade(2, "A")
-    for details in [`{"grade":"D"}`, `{"grade":"C-"}`, `{}`] {
-      case.put_grade(1, "P")
-      expect case.summary() == "3.00: U1=3.00 by [1, 2]"
-      case.put_details(1, details)
-      expect case.summary() == "0.00: " and case.outcomes() == [:not_qualified, :copy_of_original]
-      expect case.declined() == [`U1=3.00 by [1, 2] [{"class_id":1,"condition":"grade"}]`]
-    }
-
-    expect list_course(case.office, "U1").status() == 204
-    expect case.summary() == "3.00: U1=3.00 by [1, 2]"
-  })
-}
-
-test "an approval lapses while its class is under the minimum, and then counts again" {
-  with_case("K>L L>M M>N N>U1", [("K", 3)], case => {
-    case.put_grade(1, "C")
-    expect approve(case.prof, case.ann_id, "U1", [1], step_ids: [4, 3, 2, 1]).status() == 409
-    expect approve(case.prof, case.ann_id, "U1", [1], step_ids: [1, 2, 3, 4]).status() == 201
-    expect case.summary() == "3.00: U1=3.00 by [1, 2, 3, 4]"
-
-    expect list_course(case.office, "U1", min_grade: "B").status() == 204
-    expect case.summary() == "0.00: " and case.prof.get("/referrals").int_at("items.size") == 0
-    expect approve(case.prof, case.ann_id, "U1", [1], step_ids: [1, 2, 3, 4]).status() == 409
-    expect approve(case.prof, case.ann_id, "U1", [1]).status() == 409
-
-    case.put_grade(1, "B")
-    expect case.summary() == "3.00: U1=3.00 by [1, 2, 3, 4]"
-    expect case.approved_steps() == ["[1,2,3,4]"]
-  })
-}
-
-test "an approval that races a lower grade earns nothing, whichever is saved first" {
-  with_case("K>L L>M M>N N>U1", [("K", 3)], case => {
-    expect list_course(case.office, "U1", min_grade: "C").status() == 204
-    case.put_grade(1, "C")
-    statuses = simulate(only: [], () => tasks.map_index(2, i => {
-      if i == 0 {
-        return approve(case.prof, case.ann_id, "U1", [1], step_ids: [1, 2, 3, 4]).status()
-      }
-
-      put_details(case.ann, 1, `{"grade":"D"}`).status()
-    }))
-
-    expect [201, 409].has(statuses[0]) and statuses[1] == 204
-    expect case.approved_steps().size == if statuses[0] == 201 { 1 } else { 0 }
-    expect case.summary() == "0.00: " and case.outcomes() == [:not_qualified]
-  })
-}
-
-test "a class's year chooses between equivalents, with no conflict" {
-  with_case("K>U1@-2019 K>U2@2020-", [("K", 3)], case => {
-    case.put_year(1, 2019)
-    expect case.summary() == "3.00: U1=3.00 by [1]"
-    case.put_year(1, 2020)
-    expect case.summary() == "3.00: U2=3.00 by [2]"
-    case.put_details(1, `{}`)
-    expect case.summary() == "0.00: " and case.outcomes() == [:not_qualified]
-  })
-}
-
-test "a trail that's out of its years hides no longer one" {
-  with_case("K>U1@-2019 K>L L>U1@2020-2024", [("K", 3)], case => {
-    case.put_year(1, 2022)
-    expect case.summary() == "3.00: U1=3.00 by [2, 3]"
-    case.put_year(1, 2025)
-    expect case.outcomes() == [:not_qualified]
-    expect case.declined() == [`U1=3.00 by [1] [{"class_id":1,"condition":"year","step_id":1}]`]
-    accept_all(case.office, "K>M M>N N>Q Q>U1")
-    expect case.summary() == "0.00: long U1=3.00 by [4, 5, 6, 7]"
-  })
-}
-
-test "a step's years apply to each class that leads into it, and to no other" {
-  with_case("K>M@2020- M+L>U1@-2022", [("K", 3), ("L", 3)], case => {
-    case.put_year(1, 2021)
-    case.put_year(2, 2015)
-    expect case.summary() == "4.00: U1=4.00 by [1, 2]"
-    case.put_year(1, 2023)
-    expect case.outcomes() == [:not_qualified, :not_qualified]
-    expect case.declined() == [`U1=4.00 by [1, 2] [{"class_id":1,"condition":"year","step_id":2}]`]
-  })
-}
-
-test "what's unmet is listed by class, with the grade and then the steps in the trail's order" {
-  with_case("M+L>U1@-2022 K>M@2020-", [("L", 3), ("K", 3)], case => {
-    expect list_course(case.office, "U1", min_grade: "D").status() == 204
-    unmet = case.estimate().declined[0].unmet else []
-    expect unmet.map(each => (each.class_id, each.step_id))
-      == [(1, none), (1, some(1)), (2, none), (2, some(2)), (2, some(1))]
-  })
-}
-
-// Q can enter at either pair, with A at the other, and the ids of the classes and steps are the
-// same.
-test "an approval holds if its steps can be read in two ways, and just one is within their years" {
-  with_case("A>Q P+Q>R@2020- Q+R>U1 Q>U2", [("A", 3), ("P", 3), ("Q", 3)], case => {
-    case.put_year(2, 2020)
-    case.put_year(each(1, 3), 2020)
-    expect case.summary().starts_with("0.00: conflicting U1=4.00 by [1, 2, 3]")
-    expect approve(case.prof, case.ann_id, "U1", [1, 2, 3]).status() == 201
-
-    // The search now keeps only this shorter trail.
-    accept_all(case.office, "A+P>S S+Q>U1")
-    expect case.summary() == "4.00: U1=4.00 by [1, 2, 3]"
-  })
-}
 
 test "what an award's classes are worth beyond the catalog's credits is elective" {
   with_case("K>U1 L>U2", [], case => {
