@@ -40,7 +40,7 @@ test "the model's worlds reach every kind of case" {
 
   for kind in model.kinds.words() { expect seen.has(kind) }
 
-  // These are too rare for the server's few worlds, so main.tests has cases of them.
+  // These are too rare for the server's few worlds, so scenes/ has cases of them.
   for kind in ["larger_long", "shared_elective", "long_elective"] { expect seen.has(kind) }
 }
 

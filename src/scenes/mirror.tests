@@ -3,9 +3,32 @@
 import json
 import random
 import server/scenarios { Reply, TestClient }
-import ./estimate { Estimate }
-import ./model { Entry, Link, Ruling, World, outside }
-import ./scenes/requests
+import ../estimate { Estimate }
+import ../model { Entry, Link, Ruling, World, outside }
+import ./requests
+import ./setup { add_account, join, sign_in, with_server }
+
+with scenarios
+
+test "the server agrees with the model after every change" (seed: u32) {
+  set_time_limit(5m)
+  with_server(() => {
+    var played = Mirror(seed)
+    for has_details in [false, true] { played.play_round(has_details) }
+  })
+}
+
+test "the server's worlds reach every kind of case and change" {
+  set_time_limit(5m)
+  with_server(() => {
+    var played = Mirror(1)
+    for round in 0..18 { played.play_round(has_details: round >= 12) }
+
+    expect "{model.kinds} {model.detailed_kinds}".words().filter(kind => not played.seen.has(kind))
+      == []
+    expect Change.all.filter(change => not played.seen.has(change.name)) == []
+  })
+}
 
 // One of the model's facts, and the id of its row.
 data Saved<T> { id: Int, fact: T }
@@ -18,7 +41,7 @@ type Applicant {
   approvals: List<Saved<Ruling>> = [],
 }
 
-pub type Mirror {
+type Mirror {
   rng: random.Rng,
   office: TestClient,
   prof: TestClient,
@@ -29,10 +52,10 @@ pub type Mirror {
   links: List<Link> = [],
   refusals: List<Saved<(Int, Int)>> = [],
   // The kinds of case that have come up, and the changes that have altered an estimate.
-  pub readonly seen: Set<Text> = Set(),
+  seen: Set<Text> = Set(),
 }
 
-pub type Change =
+type Change =
   | relist
   | add_link
   | remove_link
@@ -46,23 +69,18 @@ pub type Change =
   | approve
   | withdraw
 
-// The database has only accounts so far. Each applicant is an account's id and its client.
-pub fn Mirror.new(
-  seed: u32,
-  office: TestClient,
-  prof: TestClient,
-  applicants: [(Int, TestClient)],
-) -> Mirror {
-  Mirror {
-    rng: random.new(seed),
-    office,
-    prof,
-    applicants: applicants.map(((id, client)) => Applicant { id, client }),
-  }
+fn Mirror.new(seed: u32) -> Mirror {
+  applicants = ["ann", "bo"].map(name => {
+    id = add_account(name, :applicant)
+    Applicant { id, client: sign_in(name, id) }
+  })
+
+  (office, prof) = (join("office", :admissions), join("prof", :faculty))
+  Mirror { rng: random.new(seed), office, prof, applicants }
 }
 
 // Makes a new world, and then each kind of change to it.
-pub fn Mirror.play_round(edit self, has_details: Bool) {
+fn Mirror.play_round(edit self, has_details: Bool) {
   @has_details = has_details
   @clear()
   for at in 0..3 { @relist(at) }
