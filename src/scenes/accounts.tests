@@ -3,9 +3,18 @@ import sql
 import server/scenarios { anonymous }
 import server/test_db
 import ../access { Role }
+import ../main
 import ./setup { admin, is_saved, join, with_rows, with_server }
 
 with scenarios
+
+test "the server doesn't start without an ADMIN_TOKEN of 16 bytes" {
+  settings: List<Str> = each([], ["ADMIN_TOKEN=fifteen-bytes-x"])
+  scenarios.run(main.main, autostart: false, settings: settings, () => {
+    ended = scenarios.run_command("")
+    expect ended.exit_code == 2 and ended.stderr.contains("ADMIN_TOKEN")
+  })
+}
 
 test "only the admin hands out tokens, and a new token ends the last one" {
   with_server(() => {

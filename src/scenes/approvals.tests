@@ -3,7 +3,7 @@ import sql
 import tasks
 import server/scenarios
 import ./cases { accept_all, with_case, with_old_case }
-import ./requests { approve, list_course, put_details, refuse }
+import ./requests { approve, list_course, put_details, refuse, transfer }
 import ./setup { join }
 
 with scenarios
@@ -138,6 +138,30 @@ test "an approval lapses while its class is under the minimum, and then counts a
     case.put_grade(1, "B")
     expect case.summary() == "3.00: U1=3.00 by [1, 2, 3, 4]"
     expect case.approved_steps() == ["[1,2,3,4]"]
+  })
+}
+
+test "an approval has no effect while its class is a copy, and then counts again" {
+  with_case("K>U1 K>U2 J>U2", [("K", 4), ("J", 3)], case => {
+    expect approve(case.prof, case.ann_id, "U1", [1]).status() == 201
+    expect case.figures() == "7.00 0.00 7.00"
+
+    id = transfer(case.ann, 2, 1).int_at("id")
+    expect case.electives() == "J awarded U2=3.00+0.00" and case.figures() == "3.00 0.00 3.00"
+    expect case.ann.delete("/transfers/{id}").status() == 204
+    expect case.figures() == "7.00 0.00 7.00"
+  })
+}
+
+test "a lapsed approval keeps its course in the catalog, until any faculty member withdraws it" {
+  with_case("K>U1 K>U2", [("K", 4)], case => {
+    id = approve(case.prof, case.ann_id, "U1", [1]).int_at("id")
+    expect case.office.delete("/equivalents/1").status() == 204
+    expect case.summary() == "4.00: U2=4.00 by [2]"
+
+    expect case.office.delete("/catalog/U1").status() == 409
+    expect join("di", :faculty).delete("/approvals/{id}").status() == 204
+    expect case.office.delete("/catalog/U1").status() == 204
   })
 }
 

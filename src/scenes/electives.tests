@@ -112,6 +112,20 @@ test "of two declined pairs that share a class, only the first gives elective cr
   })
 }
 
+test "declined pairs are ranked by their capped credits, and then by which was entered first" {
+  with_case("N>U1 K+L>U1 K+M>U1", [("N", 4), ("K", 3), ("L", 1), ("M", 5)], case => {
+    expect case.electives()
+      == "N awarded U1=4.00+0.00; KL already_awarded U1=4.00+4.00; KM already_awarded U1=4.00+0.00"
+    expect case.figures() == "4.00 4.00 8.00"
+
+    // Now L is entered after M.
+    expect case.ann.delete("/courses/3").status() == 204 and enter(case.ann, "L", 1).status() == 201
+    expect case.electives()
+      == "N awarded U1=4.00+0.00; KM already_awarded U1=4.00+8.00; KL already_awarded U1=4.00+0.00"
+    expect case.figures() == "4.00 8.00 12.00"
+  })
+}
+
 test "a declined pair gives nothing while one of its classes is in a long referral, or is awarded" {
   with_case("M>U1 K+L>U1 K>P P>Q Q>R R>U2", [("K", 2), ("L", 1), ("M", 4)], case => {
     expect case.electives()

@@ -42,6 +42,36 @@ test "an estimate follows a pair, and a refusal stops it until that's lifted" {
   })
 }
 
+test "a lecture and its lab that became one course are valued as a pair" {
+  with_case("K+L>U1 M>U2", [("K", 3), ("L", 2), ("M", 4)], case => {
+    for from_id in [1, 2] { expect transfer(case.ann, from_id, 3).status() == 201 }
+    expect case.electives() == "KL awarded U1=4.00+1.00" and case.figures() == "4.00 1.00 5.00"
+    expect case.outcomes() == [:awarded, :awarded, :copy_of_original]
+    expect case.estimate().courses[2].originals == [1, 2]
+  })
+}
+
+test "a class earns nothing if only its copy has an equivalent" {
+  with_case("L>U1", [("K", 3), ("L", 4)], case => {
+    id = transfer(case.ann, 1, 2).int_at("id")
+    expect case.outcomes() == [:no_equivalent, :copy_of_original]
+    expect case.figures() == "0.00 0.00 0.00"
+
+    expect case.ann.delete("/transfers/{id}").status() == 204
+    expect case.electives() == "L awarded U1=4.00+0.00" and case.figures() == "4.00 0.00 4.00"
+  })
+}
+
+test "a refusal of a copy doesn't stop its original's own trail" {
+  with_case("K>U1 L>U1", [("K", 3), ("L", 4)], case => {
+    expect transfer(case.ann, 1, 2).status() == 201 and refuse(case.prof, "L", "U1").status() == 201
+    expect case.electives() == "K awarded U1=3.00+0.00" and case.figures() == "3.00 0.00 3.00"
+
+    expect refuse(case.prof, "K", "U1").status() == 201
+    expect case.outcomes() == [:refused, :copy_of_original] and case.figures() == "0.00 0.00 0.00"
+  })
+}
+
 // ## While something else happens
 
 test "an estimate that races the removal of its catalog course has all of it or none" {

@@ -9,7 +9,7 @@ import ../access { Role }
 import ../database { Migrations }
 import ../main
 
-const admin_token: Str = "admin-token-for-tests"
+const admin_token: Str = "sixteen-bytes-xx"  // The shortest that's allowed.
 
 pub fn with_server(scene: fn()) { with_rows([], scene) }
 
