@@ -1,76 +1,51 @@
 #!/usr/bin/env python3
-"""Runs the built server on the largest records that it allows, and on a table that explodes."""
-import http.client
-import json
-import os
-import subprocess
-import time
+"""Runs the built server on the largest records that it allows, and on a table that explodes.
 
-ADMIN = "an-admin-token-for-this-script"
+Each scene has its own applicant. The tables that several of them use are entered first, and a scene
+says which it needs. Whatever else it enters starts at colleges that no other scene uses.
+"""
+from harness import accept, call, course, enter, join, list_course, running_server, timed
+
 MAX_COURSES, MAX_TRANSFERS = 500, 1000
 
 
-def call(token, method, path, body=None, status=None):
-    connection = http.client.HTTPConnection("127.0.0.1", int(os.environ["PORT"]), timeout=60)
-    headers = {"authorization": f"Bearer {token}", "content-type": "application/json"}
-    connection.request(method, path, None if body is None else json.dumps(body), headers)
-    reply = connection.getresponse()
-    text = reply.read()
-    connection.close()
-    expected = status or {"GET": 200, "POST": 201, "PUT": 204}[method]
-    assert reply.status == expected, (method, path, reply.status, text[:300])
-    return json.loads(text) if text else None
-
-
-def timed(label, *request):
-    began = time.monotonic()
-    reply = call(*request)
-    print(f"{label}: {time.monotonic() - began:.2f} s")
-    return reply
-
-
-def wait_until_up():
-    for _ in range(300):
-        try:
-            return call(ADMIN, "GET", "/catalog")
-        except ConnectionError:
-            time.sleep(0.1)
-    raise SystemExit("the server didn't start")
-
-
-def join(role):
-    account_id = call(ADMIN, "POST", "/accounts", {"name": role, "role": role})["id"]
-    return account_id, call(ADMIN, "POST", f"/accounts/{account_id}/token")["token"]
-
-
-def course(college, code):
-    return {"college": college, "code": code}
-
-
-def enter(token, where, status=None, **details):
-    body = {"course": where, "title": "é" * 200, "credits": 3, **details}
-    return call(token, "POST", "/courses", body, status)
-
-
-def accept(office, first, to, second=None, **years):
-    call(office, "POST", "/equivalents", {"first": first, "second": second, "to": to, **years})
-
-
-def most_classes(office):
-    """Each of the most classes allowed has a trail of three equivalents."""
-    _, token = join("applicant")
+def enter_catalog(office):
+    """Lists U0 to U499, which any scene may use."""
     for n in range(MAX_COURSES):
-        call(office, "PUT", f"/catalog/U{n}", {"title": "Art", "credits": 4})
+        list_course(office, f"U{n}")
+
+
+def enter_chains(office):
+    """Ash's Cn leads to Un by three equivalents."""
+    for n in range(MAX_COURSES):
         accept(office, course("Ash", f"C{n}"), {"course": course("Birch", f"C{n}")})
         accept(office, course("Birch", f"C{n}"), {"course": course("Cedar", f"C{n}")})
         accept(office, course("Cedar", f"C{n}"), {"catalog": f"U{n}"})
+
+
+HALVES = [course("Elm", "L"), course("Elm", "R")]
+
+
+def enter_explosive_pair(office):
+    """The HALVES make a pair, whose result can be U0 or either half again."""
+    left, right = HALVES
+    both = course("Elm", "B")
+    accept(office, left, {"course": both}, right)
+    for to in ({"course": left}, {"course": right}, {"catalog": "U0"}):
+        accept(office, both, to)
+
+
+def most_classes():
+    """Each of the most classes allowed follows one of the chains."""
+    _, token = join("applicant")
+    for n in range(MAX_COURSES):
         enter(token, course("Ash", f"C{n}"))
-    enter(token, course("Ash", "one more"), 409)
+    enter(token, course("Ash", "one more"), status=409)
     assert timed("most classes", token, "GET", "/estimate")["credits"] == 3 * MAX_COURSES
 
 
 def most_transfers():
-    """One class is on every line, and each line comes from the two or three before it."""
+    """Each line starts a chain, but all are one class, since each comes from those before it."""
     _, token = join("applicant")
     ids = [enter(token, course("Ash", f"C{n}"))["id"] for n in range(MAX_COURSES)]
     links = [(a, b) for gap in (1, 2, 3) for a, b in zip(ids, ids[gap:])]
@@ -83,14 +58,13 @@ def most_transfers():
 
 
 def explosive_pairs(office):
-    """Any class can be either half of a pair, whose result can be either half again."""
+    """Each class can be a half of the explosive pair.
+
+    This checks the whole list of referrals, so no scene before it may leave its applicant waiting.
+    """
     applicant_id, token = join("applicant")
-    left, right, both = (course("Elm", code) for code in ("L", "R", "B"))
-    accept(office, left, {"course": both}, right)
-    for to in ({"course": left}, {"course": right}, {"catalog": "U0"}):
-        accept(office, both, to)
     for n in range(MAX_COURSES):
-        accept(office, course("Fir", f"C{n}"), {"course": (left, right)[n % 2]})
+        accept(office, course("Fir", f"C{n}"), {"course": HALVES[n % 2]})
         enter(token, course("Fir", f"C{n}"))
     estimate = timed("explosive pairs", token, "GET", "/estimate")
     assert estimate["credits"] == 0
@@ -132,7 +106,7 @@ def most_details(office):
     for n in range(MAX_COURSES):
         start, middle = course("Ivy", f"C{n}"), course("Ivy", f"M{n}")
         partner = course("Ivy", f"P{n}") if n % 4 == 3 else None
-        call(office, "PUT", f"/catalog/V{n}", {"title": "Art", "credits": 4, "min_grade": "C"})
+        list_course(office, f"V{n}", min_grade="C")
         accept(office, start, {"course": middle}, from_year=1900)
         accept(office, middle, {"catalog": f"V{n}"}, partner, from_year=2000, to_year=2100)
         details = {"grade": "F" if n % 4 == 1 else "P", "year": 1999 if n % 4 == 2 else 2000}
@@ -144,11 +118,10 @@ def most_details(office):
 
 
 def explosive_old_pairs(office):
-    """Pairs that explode, but not for classes this old, don't hold up another class's award."""
+    """Classes that are too old for the explosive pair don't hold up one that follows a chain."""
     _, token = join("applicant")
     for n in range(MAX_COURSES - 1):
-        half = course("Elm", "LR"[n % 2])
-        accept(office, course("Jay", f"C{n}"), {"course": half}, from_year=2020)
+        accept(office, course("Jay", f"C{n}"), {"course": HALVES[n % 2]}, from_year=2020)
         enter(token, course("Jay", f"C{n}"), year=2019)
     enter(token, course("Ash", "C1"))
     estimate = timed("explosive old pairs", token, "GET", "/estimate")
@@ -178,20 +151,19 @@ def most_electives(office):
 
 
 def main():
-    server = subprocess.Popen([os.environ["PROGRAM"]], env={**os.environ, "ADMIN_TOKEN": ADMIN})
-    try:
-        wait_until_up()
+    with running_server():
         _, office = join("admissions")
-        most_classes(office)
+        enter_catalog(office)
+        enter_chains(office)
+        enter_explosive_pair(office)
+
+        most_classes()
         most_transfers()
         explosive_pairs(office)
         most_partners(office)
         most_details(office)
         explosive_old_pairs(office)
         most_electives(office)
-    finally:
-        server.terminate()
-        server.wait()
 
 
 if __name__ == "__main__":

@@ -1,12 +1,13 @@
 #!/usr/bin/env python3
-"""Runs the built server on a large table whose subjects all lead to each other."""
-import itertools
-import os
-import random
-import subprocess
-import time
+"""Runs the built server on a large table whose subjects all lead to each other.
 
-from largest import ADMIN, accept, call, course, enter, join, wait_until_up
+The scenes share the tables that `enter_tables` makes, and add to them. Some leave applicants
+waiting for faculty, so a later scene compares the list of referrals with what it was before.
+"""
+import itertools
+import random
+
+from harness import accept, call, course, enter, join, list_course, run_sql, running_server, timed
 
 # Fifty colleges teach 300 subjects, which makes 45,900 equivalents.
 TABLE = """
@@ -25,17 +26,14 @@ TABLE = """
     analyze equivalent, refusal, catalog_course"""
 
 
-def run_sql(statements):
-    subprocess.run(["psql", "-qc", statements, os.environ["DATABASE_URL"]], check=True)
-
-
-def estimate_within(seconds, token):
-    began = time.monotonic()
-    estimate = call(token, "GET", "/estimate")
-    took = time.monotonic() - began
-    print(f"estimate: {took:.2f} s")
-    assert took < seconds, took
-    return estimate
+def enter_tables(office):
+    """Beside TABLE, Ash has K, which conflicts, DIRECT, which is awarded, and HALF of a pair."""
+    run_sql(TABLE)
+    for code in ("U0", "U1"):
+        accept(office, course("Ash", "K"), {"catalog": code})
+    accept(office, course("Ash", "DIRECT"), {"catalog": "U2"})
+    list_course(office, "LAST")
+    accept(office, course("Ash", "HALF"), {"catalog": "LAST"}, course("Ash", "OTHER"))
 
 
 def referred(staff, limit=100):
@@ -59,7 +57,10 @@ def join_with_conflict():
 
 
 def lectures_without_labs(faculty):
-    """Refusals that don't change the answer don't hold it up."""
+    """Refusals that don't change the answer don't hold it up.
+
+    This comes first, since it needs just TABLE's refusals, and nobody else to be waiting.
+    """
     earlier = join_with_conflict()
     applicant_id, token = join("applicant")
     later = join_with_conflict()
@@ -67,7 +68,7 @@ def lectures_without_labs(faculty):
     for year, outcome in ((None, "no_equivalent"), (1999, "no_equivalent"), (2020, "needs_partner")):
         for each in ids:
             call(token, "PUT", f"/courses/{each}/details", {"year": year})
-        estimate = estimate_within(3, token)
+        estimate = timed("estimate", token, "GET", "/estimate", max_seconds=3)
         assert [estimate[each] for each in ("credits", "elective_credits", "total_credits")] == [0] * 3
         assert [line["outcome"] for line in estimate["courses"]] == [outcome] * 40
         assert referred_ids(faculty) == referred_ids(faculty, limit=1) == [earlier, later]
@@ -105,7 +106,7 @@ def drawn_walls(faculty, seed, lectures, gap_count):
     for code in ("K", "DIRECT", "HALF"):
         enter(token, course("Ash", code))
 
-    estimate = estimate_within(10, token)
+    estimate = timed("estimate", token, "GET", "/estimate", max_seconds=10)
     outcomes = [line["outcome"] for line in estimate["courses"]]
     print(f"seed {seed}: {outcomes.count('unfinished')} of {lectures} unfinished")
     assert all(shown in (exact, "unfinished") for shown, exact in zip(outcomes, right))
@@ -164,17 +165,11 @@ def no_estimate_in_time(faculty):
 
 
 def main():
-    server = subprocess.Popen([os.environ["PROGRAM"]], env={**os.environ, "ADMIN_TOKEN": ADMIN})
-    try:
-        wait_until_up()
+    with running_server():
         _, office = join("admissions")
         _, faculty = join("faculty")
-        run_sql(TABLE)
-        for code in ("U0", "U1"):
-            accept(office, course("Ash", "K"), {"catalog": code})
-        accept(office, course("Ash", "DIRECT"), {"catalog": "U2"})
-        call(office, "PUT", "/catalog/LAST", {"title": "Art", "credits": 4})
-        accept(office, course("Ash", "HALF"), {"catalog": "LAST"}, course("Ash", "OTHER"))
+        enter_tables(office)
+
         lectures_without_labs(faculty)
         for seed, sizes in enumerate(itertools.product([3, 100], [0, 1, 150])):
             drawn_walls(faculty, seed, *sizes)
@@ -182,9 +177,6 @@ def main():
         drawn_walls(faculty, 6, lectures=140, gap_count=150)
         no_estimate_at_all(faculty)
         no_estimate_in_time(faculty)
-    finally:
-        server.terminate()
-        server.wait()
 
 
 if __name__ == "__main__":
