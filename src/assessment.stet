@@ -24,7 +24,7 @@ pub data Assessment {
   referrals: List<Referral>,
   // All that was considered, with the best offer first.
   allowed: List<Offer>,
-  barred: List<Offer>,  // These are refused, or don't qualify.
+  disallowed: List<Offer>,  // These are refused, or don't qualify.
   found: Found,
 }
 
@@ -132,7 +132,7 @@ pub fn assess(classes: [Class], rules: Rules, budget: Budget = Budget {}) -> Ass
   offers = ranked_offers(found.trails, rules.catalog)
   prove every offer in offers { is_drawn_from(offer.trail, classes, rules.equivalents) }
   allowed = offers.filter(offer => is_allowed(offer, rules))
-  barred = offers.filter(offer => not is_allowed(offer, rules))
+  disallowed = offers.filter(offer => not is_allowed(offer, rules))
 
   prove every offer in allowed { qualifies(offer.trail.derivation, rules.catalog) }
 
@@ -148,7 +148,7 @@ pub fn assess(classes: [Class], rules: Rules, budget: Budget = Budget {}) -> Ass
     offers_permitted(way, classes, rules, found.trails, allowed)
   }
 
-  Assessment { awards: granted.awards, referrals, allowed, barred, found }
+  Assessment { awards: granted.awards, referrals, allowed, disallowed, found }
 }
 
 fn is_allowed(offer: Offer, rules: Rules) -> Bool {

@@ -91,7 +91,7 @@ pub fn explain(
   if left.is_empty() { return outcomes }
   if rules.equivalents.any(step => step.has_years()) {
     // The first search stopped short of the trails that years rule out.
-    found = search.find_trails(classes.filter(Class.has_passed), rules, budget, heeds_years: false)
+    found = search.find_trails(classes.filter(Class.has_passed), rules, budget, :explanations)
     outcomes.explain_rest(
       left,
       found,
@@ -100,7 +100,7 @@ pub fn explain(
       budget,
     )
   } else {
-    outcomes.explain_rest(left, assessed.found, assessed.barred, rules, budget)
+    outcomes.explain_rest(left, assessed.found, assessed.disallowed, rules, budget)
   }
 
   outcomes

@@ -5,7 +5,7 @@ fn named(names: Str, equivalents: Str, refused: Str, budget: Budget = Budget {})
   (taken, table) = (classes(names), rules(equivalents, refused))
   listed = worth_taking(
     taken[..1],
-    search.find_trails(taken, table, heeds_years: false).trails,
+    search.find_trails(taken, table, purpose: :explanations).trails,
     table,
     budget,
   )

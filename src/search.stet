@@ -18,7 +18,18 @@ pub data Rules {
 pub data Budget {
   tries: Int = 500_000,     // Attempts to apply an equivalent.
   steps: Int = 200_000,     // The steps in all of the trails that are made.
-  looks: Int = 20_000_000,  // At an equivalent or a refusal, only to explain an outcome.
+  looks: Int = 20_000_000,  // Looks at an equivalent or a refusal, in explaining an outcome.
+}
+
+// A search for awards heeds years: it ends a trail at a step whose years rule it out, so that the
+// trail can't displace a longer one or use up the budget. A search for explanations goes on, to
+// find what the years ruled out.
+//
+// Only that one counts looks. If it runs out, a class goes without its explanation, but the same
+// limit on the other would take awards away.
+pub table Purpose | heeds_years: Bool | counts_looks: Bool {
+  awards          | true              | false
+  explanations    | false             | true
 }
 
 // A refusal that's kept for a trail takes memory too, so it counts as this many more looks.
@@ -37,33 +48,31 @@ type Search {
   table: List<Frozen<Equivalent>>,
   refusals: ProofOnly<Set<Refusal>>,
   refused_to: Map<Course, List<Code>>,
-  heeds_years: Bool,
+  purpose: Purpose,
   left: Budget,
   trails: List<Trail> = [],
   // The positions of the trails that have had their turn, by the course that they end at. A pair is
   // tried when the later of its two trails has its turn.
   arrived: Map<Course, List<Int>> = Map(),
-  // For each end and set of classes, the catalog courses that each kept trail is barred from.
-  barred: Map<(trails.Target, List<Int>), List<Set<Code>>> = Map(),
+  // For each end and set of classes, the catalog courses that are refused to each kept trail.
+  kept_refusals: Map<(trails.Target, List<Int>), List<Set<Code>>> = Map(),
 }
   claim every trail in @trails { is_drawn_from(trail, @classes, @table) }
-  claim if @heeds_years { are_timely(@trails) }
+  claim if @purpose.heeds_years { are_timely(@trails) }
   claim lists_refusals(@refused_to, @refusals)
   claim is_shortest_first(@trails)
-  claim describes_kept(@barred, @trails, @refusals)
+  claim describes_kept(@kept_refusals, @trails, @refusals)
 
 // One of these trails is as good as `way`.
 pub spec fn has_match(trails: [Trail], way: Derivation, refusals: Set<Refusal>) -> Bool {
   any trail in trails { trail.derivation.is_as_good_as(way, refusals) }
 }
 
-// A trail ends at a step whose years rule it out, so that it can't displace a longer one or use up
-// the budget. With `heeds_years` off it goes on, which is only good for explaining an outcome.
 pub fn find_trails(
   classes: [Class],
   rules: Rules,
   budget: Budget = Budget {},
-  heeds_years: Bool = true,
+  purpose: Purpose = :awards,
 ) -> Found {
   require every j in 0..classes.size {
     every i in 0..j { classes[i].id != classes[j].id }
@@ -71,11 +80,11 @@ pub fn find_trails(
 
   claim every trail in result.trails { is_drawn_from(trail, classes, rules.equivalents) }
 
-  claim if heeds_years { are_timely(result.trails) }
+  claim if purpose.heeds_years { are_timely(result.trails) }
 
   // No timely way is missed, unless it's longer than a search that ran out says that it got.
   claim every way: Derivation {
-    if heeds_years
+    if purpose.heeds_years
         and way.is_possible(classes, rules.equivalents)
         and way.is_timely()
         and result.covers_length(way.length()) {
@@ -88,7 +97,7 @@ pub fn find_trails(
     table: rules.equivalents,
     refusals: proof_only(rules.refusals),
     refused_to: index_by_course(rules.refusals),
-    heeds_years,
+    purpose,
     left: budget,
   }
 
@@ -124,7 +133,7 @@ fn Search.run(edit self) -> Int? {
   proved require has_starts(@trails, @classes, @refusals) and @arrived.is_empty()
   proved require every trail in @trails { trail.length == 0 }
   claim every way: Derivation {
-    if @heeds_years
+    if @purpose.heeds_years
         and way.is_possible(@classes, @table)
         and way.is_timely()
         and way.length() <= (result else way.length()) {
@@ -220,29 +229,30 @@ fn Search.keep_if_new(edit self, take trail: Trail) {
   claim @trails == old @trails or @trails == old @trails + [old trail]
   claim is_covered(@trails, (old trail).derivation, @refusals)
 
-  if @heeds_years and not trail.is_timely() { return }
-  barred = barred_from(trail, @refused_to)
-  if not @heeds_years { @left.looks -= trail.steps.size + barred.size }
-  prove describes(trail.end, trail.class_ids(), barred, trail.derivation, @refusals)
-  edit earlier = @barred.get_or_insert((trail.end, trail.class_ids()), [])
+  if @purpose.heeds_years and not trail.is_timely() { return }
+  refused = refused_codes(trail, @refused_to)
+  if @purpose.counts_looks { @left.looks -= trail.steps.size + refused.size }
+  prove describes(trail.end, trail.class_ids(), refused, trail.derivation, @refusals)
+  edit earlier = @kept_refusals.get_or_insert((trail.end, trail.class_ids()), [])
   @left.tries -= earlier.size
-  if earlier.any(codes => barred.has_all(codes)) {
+  if earlier.any(codes => refused.has_all(codes)) {
     prove every codes in earlier {
-      if barred.has_all(codes) { has_match(@trails, trail.derivation, @refusals) }
+      if refused.has_all(codes) { has_match(@trails, trail.derivation, @refusals) }
     } by {
-      is_a_match(trail.class_ids(), codes, barred, trail.derivation, @trails, @refusals)
+      is_a_match(trail.class_ids(), codes, refused, trail.derivation, @trails, @refusals)
     }
 
     return
   }
 
-  if not @heeds_years { @left.looks -= looks_to_keep * barred.size }
-  earlier.push(barred)
+  if @purpose.counts_looks { @left.looks -= looks_to_keep * refused.size }
+  earlier.push(refused)
   @left.steps -= trail.steps.size
   @trails.push(trail)
 }
 
-fn barred_from(trail: Trail, refused_to: Map<Course, List<Code>>) -> Set<Code> {
+// The catalog courses that faculty have refused to any course along the trail.
+fn refused_codes(trail: Trail, refused_to: Map<Course, List<Code>>) -> Set<Code> {
   claim every code: Code {
     result.has(code) == any step in trail.steps {
       has_code(refused_to, step.first, code)

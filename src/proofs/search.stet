@@ -30,11 +30,11 @@ spec fn lists_arrivals(arrived: Map<Course, List<Int>>, kept: [Trail], turns: In
 }
 
 spec fn describes_kept(
-  barred: Map<(trails.Target, List<Int>), List<Set<Code>>>,
+  kept_refusals: Map<(trails.Target, List<Int>), List<Set<Code>>>,
   kept: [Trail],
   refusals: Set<Refusal>,
 ) -> Bool {
-  every key, sets in barred {
+  every key, sets in kept_refusals {
     every codes in sets {
       any trail in kept { describes(key.0, key.1, codes, trail.derivation, refusals) }
     }
@@ -158,12 +158,12 @@ pub proof fn has_same_classes(
 proof fn is_a_match(
   ids: [Int],
   codes: Set<Code>,
-  barred: Set<Code>,
+  refused: Set<Code>,
   way: Derivation,
   kept: [Trail],
   refusals: Set<Refusal>,
 ) {
-  require describes(way.end(), ids, barred, way, refusals), barred.has_all(codes)
+  require describes(way.end(), ids, refused, way, refusals), refused.has_all(codes)
   require any trail in kept { describes(way.end(), ids, codes, trail.derivation, refusals) }
   require every trail in kept { trail.derivation.length() <= way.length() }
   claim has_match(kept, way, refusals)
