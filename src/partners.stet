@@ -22,49 +22,72 @@ pub fn worth_taking(
   if classes.is_empty() or rules.equivalents.all(step => step.second is none) { return advice }
   network = Network(rules)
   (missing, goals) = (network.missing_halves(found), network.goals(rules))
-  var seekers = classes.filter_map(class => Seeker {
-    id: class.id,
+  var inquiries = classes.filter_map(class => Inquiry {
+    class_id: class.id,
     grade: class.grade,
     year: class.year,
     start: try network.targets.position(:course(class.course)),
-    doubtful: try missing.get(class.id),
+    unconfirmed: try missing.get(class.id),
     tries: budget.tries / classes.size,
-    looks: budget.looks / classes.size,
   })
 
+  var allowance = Allowance(budget.looks, classes)
   from = network.hops_by_source()
-  for edit seeker in seekers { seeker.find_hopes(goals, from) }
+  for edit inquiry in inquiries {
+    allowance.charge_share(inquiry.class_id, inquiry.screen_goals(goals, from))
+  }
 
   into = network.hops.group_by(hop => hop.to)
-  var looks = budget.looks
   for at, goal in goals {
     var shared_routes: Routes? = none
-    for edit seeker in seekers {
-      if not seeker.hopes[at] or seeker.doubtful.is_empty() { continue }
-
-      // A class always has its own share, so that hard ones don't leave an easy one unfinished.
-      if looks <= 0 and seeker.looks <= 0 {
-        advice.unfinished.add(seeker.id)
+    for edit inquiry in inquiries {
+      if not inquiry.may_reach[at] or inquiry.unconfirmed.is_empty() { continue }
+      if not allowance.has_room(inquiry.class_id) {
+        advice.unfinished.add(inquiry.class_id)
         continue
       }
 
-      before = seeker.looks
-      if shared_routes is none { shared_routes = Routes(goal, into, edit seeker.looks) }
-      if shared_routes is some(routes) { seeker.try_routes(routes) }
-      looks -= before - seeker.looks
+      // A goal's routes are worked out once, and the first class to need them pays. Some class has
+      // to, or once the pool was empty nothing would limit how many goals were worked out.
+      var looks = 0
+      if shared_routes is none { shared_routes = Routes(goal, into, edit looks) }
+      if shared_routes is some(routes) { inquiry.confirm_pairs(routes, edit looks) }
+      allowance.charge(inquiry.class_id, looks)
     }
   }
 
-  for seeker in seekers {
-    if advice.unfinished.has(seeker.id) { continue }
-    useful = missing[seeker.id].difference(seeker.doubtful).filter_map(hop => hop.partner)
+  for inquiry in inquiries {
+    id = inquiry.class_id
+    if advice.unfinished.has(id) { continue }
+    useful = missing[id].difference(inquiry.unconfirmed).filter_map(hop => hop.partner)
     if not useful.is_empty() {
-      advice.partners[seeker.id] = Set.of(useful).map(at => network.course(at))
+      advice.partners[id] = Set.of(useful).map(at => network.course(at))
     }
   }
 
   advice
 }
+
+// ## The limit on looks
+
+// The looks that are left. Any class may go on while the pool lasts. Each also has an equal share
+// of its own, so that hard ones which empty the pool don't leave an easy one unfinished. The
+// functions below only count their looks, and `worth_taking` charges them here.
+type Allowance { pool: Int, shares: Map<Int, Int> }
+
+fn Allowance.new(looks: Int, classes: [Class]) -> Allowance {
+  Allowance { pool: looks, shares: Map.of(classes, class => (class.id, looks / classes.size)) }
+}
+
+fn Allowance.has_room(self, class_id: Int) -> Bool { @pool > 0 or @shares[class_id] > 0 }
+
+fn Allowance.charge(edit self, class_id: Int, looks: Int) {
+  @pool -= looks
+  @charge_share(class_id, looks)
+}
+
+// For work that every class does once, however little is left. That leaves the pool for the goals.
+fn Allowance.charge_share(edit self, class_id: Int, looks: Int) { @shares[class_id] -= looks }
 
 // ## The table as a graph
 
@@ -162,7 +185,7 @@ fn Routes.new(goal: Goal, all_into: Map<Int, List<Hop>>, edit looks: Int) -> Rou
   var kept = List<Hop>(), reached = Set.of(goal.ends), next = 0
   while next < reached.size {
     for hop in all_into.get(reached.key_at(next)) else [] {
-      looks -= 1
+      looks += 1
       if goal.refused.has(hop.from) or (hop.partner is some(other) and goal.refused.has(other)) {
         continue
       }
@@ -187,7 +210,7 @@ fn Routes.pairs_from(self, start: Int, year: Year?, edit looks: Int) -> List<Hop
   var hops = List<Hop>(), reached = Set.of([start]), next = 0, was_stopped = false
   while next < reached.size {
     for hop in @from.get(reached.key_at(next)) else [] {
-      looks -= 1
+      looks += 1
       if hop.admits(year) {
         hops.push(hop)
         reached.add(hop.to)
@@ -213,27 +236,27 @@ fn Routes.pairs_from(self, start: Int, year: Year?, edit looks: Int) -> List<Hop
   hops.filter(hop => hop.partner is not none)
 }
 
-// ## Each course can be taken once
+// ## Which pairs would help one class
 
-// A class, and the pairs with a missing half that aren't yet known to help it.
-type Seeker {
-  id: Int,
+// The search on behalf of one class that reaches half of some pairs.
+type Inquiry {
+  class_id: Int,
   grade: Grade?,
   year: Year?,
   start: Int,
-  doubtful: Set<Hop>,
-  tries: Int,
-  looks: Int,
-  hopes: List<Bool> = [],  // For each goal, whether it's worth trying.
+  unconfirmed: Set<Hop>,       // Those pairs, less the ones that have been found to help it.
+  may_reach: List<Bool> = [],  // For each goal, whether it could get there if nothing were refused.
+  tries: Int,                  // What's left for checking that no course is needed twice.
 }
 
-// Refusals only take ways away, so one walk that ignores them rules out each goal that the class's
-// year or grade keeps it from. A table can have a goal for each catalog course.
-fn Seeker.find_hopes(edit self, goals: [Goal], from: [List<Hop>]) {
-  var is_reached = List.filled(from.size, false), waiting: List<Int> = [@start]
+// Fills in `may_reach`, and returns the looks that it took. A table can have a goal for each
+// catalog course. But refusals only take ways away, so one walk that ignores them rules out each
+// goal that the class's year or grade keeps it from.
+fn Inquiry.screen_goals(edit self, goals: [Goal], from: [List<Hop>]) -> Int {
+  var is_reached = List.filled(from.size, false), waiting: List<Int> = [@start], looks = 0
   is_reached[@start] = true
   while waiting.pop() is some(at) {
-    @looks -= from[at].size
+    looks += from[at].size
     for hop in from[at] {
       if is_reached[hop.to] or not hop.admits(@year) { continue }
       is_reached[hop.to] = true
@@ -241,32 +264,37 @@ fn Seeker.find_hopes(edit self, goals: [Goal], from: [List<Hop>]) {
     }
   }
 
-  @hopes = goals.map(
+  @may_reach = goals.map(
     goal => grades.meets(@grade, goal.min_grade) and goal.ends.any(end => is_reached[end])
   )
+
+  looks
 }
 
-type OutOfTries {}
-
-fn Seeker.try_routes(edit self, routes: Routes) {
+// Takes out of `unconfirmed` each pair through which these routes lead the class to their goal.
+fn Inquiry.confirm_pairs(edit self, routes: Routes, edit looks: Int) {
   if not routes.from.has(@start) { return }
-  @looks -= min(@doubtful.size, routes.pairs.size)
-  if not @doubtful.has_any(routes.pairs) { return }
-  for pair in routes.pairs_from(@start, @year, edit @looks) {
-    if not @doubtful.has(pair) { continue }
+  looks += min(@unconfirmed.size, routes.pairs.size)
+  if not @unconfirmed.has_any(routes.pairs) { return }
+  for pair in routes.pairs_from(@start, @year, edit looks) {
+    if not @unconfirmed.has(pair) { continue }
 
     // There's a way, so it only remains to see if each would need some course twice. That can take
     // exponential time, and is so rarely true that the half is named if the tries run out.
     is_useful = @can_finish(routes, pair) catch OutOfTries {} { true }
-    if is_useful { @doubtful.swap_remove(pair) }
+    if is_useful { @unconfirmed.swap_remove(pair) }
   }
 }
+
+// ## Each course can be taken once
+
+type OutOfTries {}
 
 // How far a class has got, and the courses that it has spent on the way.
 data Plan { at: Int, is_past_pair: Bool, taken: Set<Int> }
 
 // Looks for a way through `pair` to the goal. It drops a plan if an earlier one got as far on less.
-fn Seeker.can_finish(edit self, routes: Routes, pair: Hop) -> Bool {
+fn Inquiry.can_finish(edit self, routes: Routes, pair: Hop) -> Bool {
   var plans = Deque.of([Plan { at: @start, is_past_pair: false, taken: Set.of([@start]) }])
   var tried = Map<(Int, Bool), List<Set<Int>>>()
   while plans.pop_front() is some(plan) {
@@ -290,7 +318,7 @@ fn Seeker.can_finish(edit self, routes: Routes, pair: Hop) -> Bool {
 
 // What has been spent after each way to get this course, if one is needed. One that's already spent
 // has to come from an equivalent, and `sought` has those that are on their way from one.
-fn Seeker.supply(
+fn Inquiry.supply(
   edit self,
   routes: Routes,
   needed: Int?,
