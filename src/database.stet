@@ -170,6 +170,8 @@ pub Migrations is db.Schema {
           add check (from_year <= to_year)
         """,
     ),
+    // Courses, equivalents or refusals whose names now match are twins, and all of them are kept.
+    // Each but the first has the first's id in `twin_of`, which leaves it out of the unique index.
     // An older build would store names in the old spelling, which no refusal would match.
     db.step("respell_colleges", respell_colleges).block_rollback(),
   ]

@@ -20,7 +20,7 @@ fn facts_of(world: World) -> Facts {
   }
 
   transfers =
-    world.transfers.map(((from, to)) => Transfer { id: 0, from_course_id: from, to_course_id: to })
+    world.transfers.map(((from, to)) => Transfer { from_course_id: from, to_course_id: to })
   Facts { lines: world.lines.map(Entry.line), transfers, rules }
 }
 

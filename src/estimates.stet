@@ -126,7 +126,7 @@ fn load_records(edit tx: Tx, records: Records) -> (List<Line>, List<Transfer>, L
   lines = tx.all<Line>("select * from {records.courses} order by id")
   entered = tx.all<Transfer>("select * from {records.transfers} order by id")
   approvals = tx.all<Approval>("select * from {records.approvals} order by id desc")
-  transfers = tracing.with_repeats(lines, entered, approvals)
+  transfers = tracing.link_twins(lines, entered, approvals)
   (lines, transfers, approvals)
 }
 

@@ -1,12 +1,11 @@
 // Traces each course on an applicant's transcripts back to where it was really taught.
-import json { Json }
 import sql { Row }
 import ./courses { Class, Line }
 import ./trails { Approval }
 
 // A college accepted one line, and recorded it as another. A line may have several sources, as
 // when a lecture and its lab became one course.
-pub data Transfer is Json, Row { id: Int, from_course_id: Int, to_course_id: Int }
+pub data Transfer is Row { from_course_id: Int, to_course_id: Int }
 
 // The lines that didn't arrive by transfer. Only these are valued, at the credits that they earned.
 pub fn originals(lines: [Line], transfers: [Transfer]) -> List<Class> {
@@ -50,17 +49,21 @@ pub spec fn thirds_earned(lines: [Line], transfers: [Transfer]) -> Int {
   })
 }
 
-// Adds the transfers that make one class of an applicant's lines for the same course. They can only
-// have several if they entered it under spellings that have since come to match.
-pub fn with_repeats(lines: [Line], transfers: [Transfer], approvals: [Approval]) -> List<Transfer> {
-  var all = copy transfers
-  for _, alike in lines.group_by(line => line.course) {
-    if alike.size == 1 { continue }
+// Twins are an applicant's lines for the same course. New ones are refused, but lines that were
+// entered under two spellings became twins when those came to match (respell_colleges.sql).
+//
+// Twins are one class, so this returns the entered transfers, and one more into each twin that
+// would otherwise be a second original. Those aren't stored, since a grade or an approval can
+// change which twin is the original.
+pub fn link_twins(lines: [Line], entered: [Transfer], approvals: [Approval]) -> List<Transfer> {
+  var all = copy entered
+  for _, twins in lines.group_by(line => line.course) {
+    if twins.size == 1 { continue }
     history = History(all)
-    copies = alike.map(line => line.id).filter(id => not history.sources_of(id).is_empty())
+    copies = twins.map(line => line.id).filter(id => not history.sources_of(id).is_empty())
 
     // The one that stays an original is the latest to be approved, or else is worth the most.
-    taught = passed_originals(alike, all).sorted_by(class => {
+    taught = passed_originals(twins, all).sorted_by(class => {
       approved_at = approvals.find_where(each => each.class_ids.has(class.id)) else approvals.size
       (approved_at, -class.thirds())
     })
@@ -71,7 +74,7 @@ pub fn with_repeats(lines: [Line], transfers: [Transfer], approvals: [Approval])
       else continue
     for class in taught {
       if class.id != source {
-        all.push(Transfer { id: 0, from_course_id: source, to_course_id: class.id })
+        all.push(Transfer { from_course_id: source, to_course_id: class.id })
       }
     }
   }

@@ -3,7 +3,7 @@ import ./model
 import ./samples { class, course }
 
 fn transfers(links: [(Int, Int)]) -> List<Transfer> {
-  links.map(((from, to)) => Transfer { id: 0, from_course_id: from, to_course_id: to })
+  links.map(((from, to)) => Transfer { from_course_id: from, to_course_id: to })
 }
 
 test "a class on three transcripts is one original, at its first credits" {
@@ -35,7 +35,7 @@ fn lines_of(entered: [(Int, Int)]) -> List<Line> {
 
 test "a course that arrived by transfer isn't an original under another spelling" {
   lines = lines_of([(1, 300), (2, 400), (2, 400)])
-  transfers = with_repeats(lines, [Transfer { id: 1, from_course_id: 0, to_course_id: 2 }], [])
+  transfers = link_twins(lines, [Transfer { from_course_id: 0, to_course_id: 2 }], [])
   expect originals(lines, transfers).map(class => class.id) == [0]
 }
 
@@ -44,13 +44,13 @@ test "no course is two originals, and no line is left without one" {
   for _ in 0..2_000 {
     lines = lines_of(List.filled_by(7, _ => (rng.below(3), model.random_credits(edit rng))))
     var entered = List<Transfer>()
-    for id in 0..rng.below(5) {
+    for _ in 0..rng.below(5) {
       (from_course_id, to_course_id) = (rng.below(7), rng.below(7))
       if History(entered).would_loop(from_course_id, to_course_id) { continue }
-      entered.push(Transfer { id, from_course_id, to_course_id })
+      entered.push(Transfer { from_course_id, to_course_id })
     }
 
-    transfers = with_repeats(lines, entered, [])
+    transfers = link_twins(lines, entered, [])
     taught = originals(lines, transfers)
     expect Set.of(taught.map(class => class.course)).size == taught.size
     expect lines.all(line => not History(transfers).originals_of(line.id).is_empty())

@@ -2,6 +2,7 @@
 // them.
 import error
 import json { Json }
+import sql { Row }
 import server/db { Page, Tx }
 import server/http { Created }
 import server/owned
@@ -53,6 +54,7 @@ fn add_course(applicant: Applicant, edit tx: Tx, new: NewCourse) -> Created<Adde
     fail error.conflict("You can enter at most {max_courses} courses.", code: "quota")
   }
 
+  // The unique index leaves out twins (see database.stet), so the conflict has to say so too.
   Created(
     tx.execute_one<Added>("""
       insert into {lines} (college, code, title, credits, grade, year, system)
@@ -81,8 +83,10 @@ fn remove_course(applicant: Applicant, edit tx: Tx, id: Int) {
   tx.must_change("delete from {access.own_courses(applicant)} where id = {id}")
 }
 
-fn list_transfers(applicant: Applicant, paging: owned.Wanted<1_000>) -> Page<Transfer> {
-  db.page<Transfer>(access.own_transfers(applicant), "id", paging.page())
+data SavedTransfer is Json, Row { id: Int, from_course_id: Int, to_course_id: Int }
+
+fn list_transfers(applicant: Applicant, paging: owned.Wanted<1_000>) -> Page<SavedTransfer> {
+  db.page<SavedTransfer>(access.own_transfers(applicant), "id", paging.page())
 }
 
 data NewTransfer is Json { from_course_id: Int, to_course_id: Int }
