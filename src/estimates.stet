@@ -73,8 +73,8 @@ fn list_referred(
   loop {
     one = db.page<Person>(access.applicants(staff), "id", db.PageRequest { after, limit: 1 })
     for applicant in one.items {
-      waiting_course_ids =
-        in_turn(() => waiting_ids(request, access.records_of(staff, applicant.id)))
+      records = access.records_of(staff, applicant.id)
+      waiting_course_ids = in_turn(() => classes_for_faculty(request, records))
       if not waiting_course_ids.is_empty() {
         items.push(Referred { applicant, waiting_course_ids })
       }
@@ -89,21 +89,32 @@ fn list_referred(
 
 // If an applicant's estimate can't be worked out, all of their classes wait for faculty, as they do
 // when a search gives up. Failing would keep staff from everyone who comes after.
-fn waiting_ids(request: http.Request, records: Records) -> List<Int> {
+fn classes_for_faculty(request: http.Request, records: Records) -> List<Int> {
+  if waiting_within_limits(request, records) is some(ids) { return ids }
+  (lines, transfers, _) = db.snapshot(tx => load_records(edit tx, records))
+  tracing.passed_originals(lines, transfers).map(class => class.id)
+}
+
+// Returns none if the estimate runs out of time or memory, or panics, since the applicant's own
+// records may be the cause. Any other failure, such as a database that's down, fails the page, or
+// staff would be told that everyone was waiting.
+fn waiting_within_limits(request: http.Request, records: Records) -> List<Int>? {
   tried = tasks.within(max_time_each, () => {
     tasks.isolated(
       limits: tasks.Limits { memory: max_memory_each },
+      // A request's limit leaves out Frozen values, such as the equivalents. Counting them here
+      // would give up on an estimate that its applicant can get.
       count_frozen: false,
       () => some(work_out(request, records).waiting_ids()),
     ) catch e {
+      // The deadline cancels the work, so a query that it cuts off fails too.
       if e is error.Error(cause) and not tasks.is_canceled() { fail cause }
       none
     }
   })
 
-  if tried is :whole(some(ids)) { return ids }
-  (lines, transfers, _) = db.snapshot(tx => load_records(edit tx, records))
-  tracing.passed_originals(lines, transfers).map(class => class.id)
+  :whole(ids) = tried else return none
+  ids
 }
 
 fn in_turn<R>(work: fn() -> R fails error.Error) -> R {
