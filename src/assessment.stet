@@ -1,4 +1,6 @@
-// Decides which trails are awarded, and which are referred to faculty.
+// Decides which trails are awarded, and which are referred to faculty. assessment_terms.stet
+// defines the terms in which the claims of `assess` are written, and proofs/assessment.stet has the
+// lemmas.
 import json { Json }
 import ./courses { Class, Code, Listing }
 import ./derivations { Derivation }
@@ -6,7 +8,10 @@ import ./ledger { Ledger, Offer, spent_on }
 import ./search { Budget, Found, Rules }
 import ./trails { Approval, Trail, avoids_refusals, is_drawn_from }
 
-part proofs/assessment
+part assessment_terms, proofs/assessment
+
+// The claims of `assess` say 3 and 1,000, as README.md does, and don't name these two constants. So
+// a slip in one of them breaks a proof, where it would otherwise change the claims as well.
 
 // A trail of more equivalents than this is long.
 const max_short_length = 3
@@ -97,7 +102,7 @@ pub fn assess(classes: [Class], rules: Rules, budget: Budget = Budget {}) -> Ass
   claim every way: Derivation {
     if is_permitted(way, classes, rules) and result.found.covers_length(way.length()) {
       is_settled(way, result.awards, rules.approvals, result.allowed)
-        or is_shown(way, result.referrals)
+        or is_each_class_referred(way, result.referrals)
     }
   }
 
@@ -108,7 +113,7 @@ pub fn assess(classes: [Class], rules: Rules, budget: Budget = Budget {}) -> Ass
         and result.found.covers_length(way.length())
         and result.referrals.size < 1_000 {
       is_settled(way, result.awards, rules.approvals, result.allowed)
-        or is_referred(way, result.referrals)
+        or is_referred_together(way, result.referrals)
     }
   }
 
@@ -201,125 +206,6 @@ fn covers(approval: Approval, offer: Offer) -> Bool {
     and approval.step_ids == offer.trail.step_ids()
 }
 
-pub spec fn is_approved(offer: Offer, approvals: [Approval]) -> Bool {
-  any approval in approvals {
-    approval.catalog == offer.catalog
-      and approval.class_ids == offer.trail.class_ids()
-      and approval.step_ids == offer.trail.steps.map(step => step.id)
-  }
-}
-
-// No short trail that faculty's approvals leave open would spend one of its classes elsewhere.
-spec fn is_unrivaled(award: Offer, offers: [Offer], approved: Ledger) -> Bool {
-  every rival in offers {
-    if rival.trail.length <= 3 and approved.can_grant(rival) and rival.catalog != award.catalog {
-      every class in award.trail.classes { not rival.trail.spends(class.id) }
-    }
-  }
-}
-
-spec fn honors(awards: [Offer], approvals: [Approval], offers: [Offer]) -> Bool {
-  every offer in offers {
-    if is_approved(offer, approvals) {
-      any award in awards {
-        is_approved(award, approvals) and rules_out(award, offer.trail.derivation)
-      }
-    }
-  }
-}
-
-// Each of its classes is within its steps' years, and has the grade that its course asks for.
-spec fn qualifies(way: Derivation, catalog: Map<Code, Listing>) -> Bool {
-  way.is_timely()
-    and if way.end() is :catalog(code)
-        and catalog.get(code) is some(listed)
-        and listed.min_grade is some(needed) {
-          every class in way.classes() { class.grade is some(grade) and grade.rank >= needed.rank }
-        }
-}
-
-// The classes and equivalents lead this way to a catalog course, it qualifies, and faculty haven't
-// refused it.
-pub spec fn is_permitted(way: Derivation, classes: [Class], rules: Rules) -> Bool {
-  way.is_possible(classes, rules.equivalents)
-    and way.end() is :catalog(code)
-    and qualifies(way, rules.catalog)
-    and not way.is_refused(code, rules.refusals)
-}
-
-// The award has this way's catalog course, or one of its classes.
-spec fn rules_out(award: Offer, way: Derivation) -> Bool {
-  award.trail.end == way.end() or award.trail.derivation.overlaps(way)
-}
-
-// Either an approval rules this way out, or none of its classes is spent on another course.
-spec fn is_left_to_faculty(way: Derivation, awards: [Offer], approvals: [Approval]) -> Bool {
-  (any award in awards { is_approved(award, approvals) and rules_out(award, way) })
-    or every award in awards {
-      award.trail.end == way.end() or not award.trail.derivation.overlaps(way)
-    }
-}
-
-spec fn is_settled(
-  way: Derivation,
-  awards: [Offer],
-  approvals: [Approval],
-  offers: [Offer],
-) -> Bool {
-  any offer in offers {
-    spends_alike(offer, way) and any award in awards { outweighs(award, offer, approvals) }
-  }
-}
-
-// The award spends one of the offer's classes on another course, or has the offer's course by an
-// approval or for as much.
-spec fn outweighs(award: Offer, offer: Offer, approvals: [Approval]) -> Bool {
-  if award.catalog == offer.catalog {
-    is_approved(award, approvals) or award.credits >= offer.credits
-  } else {
-    award.trail.derivation.overlaps(offer.trail.derivation)
-  }
-}
-
-spec fn is_shown(way: Derivation, referrals: [Referral]) -> Bool {
-  way.end() is :catalog(code) and every class in way.classes() { refers(referrals, class.id, code) }
-}
-
-spec fn is_referred(way: Derivation, referrals: [Referral]) -> Bool {
-  any referral in referrals { spends_alike(referral.offer, way) }
-}
-
-// The offer takes just this way's classes to its course.
-spec fn spends_alike(offer: Offer, way: Derivation) -> Bool {
-  offer.trail.end == way.end()
-    and every id: Int { offer.trail.derivation.spends(id) == way.spends(id) }
-}
-
-spec fn refers(referrals: [Referral], class_id: Int, catalog: Code) -> Bool {
-  any referral in referrals {
-    referral.offer.catalog == catalog and referral.offer.trail.derivation.spends(class_id)
-  }
-}
-
-spec fn is_warranted(referral: Referral, offers: [Offer], has_all_short: Bool) -> Bool {
-  offer = referral.offer
-  match referral.reason {
-    :long => offer.trail.length > 3
-    :unfinished => not has_all_short
-    :conflicting => offer.trail.length <= 3 and any rival in offers {
-      rival.trail.length <= 3
-        and rival.catalog != offer.catalog
-        and rival.trail.derivation.overlaps(offer.trail.derivation)
-    }
-  }
-}
-
-spec fn is_in_full(offer: Offer, catalog: Map<Code, Listing>) -> Bool {
-  catalog.get(offer.catalog) is some(listed)
-    and offer.min_grade == listed.min_grade
-    and offer.credits.units == min(offer.trail.classes.sum(Class.thirds) / 3, listed.credits.units)
-}
-
 // `offers` has the best first.
 fn settle(offers: [Offer], approvals: [Approval], has_all_short: Bool) -> (Ledger, List<Referral>) {
   proved require is_largest_first(offers)
@@ -341,13 +227,13 @@ fn settle(offers: [Offer], approvals: [Approval], has_all_short: Bool) -> (Ledge
 
   claim every way: Derivation {
     if is_offered(way, offers) {
-      is_settled(way, result.0.awards, approvals, offers) or is_shown(way, result.1)
+      is_settled(way, result.0.awards, approvals, offers) or is_each_class_referred(way, result.1)
     }
   }
 
   claim every way: Derivation {
     if is_offered(way, offers) and result.1.size < max_referrals_in_full {
-      is_settled(way, result.0.awards, approvals, offers) or is_referred(way, result.1)
+      is_settled(way, result.0.awards, approvals, offers) or is_referred_together(way, result.1)
     }
   }
 
@@ -358,12 +244,12 @@ fn settle(offers: [Offer], approvals: [Approval], has_all_short: Bool) -> (Ledge
   ruled = grant_approved(offers, approvals)
   var granted = ruled
   short = offers.filter(offer => is_short(offer) and granted.can_grant(offer))
-  held = grant_uncontested(edit granted, short, has_all_short)
-  long = offers
+  short_referrals = grant_uncontested(edit granted, short, has_all_short)
+  long_referrals = offers
     .filter(offer => not is_short(offer) and ruled.can_grant(offer) and would_add(offer, granted))
     .map(offer => Referral { offer, reason: :long })
-  waiting = held + long
-  referrals = without_repeats(waiting)
+  waiting = short_referrals + long_referrals
+  referrals = abridged(waiting)
 
   proof honors_all(ruled.awards, granted.awards, approvals, offers)
   prove every award in granted.awards {
@@ -392,18 +278,18 @@ fn settle(offers: [Offer], approvals: [Approval], has_all_short: Bool) -> (Ledge
 
   prove every way: Derivation {
     if is_offered(way, offers) {
-      is_settled(way, granted.awards, approvals, offers) or is_shown(way, referrals)
+      is_settled(way, granted.awards, approvals, offers) or is_each_class_referred(way, referrals)
     }
   } by {
-    accounts_for(way, offers, granted.awards, approvals, waiting, referrals)
+    settles_or_refers_each_class(way, offers, granted.awards, approvals, waiting, referrals)
   }
 
   prove every way: Derivation {
     if is_offered(way, offers) and referrals.size < max_referrals_in_full {
-      is_settled(way, granted.awards, approvals, offers) or is_referred(way, referrals)
+      is_settled(way, granted.awards, approvals, offers) or is_referred_together(way, referrals)
     }
   } by {
-    settles_or_refers(way, offers, granted.awards, approvals, waiting, referrals)
+    settles_or_refers_together(way, offers, granted.awards, approvals, waiting, referrals)
   }
 
   (granted, referrals)
@@ -432,7 +318,7 @@ fn grant_uncontested(edit granted: Ledger, short: [Offer], has_all_short: Bool) 
   }
 
   claim every offer in short { is_handled(offer, granted.awards, [], result) }
-  claim every referral in result { is_held(referral, short, has_all_short) }
+  claim every referral in result { has_cause_to_wait(referral, short, has_all_short) }
 
   contested = contested_classes(short)
   var referrals = List<Referral>()
@@ -448,7 +334,7 @@ fn grant_uncontested(edit granted: Ledger, short: [Offer], has_all_short: Bool) 
     }
 
     invariant every done in short[..at] { is_handled(done, granted.awards, [], referrals) }
-    invariant every referral in referrals { is_held(referral, short, has_all_short) }
+    invariant every referral in referrals { has_cause_to_wait(referral, short, has_all_short) }
 
     prove has_rival(offer, short) == offer.trail.classes.any(class => contested.has(class.id))
     proof blocked_is_ruled_out(offer, granted)
@@ -524,7 +410,7 @@ fn contested_classes(offers: [Offer]) -> Set<Int> {
 
 // Keeps the first referral of the same classes to the same course. Once the list is crowded, it
 // only adds those that take a class to a course for the first time.
-fn without_repeats(referrals: [Referral]) -> List<Referral> {
+fn abridged(referrals: [Referral]) -> List<Referral> {
   claim every referral in result { referrals.has(referral) }
   claim every referral in referrals { shows(result, referral.offer) }
   claim if result.size < max_referrals_in_full {

@@ -37,7 +37,7 @@ pub fn choose(assessed: Assessment, approvals: [Approval]) -> List<Offer> {
     if can_earn(offer, assessed.awards, approvals) { able.has(offer) }
   }
 
-  chosen = take_free(able, held_ids(assessed))
+  chosen = take_free(able, awarded_or_referred_ids(assessed))
   prove every offer in able {
     any class in offer.trail.classes { is_used(class.id, assessed, chosen) }
   }
@@ -45,8 +45,8 @@ pub fn choose(assessed: Assessment, approvals: [Approval]) -> List<Offer> {
   chosen
 }
 
-fn held_ids(assessed: Assessment) -> Set<Int> {
-  claim every id: Int { result.has(id) == is_held(id, assessed) }
+fn awarded_or_referred_ids(assessed: Assessment) -> Set<Int> {
+  claim every id: Int { result.has(id) == is_awarded_or_referred(id, assessed) }
 
   var ids = Set<Int>()
   for award in assessed.awards { ids.extend(award.trail.classes.map(class => class.id)) }
@@ -54,23 +54,25 @@ fn held_ids(assessed: Assessment) -> Set<Int> {
   ids
 }
 
-// Passes over each offer that has one of the held classes, or one of an offer that's been taken.
-fn take_free(offers: [Offer], held: Set<Int>) -> List<Offer> {
+// Passes over each offer that has an unavailable class, or one of an offer that's been taken.
+fn take_free(offers: [Offer], unavailable: Set<Int>) -> List<Offer> {
   claim every offer in result { offers.has(offer) }
   claim spent_on(result).all_distinct(class => class.id)
-  claim every class in spent_on(result) { not held.has(class.id) }
+  claim every class in spent_on(result) { not unavailable.has(class.id) }
   claim every offer in offers {
-    any class in offer.trail.classes { held.has(class.id) or has_id(spent_on(result), class.id) }
+    any class in offer.trail.classes {
+      unavailable.has(class.id) or has_id(spent_on(result), class.id)
+    }
   }
 
-  var used = copy held, taken = List<Offer>()
+  var used = copy unavailable, taken = List<Offer>()
   for at, offer in offers {
     invariant every id: Int {
-      used.has(id) == (held.has(id) or has_id(spent_on(taken), id))
+      used.has(id) == (unavailable.has(id) or has_id(spent_on(taken), id))
     }
 
     invariant spent_on(taken).all_distinct(class => class.id)
-    invariant every class in spent_on(taken) { not held.has(class.id) }
+    invariant every class in spent_on(taken) { not unavailable.has(class.id) }
     invariant every done in offers[..at] {
       any class in done.trail.classes { used.has(class.id) }
     }
@@ -92,18 +94,17 @@ pub spec fn can_earn(offer: Offer, awards: [Offer], approvals: [Approval]) -> Bo
     and (offer.trail.length <= 3 or assessment.is_approved(offer, approvals))
 }
 
-// The class is in an award or a referral.
-spec fn is_held(id: Int, assessed: Assessment) -> Bool {
+spec fn is_awarded_or_referred(id: Int, assessed: Assessment) -> Bool {
   (any award in assessed.awards { has_id(award.trail.classes, id) })
     or (any each in assessed.referrals { has_id(each.offer.trail.classes, id) })
 }
 
 pub spec fn is_free(offer: Offer, assessed: Assessment) -> Bool {
-  every class in offer.trail.classes { not is_held(class.id, assessed) }
+  every class in offer.trail.classes { not is_awarded_or_referred(class.id, assessed) }
 }
 
 pub spec fn is_used(id: Int, assessed: Assessment, chosen: [Offer]) -> Bool {
-  is_held(id, assessed) or has_id(spent_on(chosen), id)
+  is_awarded_or_referred(id, assessed) or has_id(spent_on(chosen), id)
 }
 
 spec fn has_id(classes: [Class], id: Int) -> Bool {

@@ -1,4 +1,4 @@
-// The terms and lemmas behind the claims of `assess`.
+// The lemmas behind the claims of `assess`, and the terms that only its helpers use.
 part of assessment
 
 // ## Conflicts among offers
@@ -36,7 +36,8 @@ spec fn has_rival(offer: Offer, offers: [Offer]) -> Bool {
 
 // ## What becomes of each offer
 
-spec fn is_held(referral: Referral, short: [Offer], has_all_short: Bool) -> Bool {
+// It's one of the short offers, and has a true reason to wait for faculty.
+spec fn has_cause_to_wait(referral: Referral, short: [Offer], has_all_short: Bool) -> Bool {
   short.has(referral.offer) and match referral.reason {
     :conflicting => has_rival(referral.offer, short)
     :unfinished => not has_all_short
@@ -106,14 +107,6 @@ proof fn honors_all(approved: [Offer], awards: [Offer], approvals: [Approval], o
 
 // ## From offers to the ways that they stand for
 
-pub spec fn is_offered(way: Derivation, offers: [Offer]) -> Bool {
-  any offer in offers { stands_for(offer, way) }
-}
-
-pub spec fn stands_for(offer: Offer, way: Derivation) -> Bool {
-  spends_alike(offer, way) and offer.trail.length <= way.length()
-}
-
 proof fn offers_permitted(
   way: Derivation,
   classes: [Class],
@@ -168,7 +161,8 @@ proof fn leaves_to_faculty(
   prove approved.can_grant(rival) or any award in approved.awards { rules_out(award, way) }
 }
 
-proof fn accounts_for(
+// Holds however long the list of referrals is.
+proof fn settles_or_refers_each_class(
   way: Derivation,
   offers: [Offer],
   awards: [Offer],
@@ -179,13 +173,14 @@ proof fn accounts_for(
   require is_offered(way, offers),
     every offer in offers { is_handled(offer, awards, approvals, referrals) }
   require every referral in referrals { shows(shown, referral.offer) }
-  claim is_settled(way, awards, approvals, offers) or is_shown(way, shown)
+  claim is_settled(way, awards, approvals, offers) or is_each_class_referred(way, shown)
 
   offer = offers.first_where(each => stands_for(each, way)) else return
   prove every class in way.classes() { offer.trail.derivation.spends(class.id) }
 }
 
-proof fn settles_or_refers(
+// Says more, but only holds of a list that has every choice, so not of a crowded one.
+proof fn settles_or_refers_together(
   way: Derivation,
   offers: [Offer],
   awards: [Offer],
@@ -196,17 +191,17 @@ proof fn settles_or_refers(
   require is_offered(way, offers),
     every offer in offers { is_handled(offer, awards, approvals, referrals) }
   require every referral in referrals { lists(shown, choice_of(referral.offer)) }
-  claim is_settled(way, awards, approvals, offers) or is_referred(way, shown)
+  claim is_settled(way, awards, approvals, offers) or is_referred_together(way, shown)
 
   offer = offers.first_where(each => stands_for(each, way)) else return
-  twin = shown.first_where(each => choice_of(each.offer) == choice_of(offer)) else return
+  listed = shown.first_where(each => choice_of(each.offer) == choice_of(offer)) else return
   prove every id: Int {
     offer.trail.derivation.spends(id) == offer.trail.class_ids().has(id)
   }
 
   prove every id: Int {
-    twin.offer.trail.derivation.spends(id) == twin.offer.trail.class_ids().has(id)
+    listed.offer.trail.derivation.spends(id) == listed.offer.trail.class_ids().has(id)
   }
 
-  prove spends_alike(twin.offer, way)
+  prove spends_alike(listed.offer, way)
 }
