@@ -175,15 +175,7 @@ pub fn ranked_offers(found: [Trail], catalog: Map<Code, Listing>) -> List<Offer>
     }
   }
 
-  var offers = found.filter_map(trail => Offer.of(trail, catalog)).sorted_by(tie_rank)
-  offers.sort_by_int(offer => -offer.credits.units)
-  offers
-}
-
-// Among equal credits, the fewest classes come first, then the shortest trail and the first
-// entered.
-pub fn tie_rank(offer: Offer) -> (Int, Int, List<Int>) {
-  (offer.trail.classes.size, offer.trail.length, offer.trail.class_ids())
+  found.filter_map(trail => Offer.of(trail, catalog)).sorted_by(Offer.rank)
 }
 
 fn is_short(offer: Offer) -> Bool { offer.trail.length <= max_short_length }

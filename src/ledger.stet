@@ -36,6 +36,12 @@ pub fn Offer.leftover(self) -> Amount {
   courses.worth(@trail.classes) - @credits
 }
 
+// Sorts the best first: the most credits, then the fewest classes, then the shortest trail, then
+// the classes that were entered first. Awards, referrals and declined trails all go by this.
+pub fn Offer.rank(self) -> (Int, Int, Int, List<Int>) {
+  (-@credits.units, @trail.classes.size, @trail.length, @trail.class_ids())
+}
+
 pub fn Offer.qualifies(self) -> Bool {
   @trail.is_timely() and @trail.classes.all(class => grades.meets(class.grade, @min_grade))
 }

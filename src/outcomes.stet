@@ -27,9 +27,7 @@ pub Outcome is Json
 pub data Declined { offer: Offer, outcome: Outcome }
 
 // In the order of the outcomes, and then with the best first.
-pub fn Declined.rank(self) -> (Int, Int, (Int, Int, List<Int>)) {
-  (Int(@outcome), -@offer.credits.units, assessment.tie_rank(@offer))
-}
+pub fn Declined.rank(self) -> (Int, (Int, Int, Int, List<Int>)) { (Int(@outcome), @offer.rank()) }
 
 pub type Condition = grade | year
 pub Condition is Json
