@@ -2,7 +2,7 @@
 // defines the terms in which the claims of `assess` are written, and proofs/assessment.stet has the
 // lemmas.
 import json { Json }
-import ./courses { Class, Code, Listing }
+import ./courses { Class, Code, Listing, hundredths_earned }
 import ./derivations { Derivation }
 import ./ledger { Ledger, Offer, spent_on }
 import ./search { Budget, Found, Rules }

@@ -27,7 +27,7 @@ pub spec fn is_permitted(way: Derivation, classes: [Class], rules: Rules) -> Boo
 spec fn is_in_full(offer: Offer, catalog: Map<Code, Listing>) -> Bool {
   catalog.get(offer.catalog) is some(listed)
     and offer.min_grade == listed.min_grade
-    and offer.credits.units == min(offer.trail.classes.sum(Class.thirds) / 3, listed.credits.units)
+    and offer.credits.units == min(hundredths_earned(offer.trail.classes), listed.credits.units)
 }
 
 pub spec fn is_offered(way: Derivation, offers: [Offer]) -> Bool {

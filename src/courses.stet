@@ -110,9 +110,12 @@ pub fn Class.thirds(self) -> Int {
   if @system == System.quarter { @credits.units * 2 } else { @credits.units * 3 }
 }
 
-// What these classes earned together in semester credits, rounded down to a hundredth.
+// What these classes earned together in semester credits, rounded down to a hundredth. Claims use
+// `hundredths_earned`, and the code uses `worth`, so that one slip can't change both.
+pub spec fn hundredths_earned(classes: [Class]) -> Int { classes.sum(Class.thirds) / 3 }
+
 pub fn worth(classes: [Class]) -> Amount {
-  claim result.units == classes.sum(Class.thirds) / 3
+  claim result.units == hundredths_earned(classes)
 
   Amount.units(classes.sum(Class.thirds) / 3)
 }

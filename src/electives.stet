@@ -1,7 +1,7 @@
 // Chooses the trails that give elective credit, among those whose course was awarded for other
 // classes. Nothing here changes an award or a referral.
 import ./assessment { Assessment }
-import ./courses { Class }
+import ./courses { Class, hundredths_earned }
 import ./derivations { Derivation }
 import ./ledger { Offer, spent_on }
 import ./trails { Approval }
@@ -140,8 +140,8 @@ pub proof fn never_exceeds(awards: [Offer], chosen: [Offer], classes: [Class]) {
     every class in offer.trail.classes { classes.has(class) }
   }
 
-  claim 3 * awards.sum(award => award.trail.classes.sum(Class.thirds) / 3)
-      + 3 * chosen.sum(offer => offer.trail.classes.sum(Class.thirds) / 3)
+  claim 3 * awards.sum(award => hundredths_earned(award.trail.classes))
+      + 3 * chosen.sum(offer => hundredths_earned(offer.trail.classes))
     <= classes.sum(Class.thirds)
 
   ledger.part_is_worth_no_more(spent_on(awards) + spent_on(chosen), classes)
@@ -150,7 +150,7 @@ pub proof fn never_exceeds(awards: [Offer], chosen: [Offer], classes: [Class]) {
 }
 
 proof fn rounds_down(offers: [Offer]) {
-  claim 3 * offers.sum(offer => offer.trail.classes.sum(Class.thirds) / 3)
+  claim 3 * offers.sum(offer => hundredths_earned(offer.trail.classes))
     <= spent_on(offers).sum(Class.thirds)
 
   if not offers.is_empty() { rounds_down(offers[..offers.size - 1]) }

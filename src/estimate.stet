@@ -2,7 +2,7 @@
 import format
 import json { Json }
 import ./assessment { Reason }
-import ./courses { Amount, Class, Code, Course, Line }
+import ./courses { Amount, Class, Code, Course, Line, hundredths_earned }
 import ./derivations { Derivation }
 import ./electives
 import ./grades { Minimum }
@@ -70,7 +70,7 @@ fn Valuation.of_elective(offer: Offer) -> Valuation {
 data Share { declined: Declined, earns: Bool }
 
 spec fn Share.hundredths(self) -> Int {
-  if @earns { @declined.offer.trail.classes.sum(Class.thirds) / 3 } else { 0 }
+  if @earns { hundredths_earned(@declined.offer.trail.classes) } else { 0 }
 }
 
 fn Share.explained(self) -> Explained<Outcome> {
@@ -107,18 +107,16 @@ fn list_declined(earning: [Offer], others: [Declined]) -> List<Explained<Outcome
   }
 
   claim result.sum(each => each.valuation.value.elective_credits else 0).units
-    == earning.sum(offer => offer.trail.classes.sum(Class.thirds) / 3)
+    == earning.sum(offer => hundredths_earned(offer.trail.classes))
 
   shares = earning.map(offer => Share {
     declined: Declined { offer, outcome: :already_awarded },
     earns: true,
   }) + others.map(declined => Share { declined, earns: false })
 
-  prove shares.sum(Share.hundredths)
-    == earning.sum(offer => offer.trail.classes.sum(Class.thirds) / 3)
+  prove shares.sum(Share.hundredths) == earning.sum(offer => hundredths_earned(offer.trail.classes))
   ranked = shares.sorted_by(share => share.declined.rank())
-  prove ranked.sum(Share.hundredths)
-    == earning.sum(offer => offer.trail.classes.sum(Class.thirds) / 3)
+  prove ranked.sum(Share.hundredths) == earning.sum(offer => hundredths_earned(offer.trail.classes))
   ranked.map(Share.explained)
 }
 
@@ -167,7 +165,7 @@ pub fn Estimate.of(facts: Facts) -> Estimate {
   claim every award in result.awards {
     award.elective_credits is some(rest)
       and 0 <= rest
-      and award.credits.units + rest.units == award.classes.sum(Class.thirds) / 3
+      and award.credits.units + rest.units == hundredths_earned(award.classes)
   }
 
   // The only other trails that have any are those whose course was already awarded.
@@ -233,7 +231,7 @@ pub fn Estimate.of(facts: Facts) -> Estimate {
 
   proof electives.never_exceeds(assessed.awards, earning, taught)
   prove credits.units + awards.sum(award => award.elective_credits else 0).units
-    == assessed.awards.sum(award => award.trail.classes.sum(Class.thirds) / 3)
+    == assessed.awards.sum(award => hundredths_earned(award.trail.classes))
 
   Estimate {
     credits,

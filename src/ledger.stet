@@ -1,5 +1,5 @@
 // What a trail is worth, and the ledger that spends original classes on catalog courses.
-import ./courses { Amount, Class, Code, Listing }
+import ./courses { Amount, Class, Code, Listing, hundredths_earned }
 import ./grades { Minimum }
 import ./trails { Trail }
 
@@ -20,7 +20,7 @@ pub fn Offer.of(trail: Trail, catalog: Map<Code, Listing>) -> Offer? {
     offer.trail == trail
       and offer.min_grade == catalog[offer.catalog].min_grade
       and offer.credits.units
-        == min(trail.classes.sum(Class.thirds) / 3, catalog[offer.catalog].credits.units)
+        == min(hundredths_earned(trail.classes), catalog[offer.catalog].credits.units)
   }
 
   :catalog(code) = trail.end else return none
@@ -31,7 +31,7 @@ pub fn Offer.of(trail: Trail, catalog: Map<Code, Listing>) -> Offer? {
 
 // What its classes are worth beyond the credits that the catalog lists.
 pub fn Offer.leftover(self) -> Amount {
-  claim 0 <= result and (@credits + result).units == @trail.classes.sum(Class.thirds) / 3
+  claim 0 <= result and (@credits + result).units == hundredths_earned(@trail.classes)
 
   courses.worth(@trail.classes) - @credits
 }
