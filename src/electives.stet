@@ -37,12 +37,12 @@ pub fn choose(assessed: Assessment, approvals: [Approval]) -> List<Offer> {
     if can_earn(offer, assessed.awards, approvals) { able.has(offer) }
   }
 
-  chosen = take_free(able, awarded_or_referred_ids(assessed))
+  elective = take_free(able, awarded_or_referred_ids(assessed))
   prove every offer in able {
-    any class in offer.trail.classes { is_used(class.id, assessed, chosen) }
+    any class in offer.trail.classes { is_used(class.id, assessed, elective) }
   }
 
-  chosen
+  elective
 }
 
 fn awarded_or_referred_ids(assessed: Assessment) -> Set<Int> {
@@ -103,8 +103,8 @@ pub spec fn is_free(offer: Offer, assessed: Assessment) -> Bool {
   every class in offer.trail.classes { not is_awarded_or_referred(class.id, assessed) }
 }
 
-pub spec fn is_used(id: Int, assessed: Assessment, chosen: [Offer]) -> Bool {
-  is_awarded_or_referred(id, assessed) or has_id(spent_on(chosen), id)
+pub spec fn is_used(id: Int, assessed: Assessment, elective: [Offer]) -> Bool {
+  is_awarded_or_referred(id, assessed) or has_id(spent_on(elective), id)
 }
 
 spec fn has_id(classes: [Class], id: Int) -> Bool {
@@ -115,18 +115,18 @@ spec fn has_id(classes: [Class], id: Int) -> Bool {
 pub proof fn leaves_no_way(
   way: Derivation,
   assessed: Assessment,
-  chosen: [Offer],
+  elective: [Offer],
   approvals: [Approval],
 ) {
   require assessment.is_offered(way, assessed.allowed), way.length() <= 3
   require any award in assessed.awards { award.trail.end == way.end() }
   require every offer in assessed.allowed {
     if can_earn(offer, assessed.awards, approvals) {
-      any class in offer.trail.classes { is_used(class.id, assessed, chosen) }
+      any class in offer.trail.classes { is_used(class.id, assessed, elective) }
     }
   }
 
-  claim any class in way.classes() { is_used(class.id, assessed, chosen) }
+  claim any class in way.classes() { is_used(class.id, assessed, elective) }
 
   offer = assessed.allowed.first_where(each => assessment.stands_for(each, way)) else return
   prove can_earn(offer, assessed.awards, approvals)
@@ -134,19 +134,19 @@ pub proof fn leaves_no_way(
 }
 
 // Awards and elective credit from some classes never add up to more than those classes earned.
-pub proof fn never_exceeds(awards: [Offer], chosen: [Offer], classes: [Class]) {
-  require (spent_on(awards) + spent_on(chosen)).all_distinct(class => class.id)
-  require every offer in awards + chosen {
+pub proof fn never_exceeds(awards: [Offer], elective: [Offer], classes: [Class]) {
+  require (spent_on(awards) + spent_on(elective)).all_distinct(class => class.id)
+  require every offer in awards + elective {
     every class in offer.trail.classes { classes.has(class) }
   }
 
   claim 3 * awards.sum(award => hundredths_earned(award.trail.classes))
-      + 3 * chosen.sum(offer => hundredths_earned(offer.trail.classes))
+      + 3 * elective.sum(offer => hundredths_earned(offer.trail.classes))
     <= classes.sum(Class.thirds)
 
-  ledger.part_is_worth_no_more(spent_on(awards) + spent_on(chosen), classes)
+  ledger.part_is_worth_no_more(spent_on(awards) + spent_on(elective), classes)
   rounds_down(awards)
-  rounds_down(chosen)  // Each trail's worth is rounded down by itself, as an award's is.
+  rounds_down(elective)  // Each trail's worth is rounded down by itself, as an award's is.
 }
 
 proof fn rounds_down(offers: [Offer]) {

@@ -62,66 +62,33 @@ fn explained<R: Plain>(offer: Offer, reason: R) -> Explained<R> {
   Explained { reason, valuation: format.Flat(Valuation.of(offer)) }
 }
 
-fn Valuation.of_elective(offer: Offer) -> Valuation {
-  Valuation { ..Valuation.of(offer), elective_credits: courses.worth(offer.trail.classes) }
-}
+fn explained_declined(declined: Declined) -> Explained<Outcome> {
+  claim (result.valuation.value.elective_credits else 0).units == declined.elective_hundredths()
+  claim if declined.gives_elective { shows_as_elective(result, declined.offer) }
 
-// A declined trail, and whether it gives all that its classes are worth or nothing.
-data Share { declined: Declined, earns: Bool }
-
-spec fn Share.hundredths(self) -> Int {
-  if @earns { hundredths_earned(@declined.offer.trail.classes) } else { 0 }
-}
-
-fn Share.explained(self) -> Explained<Outcome> {
-  claim (result.valuation.value.elective_credits else 0).units == @hundredths()
-
-  valuation = if @earns {
-    Valuation.of_elective(@declined.offer)
-  } else if @declined.outcome == :already_awarded {
-    Valuation { ..Valuation.of(@declined.offer), elective_credits: 0 }
-  } else {
-    Valuation.of(@declined.offer)
+  valuation = Valuation {
+    ..Valuation.of(declined.offer),
+    elective_credits: declined.elective_credits(),
   }
 
-  Explained {
-    reason: @declined.outcome,
-    valuation: format.Flat(valuation),
-    unmet: @declined.unmet(),
-  }
-}
-
-fn list_declined(earning: [Offer], others: [Declined]) -> List<Explained<Outcome>> {
-  claim every each in result {
-    (each.valuation.value.elective_credits is not none) == (each.reason == :already_awarded)
-  }
-
-  claim every each in result {
-    if gives_elective(each) {
-      any offer in earning { each.valuation.value == Valuation.of_elective(offer) }
-    }
-  }
-
-  claim every offer in earning {
-    any each in result { each.valuation.value == Valuation.of_elective(offer) }
-  }
-
-  claim result.sum(each => each.valuation.value.elective_credits else 0).units
-    == earning.sum(offer => hundredths_earned(offer.trail.classes))
-
-  shares = earning.map(offer => Share {
-    declined: Declined { offer, outcome: :already_awarded },
-    earns: true,
-  }) + others.map(declined => Share { declined, earns: false })
-
-  prove shares.sum(Share.hundredths) == earning.sum(offer => hundredths_earned(offer.trail.classes))
-  ranked = shares.sorted_by(share => share.declined.rank())
-  prove ranked.sum(Share.hundredths) == earning.sum(offer => hundredths_earned(offer.trail.classes))
-  ranked.map(Share.explained)
+  Explained { reason: declined.outcome, valuation: format.Flat(valuation), unmet: declined.unmet() }
 }
 
 spec fn gives_elective(each: Explained<Outcome>) -> Bool {
   each.valuation.value.elective_credits is some(credits) and credits != 0
+}
+
+// It shows this offer, with all that its classes are worth as elective credit.
+spec fn shows_as_elective(each: Explained<Outcome>, offer: Offer) -> Bool {
+  each.valuation.value.elective_credits is some(credits)
+    and credits.units == hundredths_earned(offer.trail.classes)
+    and each.valuation.value == Valuation { ..Valuation.of(offer), elective_credits: credits }
+}
+
+proof fn shows_each_elective(declined: [Declined], offer: Offer) {
+  require every each in declined { explained_declined(each) returns _ }
+  require any each in declined { each.gives_elective and each.offer == offer }
+  claim any each in declined.map(explained_declined) { shows_as_elective(each, offer) }
 }
 
 pub data TracedLine is Json {
@@ -133,25 +100,34 @@ pub data TracedLine is Json {
 }
 
 pub fn Estimate.of(facts: Facts) -> Estimate {
+  // Claims can't see the body's locals, so these name the same values as the body does.
+  spec taught = tracing.passed_originals(facts.lines, facts.transfers)
+  spec originals = tracing.originals(facts.lines, facts.transfers)
+  spec assessed = assessment.assess(taught, facts.rules)
+  spec elective = electives.choose(assessed, facts.rules.approvals)
+  spec fates = outcomes.explain(originals, assessed, elective, facts.rules)
+
   // The reply has just the awards and referrals that the passed originals get, so the claims of
   // `assess` cover it.
-  spec taught = tracing.passed_originals(facts.lines, facts.transfers)
-  claim result.awards == assessment.assess(taught, facts.rules).awards.map(Valuation.of_award)
-  claim result.referrals == assessment.assess(taught, facts.rules).referrals
-    .map(each => explained(each.offer, each.reason))
+  claim result.awards == assessed.awards.map(Valuation.of_award)
+  claim result.referrals == assessed.referrals.map(each => explained(each.offer, each.reason))
 
   // Likewise, the claims of `choose` cover the declined trails that give elective credit.
-  spec decided = assessment.assess(taught, facts.rules)
-  spec chosen = electives.choose(decided, facts.rules.approvals)
-  claim result.declined == list_declined(
-    chosen,
-    outcomes.explain(
-      tracing.originals(facts.lines, facts.transfers),
-      decided,
-      chosen,
-      facts.rules,
-    ).declined,
-  )
+  claim result.declined == fates.declined.map(explained_declined)
+  claim every offer in elective {
+    any each in result.declined { shows_as_elective(each, offer) }
+  } by {
+    shows_each_elective(fates.declined, offer)
+  }
+
+  claim every each in result.declined {
+    if gives_elective(each) {
+      any offer in elective { shows_as_elective(each, offer) }
+    }
+  }
+
+  claim result.declined.sum(each => each.valuation.value.elective_credits else 0).units
+    == elective.sum(offer => hundredths_earned(offer.trail.classes))
 
   // Whatever its copies say, a class that was failed or dropped earns nothing.
   claim every award in result.awards {
@@ -179,41 +155,42 @@ pub fn Estimate.of(facts: Facts) -> Estimate {
     == result.awards.sum(award => award.elective_credits else 0)
       + result.declined.sum(each => each.valuation.value.elective_credits else 0)
   claim result.total_credits == result.credits + result.elective_credits
-  claim 3 * result.total_credits.units <= tracing.thirds_earned(facts.lines, facts.transfers)
+  claim 3 * result.total_credits.units <= tracing.thirds_earned(facts.lines, facts.transfers) by {
+    electives.never_exceeds(assessed.awards, elective, taught)
+    prove result.credits.units + result.awards.sum(award => award.elective_credits else 0).units
+      == assessed.awards.sum(award => hundredths_earned(award.trail.classes))
+  }
 
   // Elective credit doesn't get around a refusal, a grade, a year or the review of a long trail.
   // A trail that gives any gives all that its classes are worth, and none of them is in an award or
   // is waiting for faculty.
   claim every each in result.declined {
     if gives_elective(each) {
-      any offer in decided.allowed {
-        each.valuation.value == Valuation.of_elective(offer)
-          and electives.can_earn(offer, decided.awards, facts.rules.approvals)
-          and electives.is_free(offer, decided)
+      any offer in assessed.allowed {
+        shows_as_elective(each, offer)
+          and electives.can_earn(offer, assessed.awards, facts.rules.approvals)
+          and electives.is_free(offer, assessed)
       }
     }
   }
 
   // Unless the search gave up, no short way to an awarded course has all of its classes free.
   claim every way: Derivation {
-    if decided.found.stopped_at is none
+    if assessed.found.stopped_at is none
         and assessment.is_permitted(way, taught, facts.rules)
         and way.length() <= 3
-        and any award in decided.awards { award.trail.end == way.end() } {
-      any class in way.classes() { electives.is_used(class.id, decided, chosen) }
+        and any award in assessed.awards { award.trail.end == way.end() } {
+      any class in way.classes() { electives.is_used(class.id, assessed, elective) }
     }
   } by {
-    electives.leaves_no_way(way, decided, chosen, facts.rules.approvals)
+    electives.leaves_no_way(way, assessed, elective, facts.rules.approvals)
   }
 
-  assessed = assessment.assess(tracing.passed_originals(facts.lines, facts.transfers), facts.rules)
-  earning = electives.choose(assessed, facts.rules.approvals)
-  fates = outcomes.explain(
-    tracing.originals(facts.lines, facts.transfers),
-    assessed,
-    earning,
-    facts.rules,
-  )
+  taught = tracing.passed_originals(facts.lines, facts.transfers)
+  originals = tracing.originals(facts.lines, facts.transfers)
+  assessed = assessment.assess(taught, facts.rules)
+  elective = electives.choose(assessed, facts.rules.approvals)
+  fates = outcomes.explain(originals, assessed, elective, facts.rules)
   history = History(facts.transfers)
   traced = facts.lines.map(line => TracedLine {
     line: format.Flat(line),
@@ -223,15 +200,11 @@ pub fn Estimate.of(facts: Facts) -> Estimate {
     needs_one_of: fates.partners.get(line.id),
   })
 
-  (awards, declined) =
-    (assessed.awards.map(Valuation.of_award), list_declined(earning, fates.declined))
+  awards = assessed.awards.map(Valuation.of_award)
+  declined = fates.declined.map(explained_declined)
   credits = assessed.awards.sum(award => award.credits)
   elective_credits = awards.sum(award => award.elective_credits else 0)
     + declined.sum(each => each.valuation.value.elective_credits else 0)
-
-  proof electives.never_exceeds(assessed.awards, earning, taught)
-  prove credits.units + awards.sum(award => award.elective_credits else 0).units
-    == assessed.awards.sum(award => hundredths_earned(award.trail.classes))
 
   Estimate {
     credits,

@@ -1,7 +1,7 @@
 // Says what became of each original class, and why. Nothing here changes an award.
 import json { Json }
 import ./assessment { Assessment }
-import ./courses { Class, Course }
+import ./courses { Amount, Class, Course, hundredths_earned }
 import ./grades
 import ./ledger { Offer }
 import ./partners
@@ -24,10 +24,27 @@ pub type Outcome =
 pub Outcome is Json
 
 // A trail that reached the catalog, and wasn't awarded or referred.
-pub data Declined { offer: Offer, outcome: Outcome }
+pub data Declined { offer: Offer, outcome: Outcome, gives_elective: Bool = false }
+
+fn Declined.for_elective(offer: Offer) -> Declined {
+  Declined { offer, outcome: :already_awarded, gives_elective: true }
+}
+
+// A trail gives all that its classes are worth, or nothing. Only one whose course was already
+// awarded has the figure at all.
+pub fn Declined.elective_credits(self) -> Amount? {
+  claim (result else 0).units == @elective_hundredths()
+
+  if @gives_elective { return courses.worth(@offer.trail.classes) }
+  if @outcome == :already_awarded { 0 } else { none }
+}
+
+pub spec fn Declined.elective_hundredths(self) -> Int {
+  if @gives_elective { hundredths_earned(@offer.trail.classes) } else { 0 }
+}
 
 // In the order of the outcomes, and then with the best first.
-pub fn Declined.rank(self) -> (Int, (Int, Int, Int, List<Int>)) { (Int(@outcome), @offer.rank()) }
+fn Declined.rank(self) -> (Int, (Int, Int, Int, List<Int>)) { (Int(@outcome), @offer.rank()) }
 
 pub type Condition = grade | year
 pub Condition is Json
@@ -56,52 +73,71 @@ pub fn Declined.unmet(self) -> List<Unmet>? {
 
 pub data Outcomes {
   by_class: Map<Int, Outcome> = Map(),
-  declined: List<Declined> = [],  // All but those that give elective credit.
+  declined: List<Declined> = [],
   // For a class that needs a partner, the courses of which any one would complete a useful pair.
   partners: Map<Int, List<Course>> = Map(),
 }
 
-// `earning` has the trails that give elective credit, so their classes need no other.
+// `elective` has the trails that give elective credit, as `electives.choose` returns them.
 pub fn explain(
   classes: [Class],
   assessed: Assessment,
-  earning: [Offer],
+  elective: [Offer],
   rules: Rules,
   budget: Budget = Budget {},
 ) -> Outcomes {
-  var outcomes = Outcomes {}
-  _ = outcomes.mark(classes.filter(class => not class.has_passed()), :not_passed)
-  for award in assessed.awards { _ = outcomes.mark(award.trail.classes, :awarded) }
-  for referral in assessed.referrals { _ = outcomes.mark(referral.offer.trail.classes, :referred) }
-  if assessed.found.stopped_at is not none {
-    _ = outcomes.mark(classes, :unfinished)
-    return outcomes
+  // Just those trails give any, and each gives it once.
+  claim every offer in elective { result.declined.has(Declined.for_elective(offer)) }
+  claim every each in result.declined {
+    if each.gives_elective {
+      each.outcome == :already_awarded and elective.has(each.offer)
+    }
   }
 
-  for offer in earning { _ = outcomes.mark(offer.trail.classes, :already_awarded) }
+  claim result.declined.sum(Declined.elective_hundredths)
+    == elective.sum(offer => hundredths_earned(offer.trail.classes))
+
+  var outcomes = Outcomes { declined: elective.map(Declined.for_elective) }
+  outcomes.explain_all(classes, assessed, rules, budget)
+  outcomes.declined.sort_by(Declined.rank)
+  outcomes
+}
+
+// Goes through the outcomes in order, so that each class keeps the first that applies.
+fn Outcomes.explain_all(
+  edit self,
+  classes: [Class],
+  assessed: Assessment,
+  rules: Rules,
+  budget: Budget,
+) {
+  claim adds_no_elective(old @declined, @declined)
+
+  _ = @mark(classes.filter(class => not class.has_passed()), :not_passed)
+  for award in assessed.awards { _ = @mark(award.trail.classes, :awarded) }
+  for referral in assessed.referrals { _ = @mark(referral.offer.trail.classes, :referred) }
+  if assessed.found.stopped_at is not none {
+    _ = @mark(classes, :unfinished)
+    return
+  }
+
+  // So far, only the trails that give elective credit are declined. Their classes need no other.
+  _ = @mark(@declined.flat_map(each => each.offer.trail.classes), :already_awarded)
   awarded = Set.of(assessed.awards.map(award => award.catalog))
   for offer in assessed.allowed {
-    if awarded.has(offer.catalog) { outcomes.decline(offer, :already_awarded) }
+    if awarded.has(offer.catalog) { @decline(offer, :already_awarded) }
   }
 
-  for offer in assessed.allowed { outcomes.decline(offer, :partner_spent) }
-  left = outcomes.unmarked(classes)
-  if left.is_empty() { return outcomes }
+  for offer in assessed.allowed { @decline(offer, :partner_spent) }
+  left = @unmarked(classes)
+  if left.is_empty() { return }
   if rules.equivalents.any(step => step.has_years()) {
     // The first search stopped short of the trails that years rule out.
     found = search.find_trails(classes.filter(Class.has_passed), rules, budget, :explanations)
-    outcomes.explain_rest(
-      left,
-      found,
-      assessment.ranked_offers(found.trails, rules.catalog),
-      rules,
-      budget,
-    )
+    @explain_rest(left, found, assessment.ranked_offers(found.trails, rules.catalog), rules, budget)
   } else {
-    outcomes.explain_rest(left, assessed.found, assessed.disallowed, rules, budget)
+    @explain_rest(left, assessed.found, assessed.disallowed, rules, budget)
   }
-
-  outcomes
 }
 
 // These classes are in no allowed trail, so each offer that has one is refused or doesn't qualify.
@@ -113,6 +149,8 @@ fn Outcomes.explain_rest(
   rules: Rules,
   budget: Budget,
 ) {
+  claim adds_no_elective(old @declined, @declined)
+
   for offer in offers {
     if not offer.trail.is_refused(offer.catalog, rules.refusals) { @decline(offer, :not_qualified) }
   }
@@ -142,5 +180,12 @@ fn Outcomes.mark(edit self, classes: [Class], outcome: Outcome) -> Bool {
 }
 
 fn Outcomes.decline(edit self, offer: Offer, outcome: Outcome) {
+  claim adds_no_elective(old @declined, @declined)
+
   if @mark(offer.trail.classes, outcome) { @declined.push(Declined { offer, outcome }) }
+}
+
+spec fn adds_no_elective(before: [Declined], after: [Declined]) -> Bool {
+  after.filter(each => each.gives_elective) == before.filter(each => each.gives_elective)
+    and after.sum(Declined.elective_hundredths) == before.sum(Declined.elective_hundredths)
 }
