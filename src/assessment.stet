@@ -11,7 +11,7 @@ import ./trails { Approval, Trail, avoids_refusals, is_drawn_from }
 part assessment_terms, proofs/assessment
 
 // The claims of `assess` say 3 and 1,000, as README.md does, and don't name these two constants. So
-// a slip in one of them breaks a proof, where it would otherwise change the claims as well.
+// a slip in one of them can't change the claims along with the code.
 
 // A trail of more equivalents than this is long.
 const max_short_length = 3
